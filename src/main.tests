@@ -1,0 +1,109 @@
+// These tests run the real main on a simulated network and clock.
+import tasks
+import server/scenarios { checkpoint, close, send_sigterm, wait, write_bytes }
+import ./protocol { Refusal }
+
+with scenarios
+
+fn with_server(scenario: fn()) {
+  scenarios.run(main, settings: ["--listen", "127.0.0.1:8090"], scenario)
+}
+
+// Sends a line on the named connection, which stays open, and returns what arrives within a second.
+fn send(connection: Str, line: Str) -> Text {
+  write_bytes(connection, "{line}\n", 1s).bytes().utf8_lossy()
+}
+
+fn receive(connection: Str) -> Text { write_bytes(connection, "", 1s).bytes().utf8_lossy() }
+
+// Puts the players in one lobby, each on a connection of their name, with nothing left to read.
+fn join(names: [Str]) {
+  for name in names { expect send(name, "JOIN red {name}").starts_with("OK\n") }
+  for name in names { _ = receive(name) }
+}
+
+fn is_turned_away(line: Str, refusal: Refusal) -> Bool {
+  reply = write_bytes("stranger", "{line}\nJOIN red stranger\n", 1s)
+  close("stranger")
+  reply.bytes() == refusal.line() and reply.is_closed()
+}
+
+// ## Lobbies
+
+test "a message reaches its own lobby only, exactly as typed" {
+  with_server(() => {
+    expect send("ann", "JOIN red ann") == "OK\nJOINED ann\n"
+    expect send("bo", "JOIN RED bo") == "OK\nJOINED bo\n"
+    expect send("other", "JOIN blue ann") == "OK\nJOINED ann\n"
+
+    expect send("bo", "SAY  gg, Zoë 🎉 ") == "MSG bo  gg, Zoë 🎉 \n"
+    expect receive("ann") == "JOINED bo\nMSG bo  gg, Zoë 🎉 \n"
+    expect receive("other") == ""
+  })
+}
+
+test "a name is taken until its player quits or is cut off" {
+  with_server(() => {
+    join(["ann", "bo", "cy"])
+    expect is_turned_away("JOIN red ANN", :name_taken)
+
+    expect send("ann", "QUIT") == "OK\n"
+    close("cy")
+    expect receive("bo") == "LEFT ann\nLEFT cy\n"
+    expect send("new", "JOIN red ann") == "OK\nJOINED ann\n"
+  })
+}
+
+test "a lobby holds 100 players" {
+  with_server(() => {
+    for i in 0..100 { expect send("p{i}", "JOIN red p{i}").starts_with("OK\n") }
+    expect is_turned_away("JOIN red late", :lobby_full)
+  })
+}
+
+test "a bad first line closes the connection, and a later one doesn't" {
+  with_server(() => {
+    expect is_turned_away("SAY hi", :unknown)
+    expect is_turned_away("a".repeat(600), :too_long)
+
+    join(["ann"])
+    longest = "a".repeat(512)
+    expect send("ann", "DANCE") == Refusal.unknown.line()
+    expect send("ann", "SAY {longest}a") == Refusal.too_long.line()
+    expect send("ann", "SAY {longest}") == "MSG ann {longest}\n"
+  })
+}
+
+test "of players who ask for one name at once, one gets it" {
+  with_server(() => {
+    replies = simulate(only: [], () => tasks.map_index(3, i => send("client-{i}", "JOIN red ann")))
+    expect replies.count(reply => reply == "OK\nJOINED ann\n") == 1
+    expect replies.count(reply => reply == Refusal.name_taken.line()) == 2
+  })
+}
+
+test "a player who stops reading is dropped, and the others miss nothing" {
+  with_server(() => {
+    join(["ann", "stalled"])
+    message = "a".repeat(512)
+    for _ in 0..500 {
+      expect send("ann", "SAY {message}").contains("MSG ann {message}\n")
+    }
+
+    expect receive("stalled").ends_with("{message}\n{Refusal.too_slow.line()}")
+    expect receive("ann") == "LEFT stalled\n"
+  })
+}
+
+test "a player may only listen, and a shutdown doesn't wait for them" {
+  with_server(() => {
+    join(["ann"])
+    wait(5m)
+    expect send("ann", "SAY back") == "MSG ann back\n"
+
+    since = checkpoint()
+    send_sigterm()
+    expect since.exit_codes() == [0]
+    expect checkpoint().at - since.at < 1000
+  })
+}
