@@ -1,0 +1,78 @@
+// Reads text as a person would see it, whichever characters were used to type it.
+import unicode
+import ./lookalikes
+
+// A symbol is anything but a letter or a digit, including a space.
+pub type Kind = letter | digit | symbol
+
+// One visible letter, digit or symbol. It was typed as the characters `from..to`, which include its
+// accents and any invisible characters after it. The glyphs of a ligature share a character.
+pub data Glyph {
+  kind: Kind,
+  readings: List<Char>,  // What it can stand for in a listed word, likeliest first.
+  from: Size,
+  to: Size,
+}
+
+pub fn of(typed: [Char]) -> List<Glyph> {
+  var glyphs = List<Glyph>()
+  for at, char in typed {
+    parts = plain_parts(char)
+    if parts.is_empty() and not glyphs.is_empty() { glyphs[glyphs.size - 1].to = at + 1 }
+
+    for part in parts {
+      var glyph = Glyph { kind: kind_of(part), readings: readings_of(part), from: at, to: at + 1 }
+
+      // In many fonts, a capital I is a small l. The table only sees folded case.
+      if char == 'I' { glyph.readings.push('l') }
+      glyphs.push(glyph)
+    }
+  }
+
+  glyphs
+}
+
+// The form in which a word is looked up: its letters and digits, each as it's likeliest to be read.
+pub fn spelling(word: Str) -> Text {
+  var letters = ""
+  for glyph in of(word.char_list()) {
+    if glyph.kind is not :symbol { letters.push_char(glyph.readings[0]) }
+  }
+
+  letters
+}
+
+// Whether a word can begin at this glyph.
+pub fn starts_word(glyphs: [Glyph], at: Size) -> Bool { at == 0 or glyphs[at - 1].kind is :symbol }
+
+// Whether a word can end just before this glyph, which may be one past the last.
+pub fn is_word_end(glyphs: [Glyph], at: Size) -> Bool {
+  at == glyphs.size or glyphs[at].kind is :symbol
+}
+
+// What's left of a character without its case, its styling and its accents.
+fn plain_parts(char: Char) -> List<Char> {
+  if Int(char) < 128 { return [char.lower_ascii()] }
+  if unicode.is_default_ignorable(char) { return [] }
+  unicode.fold_full(unicode.nfkd("{char}")).char_list().filter(part => not is_accent(part))
+}
+
+fn is_accent(char: Char) -> Bool { unicode.category(char) is :nonspacing_mark | :enclosing_mark }
+
+fn kind_of(part: Char) -> Kind {
+  if unicode.is_digit(part) { return :digit }
+  if unicode.is_letter(part) or unicode.category(part) is :spacing_mark { :letter } else { :symbol }
+}
+
+// A letter of another alphabet is read only as the Latin letter that it looks like. Listed words
+// are spelled that way too, so a Russian word is still found when it's typed with Latin letters.
+fn readings_of(part: Char) -> List<Char> {
+  latin = lookalikes.latin_letters(part)
+  stands_for_itself = match kind_of(part) {
+    :letter => part is 'a'..='z' or latin.is_empty()
+    :digit => true
+    :symbol => false
+  }
+
+  if stands_for_itself { [part] + latin } else { latin }
+}

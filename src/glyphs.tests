@@ -1,0 +1,37 @@
+test "case, accents, styled alphabets and other scripts all spell the same word" {
+  disguised = each(
+    "NoOb",
+    "ñöób",
+    "n\u{303}oo\u{336}b",
+    "ｎｏｏｂ",
+    "𝐧𝓸𝕠𝔟",
+    "ⓝⓞⓞⓑ",
+    "ɴᴏᴏʙ",
+    "nооb",
+    "nΟοΒ",
+    "no\u{200b}o\u{ad}b",
+    "n o-o'b",
+  )
+  expect spelling(disguised) == "noob"
+}
+
+expect spelling("Scheiße") == "scheisse"
+expect spelling("ﬁsh 420") == "fish420"
+expect spelling("дурак") == spelling("ДYPAK")
+
+test "a symbol or a digit may stand for a letter" {
+  expect of("$1I.".char_list()).map(glyph => glyph.readings)
+    == [['s'], ['1', 'i', 'l'], ['i', 'l'], []]
+}
+
+test "a glyph covers its accents and the invisible characters after it" {
+  expect of("\u{200b}e\u{301}\u{200b}ﬁ".char_list()).map(glyph => (glyph.from, glyph.to))
+    == [(1, 4), (4, 5), (4, 5)]
+}
+
+test "glyphs are in order, and inside the text" (typed: List<Char>) {
+  glyphs = of(typed)
+  expect glyphs.all(glyph => glyph.from < glyph.to <= typed.size)
+  expect glyphs.map(glyph => glyph.from).is_sorted()
+  expect glyphs.map(glyph => glyph.to).is_sorted()
+}
