@@ -1,12 +1,16 @@
 // These tests run the real main on a simulated network and clock.
 import tasks
-import server/scenarios { checkpoint, close, send_sigterm, wait, write_bytes }
+import server/scenarios {
+  checkpoint, close, power_loss, send_sigterm, set_disk_fault, start, wait, write_bytes,
+}
 import ./protocol { Refusal }
 
 with scenarios
 
+const token = "a-token-for-the-tests"
+
 fn with_server(scenario: fn()) {
-  scenarios.run(main, settings: ["--listen", "127.0.0.1:8090"], scenario)
+  scenarios.run(main, settings: ["--listen", "127.0.0.1:8090", "MODERATORS=mia:{token}"], scenario)
 }
 
 // Sends a line on the named connection, which stays open, and returns what arrives within a second.
@@ -20,6 +24,12 @@ fn receive(connection: Str) -> Text { write_bytes(connection, "", 1s).bytes().ut
 fn join(names: [Str]) {
   for name in names { expect send(name, "JOIN red {name}").starts_with("OK\n") }
   for name in names { _ = receive(name) }
+}
+
+// Signs in on the connection "mod", and makes these edits.
+fn moderate(commands: [Str]) {
+  expect send("mod", "MOD {token}") == "OK\n"
+  for command in commands { expect send("mod", command) == "OK\n" }
 }
 
 fn is_turned_away(line: Str, refusal: Refusal) -> Bool {
@@ -105,5 +115,61 @@ test "a player may only listen, and a shutdown doesn't wait for them" {
     send_sigterm()
     expect since.exit_codes() == [0]
     expect checkpoint().at - since.at < 1000
+  })
+}
+
+// ## Moderating
+
+test "only a moderator can edit or read the lists" {
+  with_server(() => {
+    expect is_turned_away("MOD guess", :bad_token)
+    expect is_turned_away("BLOCK mean gg", :unknown)
+    join(["ann"])
+    expect send("ann", each("BLOCK mean gg", "ALLOW noob", "LIST")) == Refusal.unknown.line()
+
+    moderate([])
+    expect send("mod", "LIST") == "OK 0\n"
+  })
+}
+
+test "confirmed edits survive a power failure" {
+  with_server(() => {
+    moderate(["BLOCK mean noob", "BLOCK mean shut up", "ALLOW class", "UNBLOCK mean noob"])
+    expect send("mod", "BLOCK mean class") == Refusal.conflict.line()
+    close("mod")
+
+    power_loss()
+    start([])
+    moderate([])
+    expect send("mod", "LIST") == "OK 2\nBLOCK mean shut up\nALLOW class\n"
+  })
+}
+
+test "an edit that can't be saved isn't confirmed" {
+  with_server(() => {
+    moderate([])
+    set_disk_fault(:full)
+    expect send("mod", "BLOCK mean noob") == Refusal.not_saved.line()
+    expect send("mod", "LIST") == "OK 0\n"
+  })
+}
+
+test "whatever fails, an edit that was confirmed is kept" {
+  with_server(() => {
+    moderate([])
+    reply = simulate(() => send("mod", "BLOCK mean noob"))
+
+    listing = send("reader", "MOD {token}\nLIST")
+    was_saved = listing == "OK\nOK 1\nBLOCK mean noob\n"
+    expect was_saved or (listing == "OK\nOK 0\n" and reply != "OK\n")
+  })
+}
+
+test "when one moderator blocks a word as another allows it, one of them is refused" {
+  with_server(() => {
+    commands = ["BLOCK mean noob", "ALLOW noob"]
+    for command in commands { expect send(command, "MOD {token}") == "OK\n" }
+    replies = simulate(only: [], () => tasks.map(commands, command => send(command, command)))
+    expect replies.sorted() == [Refusal.conflict.line(), "OK\n"]
   })
 }

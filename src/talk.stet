@@ -1,7 +1,9 @@
 // Reads a connection's first line, and hands the connection to the session that it asks for.
 import net
 import tasks
+import server/config
 import server/listener
+import ./moderating
 import ./playing
 import ./protocol { Refusal }
 
@@ -15,12 +17,13 @@ pub const options: listener.Options = listener.Options {
 
 // A first line that's refused closes the connection, since the client may be speaking some other
 // protocol.
-pub fn handle_connection(edit connection: listener.Connection) {
+pub fn handle_connection(edit connection: listener.Connection, moderators: config.Tokens) {
   connection.mark_idle()
   line = connection.read_line(protocol.max_line_size)
   {
     match protocol.parse_greeting(line) {
       :join(lobby, name) => playing.play(edit connection, lobby, name)
+      :moderate(token) => moderating.moderate(edit connection, token, moderators)
     }
   } catch Refusal(refusal) {
     connection.send(refusal.line())

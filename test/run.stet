@@ -5,12 +5,19 @@ import net
 import settings
 import unix
 
+const token: Literal = "a-token-for-this-script"
+
 fn main() {
   program = Env.get("PROGRAM") else panic("PROGRAM isn't set")
   port = settings.port("PORT") else panic("PORT isn't set")
   command = exec.any_program(program, ["--listen", "127.0.0.1:{port}"])
-  :started(server) = exec.start(command, exec.Start { output: :pipe, error: :inherit })
-    else panic("the server didn't start")
+  moderators = exec.EnvVar { name: "MODERATORS", value: "mia:{token}" }
+  :started(server) = exec.start(command, exec.Start {
+    output: :pipe,
+    error: :inherit,
+    settings: [moderators],
+  }) else panic("the server didn't start")
+
   if Exec.stream(server, :output)?.next() is none { panic("the server didn't start") }
 
   client = net.connect("127.0.0.1", port)

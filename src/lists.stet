@@ -1,0 +1,96 @@
+// The moderators' word lists, which are all that the server saves.
+import unicode
+import server/saved_state
+import server/store
+import ./glyphs
+import ./protocol { Category, ListEdit, Refusal }
+
+const max_categories = 32
+const max_words = 50_000  // For the blocked words, and again for the innocent ones.
+
+// A list's keys say all that there is to say.
+data Listed {}
+
+// Spellings are an index and not a key, so that they follow changes to the table of lookalikes.
+data BlockedIndexes { spelling: store.Index<Text> }
+
+BlockedIndexes is store.Indexes<(Text, Text), Listed> {
+  fn add_keys(edit self, key: (Text, Text), _row: Listed) { @spelling.add(glyphs.spelling(key.1)) }
+}
+
+// Each word is kept as its `key_of`, and a blocked one comes after its category.
+pub type Lists {
+  blocked: store.Table<(Text, Text), Listed, store.InMemory, BlockedIndexes> = store.Table(),
+  innocent: store.Table<Text, Listed> = store.Table(),
+}
+
+pub Lists is store.Tables
+
+pub Lists is saved_state.Stored {
+  fn rules(_before: Lists, _after: Lists, edit _tx: saved_state.Tx) {}
+}
+
+pub const database = saved_state.Database<Lists>.new()
+
+pub fn Lists.new() -> Lists { Lists {} }
+
+// Two words are the same entry if they differ only in case, or in their kind of apostrophe.
+fn key_of(word: Str) -> Text { unicode.name_key(word).replace("’", "'") }
+
+// ## Editing
+
+// Returns why not, if the edit can't be made. Adding a word twice is harmless, so an edit that got
+// no reply can be sent again.
+pub fn Lists.apply(edit self, list_edit: ListEdit) -> Refusal? {
+  match list_edit {
+    :block(category, word) => @block(category, key_of(word))
+    :allow(word) => @allow(key_of(word))
+    :unblock(category, word) => {
+      if not @blocked.has((category, key_of(word))) { return :not_listed }
+      @blocked.remove((category, key_of(word)))
+      none
+    }
+    :disallow(word) => {
+      if not @innocent.has(key_of(word)) { return :not_listed }
+      @innocent.remove(key_of(word))
+      none
+    }
+  }
+}
+
+fn Lists.block(edit self, category: Category, key: Text) -> Refusal? {
+  if @blocked.has((category, key)) { return none }
+  if @innocent.has(key) { return :conflict }
+  if @blocked.size() >= max_words { return :lists_full }
+  if not @has_category(category) and @categories().size >= max_categories { return :lists_full }
+  @blocked.insert((category, key), Listed {})
+  none
+}
+
+fn Lists.allow(edit self, key: Text) -> Refusal? {
+  if @innocent.has(key) { return none }
+  if @categories().any(category => @blocked.has((category, key))) { return :conflict }
+  if @innocent.size() >= max_words { return :lists_full }
+  @innocent.insert(key, Listed {})
+  none
+}
+
+// ## Reading
+
+// A category exists for as long as it has a word.
+pub fn Lists.has_category(self, category: Str) -> Bool { @blocked.count_under(category) > 0 }
+
+// In alphabetical order.
+pub fn Lists.categories(self) -> List<Text> {
+  var found = List<Text>()
+  loop {
+    [(category, _)] = @blocked.all().after(found.last() else "").limit(1).keys() else return found
+    found.push(category)
+  }
+}
+
+// The commands that would build these lists again.
+pub fn Lists.as_commands(self) -> List<Text> {
+  @blocked.all().keys().map(((category, word)) => "BLOCK {category} {word}")
+    + @innocent.all().keys().map(word => "ALLOW {word}")
+}

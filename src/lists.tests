@@ -1,0 +1,34 @@
+test "a word can be in several categories, which last as long as they have words" {
+  var lists = Lists()
+  for category in ["rude", "mean", "meaner"] {
+    expect lists.apply(:block(category, "Noob")) is none
+  }
+
+  expect lists.apply(:block("mean", "NOOB")) is none
+  expect lists.apply(:block("mean", "loser")) is none
+  expect lists.categories() == ["mean", "meaner", "rude"]
+
+  expect lists.apply(:unblock("rude", "noob")) is none
+  expect lists.apply(:unblock("rude", "noob")) == :not_listed
+  expect not lists.has_category("rude")
+  expect lists.as_commands() == ["BLOCK mean loser", "BLOCK mean noob", "BLOCK meaner noob"]
+}
+
+test "a word can't be both blocked and innocent" {
+  var lists = Lists()
+  expect lists.apply(:block("rude", "hell")) is none
+  expect lists.apply(:allow("HELL")) == :conflict
+  expect lists.apply(:allow("he’ll")) is none
+  expect lists.apply(:block("rude", "He'll")) == :conflict
+
+  expect lists.apply(:disallow("he'll")) is none
+  expect lists.apply(:disallow("he'll")) == :not_listed
+  expect lists.as_commands() == ["BLOCK rude hell"]
+}
+
+test "there are at most 32 categories" {
+  var lists = Lists()
+  for i in 0..32 { expect lists.apply(:block("c{i}", "noob")) is none }
+  expect lists.apply(:block("another", "noob")) == :lists_full
+  expect lists.apply(:block("c0", "loser")) is none
+}

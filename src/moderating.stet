@@ -1,0 +1,51 @@
+// A moderator's session. An edit gets its reply once it's on disk.
+import server/auth_throttle
+import server/config
+import server/listener
+import server/rules
+import ./lists { database }
+import ./protocol { ListEdit, Refusal }
+
+// Fails with a Refusal only if the token isn't accepted.
+pub fn moderate(edit connection: listener.Connection, token: Str, tokens: config.Tokens) {
+  moderator = match auth_throttle.verify_token_text(connection.socket, token, tokens) {
+    :valid(name) => name
+    :invalid => fail Refusal.bad_token
+    :try_later => fail Refusal.try_later
+  }
+
+  connection.send("OK\n")
+  connection.idle_timeout = 1h
+  loop {
+    {
+      connection.mark_idle()
+      match protocol.parse_moderator_command(connection.read_line(protocol.max_line_size)) {
+        :change(list_edit) => {
+          save(moderator, list_edit)
+          connection.send("OK\n")
+        }
+        :list => connection.send(listing())
+        :quit => return connection.send("OK\n")
+      }
+    } catch Refusal(refusal) {
+      connection.send(refusal.line())
+    }
+  }
+}
+
+fn save(moderator: Str, list_edit: ListEdit) {
+  outcome = database.change(rules.no_caller(), (state, _) => state.apply(list_edit)) catch e {
+    Log.line("can't save the lists: {e}")
+    fail Refusal.not_saved
+  }
+
+  if outcome is some(refusal) { fail refusal }
+  Log.line("{moderator} edited the lists: {list_edit}")
+}
+
+fn listing() -> Text {
+  commands = database.state().as_commands()
+  var text = "OK {commands.size}\n"
+  for command in commands { text.add("{command}\n") }
+  text
+}
