@@ -89,6 +89,14 @@ pub fn Lists.categories(self) -> List<Text> {
   }
 }
 
+pub fn Lists.has_spelling_that_starts(self, letters: Str) -> Bool {
+  @blocked.all_by(it => it.spelling).with_prefix(letters).limit(1).count() > 0
+}
+
+pub fn Lists.categories_of_spelling(self, spelling: Str) -> List<Text> {
+  @blocked.all_with_key(it => it.spelling, spelling).keys().map(((category, _)) => category)
+}
+
 // The commands that would build these lists again.
 pub fn Lists.as_commands(self) -> List<Text> {
   @blocked.all().keys().map(((category, word)) => "BLOCK {category} {word}")

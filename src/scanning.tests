@@ -1,0 +1,83 @@
+import ./masking { Settings }
+import ./protocol
+
+fn lists_of(commands: [Str]) -> Lists {
+  var lists = Lists()
+  for command in commands {
+    :change(list_edit) = protocol.parse_moderator_command(command) else panic("not an edit")
+    expect lists.apply(list_edit) is none
+  }
+
+  lists
+}
+
+fn sample_lists() -> Lists {
+  lists_of([
+    "BLOCK mean noob",
+    "BLOCK mean idiot",
+    "BLOCK mean shut up",
+    "BLOCK mean дурак",
+    "BLOCK rude ass",
+    "BLOCK rude crap",
+    "BLOCK rude hell",
+    "BLOCK drugs 420",
+  ])
+}
+
+// What a reader who blocks everything sees.
+fn seen(text: Str) -> Text { scan(sample_lists(), text).text_for(Settings()) }
+
+test "a listed word is found, even inside another" {
+  expect seen("") == ""
+  expect seen("gg, Zoë 🎉") == "gg, Zoë 🎉"
+  expect seen("NOOB! what a noob.") == "****! what a ****."
+  expect seen("xXnoobXx dumbass") == "xX****Xx dumb***"
+  expect seen("noobnoob") == "********"
+  expect seen("Shut up, shutup") == "**** **, ******"
+}
+
+test "lookalikes are found" {
+  expect seen("n00b 1d!0t ldiot heII @$$ (rap") == "**** ***** ***** **** *** ****"
+  expect seen("nооb ｎｏｏｂ ñöób 🅽🅾🅾🅱 дypak") == "**** **** **** **** *****"
+  expect seen("xno\u{200b}ob\u{301}x") == "x******x"
+}
+
+test "letters may be stretched, but not dropped" {
+  expect seen("nnnooo0oobbb!") == "************!"
+  expect seen("id!!iiot") == "********"
+  expect seen("hell|") == "*****"
+  expect seen("nob as") == "nob as"
+}
+
+test "spaces and punctuation may be inserted" {
+  expect seen("you n o o b") == "you * * * *"
+  expect seen("no   ob!") == "**   **!"
+  expect seen("n.o_o🎉b") == "*******"
+  expect seen("n 0 0 0 0 b") == "* * * * * *"
+  expect seen("n o o bs, cr ap1ng") == "* * * *s, ** **1ng"
+}
+
+test "a word isn't pieced together from parts of other words" {
+  text = each("was sad", "as sure as", "no objection", "piano ob", "she'll", "shut upstairs")
+  expect seen(text) == text
+}
+
+test "a mask doesn't spread to what's beside the word" {
+  expect seen("what a ass") == "what a ***"
+  expect seen("noob by far") == "**** by far"
+  expect seen("(crap) !idiot") == "(****) !*****"
+}
+
+test "a number is left alone unless it's listed" {
+  expect seen("1455 gold, 4 5 5") == "1455 gold, 4 5 5"
+  expect seen("a55 420 4 2 0") == "*** *** * * *"
+}
+
+test "findings of one category that overlap become one" {
+  var findings = List<Finding>()
+  for (category, from, to) in [("a", 1, 3), ("a", 3, 5), ("b", 3, 5), ("a", 2, 6), ("a", 6, 7)] {
+    add_finding(edit findings, Finding { category, from, to })
+  }
+
+  expect findings.map(it => "{it.category} {it.from} {it.to}") == ["b 3 5", "a 1 6", "a 6 7"]
+}
