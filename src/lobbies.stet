@@ -2,6 +2,8 @@
 // their socket, so one who reads slowly delays nobody else.
 import shared_state { SharedState, Table, Tx, Visitor }
 import tasks
+import ./masking { Scanned, Settings }
+import ./posts { Copies, Post }
 import ./protocol { Name, Refusal }
 
 const max_lobby_size = 100
@@ -13,7 +15,7 @@ pub type PlayerId = distinct Int
 
 pub data Seat { lobby: Name, id: PlayerId }
 
-data Player { id: PlayerId, name: Name }
+data Player { id: PlayerId, name: Name, settings: Settings = Settings() }
 
 // If `is_last` is set, the connection ends once `text` has been sent.
 pub data Outbox { text: Text = "", is_last: Bool = false }
@@ -35,7 +37,7 @@ pub fn new() -> SharedState<State> { shared_state.new(State {}, State.visit_tabl
 
 // ## Joining, speaking and leaving
 
-pub fn State.join(edit self, edit tx: Tx, lobby: Name, name: Name) -> Seat fails Refusal {
+pub fn State.join(edit self, lobby: Name, name: Name) -> Seat fails Refusal {
   edit players = @lobbies.get_or_insert(lobby, [])
   if players.any(player => player.name.equals_no_case_ascii(name)) { fail Refusal.name_taken }
   if players.size >= max_lobby_size { fail Refusal.lobby_full }
@@ -44,26 +46,44 @@ pub fn State.join(edit self, edit tx: Tx, lobby: Name, name: Name) -> Seat fails
   players.push(Player { id, name })
   @join_count += 1
   @outboxes.put(id, Outbox { text: "OK\n" })
-  @broadcast(edit tx, lobby, "JOINED {name}\n")
   Seat { lobby, id }
 }
 
-pub fn State.say(edit self, edit tx: Tx, seat: Seat, name: Name, message: Str) {
-  @broadcast(edit tx, seat.lobby, "MSG {name} {message}\n")
+pub fn State.publish(edit self, edit tx: Tx, seat: Seat, take post: Post) {
+  @deliver(edit tx, @lobbies.at(seat.lobby), post)
 }
 
-pub fn State.leave(edit self, edit tx: Tx, seat: Seat, name: Name) {
+pub fn State.leave(edit self, edit tx: Tx, seat: Seat, take name: Scanned) {
   if not @outboxes.has(seat.id) { return }
   @outboxes.remove(seat.id)
 
   edit players = @lobbies.at_to_edit(seat.lobby)
   players.retain(player => player.id != seat.id)
   if players.is_empty() { return @lobbies.remove(seat.lobby) }
-  @broadcast(edit tx, seat.lobby, "LEFT {name}\n")
+  @publish(edit tx, seat, Post { name, event: :left })
 }
 
-fn State.broadcast(edit self, edit tx: Tx, lobby: Name, line: Str) {
-  for id in @lobbies.at(lobby).map(player => player.id) { @tell(edit tx, id, line) }
+fn State.deliver(edit self, edit tx: Tx, readers: [Player], post: Post) {
+  // Whoever is sent the post gets the copy for their own settings.
+  claim before State.tell(_, _, id, lines) {
+    any reader in readers { reader.id == id and lines == post.line_for(reader.settings) }
+  }
+
+  var copies = Copies(post)
+  for reader in readers { @tell(edit tx, reader.id, copies.line_for(reader.settings)) }
+}
+
+// ## Settings
+
+pub fn State.settings(self, seat: Seat) -> Settings {
+  (@lobbies.at(seat.lobby).first_where(player => player.id == seat.id)
+    else panic("a seat has a player")).settings
+}
+
+pub fn State.set_blocked(edit self, seat: Seat, category: Str, is_blocked: Bool) {
+  for edit player in @lobbies.at_to_edit(seat.lobby) {
+    if player.id == seat.id { player.settings.set_blocked(category, is_blocked) }
+  }
 }
 
 // ## Outboxes

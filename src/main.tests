@@ -173,3 +173,66 @@ test "when one moderator blocks a word as another allows it, one of them is refu
     expect replies.sorted() == [Refusal.conflict.line(), "OK\n"]
   })
 }
+
+// ## Filtering
+
+test "each reader gets the copy for their own settings" {
+  with_server(() => {
+    moderate(["BLOCK mean noob", "BLOCK rude crap"])
+    join(["ann", "bo", "cy", "di", "ed"])
+    expect send("ann", "SHOW mean\nSHOW RUDE") == "OK\nOK\n"
+    expect send("bo", "SHOW mean") == "OK\n"
+    expect send("cy", "SHOW rude") == "OK\n"
+    expect send("ed", "SHOW mean") == "OK\n"
+
+    expect send("ann", "SAY cr@p, a n o o b!") == "MSG ann cr@p, a n o o b!\n"
+    for name in ["bo", "ed"] { expect receive(name) == "MSG ann ****, a n o o b!\n" }
+    expect receive("cy") == "MSG ann cr@p, a * * * *!\n"
+    expect receive("di") == "MSG ann ****, a * * * *!\n"
+  })
+}
+
+test "a change to the settings or the lists applies to the next line" {
+  with_server(() => {
+    moderate(["BLOCK mean noob"])
+    join(["ann", "bo"])
+    expect send("bo", "SHOW mean") == "OK\n"
+    _ = send("ann", "SAY crap noob")
+    expect send("mod", "BLOCK rude crap") == "OK\n"
+    _ = send("ann", "SAY crap noob")
+    expect receive("bo") == "MSG ann crap noob\nMSG ann **** noob\n"
+
+    expect send("bo", "FILTERS") == "OK mean=shown rude=hidden\n"
+    expect send("bo", "HIDE maen") == Refusal.no_category.line()
+    expect send("bo", "HIDE mean") == "OK\n"
+    expect send("mod", "UNBLOCK rude crap") == "OK\n"
+    _ = send("ann", "SAY crap noob")
+    expect receive("bo") == "MSG ann crap ****\n"
+  })
+}
+
+test "a name is masked too, even if its word was listed after the player joined" {
+  with_server(() => {
+    moderate(["BLOCK mean noob"])
+    join(["ann"])
+    _ = send("troll", "JOIN red N00b_crap")
+    expect send("mod", "BLOCK rude crap") == "OK\n"
+    _ = send("troll", "SAY hi\nQUIT")
+    expect receive("ann") == "JOINED ****_crap\nMSG ****_**** hi\nLEFT ****_****\n"
+  })
+}
+
+test "once HIDE is confirmed, nothing more of that category arrives, whoever is speaking" {
+  with_server(() => {
+    moderate(["BLOCK mean noob"])
+    join(["ann", "bo", "cy"])
+    expect send("ann", "SHOW mean") == "OK\n"
+    steps = [("bo", "SAY noob\nSAY noob"), ("ann", "HIDE mean"), ("cy", "SAY noob")]
+    replies = simulate(only: [], () => tasks.map(steps, ((name, lines)) => send(name, lines)))
+
+    transcript = replies[1] + receive("ann")
+    (before, after) = transcript.cut_text("OK\n")
+    expect after is some(rest) and before.count("noob") + rest.count("****") == 3
+    expect transcript.lines().size == 4
+  })
+}

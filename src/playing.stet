@@ -2,20 +2,26 @@
 // lobby's messages.
 import shared_state
 import server/listener
+import ./lists { database }
 import ./lobbies { Lobbies, PlayerId, Seat }
-import ./protocol { Name, Refusal }
+import ./posts { Event, Post }
+import ./protocol { Category, Name, Refusal }
+import ./scanning
 
 // However the connection ends, even in a panic, its Member is dropped, and that runs the cleanup.
 unique type Member { seat: Seat, name: Name } cleanup leave(seat, name)
 
 fn leave(seat: Seat, name: Name) {
-  shared_state.change(Lobbies, (state, tx) => state.leave(edit tx, seat, name))
+  scanned = scanning.scan(database.state(), name)
+  shared_state.change(Lobbies, (state, tx) => state.leave(edit tx, seat, scanned))
 }
 
 // Fails with a Refusal only if the player can't join.
 pub fn play(edit connection: listener.Connection, lobby: Name, name: Name) {
-  seat = shared_state.change(Lobbies, (state, tx) => state.join(edit tx, lobby, name))
+  seat = shared_state.change(Lobbies, (state, _) => state.join(lobby, name))
   member = Member { seat, name }
+  member.publish(:joined)
+
   connection.idle_timeout = forever  // A player may only listen. TCP keepalive drops a dead one.
   loop {
     outbox = shared_state.change(Lobbies, (state, _) => state.take_outbox(seat.id))
@@ -25,7 +31,10 @@ pub fn play(edit connection: listener.Connection, lobby: Name, name: Name) {
     {
       line = read_line_or_output(edit connection, seat.id) else continue
       match protocol.parse_player_command(line) {
-        :say(message) => say(member, message)
+        :say(message) => member.publish(:said(scanning.scan(database.state(), message)))
+        :show(category) => set_blocked(seat, category, false)
+        :hide(category) => set_blocked(seat, category, true)
+        :filters => reply(seat.id, describe_filters(seat))
         :quit => return connection.send("OK\n")
       }
     } catch Refusal(refusal) {
@@ -47,8 +56,31 @@ fn read_line_or_output(edit connection: listener.Connection, id: PlayerId) -> Li
   }
 }
 
-fn say(member: Member, message: Str) {
-  shared_state.change(Lobbies, (state, tx) => state.say(edit tx, member.seat, member.name, message))
+// The name is scanned each time, since the lists may have changed since the player joined.
+fn Member.publish(self, take event: Event) {
+  post = Post { name: scanning.scan(database.state(), @name), event }
+  shared_state.change(Lobbies, (state, tx) => state.publish(edit tx, @seat, post))
+}
+
+// A misspelled category is refused, or a player would believe that they had hidden the real one.
+// One that was shown and has since lost its words can still be hidden, in case it gets more.
+fn set_blocked(seat: Seat, category: Category, is_blocked: Bool) {
+  exists = database.state().has_category(category)
+  shared_state.change(Lobbies, (state, tx) => {
+    if not exists and state.settings(seat).blocks(category) { fail Refusal.no_category }
+    state.set_blocked(seat, category, is_blocked)
+    state.tell(edit tx, seat.id, "OK\n")
+  })
+}
+
+fn describe_filters(seat: Seat) -> Text {
+  settings = shared_state.read(Lobbies, state => state.settings(seat))
+  var line = "OK"
+  for category in database.state().categories() {
+    line.add(" {category}={if settings.blocks(category) { "hidden" } else { "shown" }}")
+  }
+
+  "{line}\n"
 }
 
 fn reply(id: PlayerId, lines: Str) {

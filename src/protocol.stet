@@ -10,6 +10,7 @@ pub table Refusal | explanation: Str {
   bad_name        | "A name is 1 to 24 ASCII letters, digits or underscores."
   name_taken      | "Someone in that lobby has that name."
   lobby_full      | "That lobby is full."
+  no_category     | "There's no such category. FILTERS lists them."
   bad_text        | "Send UTF-8 text, with no control characters or direction marks."
   too_long        | "That line is too long."
   too_slow        | "You fell too far behind in reading."
@@ -50,7 +51,7 @@ fn is_word(text: Str) -> Bool {
 // A connection's first line.
 pub type Greeting = join(lobby: Name, name: Name) | moderate(token: Text)
 
-pub type PlayerCommand = say(Text) | quit
+pub type PlayerCommand = say(Text) | show(Category) | hide(Category) | filters | quit
 pub type ModeratorCommand = change(ListEdit) | list | quit
 
 pub type ListEdit =
@@ -71,6 +72,9 @@ pub fn parse_player_command(line: [u8]) -> PlayerCommand fails Refusal {
   text = printable_text(line)
   if text.strip_prefix("SAY ") is some(message) { return :say(message) }
   match text.words().list() {
+    ["SHOW", category] => :show(parse_category(category))
+    ["HIDE", category] => :hide(parse_category(category))
+    ["FILTERS"] => :filters
     ["QUIT"] => :quit
     else => fail Refusal.unknown
   }

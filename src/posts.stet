@@ -1,0 +1,32 @@
+// What a lobby's players are told about each other. All that a player typed is in it as a Scanned,
+// including their name.
+import ./masking { Scanned, Settings }
+
+pub type Event = joined | left | said(Scanned)
+pub data Post { name: Scanned, event: Event }
+
+pub fn Post.line_for(self, settings: Settings) -> Text {
+  name = @name.text_for(settings)
+  match @event {
+    :joined => "JOINED {name}\n"
+    :left => "LEFT {name}\n"
+    :said(message) => "MSG {name} {message.text_for(settings)}\n"
+  }
+}
+
+// A post's copies, of which one is made for each combination of settings that asks for it.
+pub type Copies { pub readonly post: Post, lines: Map<Settings, Text> = Map() }
+  claim every settings, line in @lines { line == @post.line_for(settings) }
+
+pub fn Copies.new(take post: Post) -> Copies { Copies { post } }
+
+pub fn Copies.line_for(edit self, settings: Settings) -> Text {
+  // A reader never gets a copy that was made for other settings.
+  claim result == @post.line_for(settings)
+  claim identical(@post, old @post)
+
+  if @lines.get(settings) is some(made) { return made }
+  line = @post.line_for(settings)
+  @lines[settings] = line
+  line
+}
