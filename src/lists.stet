@@ -97,6 +97,12 @@ pub fn Lists.categories_of_spelling(self, spelling: Str) -> List<Text> {
   @blocked.all_with_key(it => it.spelling, spelling).keys().map(((category, _)) => category)
 }
 
+pub fn Lists.is_innocent(self, phrase: Str) -> Bool { @innocent.has(key_of(phrase)) }
+
+pub fn Lists.has_innocent_that_starts(self, phrase: Str) -> Bool {
+  @innocent.all().with_prefix(key_of(phrase)).limit(1).count() > 0
+}
+
 // The commands that would build these lists again.
 pub fn Lists.as_commands(self) -> List<Text> {
   @blocked.all().keys().map(((category, word)) => "BLOCK {category} {word}")

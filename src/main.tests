@@ -236,3 +236,14 @@ test "once HIDE is confirmed, nothing more of that category arrives, whoever is 
     expect transcript.lines().size == 4
   })
 }
+
+test "a moderator can mend a false alarm" {
+  with_server(() => {
+    moderate(["BLOCK rude crap"])
+    join(["ann", "bo"])
+    _ = send("ann", "SAY got scrap?")
+    expect send("mod", "ALLOW scrap") == "OK\n"
+    _ = send("ann", "SAY got scrap? crap")
+    expect receive("bo") == "MSG ann got s****?\nMSG ann got scrap? ****\n"
+  })
+}

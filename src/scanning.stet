@@ -4,6 +4,7 @@
 // glyph may begin an attempt, add a letter to one, stretch its last letter, or be a gap in it.
 import unicode
 import ./glyphs { Glyph }
+import ./innocence
 import ./lists { Lists }
 import ./masking { Finding, Scanned }
 
@@ -46,7 +47,7 @@ pub fn scan(lists: Lists, text: Str) -> Scanned {
     }
   }
 
-  Scanned(typed, findings, List.filled(typed.size, false))
+  Scanned(typed, findings, innocence.mark(lists, typed, line))
 }
 
 fn Attempts.after(self, lists: Lists, glyph: Glyph, starts_word: Bool) -> Attempts {

@@ -21,6 +21,16 @@ fn sample_lists() -> Lists {
     "BLOCK rude crap",
     "BLOCK rude hell",
     "BLOCK drugs 420",
+    "BLOCK rude asshat",
+    "BLOCK mean go die",
+    "ALLOW class",
+    "ALLOW bass",
+    "ALLOW as",
+    "ALLOW go",
+    "ALLOW hello",
+    "ALLOW he'll",
+    "ALLOW hell pass",
+    "ALLOW assécher",
   ])
 }
 
@@ -71,6 +81,27 @@ test "a mask doesn't spread to what's beside the word" {
 test "a number is left alone unless it's listed" {
   expect seen("1455 gold, 4 5 5") == "1455 gold, 4 5 5"
   expect seen("a55 420 4 2 0") == "*** *** * * *"
+}
+
+test "an innocent word stays intact, and a blocked one beside it doesn't" {
+  expect seen("Hello, CLASS!") == "Hello, CLASS!"
+  expect seen("class ass, ass_class") == "class ***, ***_class"
+  expect seen("assécher asse\u{301}cher assecher") == "assécher asse\u{301}cher ***echer"
+}
+
+test "an innocent phrase counts only as it's listed" {
+  expect seen("he'll He’ll he ll") == "he'll He’ll ** **"
+  expect seen("Hell Pass, hell passed") == "Hell Pass, **** p***ed"
+}
+
+test "an innocent word can't be used as cover" {
+  expect seen("dumbass classhat") == "dumb*** cl******"
+  expect seen("cl ass, asss") == "cl ***, ****"
+}
+
+test "a blocked phrase is masked around an innocent word" {
+  expect seen("go die") == "go ***"
+  expect seen("as s") == "as *"
 }
 
 test "findings of one category that overlap become one" {
