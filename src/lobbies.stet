@@ -2,7 +2,7 @@
 // their socket, so one who reads slowly delays nobody else.
 import shared_state { SharedState, Table, Tx, Visitor }
 import tasks
-import ./masking { Scanned, Settings }
+import ./masking { Settings }
 import ./posts { Copies, Post }
 import ./protocol { Name, Refusal }
 
@@ -49,18 +49,18 @@ pub fn State.join(edit self, lobby: Name, name: Name) -> Seat fails Refusal {
   Seat { lobby, id }
 }
 
-pub fn State.publish(edit self, edit tx: Tx, seat: Seat, take post: Post) {
+pub fn State.publish(edit self, edit tx: Tx, seat: Seat, post: Post) {
   @deliver(edit tx, @lobbies.at(seat.lobby), post)
 }
 
-pub fn State.leave(edit self, edit tx: Tx, seat: Seat, take name: Scanned) {
+pub fn State.leave(edit self, edit tx: Tx, seat: Seat, farewell: Post) {
   if not @outboxes.has(seat.id) { return }
   @outboxes.remove(seat.id)
 
   edit players = @lobbies.at_to_edit(seat.lobby)
   players.retain(player => player.id != seat.id)
   if players.is_empty() { return @lobbies.remove(seat.lobby) }
-  @publish(edit tx, seat, Post { name, event: :left })
+  @publish(edit tx, seat, farewell)
 }
 
 fn State.deliver(edit self, edit tx: Tx, readers: [Player], post: Post) {

@@ -247,3 +247,16 @@ test "a moderator can mend a false alarm" {
     expect receive("bo") == "MSG ann got s****?\nMSG ann got scrap? ****\n"
   })
 }
+
+test "a word that's split across lines is never finished, whoever speaks in between" {
+  with_server(() => {
+    moderate(["BLOCK mean noob"])
+    join(["ann", "bo", "cy"])
+    expect send("ann", "SHOW mean") == "OK\n"
+    for (name, line) in [("ann", "you no"), ("bo", "ob"), ("ann", "ob!")] {
+      _ = send(name, "SAY {line}")
+    }
+
+    expect receive("cy") == "MSG ann you no\nMSG bo ob\nMSG ann **!\n"
+  })
+}

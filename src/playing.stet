@@ -4,23 +4,24 @@ import shared_state
 import server/listener
 import ./lists { database }
 import ./lobbies { Lobbies, PlayerId, Seat }
-import ./posts { Event, Post }
+import ./posts { Post }
 import ./protocol { Category, Name, Refusal }
-import ./scanning
+import ./senders { Sender }
 
 // However the connection ends, even in a panic, its Member is dropped, and that runs the cleanup.
 unique type Member { seat: Seat, name: Name } cleanup leave(seat, name)
 
 fn leave(seat: Seat, name: Name) {
-  scanned = scanning.scan(database.state(), name)
-  shared_state.change(Lobbies, (state, tx) => state.leave(edit tx, seat, scanned))
+  farewell = Sender(name).announce(database.state(), :left)
+  shared_state.change(Lobbies, (state, tx) => state.leave(edit tx, seat, farewell))
 }
 
 // Fails with a Refusal only if the player can't join.
 pub fn play(edit connection: listener.Connection, lobby: Name, name: Name) {
   seat = shared_state.change(Lobbies, (state, _) => state.join(lobby, name))
   member = Member { seat, name }
-  member.publish(:joined)
+  var sender = Sender(name)
+  publish(member.seat, sender.announce(database.state(), :joined))
 
   connection.idle_timeout = forever  // A player may only listen. TCP keepalive drops a dead one.
   loop {
@@ -31,7 +32,8 @@ pub fn play(edit connection: listener.Connection, lobby: Name, name: Name) {
     {
       line = read_line_or_output(edit connection, seat.id) else continue
       match protocol.parse_player_command(line) {
-        :say(message) => member.publish(:said(scanning.scan(database.state(), message)))
+        :say(message) =>
+          publish(member.seat, sender.say(database.state(), message, Clock.monotonic()))
         :show(category) => set_blocked(seat, category, false)
         :hide(category) => set_blocked(seat, category, true)
         :filters => reply(seat.id, describe_filters(seat))
@@ -56,10 +58,8 @@ fn read_line_or_output(edit connection: listener.Connection, id: PlayerId) -> Li
   }
 }
 
-// The name is scanned each time, since the lists may have changed since the player joined.
-fn Member.publish(self, take event: Event) {
-  post = Post { name: scanning.scan(database.state(), @name), event }
-  shared_state.change(Lobbies, (state, tx) => state.publish(edit tx, @seat, post))
+fn publish(seat: Seat, post: Post) {
+  shared_state.change(Lobbies, (state, tx) => state.publish(edit tx, seat, post))
 }
 
 // A misspelled category is refused, or a player would believe that they had hidden the real one.

@@ -34,10 +34,24 @@ fn Attempts.add(edit self, take attempt: Attempt, from: Size) {
   start = min(start, from)
 }
 
-pub fn scan(lists: Lists, text: Str) -> Scanned {
+// The unfinished words that some text ends with. There are never more of them than the lists have
+// starts of words, however many lines they've been stretched over.
+pub type Fragments { attempts: Set<Attempt> = Set() }
+
+pub fn Fragments.new() -> Fragments { Fragments {} }
+
+pub fn Fragments.union(self, other: Fragments) -> Fragments {
+  Fragments { attempts: @attempts.union(other.attempts) }
+}
+
+// Scans text that follows `earlier`, with a gap between them. A word that it finishes is found from
+// its first character.
+pub fn scan(lists: Lists, text: Str, earlier: Fragments = Fragments()) -> (Scanned, Fragments) {
   typed = text.char_list()
   line = glyphs.of(typed)
   var attempts = Attempts {}, findings = List<Finding>()
+  for attempt in earlier.attempts { attempts.add(attempt, 0) }
+
   for at, glyph in line {
     attempts = attempts.after(lists, glyph, glyphs.starts_word(line, at))
     for attempt, from in attempts.starts {
@@ -47,7 +61,9 @@ pub fn scan(lists: Lists, text: Str) -> Scanned {
     }
   }
 
-  Scanned(typed, findings, innocence.mark(lists, typed, line))
+  unfinished = attempts.starts.filter_map((attempt, _) => attempt.after_gap())
+  is_innocent = innocence.mark(lists, typed, line)
+  (Scanned(typed, findings, is_innocent), Fragments { attempts: Set.of(unfinished) })
 }
 
 fn Attempts.after(self, lists: Lists, glyph: Glyph, starts_word: Bool) -> Attempts {

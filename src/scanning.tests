@@ -35,7 +35,7 @@ fn sample_lists() -> Lists {
 }
 
 // What a reader who blocks everything sees.
-fn seen(text: Str) -> Text { scan(sample_lists(), text).text_for(Settings()) }
+fn seen(text: Str) -> Text { scan(sample_lists(), text).0.text_for(Settings()) }
 
 test "a listed word is found, even inside another" {
   expect seen("") == ""
