@@ -49,7 +49,8 @@ pub fn State.join(edit self, lobby: Name, name: Name) -> Seat fails Refusal {
   Seat { lobby, id }
 }
 
-pub fn State.publish(edit self, edit tx: Tx, seat: Seat, post: Post) {
+// Returns the combinations of settings that its readers have.
+pub fn State.publish(edit self, edit tx: Tx, seat: Seat, post: Post) -> List<Settings> {
   @deliver(edit tx, @lobbies.at(seat.lobby), post)
 }
 
@@ -60,10 +61,10 @@ pub fn State.leave(edit self, edit tx: Tx, seat: Seat, farewell: Post) {
   edit players = @lobbies.at_to_edit(seat.lobby)
   players.retain(player => player.id != seat.id)
   if players.is_empty() { return @lobbies.remove(seat.lobby) }
-  @publish(edit tx, seat, farewell)
+  _ = @publish(edit tx, seat, farewell)
 }
 
-fn State.deliver(edit self, edit tx: Tx, readers: [Player], post: Post) {
+fn State.deliver(edit self, edit tx: Tx, readers: [Player], post: Post) -> List<Settings> {
   // Whoever is sent the post gets the copy for their own settings.
   claim before State.tell(_, _, id, lines) {
     any reader in readers { reader.id == id and lines == post.line_for(reader.settings) }
@@ -71,6 +72,7 @@ fn State.deliver(edit self, edit tx: Tx, readers: [Player], post: Post) {
 
   var copies = Copies(post)
   for reader in readers { @tell(edit tx, reader.id, copies.line_for(reader.settings)) }
+  copies.audience()
 }
 
 // ## Settings

@@ -32,6 +32,10 @@ fn moderate(commands: [Str]) {
   for command in commands { expect send("mod", command) == "OK\n" }
 }
 
+fn withheld(what: Str) -> Text {
+  "WITHHELD {what} Masked for players who hide this category.\n"
+}
+
 fn is_turned_away(line: Str, refusal: Refusal) -> Bool {
   reply = write_bytes("stranger", "{line}\nJOIN red stranger\n", 1s)
   close("stranger")
@@ -185,7 +189,8 @@ test "each reader gets the copy for their own settings" {
     expect send("cy", "SHOW rude") == "OK\n"
     expect send("ed", "SHOW mean") == "OK\n"
 
-    expect send("ann", "SAY cr@p, a n o o b!") == "MSG ann cr@p, a n o o b!\n"
+    expect send("ann", "SAY cr@p, a n o o b!")
+      == "MSG ann cr@p, a n o o b!\n" + withheld("rude 1-4") + withheld("mean 9-15")
     for name in ["bo", "ed"] { expect receive(name) == "MSG ann ****, a n o o b!\n" }
     expect receive("cy") == "MSG ann cr@p, a * * * *!\n"
     expect receive("di") == "MSG ann ****, a * * * *!\n"
@@ -258,5 +263,42 @@ test "a word that's split across lines is never finished, whoever speaks in betw
     }
 
     expect receive("cy") == "MSG ann you no\nMSG bo ob\nMSG ann **!\n"
+  })
+}
+
+// ## Explanations
+
+test "only the sender is told what was withheld, and without repeating the word" {
+  with_server(() => {
+    moderate(["BLOCK mean noob"])
+    join(["ann", "bo"])
+    expect send("ann", "SAY noob é n00b") == "MSG ann **** é ****\n" + withheld("mean 1-4,8-11")
+    expect receive("bo") == "MSG ann **** é ****\n"
+
+    expect send("ann", "SAY no") == "MSG ann no\n"
+    expect send("ann", "SAY ob")
+      == "MSG ann **\n"
+        + withheld("mean 1-2").trim_end()
+        + " It finishes a word that your last line or your name began.\n"
+  })
+}
+
+test "nothing is explained if nothing was withheld" {
+  with_server(() => {
+    moderate(["BLOCK mean noob", "BLOCK rude crap", "ALLOW scrap"])
+    join(["ann"])
+    expect send("elsewhere", "JOIN blue bo") == "OK\nJOINED bo\n"
+    expect send("ann", "SHOW mean") == "OK\n"
+    expect send("ann", "SAY scrap, noob") == "MSG ann scrap, noob\n"
+  })
+}
+
+test "a masked name is explained once" {
+  with_server(() => {
+    moderate(["BLOCK mean noob"])
+    expect send("troll", "JOIN red noob_noob")
+      == "OK\nJOINED ****_****\n"
+        + "WITHHELD mean name Your name is masked for players who hide this category.\n"
+    expect send("troll", "SAY hi") == "MSG ****_**** hi\n"
   })
 }

@@ -26,8 +26,9 @@ pub fn Settings.set_blocked(edit self, category: Str, is_blocked: Bool) {
   @shown.sort()  // Readers with the same choices have equal Settings, and so share a copy.
 }
 
-// A blocked word was recognized in the characters `from..to`.
-pub data Finding { category: Text, from: Size, to: Size }
+// A blocked word was recognized in the characters `from..to`. If it `began_earlier`, they're only
+// the last piece of it.
+pub data Finding { category: Text, from: Size, to: Size, began_earlier: Bool = false }
 
 // `is_innocent` says of each character whether it's part of a listed innocent word.
 pub type Scanned { typed: List<Char>, findings: List<Finding>, is_innocent: List<Bool> }
@@ -65,11 +66,16 @@ fn Scanned.masked(self, settings: Settings) -> List<Char> {
     if not @is_blocked_at(settings, at) { result[at] == char }
   }
 
+  // So do spaces.
+  claim every at, char in @typed {
+    if char == ' ' { result[at] == char }
+  }
+
   var chars = copy @typed
   for finding in @findings {
     if not settings.blocks(finding.category) { continue }
     for at in finding.from..finding.to {
-      if @typed[at] != ' ' and not @is_innocent[at] { chars[at] = mask }
+      if @is_maskable(at) { chars[at] = mask }
     }
   }
 
@@ -83,3 +89,37 @@ pub fn Scanned.text_for(self, settings: Settings) -> Text {
   for char in @masked(settings) { text.push_char(char) }
   text
 }
+
+// The findings that put a mask in at least one of these readers' copies.
+pub fn Scanned.withheld_from(self, readers: [Settings]) -> List<Finding> {
+  // Every character that's changed for anyone is accounted for.
+  claim every reader in readers {
+    every at, char in @typed {
+      if @masked(reader)[at] != char {
+        any finding in result { finding.from <= at < finding.to }
+      }
+    }
+  }
+
+  // Nobody is told off for a word that everyone chose to see.
+  claim every finding in result {
+    any reader in readers { reader.blocks(finding.category) }
+  }
+
+  @findings.filter(
+    finding => readers.any(reader => reader.blocks(finding.category)) and @has_maskable(finding)
+  )
+}
+
+fn Scanned.has_maskable(self, finding: Finding) -> Bool {
+  require finding.to <= @typed.size
+  claim result == any at in finding.from..finding.to { @is_maskable(at) }
+
+  for at in finding.from..finding.to {
+    if @is_maskable(at) { return true }
+  }
+
+  false
+}
+
+fn Scanned.is_maskable(self, at: Size) -> Bool { @typed[at] != ' ' and not @is_innocent[at] }

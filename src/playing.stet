@@ -21,7 +21,7 @@ pub fn play(edit connection: listener.Connection, lobby: Name, name: Name) {
   seat = shared_state.change(Lobbies, (state, _) => state.join(lobby, name))
   member = Member { seat, name }
   var sender = Sender(name)
-  publish(member.seat, sender.announce(database.state(), :joined))
+  publish(member.seat, edit sender, sender.announce(database.state(), :joined))
 
   connection.idle_timeout = forever  // A player may only listen. TCP keepalive drops a dead one.
   loop {
@@ -32,8 +32,10 @@ pub fn play(edit connection: listener.Connection, lobby: Name, name: Name) {
     {
       line = read_line_or_output(edit connection, seat.id) else continue
       match protocol.parse_player_command(line) {
-        :say(message) =>
-          publish(member.seat, sender.say(database.state(), message, Clock.monotonic()))
+        :say(message) => {
+          post = sender.say(database.state(), message, Clock.monotonic())
+          publish(member.seat, edit sender, post)
+        }
         :show(category) => set_blocked(seat, category, false)
         :hide(category) => set_blocked(seat, category, true)
         :filters => reply(seat.id, describe_filters(seat))
@@ -58,8 +60,9 @@ fn read_line_or_output(edit connection: listener.Connection, id: PlayerId) -> Li
   }
 }
 
-fn publish(seat: Seat, post: Post) {
-  shared_state.change(Lobbies, (state, tx) => state.publish(edit tx, seat, post))
+fn publish(seat: Seat, edit sender: Sender, post: Post) {
+  audience = shared_state.change(Lobbies, (state, tx) => state.publish(edit tx, seat, post))
+  for line in sender.explain(post, audience) { reply(seat.id, line) }
 }
 
 // A misspelled category is refused, or a player would believe that they had hidden the real one.

@@ -30,3 +30,6 @@ pub fn Copies.line_for(edit self, settings: Settings) -> Text {
   @lines[settings] = line
   line
 }
+
+// Each combination of settings that a copy was made for.
+pub fn Copies.audience(self) -> List<Settings> { @lines.keys() }

@@ -25,11 +25,13 @@ data Attempt {
   is_number: Bool,  // Whether it has read nothing but digits.
 }
 
+const before_this_line = -1
+
 // Each attempt, and the character at which it began. Equal attempts have the same future, so only
 // the one that began first is kept.
-type Attempts { starts: Map<Attempt, Size> = Map() }
+type Attempts { starts: Map<Attempt, Int> = Map() }
 
-fn Attempts.add(edit self, take attempt: Attempt, from: Size) {
+fn Attempts.add(edit self, take attempt: Attempt, from: Int) {
   edit start = @starts.get_or_insert(attempt, from)
   start = min(start, from)
 }
@@ -50,13 +52,15 @@ pub fn scan(lists: Lists, text: Str, earlier: Fragments = Fragments()) -> (Scann
   typed = text.char_list()
   line = glyphs.of(typed)
   var attempts = Attempts {}, findings = List<Finding>()
-  for attempt in earlier.attempts { attempts.add(attempt, 0) }
+  for attempt in earlier.attempts { attempts.add(attempt, before_this_line) }
 
   for at, glyph in line {
     attempts = attempts.after(lists, glyph, glyphs.starts_word(line, at))
-    for attempt, from in attempts.starts {
+    for attempt, start in attempts.starts {
+      began_earlier = start == before_this_line
+      from = if began_earlier { 0 } else { start }
       for category in attempt.finished_categories(lists, line, at + 1) {
-        add_finding(edit findings, Finding { category, from, to: glyph.to })
+        add_finding(edit findings, Finding { category, from, to: glyph.to, began_earlier })
       }
     }
   }
@@ -89,7 +93,7 @@ fn Attempts.after(self, lists: Lists, glyph: Glyph, starts_word: Bool) -> Attemp
 }
 
 // Adds an attempt for each reading of the glyph that keeps `attempt` on course for a listed word.
-fn Attempts.add_extensions(edit self, lists: Lists, attempt: Attempt, glyph: Glyph, from: Size) {
+fn Attempts.add_extensions(edit self, lists: Lists, attempt: Attempt, glyph: Glyph, from: Int) {
   shape: Shape = if attempt.shape is :after_gap { :split } else { attempt.shape }
   is_number = attempt.is_number and glyph.kind is :digit
   for reading in glyph.readings {
@@ -136,7 +140,9 @@ fn is_rest_of_word(line: [Glyph], from: Size, ending: Str) -> Bool {
 fn add_finding(edit findings: List<Finding>, take finding: Finding) {
   while findings.find_last_where(earlier => earlier.category == finding.category) is some(last)
       and findings[last].to > finding.from {
-    finding.from = min(finding.from, findings.remove(last).from)
+    overlapped = findings.remove(last)
+    finding.from = min(finding.from, overlapped.from)
+    finding.began_earlier = finding.began_earlier or overlapped.began_earlier
   }
 
   findings.push(finding)

@@ -1,5 +1,7 @@
-// Scans what one player sends, and remembers the fragments that their last line ended with.
+// Scans what one player sends, remembers the fragments that their last line ended with, and tells
+// them what was withheld.
 import ./lists { Lists }
+import ./masking { Finding, Settings }
 import ./posts { Event, Post }
 import ./protocol { Name }
 import ./scanning { Fragments }
@@ -8,7 +10,7 @@ const memory_span = 60s  // After this long a silence, a line no longer continue
 
 data LastLine { fragments: Fragments, said_at: MonotonicTime }
 
-pub type Sender { name: Name, last_line: LastLine? = none }
+pub type Sender { name: Name, last_line: LastLine? = none, name_categories_told: Set<Text> = Set() }
 
 pub fn Sender.new(name: Name) -> Sender { Sender { name } }
 
@@ -32,4 +34,36 @@ fn Sender.recent_fragments(self, now: MonotonicTime) -> Fragments {
   } else {
     Fragments()
   }
+}
+
+// A line for each category in which something of the post was withheld from someone. It gives
+// positions and not words, since the sender may block those words too. A name is explained once.
+pub fn Sender.explain(edit self, post: Post, audience: [Settings]) -> List<Text> {
+  var lines = List<Text>()
+  for finding in post.name.withheld_from(audience) {
+    if @name_categories_told.add(finding.category) {
+      lines.push(
+        "WITHHELD {finding.category} name Your name is masked for players who hide this category.\n"
+      )
+    }
+  }
+
+  if post.event is :said(message) {
+    for category, findings in message.withheld_from(audience)
+        .group_by(finding => finding.category) {
+      lines.push(explanation(category, findings))
+    }
+  }
+
+  lines
+}
+
+fn explanation(category: Str, findings: [Finding]) -> Text {
+  places = findings.map(finding => "{finding.from + 1}-{finding.to}").join(",")
+  var line: Text = "WITHHELD {category} {places} Masked for players who hide this category."
+  if findings.any(finding => finding.began_earlier) {
+    line.add(" It finishes a word that your last line or your name began.")
+  }
+
+  "{line}\n"
 }
