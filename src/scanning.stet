@@ -51,6 +51,7 @@ pub fn Fragments.union(self, other: Fragments) -> Fragments {
 pub fn scan(lists: Lists, text: Str, earlier: Fragments = Fragments()) -> (Scanned, Fragments) {
   typed = text.char_list()
   line = glyphs.of(typed)
+  var innocents = innocence.find(lists, typed, line)
   var attempts = Attempts {}, findings = List<Finding>()
   for attempt in earlier.attempts { attempts.add(attempt, before_this_line) }
 
@@ -60,14 +61,15 @@ pub fn scan(lists: Lists, text: Str, earlier: Fragments = Fragments()) -> (Scann
       began_earlier = start == before_this_line
       from = if began_earlier { 0 } else { start }
       for category in attempt.finished_categories(lists, line, at + 1) {
-        add_finding(edit findings, Finding { category, from, to: glyph.to, began_earlier })
+        finding = Finding { category, from, to: glyph.to, began_earlier }
+        innocents.overrule_if_cover(finding, line)
+        add_finding(edit findings, finding)
       }
     }
   }
 
   unfinished = attempts.starts.filter_map((attempt, _) => attempt.after_gap())
-  is_innocent = innocence.mark(lists, typed, line)
-  (Scanned(typed, findings, is_innocent), Fragments { attempts: Set.of(unfinished) })
+  (Scanned(typed, findings, innocents.is_protected), Fragments { attempts: Set.of(unfinished) })
 }
 
 fn Attempts.after(self, lists: Lists, glyph: Glyph, starts_word: Bool) -> Attempts {

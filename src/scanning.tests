@@ -102,6 +102,7 @@ test "an innocent word can't be used as cover" {
 test "a blocked phrase is masked around an innocent word" {
   expect seen("go die") == "go ***"
   expect seen("as s") == "as *"
+  expect seen("as $") == "as *"
 }
 
 test "findings of one category that overlap become one" {

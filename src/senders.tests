@@ -4,8 +4,8 @@ import ./masking { Settings }
 // What a reader who blocks everything sees of lines that are sent `pause` apart.
 fn seen(lines: [Str], name: Name = "kit", pause: Duration = 1s) -> List<Text> {
   var lists = Lists(), sender = Sender(name), messages = List<Text>()
-  for word in ["noob", "ass"] { expect lists.apply(:block("mean", word)) is none }
-  expect lists.apply(:allow("class")) is none
+  for word in ["noob", "ass", "dumbass"] { expect lists.apply(:block("mean", word)) is none }
+  for word in ["class", "bass", "dumb"] { expect lists.apply(:allow(word)) is none }
 
   for line in lines {
     :said(message) = sender.say(lists, line, Clock.monotonic()).event else panic("not a message")
@@ -35,6 +35,11 @@ test "a line that only looks like a continuation is left alone" {
 
 test "an innocent word doesn't carry over to the next line" {
   expect seen(["cl", "ass"]) == ["cl", "***"]
+}
+
+test "innocent words can't spell out a blocked one" {
+  expect seen(["dum", "bass", "bass"]) == ["dum", "****", "bass"]
+  expect seen(["dum bass", "dumb bass"]) == ["*** bass", "**** ****"]
 }
 
 test "fragments are remembered for a minute" {
