@@ -2,6 +2,7 @@
 import tasks
 import server/scenarios {
   checkpoint, close, power_loss, send_sigterm, set_disk_fault, start, wait, write_bytes,
+  write_bytes_until,
 }
 import ./protocol { Refusal }
 
@@ -106,6 +107,18 @@ test "a player who stops reading is dropped, and the others miss nothing" {
 
     expect receive("stalled").ends_with("{message}\n{Refusal.too_slow.line()}")
     expect receive("ann") == "LEFT stalled\n"
+  })
+}
+
+test "a flood is slowed to ten lines a second, and arrives whole and in order" {
+  with_server(() => {
+    join(["ann", "bo"])
+    numbers = List.filled_by(100, i => i)
+    flood = numbers.map(i => "SAY {i}\n").join("")
+    since = checkpoint()
+    _ = write_bytes_until("ann", flood, 10s, reply => reply.bytes().ends_with("MSG ann 99\n"))
+    expect 5000 <= checkpoint().at - since.at <= 5200
+    expect receive("bo") == numbers.map(i => "MSG ann {i}\n").join("")
   })
 }
 

@@ -1,12 +1,17 @@
 // A player's session. Replies go through the player's outbox, so that they stay in order with the
 // lobby's messages.
+import rate_limit { Bucket, BucketLimit }
 import shared_state
+import tasks
 import server/listener
 import ./lists { database }
 import ./lobbies { Lobbies, PlayerId, Seat }
 import ./posts { Post }
 import ./protocol { Category, Name, Refusal }
 import ./senders { Sender }
+
+// Without this, one player could overflow the outboxes of everyone on a slow link.
+const pace = BucketLimit { n: 10, per: 1s, burst: 50 }
 
 // However the connection ends, even in a panic, its Member is dropped, and that runs the cleanup.
 unique type Member { seat: Seat, name: Name } cleanup leave(seat, name)
@@ -20,7 +25,7 @@ fn leave(seat: Seat, name: Name) {
 pub fn play(edit connection: listener.Connection, lobby: Name, name: Name) {
   seat = shared_state.change(Lobbies, (state, _) => state.join(lobby, name))
   member = Member { seat, name }
-  var sender = Sender(name)
+  var sender = Sender(name), allowance = Bucket.full(pace, Clock.monotonic())
   publish(member.seat, edit sender, sender.announce(database.state(), :joined))
 
   connection.idle_timeout = forever  // A player may only listen. TCP keepalive drops a dead one.
@@ -33,6 +38,7 @@ pub fn play(edit connection: listener.Connection, lobby: Name, name: Name) {
       line = read_line_or_output(edit connection, seat.id) else continue
       match protocol.parse_player_command(line) {
         :say(message) => {
+          wait_for_turn(edit connection, edit allowance)
           post = sender.say(database.state(), message, Clock.monotonic())
           publish(member.seat, edit sender, post)
         }
@@ -57,6 +63,13 @@ fn read_line_or_output(edit connection: listener.Connection, id: PlayerId) -> Li
   ) catch :too_long {
     connection.skip_line()
     fail Refusal.too_long
+  }
+}
+
+fn wait_for_turn(edit connection: listener.Connection, edit allowance: Bucket) {
+  while allowance.try_take(pace, Clock.monotonic()) is :wait(delay) {
+    connection.flush()
+    if tasks.sleep(delay) is not :woke { fail listener.EndReason.aborted }
   }
 }
 
