@@ -1,0 +1,114 @@
+#!/usr/bin/env python3
+"""Runs the built server at its limits: full lists, a full lobby and the longest messages."""
+import os
+import random
+import socket
+import subprocess
+import time
+from concurrent.futures import ThreadPoolExecutor
+
+PORT = int(os.environ["PORT"])
+TOKEN = "a-token-for-this-script"
+MAX_WORDS, CATEGORIES, LOBBY_SIZE, MESSAGE_SIZE = 50_000, 32, 100, 512
+MODERATORS = 50  # Edits that arrive together share a sync of the disk.
+
+
+class Client:
+    def __init__(self, greeting):
+        self.socket = socket.create_connection(("127.0.0.1", PORT), timeout=120)
+        self.lines = self.socket.makefile(encoding="utf-8", newline="\n")
+        assert self.ask(greeting) == "OK"
+
+    def send(self, line):
+        self.socket.sendall(f"{line}\n".encode())
+
+    def read(self, starts=("OK", "ERR")):
+        for line in self.lines:
+            if line.startswith(starts):
+                return line.removesuffix("\n")
+        raise EOFError("the server closed the connection")
+
+    def ask(self, line):
+        self.send(line)
+        return self.read()
+
+
+def timed(label, work):
+    started = time.monotonic()
+    work()
+    print(f"{label}: {time.monotonic() - started:.3f} s")
+
+
+def make_edits(commands):
+    moderator = Client(f"MOD {TOKEN}")
+    for command in commands:
+        assert moderator.ask(command) == "OK", command
+
+
+def fill_lists():
+    # Most of the words are as long as they can be. The others are short and use few letters, so
+    # that an ambiguous message keeps many of them in play at once.
+    rng, words = random.Random(1), set()
+    while len(words) < MAX_WORDS - 1:
+        letters, size = ("abcdeilst", rng.randint(4, 8)) if len(words) < 5000 else ("abcdeilst", 64)
+        words.add("".join(rng.choices(letters, k=size)))
+
+    commands = ["BLOCK c0 noob"]
+    commands += [f"BLOCK c{i % CATEGORIES} {word}" for i, word in enumerate(sorted(words))]
+    commands += [f"ALLOW {'i ' * 29}x{i:05}" for i in range(MAX_WORDS)]
+    with ThreadPoolExecutor(MODERATORS) as pool:
+        list(pool.map(make_edits, [commands[i::MODERATORS] for i in range(MODERATORS)]))
+
+
+def read_lists():
+    moderator = Client(f"MOD {TOKEN}")
+    assert moderator.ask("BLOCK c0 another").startswith("ERR lists_full")
+    assert moderator.ask("ALLOW another").startswith("ERR lists_full")
+    assert moderator.ask("LIST") == f"OK {2 * MAX_WORDS}"
+    for _ in range(2 * MAX_WORDS):
+        moderator.read(("BLOCK", "ALLOW"))
+
+
+def join_lobby():
+    # Each player shows the categories of their number's bits, so the odd ones see "noob".
+    players = [Client(f"JOIN red p_{i}") for i in range(LOBBY_SIZE)]
+    for i, player in enumerate(players):
+        for bit in range(7):
+            if i >> bit & 1:
+                assert player.ask(f"SHOW c{bit}") == "OK"
+    return players
+
+
+def everyone_speaks(players):
+    message = "n o 0 b, oh ".ljust(MESSAGE_SIZE, "m")
+    for player in players:
+        player.send(f"SAY {message}")
+    for i, player in enumerate(players):
+        wanted = message if i % 2 else message.replace("n o 0 b", "* * * *")
+        assert all(player.read("MSG").endswith(f" {wanted}") for _ in players)
+
+
+def say_awkwardly(player, piece):
+    message = piece * (MESSAGE_SIZE // len(piece.encode()))
+    player.send(f"SAY {message}")
+    assert len(player.read("MSG").split(" ", 2)[2]) == len(message)
+
+
+server = subprocess.Popen(
+    [os.environ["PROGRAM"], "--listen", f"127.0.0.1:{PORT}"],
+    env={**os.environ, "MODERATORS": f"mia:{TOKEN}"},
+    stdout=subprocess.PIPE,
+    stderr=open("server.log", "w"),
+)
+try:
+    assert server.stdout.readline().startswith(b"listening")
+    timed("filling the lists", fill_lists)
+    timed("reading them back", read_lists)
+    lobby = join_lobby()
+    timed("a message from each player", lambda: everyone_speaks(lobby))
+    for awkward in ["1", "1 ", "|", "i ", "$1|@(3+", "\ufdfa", "\u0301"]:
+        timed(f"a message of {awkward!a}", lambda: say_awkwardly(lobby[0], awkward))
+    server.terminate()
+    assert server.wait(30) == 0
+finally:
+    server.kill()
