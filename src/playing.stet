@@ -1,5 +1,6 @@
 // A player's session. Replies go through the player's outbox, so that they stay in order with the
 // lobby's messages.
+import cores
 import rate_limit { Bucket, BucketLimit }
 import shared_state
 import tasks
@@ -39,7 +40,7 @@ pub fn play(edit connection: listener.Connection, lobby: Name, name: Name) {
       match protocol.parse_player_command(line) {
         :say(message) => {
           wait_for_turn(edit connection, edit allowance)
-          post = sender.say(database.state(), message, Clock.monotonic())
+          post = scan_in_background(edit sender, message)
           publish(member.seat, edit sender, post)
         }
         :show(category) => set_blocked(seat, category, false)
@@ -71,6 +72,19 @@ fn wait_for_turn(edit connection: listener.Connection, edit allowance: Bucket) {
     connection.flush()
     if tasks.sleep(delay) is not :woke { fail listener.EndReason.aborted }
   }
+}
+
+// A line of symbols that could each be a letter or a gap can take a good part of a second to scan,
+// and the other players shouldn't wait for that.
+fn scan_in_background(edit sender: Sender, message: Str) -> Post {
+  (saved, now) = (database.state(), Clock.monotonic())
+  (post, updated) = cores.compute(() => {
+    var speaker = copy sender
+    (speaker.say(saved, message, now), speaker)
+  }) else fail listener.EndReason.aborted
+
+  sender = updated
+  post
 }
 
 fn publish(seat: Seat, edit sender: Sender, post: Post) {
