@@ -25,3 +25,24 @@
    settings did it.
 5. Only moderators change the lists, and a change that was confirmed survives a crash.
 6. My lines reach my own lobby only, in order, and a player who stops reading holds nobody up.
+
+## Other rules
+
+- A line continues the sender's last one if it comes within 60 seconds, on the same connection.
+  Other players' lines in between make no difference, and two players' lines are never joined.
+- A message also continues its sender's name, so `dr_no` can't say `ob`.
+- The endings that may follow a split word are s, es, ed, er, ers, ing, in and y. They aren't masked.
+- A category that's added later starts out hidden for everyone. A word in several categories is
+  masked if any of them is hidden. The sender's own copy follows the sender's settings.
+- A masked name is explained once for each category, at the first post in which it's withheld.
+- `SHOW` and `HIDE` refuse a category that doesn't exist, unless the player has it shown.
+- Names of players, lobbies and categories are 1 to 24 ASCII letters, digits or underscores, compared
+  without case. A player's name is unique within its lobby.
+- A listed word is up to 64 bytes of letters and digits, with spaces, hyphens or apostrophes inside.
+  It can't be both blocked and innocent. Listing it twice is harmless.
+- A line with a control character, a direction mark or bad UTF-8 is refused. A line over 516 bytes is
+  refused too, and ends any connection but a player's.
+- A lobby holds 100 players. There may be 32 categories, 50,000 blocked words and 50,000 innocent ones.
+- After a burst of 50 messages, a player is slowed to 10 a second. One who falls 128 KiB behind in
+  reading is disconnected.
+- A player may stay silent for any time. A moderator is disconnected after an hour of silence.
