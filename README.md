@@ -84,9 +84,10 @@ These are proved, given what the scan found:
   the readers, and each is in a category that one of them blocks.
 
 The scan itself is only tested, by examples, generated disguises and a slow model: that is, finding
-blocked words, innocent words and fragments. So are the layout of the lines, who gets explanations,
-that every post reaches its lobby in order, moderators' sign-in, and that confirmed edits survive a
-crash. test/load.py runs the built server with full lists and a full lobby.
+blocked words, innocent words and fragments. So are putting a masked name and message together into
+a line, the wording of explanations and who gets them, that every post reaches its lobby in order,
+moderators' sign-in, and that confirmed edits survive a crash. test/load.py runs the built server
+with full lists and a full lobby.
 
 ## The code
 
