@@ -279,6 +279,67 @@ test "a word that's split across lines is never finished, whoever speaks in betw
   })
 }
 
+// ## Contractions
+
+// Has a new player, bo, say these lines, and returns all that bo is sent back. Both bo and the
+// reader, ann, hide every category, so ann has to be sent the same messages.
+fn chat(lines: [Str], allowed: [Str] = []) -> Text {
+  moderate(["BLOCK swear shit", "BLOCK sexual tit", "BLOCK sexual sex", "BLOCK mean noob"])
+  for word in allowed { expect send("mod", "ALLOW {word}") == "OK\n" }
+  join(["ann", "bo"])
+
+  var replies = ""
+  for line in lines { replies.add(send("bo", "SAY {line}")) }
+  expect receive("ann").lines() == replies.lines().filter(line => line.starts_with("MSG "))
+  replies
+}
+
+test "a contraction isn't joined to the next word" {
+  line = each("he's hit", "HE’S HIT", "nice, isn't it?", "Sam's ex", "he's h i t", "hes h i t")
+  with_server(() => { expect chat([line]) == "MSG bo {line}\n" })
+}
+
+test "a contraction isn't joined to the next line" {
+  (first, second) = each(("that isn't", "it"), ("he's", "hit"))
+  with_server(() => {
+    expect chat([first, second]) == "MSG bo {first}\nMSG bo {second}\n"
+  })
+}
+
+test "a contraction and the next word stay intact when both are listed as innocent" {
+  with_server(() => {
+    expect chat(["nice, isn't it?"], allowed: ["isn't", "it"]) == "MSG bo nice, isn't it?\n"
+  })
+}
+
+test "a blocked word after a contraction is masked, and nothing else is" {
+  (line, seen, places) =
+    each(("he's hit, shit", "he's hit, ****", "11-14"), ("he's s h i t", "he's * * * *", "6-12"))
+  with_server(() => {
+    expect chat([line]) == "MSG bo {seen}\n" + withheld("swear {places}")
+  })
+}
+
+test "a blocked word on the lines after a contraction is masked" {
+  with_server(() => {
+    expect chat(["he's", "s", "hit"])
+      == "MSG bo he's\nMSG bo s\nMSG bo ***\n"
+        + withheld("swear 1-3").trim_end()
+        + " It finishes a word that your last line or your name began.\n"
+  })
+}
+
+test "anywhere else, an apostrophe is a gap" {
+  (line, seen, what) = each(
+    ("s'h'i't", "*******", "swear 1-7"),
+    ("'s h i t'", "'* * * *'", "swear 2-8"),
+    ("n o o b's", "* * * *'s", "mean 1-7"),
+    ("he'sh it", "he'** **", "swear 4-8"),
+    ("he'shit", "he'****", "swear 4-7"),
+  )
+  with_server(() => { expect chat([line]) == "MSG bo {seen}\n" + withheld(what) })
+}
+
 // ## Explanations
 
 test "only the sender is told what was withheld, and without repeating the word" {
