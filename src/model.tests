@@ -16,6 +16,10 @@ const blocked: List<(Text, Text)> = [
 const innocent: List<Text> = ["bass", "sa", "a b"]
 const pieces: List<Text> = ["a", "a", "s", "s", "ss", "b", "y", "4", "5", "$", " ", " ", ".", "\n"]
 
+const pieces_with_apostrophes: List<Text> = [
+  "a", "s", "ab", "ab", "5", "$", " ", "\n", "'", "'s", "'s ", "a's",
+]
+
 // What a reader is sent, with a line break between messages.
 fn seen(text: Str, shown: Str) -> Text {
   var lists = Lists(), sender = Sender("kit"), settings = Settings()
@@ -40,6 +44,11 @@ fn reads_as(typed: u8, letter: u8) -> Bool {
 
 fn is_in_word(text: Str, at: Int) -> Bool {
   text.get(at) is some(byte) and (byte.is_letter() or byte.is_digit())
+}
+
+// Of the letters that can end a contraction, the model knows only "s".
+fn is_contraction_end(text: Str, at: Int) -> Bool {
+  is_in_word(text, at - 2) and text[at - 1..].starts_with("'s") and not is_in_word(text, at + 1)
 }
 
 type Role = next_letter | repeat | gap
@@ -72,7 +81,8 @@ fn counts(text: Str, from: Int, word: Str, roles: [Role]) -> Bool {
   has_ending = text.get(to) is some(next)
     and (reads_as(next, 's') or next == 'y')
     and not is_in_word(text, to + 1)
-  stands_alone = not is_in_word(text, from - 1) and (not is_in_word(text, to) or has_ending)
+  starts_word = not is_in_word(text, from - 1) and not is_contraction_end(text, from)
+  stands_alone = starts_word and (not is_in_word(text, to) or has_ending)
   (has_non_digit or word == "45") and (stands_alone or not roles.has(:gap))
 }
 
@@ -126,11 +136,13 @@ fn expected(text: Str, shown: Str) -> Text {
 
 test "a reader sees what the model says" (seed: u64) {
   var rng = random.new(seed)
-  for _ in 0..10 {
-    var text = ""
-    for _ in 0..1 + rng.below(14) { text.add(pieces[rng.below(pieces.size)]) }
-    for shown in ["neither", "rude", "mean"] {
-      expect (text, seen(text, shown)) == (text, expected(text, shown))
+  for choices in [pieces, pieces_with_apostrophes] {
+    for _ in 0..10 {
+      var text = ""
+      for _ in 0..1 + rng.below(14) { text.add(choices[rng.below(choices.size)]) }
+      for shown in ["neither", "rude", "mean"] {
+        expect (text, seen(text, shown)) == (text, expected(text, shown))
+      }
     }
   }
 }

@@ -1,3 +1,4 @@
+import random
 import tasks
 import ./masking { Settings }
 
@@ -49,4 +50,55 @@ test "fragments are remembered for a minute" {
 
 test "a message can't finish a word that its sender's name began" {
   expect seen(["ob", "hi", "ob"], name: "dr_no") == ["**", "hi", "**"]
+}
+
+// ## Contractions
+
+fn pick(edit rng: random.Rng, choices: [Str]) -> Text { choices[rng.below(choices.size)] }
+
+// Returns any contraction with a gap after it, and a word that its last letters would begin.
+fn draw_contraction(edit rng: random.Rng) -> (Text, Text) {
+  var text = pick(edit rng, ["he", "oh, I", "Chris", "90", "Zoë", "Zoe\u{308}", "Юля", "who'd"])
+  text.add(pick(edit rng, ["'", "’"]))
+  ending = pick(edit rng, ["s", "t", "d", "m", "ll", "re", "ve"])
+  for letter in ending.chars {
+    text.add(pick(edit rng, ["{letter}", "{letter}".upper_ascii()]))
+  }
+
+  text.add(pick(edit rng, [" ", "  ", ", ", "-", "🎉", " '", "\n", "?\n\n"]))
+  (text, "{ending}unk")
+}
+
+// What a reader who blocks just this word sees of the text's lines.
+fn seen_blocking(word: Str, text: Str) -> Text {
+  var lists = Lists(), sender = Sender("kit"), messages = List<Text>()
+  expect lists.apply(:block("mean", word)) is none
+  for line in text.split('\n') {
+    :said(message) = sender.say(lists, line, Clock.monotonic()).event else panic("not a message")
+    messages.push(message.text_for(Settings()))
+  }
+
+  messages.join("\n")
+}
+
+test "clean words after any contraction arrive as typed" (seed: u64) {
+  var rng = random.new(seed)
+  (contraction, word) = draw_contraction(edit rng)
+  text = contraction + pick(edit rng, ["unk", "UNKS", "u n k", "un\nk"])
+  expect seen_blocking(word, text) == text
+}
+
+test "a blocked word after any contraction is masked, however it's disguised" (seed: u64) {
+  var rng = random.new(seed), disguised = ""
+  (contraction, word) = draw_contraction(edit rng)
+  for letter in word.chars {
+    if not disguised.is_empty() { disguised.add(pick(edit rng, ["", "", " ", ".", "'", "\n"])) }
+    plain: Text = "{letter}"
+    disguised.add(pick(edit rng, [plain, plain.upper_ascii(), plain.repeat(3), "{plain}\u{301}"]))
+  }
+
+  last_line = (disguised.find_last('\n') else -1) + 1
+  masked = disguised[last_line..].char_list().map(char => if char == ' ' { ' ' } else { '*' })
+  expect seen_blocking(word, contraction + disguised)
+    == contraction + disguised[..last_line] + Text.from_chars(masked)
 }
