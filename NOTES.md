@@ -2,6 +2,10 @@
 
 ## Open questions
 
+- **May a word that starts earlier run through the end of a contraction?** In `i'd iot`, the `'d` is
+  joined to the next word, but `idiot` starts at the `i`. Only starting at the end of a contraction
+  is ruled out, so this is masked. Otherwise `i'd i o t` would be a disguise that always works. The
+  price is that with `lice` blocked, `I'll ice it` is masked too, since a capital I passes for an l.
 - **Should the start of a split word be held back?** After `no` and then `ob`, the first line has
   already been read. Holding back every line that could begin a word would delay ordinary chat, so
   lines go out at once, and the piece that finishes the word is masked.
@@ -25,6 +29,8 @@
    settings did it.
 5. Only moderators change the lists, and a change that was confirmed survives a crash.
 6. My lines reach my own lobby only, in order, and a player who stops reading holds nobody up.
+7. The end of a contraction is never joined to the next word or line as the start of a blocked word.
+8. A blocked word that's typed after a contraction, plainly or in disguise, is still hidden from me.
 
 ## Other rules
 
@@ -32,6 +38,8 @@
   Other players' lines in between make no difference, and two players' lines are never joined.
 - A message also continues its sender's name, so `dr_no` can't say `ob`.
 - The endings that may follow a split word are s, es, ed, er, ers, ing, in and y. They aren't masked.
+- The end of a contraction is in plain letters, so `he'5 hit` and `he'ś hit` are masked. Invisible
+  characters in it make no difference. It ends at any symbol, even another apostrophe.
 - A category that's added later starts out hidden for everyone. A word in several categories is
   masked if any of them is hidden. The sender's own copy follows the sender's settings.
 - A masked name is explained once for each category, at the first post in which it's withheld.

@@ -67,6 +67,9 @@ gets `OK` or `ERR code explanation`, except that `SAY` gets the sender's own cop
 - **Spaces, punctuation and line breaks,** as in `n.o o b`, if the word starts where a word starts,
   and ends where one ends or before an ending such as `s` or `ing`. Across lines, the piece that
   finishes the word is masked.
+  Such a word never starts at the end of a contraction: `'` or `’` directly after a letter or digit,
+  then `s`, `t`, `d`, `m`, `ll`, `re` or `ve` in any case, and then the end of the word. So
+  `he's hit` arrives as typed. The limit is that `he's h i t` gets through too, as `hes h i t` does.
 - **An innocent word** only as a whole word, spelled as it's listed, in any case.
 
 Each character of a masked span becomes `*`, apart from its spaces. NOTES.md has the finer points.
@@ -84,10 +87,10 @@ These are proved, given what the scan found:
   the readers, and each is in a category that one of them blocks.
 
 The scan itself is only tested, by examples, generated disguises and a slow model: that is, finding
-blocked words, innocent words and fragments. So are putting a masked name and message together into
-a line, the wording of explanations and who gets them, that every post reaches its lobby in order,
-moderators' sign-in, and that confirmed edits survive a crash. test/load.py runs the built server
-with full lists and a full lobby.
+blocked words, innocent words, contractions and fragments. So are putting a masked name and message
+together into a line, the wording of explanations and who gets them, that every post reaches its
+lobby in order, moderators' sign-in, and that confirmed edits survive a crash. test/load.py runs the
+built server with full lists and a full lobby.
 
 ## The code
 

@@ -50,6 +50,22 @@ pub fn is_word_end(glyphs: [Glyph], at: Size) -> Bool {
   at == glyphs.size or glyphs[at].kind is :symbol
 }
 
+const contraction_ends: List<Text> = ["s", "t", "d", "m", "ll", "re", "ve"]
+
+// Whether the end of a contraction begins at this glyph, as it does at the "s" of "he's". Only the
+// plain letters count, in any case, and not their lookalikes.
+pub fn starts_contraction_end(typed: [Char], glyphs: [Glyph], at: Size) -> Bool {
+  if at < 2 or glyphs[at - 2].kind is :symbol { return false }
+  apostrophe = glyphs[at - 1].from
+  if typed[apostrophe] is not '\'' | '’' { return false }
+
+  var end = at
+  while not is_word_end(glyphs, end) { end += 1 }
+  rest = typed[apostrophe + 1..glyphs[end - 1].to]
+  visible = rest.filter(char => not unicode.is_default_ignorable(char))
+  contraction_ends.has(Text.from_chars(visible).lower_ascii())
+}
+
 // What's left of a character without its case, its styling and its accents.
 fn plain_parts(char: Char) -> List<Char> {
   if Int(char) < 128 { return [char.lower_ascii()] }

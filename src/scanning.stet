@@ -9,7 +9,8 @@ import ./lists { Lists }
 import ./masking { Finding, Scanned }
 
 // A word that's typed in one piece counts wherever it is. One with gaps has to start where a word
-// starts and end where one ends, or "was sad" and "this hit" would be masked.
+// starts and end where one ends, or "was sad" and "this hit" would be masked. Nor can it start at
+// the end of a contraction, or "he's hit" would be.
 type Shape =
   | inside_word  // It began in the middle of a word, so it can't have gaps.
   | unbroken     // It began at the start of a word, and has had no gap yet.
@@ -56,7 +57,9 @@ pub fn scan(lists: Lists, text: Str, earlier: Fragments = Fragments()) -> (Scann
   for attempt in earlier.attempts { attempts.add(attempt, before_this_line) }
 
   for at, glyph in line {
-    attempts = attempts.after(lists, glyph, glyphs.starts_word(line, at))
+    starts_word = glyphs.starts_word(line, at)
+    can_have_gaps = starts_word and not glyphs.starts_contraction_end(typed, line, at)
+    attempts = attempts.after(lists, glyph, starts_word, can_have_gaps)
     for attempt, start in attempts.starts {
       began_earlier = start == before_this_line
       from = if began_earlier { 0 } else { start }
@@ -72,11 +75,18 @@ pub fn scan(lists: Lists, text: Str, earlier: Fragments = Fragments()) -> (Scann
   (Scanned(typed, findings, innocents.is_protected), Fragments { attempts: Set.of(unfinished) })
 }
 
-fn Attempts.after(self, lists: Lists, glyph: Glyph, starts_word: Bool) -> Attempts {
+// `can_have_gaps` is about a word that begins at this glyph.
+fn Attempts.after(
+  self,
+  lists: Lists,
+  glyph: Glyph,
+  starts_word: Bool,
+  can_have_gaps: Bool,
+) -> Attempts {
   var next = Attempts {}
   fresh = Attempt {
     letters: "",
-    shape: if starts_word { :unbroken } else { :inside_word },
+    shape: if can_have_gaps { :unbroken } else { :inside_word },
     is_number: true,
   }
 

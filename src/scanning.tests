@@ -94,6 +94,10 @@ test "an innocent phrase counts only as it's listed" {
   expect seen("Hell Pass, hell passed") == "Hell Pass, **** p***ed"
 }
 
+test "an innocent word can be the end of a contraction" {
+  expect scan(lists_of(["BLOCK rude ass", "ALLOW s"]), "as's").0.text_for(Settings()) == "***s"
+}
+
 test "an innocent word can't be used as cover" {
   expect seen("dumbass classhat") == "dumb*** cl******"
   expect seen("cl ass, asss") == "cl ***, ****"

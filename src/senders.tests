@@ -58,9 +58,12 @@ fn pick(edit rng: random.Rng, choices: [Str]) -> Text { choices[rng.below(choice
 
 // Returns any contraction with a gap after it, and a word that its last letters would begin.
 fn draw_contraction(edit rng: random.Rng) -> (Text, Text) {
-  var text = pick(edit rng, ["he", "oh, I", "Chris", "90", "Zoë", "Zoe\u{308}", "Юля", "who'd"])
-  text.add(pick(edit rng, ["'", "’"]))
   ending = pick(edit rng, ["s", "t", "d", "m", "ll", "re", "ve"])
+
+  // A capital I passes for an l, so the word would begin there, and not at the "ll".
+  pronoun = if ending == "ll" { "oh, i" } else { "oh, I" }
+  var text = pick(edit rng, ["he", pronoun, "Chris", "90", "Zoë", "Zoe\u{308}", "Юля", "who'd"])
+  text.add(pick(edit rng, ["'", "’"]))
   for letter in ending.chars {
     text.add(pick(edit rng, ["{letter}", "{letter}".upper_ascii()]))
   }
@@ -101,4 +104,33 @@ test "a blocked word after any contraction is masked, however it's disguised" (s
   masked = disguised[last_line..].char_list().map(char => if char == ' ' { ' ' } else { '*' })
   expect seen_blocking(word, contraction + disguised)
     == contraction + disguised[..last_line] + Text.from_chars(masked)
+}
+
+test "what only looks like a contraction can still start a word with gaps" {
+  start =
+    each("'s", "he 's", "he''s", "he`s", "he'5", "he'$", "he'ѕ", "he'ś", "he's\u{301}", "he'ss")
+  expect seen_blocking("shit", "{start} hit").ends_with("* ***")
+  expect seen_blocking("shit", "he\n's hit") == "he\n'* ***"
+  expect seen_blocking("lunk", "he'l unk") == "he'* ***"
+}
+
+test "invisible characters make no difference to a contraction" {
+  text = each("he\u{200b}'s hit", "he'\u{200b}s hit", "he's\u{200b} hit")
+  expect seen_blocking("shit", text) == text
+  expect seen_blocking("shit", "he's\u{200b}h it") == "he'*** **"
+}
+
+test "a first letter doesn't stretch into the end of a contraction" {
+  expect seen_blocking("shit", "S's hit") == "S's hit"
+}
+
+test "a word in one piece can start at the end of a contraction" {
+  expect seen_blocking("shit", "he's#it") == "he'****"
+}
+
+test "a word that starts earlier can run through the end of a contraction" {
+  expect seen_blocking("bastard", "b'a's't'a'r'd") == "*************"
+  expect seen_blocking("idiot", "i'd iot") == "*** ***"
+  expect seen_blocking("llunk", "oh, I'lL, unk") == "oh, ***** ***"
+  expect seen_blocking("lice", "I'll ice it, we'll ice it") == "**** *** it, we'll ice it"
 }
