@@ -6,23 +6,14 @@
   joined to the next word, but `idiot` starts at the `i`. Only starting at the end of a contraction
   is ruled out, so this is masked. Otherwise `i'd i o t` would be a disguise that always works. The
   price is that with `lice` blocked, `I'll ice it` is masked too, since a capital I passes for an l.
-- **Should the start of a split word be held back?** After `no` and then `ob`, the first line has
-  already been read. Holding back every line that could begin a word would delay ordinary chat, so
-  lines go out at once, and the piece that finishes the word is masked.
-- **When is a word with spaces in it the word?** `no ob` should be caught, and `no objection` and
-  `piano oboe` should not. So a split word has to start where a word starts and end where one ends.
-  The price is that `xn o o b` isn't recognized.
-- **Which wins, where a blocked word and an innocent one overlap?** SPEC.md promises both. The
-  innocent word stays, and the rest of the blocked one is masked: `dum bass` becomes `*** bass`. But
-  if no letter would be left to mask, as when `dum` has gone out and the next line is `bass`, the
-  innocent word is masked, for every category that's found in it.
 
 ## Rules that always hold
 
 1. I'm never shown a recognized word from a category that I block, whether it's in a message or in
    a name, disguised, or split across lines.
-2. A listed innocent word reaches me intact, even if it contains a blocked one. The only
-   exception is the overlap above.
+2. A listed innocent word reaches me intact, even if it contains a blocked one. The only exception
+   is that where keeping it would show the whole of a blocked word that reaches outside it, the mask
+   wins.
 3. Whatever isn't masked reaches me exactly as it was typed. Other people's settings don't change
    my copy.
 4. When something of mine is withheld, I'm told why, and nobody else is. Nobody is told whose
@@ -31,12 +22,15 @@
 6. My lines reach my own lobby only, in order, and a player who stops reading holds nobody up.
 7. The end of a contraction is never joined to the next word or line as the start of a blocked word.
 8. A blocked word that's typed after a contraction, plainly or in disguise, is still hidden from me.
+9. Lines are never held back, and the piece that finishes a split word is masked.
+10. A word with gaps starts where a word starts, and ends where one ends or before a listed ending.
 
 ## Other rules
 
 - A line continues the sender's last one if it comes within 60 seconds, on the same connection.
   Other players' lines in between make no difference, and two players' lines are never joined.
 - A message also continues its sender's name, so `dr_no` can't say `ob`.
+- Where the mask wins over an innocent word, that word is masked for every category found in it.
 - The endings that may follow a split word are s, es, ed, er, ers, ing, in and y. They aren't masked.
 - The end of a contraction is in plain letters, so `he'5 hit` and `he'ś hit` are masked. Invisible
   characters in it make no difference. It ends at any symbol, even another apostrophe.

@@ -65,12 +65,19 @@ gets `OK` or `ERR code explanation`, except that `SAY` gets the sender's own cop
   it's listed itself.
 - **Stretched letters,** as in `nooooob`. A first or last letter doesn't stretch into the next word.
 - **Spaces, punctuation and line breaks,** as in `n.o o b`, if the word starts where a word starts,
-  and ends where one ends or before an ending such as `s` or `ing`. Across lines, the piece that
-  finishes the word is masked.
-  Such a word never starts at the end of a contraction: `'` or `’` directly after a letter or digit,
-  then `s`, `t`, `d`, `m`, `ll`, `re` or `ve` in any case, and then the end of the word. So
-  `he's hit` arrives as typed. The limit is that `he's h i t` gets through too, as `hes h i t` does.
+  and ends where one ends or before an ending such as `s` or `ing`. Lines are never held back, so
+  across lines it's the piece that finishes the word that's masked.
 - **An innocent word** only as a whole word, spelled as it's listed, in any case.
+
+A word with gaps, line breaks included, never starts at the end of a contraction. That's `'` or `’`
+directly after a letter or digit, then `s`, `t`, `d`, `m`, `ll`, `re` or `ve` in any case, and then
+the end of the word. So `he's hit` arrives as typed. The limit is that `he's h i t` gets through
+too, as `hes h i t` does. Anywhere else, an apostrophe is a gap.
+
+**For moderators: `ALLOW` doesn't always keep a word intact.** Where keeping an innocent word would
+show the whole of a blocked word that reaches outside it, the mask wins. With `dumbass` blocked and
+`bass` allowed, `dum bass` arrives as `*** bass`. But once the line `dum` has gone out, the line
+`bass` arrives as `****`.
 
 Each character of a masked span becomes `*`, apart from its spaces. NOTES.md has the finer points.
 
