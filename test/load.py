@@ -106,7 +106,7 @@ try:
     timed("reading them back", read_lists)
     lobby = join_lobby()
     timed("a message from each player", lambda: everyone_speaks(lobby))
-    for awkward in ["1", "1 ", "|", "i ", "$1|@(3+", "\ufdfa", "\u0301"]:
+    for awkward in ["1", "1 ", "|", "i ", "$1|@(3+", "1'll ", "\ufdfa", "\u0301"]:
         timed(f"a message of {awkward!a}", lambda: say_awkwardly(lobby[0], awkward))
     server.terminate()
     assert server.wait(30) == 0
