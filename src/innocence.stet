@@ -24,6 +24,8 @@ pub fn find(lists: Lists, typed: [Char], line: [Glyph]) -> Innocents {
   Innocents { spans, is_listed, is_protected: is_listed }
 }
 
+pub fn Innocents.has(self, glyph: Glyph) -> Bool { @is_listed[glyph.from] }
+
 // An innocent word excuses a blocked one that it contains, and stays intact when it's a piece of a
 // longer one. But where that would leave no letter of the longer one to mask, as when "dum" is
 // followed by the line "bass", it's overruled.

@@ -28,13 +28,18 @@ data Attempt {
 
 const before_this_line = -1
 
-// Each attempt, and the character at which it began. Equal attempts have the same future, so only
-// the one that began first is kept.
-type Attempts { starts: Map<Attempt, Int> = Map() }
+// Equal attempts have the same future, so they're kept as one, which began at the character
+// `first`. One that began later still matters if all of its letters are in innocent words, since
+// masking the earlier letters would leave it whole, as in "* lick me". The earliest such is
+// `first_covered`.
+data Start { first: Int, first_covered: Int? }
 
-fn Attempts.add(edit self, take attempt: Attempt, from: Int) {
-  edit start = @starts.get_or_insert(attempt, from)
-  start = min(start, from)
+type Attempts { starts: Map<Attempt, Start> = Map() }
+
+fn Attempts.add(edit self, take attempt: Attempt, start: Start) {
+  edit kept = @starts.get_or_insert(attempt, start)
+  kept.first = min(kept.first, start.first)
+  if start.first_covered is some(at) { kept.first_covered = min(kept.first_covered else at, at) }
 }
 
 // The unfinished words that some text ends with. There are never more of them than the lists have
@@ -54,18 +59,22 @@ pub fn scan(lists: Lists, text: Str, earlier: Fragments = Fragments()) -> (Scann
   line = glyphs.of(typed)
   var innocents = innocence.find(lists, typed, line)
   var attempts = Attempts {}, findings = List<Finding>()
-  for attempt in earlier.attempts { attempts.add(attempt, before_this_line) }
+  for attempt in earlier.attempts {
+    attempts.add(attempt, Start { first: before_this_line, first_covered: before_this_line })
+  }
 
   for at, glyph in line {
     starts_word = glyphs.starts_word(line, at)
     can_have_gaps = starts_word and not glyphs.starts_contraction_end(typed, line, at)
-    attempts = attempts.after(lists, glyph, starts_word, can_have_gaps)
+    attempts = attempts.after(lists, glyph, starts_word, can_have_gaps, innocents.has(glyph))
     for attempt, start in attempts.starts {
-      began_earlier = start == before_this_line
-      from = if began_earlier { 0 } else { start }
       for category in attempt.finished_categories(lists, line, at + 1) {
-        finding = Finding { category, from, to: glyph.to, began_earlier }
+        finding = finding_of(category, start.first, glyph.to)
         innocents.overrule_if_cover(finding, line)
+        if start.first_covered is some(later) and later != start.first {
+          innocents.overrule_if_cover(finding_of(category, later, glyph.to), line)
+        }
+
         add_finding(edit findings, finding)
       }
     }
@@ -75,6 +84,11 @@ pub fn scan(lists: Lists, text: Str, earlier: Fragments = Fragments()) -> (Scann
   (Scanned(typed, findings, innocents.is_protected), Fragments { attempts: Set.of(unfinished) })
 }
 
+fn finding_of(category: Str, start: Int, to: Size) -> Finding {
+  began_earlier = start == before_this_line
+  Finding { category, from: if began_earlier { 0 } else { start }, to, began_earlier }
+}
+
 // `can_have_gaps` is about a word that begins at this glyph.
 fn Attempts.after(
   self,
@@ -82,6 +96,7 @@ fn Attempts.after(
   glyph: Glyph,
   starts_word: Bool,
   can_have_gaps: Bool,
+  is_innocent: Bool,
 ) -> Attempts {
   var next = Attempts {}
   fresh = Attempt {
@@ -90,14 +105,17 @@ fn Attempts.after(
     is_number: true,
   }
 
-  next.add_extensions(lists, fresh, glyph, glyph.from)
+  here = Start { first: glyph.from, first_covered: if is_innocent { glyph.from } else { none } }
+  next.add_extensions(lists, fresh, glyph, here)
 
-  for attempt, from in @starts {
-    next.add_extensions(lists, attempt, glyph, from)
+  keeps_cover = is_innocent or glyph.kind is :symbol
+  for attempt, so_far in @starts {
+    start = if keeps_cover { so_far } else { Start { ..so_far, first_covered: none } }
+    next.add_extensions(lists, attempt, glyph, start)
     if glyph.kind is :symbol {
-      if attempt.after_gap() is some(waiting) { next.add(waiting, from) }
+      if attempt.after_gap() is some(waiting) { next.add(waiting, start) }
     } else if attempt.is_stretched_by(glyph, starts_word) {
-      next.add(Attempt { ..attempt, is_number: attempt.is_number and glyph.kind is :digit }, from)
+      next.add(Attempt { ..attempt, is_number: attempt.is_number and glyph.kind is :digit }, start)
     }
   }
 
@@ -105,12 +123,14 @@ fn Attempts.after(
 }
 
 // Adds an attempt for each reading of the glyph that keeps `attempt` on course for a listed word.
-fn Attempts.add_extensions(edit self, lists: Lists, attempt: Attempt, glyph: Glyph, from: Int) {
+fn Attempts.add_extensions(edit self, lists: Lists, attempt: Attempt, glyph: Glyph, start: Start) {
   shape: Shape = if attempt.shape is :after_gap { :split } else { attempt.shape }
   is_number = attempt.is_number and glyph.kind is :digit
   for reading in glyph.readings {
     letters: Text = "{attempt.letters}{reading}"
-    if lists.has_spelling_that_starts(letters) { @add(Attempt { letters, shape, is_number }, from) }
+    if lists.has_spelling_that_starts(letters) {
+      @add(Attempt { letters, shape, is_number }, start)
+    }
   }
 }
 

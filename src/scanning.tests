@@ -109,6 +109,13 @@ test "a blocked phrase is masked around an innocent word" {
   expect seen("as $") == "as *"
 }
 
+test "a letter put in front doesn't let innocent words spell out a blocked one" {
+  lists = lists_of(["BLOCK rude lick me", "ALLOW lick", "ALLOW me"])
+  (typed, wanted) =
+    each(("lick me", "**** **"), ("l lick me", "* **** **"), ("|lick me", "***** **"))
+  expect scan(lists, typed).0.text_for(Settings()) == wanted
+}
+
 test "findings of one category that overlap become one" {
   var findings = List<Finding>()
   for (category, from, to) in [("a", 1, 3), ("a", 3, 5), ("b", 3, 5), ("a", 2, 6), ("a", 6, 7)] {
