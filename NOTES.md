@@ -31,6 +31,7 @@
   Other players' lines in between make no difference, and two players' lines are never joined.
 - A message also continues its sender's name, so `dr_no` can't say `ob`.
 - Where the mask wins over an innocent word, that word is masked for every category found in it.
+- An invisible character before or after an innocent word leaves it innocent. One inside it doesn't.
 - The endings that may follow a split word are s, es, ed, er, ers, ing, in and y. They aren't masked.
 - The end of a contraction is in plain letters, so `he'5 hit` and `he'ś hit` are masked. Invisible
   characters in it make no difference. It ends at any symbol, even another apostrophe.

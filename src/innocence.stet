@@ -1,5 +1,6 @@
 // Finds the listed innocent words in a line. They count only as whole words, spelled as they're
 // listed, because any leeway here would be a way to smuggle a blocked word past the masks.
+import unicode
 import ./glyphs { Glyph }
 import ./lists { Lists }
 import ./masking { Finding }
@@ -53,11 +54,21 @@ fn end_of_longest(lists: Lists, typed: [Char], rest: [Glyph]) -> Size? {
   for last, glyph in rest {
     if glyph.kind is :symbol or not glyphs.is_word_end(rest, last + 1) { continue }
 
-    var phrase = ""
-    for char in typed[rest[0].from..glyph.to] { phrase.push_char(char) }
+    // Invisible characters after a word aren't part of its spelling, unless it's listed with them.
+    whole = typed[rest[0].from..glyph.to]
+    visible = without_invisible_end(whole)
+    phrase = Text.from_chars(visible)
     if not lists.has_innocent_that_starts(phrase) { break }
-    if lists.is_innocent(phrase) { end = glyph.to }
+    if lists.is_innocent(phrase)
+        or (visible.size < whole.size and lists.is_innocent(Text.from_chars(whole))) {
+      end = glyph.to
+    }
   }
 
   end
+}
+
+fn without_invisible_end(chars: [Char]) -> [Char] {
+  last = chars.find_last_where(char => not unicode.is_default_ignorable(char)) else -1
+  chars[..last + 1]
 }

@@ -89,6 +89,16 @@ test "an innocent word stays intact, and a blocked one beside it doesn't" {
   expect seen("assécher asse\u{301}cher assecher") == "assécher asse\u{301}cher ***echer"
 }
 
+test "an invisible character spoils an innocent word from inside, but not from beside it" {
+  beside = each("class\u{200b}", "\u{200b}class", "a \u{200b}class\u{fe0f}\u{200b}!")
+  expect seen(beside) == beside
+  expect seen("c\u{200b}lass class\u{200b}y") == "c\u{200b}l*** cl****y"
+
+  listed = "class\u{200d}"
+  expect scan(lists_of(["BLOCK rude ass", "ALLOW {listed}"]), listed).0.text_for(Settings())
+    == listed
+}
+
 test "an innocent phrase counts only as it's listed" {
   expect seen("he'll He’ll he ll") == "he'll He’ll ** **"
   expect seen("Hell Pass, hell passed") == "Hell Pass, **** p***ed"
