@@ -6,6 +6,13 @@
   joined to the next word, but `idiot` starts at the `i`. Only starting at the end of a contraction
   is ruled out, so this is masked. Otherwise `i'd i o t` would be a disguise that always works. The
   price is that with `lice` blocked, `I'll ice it` is masked too, since a capital I passes for an l.
+- **Is a word recognized if it's blocked between its pieces?** A fragment is remembered only if it
+  began some word that was blocked when it was sent. So after `no`, and then `BLOCK mean noob`, the
+  line `ob` gets through, unless a word such as `nope` was blocked already. The sender could have
+  said the whole word a moment before, and catching it would mean keeping and rescanning old lines.
+- **Should a symbol stretch a letter?** A repeated symbol counts as a gap, so `cr@@p` is masked, but
+  by rule 10 `xcr@@px` isn't, though `xcr@px` and `xcraapx` are. Otherwise `sushi!!time` would be
+  masked too.
 
 ## Rules that always hold
 

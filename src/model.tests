@@ -3,6 +3,7 @@
 import random
 import ./lists { Lists }
 import ./masking { Settings }
+import ./protocol { Name }
 import ./senders { Sender }
 
 const blocked: List<(Text, Text)> = [
@@ -46,6 +47,7 @@ table looks(char: Char) -> Text {
   '\u{200b}' or '\u{308}'        => ""
   'A' or 'ä' or 'Ä' or '\u{430}' => "a"
   'B' or '𝐛'                     => "b"
+  'L'                            => "l"
   'S'                            => "s"
   'ß'                            => "ss"
   'ﬆ'                            => "st"
@@ -178,38 +180,117 @@ fn innocent_places(words: Words, typed: [Char], signs: [Sign]) -> List<Place> {
   places
 }
 
-fn expected(words: Words, text: Str, shown: Str) -> Text {
-  typed = text.char_list()
+// A name or a message, and the lists as they were when it was sent.
+data Line { text: Text, words: Words }
+
+// The part of a blocked word that's in the line that finishes it.
+data Piece { category: Text, place: Place, began_earlier: Bool, overrules: Bool }
+
+// A fragment is remembered only if it began some word that was blocked when it was sent.
+fn is_remembered(lines: [Line], used: [Sign], word: [Char], roles: [Role]) -> Bool {
+  every i, role in roles {
+    so_far = word[..roles[..i + 1].count(earlier => earlier is :next_letter)]
+    line = lines[lines.size - 1 - used[i..].count(sign => sign.look == '\n')]
+    role is not :next_letter
+      or line.words.blocked.any(
+        ((_, entry)) => letters_of(entry).first_items(so_far.size) == so_far
+      )
+  }
+}
+
+// The blocked words that the last of these lines finishes.
+fn pieces_in_last(lines: [Line]) -> List<Piece> {
+  Line { text, words } = lines[lines.size - 1]
+  typed = lines.map(line => line.text).join("\n").char_list()
+  line_start = typed.size - text.char_count()
   signs = signs_of(typed)
   innocents = innocent_places(words, typed, signs)
-  var blocked_at = Set<Int>(), overruled_at = Set<Int>()
+  var found = List<Piece>()
   for (category, entry) in words.blocked {
     word = letters_of(entry)
     for start in 0..signs.size {
       for roles in readings(signs, start, word, []) {
-        if not counts(typed, signs, start, word, roles) { continue }
         used = signs[start..start + roles.size]
         (first, last) = (used[0], used[used.size - 1])
-        from = max(first.from, (typed[..last.to].find_last_where(char => char == '\n') else -1) + 1)
-        piece = List.filled_by(last.to - from, i => from + i)
-        if category != shown { blocked_at.extend(piece) }
+        if last.from < line_start or not counts(typed, signs, start, word, roles) { continue }
+        if not is_remembered(lines, used, word, roles) { continue }
 
         is_excused = innocents.any(place => place.covers(first.from) and place.covers(last.to - 1))
         letters = used.filter(sign => is_alphanumeric(sign.look)) + [first, last]
-        would_show =
-          letters.all(sign => sign.from < from or innocents.any(place => place.covers(sign.from)))
-        if would_show and not is_excused { overruled_at.extend(piece) }
+        would_show = letters.all(
+          sign => sign.from < line_start or innocents.any(place => place.covers(sign.from))
+        )
+        found.push(Piece {
+          category,
+          place: Place { from: max(first.from - line_start, 0), to: last.to - line_start },
+          began_earlier: first.from < line_start,
+          overrules: would_show and not is_excused,
+        })
       }
     }
   }
 
-  var output = copy typed
-  for at in blocked_at {
-    is_innocent = innocents.any(place => place.covers(at)) and not overruled_at.has(at)
-    if typed[at] != ' ' and not is_innocent { output[at] = '*' }
+  found
+}
+
+// Each message in a run continues both the one before it and its sender's name.
+fn pieces_in_message(name: Str, run: [Line]) -> List<Piece> {
+  var found = List<Piece>()
+  for first, line in run {
+    found.append(pieces_in_last([Line { text: name, words: line.words }] + run[first..]))
+  }
+
+  found
+}
+
+// The characters of a piece that are masked for a reader who blocks it.
+fn masked_at(line: Line, found: [Piece], piece: Place) -> List<Int> {
+  typed = line.text.char_list()
+  innocents = innocent_places(line.words, typed, signs_of(typed))
+  List.filled_by(piece.to - piece.from, i => piece.from + i).filter(at => {
+    is_overruled = found.any(other => other.overrules and other.place.covers(at))
+    typed[at] != ' ' and (is_overruled or not innocents.any(place => place.covers(at)))
+  })
+}
+
+fn copy_of(line: Line, found: [Piece], shown: Str) -> Text {
+  var output = line.text.char_list()
+  for piece in found.filter(it => it.category != shown) {
+    for at in masked_at(line, found, piece.place) { output[at] = '*' }
   }
 
   Text.from_chars(output)
+}
+
+// What the sender is told of a category that someone blocks. Pieces that overlap are one range.
+fn explanation_of(line: Line, found: [Piece], category: Str) -> Text? {
+  own = found.filter(piece => piece.category == category)
+  var ranges = List<Place>()
+  for piece in own.sorted_by(it => it.place.from) {
+    if edit ranges.last() is some(range) and piece.place.from < range.to {
+      range.to = max(range.to, piece.place.to)
+    } else {
+      ranges.push(piece.place)
+    }
+  }
+
+  ranges.retain(range => not masked_at(line, found, range).is_empty())
+  began_earlier = (try ranges.first()).from == 0 and own.any(piece => piece.began_earlier)
+  places = ranges.map(range => "{range.from + 1}-{range.to}").join(",")
+  more = if began_earlier {
+    " It finishes a word that your last line or your name began."
+  } else {
+    ""
+  }
+
+  "WITHHELD {category} {places} Masked for players who hide this category.{more}\n"
+}
+
+fn expected(words: Words, text: Str, shown: Str) -> Text {
+  lines = text.split('\n').map(message => Line { text: message, words })
+  List
+    .filled_by(lines.size, i => copy_of(lines[i], pieces_in_last(lines[..i + 1]), shown))
+    .join("\n")
 }
 
 // ## Drawn words and lines
@@ -295,6 +376,17 @@ fn draw_text(edit rng: random.Rng, words: [Text]) -> Text {
   text
 }
 
+// Breaks drawn text anywhere, even between a letter and its accent.
+fn draw_lines(edit rng: random.Rng, words: [Text]) -> List<Text> {
+  var text = ""
+  for char in draw_text(edit rng, words).chars {
+    text.push_char(char)
+    if rng.chance(0.2) { text.push('\n') }
+  }
+
+  text.split('\n').map(line => copy line)
+}
+
 // ## The tests
 
 test "a reader sees what the model says" (seed: u64) {
@@ -330,6 +422,63 @@ test "the model agrees on drawn lists, with accents, ligatures and invisible cha
 fn expect_agreement(words: Words, text: Str) {
   for shown in ["neither", "rude", "mean"] {
     expect (words, text, seen(words, text, shown)) == (words, text, expected(words, text, shown))
+  }
+}
+
+// Puts a word on a list, or takes it off, in both the real lists and the model's.
+fn draw_edit(edit rng: random.Rng, word: Str, edit lists: Lists, edit words: Words) {
+  category: Text = pick(edit rng, ["rude", "mean"])
+  if words.innocent.has(word) {
+    words.innocent.retain(entry => entry != word)
+    expect lists.apply(:disallow(word)) is none
+  } else if words.blocked.has((category, word)) {
+    words.blocked.retain(entry => entry != (category, word))
+    expect lists.apply(:unblock(category, word)) is none
+  } else if words.blocked.any(entry => entry.1 == word) or rng.chance(0.6) {
+    words.blocked.push((category, word))
+    expect lists.apply(:block(category, word)) is none
+  } else {
+    words.innocent.push(word)
+    expect lists.apply(:allow(word)) is none
+  }
+}
+
+const names: List<Name> = ["kit", "a", "4", "x_As", "xa", "b4ss", "bass", "s_a_", "L", "a_b"]
+
+test "the model agrees on whole chats, with names, pauses and edits between lines" (seed: u64) {
+  var rng = random.new(seed)
+  for _ in 0..10 {
+    name = pick(edit rng, names)
+    chosen = rng.sample(vocabulary, 6).map(word => entry_key(word))
+    var lists = Lists(), sender = Sender(name), now = Clock.monotonic()
+    var words = Words {}, run = List<Line>()
+    for word in chosen { draw_edit(edit rng, word, edit lists, edit words) }
+
+    for text in draw_lines(edit rng, chosen) {
+      while rng.chance(0.3) {
+        draw_edit(edit rng, pick(edit rng, chosen), edit lists, edit words)
+      }
+
+      pause = pick(edit rng, [0s, 1s, 40s, 60s, 60_001ms])
+      now += pause
+      if pause > 60s { run.clear() }
+
+      (name_line, line) = (Line { text: name, words }, Line { text, words })
+      run.push(line)
+      (in_name, found) = (pieces_in_last([name_line]), pieces_in_message(name, run))
+      post = sender.say(lists, text, now)
+      for shown in ["neither", "rude", "mean"] {
+        var settings = Settings()
+        settings.set_blocked(shown, false)
+        wanted: Text = "MSG {copy_of(name_line, in_name, shown)} {copy_of(line, found, shown)}\n"
+        expect (run, post.line_for(settings)) == (run, wanted)
+
+        told = sender.explain(post, [settings]).filter(it => not it.contains("Your name"))
+        hidden = ["mean", "rude"].filter(category => category != shown)
+        expect (name, run, told.sorted())
+          == (name, run, hidden.filter_map(category => explanation_of(line, found, category)))
+      }
+    }
   }
 }
 

@@ -59,6 +59,10 @@ test "letters may be stretched, but not dropped" {
   expect seen("nob as") == "nob as"
 }
 
+test "a repeated symbol is a gap, and not a stretched letter" {
+  expect seen("cr@@p xcr@px xcraapx xcr@@px") == "***** x****x x*****x xcr@@px"
+}
+
 test "spaces and punctuation may be inserted" {
   expect seen("you n o o b") == "you * * * *"
   expect seen("no   ob!") == "**   **!"

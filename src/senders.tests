@@ -1,6 +1,7 @@
 import random
 import tasks
 import ./masking { Settings }
+import ./protocol { ListEdit }
 
 // What a reader who blocks everything sees of lines that are sent `pause` apart.
 fn seen(lines: [Str], name: Name = "kit", pause: Duration = 1s) -> List<Text> {
@@ -50,6 +51,35 @@ test "fragments are remembered for a minute" {
 
 test "a message can't finish a word that its sender's name began" {
   expect seen(["ob", "hi", "ob"], name: "dr_no") == ["**", "hi", "**"]
+}
+
+// ## Edits between lines
+
+// What a reader sees of "ob", if it follows "no" and these edits.
+fn seen_after_edits(blocked_at_first: Str, edits: [ListEdit]) -> Text {
+  var lists = Lists(), sender = Sender("kit")
+  expect lists.apply(:block("mean", blocked_at_first)) is none
+  _ = sender.say(lists, "no", Clock.monotonic())
+  for list_edit in edits { expect lists.apply(list_edit) is none }
+  sender.say(lists, "ob", Clock.monotonic()).line_for(Settings())
+}
+
+test "an edit between two pieces doesn't let a word through that was blocked all along" {
+  edits: List<ListEdit> = each(
+    [:allow("no"), :allow("ob")],
+    [:block("rude", "noob"), :unblock("mean", "noob")],
+    [:block("mean", "nope"), :unblock("mean", "nope")],
+  )
+  expect seen_after_edits("noob", edits) == "MSG kit **\n"
+}
+
+test "a word that's unblocked between its pieces is shown" {
+  expect seen_after_edits("noob", [:unblock("mean", "noob")]) == "MSG kit ob\n"
+}
+
+test "a word that's blocked between its pieces is caught if another word began the same way" {
+  expect seen_after_edits("nope", [:block("mean", "noob")]) == "MSG kit **\n"
+  expect seen_after_edits("loser", [:block("mean", "noob")]) == "MSG kit ob\n"
 }
 
 // ## Contractions
