@@ -70,6 +70,16 @@ fn State.deliver(edit self, edit tx: Tx, readers: [Player], post: Post) -> List<
     any reader in readers { reader.id == id and lines == post.line_for(reader.settings) }
   }
 
+  // Nobody is skipped or sent it twice: the nth copy goes to the nth reader.
+  claim State.tell.calls.size == readers.size
+  claim before State.tell(_, _, id, _) { readers.get(State.tell.calls.size)?.id == id }
+
+  // The sender's explanation is for just the settings that the readers have.
+  claim every reader in readers { result.has(reader.settings) }
+  claim every settings in result {
+    any reader in readers { reader.settings == settings }
+  }
+
   var copies = Copies(post)
   for reader in readers { @tell(edit tx, reader.id, copies.line_for(reader.settings)) }
   copies.audience()
@@ -91,6 +101,12 @@ pub fn State.set_blocked(edit self, seat: Seat, category: Str, is_blocked: Bool)
 // ## Outboxes
 
 pub fn State.tell(edit self, edit tx: Tx, id: PlayerId, lines: Str) {
+  claim every other: PlayerId {
+    other == id or @outboxes.get(other) == (old @outboxes).get(other)
+  }
+
+  claim @outboxes.at(id).is_last or @outboxes.at(id).text == (old @outboxes).at(id).text + lines
+
   edit outbox = @outboxes.at_to_edit(id)
   if outbox.is_last { return }
   outbox.is_last = outbox.text.size + lines.size > max_outbox_size

@@ -6,6 +6,14 @@ pub type Event = joined | left | said(Scanned)
 pub data Post { name: Scanned, event: Event }
 
 pub fn Post.line_for(self, settings: Settings) -> Text {
+  // A line holds this reader's copies of the name and the message, and nothing else that was typed.
+  spec shown_name = @name.text_for(settings)
+  claim match @event {
+    :joined => result == "JOINED " + shown_name + "\n"
+    :left => result == "LEFT " + shown_name + "\n"
+    :said(message) => result == "MSG " + shown_name + " " + message.text_for(settings) + "\n"
+  }
+
   name = @name.text_for(settings)
   match @event {
     :joined => "JOINED {name}\n"
@@ -32,4 +40,10 @@ pub fn Copies.line_for(edit self, settings: Settings) -> Text {
 }
 
 // Each combination of settings that a copy was made for.
-pub fn Copies.audience(self) -> List<Settings> { @lines.keys() }
+pub fn Copies.audience(self) -> List<Settings> {
+  claim every settings: Settings { result.has(settings) == @was_made_for(settings) }
+
+  @lines.keys()
+}
+
+pub spec fn Copies.was_made_for(self, settings: Settings) -> Bool { @lines.has(settings) }
