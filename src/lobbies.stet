@@ -27,6 +27,45 @@ pub type State {
   outboxes: Table<PlayerId, Outbox> = Table(),
   join_count: Int = 0,
 }
+  // An id has at most one seat, in one lobby.
+  claim every lobby: Text {
+    every player in players_in(@lobbies, lobby) { Int(player.id) < @join_count }
+  }
+  claim every lobby: Text { has_distinct_ids(players_in(@lobbies, lobby)) }
+  claim every one: Text {
+    every other: Text {
+      every player in players_in(@lobbies, one) {
+        one == other or not has_id(players_in(@lobbies, other), player.id)
+      }
+    }
+  }
+
+spec fn players_in(lobbies: Table<Text, List<Player>>, lobby: Text) -> [Player] {
+  if lobbies.get(lobby) is some(players) { players } else { [] }
+}
+
+spec fn has_id(players: [Player], id: PlayerId) -> Bool {
+  any player in players { player.id == id }
+}
+
+spec fn has_distinct_ids(players: [Player]) -> Bool {
+  every j in 0..players.size {
+    every i in 0..j { players[i].id != players[j].id }
+  }
+}
+
+// An outbox gains the lines after all that it held. If they don't fit, its player is told that
+// they're too slow, and is sent nothing more.
+spec fn has_gained(before: Outbox?, after: Outbox?, lines: Str) -> Bool {
+  was = before else return false
+  now = after else return false
+  if was.is_last { return now == was }
+  if was.text.size + lines.size > max_outbox_size {
+    now.is_last and now.text == was.text + Refusal.too_slow.line()
+  } else {
+    not now.is_last and now.text == was.text + lines
+  }
+}
 
 fn State.visit_tables(edit self, edit visitor: Visitor) {
   @lobbies.visit(edit visitor)
@@ -51,6 +90,20 @@ pub fn State.join(edit self, lobby: Name, name: Name) -> Seat fails Refusal {
 
 // Returns the combinations of settings that its readers have.
 pub fn State.publish(edit self, edit tx: Tx, seat: Seat, post: Post) -> List<Settings> {
+  // Everyone in the lobby gets their own copy, once, after all that they were sent before.
+  claim every reader in players_in(old @lobbies, seat.lobby) {
+    has_gained(
+      (old @outboxes).get(reader.id),
+      @outboxes.get(reader.id),
+      post.line_for(reader.settings),
+    )
+  }
+
+  // Nobody else gets anything.
+  claim every id: PlayerId {
+    has_id(players_in(old @lobbies, seat.lobby), id) or @outboxes.get(id) == (old @outboxes).get(id)
+  }
+
   @deliver(edit tx, @lobbies.at(seat.lobby), post)
 }
 
@@ -65,6 +118,20 @@ pub fn State.leave(edit self, edit tx: Tx, seat: Seat, farewell: Post) {
 }
 
 fn State.deliver(edit self, edit tx: Tx, readers: [Player], post: Post) -> List<Settings> {
+  proved require has_distinct_ids(readers)
+  claim identical(@lobbies, old @lobbies) and @join_count == old @join_count
+  claim every reader in readers {
+    has_gained(
+      (old @outboxes).get(reader.id),
+      @outboxes.get(reader.id),
+      post.line_for(reader.settings),
+    )
+  }
+
+  claim every id: PlayerId {
+    has_id(readers, id) or @outboxes.get(id) == (old @outboxes).get(id)
+  }
+
   // Whoever is sent the post gets the copy for their own settings.
   claim before State.tell(_, _, id, lines) {
     any reader in readers { reader.id == id and lines == post.line_for(reader.settings) }
@@ -81,7 +148,22 @@ fn State.deliver(edit self, edit tx: Tx, readers: [Player], post: Post) -> List<
   }
 
   var copies = Copies(post)
-  for reader in readers { @tell(edit tx, reader.id, copies.line_for(reader.settings)) }
+  for at, reader in readers {
+    invariant every told in readers[..at] {
+      has_gained((old @outboxes).get(told.id), @outboxes.get(told.id), post.line_for(told.settings))
+    }
+
+    invariant every id: PlayerId {
+      has_id(readers[..at], id) or @outboxes.get(id) == (old @outboxes).get(id)
+    }
+
+    invariant every settings: Settings {
+      copies.was_made_for(settings) == any told in readers[..at] { told.settings == settings }
+    }
+
+    @tell(edit tx, reader.id, copies.line_for(reader.settings))
+  }
+
   copies.audience()
 }
 
@@ -101,11 +183,12 @@ pub fn State.set_blocked(edit self, seat: Seat, category: Str, is_blocked: Bool)
 // ## Outboxes
 
 pub fn State.tell(edit self, edit tx: Tx, id: PlayerId, lines: Str) {
+  claim identical(@lobbies, old @lobbies) and @join_count == old @join_count
   claim every other: PlayerId {
     other == id or @outboxes.get(other) == (old @outboxes).get(other)
   }
 
-  claim @outboxes.at(id).is_last or @outboxes.at(id).text == (old @outboxes).at(id).text + lines
+  claim has_gained((old @outboxes).get(id), @outboxes.get(id), lines)
 
   edit outbox = @outboxes.at_to_edit(id)
   if outbox.is_last { return }

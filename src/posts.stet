@@ -32,6 +32,9 @@ pub fn Copies.line_for(edit self, settings: Settings) -> Text {
   // A reader never gets a copy that was made for other settings.
   claim result == @post.line_for(settings)
   claim identical(@post, old @post)
+  claim every other: Settings {
+    @was_made_for(other) == (other == settings or (old self).was_made_for(other))
+  }
 
   if @lines.get(settings) is some(made) { return made }
   line = @post.line_for(settings)
