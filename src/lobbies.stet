@@ -54,6 +54,12 @@ spec fn has_distinct_ids(players: [Player]) -> Bool {
   }
 }
 
+spec fn keeps_other_lobbies(before: State, after: State, lobby: Text) -> Bool {
+  every other: Text {
+    other == lobby or after.lobbies.get(other) == before.lobbies.get(other)
+  }
+}
+
 // An outbox gains the lines after all that it held. If they don't fit, its player is told that
 // they're too slow, and is sent nothing more.
 spec fn has_gained(before: Outbox?, after: Outbox?, lines: Str) -> Bool {
@@ -77,6 +83,24 @@ pub fn new() -> SharedState<State> { shared_state.new(State {}, State.visit_tabl
 // ## Joining, speaking and leaving
 
 pub fn State.join(edit self, lobby: Name, name: Name) -> Seat fails Refusal {
+  // A player gets a seat if there's room and the name is free, and starts with everything blocked.
+  spec before = players_in(old @lobbies, lobby)
+  claim succeeds
+    == (before.size < 100 and not before.any(player => player.name.equals_no_case_ascii(name)))
+  claim if succeeds {
+    after = players_in(@lobbies, lobby)
+    result.lobby == lobby
+      and after.last() is some(joiner)
+      and after == before + [joiner]
+      and joiner.id == result.id
+      and every category: Text { joiner.settings.blocks(category) }
+  }
+
+  claim keeps_other_lobbies(old self, self, lobby)
+  claim every other: PlayerId {
+    Int(other) >= old @join_count or @outboxes.get(other) == (old @outboxes).get(other)
+  }
+
   edit players = @lobbies.get_or_insert(lobby, [])
   if players.any(player => player.name.equals_no_case_ascii(name)) { fail Refusal.name_taken }
   if players.size >= max_lobby_size { fail Refusal.lobby_full }
@@ -104,10 +128,27 @@ pub fn State.publish(edit self, edit tx: Tx, seat: Seat, post: Post) -> List<Set
     has_id(players_in(old @lobbies, seat.lobby), id) or @outboxes.get(id) == (old @outboxes).get(id)
   }
 
+  claim every settings: Settings {
+    result.has(settings)
+      == any reader in players_in(old @lobbies, seat.lobby) { reader.settings == settings }
+  }
+
   @deliver(edit tx, @lobbies.at(seat.lobby), post)
 }
 
 pub fn State.leave(edit self, edit tx: Tx, seat: Seat, farewell: Post) {
+  // Only this player leaves, and only their lobby hears of it.
+  claim every player in players_in(old @lobbies, seat.lobby) {
+    player.id == seat.id or players_in(@lobbies, seat.lobby).has(player)
+  }
+
+  claim keeps_other_lobbies(old self, self, seat.lobby)
+  claim every id: PlayerId {
+    id == seat.id
+      or has_id(players_in(old @lobbies, seat.lobby), id)
+      or @outboxes.get(id) == (old @outboxes).get(id)
+  }
+
   if not @outboxes.has(seat.id) { return }
   @outboxes.remove(seat.id)
 
@@ -175,7 +216,29 @@ pub fn State.settings(self, seat: Seat) -> Settings {
 }
 
 pub fn State.set_blocked(edit self, seat: Seat, category: Str, is_blocked: Bool) {
-  for edit player in @lobbies.at_to_edit(seat.lobby) {
+  // It takes effect for this player, and changes nobody else's settings.
+  spec before = players_in(old @lobbies, seat.lobby)
+  claim players_in(@lobbies, seat.lobby).size == before.size and every at, player in before {
+    now = players_in(@lobbies, seat.lobby)[at]
+    if player.id == seat.id {
+      now.id == seat.id and now.settings.blocks(category) == is_blocked
+    } else {
+      now == player
+    }
+  }
+
+  claim keeps_other_lobbies(old self, self, seat.lobby)
+
+  edit players = @lobbies.at_to_edit(seat.lobby)
+  for at, edit player in players {
+    invariant players.size == before.size and every i, was in before {
+      if i < at and was.id == seat.id {
+        players[i].id == seat.id and players[i].settings.blocks(category) == is_blocked
+      } else {
+        players[i] == was
+      }
+    }
+
     if player.id == seat.id { player.settings.set_blocked(category, is_blocked) }
   }
 }
@@ -202,5 +265,11 @@ pub fn output_added_for(id: PlayerId) -> tasks.Notify { output_added.derive(Int(
 pub fn State.has_output(self, id: PlayerId) -> Bool { not @outboxes.at(id).text.is_empty() }
 
 pub fn State.take_outbox(edit self, id: PlayerId) -> Outbox {
+  // A player's task gets all that was waiting for them, once, and nothing of anyone else's.
+  claim (old @outboxes).get(id) == result and @outboxes.get(id)?.text == ""
+  claim every other: PlayerId {
+    other == id or @outboxes.get(other) == (old @outboxes).get(other)
+  }
+
   replace(edit @outboxes.at_to_edit(id), Outbox {})
 }
