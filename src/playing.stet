@@ -22,8 +22,32 @@ fn leave(seat: Seat, name: Name) {
   shared_state.change(Lobbies, (state, tx) => state.leave(edit tx, seat, farewell))
 }
 
+spec fn is_own_seat(seat: Seat) -> Bool {
+  any lobbies.State.join returned given { given == seat }
+}
+
+spec fn is_own_id(id: PlayerId) -> Bool {
+  any lobbies.State.join returned given { given.id == id }
+}
+
 // Fails with a Refusal only if the player can't join.
 pub fn play(edit connection: listener.Connection, lobby: Name, name: Name) {
+  // A session speaks and changes settings only in the seat that it was given.
+  claim before lobbies.State.join(_, joined, _) { joined == lobby }
+  claim before publish(seat, _, _) { is_own_seat(seat) }
+  claim never uses lobbies.State.publish except [publish, leave]
+  claim before lobbies.State.set_blocked(_, seat, _, _) { is_own_seat(seat) }
+
+  // Replies and explanations go only to this player's outbox, and no other outbox is read.
+  claim before reply(id, _) { is_own_id(id) }
+  claim before lobbies.State.take_outbox(_, id) { is_own_id(id) }
+  claim never uses lobbies.State.tell except [lobbies.State.publish, reply, set_blocked]
+
+  // Nothing reaches the player except through that outbox, apart from the reply to QUIT.
+  claim before listener.Connection.send(_, bytes) {
+    bytes == "OK\n" or (last lobbies.State.take_outbox returned outbox and bytes == outbox.text)
+  }
+
   seat = shared_state.change(Lobbies, (state, _) => state.join(lobby, name))
   member = Member { seat, name }
   var sender = Sender(name), allowance = Bucket.full(pace, Clock.monotonic())
@@ -88,6 +112,24 @@ fn scan_in_background(edit sender: Sender, message: Str) -> Post {
 }
 
 fn publish(seat: Seat, edit sender: Sender, post: Post) {
+  claim before lobbies.State.publish(_, _, from, sent) { from == seat and sent == post }
+
+  // The post is explained for the readers that it went to, and each line of that goes to its
+  // sender.
+  claim before Sender.explain(_, explained, readers) {
+    explained == post
+      and last lobbies.State.publish(_, _, seat, post) returned audience
+      and readers == audience
+  }
+
+  claim before reply(id, line) {
+    id == seat.id and last Sender.explain returned lines and lines.get(reply.calls.size) == line
+  }
+
+  claim if succeeds {
+    last Sender.explain returned lines and reply.calls.size == lines.size
+  }
+
   audience = shared_state.change(Lobbies, (state, tx) => state.publish(edit tx, seat, post))
   for line in sender.explain(post, audience) { reply(seat.id, line) }
 }
@@ -95,6 +137,8 @@ fn publish(seat: Seat, edit sender: Sender, post: Post) {
 // A misspelled category is refused, or a player would believe that they had hidden the real one.
 // One that was shown and has since lost its words can still be hidden, in case it gets more.
 fn set_blocked(seat: Seat, category: Category, is_blocked: Bool) {
+  claim before lobbies.State.tell(_, _, id, lines) { id == seat.id and lines == "OK\n" }
+
   exists = database.state().has_category(category)
   shared_state.change(Lobbies, (state, tx) => {
     if not exists and state.settings(seat).blocks(category) { fail Refusal.no_category }
@@ -114,5 +158,8 @@ fn describe_filters(seat: Seat) -> Text {
 }
 
 fn reply(id: PlayerId, lines: Str) {
+  claim before lobbies.State.tell(_, _, told, text) { told == id and text == lines }
+  claim lobbies.State.tell called
+
   shared_state.change(Lobbies, (state, tx) => state.tell(edit tx, id, lines))
 }
