@@ -3,11 +3,20 @@ import server/auth_throttle
 import server/config
 import server/listener
 import server/rules
-import ./lists { database }
+import server/saved_state
+import ./lists { Lists, database }
 import ./protocol { ListEdit, Refusal }
+
+spec fn was_accepted(token: Str) -> Bool {
+  any auth_throttle.verify_token_text(_, checked, _) returned :valid(_) { checked == token }
+}
 
 // Fails with a Refusal only if the token isn't accepted.
 pub fn moderate(edit connection: listener.Connection, token: Str, tokens: config.Tokens) {
+  // The lists aren't edited or listed until the token has been accepted.
+  claim before save(_, _) { was_accepted(token) }
+  claim before listing() { was_accepted(token) }
+
   moderator = match auth_throttle.verify_token_text(connection.socket, token, tokens) {
     :valid(name) => name
     :invalid => fail Refusal.bad_token
@@ -34,6 +43,11 @@ pub fn moderate(edit connection: listener.Connection, token: Str, tokens: config
 }
 
 fn save(moderator: Str, list_edit: ListEdit) {
+  // It returns, so that the edit is confirmed, only if the store committed it without a refusal.
+  claim if succeeds {
+    any saved_state.Database<Lists>.change<Refusal?>(_, _) returned refusal { refusal is none }
+  }
+
   outcome = database.change(rules.no_caller(), (state, _) => state.apply(list_edit)) catch e {
     Log.line("can't save the lists: {e}")
     fail Refusal.not_saved

@@ -3,6 +3,8 @@ import net
 import tasks
 import server/config
 import server/listener
+import server/saved_state
+import ./lists
 import ./moderating
 import ./playing
 import ./protocol { Refusal }
@@ -18,6 +20,11 @@ pub const options: listener.Options = listener.Options {
 // A first line that's refused closes the connection, since the client may be speaking some other
 // protocol.
 pub fn handle_connection(edit connection: listener.Connection, moderators: config.Tokens) {
+  // A moderator's session is the only way to the lists' edits.
+  claim never uses saved_state.Database.change except [moderating.save]
+  claim never uses lists.Lists.apply except [moderating.save]
+  claim never uses moderating.save except [moderating.moderate]
+
   connection.mark_idle()
   line = connection.read_line(protocol.max_line_size)
   {
