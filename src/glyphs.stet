@@ -14,13 +14,28 @@ pub data Glyph {
   to: Size,
 }
 
+// Whether each glyph has some of the first `size` characters, and none goes back before an earlier
+// one.
+pub spec fn are_in_order(glyphs: [Glyph], size: Int) -> Bool {
+  every j, glyph in glyphs {
+    glyph.from < glyph.to <= size
+      and every i in 0..j { glyphs[i].from <= glyph.from and glyphs[i].to <= glyph.to }
+  }
+}
+
 pub fn of(typed: [Char]) -> List<Glyph> {
+  claim are_in_order(result, typed.size)
+
   var glyphs = List<Glyph>()
   for at, char in typed {
+    invariant are_in_order(glyphs, at)
+
     parts = plain_parts(char)
     if parts.is_empty() and not glyphs.is_empty() { glyphs[glyphs.size - 1].to = at + 1 }
 
     for part in parts {
+      invariant are_in_order(glyphs, at + 1)
+
       var glyph = Glyph { kind: kind_of(part), readings: readings_of(part), from: at, to: at + 1 }
 
       // In many fonts, a capital I is a small l. The table only sees folded case.

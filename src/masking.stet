@@ -30,6 +30,12 @@ pub fn Settings.set_blocked(edit self, category: Str, is_blocked: Bool) {
 // the last piece of it.
 pub data Finding { category: Text, from: Size, to: Size, began_earlier: Bool = false }
 
+pub spec fn is_found_at(findings: [Finding], category: Str, at: Int) -> Bool {
+  any finding in findings {
+    finding.category == category and finding.from <= at < finding.to
+  }
+}
+
 // `is_innocent` says of each character whether it's part of a listed innocent word.
 pub type Scanned { typed: List<Char>, findings: List<Finding>, is_innocent: List<Bool> }
   where is_innocent.size == typed.size and findings.all(finding => finding.to <= typed.size)

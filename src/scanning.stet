@@ -6,7 +6,7 @@ import unicode
 import ./glyphs { Glyph }
 import ./innocence
 import ./lists { Lists }
-import ./masking { Finding, Scanned }
+import ./masking { Finding, Scanned, is_found_at }
 
 // A word that's typed in one piece counts wherever it is. One with gaps has to start where a word
 // starts and end where one ends, or "was sad" and "this hit" would be masked. Nor can it start at
@@ -64,11 +64,17 @@ pub fn scan(lists: Lists, text: Str, earlier: Fragments = Fragments()) -> (Scann
   }
 
   for at, glyph in line {
+    invariant every found in findings { at > 0 and found.to <= line[at - 1].to }
+
     starts_word = glyphs.starts_word(line, at)
     can_have_gaps = starts_word and not glyphs.starts_contraction_end(typed, line, at)
     attempts = attempts.after(lists, glyph, starts_word, can_have_gaps, innocents.has(glyph))
     for attempt, start in attempts.starts {
+      invariant every found in findings { found.to <= glyph.to }
+
       for category in attempt.finished_categories(lists, line, at + 1) {
+        invariant every found in findings { found.to <= glyph.to }
+
         finding = finding_of(category, start.first, glyph.to)
         innocents.overrule_if_cover(finding, line)
         if start.first_covered is some(later) and later != start.first {
@@ -170,8 +176,26 @@ fn is_rest_of_word(line: [Glyph], from: Size, ending: Str) -> Bool {
 
 // Findings arrive in the order of their ends. Those of one category that overlap become one.
 fn add_finding(edit findings: List<Finding>, take finding: Finding) {
+  proved require every earlier in findings { earlier.to <= finding.to }
+  claim every kept in findings { kept.to <= (old finding).to }
+
+  // No character is lost from a category, and none is added but the new finding's.
+  claim every category: Text {
+    every at: Size {
+      is_found_at(findings, category, at) == is_found_at(old findings + [old finding], category, at)
+    }
+  }
+
   while findings.find_last_where(earlier => earlier.category == finding.category) is some(last)
       and findings[last].to > finding.from {
+    invariant finding.to == (old finding).to and every kept in findings { kept.to <= finding.to }
+    invariant every category: Text {
+      every at: Size {
+        is_found_at(findings + [finding], category, at)
+          == is_found_at(old findings + [old finding], category, at)
+      }
+    }
+
     overlapped = findings.remove(last)
     finding.from = min(finding.from, overlapped.from)
     finding.began_earlier = finding.began_earlier or overlapped.began_earlier
