@@ -12,10 +12,25 @@ pub type Innocents {
   is_listed: List<Bool>,                  // Whether each character is in one of them.
   pub readonly is_protected: List<Bool>,  // The same, less those that have been overruled.
 }
+  claim @is_protected.size == @is_listed.size
+  claim every at, listed in @is_listed {
+    listed == any span in @spans { span.from <= at < span.to }
+  }
 
 pub fn find(lists: Lists, typed: [Char], line: [Glyph]) -> Innocents {
+  claim result.is_protected == result.is_listed and result.is_listed.size == typed.size
+
+  // Nothing is protected but a whole word that's listed.
+  claim every span in result.spans { is_whole_entry(lists, typed, line, span) }
+
   var spans = List<Span>(), is_listed = List.filled(typed.size, false)
   for first, glyph in line {
+    invariant every at, listed in is_listed {
+      listed == any span in spans { span.from <= at < span.to }
+    }
+
+    invariant every span in spans { is_whole_entry(lists, typed, line, span) }
+
     if glyph.kind is :symbol or not glyphs.starts_word(line, first) { continue }
     to = end_of_longest(lists, typed, line[first..]) else continue
     spans.push(Span { from: glyph.from, to })
@@ -25,12 +40,31 @@ pub fn find(lists: Lists, typed: [Char], line: [Glyph]) -> Innocents {
   Innocents { spans, is_listed, is_protected: is_listed }
 }
 
+spec fn is_whole_entry(lists: Lists, typed: [Char], line: [Glyph], span: Span) -> Bool {
+  any first, glyph in line {
+    rest = line[first..]
+    glyph.from == span.from
+      and (first == 0 or line[first - 1].kind is :symbol)
+      and any last in 0..rest.size {
+        rest[last].to == span.to and ends_entry(lists, typed, rest, last)
+      }
+  }
+}
+
 pub fn Innocents.has(self, glyph: Glyph) -> Bool { @is_listed[glyph.from] }
 
 // An innocent word excuses a blocked one that it contains, and stays intact when it's a piece of a
 // longer one. But where that would leave no letter of the longer one to mask, as when "dum" is
 // followed by the line "bass", it's overruled.
 pub fn Innocents.overrule_if_cover(edit self, finding: Finding, line: [Glyph]) {
+  // A character loses its protection only if it's in a blocked word that would be shown whole.
+  claim every at, was_protected in old @is_protected {
+    is_overruled = (old self).is_cover_for(finding, line) and finding.from <= at < finding.to
+    @is_protected[at] == (was_protected and not is_overruled)
+  }
+
+  claim @has_same_words(old self)
+
   if not finding.began_earlier
       and @spans.any(span => span.from <= finding.from and finding.to <= span.to) {
     return
@@ -41,8 +75,30 @@ pub fn Innocents.overrule_if_cover(edit self, finding: Finding, line: [Glyph]) {
   if not has_letter_to_mask { @is_protected[finding.from..finding.to].fill(false) }
 }
 
+// Whether the blocked word reaches outside each innocent word, and yet has all its letters in them.
+pub spec fn Innocents.is_cover_for(self, finding: Finding, line: [Glyph]) -> Bool {
+  reaches_outside = finding.began_earlier
+    or every span in @spans { finding.from < span.from or span.to < finding.to }
+  reaches_outside and every glyph in line {
+    not is_letter_of(finding, glyph) or @is_listed.get(glyph.from) == true
+  }
+}
+
+pub spec fn Innocents.has_same_words(self, other: Innocents) -> Bool {
+  @spans == other.spans and @is_listed == other.is_listed
+}
+
 // A symbol in the middle of a word may be only a gap, but one at either end stands for a letter.
 fn is_letter_of(finding: Finding, glyph: Glyph) -> Bool {
+  claim if finding.from < glyph.from < glyph.to < finding.to {
+    result == (glyph.kind is not :symbol)
+  }
+
+  claim if glyph.to == finding.to { result }
+  claim if glyph.from == finding.from and not finding.began_earlier { result }
+  claim if glyph.from < glyph.to <= finding.from < finding.to { not result }
+  claim if finding.from < finding.to <= glyph.from < glyph.to { not result }
+
   is_first = glyph.from == finding.from and not finding.began_earlier
   is_inside = finding.from <= glyph.from < finding.to
   is_first or glyph.to == finding.to or (is_inside and glyph.kind is not :symbol)
@@ -50,22 +106,33 @@ fn is_letter_of(finding: Finding, glyph: Glyph) -> Bool {
 
 // The character at which the longest entry that `rest` starts with ends.
 fn end_of_longest(lists: Lists, typed: [Char], rest: [Glyph]) -> Size? {
+  claim if result is some(end) {
+    any last, glyph in rest { glyph.to == end and ends_entry(lists, typed, rest, last) }
+  }
+
   var end: Size? = none
   for last, glyph in rest {
     if glyph.kind is :symbol or not glyphs.is_word_end(rest, last + 1) { continue }
 
-    // Invisible characters after a word aren't part of its spelling, unless it's listed with them.
-    whole = typed[rest[0].from..glyph.to]
-    visible = without_invisible_end(whole)
-    phrase = Text.from_chars(visible)
-    if not lists.has_innocent_that_starts(phrase) { break }
-    if lists.is_innocent(phrase)
-        or (visible.size < whole.size and lists.is_innocent(Text.from_chars(whole))) {
-      end = glyph.to
-    }
+    phrase = typed[rest[0].from..glyph.to]
+    if not lists.has_innocent_that_starts(Text.from_chars(without_invisible_end(phrase))) { break }
+    if is_entry(lists, phrase) { end = glyph.to }
   }
 
   end
+}
+
+// Whether the glyphs up to `last` spell a listed innocent word, and a word ends there.
+spec fn ends_entry(lists: Lists, typed: [Char], rest: [Glyph], last: Size) -> Bool {
+  (last + 1 == rest.size or rest[last + 1].kind is :symbol)
+    and is_entry(lists, typed[rest[0].from..rest[last].to])
+}
+
+// Invisible characters after a word aren't part of its spelling, unless it's listed with them.
+fn is_entry(lists: Lists, phrase: [Char]) -> Bool {
+  visible = without_invisible_end(phrase)
+  lists.is_innocent(Text.from_chars(visible))
+    or (visible.size < phrase.size and lists.is_innocent(Text.from_chars(phrase)))
 }
 
 fn without_invisible_end(chars: [Char]) -> [Char] {
