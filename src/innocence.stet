@@ -18,10 +18,14 @@ pub type Innocents {
   }
 
 pub fn find(lists: Lists, typed: [Char], line: [Glyph]) -> Innocents {
+  proved require glyphs.are_in_order(line, typed.size)
   claim result.is_protected == result.is_listed and result.is_listed.size == typed.size
 
   // Nothing is protected but a whole word that's listed.
   claim every span in result.spans { is_whole_entry(lists, typed, line, span) }
+
+  // Every whole word that's listed is protected, from end to end.
+  claim every first in 0..line.size { has_entries_from(result.spans, lists, typed, line, first) }
 
   var spans = List<Span>(), is_listed = List.filled(typed.size, false)
   for first, glyph in line {
@@ -29,6 +33,7 @@ pub fn find(lists: Lists, typed: [Char], line: [Glyph]) -> Innocents {
       listed == any span in spans { span.from <= at < span.to }
     }
 
+    invariant every i in 0..first { has_entries_from(spans, lists, typed, line, i) }
     invariant every span in spans { is_whole_entry(lists, typed, line, span) }
 
     if glyph.kind is :symbol or not glyphs.starts_word(line, first) { continue }
@@ -48,6 +53,25 @@ spec fn is_whole_entry(lists: Lists, typed: [Char], line: [Glyph], span: Span) -
       and any last in 0..rest.size {
         rest[last].to == span.to and ends_entry(lists, typed, rest, last)
       }
+  }
+}
+
+// Whether each entry that starts a word at the glyph `first` is inside one of the spans.
+spec fn has_entries_from(
+  spans: [Span],
+  lists: Lists,
+  typed: [Char],
+  line: [Glyph],
+  first: Size,
+) -> Bool {
+  rest = line[first..]
+  if line[first].kind is :symbol or (first > 0 and line[first - 1].kind is not :symbol) {
+    return true
+  }
+
+  every last, glyph in rest {
+    not leads_to_entry(lists, typed, rest, last)
+      or any span in spans { span.from == line[first].from and glyph.to <= span.to }
   }
 }
 
@@ -110,12 +134,24 @@ fn end_of_longest(lists: Lists, typed: [Char], rest: [Glyph]) -> Size? {
     any last, glyph in rest { glyph.to == end and ends_entry(lists, typed, rest, last) }
   }
 
+  claim if glyphs.are_in_order(rest, typed.size) {
+    every last, glyph in rest {
+      if leads_to_entry(lists, typed, rest, last) { result is some(end) and glyph.to <= end }
+    }
+  }
+
   var end: Size? = none
   for last, glyph in rest {
+    invariant if glyphs.are_in_order(rest, typed.size) {
+      every i in 0..last {
+        if leads_to_entry(lists, typed, rest, i) { end is some(to) and rest[i].to <= to }
+      }
+    }
+
     if glyph.kind is :symbol or not glyphs.is_word_end(rest, last + 1) { continue }
 
     phrase = typed[rest[0].from..glyph.to]
-    if not lists.has_innocent_that_starts(Text.from_chars(without_invisible_end(phrase))) { break }
+    if not starts_entry(lists, phrase) { break }
     if is_entry(lists, phrase) { end = glyph.to }
   }
 
@@ -126,6 +162,19 @@ fn end_of_longest(lists: Lists, typed: [Char], rest: [Glyph]) -> Size? {
 spec fn ends_entry(lists: Lists, typed: [Char], rest: [Glyph], last: Size) -> Bool {
   (last + 1 == rest.size or rest[last + 1].kind is :symbol)
     and is_entry(lists, typed[rest[0].from..rest[last].to])
+}
+
+// The same, and the lists' search by prefix finds the entry from each of its words.
+spec fn leads_to_entry(lists: Lists, typed: [Char], rest: [Glyph], last: Size) -> Bool {
+  rest[last].kind is not :symbol and ends_entry(lists, typed, rest, last) and every i in 0..=last {
+    rest[i].kind is :symbol
+      or not glyphs.is_word_end(rest, i + 1)
+      or starts_entry(lists, typed[rest[0].from..rest[i].to])
+  }
+}
+
+fn starts_entry(lists: Lists, phrase: [Char]) -> Bool {
+  lists.has_innocent_that_starts(Text.from_chars(without_invisible_end(phrase)))
 }
 
 // Invisible characters after a word aren't part of its spelling, unless it's listed with them.
