@@ -48,6 +48,11 @@ pub fn Scanned.new(
   Scanned { typed, findings, is_innocent }
 }
 
+// Lets a claim in another module say what a scan found, without giving its code what was typed.
+pub spec fn Scanned.is_of(self, text: Str) -> Bool { @typed == text.char_list() }
+pub spec fn Scanned.found(self) -> [Finding] { @findings }
+pub spec fn Scanned.protected(self) -> [Bool] { @is_innocent }
+
 spec fn Scanned.is_blocked_at(self, settings: Settings, at: Int) -> Bool {
   any finding in @findings {
     settings.blocks(finding.category) and finding.from <= at < finding.to

@@ -4,7 +4,7 @@
 // glyph may begin an attempt, add a letter to one, stretch its last letter, or be a gap in it.
 import unicode
 import ./glyphs { Glyph }
-import ./innocence
+import ./innocence { Innocents }
 import ./lists { Lists }
 import ./masking { Finding, Scanned, is_found_at }
 
@@ -52,12 +52,42 @@ pub fn Fragments.union(self, other: Fragments) -> Fragments {
   Fragments { attempts: @attempts.union(other.attempts) }
 }
 
+// Whether each category's findings are the characters of the words recognized so far, and no more.
+spec fn has_just_recognized(findings: [Finding]) -> Bool {
+  every category: Text {
+    every at: Size {
+      is_found_at(findings, category, at) == any add_finding(_, word) returned _ {
+        word.category == category and word.from <= at < word.to
+      }
+    }
+  }
+}
+
+// Whether the listed innocent words are protected, except where they'd show a whole recognized
+// word.
+spec fn keeps_innocents(is_protected: [Bool], listed: Innocents, line: [Glyph]) -> Bool {
+  is_protected.size == listed.is_protected.size and every at, is_listed in listed.is_protected {
+    is_overruled = any finding_of returned word {
+      word.from <= at < word.to and listed.is_cover_for(word, line)
+    }
+
+    is_protected[at] == (is_listed and not is_overruled)
+  }
+}
+
 // Scans text that follows `earlier`, with a gap between them. A word that it finishes is found from
 // its first character.
 pub fn scan(lists: Lists, text: Str, earlier: Fragments = Fragments()) -> (Scanned, Fragments) {
+  claim result.0.is_of(text)
+  claim has_just_recognized(result.0.found())
+  claim any innocence.find(_, typed, line) returned listed {
+    typed == text.char_list() and keeps_innocents(result.0.protected(), listed, line)
+  }
+
   typed = text.char_list()
   line = glyphs.of(typed)
   var innocents = innocence.find(lists, typed, line)
+  spec listed = innocents
   var attempts = Attempts {}, findings = List<Finding>()
   for attempt in earlier.attempts {
     attempts.add(attempt, Start { first: before_this_line, first_covered: before_this_line })
@@ -65,15 +95,24 @@ pub fn scan(lists: Lists, text: Str, earlier: Fragments = Fragments()) -> (Scann
 
   for at, glyph in line {
     invariant every found in findings { at > 0 and found.to <= line[at - 1].to }
+    invariant has_just_recognized(findings)
+    invariant innocents.has_same_words(listed)
+      and keeps_innocents(innocents.is_protected, listed, line)
 
     starts_word = glyphs.starts_word(line, at)
     can_have_gaps = starts_word and not glyphs.starts_contraction_end(typed, line, at)
     attempts = attempts.after(lists, glyph, starts_word, can_have_gaps, innocents.has(glyph))
     for attempt, start in attempts.starts {
       invariant every found in findings { found.to <= glyph.to }
+      invariant has_just_recognized(findings)
+      invariant innocents.has_same_words(listed)
+        and keeps_innocents(innocents.is_protected, listed, line)
 
       for category in attempt.finished_categories(lists, line, at + 1) {
         invariant every found in findings { found.to <= glyph.to }
+        invariant has_just_recognized(findings)
+        invariant innocents.has_same_words(listed)
+          and keeps_innocents(innocents.is_protected, listed, line)
 
         finding = finding_of(category, start.first, glyph.to)
         innocents.overrule_if_cover(finding, line)
