@@ -2,6 +2,8 @@
 //
 // The scan keeps a set of attempts, each of which has read the start of some listed word. Every
 // glyph may begin an attempt, add a letter to one, stretch its last letter, or be a gap in it.
+part scan_rules
+
 import unicode
 import ./glyphs { Glyph }
 import ./innocence { Innocents }
@@ -37,6 +39,13 @@ data Start { first: Int, first_covered: Int? }
 type Attempts { starts: Map<Attempt, Start> = Map() }
 
 fn Attempts.add(edit self, take attempt: Attempt, start: Start) {
+  claim every other: Attempt {
+    every from: Int {
+      @has(other, from)
+        == ((old self).has(other, from) or (other == old attempt and start.first <= from))
+    }
+  }
+
   edit kept = @starts.get_or_insert(attempt, start)
   kept.first = min(kept.first, start.first)
   if start.first_covered is some(at) { kept.first_covered = min(kept.first_covered else at, at) }
@@ -50,29 +59,6 @@ pub fn Fragments.new() -> Fragments { Fragments {} }
 
 pub fn Fragments.union(self, other: Fragments) -> Fragments {
   Fragments { attempts: @attempts.union(other.attempts) }
-}
-
-// Whether each category's findings are the characters of the words recognized so far, and no more.
-spec fn has_just_recognized(findings: [Finding]) -> Bool {
-  every category: Text {
-    every at: Size {
-      is_found_at(findings, category, at) == any add_finding(_, word) returned _ {
-        word.category == category and word.from <= at < word.to
-      }
-    }
-  }
-}
-
-// Whether the listed innocent words are protected, except where they'd show a whole recognized
-// word.
-spec fn keeps_innocents(is_protected: [Bool], listed: Innocents, line: [Glyph]) -> Bool {
-  is_protected.size == listed.is_protected.size and every at, is_listed in listed.is_protected {
-    is_overruled = any finding_of returned word {
-      word.from <= at < word.to and listed.is_cover_for(word, line)
-    }
-
-    is_protected[at] == (is_listed and not is_overruled)
-  }
 }
 
 // Scans text that follows `earlier`, with a gap between them. A word that it finishes is found from
@@ -143,6 +129,17 @@ fn Attempts.after(
   can_have_gaps: Bool,
   is_innocent: Bool,
 ) -> Attempts {
+  // No way to read the glyph is dropped, and none is made up.
+  claim every now: Attempt {
+    every from: Int {
+      begins = glyph.from <= from and is_beginning(lists, glyph, can_have_gaps, now)
+      result.has(now, from)
+        == (begins or any was, start in @starts {
+          start.first <= from and is_step(lists, was, glyph, starts_word, now)
+        })
+    }
+  }
+
   var next = Attempts {}
   fresh = Attempt {
     letters: "",
@@ -155,6 +152,18 @@ fn Attempts.after(
 
   keeps_cover = is_innocent or glyph.kind is :symbol
   for attempt, so_far in @starts {
+    invariant every now: Attempt {
+      every from: Int {
+        begins = glyph.from <= from and is_beginning(lists, glyph, can_have_gaps, now)
+        next.has(now, from)
+          == (begins or any was, start in @starts {
+            not _rest.has(was)
+              and start.first <= from
+              and is_step(lists, was, glyph, starts_word, now)
+          })
+      }
+    }
+
     start = if keeps_cover { so_far } else { Start { ..so_far, first_covered: none } }
     next.add_extensions(lists, attempt, glyph, start)
     if glyph.kind is :symbol {
@@ -169,9 +178,25 @@ fn Attempts.after(
 
 // Adds an attempt for each reading of the glyph that keeps `attempt` on course for a listed word.
 fn Attempts.add_extensions(edit self, lists: Lists, attempt: Attempt, glyph: Glyph, start: Start) {
+  claim every next: Attempt {
+    every from: Int {
+      @has(next, from)
+        == ((old self).has(next, from)
+          or (is_extension(lists, attempt, glyph, next) and start.first <= from))
+    }
+  }
+
   shape: Shape = if attempt.shape is :after_gap { :split } else { attempt.shape }
   is_number = attempt.is_number and glyph.kind is :digit
-  for reading in glyph.readings {
+  for done, reading in glyph.readings {
+    invariant every next: Attempt {
+      every from: Int {
+        is_added = is_extension(lists, attempt, glyph, next)
+          and adds_one_of(attempt, glyph.readings[..done], next)
+        @has(next, from) == ((old self).has(next, from) or (is_added and start.first <= from))
+      }
+    }
+
     letters: Text = "{attempt.letters}{reading}"
     if lists.has_spelling_that_starts(letters) {
       @add(Attempt { letters, shape, is_number }, start)
