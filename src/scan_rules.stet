@@ -44,15 +44,59 @@ spec fn Attempts.has(self, attempt: Attempt, from: Int) -> Bool {
   @starts.get(attempt) is some(start) and start.first <= from
 }
 
-// ## What a scan returns
+// ## Reading a line
 
-// Whether each category's findings are the characters of the words recognized so far, and no more.
-spec fn has_just_recognized(findings: [Finding]) -> Bool {
+data Input { lists: Lists, typed: List<Char>, line: List<Glyph>, earlier: Fragments }
+
+// Whether the glyphs just before `end` can be read as this attempt, beginning at the character
+// `from` or earlier, which may be in an earlier line.
+spec fn Input.reaches(self, from: Int, end: Int, attempt: Attempt) -> Bool {
+  if end <= 0 {
+    return @earlier.attempts.has(attempt) and from >= before_this_line
+  }
+
+  glyph = @line.get(end - 1) else return false
+  starts_word = end == 1 or @line[end - 2].kind is :symbol
+  can_have_gaps = starts_word and not glyphs.starts_contraction_end(@typed, @line, end - 1)
+  if glyph.from <= from and is_beginning(@lists, glyph, can_have_gaps, attempt) { return true }
+  any was: Attempt {
+    @reaches(from, end - 1, was) and is_step(@lists, was, glyph, starts_word, attempt)
+  }
+}
+
+// Whether the character `at` is in a word of this category that ends just before the glyph `end`.
+spec fn Input.recognizes(self, category: Text, at: Int, end: Size) -> Bool {
+  @line.get(end - 1) is some(last) and at < last.to and any attempt: Attempt {
+    @reaches(at, end, attempt) and attempt.finished_categories(@lists, @line, end).has(category)
+  }
+}
+
+// Whether the findings are exactly the words that end in the first `done` glyphs.
+spec fn Input.has_just(self, findings: [Finding], done: Size) -> Bool {
   every category: Text {
     every at: Size {
-      is_found_at(findings, category, at) == any add_finding(_, word) returned _ {
-        word.category == category and word.from <= at < word.to
-      }
+      is_found_at(findings, category, at) == any end in 1..=done { @recognizes(category, at, end) }
+    }
+  }
+}
+
+// Whether the attempts are exactly those that the first `done` glyphs end with.
+spec fn Input.leads_to(self, attempts: Attempts, done: Int) -> Bool {
+  every attempt: Attempt {
+    every from: Int { attempts.has(attempt, from) == @reaches(from, done, attempt) }
+  }
+}
+
+spec fn has_word(words: [(Text, Start)], category: Str, from: Int) -> Bool {
+  any word in words { word.0 == category and word.1.first <= from }
+}
+
+// Whether the findings have gained exactly these words, which all end at the character `to`.
+spec fn adds_just(before: [Finding], after: [Finding], words: [(Text, Start)], to: Int) -> Bool {
+  every category: Text {
+    every at: Size {
+      is_found_at(after, category, at)
+        == (is_found_at(before, category, at) or (at < to and has_word(words, category, at)))
     }
   }
 }

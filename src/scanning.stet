@@ -64,55 +64,117 @@ pub fn Fragments.union(self, other: Fragments) -> Fragments {
 // Scans text that follows `earlier`, with a gap between them. A word that it finishes is found from
 // its first character.
 pub fn scan(lists: Lists, text: Str, earlier: Fragments = Fragments()) -> (Scanned, Fragments) {
+  spec chars = text.char_list()
+  spec input = Input { lists, typed: chars, line: glyphs.of(chars), earlier }
   claim result.0.is_of(text)
-  claim has_just_recognized(result.0.found())
-  claim any innocence.find(_, typed, line) returned listed {
-    typed == text.char_list() and keeps_innocents(result.0.protected(), listed, line)
+
+  // Each word that the rules recognize is found, and nothing else is.
+  claim input.has_just(result.0.found(), input.line.size)
+
+  // An innocent word is protected unless it would show the whole of one of those.
+  claim any innocence.find(searched, typed, line) returned listed {
+    identical(searched, lists)
+      and typed == chars
+      and line == input.line
+      and keeps_innocents(result.0.protected(), listed, line)
+  }
+
+  // Each unfinished word that may have a gap is carried over, and nothing else is.
+  claim every next: Attempt {
+    result.1.attempts.has(next) == any attempt: Attempt {
+      is_gap(attempt, next) and input.reaches(Int.max_value(), input.line.size, attempt)
+    }
   }
 
   typed = text.char_list()
   line = glyphs.of(typed)
   var innocents = innocence.find(lists, typed, line)
   spec listed = innocents
-  var attempts = Attempts {}, findings = List<Finding>()
-  for attempt in earlier.attempts {
-    attempts.add(attempt, Start { first: before_this_line, first_covered: before_this_line })
-  }
-
+  var attempts = earlier.resume(), findings = List<Finding>()
   for at, glyph in line {
+    invariant input.leads_to(attempts, at) and input.has_just(findings, at)
     invariant every found in findings { at > 0 and found.to <= line[at - 1].to }
-    invariant has_just_recognized(findings)
     invariant innocents.has_same_words(listed)
       and keeps_innocents(innocents.is_protected, listed, line)
 
     starts_word = glyphs.starts_word(line, at)
     can_have_gaps = starts_word and not glyphs.starts_contraction_end(typed, line, at)
     attempts = attempts.after(lists, glyph, starts_word, can_have_gaps, innocents.has(glyph))
-    for attempt, start in attempts.starts {
+    prove input.leads_to(attempts, at + 1)
+    words = attempts.finished(lists, line, at + 1)
+    spec before = findings
+    for done, (category, start) in words {
+      invariant adds_just(before, findings, words[..done], glyph.to)
       invariant every found in findings { found.to <= glyph.to }
-      invariant has_just_recognized(findings)
       invariant innocents.has_same_words(listed)
         and keeps_innocents(innocents.is_protected, listed, line)
 
-      for category in attempt.finished_categories(lists, line, at + 1) {
-        invariant every found in findings { found.to <= glyph.to }
-        invariant has_just_recognized(findings)
-        invariant innocents.has_same_words(listed)
-          and keeps_innocents(innocents.is_protected, listed, line)
+      finding = finding_of(category, start.first, glyph.to)
+      innocents.overrule_if_cover(finding, line)
+      if start.first_covered is some(later) and later != start.first {
+        innocents.overrule_if_cover(finding_of(category, later, glyph.to), line)
+      }
 
-        finding = finding_of(category, start.first, glyph.to)
-        innocents.overrule_if_cover(finding, line)
-        if start.first_covered is some(later) and later != start.first {
-          innocents.overrule_if_cover(finding_of(category, later, glyph.to), line)
-        }
+      add_finding(edit findings, finding)
+    }
+  }
 
-        add_finding(edit findings, finding)
+  prove every attempt: Attempt {
+    attempts.starts.has(attempt) == input.reaches(Int.max_value(), line.size, attempt)
+  }
+
+  (Scanned(typed, findings, innocents.is_protected), attempts.unfinished())
+}
+
+fn Fragments.resume(self) -> Attempts {
+  claim every attempt: Attempt {
+    every from: Int {
+      result.has(attempt, from) == (@attempts.has(attempt) and from >= before_this_line)
+    }
+  }
+
+  var attempts = Attempts {}
+  for attempt in @attempts {
+    attempts.starts[attempt] = Start { first: before_this_line, first_covered: before_this_line }
+  }
+
+  attempts
+}
+
+fn Attempts.unfinished(self) -> Fragments {
+  claim every next: Attempt {
+    result.attempts.has(next) == any attempt, _ in @starts { is_gap(attempt, next) }
+  }
+
+  Fragments { attempts: Set.of(@starts.filter_map((attempt, _) => attempt.after_gap())) }
+}
+
+// The category and the start of each word that's finished just before the glyph at `end`.
+fn Attempts.finished(self, lists: Lists, line: [Glyph], end: Size) -> List<(Text, Start)> {
+  claim every category: Text {
+    every from: Size {
+      has_word(result, category, from) == any attempt, start in @starts {
+        start.first <= from and attempt.finished_categories(lists, line, end).has(category)
       }
     }
   }
 
-  unfinished = attempts.starts.filter_map((attempt, _) => attempt.after_gap())
-  (Scanned(typed, findings, innocents.is_protected), Fragments { attempts: Set.of(unfinished) })
+  var words = List<(Text, Start)>()
+  for attempt, start in @starts {
+    invariant every category: Text {
+      every from: Size {
+        has_word(words, category, from) == any done, began in @starts {
+          not _rest.has(done)
+            and began.first <= from
+            and done.finished_categories(lists, line, end).has(category)
+        }
+      }
+    }
+
+    words.append(attempt.finished_categories(lists, line, end).map(category => (category, start)))
+  }
+
+  words
 }
 
 fn finding_of(category: Str, start: Int, to: Size) -> Finding {
@@ -217,6 +279,13 @@ fn Attempt.is_stretched_by(self, glyph: Glyph, starts_word: Bool) -> Bool {
 // The categories of the word that this attempt has finished, if any, just before the glyph at
 // `end`.
 fn Attempt.finished_categories(self, lists: Lists, line: [Glyph], end: Size) -> List<Text> {
+  // A word with gaps ends only where a word ends, or before an ending.
+  claim if @shape is :after_gap | :split and not result.is_empty() {
+    end == line.size
+      or line[end].kind is :symbol
+      or endings.any(ending => is_rest_of_word(line, end, ending))
+  }
+
   can_end = match @shape {
     :inside_word | :unbroken => true
     :after_gap => false
