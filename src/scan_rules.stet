@@ -48,6 +48,12 @@ spec fn Attempts.has(self, attempt: Attempt, from: Int) -> Bool {
 
 data Input { lists: Lists, typed: List<Char>, line: List<Glyph>, earlier: Fragments }
 
+spec fn Input.starts_word(self, at: Size) -> Bool { at == 0 or @line[at - 1].kind is :symbol }
+
+spec fn Input.can_have_gaps(self, at: Size) -> Bool {
+  @starts_word(at) and not glyphs.starts_contraction_end(@typed, @line, at)
+}
+
 // Whether the glyphs just before `end` can be read as this attempt, beginning at the character
 // `from` or earlier, which may be in an earlier line.
 spec fn Input.reaches(self, from: Int, end: Int, attempt: Attempt) -> Bool {
@@ -56,8 +62,7 @@ spec fn Input.reaches(self, from: Int, end: Int, attempt: Attempt) -> Bool {
   }
 
   glyph = @line.get(end - 1) else return false
-  starts_word = end == 1 or @line[end - 2].kind is :symbol
-  can_have_gaps = starts_word and not glyphs.starts_contraction_end(@typed, @line, end - 1)
+  (starts_word, can_have_gaps) = (@starts_word(end - 1), @can_have_gaps(end - 1))
   if glyph.from <= from and is_beginning(@lists, glyph, can_have_gaps, attempt) { return true }
   any was: Attempt {
     @reaches(from, end - 1, was) and is_step(@lists, was, glyph, starts_word, attempt)
@@ -110,5 +115,75 @@ spec fn keeps_innocents(is_protected: [Bool], listed: Innocents, line: [Glyph]) 
     }
 
     is_protected[at] == (is_listed and not is_overruled)
+  }
+}
+
+// ## What a player can count on
+
+// A blocked word that's typed in one piece, in any lookalikes, is recognized whatever is around it.
+// It starts at the glyph `first`, and `prefixes` spells it out, as in "", "a", "as" and "ass".
+pub proof fn a_whole_word_is_recognized(
+  input: Input,
+  first: Size,
+  prefixes: [Text],
+  category: Text,
+  at: Size,
+) {
+  spec size = prefixes.size - 1
+
+  require size > 0, first + size <= input.line.size, input.spells_out(first, prefixes)
+  require input.lists.categories_of_spelling(prefixes[size]).has(category)
+  require not input.is_all_digits(first, size)
+  require input.line[first].from <= at < input.line[first + size - 1].to
+
+  claim input.recognizes(category, at, first + size)
+
+  reaches_each_prefix(input, first, prefixes, at, size)
+}
+
+spec fn Input.spells_out(self, first: Size, prefixes: [Text]) -> Bool {
+  prefixes[0] == "" and every i in 1..prefixes.size {
+    @lists.has_spelling_that_starts(prefixes[i]) and any reading in @line[first + i - 1].readings {
+      prefixes[i] == "{prefixes[i - 1]}{reading}"
+    }
+  }
+}
+
+spec fn Input.is_all_digits(self, first: Size, size: Int) -> Bool {
+  every i in first..first + size { @line[i].kind is :digit }
+}
+
+proof fn reaches_each_prefix(input: Input, first: Size, prefixes: [Text], at: Size, size: Size) {
+  require 0 < size < prefixes.size, first + prefixes.size - 1 <= input.line.size
+  require input.spells_out(first, prefixes), input.line[first].from <= at
+
+  spec shape = if input.can_have_gaps(first) { Shape.unbroken } else { Shape.inside_word }
+  claim input.reaches(at, first + size, Attempt {
+    letters: prefixes[size],
+    shape,
+    is_number: input.is_all_digits(first, size),
+  })
+
+  if size > 1 { reaches_each_prefix(input, first, prefixes, at, size - 1) }
+}
+
+// A word with gaps never begins in the middle of a word, or at the end of a contraction.
+pub proof fn gaps_need_a_word_start(input: Input, from: Int, end: Size, attempt: Attempt) {
+  require input.earlier.attempts.is_empty()
+  require input.reaches(from, end, attempt), attempt.shape is not :inside_word
+  claim any first, glyph in input.line {
+    first < end and glyph.from <= from and input.can_have_gaps(first)
+  }
+
+  if end > 0 {
+    prove every was: Attempt {
+      if input.reaches(from, end - 1, was) and was.shape is not :inside_word {
+        any first, glyph in input.line {
+          first < end and glyph.from <= from and input.can_have_gaps(first)
+        }
+      }
+    } by {
+      gaps_need_a_word_start(input, from, end - 1, was)
+    }
   }
 }
