@@ -69,6 +69,9 @@ pub fn parse_greeting(line: [u8]) -> Greeting fails Refusal {
 }
 
 pub fn parse_player_command(line: [u8]) -> PlayerCommand fails Refusal {
+  // A message is the rest of the line, byte for byte.
+  claim if succeeds and result is :say(message) { line == "SAY ".bytes + message.bytes }
+
   text = printable_text(line)
   if text.strip_prefix("SAY ") is some(message) { return :say(message) }
   match text.words().list() {

@@ -58,6 +58,10 @@ pub type Fragments { attempts: Set<Attempt> = Set() }
 pub fn Fragments.new() -> Fragments { Fragments {} }
 
 pub fn Fragments.union(self, other: Fragments) -> Fragments {
+  claim every attempt: Attempt {
+    result.attempts.has(attempt) == (@attempts.has(attempt) or other.attempts.has(attempt))
+  }
+
   Fragments { attempts: @attempts.union(other.attempts) }
 }
 

@@ -16,12 +16,20 @@ pub fn Sender.new(name: Name) -> Sender { Sender { name } }
 
 // The name is scanned for every post, since the lists may have changed since the player joined.
 pub fn Sender.announce(self, lists: Lists, take event: Event) -> Post {
+  claim result.name == scanning.scan(lists, @name).0
+
   (name, _) = scanning.scan(lists, @name)
   Post { name, event }
 }
 
 // A message is read straight after its sender's name, so it can finish a word that the name began.
 pub fn Sender.say(edit self, lists: Lists, text: Str, now: MonotonicTime) -> Post {
+  // The post has the scans of this name and this text, and the text's fragments are remembered.
+  spec scanned_name = scanning.scan(lists, old @name)
+  spec scanned = scanning.scan(lists, text, scanned_name.1.union((old self).recent_fragments(now)))
+  claim result.name == scanned_name.0 and result.event == :said(scanned.0)
+  claim @last_line is some(last) and identical(last.fragments, scanned.1) and last.said_at == now
+
   (name, name_fragments) = scanning.scan(lists, @name)
   (message, fragments) = scanning.scan(lists, text, name_fragments.union(@recent_fragments(now)))
   @last_line = LastLine { fragments, said_at: now }
@@ -29,6 +37,10 @@ pub fn Sender.say(edit self, lists: Lists, text: Str, now: MonotonicTime) -> Pos
 }
 
 fn Sender.recent_fragments(self, now: MonotonicTime) -> Fragments {
+  claim if @last_line is some(last) {
+    result == if now - last.said_at <= 60s { last.fragments } else { Fragments() }
+  }
+
   if @last_line is some(last) and now - last.said_at <= memory_span {
     last.fragments
   } else {
