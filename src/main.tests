@@ -376,3 +376,25 @@ test "a masked name is explained once" {
     expect send("troll", "SAY hi") == "MSG ****_**** hi\n"
   })
 }
+
+test "a sender can't tell who hides a category, or how many do" {
+  hiders: List<(Text, Text)> = each(
+    [("bo", "mean"), ("cy", "rude")],
+    [("bo", "rude"), ("cy", "mean")],
+    [("cy", "mean"), ("cy", "rude")],
+    [("bo", "mean"), ("bo", "rude"), ("cy", "mean"), ("cy", "rude")],
+  )
+  with_server(() => {
+    moderate(["BLOCK mean noob", "BLOCK rude crap"])
+    join(["ann", "bo", "cy"])
+    for name in ["ann", "bo", "cy"] { expect send(name, "SHOW mean\nSHOW rude") == "OK\nOK\n" }
+    for (name, category) in hiders { expect send(name, "HIDE {category}") == "OK\n" }
+
+    expect send("ann", "SAY crap noob\nFILTERS\nHIDE other")
+      == "MSG ann crap noob\n"
+        + withheld("rude 1-4")
+        + withheld("mean 6-9")
+        + "OK mean=shown rude=shown\n"
+        + Refusal.no_category.line()
+  })
+}

@@ -101,6 +101,12 @@ pub fn Scanned.text_for(self, settings: Settings) -> Text {
   text
 }
 
+spec fn Scanned.is_withheld(self, finding: Finding, readers: [Settings]) -> Bool {
+  (any reader in readers { reader.blocks(finding.category) }) and any at, char in @typed {
+    finding.from <= at < finding.to and char != ' ' and not @is_innocent[at]
+  }
+}
+
 // The findings that put a mask in at least one of these readers' copies.
 pub fn Scanned.withheld_from(self, readers: [Settings]) -> List<Finding> {
   // Every character that's changed for anyone is accounted for.
@@ -117,9 +123,28 @@ pub fn Scanned.withheld_from(self, readers: [Settings]) -> List<Finding> {
     any reader in readers { reader.blocks(finding.category) }
   }
 
+  // Nor for one that had nothing to mask.
+  claim result == @findings.filter(finding => @is_withheld(finding, readers))
+
   @findings.filter(
     finding => readers.any(reader => reader.blocks(finding.category)) and @has_maskable(finding)
   )
+}
+
+// Whether each category is blocked by someone in both groups, or by nobody in either.
+pub spec fn block_alike(one: [Settings], other: [Settings]) -> Bool {
+  every category: Text {
+    one.any(reader => reader.blocks(category)) == other.any(reader => reader.blocks(category))
+  }
+}
+
+pub proof fn withholds_alike(scanned: Scanned, one: [Settings], other: [Settings]) {
+  require block_alike(one, other)
+  claim scanned.withheld_from(one) == scanned.withheld_from(other)
+
+  prove every finding in scanned.findings {
+    scanned.is_withheld(finding, one) == scanned.is_withheld(finding, other)
+  }
 }
 
 fn Scanned.has_maskable(self, finding: Finding) -> Bool {

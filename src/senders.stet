@@ -51,8 +51,13 @@ fn Sender.recent_fragments(self, now: MonotonicTime) -> Fragments {
 // A line for each category in which something of the post was withheld from someone. It gives
 // positions and not words, since the sender may block those words too. A name is explained once.
 pub fn Sender.explain(edit self, post: Post, audience: [Settings]) -> List<Text> {
+  in_message = if post.event is :said(message) { message.withheld_from(audience) } else { [] }
+  @describe(post.name.withheld_from(audience), in_message)
+}
+
+fn Sender.describe(edit self, in_name: [Finding], in_message: [Finding]) -> List<Text> {
   var lines = List<Text>()
-  for finding in post.name.withheld_from(audience) {
+  for finding in in_name {
     if @name_categories_told.add(finding.category) {
       lines.push(
         "WITHHELD {finding.category} name Your name is masked for players who hide this category.\n"
@@ -60,14 +65,26 @@ pub fn Sender.explain(edit self, post: Post, audience: [Settings]) -> List<Text>
     }
   }
 
-  if post.event is :said(message) {
-    for category, findings in message.withheld_from(audience)
-        .group_by(finding => finding.category) {
-      lines.push(explanation(category, findings))
-    }
+  for category, findings in in_message.group_by(finding => finding.category) {
+    lines.push(explanation(category, findings))
   }
 
   lines
+}
+
+// Nobody is told whose settings did it: two audiences that hide the same categories between them
+// give the same explanation, however many they are and whoever hides what. Only the prover uses
+// this.
+pub fn keeps_settings_secret(sender: Sender, post: Post, one: [Settings], other: [Settings]) -> Bool
+    fails nothing {
+  proved require masking.block_alike(one, other)
+
+  claim result
+
+  proof masking.withholds_alike(post.name, one, other)
+  proof if post.event is :said(message) { masking.withholds_alike(message, one, other) }
+  var first = copy sender, second = copy sender
+  first.explain(post, one) == second.explain(post, other)
 }
 
 fn explanation(category: Str, findings: [Finding]) -> Text {
