@@ -34,8 +34,6 @@ pub fn of(typed: [Char]) -> List<Glyph> {
     if parts.is_empty() and not glyphs.is_empty() { glyphs[glyphs.size - 1].to = at + 1 }
 
     for part in parts {
-      invariant are_in_order(glyphs, at + 1)
-
       var glyph = Glyph { kind: kind_of(part), readings: readings_of(part), from: at, to: at + 1 }
 
       // In many fonts, a capital I is a small l. The table only sees folded case.

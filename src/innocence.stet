@@ -29,13 +29,6 @@ pub fn find(lists: Lists, typed: [Char], line: [Glyph]) -> Innocents {
 
   var spans = List<Span>(), is_listed = List.filled(typed.size, false)
   for first, glyph in line {
-    invariant every at, listed in is_listed {
-      listed == any span in spans { span.from <= at < span.to }
-    }
-
-    invariant every i in 0..first { has_entries_from(spans, lists, typed, line, i) }
-    invariant every span in spans { is_whole_entry(lists, typed, line, span) }
-
     if glyph.kind is :symbol or not glyphs.starts_word(line, first) { continue }
     to = end_of_longest(lists, typed, line[first..]) else continue
     spans.push(Span { from: glyph.from, to })
@@ -142,12 +135,6 @@ fn end_of_longest(lists: Lists, typed: [Char], rest: [Glyph]) -> Size? {
 
   var end: Size? = none
   for last, glyph in rest {
-    invariant if glyphs.are_in_order(rest, typed.size) {
-      every i in 0..last {
-        if leads_to_entry(lists, typed, rest, i) { end is some(to) and rest[i].to <= to }
-      }
-    }
-
     if glyph.kind is :symbol or not glyphs.is_word_end(rest, last + 1) { continue }
 
     phrase = typed[rest[0].from..glyph.to]

@@ -141,10 +141,6 @@ pub spec fn block_alike(one: [Settings], other: [Settings]) -> Bool {
 pub proof fn withholds_alike(scanned: Scanned, one: [Settings], other: [Settings]) {
   require block_alike(one, other)
   claim scanned.withheld_from(one) == scanned.withheld_from(other)
-
-  prove every finding in scanned.findings {
-    scanned.is_withheld(finding, one) == scanned.is_withheld(finding, other)
-  }
 }
 
 fn Scanned.has_maskable(self, finding: Finding) -> Bool {

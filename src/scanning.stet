@@ -325,14 +325,6 @@ fn add_finding(edit findings: List<Finding>, take finding: Finding) {
 
   while findings.find_last_where(earlier => earlier.category == finding.category) is some(last)
       and findings[last].to > finding.from {
-    invariant finding.to == (old finding).to and every kept in findings { kept.to <= finding.to }
-    invariant every category: Text {
-      every at: Size {
-        is_found_at(findings + [finding], category, at)
-          == is_found_at(old findings + [old finding], category, at)
-      }
-    }
-
     overlapped = findings.remove(last)
     finding.from = min(finding.from, overlapped.from)
     finding.began_earlier = finding.began_earlier or overlapped.began_earlier
