@@ -419,6 +419,14 @@ test "the model agrees on drawn lists, with accents, ligatures and invisible cha
   }
 }
 
+// A word with a doubled first letter can start in several places, which drawn lines seldom try.
+test "the model agrees on every short run of innocent words and lookalikes" {
+  words = Words { blocked: [("rude", "ssa")], innocent: ["s", "ss", "a", each("sa", "s s a")] }
+  parts = ["s ", "ss ", "5 ", "$", "\n"]
+  text = [parts[each(0..5)], parts[each(0..5)], parts[each(0..5)], parts[each(0..5)], "a"].join("")
+  expect (text, seen(words, text, "neither")) == (text, expected(words, text, "neither"))
+}
+
 fn expect_agreement(words: Words, text: Str) {
   for shown in ["neither", "rude", "mean"] {
     expect (words, text, seen(words, text, shown)) == (words, text, expected(words, text, shown))
