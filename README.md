@@ -83,21 +83,69 @@ Each character of a masked span becomes `*`, apart from its spaces. NOTES.md has
 
 ## What's proved, and what's tested
 
-These are proved, given what the scan found:
+The proofs cover calls that return, and trust Stet's libraries, including the store.
+
+### Proved
+
+**Scanning a line**
+
+- The scan finds exactly the characters that can be read as a blocked word, one letter, repeat or gap
+  at a time, starting in this line or in a remembered fragment. It remembers exactly the unfinished
+  words that may have a gap. src/scan_rules.stet states those rules.
+- So a blocked word that's typed in one piece, in any lookalikes that aren't all digits, is found
+  whatever is around it. One with gaps starts only where a word starts, and not at the end of a
+  contraction.
+- Every whole innocent word is protected, and nothing else is. A character loses that protection
+  only inside a word that reaches outside each innocent word and has all of its letters in them.
+- A message is scanned after its sender's name, and after their last line if that came within 60
+  seconds.
+
+These proofs take some answers from the scan's own code, so those are only tested: what a character
+can be read as, what ends a contraction, when a letter stretches, when a word may end, when digits
+are only a number, and looking words and their prefixes up in the lists. Where a blocked word could
+start in several places, it's only tested that the right ones are checked against innocent words.
+
+**Making a copy**
 
 - A reader's copy masks every character of a word found in a category that they block, apart from
-  spaces and the characters that the scan marked as innocent. Those arrive as typed, and so does
-  everything outside such a word.
-- When a post is delivered, whoever is sent a copy gets the one for their own settings.
-- New settings block every category, and changing one category leaves the others alone.
-- The findings chosen for a sender's explanation cover every character that was masked for any of
-  the readers, and each is in a category that one of them blocks.
+  spaces and protected characters. Those arrive as typed, and so does everything outside such a word.
+- A `MSG`, `JOINED` or `LEFT` line holds just that reader's copies of the name and the message.
+- A player starts with every category blocked. A change to one category leaves the others alone, and
+  everyone else's settings too.
 
-The scan itself is only tested, by examples, generated disguises and a slow model: that is, finding
-blocked words, innocent words, contractions and fragments. So are putting a masked name and message
-together into a line, the wording of explanations and who gets them, that every post reaches its
-lobby in order, moderators' sign-in, and that confirmed edits survive a crash. test/load.py runs the
-built server with full lists and a full lobby.
+**Delivering it**
+
+- Publishing a post adds each reader's own copy to the end of their outbox, once, and touches no
+  outbox outside the lobby. A reader whose outbox would overflow is told so instead, and nothing is
+  added after that.
+- A player's session sends them only what was in their own outbox, and the `OK` for `QUIT`.
+
+**Explaining it**
+
+- The findings chosen for a sender's explanation are exactly those that masked a character for one
+  of the post's readers. Every line of it goes to the sender's outbox, and to no other.
+- It depends only on which categories someone in the lobby hides, and not on who does or how many.
+
+**Moderating**
+
+- A connection can edit the lists, or get `LIST`'s reply, only after its token has been accepted.
+
+### Only tested
+
+- **The whole of what's recognized,** including the parts above, by examples and by a slow model that
+  shares no code with the scan. The model is tried on drawn lists and chats, with accents, ligatures,
+  invisible characters, names, pauses and edits between lines. It knows a sample of the lookalikes.
+- **The wording and the places of explanations,** by the model and by examples.
+- **That a session joins the proved steps up:** each `SAY` is scanned with the current lists and
+  published once, outboxes reach their sockets in order, and a stalled reader holds nobody up. The
+  real main runs against a plain list of players, and with players who act at once.
+- **That a valid token is accepted and a wrong one isn't,** that an edit does what it says, and that
+  a confirmed edit survives a crash.
+- **The limits.** test/load.py runs the built server with full lists and a full lobby.
+
+### Checked at run time
+
+Names, listed words and lines are checked as they're read, and refused if they break their rules.
 
 ## The code
 
@@ -108,5 +156,6 @@ built server with full lists and a full lobby.
 | lobbies, lists | The players and their outboxes, and the saved word lists |
 | lookalikes, glyphs | Reading characters as a person sees them |
 | scanning, innocence | Finding blocked and innocent words |
+| scan_rules | The rules that the scan is proved to follow |
 | masking, posts | Making each reader's copy |
 | senders | A sender's fragments and explanations |
