@@ -118,7 +118,8 @@ start in several places, it's only tested that the right ones are checked agains
 - Publishing a post adds each reader's own copy to the end of their outbox, once, and touches no
   outbox outside the lobby. A reader whose outbox would overflow is told so instead, and nothing is
   added after that.
-- A player's session sends them only what was in their own outbox, and the `OK` for `QUIT`.
+- A player's session takes from no outbox but their own. All that it gives the connection's `send` is
+  what it took, and the `OK` for `QUIT`.
 
 **Explaining it**
 

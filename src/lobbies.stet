@@ -215,13 +215,19 @@ pub fn State.settings(self, seat: Seat) -> Settings {
     else panic("a seat has a player")).settings
 }
 
+spec fn changes_just(was: Player, now: Player, category: Str, is_blocked: Bool) -> Bool {
+  now.id == was.id and now.settings.blocks(category) == is_blocked and every other: Text {
+    other == category or now.settings.blocks(other) == was.settings.blocks(other)
+  }
+}
+
 pub fn State.set_blocked(edit self, seat: Seat, category: Str, is_blocked: Bool) {
   // It takes effect for this player, and changes nobody else's settings.
   spec before = players_in(old @lobbies, seat.lobby)
   claim players_in(@lobbies, seat.lobby).size == before.size and every at, player in before {
     now = players_in(@lobbies, seat.lobby)[at]
     if player.id == seat.id {
-      now.id == seat.id and now.settings.blocks(category) == is_blocked
+      changes_just(player, now, category, is_blocked)
     } else {
       now == player
     }
@@ -233,7 +239,7 @@ pub fn State.set_blocked(edit self, seat: Seat, category: Str, is_blocked: Bool)
   for at, edit player in players {
     invariant players.size == before.size and every i, was in before {
       if i < at and was.id == seat.id {
-        players[i].id == seat.id and players[i].settings.blocks(category) == is_blocked
+        changes_just(was, players[i], category, is_blocked)
       } else {
         players[i] == was
       }
