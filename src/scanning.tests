@@ -130,6 +130,12 @@ test "a letter put in front doesn't let innocent words spell out a blocked one" 
   expect scan(lists, typed).0.text_for(Settings()) == wanted
 }
 
+test "nor does a letter that's repeated between them" {
+  lists = lists_of(["BLOCK rude lick me", "ALLOW lick", "ALLOW me"])
+  typed = each("lick k me", "lick m me")
+  expect scan(lists, typed).0.text_for(Settings()) == "**** * **"
+}
+
 test "findings of one category that overlap become one" {
   var findings = List<Finding>()
   for (category, from, to) in [("a", 1, 3), ("a", 3, 5), ("b", 3, 5), ("a", 2, 6), ("a", 6, 7)] {
