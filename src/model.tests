@@ -198,6 +198,17 @@ fn is_remembered(lines: [Line], used: [Sign], word: [Char], roles: [Role]) -> Bo
   }
 }
 
+// Whether each letter of a word is still there at least once, if only some of its signs are left.
+fn has_every_letter(roles: [Role], is_left: [Bool]) -> Bool {
+  var letters = List<Bool>()
+  for i, role in roles {
+    if role is :next_letter { letters.push(false) }
+    if role is not :gap and is_left[i] { letters[letters.size - 1] = true }
+  }
+
+  not letters.has(false)
+}
+
 // The blocked words that the last of these lines finishes.
 fn pieces_in_last(lines: [Line]) -> List<Piece> {
   Line { text, words } = lines[lines.size - 1]
@@ -216,10 +227,10 @@ fn pieces_in_last(lines: [Line]) -> List<Piece> {
         if not is_remembered(lines, used, word, roles) { continue }
 
         is_excused = innocents.any(place => place.covers(first.from) and place.covers(last.to - 1))
-        letters = used.filter(sign => is_alphanumeric(sign.look)) + [first, last]
-        would_show = letters.all(
+        is_left = used.map(
           sign => sign.from < line_start or innocents.any(place => place.covers(sign.from))
         )
+        would_show = has_every_letter(roles, is_left)
         found.push(Piece {
           category,
           place: Place { from: max(first.from - line_start, 0), to: last.to - line_start },
@@ -512,4 +523,25 @@ test "however a word is disguised, its last line is masked and the rest is untou
 
   // A piece that happens to be an innocent word, as in "bass a", has to stay.
   expect last_line.replace("*", " ").words().all(left => innocent.has(left.lower_ascii()))
+}
+
+// Nor does this one. It cuts a word into innocent pieces, and stretches letters into the gaps.
+test "innocent pieces never leave the whole of a blocked word to be read" (seed: u64) {
+  var rng = random.new(seed)
+  for _ in 0..20 {
+    parts: List<Text> = pick(edit rng, [["ba", "sil"], ["b", "as", "il"], ["ba", "s", "il"]])
+    var text = copy parts[0]
+    for i in 1..parts.size {
+      for letter in [parts[i - 1].last_bytes(1), parts[i].first_bytes(1)] {
+        if letter == "b" or rng.chance(0.4) { continue }
+        text.add(pick(edit rng, [" ", ".", "\n"]))
+        text.add("{pick(edit rng, disguises(Char(letter[0])).char_list())}")
+      }
+
+      text.add(pick(edit rng, [" ", "-", "\n"]) + parts[i])
+    }
+
+    sent = seen(Words { blocked: [("rude", "basil")], innocent: parts }, text, "neither")
+    expect (text, sent.ends_with("il")) == (text, false)
+  }
 }
