@@ -37,6 +37,8 @@
 - A line continues the sender's last one if it comes within 60 seconds, on the same connection.
   Other players' lines in between make no difference, and two players' lines are never joined.
 - A message also continues its sender's name, so `dr_no` can't say `ob`.
+- A blocked word would be shown whole if each of its letters, or a repeat of it, is in an innocent
+  word or an earlier line. So with `lick` and `me` allowed, `lick k me` is masked like `lick me`.
 - Where the mask wins over an innocent word, that word is masked for every category found in it.
 - An invisible character before or after an innocent word leaves it innocent. One inside it doesn't.
 - The endings that may follow a split word are s, es, ed, er, ers, ing, in and y. They aren't masked.

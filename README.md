@@ -95,15 +95,14 @@ The proofs cover calls that return, and trust Stet's libraries, including the st
 - So a blocked word that's typed in one piece, in any lookalikes that aren't all digits, is found
   whatever is around it. One with gaps starts only where a word starts, and not at the end of a
   contraction.
-- Every whole innocent word is protected, and nothing else is. A character loses that protection
-  only inside a word that reaches outside each innocent word and has all of its letters in them.
+- Every whole innocent word is protected, and nothing else is. It loses that protection exactly where
+  a blocked word reaches outside it, and would still have each of its letters left to read.
 - A message is scanned after its sender's name, and after their last line if that came within 60
   seconds.
 
 These proofs take some answers from the scan's own code, so those are only tested: what a character
 can be read as, what ends a contraction, when a letter stretches, when a word may end, when digits
-are only a number, and looking words and their prefixes up in the lists. Where a blocked word could
-start in several places, it's only tested that the right ones are checked against innocent words.
+are only a number, which letters are left to read, and looking words and their prefixes up in the lists.
 
 **Making a copy**
 

@@ -3,7 +3,6 @@
 import unicode
 import ./glyphs { Glyph }
 import ./lists { Lists }
-import ./masking { Finding }
 
 data Span { from: Size, to: Size }
 
@@ -70,55 +69,29 @@ spec fn has_entries_from(
 
 pub fn Innocents.has(self, glyph: Glyph) -> Bool { @is_listed[glyph.from] }
 
-// An innocent word excuses a blocked one that it contains, and stays intact when it's a piece of a
-// longer one. But where that would leave no letter of the longer one to mask, as when "dum" is
-// followed by the line "bass", it's overruled.
-pub fn Innocents.overrule_if_cover(edit self, finding: Finding, line: [Glyph]) {
-  // A character loses its protection only if it's in a blocked word that would be shown whole.
+pub spec fn Innocents.includes(self, at: Int) -> Bool { @is_listed.get(at) == true }
+
+// An innocent word excuses a blocked one that it contains.
+pub fn Innocents.excuses(self, from: Int, to: Size) -> Bool {
+  @spans.any(span => span.from <= from and to <= span.to)
+}
+
+// It also stays intact when it's a piece of a longer one, unless every letter of that one would be
+// left to read, as when "dum" is followed by the line "bass". This is told of each such word.
+// `from` is negative if the word began in an earlier line.
+pub fn Innocents.overrule(edit self, from: Int, to: Size) {
   claim every at, was_protected in old @is_protected {
-    is_overruled = (old self).is_cover_for(finding, line) and finding.from <= at < finding.to
+    is_overruled = from <= at < to and not (old self).excuses(from, to)
     @is_protected[at] == (was_protected and not is_overruled)
   }
 
   claim @has_same_words(old self)
 
-  if not finding.began_earlier
-      and @spans.any(span => span.from <= finding.from and finding.to <= span.to) {
-    return
-  }
-
-  has_letter_to_mask =
-    line.any(glyph => is_letter_of(finding, glyph) and not @is_listed[glyph.from])
-  if not has_letter_to_mask { @is_protected[finding.from..finding.to].fill(false) }
-}
-
-// Whether the blocked word reaches outside each innocent word, and yet has all its letters in them.
-pub spec fn Innocents.is_cover_for(self, finding: Finding, line: [Glyph]) -> Bool {
-  reaches_outside = finding.began_earlier
-    or every span in @spans { finding.from < span.from or span.to < finding.to }
-  reaches_outside and every glyph in line {
-    not is_letter_of(finding, glyph) or @is_listed.get(glyph.from) == true
-  }
+  if not @excuses(from, to) { @is_protected[max(from, 0)..to].fill(false) }
 }
 
 pub spec fn Innocents.has_same_words(self, other: Innocents) -> Bool {
   @spans == other.spans and @is_listed == other.is_listed
-}
-
-// A symbol in the middle of a word may be only a gap, but one at either end stands for a letter.
-fn is_letter_of(finding: Finding, glyph: Glyph) -> Bool {
-  claim if finding.from < glyph.from < glyph.to < finding.to {
-    result == (glyph.kind is not :symbol)
-  }
-
-  claim if glyph.to == finding.to { result }
-  claim if glyph.from == finding.from and not finding.began_earlier { result }
-  claim if glyph.from < glyph.to <= finding.from < finding.to { not result }
-  claim if finding.from < finding.to <= glyph.from < glyph.to { not result }
-
-  is_first = glyph.from == finding.from and not finding.began_earlier
-  is_inside = finding.from <= glyph.from < finding.to
-  is_first or glyph.to == finding.to or (is_inside and glyph.kind is not :symbol)
 }
 
 // The character at which the longest entry that `rest` starts with ends.

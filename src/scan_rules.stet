@@ -8,17 +8,31 @@ spec fn adds_one_of(attempt: Attempt, readings: [Char], next: Attempt) -> Bool {
 }
 
 // The glyph is the next letter of some blocked word.
-spec fn is_extension(lists: Lists, attempt: Attempt, glyph: Glyph, next: Attempt) -> Bool {
+spec fn is_extension(
+  lists: Lists,
+  attempt: Attempt,
+  glyph: Glyph,
+  is_innocent: Bool,
+  next: Attempt,
+) -> Bool {
   adds_one_of(attempt, glyph.readings, next)
     and lists.has_spelling_that_starts(next.letters)
     and next.shape == (if attempt.shape is :after_gap { :split } else { attempt.shape })
     and next.is_number == (attempt.is_number and glyph.kind is :digit)
+    and next.cover == attempt.cover.with_new_letter(is_innocent)
 }
 
 // The glyph is the first letter of one.
-spec fn is_beginning(lists: Lists, glyph: Glyph, can_have_gaps: Bool, next: Attempt) -> Bool {
+spec fn is_beginning(
+  lists: Lists,
+  glyph: Glyph,
+  can_have_gaps: Bool,
+  is_innocent: Bool,
+  next: Attempt,
+) -> Bool {
   shape: Shape = if can_have_gaps { :unbroken } else { :inside_word }
-  is_extension(lists, Attempt { letters: "", shape, is_number: true }, glyph, next)
+  fresh = Attempt { letters: "", shape, is_number: true, cover: :every_letter }
+  is_extension(lists, fresh, glyph, is_innocent, next)
 }
 
 // The glyph is the attempt's next letter, a gap in it, or its last letter again.
@@ -27,26 +41,42 @@ spec fn is_step(
   attempt: Attempt,
   glyph: Glyph,
   starts_word: Bool,
+  is_innocent: Bool,
   next: Attempt,
 ) -> Bool {
-  if is_extension(lists, attempt, glyph, next) { return true }
+  if is_extension(lists, attempt, glyph, is_innocent, next) { return true }
   if glyph.kind is :symbol { return is_gap(attempt, next) }
   attempt.is_stretched_by(glyph, starts_word)
-    and next == Attempt { ..attempt, is_number: attempt.is_number and glyph.kind is :digit }
+    and next == Attempt {
+      ..attempt,
+      is_number: attempt.is_number and glyph.kind is :digit,
+      cover: attempt.cover.with_repeat(is_innocent),
+    }
 }
 
 spec fn is_gap(attempt: Attempt, next: Attempt) -> Bool {
   attempt.shape is not :inside_word and next == Attempt { ..attempt, shape: :after_gap }
 }
 
+spec fn is_carried(attempt: Attempt, next: Attempt) -> Bool {
+  attempt.shape is not :inside_word
+    and next == Attempt { ..attempt, shape: :after_gap, cover: :every_letter }
+}
+
 // Whether the attempt is among these, from this character or an earlier one.
 spec fn Attempts.has(self, attempt: Attempt, from: Int) -> Bool {
-  @starts.get(attempt) is some(start) and start.first <= from
+  @starts.get(attempt) is some(start) and start <= from
 }
 
 // ## Reading a line
 
-data Input { lists: Lists, typed: List<Char>, line: List<Glyph>, earlier: Fragments }
+data Input {
+  lists: Lists,
+  typed: List<Char>,
+  line: List<Glyph>,
+  listed: Innocents,
+  earlier: Fragments,
+}
 
 spec fn Input.starts_word(self, at: Size) -> Bool { at == 0 or @line[at - 1].kind is :symbol }
 
@@ -63,9 +93,13 @@ spec fn Input.reaches(self, from: Int, end: Int, attempt: Attempt) -> Bool {
 
   glyph = @line.get(end - 1) else return false
   (starts_word, can_have_gaps) = (@starts_word(end - 1), @can_have_gaps(end - 1))
-  if glyph.from <= from and is_beginning(@lists, glyph, can_have_gaps, attempt) { return true }
+  is_innocent = @listed.includes(glyph.from)
+  if glyph.from <= from and is_beginning(@lists, glyph, can_have_gaps, is_innocent, attempt) {
+    return true
+  }
+
   any was: Attempt {
-    @reaches(from, end - 1, was) and is_step(@lists, was, glyph, starts_word, attempt)
+    @reaches(from, end - 1, was) and is_step(@lists, was, glyph, starts_word, is_innocent, attempt)
   }
 }
 
@@ -92,12 +126,12 @@ spec fn Input.leads_to(self, attempts: Attempts, done: Int) -> Bool {
   }
 }
 
-spec fn has_word(words: [(Text, Start)], category: Str, from: Int) -> Bool {
-  any word in words { word.0 == category and word.1.first <= from }
+spec fn has_word(words: [(Text, Int)], category: Str, from: Int) -> Bool {
+  any word in words { word.0 == category and word.1 <= from }
 }
 
 // Whether the findings have gained exactly these words, which all end at the character `to`.
-spec fn adds_just(before: [Finding], after: [Finding], words: [(Text, Start)], to: Int) -> Bool {
+spec fn adds_just(before: [Finding], after: [Finding], words: [(Text, Int)], to: Int) -> Bool {
   every category: Text {
     every at: Size {
       is_found_at(after, category, at)
@@ -106,15 +140,24 @@ spec fn adds_just(before: [Finding], after: [Finding], words: [(Text, Start)], t
   }
 }
 
-// Whether the listed innocent words are protected, except where they'd show a whole recognized
-// word.
-spec fn keeps_innocents(is_protected: [Bool], listed: Innocents, line: [Glyph]) -> Bool {
-  is_protected.size == listed.is_protected.size and every at, is_listed in listed.is_protected {
-    is_overruled = any finding_of returned word {
-      word.from <= at < word.to and listed.is_cover_for(word, line)
-    }
+spec fn Input.ends_covered_word(self, from: Int, end: Size) -> Bool {
+  any attempt: Attempt {
+    @reaches(from, end, attempt) and attempt.is_covered_word(@lists, @line, end)
+  }
+}
 
-    is_protected[at] == (is_listed and not is_overruled)
+// Whether the character `at` is in a word that ends just before the glyph `end`, reaches outside
+// each innocent word, and yet would have every letter left to read.
+spec fn Input.overrules(self, at: Int, end: Size) -> Bool {
+  @line.get(end - 1) is some(last) and at < last.to and any from: Int {
+    from <= at and not @listed.excuses(from, last.to) and @ends_covered_word(from, end)
+  }
+}
+
+// Whether the innocent words are protected, except from such words in the first `done` glyphs.
+spec fn Input.keeps_innocents(self, is_protected: [Bool], done: Size) -> Bool {
+  is_protected.size == @listed.is_protected.size and every at, is_listed in @listed.is_protected {
+    is_protected[at] == (is_listed and not any end in 1..=done { @overrules(at, end) })
   }
 }
 
@@ -153,6 +196,12 @@ spec fn Input.is_all_digits(self, first: Size, size: Int) -> Bool {
   every i in first..first + size { @line[i].kind is :digit }
 }
 
+spec fn Input.cover_of(self, first: Size, size: Int) -> Cover {
+  if size <= 0 { return :every_letter }
+  glyph = @line.get(first + size - 1) else return :too_few
+  @cover_of(first, size - 1).with_new_letter(@listed.includes(glyph.from))
+}
+
 proof fn reaches_each_prefix(input: Input, first: Size, prefixes: [Text], at: Size, size: Size) {
   require 0 < size < prefixes.size, first + prefixes.size - 1 <= input.line.size
   require input.spells_out(first, prefixes), input.line[first].from <= at
@@ -162,6 +211,7 @@ proof fn reaches_each_prefix(input: Input, first: Size, prefixes: [Text], at: Si
     letters: prefixes[size],
     shape,
     is_number: input.is_all_digits(first, size),
+    cover: input.cover_of(first, size),
   })
 
   if size > 1 { reaches_each_prefix(input, first, prefixes, at, size - 1) }

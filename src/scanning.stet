@@ -22,33 +22,42 @@ type Shape =
 // A split word may also be followed by one of these, as in "n o o bs".
 const endings: List<Text> = ["s", "es", "ed", "er", "ers", "ing", "in", "y"]
 
+// Which of an attempt's letters could still be read if it were masked, because they're in innocent
+// words or in a line that has gone out. A stretched letter can be read if any of its repeats can.
+type Cover = every_letter | all_but_last | too_few
+
+table Cover.with_new_letter(self, is_innocent: Bool) -> Cover {
+  :every_letter | true  => :every_letter
+  :every_letter | false => :all_but_last
+  _             | _     => :too_few
+}
+
+fn Cover.with_repeat(self, is_innocent: Bool) -> Cover {
+  if self is :all_but_last and is_innocent { :every_letter } else { self }
+}
+
 data Attempt {
   letters: Text,  // The spelling so far, without repeats that were only stretching.
   shape: Shape,
   is_number: Bool,  // Whether it has read nothing but digits.
+  cover: Cover,
 }
 
 const before_this_line = -1
 
-// Equal attempts have the same future, so they're kept as one, which began at the character
-// `first`. One that began later still matters if all of its letters are in innocent words, since
-// masking the earlier letters would leave it whole, as in "* lick me". The earliest such is
-// `first_covered`.
-data Start { first: Int, first_covered: Int? }
+// Equal attempts have the same future, so they're kept as one, with the earliest character that any
+// of them began at.
+type Attempts { starts: Map<Attempt, Int> = Map() }
 
-type Attempts { starts: Map<Attempt, Start> = Map() }
-
-fn Attempts.add(edit self, take attempt: Attempt, start: Start) {
+fn Attempts.add(edit self, take attempt: Attempt, start: Int) {
   claim every other: Attempt {
     every from: Int {
-      @has(other, from)
-        == ((old self).has(other, from) or (other == old attempt and start.first <= from))
+      @has(other, from) == ((old self).has(other, from) or (other == old attempt and start <= from))
     }
   }
 
   edit kept = @starts.get_or_insert(attempt, start)
-  kept.first = min(kept.first, start.first)
-  if start.first_covered is some(at) { kept.first_covered = min(kept.first_covered else at, at) }
+  kept = min(kept, start)
 }
 
 // The unfinished words that some text ends with. There are never more of them than the lists have
@@ -69,37 +78,31 @@ pub fn Fragments.union(self, other: Fragments) -> Fragments {
 // its first character.
 pub fn scan(lists: Lists, text: Str, earlier: Fragments = Fragments()) -> (Scanned, Fragments) {
   spec chars = text.char_list()
-  spec input = Input { lists, typed: chars, line: glyphs.of(chars), earlier }
+  spec listed = innocence.find(lists, chars, glyphs.of(chars))
+  spec input = Input { lists, typed: chars, line: glyphs.of(chars), listed, earlier }
   claim result.0.is_of(text)
 
   // Each word that the rules recognize is found, and nothing else is.
   claim input.has_just(result.0.found(), input.line.size)
 
   // An innocent word is protected unless it would show the whole of one of those.
-  claim any innocence.find(searched, typed, line) returned listed {
-    identical(searched, lists)
-      and typed == chars
-      and line == input.line
-      and keeps_innocents(result.0.protected(), listed, line)
-  }
+  claim input.keeps_innocents(result.0.protected(), input.line.size)
 
   // Each unfinished word that may have a gap is carried over, and nothing else is.
   claim every next: Attempt {
     result.1.attempts.has(next) == any attempt: Attempt {
-      is_gap(attempt, next) and input.reaches(Int.max_value(), input.line.size, attempt)
+      is_carried(attempt, next) and input.reaches(Int.max_value(), input.line.size, attempt)
     }
   }
 
   typed = text.char_list()
   line = glyphs.of(typed)
   var innocents = innocence.find(lists, typed, line)
-  spec listed = innocents
   var attempts = earlier.resume(), findings = List<Finding>()
   for at, glyph in line {
     invariant input.leads_to(attempts, at) and input.has_just(findings, at)
     invariant every found in findings { at > 0 and found.to <= line[at - 1].to }
-    invariant innocents.has_same_words(listed)
-      and keeps_innocents(innocents.is_protected, listed, line)
+    invariant innocents.has_same_words(listed) and input.keeps_innocents(innocents.is_protected, at)
 
     starts_word = glyphs.starts_word(line, at)
     can_have_gaps = starts_word and not glyphs.starts_contraction_end(typed, line, at)
@@ -110,17 +113,24 @@ pub fn scan(lists: Lists, text: Str, earlier: Fragments = Fragments()) -> (Scann
     for done, (category, start) in words {
       invariant adds_just(before, findings, words[..done], glyph.to)
       invariant every found in findings { found.to <= glyph.to }
-      invariant innocents.has_same_words(listed)
-        and keeps_innocents(innocents.is_protected, listed, line)
 
-      finding = finding_of(category, start.first, glyph.to)
-      innocents.overrule_if_cover(finding, line)
-      if start.first_covered is some(later) and later != start.first {
-        innocents.overrule_if_cover(finding_of(category, later, glyph.to), line)
-      }
-
-      add_finding(edit findings, finding)
+      add_finding(edit findings, finding_of(category, start, glyph.to))
     }
+
+    // Of the covered words that end here, the earliest overrules all that any of them does.
+    covered = attempts.first_covered(lists, line, at + 1)
+    prove every from: Int {
+      (covered is some(start) and start <= from) == input.ends_covered_word(from, at + 1)
+    }
+
+    prove every char: Int {
+      input.overrules(char, at + 1)
+        == (covered is some(start)
+          and start <= char < glyph.to
+          and not listed.excuses(start, glyph.to))
+    }
+
+    if covered is some(start) { innocents.overrule(start, glyph.to) }
   }
 
   prove every attempt: Attempt {
@@ -138,38 +148,36 @@ fn Fragments.resume(self) -> Attempts {
   }
 
   var attempts = Attempts {}
-  for attempt in @attempts {
-    attempts.starts[attempt] = Start { first: before_this_line, first_covered: before_this_line }
-  }
+  for attempt in @attempts { attempts.starts[attempt] = before_this_line }
 
   attempts
 }
 
 fn Attempts.unfinished(self) -> Fragments {
   claim every next: Attempt {
-    result.attempts.has(next) == any attempt, _ in @starts { is_gap(attempt, next) }
+    result.attempts.has(next) == any attempt, _ in @starts { is_carried(attempt, next) }
   }
 
-  Fragments { attempts: Set.of(@starts.filter_map((attempt, _) => attempt.after_gap())) }
+  Fragments { attempts: Set.of(@starts.filter_map((attempt, _) => attempt.after_line())) }
 }
 
 // The category and the start of each word that's finished just before the glyph at `end`.
-fn Attempts.finished(self, lists: Lists, line: [Glyph], end: Size) -> List<(Text, Start)> {
+fn Attempts.finished(self, lists: Lists, line: [Glyph], end: Size) -> List<(Text, Int)> {
   claim every category: Text {
     every from: Size {
       has_word(result, category, from) == any attempt, start in @starts {
-        start.first <= from and attempt.finished_categories(lists, line, end).has(category)
+        start <= from and attempt.finished_categories(lists, line, end).has(category)
       }
     }
   }
 
-  var words = List<(Text, Start)>()
+  var words = List<(Text, Int)>()
   for attempt, start in @starts {
     invariant every category: Text {
       every from: Size {
         has_word(words, category, from) == any done, began in @starts {
           not _rest.has(done)
-            and began.first <= from
+            and began <= from
             and done.finished_categories(lists, line, end).has(category)
         }
       }
@@ -179,6 +187,32 @@ fn Attempts.finished(self, lists: Lists, line: [Glyph], end: Size) -> List<(Text
   }
 
   words
+}
+
+// Where the earliest of those words starts that has every letter covered.
+fn Attempts.first_covered(self, lists: Lists, line: [Glyph], end: Size) -> Int? {
+  claim every from: Int {
+    (result is some(first) and first <= from) == any attempt, start in @starts {
+      start <= from and attempt.is_covered_word(lists, line, end)
+    }
+  }
+
+  var earliest: Int? = none
+  for attempt, start in @starts {
+    invariant every from: Int {
+      (earliest is some(first) and first <= from) == any done, began in @starts {
+        not _rest.has(done) and began <= from and done.is_covered_word(lists, line, end)
+      }
+    }
+
+    if attempt.is_covered_word(lists, line, end) { earliest = min(earliest else start, start) }
+  }
+
+  earliest
+}
+
+fn Attempt.is_covered_word(self, lists: Lists, line: [Glyph], end: Size) -> Bool {
+  @cover is :every_letter and not @finished_categories(lists, line, end).is_empty()
 }
 
 fn finding_of(category: Str, start: Int, to: Size) -> Finding {
@@ -198,10 +232,10 @@ fn Attempts.after(
   // No way to read the glyph is dropped, and none is made up.
   claim every now: Attempt {
     every from: Int {
-      begins = glyph.from <= from and is_beginning(lists, glyph, can_have_gaps, now)
+      begins = glyph.from <= from and is_beginning(lists, glyph, can_have_gaps, is_innocent, now)
       result.has(now, from)
         == (begins or any was, start in @starts {
-          start.first <= from and is_step(lists, was, glyph, starts_word, now)
+          start <= from and is_step(lists, was, glyph, starts_word, is_innocent, now)
         })
     }
   }
@@ -211,31 +245,32 @@ fn Attempts.after(
     letters: "",
     shape: if can_have_gaps { :unbroken } else { :inside_word },
     is_number: true,
+    cover: :every_letter,
   }
 
-  here = Start { first: glyph.from, first_covered: if is_innocent { glyph.from } else { none } }
-  next.add_extensions(lists, fresh, glyph, here)
-
-  keeps_cover = is_innocent or glyph.kind is :symbol
-  for attempt, so_far in @starts {
+  next.add_extensions(lists, fresh, glyph, is_innocent, glyph.from)
+  for attempt, start in @starts {
     invariant every now: Attempt {
       every from: Int {
-        begins = glyph.from <= from and is_beginning(lists, glyph, can_have_gaps, now)
+        begins = glyph.from <= from and is_beginning(lists, glyph, can_have_gaps, is_innocent, now)
         next.has(now, from)
           == (begins or any was, start in @starts {
             not _rest.has(was)
-              and start.first <= from
-              and is_step(lists, was, glyph, starts_word, now)
+              and start <= from
+              and is_step(lists, was, glyph, starts_word, is_innocent, now)
           })
       }
     }
 
-    start = if keeps_cover { so_far } else { Start { ..so_far, first_covered: none } }
-    next.add_extensions(lists, attempt, glyph, start)
+    next.add_extensions(lists, attempt, glyph, is_innocent, start)
     if glyph.kind is :symbol {
       if attempt.after_gap() is some(waiting) { next.add(waiting, start) }
     } else if attempt.is_stretched_by(glyph, starts_word) {
-      next.add(Attempt { ..attempt, is_number: attempt.is_number and glyph.kind is :digit }, start)
+      is_number = attempt.is_number and glyph.kind is :digit
+      next.add(
+        Attempt { ..attempt, is_number, cover: attempt.cover.with_repeat(is_innocent) },
+        start,
+      )
     }
   }
 
@@ -243,29 +278,37 @@ fn Attempts.after(
 }
 
 // Adds an attempt for each reading of the glyph that keeps `attempt` on course for a listed word.
-fn Attempts.add_extensions(edit self, lists: Lists, attempt: Attempt, glyph: Glyph, start: Start) {
+fn Attempts.add_extensions(
+  edit self,
+  lists: Lists,
+  attempt: Attempt,
+  glyph: Glyph,
+  is_innocent: Bool,
+  start: Int,
+) {
   claim every next: Attempt {
     every from: Int {
       @has(next, from)
         == ((old self).has(next, from)
-          or (is_extension(lists, attempt, glyph, next) and start.first <= from))
+          or (is_extension(lists, attempt, glyph, is_innocent, next) and start <= from))
     }
   }
 
   shape: Shape = if attempt.shape is :after_gap { :split } else { attempt.shape }
   is_number = attempt.is_number and glyph.kind is :digit
+  cover = attempt.cover.with_new_letter(is_innocent)
   for done, reading in glyph.readings {
     invariant every next: Attempt {
       every from: Int {
-        is_added = is_extension(lists, attempt, glyph, next)
+        is_added = is_extension(lists, attempt, glyph, is_innocent, next)
           and adds_one_of(attempt, glyph.readings[..done], next)
-        @has(next, from) == ((old self).has(next, from) or (is_added and start.first <= from))
+        @has(next, from) == ((old self).has(next, from) or (is_added and start <= from))
       }
     }
 
     letters: Text = "{attempt.letters}{reading}"
     if lists.has_spelling_that_starts(letters) {
-      @add(Attempt { letters, shape, is_number }, start)
+      @add(Attempt { letters, shape, is_number, cover }, start)
     }
   }
 }
@@ -273,6 +316,9 @@ fn Attempts.add_extensions(edit self, lists: Lists, attempt: Attempt, glyph: Gly
 fn Attempt.after_gap(self) -> Attempt? {
   if @shape is :inside_word { none } else { Attempt { ..self, shape: :after_gap } }
 }
+
+// Nothing more can be masked in a line that has gone out.
+fn Attempt.after_line(self) -> Attempt? { Attempt { ..(try @after_gap()), cover: :every_letter } }
 
 // A first letter doesn't stretch into the next word, so "rock n noob" keeps its "n".
 fn Attempt.is_stretched_by(self, glyph: Glyph, starts_word: Bool) -> Bool {
