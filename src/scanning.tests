@@ -52,6 +52,10 @@ test "lookalikes are found" {
   expect seen("xno\u{200b}ob\u{301}x") == "x******x"
 }
 
+test "an accent that folds to a letter is still an accent" {
+  expect seen("n\u{353}o\u{345}ob crᾳp") == "****** ****"
+}
+
 test "letters may be stretched, but not dropped" {
   expect seen("nnnooo0oobbb!") == "************!"
   expect seen("id!!iiot") == "********"
