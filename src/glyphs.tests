@@ -35,3 +35,14 @@ test "glyphs are in order, and inside the text" (typed: List<Char>) {
   expect glyphs.map(glyph => glyph.from).is_sorted()
   expect glyphs.map(glyph => glyph.to).is_sorted()
 }
+
+// Beyond these planes there are only ideographs, invisible characters and private ones.
+fn every_char() -> List<Char> {
+  List.filled_by(0x20000, code => code).filter_map(code => Char.of(u32(code)))
+}
+
+test "no accent in Unicode adds a glyph to the letter that it's on" {
+  accents =
+    every_char().filter(char => unicode.category(char) is :nonspacing_mark | :enclosing_mark)
+  expect accents.filter(accent => of(['o', accent]).size != 1) == []
+}

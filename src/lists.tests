@@ -32,3 +32,11 @@ test "there are at most 32 categories" {
   expect lists.apply(:block("another", "noob")) == :lists_full
   expect lists.apply(:block("c0", "loser")) is none
 }
+
+test "a word is saved in a form that's read as the word itself is, whatever its letters" {
+  for code in 0..0x20000 {
+    char = Char.of(u32(code)) else continue
+    word = protocol.Word.of("a{char}a") else continue
+    expect (word, glyphs.spelling(key_of(word))) == (word, glyphs.spelling(word))
+  }
+}
