@@ -83,7 +83,10 @@ pub fn starts_contraction_end(typed: [Char], glyphs: [Glyph], at: Size) -> Bool 
 fn plain_parts(char: Char) -> List<Char> {
   if Int(char) < 128 { return [char.lower_ascii()] }
   if unicode.is_default_ignorable(char) { return [] }
-  unicode.fold_full(unicode.nfkd("{char}")).char_list().filter(part => not is_accent(part))
+
+  // Accents go first, since folding turns one of them into a letter.
+  unaccented = unicode.nfkd("{char}").char_list().filter(part => not is_accent(part))
+  unicode.fold_full(Text.from_chars(unaccented)).char_list()
 }
 
 fn is_accent(char: Char) -> Bool { unicode.category(char) is :nonspacing_mark | :enclosing_mark }

@@ -35,7 +35,10 @@ pub const database = saved_state.Database<Lists>.new()
 pub fn Lists.new() -> Lists { Lists {} }
 
 // Two words are the same entry if they differ only in case, or in their kind of apostrophe.
-fn key_of(word: Str) -> Text { unicode.name_key(word).replace("’", "'") }
+fn key_of(word: Str) -> Text {
+  // Folding would turn the iota subscript, which a line is read without, into a letter.
+  unicode.name_key(unicode.nfd(word).replace("\u{345}", "")).replace("’", "'")
+}
 
 // ## Editing
 
