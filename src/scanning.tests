@@ -52,6 +52,10 @@ test "lookalikes are found" {
   expect seen("xno\u{200b}ob\u{301}x") == "x******x"
 }
 
+test "whatever looks like a capital I passes for an l" {
+  expect seen("heΙΙ heІІ he𝖨𝖨 heＩＩ") == "**** **** **** ****"
+}
+
 test "an accent that folds to a letter is still an accent" {
   expect seen("n\u{353}o\u{345}ob crᾳp") == "****** ****"
 }
