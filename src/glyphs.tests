@@ -46,3 +46,23 @@ test "no accent in Unicode adds a glyph to the letter that it's on" {
     every_char().filter(char => unicode.category(char) is :nonspacing_mark | :enclosing_mark)
   expect accents.filter(accent => of(['o', accent]).size != 1) == []
 }
+
+fn readings_in(text: Str) -> List<List<Char>> { of(text.char_list()).map(glyph => glyph.readings) }
+
+test "a styled or accented character can be read in every way that its plain form can" {
+  differing = every_char().filter(char => {
+    not unicode.is_default_ignorable(char)
+      and readings_in("{char}") != readings_in(unicode.nfkd("{char}"))
+  })
+
+  expect differing == []
+}
+
+test "a Greek or Cyrillic capital can be read in every way that its Latin twin can" {
+  (twins, latin) =
+    each(("ΑΒΕΖΗΙΚΜΝΟΡΤΥΧ", "ABEZHIKMNOPTYX"), ("АВСЕНІӀЈКМОРԚЅТԜХҮ", "ABCEHIIJKMOPQSTWXY"))
+  wanted = readings_in(latin)
+  for at, readings in readings_in(twins) {
+    expect wanted[at].filter(reading => not readings.has(reading)) == []
+  }
+}
