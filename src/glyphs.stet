@@ -34,11 +34,7 @@ pub fn of(typed: [Char]) -> List<Glyph> {
     if parts.is_empty() and not glyphs.is_empty() { glyphs[glyphs.size - 1].to = at + 1 }
 
     for part in parts {
-      var glyph = Glyph { kind: kind_of(part), readings: readings_of(part), from: at, to: at + 1 }
-
-      // In many fonts, a capital I is a small l. The table only sees folded case.
-      if char == 'I' { glyph.readings.push('l') }
-      glyphs.push(glyph)
+      glyphs.push(Glyph { kind: kind_of(part), readings: readings_of(part), from: at, to: at + 1 })
     }
   }
 
@@ -81,12 +77,18 @@ pub fn starts_contraction_end(typed: [Char], glyphs: [Glyph], at: Size) -> Bool 
 
 // What's left of a character without its case, its styling and its accents.
 fn plain_parts(char: Char) -> List<Char> {
-  if Int(char) < 128 { return [char.lower_ascii()] }
+  if Int(char) < 128 { return without_case(char) }
   if unicode.is_default_ignorable(char) { return [] }
 
   // Accents go first, since folding turns one of them into a letter.
   unaccented = unicode.nfkd("{char}").char_list().filter(part => not is_accent(part))
-  unicode.fold_full(Text.from_chars(unaccented)).char_list()
+  unaccented.flat_map(part => without_case(part))
+}
+
+// A capital I, whether Latin, Greek or Cyrillic, stays one, since in many fonts it's a small l.
+fn without_case(char: Char) -> List<Char> {
+  if char is 'I' | '\u{399}' | '\u{406}' { return ['I'] }
+  if Int(char) < 128 { [char.lower_ascii()] } else { unicode.fold_full("{char}").char_list() }
 }
 
 fn is_accent(char: Char) -> Bool { unicode.category(char) is :nonspacing_mark | :enclosing_mark }

@@ -13,10 +13,10 @@ const lookalikes_by_letter: List<(Char, Text)> = [
   ('f', "ϝ ꜰƒ"),
   ('g', "69 ԍ ɢɡǥ"),
   ('h', "# нһ η ʜħ"),
-  ('i', "1!|¡ іӏ ι ɪı l"),
+  ('i', "1!|¡ іӏ ι ɪı lI"),
   ('j', "ј ϳ ᴊȷ"),
   ('k', "к κ ᴋƙ"),
-  ('l', "1|£ ӏ ʟł"),
+  ('l', "1|£ ӏ ʟł I"),
   ('m', "м μ ᴍ"),
   ('n', "пи ηνπ ɴŋ"),
   ('o', "0°⭕ о οσθ ᴏø"),
@@ -46,7 +46,7 @@ fn inverted(rows: [(Char, Text)]) -> Map<Char, List<Char>> {
   letters
 }
 
-// The Latin letters that a case-folded character can pass for.
+// The Latin letters that a case-folded character, or a capital I, can pass for.
 pub fn latin_letters(char: Char) -> List<Char> {
   if boxed_letter(char) is some(letter) { return [letter] }
   letters_by_lookalike.get(char) else []
