@@ -84,6 +84,11 @@ test "a word isn't pieced together from parts of other words" {
   expect seen(text) == text
 }
 
+test "clean words in boxed letters arrive as typed" {
+  text = each("🅽🅸🅲🅴 🅶🅾🅾🅳 🅹🅾🅱", "🅝🅘🅒🅔 🅖🅞🅞🅓 🅙🅞🅑")
+  expect seen(text) == text
+}
+
 test "a mask doesn't spread to what's beside the word" {
   expect seen("what a ass") == "what a ***"
   expect seen("noob by far") == "**** by far"
