@@ -1,3 +1,4 @@
+import random
 import ./masking { Settings }
 import ./protocol
 
@@ -156,4 +157,26 @@ test "findings of one category that overlap become one" {
   }
 
   expect findings.map(it => "{it.category} {it.from} {it.to}") == ["b 3 5", "a 1 6", "a 6 7"]
+}
+
+fn masks_in(text: Str) -> List<Bool> { seen(text).char_list().map(char => char == '*') }
+
+// Each of these is the "a" of an alphabet that Unicode has in one run.
+const alphabets = ['ａ', 'ⓐ', '𝐚', '𝗮', '𝚊', '🄰', '🅐', '🅰']
+
+test "a line in a styled alphabet is masked just where the plain line is" (seed: u64) {
+  var rng = random.new(seed), plain = ""
+  words = [
+    "nice ", "good ", "job ", "always ", "so ", "noob ", "crap", "no", "o", "ob", "x", " ", ".",
+  ]
+  for _ in 0..8 { plain.add(words[rng.below(words.size)]) }
+
+  for a in alphabets {
+    styled = plain.char_list().map(char => {
+      if char is not 'a'..='z' { return char }
+      Char.of(u32(Int(a) + Int(char) - Int('a'))) else panic("an alphabet has 26 letters")
+    })
+
+    expect (a, plain, masks_in(Text.from_chars(styled))) == (a, plain, masks_in(plain))
+  }
 }
