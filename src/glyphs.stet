@@ -79,6 +79,7 @@ pub fn starts_contraction_end(typed: [Char], glyphs: [Glyph], at: Size) -> Bool 
 fn plain_parts(char: Char) -> List<Char> {
   if Int(char) < 128 { return without_case(char) }
   if unicode.is_default_ignorable(char) { return [] }
+  if lookalikes.boxed_letter(char) is some(letter) { return without_case(letter.upper_ascii()) }
 
   // Accents go first, since folding turns one of them into a letter.
   unaccented = unicode.nfkd("{char}").char_list().filter(part => not is_accent(part))
