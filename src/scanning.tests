@@ -68,8 +68,13 @@ test "letters may be stretched, but not dropped" {
   expect seen("nob as") == "nob as"
 }
 
-test "a repeated symbol is a gap, and not a stretched letter" {
-  expect seen("cr@@p xcr@px xcraapx xcr@@px") == "***** x****x x*****x xcr@@px"
+test "a symbol that stands for a letter can be stretched, even inside a word" {
+  expect seen("cr@@p xcr@px xcraapx xcr@@px") == "***** x****x x*****x x*****x"
+  expect seen("xid!|!otx") == "x*******x"
+}
+
+test "a symbol after a plain letter is a gap, and doesn't stretch it" {
+  expect scan(lists_of(["BLOCK rude shit"]), "sushi!!time").0.text_for(Settings()) == "sushi!!time"
 }
 
 test "spaces and punctuation may be inserted" {
