@@ -133,7 +133,10 @@ fn readings(signs: [Sign], from: Int, word: [Char], roles: List<Role>) -> List<L
   var choices = List<Role>()
   if done < word.size and reads_as(sign.look, word[done]) { choices.push(:next_letter) }
   if done > 0 and done < word.size and not is_in_word(signs, at) { choices.push(:gap) }
-  if done > 0 and is_in_word(signs, at) and reads_as(sign.look, word[done - 1]) {
+  is_run_of_symbols = not is_in_word(signs, at - 1) and roles.last() != :gap
+  if done > 0
+      and (is_in_word(signs, at) or is_run_of_symbols)
+      and reads_as(sign.look, word[done - 1]) {
     if done > 1 or is_in_word(signs, at - 1) { choices.push(:repeat) }
   }
 
@@ -544,4 +547,16 @@ test "innocent pieces never leave the whole of a blocked word to be read" (seed:
     sent = seen(Words { blocked: [("rude", "basil")], innocent: parts }, text, "neither")
     expect (text, sent.ends_with("il")) == (text, false)
   }
+}
+
+// A word with no gaps is found anywhere, so holding a key down can't be a way to hide it.
+test "a word inside another is masked, however often each of its lookalikes is typed" (seed: u64) {
+  var rng = random.new(seed), disguised = ""
+  for letter in "basil".chars {
+    form = pick(edit rng, disguises(letter).char_list())
+    disguised.add("{form}".repeat(1 + rng.below(3)))
+  }
+
+  expect (disguised, seen(Words { blocked: [("rude", "basil")] }, "x{disguised}x", "neither"))
+    == (disguised, "x{"*".repeat(disguised.char_count())}x")
 }
