@@ -10,9 +10,8 @@
   began some word that was blocked when it was sent. So after `no`, and then `BLOCK mean noob`, the
   line `ob` gets through, unless a word such as `nope` was blocked already. The sender could have
   said the whole word a moment before, and catching it would mean keeping and rescanning old lines.
-- **Should a symbol stretch a letter?** A repeated symbol counts as a gap, so `cr@@p` is masked, but
-  by rule 10 `xcr@@px` isn't, though `xcr@px` and `xcraapx` are. Otherwise `sushi!!time` would be
-  masked too.
+- **Should a symbol stretch a plain letter?** It stretches only another symbol, so `bullsh!!t` is
+  masked but `bullshi!t` isn't. Otherwise `sushi!!time` would be masked too.
 
 ## Rules that always hold
 

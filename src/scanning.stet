@@ -263,9 +263,8 @@ fn Attempts.after(
     }
 
     next.add_extensions(lists, attempt, glyph, is_innocent, start)
-    if glyph.kind is :symbol {
-      if attempt.after_gap() is some(waiting) { next.add(waiting, start) }
-    } else if attempt.is_stretched_by(glyph, starts_word) {
+    if glyph.kind is :symbol and attempt.after_gap() is some(waiting) { next.add(waiting, start) }
+    if attempt.is_stretched_by(glyph, starts_word) {
       is_number = attempt.is_number and glyph.kind is :digit
       next.add(
         Attempt { ..attempt, is_number, cover: attempt.cover.with_repeat(is_innocent) },
@@ -323,6 +322,10 @@ fn Attempt.after_line(self) -> Attempt? { Attempt { ..(try @after_gap()), cover:
 // A first letter doesn't stretch into the next word, so "rock n noob" keeps its "n".
 fn Attempt.is_stretched_by(self, glyph: Glyph, starts_word: Bool) -> Bool {
   if starts_word and @letters.char_count() == 1 { return false }
+
+  // A symbol repeats only a letter that was just typed as a symbol, so "sushi!!time" is clean.
+  follows_symbol_as_letter = starts_word and @shape is not :after_gap
+  if glyph.kind is :symbol and not follows_symbol_as_letter { return false }
   glyph.readings.any(reading => @letters.ends_with("{reading}"))
 }
 
