@@ -112,6 +112,10 @@ test "an innocent word stays intact, and a blocked one beside it doesn't" {
   expect seen("assécher asse\u{301}cher assecher") == "assécher asse\u{301}cher ***echer"
 }
 
+test "a trade mark sign ends the word before it" {
+  expect seen("Master Class™, n o o b™") == "Master Class™, * * * *™"
+}
+
 test "an invisible character spoils an innocent word from inside, but not from beside it" {
   beside = each("class\u{200b}", "\u{200b}class", "a \u{200b}class\u{fe0f}\u{200b}!")
   expect seen(beside) == beside
