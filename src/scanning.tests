@@ -189,3 +189,24 @@ test "a line in a styled alphabet is masked just where the plain line is" (seed:
     expect (a, plain, masks_in(Text.from_chars(styled))) == (a, plain, masks_in(plain))
   }
 }
+
+// A circled or squared letter is a symbol to Unicode, and a letter to a reader.
+fn is_styled_letter(char: Char) -> Bool {
+  letters = unicode.nfkd("{char}")
+    .char_list()
+    .count(part => unicode.is_letter(part) or unicode.is_digit(part))
+  letters == 1 or char is '🅐'..='🅩' | '🅰'..='🆉'
+}
+
+test "no symbol in Unicode spoils an innocent word that it follows, or hides a split one" {
+  lists = lists_of(["BLOCK mean noob", "BLOCK rude hell", "ALLOW hello"])
+  var spoilers = List<Char>()
+  for code in 0..0x20000 {
+    char = Char.of(u32(code)) else continue
+    if not unicode.is_punctuation_or_symbol(char) or is_styled_letter(char) { continue }
+    sent = scan(lists, "n o o b{char} hello{char}").0.text_for(Settings())
+    if not sent.starts_with("* * * *") or not sent.contains(" hello") { spoilers.push(char) }
+  }
+
+  expect spoilers == []
+}
