@@ -40,6 +40,7 @@
   word or an earlier line. So with `lick` and `me` allowed, `lick k me` is masked like `lick me`.
 - Where the mask wins over an innocent word, that word is masked for every category found in it.
 - An invisible character before or after an innocent word leaves it innocent. One inside it doesn't.
+- A sign that abbreviates several letters, such as `™`, is a symbol that can also pass for them.
 - The endings that may follow a split word are s, es, ed, er, ers, ing, in and y. They aren't masked.
 - The end of a contraction is in plain letters, so `he'5 hit` and `he'ś hit` are masked. Invisible
   characters in it make no difference. It ends at any symbol, even another apostrophe.

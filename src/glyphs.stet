@@ -33,19 +33,21 @@ pub fn of(typed: [Char]) -> List<Glyph> {
     parts = plain_parts(char)
     if parts.is_empty() and not glyphs.is_empty() { glyphs[glyphs.size - 1].to = at + 1 }
 
+    is_sign = is_abbreviation(char, parts)
     for part in parts {
-      glyphs.push(Glyph { kind: kind_of(part), readings: readings_of(part), from: at, to: at + 1 })
+      kind: Kind = if is_sign { :symbol } else { kind_of(part) }
+      glyphs.push(Glyph { kind, readings: readings_of(part), from: at, to: at + 1 })
     }
   }
 
   glyphs
 }
 
-// The form in which a word is looked up: its letters and digits, each as it's likeliest to be read.
+// The form in which a word is looked up: all but its gaps, each as it's likeliest to be read.
 pub fn spelling(word: Str) -> Text {
   var letters = ""
   for glyph in of(word.char_list()) {
-    if glyph.kind is not :symbol { letters.push_char(glyph.readings[0]) }
+    if glyph.readings.first() is some(letter) { letters.push_char(letter) }
   }
 
   letters
@@ -90,6 +92,11 @@ fn plain_parts(char: Char) -> List<Char> {
 fn without_case(char: Char) -> List<Char> {
   if char is 'I' | '\u{399}' | '\u{406}' { return ['I'] }
   if Int(char) < 128 { [char.lower_ascii()] } else { unicode.fold_full("{char}").char_list() }
+}
+
+// A sign such as ™ can pass for its letters, but isn't part of the word that it follows.
+fn is_abbreviation(char: Char, parts: [Char]) -> Bool {
+  unicode.is_punctuation_or_symbol(char) and parts.count(part => kind_of(part) is not :symbol) > 1
 }
 
 fn is_accent(char: Char) -> Bool { unicode.category(char) is :nonspacing_mark | :enclosing_mark }

@@ -51,7 +51,8 @@ table looks(char: Char) -> Text {
   'S'                            => "s"
   'ß'                            => "ss"
   'ﬆ'                            => "st"
-  '℁'                            => "a/s"
+  '℁'                            => "@/$"  // A sign's letters are symbols.
+  '⒜'                            => "(a)"
   '…'                            => "..."
   else                           => "{char}"
 }
@@ -332,6 +333,7 @@ const clutter: List<Text> = [
   "'t",
   "'ll",
   "℁",
+  "⒜",
   "ﬆ",
   "ß",
   "$",
