@@ -26,6 +26,12 @@ test "a word can't be both blocked and innocent" {
   expect lists.as_commands() == ["BLOCK rude hell"]
 }
 
+test "a word is refused if it would be too long once it's in lower case" {
+  var lists = Lists()
+  word = "İ".repeat(32)
+  expect lists.apply(each(:block("mean", word), :allow(word))) == :bad_word
+}
+
 test "there are at most 32 categories" {
   var lists = Lists()
   for i in 0..32 { expect lists.apply(:block("c{i}", "noob")) is none }
