@@ -46,3 +46,21 @@ test "a word is saved in a form that's read as the word itself is, whatever its 
     expect (word, glyphs.spelling(key_of(word))) == (word, glyphs.spelling(word))
   }
 }
+
+test "LIST's commands build the same lists again, from the longest word of any letter" {
+  is_blocked = each(true, false)
+  for code in 0..0x20000 {
+    char = Char.of(u32(code)) else continue
+    word = protocol.Word.of("{char}".repeat(64 / char.utf8_size())) else continue
+    if key_of(word) == word { continue }
+
+    var lists = Lists(), rebuilt = Lists()
+    _ = lists.apply(if is_blocked { :block("mean", word) } else { :allow(word) })
+    for command in lists.as_commands() {
+      :change(list_edit) = protocol.parse_moderator_command(command) else panic("not an edit")
+      expect rebuilt.apply(list_edit) is none
+    }
+
+    expect rebuilt.as_commands() == lists.as_commands()
+  }
+}
