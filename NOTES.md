@@ -52,7 +52,7 @@
   without case. A player's name is unique within its lobby.
 - A listed word is up to 64 bytes of letters and digits, with spaces, hyphens or apostrophes inside.
   It can't be both blocked and innocent. Listing it twice is harmless. It's saved in lower case, and
-  without any Greek iota subscript.
+  without any Greek iota subscript, and has to fit in that form too.
 - A line with a control character, a direction mark or bad UTF-8 is refused. A line over 516 bytes is
   refused too, and ends any connection but a player's.
 - A lobby holds 100 players. There may be 32 categories, 50,000 blocked words and 50,000 innocent ones.

@@ -3,7 +3,7 @@ import unicode
 import server/saved_state
 import server/store
 import ./glyphs
-import ./protocol { Category, ListEdit, Refusal }
+import ./protocol { Category, ListEdit, Refusal, Word }
 
 const max_categories = 32
 const max_words = 50_000  // For the blocked words, and again for the innocent ones.
@@ -46,8 +46,9 @@ fn key_of(word: Str) -> Text {
 // no reply can be sent again.
 pub fn Lists.apply(edit self, list_edit: ListEdit) -> Refusal? {
   match list_edit {
-    :block(category, word) => @block(category, key_of(word))
-    :allow(word) => @allow(key_of(word))
+    // Folding can lengthen a word, and LIST has to give one that can be sent back.
+    :block(category, word) => @block(category, Word.of(key_of(word)) else return :bad_word)
+    :allow(word) => @allow(Word.of(key_of(word)) else return :bad_word)
     :unblock(category, word) => {
       if not @blocked.has((category, key_of(word))) { return :not_listed }
       @blocked.remove((category, key_of(word)))
@@ -61,7 +62,7 @@ pub fn Lists.apply(edit self, list_edit: ListEdit) -> Refusal? {
   }
 }
 
-fn Lists.block(edit self, category: Category, key: Text) -> Refusal? {
+fn Lists.block(edit self, category: Category, key: Word) -> Refusal? {
   if @blocked.has((category, key)) { return none }
   if @innocent.has(key) { return :conflict }
   if @blocked.size() >= max_words { return :lists_full }
@@ -70,7 +71,7 @@ fn Lists.block(edit self, category: Category, key: Text) -> Refusal? {
   none
 }
 
-fn Lists.allow(edit self, key: Text) -> Refusal? {
+fn Lists.allow(edit self, key: Word) -> Refusal? {
   if @innocent.has(key) { return none }
   if @categories().any(category => @blocked.has((category, key))) { return :conflict }
   if @innocent.size() >= max_words { return :lists_full }
