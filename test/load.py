@@ -10,6 +10,7 @@ from concurrent.futures import ThreadPoolExecutor
 PORT = int(os.environ["PORT"])
 TOKEN = "a-token-for-this-script"
 MAX_WORDS, CATEGORIES, LOBBY_SIZE, MESSAGE_SIZE = 50_000, 32, 100, 512
+FLOOD_SIZE = 8  # A lobby's worth is over three outboxes, but fits in a socket's buffers.
 MODERATORS = 50  # Edits that arrive together share a sync of the disk.
 
 
@@ -88,6 +89,22 @@ def everyone_speaks(players):
         assert all(player.read("MSG").endswith(f" {wanted}") for _ in players)
 
 
+def everyone_floods():
+    # With no lists yet, messages are at their cheapest, and so pile up fastest.
+    players = [Client(f"JOIN blue p_{i}") for i in range(LOBBY_SIZE)]
+    flood = "\n".join([f"SAY {'🎉' * (MESSAGE_SIZE // 4)}"] * FLOOD_SIZE)
+
+    def hear_everyone(player):
+        for _ in range(LOBBY_SIZE * FLOOD_SIZE):
+            line = player.read(("MSG", "ERR"))
+            assert line.startswith("MSG"), line
+
+    for player in players:
+        player.send(flood)
+    with ThreadPoolExecutor(LOBBY_SIZE) as pool:
+        list(pool.map(hear_everyone, players))
+
+
 def say_awkwardly(player, piece):
     message = piece * (MESSAGE_SIZE // len(piece.encode()))
     player.send(f"SAY {message}")
@@ -102,6 +119,7 @@ server = subprocess.Popen(
 )
 try:
     assert server.stdout.readline().startswith(b"listening")
+    timed("a flood from each player", everyone_floods)
     timed("filling the lists", fill_lists)
     timed("reading them back", read_lists)
     lobby = join_lobby()
