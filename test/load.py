@@ -89,10 +89,9 @@ def everyone_speaks(players):
         assert all(player.read("MSG").endswith(f" {wanted}") for _ in players)
 
 
-def everyone_floods():
-    # With no lists yet, messages are at their cheapest, and so pile up fastest.
-    players = [Client(f"JOIN blue p_{i}") for i in range(LOBBY_SIZE)]
-    flood = "\n".join([f"SAY {'🎉' * (MESSAGE_SIZE // 4)}"] * FLOOD_SIZE)
+def everyone_floods(lobby, char):
+    players = [Client(f"JOIN {lobby} p_{i}") for i in range(LOBBY_SIZE)]
+    flood = "\n".join([f"SAY {char * (MESSAGE_SIZE // len(char.encode()))}"] * FLOOD_SIZE)
 
     def hear_everyone(player):
         for _ in range(LOBBY_SIZE * FLOOD_SIZE):
@@ -119,7 +118,10 @@ server = subprocess.Popen(
 )
 try:
     assert server.stdout.readline().startswith(b"listening")
-    timed("a flood from each player", everyone_floods)
+    make_edits(["BLOCK c0 noob"])
+    # The first is scanned within a task's turn, and the others are paused partway.
+    for i, char in enumerate(["🎉", "z", "n"]):
+        timed(f"a flood of {char!a} from each player", lambda: everyone_floods(f"blue{i}", char))
     timed("filling the lists", fill_lists)
     timed("reading them back", read_lists)
     lobby = join_lobby()
