@@ -14,6 +14,8 @@ import ./senders { Sender }
 // Without this, one player could overflow the outboxes of everyone on a slow link.
 const pace = BucketLimit { n: 10, per: 1s, burst: 50 }
 
+const scan_ended = tasks.Notify.new()
+
 // However the connection ends, even in a panic, its Member is dropped, and that runs the cleanup.
 unique type Member { seat: Seat, name: Name } cleanup leave(seat, name)
 
@@ -55,17 +57,17 @@ pub fn play(edit connection: listener.Connection, lobby: Name, name: Name) {
 
   connection.idle_timeout = forever  // A player may only listen. TCP keepalive drops a dead one.
   loop {
-    outbox = shared_state.change(Lobbies, (state, _) => state.take_outbox(seat.id))
-    connection.send(outbox.text)
-    if outbox.is_last { return }
+    if not send_output(edit connection, seat.id) { return }
 
     {
       line = read_line_or_output(edit connection, seat.id) else continue
       match protocol.parse_player_command(line) {
         :say(message) => {
           wait_for_turn(edit connection, edit allowance)
-          post = scan_in_background(edit sender, message)
+          post = scan_in_background(edit connection, seat.id, edit sender, message) else return
           publish(member.seat, edit sender, post)
+          if not send_output(edit connection, seat.id) { return }
+          let_others_run()
         }
         :show(category) => set_blocked(seat, category, false)
         :hide(category) => set_blocked(seat, category, true)
@@ -76,6 +78,13 @@ pub fn play(edit connection: listener.Connection, lobby: Name, name: Name) {
       reply(seat.id, refusal.line())
     }
   }
+}
+
+// Empties the player's outbox. Returns false if they had fallen too far behind.
+fn send_output(edit connection: listener.Connection, id: PlayerId) -> Bool {
+  outbox = shared_state.change(Lobbies, (state, _) => state.take_outbox(id))
+  connection.send(outbox.text)
+  not outbox.is_last
 }
 
 // Returns none if there's something to send before a line has arrived.
@@ -98,17 +107,55 @@ fn wait_for_turn(edit connection: listener.Connection, edit allowance: Bucket) {
   }
 }
 
-// A line of symbols that could each be a letter or a gap can take a good part of a second to scan,
-// and the other players shouldn't wait for that.
-fn scan_in_background(edit sender: Sender, message: Str) -> Post {
-  (saved, now) = (database.state(), Clock.monotonic())
-  (post, updated) = cores.compute(() => {
-    var speaker = copy sender
-    (speaker.say(saved, message, now), speaker)
-  }) else fail listener.EndReason.aborted
+// A player's outbox is emptied only when their task runs. If each speaker published several lines
+// in a turn, a full lobby's would overflow it however fast the player read. A sleep of 0s isn't
+// enough, since others can still get several turns during one.
+fn let_others_run() {
+  if tasks.sleep(1ms) is not :woke { fail listener.EndReason.aborted }
+}
 
+// A line of symbols that could each be a letter or a gap can take seconds to scan. The other
+// players shouldn't wait for that, and nor should this one's outbox. Returns none if that has
+// overflowed.
+fn scan_in_background(
+  edit connection: listener.Connection,
+  id: PlayerId,
+  edit sender: Sender,
+  message: Str,
+) -> Post? {
+  (saved, now, ended) = (database.state(), Clock.monotonic(), scan_ended.derive(Int(id)))
+  (is_keeping_up, scanned) = ended.watch(
+    scan => tasks.all(
+      () => send_output_until(edit connection, id, scan),
+      () => {
+        result = cores.compute(() => {
+          var speaker = copy sender
+          (speaker.say(saved, message, now), speaker)
+        })
+
+        ended.wake_all()
+        lobbies.output_added_for(id).wake_all()
+        result
+      },
+    )
+  )
+
+  (post, updated) = scanned else fail listener.EndReason.aborted
   sender = updated
-  post
+  if is_keeping_up { post } else { none }
+}
+
+fn send_output_until(edit connection: listener.Connection, id: PlayerId, end: tasks.Watch) -> Bool {
+  while not end.was_woken() {
+    if not send_output(edit connection, id) { return false }
+    has_news = lobbies.output_added_for(id).wait_until(
+      forever,
+      () => end.was_woken() or shared_state.read(Lobbies, state => state.has_output(id)),
+    )
+    if not has_news { fail listener.EndReason.aborted }
+  }
+
+  true
 }
 
 fn publish(seat: Seat, edit sender: Sender, post: Post) {
