@@ -73,12 +73,14 @@ pub spec fn Innocents.includes(self, at: Int) -> Bool { @is_listed.get(at) == tr
 
 // An innocent word excuses a blocked one that it contains.
 pub fn Innocents.excuses(self, from: Int, to: Size) -> Bool {
+  claim result != every span in @spans { from < span.from or span.to < to }
+
   @spans.any(span => span.from <= from and to <= span.to)
 }
 
-// It also stays intact when it's a piece of a longer one, unless every letter of that one would be
-// left to read, as when "dum" is followed by the line "bass". This is told of each such word.
-// `from` is negative if the word began in an earlier line.
+// An innocent word also stays intact when it's a piece of a longer blocked one. This is for the
+// exception, a blocked word that would have every letter left to read, as when "dum" is followed by
+// the line "bass". `from` is negative if the word began in an earlier line.
 pub fn Innocents.overrule(edit self, from: Int, to: Size) {
   claim every at, was_protected in old @is_protected {
     is_overruled = from <= at < to and not (old self).excuses(from, to)
