@@ -12,6 +12,28 @@
   said the whole word a moment before, and catching it would mean keeping and rescanning old lines.
 - **Should a symbol stretch a plain letter?** It stretches only another symbol, so `bullsh!!t` is
   masked but `bullshi!t` isn't. Otherwise `sushi!!time` would be masked too.
+- **Should a mask count as a gap?** `no crap ob` arrives as `no **** ob`, and with `lick` and `me`
+  allowed, `lick m3 me` arrives as `lick ** me`. `no x ob` reads as well and always gets through.
+  Catching it would mean scanning each copy again, where the spec has one scan.
+- **May an ending be stretched?** By rule 10 `n o o bs` is masked, but `n o o bsss` isn't.
+  Allowing it would mask more clean words that follow a near miss.
+- **Are flags letters?** Each half of a flag may be a letter or a gap, so `🇳🇴🇴🇧` and `no🇺🇸ob` are
+  both caught. The price is that `🇦🇷 🇺🇸 🇪🇸` is masked as `ass`, and the costly lines below.
+- **Should a player's scans have a budget?** Lines of flags keep most of a list in play, and with
+  2,000 words the next line can take 7 seconds. Other players are still served. With 50,000 words
+  the sender can be cut off. A budget would have to refuse such a line, or mask all of it.
+- **Should the limits follow an address?** They follow a connection. By joining again after each
+  burst, one person sent 650 long lines a second, which disconnects readers on slow links. One
+  person can also fill a lobby, or finish a split word after rejoining. But a school shares an
+  address.
+- **Which languages matter?** Marks are dropped as accents and Korean syllables are taken apart, so
+  blocking `หี` masks `หา`, and `개` masks `객`. Innocent words count only between gaps, so in
+  Chinese `ALLOW 操作` doesn't protect `我在操作`. Letters that look like punctuation, as in `noʼob`
+  and `noーob`, aren't gaps.
+- **Should the mask win only for readers who hide the longer word?** After `dum`, a reader who shows
+  `dumbass` but hides `ass` gets the innocent `bass` as `b***`.
+- **Should a name begin a word?** It does, so with `shit` blocked, `Tom_S` can never start a line
+  with `hit`.
 
 ## Rules that always hold
 

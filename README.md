@@ -63,7 +63,8 @@ gets `OK` or `ERR code explanation`, except that `SAY` gets the sender's own cop
 - **Lookalikes:** any case, accents, styled alphabets, Cyrillic and Greek, digits and symbols, and
   invisible characters, as in `N00b`, `ñöób` and `cr@p`. A number such as `455` is left alone unless
   it's listed itself.
-- **Stretched letters,** as in `nooooob`. A first or last letter doesn't stretch into the next word.
+- **Stretched letters,** as in `nooooob` and `cr@@p`. A first or last letter doesn't stretch into the
+  next word.
 - **Spaces, punctuation and line breaks,** as in `n.o o b`, if the word starts where a word starts,
   and ends where one ends or before an ending such as `s` or `ing`. Lines are never held back, so
   across lines it's the piece that finishes the word that's masked.
@@ -102,7 +103,8 @@ The proofs cover calls that return, and trust Stet's libraries, including the st
 
 These proofs take some answers from the scan's own code, so those are only tested: what a character
 can be read as, what ends a contraction, when a letter stretches, when a word may end, when digits
-are only a number, which letters are left to read, and looking words and their prefixes up in the lists.
+are only a number, which letters are left to read, and looking words and their prefixes up in the
+lists.
 
 **Making a copy**
 
@@ -135,13 +137,15 @@ are only a number, which letters are left to read, and looking words and their p
 - **The whole of what's recognized,** including the parts above, by examples and by a slow model that
   shares no code with the scan. The model is tried on drawn lists and chats, with accents, ligatures,
   invisible characters, names, pauses and edits between lines. It knows a sample of the lookalikes.
+  Accents, styled letters and symbols are also tried one at a time, from Unicode's own tables.
 - **The wording and the places of explanations,** by the model and by examples.
 - **That a session joins the proved steps up:** each `SAY` is scanned with the current lists and
   published once, outboxes reach their sockets in order, and a stalled reader holds nobody up. The
   real main runs against a plain list of players, and with players who act at once.
-- **That a valid token is accepted and a wrong one isn't,** that an edit does what it says, and that
-  a confirmed edit survives a crash.
-- **The limits.** test/load.py runs the built server with full lists and a full lobby.
+- **That a valid token is accepted and a wrong one isn't,** that an edit does what it says, that
+  `LIST` rebuilds the lists, and that a confirmed edit survives a crash.
+- **The limits.** test/load.py runs the built server with full lists, and with a full lobby whose
+  players all flood at once.
 
 ### Checked at run time
 
