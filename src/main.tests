@@ -286,10 +286,14 @@ test "a word that's split across lines is never finished, whoever speaks in betw
 fn chat(lines: [Str], allowed: [Str] = []) -> Text {
   moderate(["BLOCK swear shit", "BLOCK sexual tit", "BLOCK sexual sex", "BLOCK mean noob"])
   for word in allowed { expect send("mod", "ALLOW {word}") == "OK\n" }
-  join(["ann", "bo"])
+  say_to_ann("bo", lines)
+}
+
+fn say_to_ann(name: Str, lines: [Str]) -> Text {
+  join(["ann", name])
 
   var replies = ""
-  for line in lines { replies.add(send("bo", "SAY {line}")) }
+  for line in lines { replies.add(send(name, "SAY {line}")) }
   expect receive("ann").lines() == replies.lines().filter(line => line.starts_with("MSG "))
   replies
 }
@@ -338,6 +342,59 @@ test "anywhere else, an apostrophe is a gap" {
     ("he'shit", "he'****", "swear 4-7"),
   )
   with_server(() => { expect chat([line]) == "MSG bo {seen}\n" + withheld(what) })
+}
+
+// ## Names that begin a word
+
+const usual_lists: List<Str> = [
+  "BLOCK swear shit",
+  "BLOCK swear ass",
+  "BLOCK swear fuck",
+  "BLOCK sexual tit",
+  "BLOCK mean noob",
+  "BLOCK mean dumbass",
+  "ALLOW bass",
+]
+
+// Like `chat`, with the usual lists and any sender.
+fn chat_as(name: Str, lines: [Str]) -> Text {
+  moderate(usual_lists)
+  say_to_ann(name, lines)
+}
+
+fn withheld_as_last_piece(what: Str) -> Text {
+  withheld(what).trim_end() + " It finishes a word that your last line or your name began.\n"
+}
+
+test "an initial in a name doesn't begin a blocked word" {
+  (name, lines): (Str, List<Str>) = each(
+    ("Big_T", ["it is"]),
+    ("Tom_S", ["hit him"]),
+    ("Player_5", ["hit him"]),
+    ("Player_55", ["hit him"]),
+    ("Tom_S", ["hi", "t"]),
+    ("Mr_F", ["uck"]),
+  )
+  with_server(() => {
+    expect chat_as(name, lines) == lines.map(line => "MSG {name} {line}\n").join("")
+  })
+}
+
+test "two letters in a name do begin one" {
+  (name, line, what) = each(("dr_no", "ob", "mean 1-2"), ("f_u", "ck", "swear 1-2"))
+  with_server(() => {
+    expect chat_as(name, [line]) == "MSG {name} **\n" + withheld_as_last_piece(what)
+  })
+}
+
+test "a player's own lines can begin a word with their initial" {
+  with_server(() => {
+    expect chat_as("Tom_S", ["s hit", "s", "hit"])
+      == "MSG Tom_S * ***\n"
+        + withheld("swear 1-5")
+        + "MSG Tom_S s\nMSG Tom_S ***\n"
+        + withheld_as_last_piece("swear 1-3")
+  })
 }
 
 // ## Explanations
