@@ -213,8 +213,8 @@ fn has_every_letter(roles: [Role], is_left: [Bool]) -> Bool {
   not letters.has(false)
 }
 
-// The blocked words that the last of these lines finishes.
-fn pieces_in_last(lines: [Line]) -> List<Piece> {
+// The blocked words that the last of these lines finishes. If they follow a name, it's the first.
+fn pieces_in_last(lines: [Line], name_size: Int = 0) -> List<Piece> {
   Line { text, words } = lines[lines.size - 1]
   typed = lines.map(line => line.text).join("\n").char_list()
   line_start = typed.size - text.char_count()
@@ -229,6 +229,9 @@ fn pieces_in_last(lines: [Line]) -> List<Piece> {
         (first, last) = (used[0], used[used.size - 1])
         if last.from < line_start or not counts(typed, signs, start, word, roles) { continue }
         if not is_remembered(lines, used, word, roles) { continue }
+
+        in_name = roles[..used.count(sign => sign.from < name_size)]
+        if in_name.count(role => role is :next_letter) == 1 { continue }
 
         is_excused = innocents.any(place => place.covers(first.from) and place.covers(last.to - 1))
         is_left = used.map(
@@ -252,7 +255,7 @@ fn pieces_in_last(lines: [Line]) -> List<Piece> {
 fn pieces_in_message(name: Str, run: [Line]) -> List<Piece> {
   var found = List<Piece>()
   for first, line in run {
-    found.append(pieces_in_last([Line { text: name, words: line.words }] + run[first..]))
+    found.append(pieces_in_last([Line { text: name, words: line.words }] + run[first..], name.size))
   }
 
   found
@@ -467,7 +470,9 @@ fn draw_edit(edit rng: random.Rng, word: Str, edit lists: Lists, edit words: Wor
   }
 }
 
-const names: List<Name> = ["kit", "a", "4", "x_As", "xa", "b4ss", "bass", "s_a_", "L", "a_b"]
+const names: List<Name> = [
+  "kit", "a", "4", "x_As", "xa", "b4ss", "bass", "s_a_", "L", "a_b", "x_S", "x_55", "aa",
+]
 
 test "the model agrees on whole chats, with names, pauses and edits between lines" (seed: u64) {
   var rng = random.new(seed)

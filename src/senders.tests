@@ -53,6 +53,31 @@ test "a message can't finish a word that its sender's name began" {
   expect seen(["ob", "hi", "ob"], name: "dr_no") == ["**", "hi", "**"]
 }
 
+fn draw_lines(edit rng: random.Rng) -> List<Text> {
+  pieces = ["n", "no", "o", "oob", "ob", "b", "a", "s", "ss", "d", "um", "dum", "bass", "n oob"]
+  List.filled_by(6, _ => pick(edit rng, pieces))
+}
+
+test "a name that ends with an initial changes nothing in its player's lines" (seed: u64) {
+  var rng = random.new(seed)
+  lines = draw_lines(edit rng)
+  for initial in ["N", "nN", "A", "4", "44", "a4A", "D", "d_", "n_n"] {
+    expect (initial, seen(lines, name: "kit_{initial}")) == (initial, seen(lines))
+  }
+}
+
+test "no name uncovers anything that its player's own lines spell out" (seed: u64) {
+  var rng = random.new(seed)
+  lines = draw_lines(edit rng)
+  unnamed = seen(lines).join("\n")
+  for end in ["N", "no", "n_o", "noob", "A", "44", "as", "D", "dum", "dumb", "cl"] {
+    named = seen(lines, name: "kit_{end}").join("\n")
+    for at, byte in unnamed.bytes {
+      if byte == '*' { expect (end, lines, named[at]) == (end, lines, byte) }
+    }
+  }
+}
+
 // ## Edits between lines
 
 // What a reader sees of "ob", if it follows "no" and these edits.
