@@ -32,8 +32,6 @@
   and `noーob`, aren't gaps.
 - **Should the mask win only for readers who hide the longer word?** After `dum`, a reader who shows
   `dumbass` but hides `ass` gets the innocent `bass` as `b***`.
-- **Should a name begin a word?** It does, so with `shit` blocked, `Tom_S` can never start a line
-  with `hit`.
 
 ## Rules that always hold
 
@@ -52,12 +50,13 @@
 8. A blocked word that's typed after a contraction, plainly or in disguise, is still hidden from me.
 9. Lines are never held back, and the piece that finishes a split word is masked.
 10. A word with gaps starts where a word starts, and ends where one ends or before a listed ending.
+11. A word that my own lines spell out is hidden whatever my name is.
 
 ## Other rules
 
 - A line continues the sender's last one if it comes within 60 seconds, on the same connection.
   Other players' lines in between make no difference, and two players' lines are never joined.
-- A message also continues its sender's name, so `dr_no` can't say `ob`.
+- A letter that a word itself doubles isn't a repeat, so `kit_ee` gives two letters of `eejit`.
 - A blocked word would be shown whole if each of its letters, or a repeat of it, is in an innocent
   word or an earlier line. So with `lick` and `me` allowed, `lick k me` is masked like `lick me`.
 - Where the mask wins over an innocent word, that word is masked for every category found in it.

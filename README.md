@@ -75,6 +75,10 @@ directly after a letter or digit, then `s`, `t`, `d`, `m`, `ll`, `re` or `ve` in
 the end of the word. So `he's hit` arrives as typed. The limit is that `he's h i t` gets through
 too, as `hes h i t` does. Anywhere else, an apostrophe is a gap.
 
+A message continues its sender's name, if the name gives at least two of a word's letters, not
+counting repeats. So `dr_no` can't say `ob`, and `Big_T` can say `it is`. The limit is that `Mr_F`
+can say `uck`.
+
 **For moderators: `ALLOW` doesn't always keep a word intact.** Where keeping an innocent word would
 show the whole of a blocked word that reaches outside it, the mask wins. With `dumbass` blocked and
 `bass` allowed, `dum bass` arrives as `*** bass`. But once the line `dum` has gone out, the line
@@ -99,7 +103,7 @@ The proofs cover calls that return, and trust Stet's libraries, including the st
 - Every whole innocent word is protected, and nothing else is. It loses that protection exactly where
   a blocked word reaches outside it, and would still have each of its letters left to read.
 - A message is scanned after its sender's name, and after their last line if that came within 60
-  seconds.
+  seconds. Of the words that the name begins, just those with two letters or more carry over.
 
 These proofs take some answers from the scan's own code, so those are only tested: what a character
 can be read as, what ends a contraction, when a letter stretches, when a word may end, when digits

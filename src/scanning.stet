@@ -74,6 +74,17 @@ pub fn Fragments.union(self, other: Fragments) -> Fragments {
   Fragments { attempts: @attempts.union(other.attempts) }
 }
 
+// Those that have two letters of their word or more. A letter that's stretched counts once.
+pub fn Fragments.without_initials(self) -> Fragments {
+  claim every attempt: Attempt {
+    result.attempts.has(attempt) == (@attempts.has(attempt) and attempt.letters.char_count() >= 2)
+  }
+
+  var attempts = copy @attempts
+  attempts.retain(attempt => attempt.letters.char_count() >= 2)
+  Fragments { attempts }
+}
+
 // Scans text that follows `earlier`, with a gap between them. A word that it finishes is found from
 // its first character.
 pub fn scan(lists: Lists, text: Str, earlier: Fragments = Fragments()) -> (Scanned, Fragments) {

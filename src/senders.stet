@@ -23,15 +23,18 @@ pub fn Sender.announce(self, lists: Lists, take event: Event) -> Post {
 }
 
 // A message is read straight after its sender's name, so it can finish a word that the name began.
+// An initial doesn't begin one, or Big_T could never say "it is".
 pub fn Sender.say(edit self, lists: Lists, text: Str, now: MonotonicTime) -> Post {
   // The post has the scans of this name and this text, and the text's fragments are remembered.
   spec scanned_name = scanning.scan(lists, old @name)
-  spec scanned = scanning.scan(lists, text, scanned_name.1.union((old self).recent_fragments(now)))
+  spec begun = scanned_name.1.without_initials().union((old self).recent_fragments(now))
+  spec scanned = scanning.scan(lists, text, begun)
   claim result.name == scanned_name.0 and result.event == :said(scanned.0)
   claim @last_line is some(last) and identical(last.fragments, scanned.1) and last.said_at == now
 
   (name, name_fragments) = scanning.scan(lists, @name)
-  (message, fragments) = scanning.scan(lists, text, name_fragments.union(@recent_fragments(now)))
+  earlier = name_fragments.without_initials().union(@recent_fragments(now))
+  (message, fragments) = scanning.scan(lists, text, earlier)
   @last_line = LastLine { fragments, said_at: now }
   Post { name, event: :said(message) }
 }

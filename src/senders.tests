@@ -53,6 +53,12 @@ test "a message can't finish a word that its sender's name began" {
   expect seen(["ob", "hi", "ob"], name: "dr_no") == ["**", "hi", "**"]
 }
 
+test "a letter that the word itself doubles counts twice in a name" {
+  var lists = Lists(), sender = Sender("kit_ee")
+  expect lists.apply(:block("mean", "eejit")) is none
+  expect sender.say(lists, "jit", Clock.monotonic()).line_for(Settings()) == "MSG kit_ee ***\n"
+}
+
 fn draw_lines(edit rng: random.Rng) -> List<Text> {
   pieces = ["n", "no", "o", "oob", "ob", "b", "a", "s", "ss", "d", "um", "dum", "bass", "n oob"]
   List.filled_by(6, _ => pick(edit rng, pieces))
