@@ -397,6 +397,26 @@ test "a player's own lines can begin a word with their initial" {
   })
 }
 
+// ## Flags
+
+test "flags don't spell words, and a flag letter with no partner isn't a gap" {
+  line = each("🇦🇷 🇺🇸 🇪🇸", "go 🇹🇷 🇮🇹", "🇳🇴🇴🇧", "no🇽ob")
+  with_server(() => { expect chat_as("bo", [line]) == "MSG bo {line}\n" })
+}
+
+test "a flag is a gap, and a flag letter with no partner is a letter" {
+  (line, seen, places) = each(
+    ("no🇺🇸ob", "******", "1-6"),
+    ("🇳 🇴 🇴 🇧", "* * * *", "1-7"),
+    ("n🇴ob", "****", "1-4"),
+    ("🇳\u{200b}🇴\u{200b}🇴\u{200b}🇧", "*******", "1-7"),
+    ("🇺🇸🇳oob", "🇺🇸****", "3-6"),
+  )
+  with_server(() => {
+    expect chat_as("bo", [line]) == "MSG bo {seen}\n" + withheld("mean {places}")
+  })
+}
+
 // ## Explanations
 
 test "only the sender is told what was withheld, and without repeating the word" {
