@@ -22,6 +22,10 @@ const pieces_with_apostrophes: List<Text> = [
   "a", "s", "ab", "ab", "5", "$", " ", "\n", "'", "'s", "'s ", "a's",
 ]
 
+const pieces_with_flags: List<Text> = [
+  "a", "s", "b", "🇦", "🇸", "🇸", "🇧", "🇽", "🇦🇸", " ", "\u{200b}", "\u{308}", "\n",
+]
+
 // What a reader is sent, with a line break between messages.
 fn seen(words: Words, text: Str, shown: Str) -> Text {
   var lists = Lists(), sender = Sender("kit"), settings = Settings()
@@ -49,6 +53,10 @@ table looks(char: Char) -> Text {
   'B' or '𝐛'                     => "b"
   'L'                            => "l"
   'S'                            => "s"
+  '🇦'                            => "a"
+  '🇧'                            => "b"
+  '🇸'                            => "s"
+  '🇽'                            => "x"
   'ß'                            => "ss"
   'ﬆ'                            => "st"
   '℁'                            => "@/$"  // A sign's letters are symbols.
@@ -78,9 +86,19 @@ fn entry_key(text: Str) -> Text {
 // Something visible, which was typed as the characters `from..to`.
 data Sign { look: Char, from: Int, to: Int }
 
+// Flag letters pair up from the left, and a pair is like any other emoji.
+fn without_flags(typed: [Char]) -> List<Char> {
+  var chars = copy typed
+  for at in 1..chars.size {
+    if chars[at - 1..at + 1].all(char => char is '🇦'..='🇿') { chars[at - 1..at + 1].fill('🎉') }
+  }
+
+  chars
+}
+
 fn signs_of(typed: [Char]) -> List<Sign> {
   var signs = List<Sign>()
-  for from, char in typed {
+  for from, char in without_flags(typed) {
     var to = from + 1
     while char != '\n' and to < typed.size and looks(typed[to]) == "" { to += 1 }
 
@@ -328,6 +346,8 @@ const clutter: List<Text> = [
   ".",
   "…",
   "🎉",
+  "🇦🇸",
+  "🇸",
   "\u{a0}",
   "\u{200b}",
   "\u{308}",
@@ -410,7 +430,7 @@ fn draw_lines(edit rng: random.Rng, words: [Text]) -> List<Text> {
 
 test "a reader sees what the model says" (seed: u64) {
   var rng = random.new(seed)
-  for choices in [pieces, pieces_with_apostrophes] {
+  for choices in [pieces, pieces_with_apostrophes, pieces_with_flags] {
     for _ in 0..10 {
       var text = ""
       for _ in 0..1 + rng.below(14) { text.add(choices[rng.below(choices.size)]) }

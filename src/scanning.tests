@@ -190,6 +190,34 @@ test "a line in a styled alphabet is masked just where the plain line is" (seed:
   }
 }
 
+fn flag_letter(position: Int) -> Char {
+  Char.of(u32(Int('🇦') + position)) else panic("an alphabet has 26 letters")
+}
+
+test "no flag stands for a letter, or hides a word that it's put into" {
+  var every_letter = Lists()
+  for letter in "abcdefghijklmnopqrstuvwxyz".chars {
+    expect every_letter.apply(:block("mean", "{letter}")) is none
+  }
+
+  lists = sample_lists()
+  for pair in 0..26 * 26 {
+    flag: Text = "{flag_letter(pair / 26)}{flag_letter(pair % 26)}"
+    expect scan(every_letter, flag).0.text_for(Settings()) == flag
+    expect scan(lists, "{flag}c{flag}r{flag}{flag}ap{flag}class{flag}").0.text_for(Settings())
+      == "{flag}**********{flag}class{flag}"
+  }
+}
+
+test "a flag letter with no partner is masked just where the plain letter is" {
+  position = each(0..26)
+  for line in ["no_ob", "n o o b_", "_n o o b", "class_", "_diot", "he_l", "sh_t up", "a_s"] {
+    plain = line.replace("_", "{Char(u8(Int('A') + position))}")
+    expect (plain, masks_in(line.replace("_", "{flag_letter(position)}")))
+      == (plain, masks_in(plain))
+  }
+}
+
 // A circled or squared letter is a symbol to Unicode, and a letter to a reader.
 fn is_styled_letter(char: Char) -> Bool {
   letters = unicode.nfkd("{char}")

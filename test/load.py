@@ -110,6 +110,21 @@ def say_awkwardly(player, piece):
     assert len(player.read("MSG").split(" ", 2)[2]) == len(message)
 
 
+def quickest_of_three(lobby, piece):
+    player, times = Client(f"JOIN {lobby} p"), []
+    for _ in range(3):
+        started = time.monotonic()
+        say_awkwardly(player, piece)
+        times.append(time.monotonic() - started)
+    return min(times)
+
+
+def compare_flags_with_emoji():
+    emoji, flags = quickest_of_three("emoji", "🎉"), quickest_of_three("flags", "🇦🇹🇧🇪🇨🇱🇩🇪🇪🇸🇮🇹🇱🇹🇸🇮")
+    print(f"a message of emoji: {emoji:.3f} s, and of flags: {flags:.3f} s")
+    assert flags < 2 * emoji + 0.1  # The margin is for a busy machine.
+
+
 server = subprocess.Popen(
     [os.environ["PROGRAM"], "--listen", f"127.0.0.1:{PORT}"],
     env={**os.environ, "MODERATORS": f"mia:{TOKEN}"},
@@ -124,6 +139,7 @@ try:
         timed(f"a flood of {char!a} from each player", lambda: everyone_floods(f"blue{i}", char))
     timed("filling the lists", fill_lists)
     timed("reading them back", read_lists)
+    compare_flags_with_emoji()
     lobby = join_lobby()
     timed("a message from each player", lambda: everyone_speaks(lobby))
     for awkward in ["1", "1 ", "|", "i ", "$1|@(3+", "1'll ", "\ufdfa", "\u0301"]:
