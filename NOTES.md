@@ -17,8 +17,6 @@
   Catching it would mean scanning each copy again, where the spec has one scan.
 - **May an ending be stretched?** By rule 10 `n o o bs` is masked, but `n o o bsss` isn't.
   Allowing it would mask more clean words that follow a near miss.
-- **Are flags letters?** Each half of a flag may be a letter or a gap, so `🇳🇴🇴🇧` and `no🇺🇸ob` are
-  both caught. The price is that `🇦🇷 🇺🇸 🇪🇸` is masked as `ass`, and the costly lines below.
 - **Should a player's scans have a budget?** Lines of flags keep most of a list in play, and with
   2,000 words the next line can take 7 seconds. Other players are still served. With 50,000 words
   the sender can be cut off. A budget would have to refuse such a line, or mask all of it.
@@ -51,6 +49,7 @@
 9. Lines are never held back, and the piece that finishes a split word is masked.
 10. A word with gaps starts where a word starts, and ends where one ends or before a listed ending.
 11. A word that my own lines spell out is hidden whatever my name is.
+12. A flag never stands for a letter, and putting flags between a word's letters doesn't hide it.
 
 ## Other rules
 
@@ -62,6 +61,8 @@
 - Where the mask wins over an innocent word, that word is masked for every category found in it.
 - An invisible character before or after an innocent word leaves it innocent. One inside it doesn't.
 - A sign that abbreviates several letters, such as `™`, is a symbol that can also pass for them.
+- A flag letter with no partner is read like any styled capital, in a listed word too. An accent
+  between two flag letters keeps them apart, as an invisible character does.
 - The endings that may follow a split word are s, es, ed, er, ers, ing, in and y. They aren't masked.
 - The end of a contraction is in plain letters, so `he'5 hit` and `he'ś hit` are masked. Invisible
   characters in it make no difference. It ends at any symbol, even another apostrophe.

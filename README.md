@@ -75,6 +75,11 @@ directly after a letter or digit, then `s`, `t`, `d`, `m`, `ll`, `re` or `ve` in
 the end of the word. So `he's hit` arrives as typed. The limit is that `he's h i t` gets through
 too, as `hes h i t` does. Anywhere else, an apostrophe is a gap.
 
+Flag letters that directly follow each other pair up from the left, and each pair is a flag, whether
+or not a country has it. A flag is a gap, and never letters. A flag letter with no partner is a
+letter, and never a gap. An invisible character between two keeps them apart. So `no🇺🇸ob` and
+`🇳 🇴 🇴 🇧` are masked, and `🇦🇷 🇺🇸 🇪🇸` isn't. The limit is that `🇳🇴🇴🇧` gets through.
+
 A message continues its sender's name, if the name gives at least two of a word's letters, not
 counting repeats. So `dr_no` can't say `ob`, and `Big_T` can say `it is`. The limit is that `Mr_F`
 can say `uck`.
@@ -141,7 +146,7 @@ lists.
 - **The whole of what's recognized,** including the parts above, by examples and by a slow model that
   shares no code with the scan. The model is tried on drawn lists and chats, with accents, ligatures,
   invisible characters, names, pauses and edits between lines. It knows a sample of the lookalikes.
-  Accents, styled letters and symbols are also tried one at a time, from Unicode's own tables.
+  Accents, styled letters, symbols and flags are also tried one at a time, from Unicode's own tables.
 - **The wording and the places of explanations,** by the model and by examples.
 - **That a session joins the proved steps up:** each `SAY` is scanned with the current lists and
   published once, outboxes reach their sockets in order, and a stalled reader holds nobody up. The

@@ -30,7 +30,8 @@ pub fn of(typed: [Char]) -> List<Glyph> {
   for at, char in typed {
     invariant are_in_order(glyphs, at)
 
-    parts = plain_parts(char)
+    // A flag is left as it is, which makes it a symbol that stands for nothing.
+    parts: List<Char> = if is_half_of_flag(typed, at) { [char] } else { plain_parts(char) }
     if parts.is_empty() and not glyphs.is_empty() { glyphs[glyphs.size - 1].to = at + 1 }
 
     is_sign = is_abbreviation(char, parts)
@@ -76,6 +77,16 @@ pub fn starts_contraction_end(typed: [Char], glyphs: [Glyph], at: Size) -> Bool 
   visible = rest.filter(char => not unicode.is_default_ignorable(char))
   contraction_ends.has(Text.from_chars(visible).lower_ascii())
 }
+
+// Flag letters that directly follow each other pair up from the left, and each pair is a flag.
+fn is_half_of_flag(typed: [Char], at: Size) -> Bool {
+  if not is_flag_letter(typed[at]) { return false }
+  first = (typed[..at].find_last_where(char => not is_flag_letter(char)) else -1) + 1
+  is_second_half = (at - first) % 2 == 1
+  is_second_half or (typed.get(at + 1) is some(next) and is_flag_letter(next))
+}
+
+fn is_flag_letter(char: Char) -> Bool { char is '🇦'..='🇿' }
 
 // What's left of a character without its case, its styling and its accents.
 fn plain_parts(char: Char) -> List<Char> {

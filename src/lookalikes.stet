@@ -47,13 +47,13 @@ fn inverted(rows: [(Char, Text)]) -> Map<Char, List<Char>> {
 }
 
 // The Latin letters that a case-folded character, or a capital I, can pass for.
-pub fn latin_letters(char: Char) -> List<Char> {
-  if letter_in('🇦', char) is some(letter) { return [letter] }  // Flags are made of these.
-  letters_by_lookalike.get(char) else []
-}
+pub fn latin_letters(char: Char) -> List<Char> { letters_by_lookalike.get(char) else [] }
 
-// Unicode doesn't decompose these alphabets: white on a circle, and white on a square.
-pub fn boxed_letter(char: Char) -> Char? { letter_in('🅐', char) else letter_in('🅰', char) }
+// Unicode doesn't decompose these alphabets: white on a circle, white on a square, and the letters
+// that flags are made of.
+pub fn boxed_letter(char: Char) -> Char? {
+  letter_in('🅐', char) else letter_in('🅰', char) else letter_in('🇦', char)
+}
 
 // Which letter this is, if it's in the alphabet that starts at `a`.
 fn letter_in(a: Char, char: Char) -> Char? {
@@ -62,6 +62,6 @@ fn letter_in(a: Char, char: Char) -> Char? {
 }
 
 expect latin_letters('1') == ['i', 'l']
-expect latin_letters('🇿') == ['z']
+expect boxed_letter('🇿') == 'z'
 expect boxed_letter('🆉') == 'z'
 expect latin_letters('.') == []

@@ -23,7 +23,19 @@ const pieces_with_apostrophes: List<Text> = [
 ]
 
 const pieces_with_flags: List<Text> = [
-  "a", "s", "b", "🇦", "🇸", "🇸", "🇧", "🇽", "🇦🇸", " ", "\u{200b}", "\u{308}", "\n",
+  "a",
+  "s",
+  "b",
+  "🇦",
+  "🇸",
+  "🇸",
+  "🇧",
+  "🇽",
+  "🇦🇸",
+  " ",
+  "\u{200b}",
+  "\u{308}",
+  "\n",
 ]
 
 // What a reader is sent, with a line break between messages.

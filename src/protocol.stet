@@ -121,7 +121,8 @@ expect parse_player_command("SAY hi\rMSG bo hi") fails Refusal.bad_text
 expect parse_player_command("SAY \u{202e}boon") fails Refusal.bad_text
 expect parse_player_command([0xff]) fails Refusal.bad_text
 expect parse_moderator_command("BLOCK Mean shut  up") == :change(:block("mean", "shut up"))
+expect parse_moderator_command("BLOCK mean n🇴ob") == :change(:block("mean", "n🇴ob"))
 
 expect parse_moderator_command(
-  "BLOCK mean {each("", "a$$", "a*s", "-a", "\u{200b}", "a".repeat(65))}"
+  "BLOCK mean {each("", "a$$", "a*s", "-a", "a🇺🇸b", "\u{200b}", "a".repeat(65))}"
 ) fails Refusal.bad_word

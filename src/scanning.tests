@@ -218,12 +218,13 @@ test "a flag letter with no partner is masked just where the plain letter is" {
   }
 }
 
-// A circled or squared letter is a symbol to Unicode, and a letter to a reader.
+// A circled or squared letter, or a lone flag letter, is a symbol to Unicode and a letter to a
+// reader.
 fn is_styled_letter(char: Char) -> Bool {
   letters = unicode.nfkd("{char}")
     .char_list()
     .count(part => unicode.is_letter(part) or unicode.is_digit(part))
-  letters == 1 or char is '🅐'..='🅩' | '🅰'..='🆉'
+  letters == 1 or char is '🅐'..='🅩' | '🅰'..='🆉' | '🇦'..='🇿'
 }
 
 test "no symbol in Unicode spoils an innocent word that it follows, or hides a split one" {
