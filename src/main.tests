@@ -417,6 +417,25 @@ test "a flag is a gap, and a flag letter with no partner is a letter" {
   })
 }
 
+// ## Endings
+
+test "a stretched ending doesn't let a split word through" {
+  (line, seen, what) = each(
+    ("n o o bsss", "* * * *sss", "mean 1-7"),
+    ("fu ckinggg", "** **inggg", "swear 1-5"),
+    ("fu ckiiing", "** **iiing", "swear 1-5"),
+  )
+  with_server(() => {
+    expect chat_as("bo", [line]) == "MSG bo {seen}\n" + withheld(what)
+  })
+}
+
+test "the word still has to end with its ending" {
+  with_server(() => {
+    expect chat_as("bo", ["n o o bssx"]) == "MSG bo n o o bssx\n"
+  })
+}
+
 // ## Explanations
 
 test "only the sender is told what was withheld, and without repeating the word" {
