@@ -181,15 +181,17 @@ fn counts(typed: [Char], signs: [Sign], from: Int, word: [Char], roles: [Role]) 
     if role is not :gap and not signs[from + offset].look.is_digit() { has_non_digit = true }
   }
 
-  rest = rest_of_word(signs, from + roles.size)
-  ends_word = ["", "s", "es", "ed", "er", "ers", "ing", "in", "y"].any(end => spells(rest, end))
+  endings = ["", "s", "es", "ed", "er", "ers", "ing", "in", "y"]
+  ends_word = endings.any(ending => is_ending_at(signs, from + roles.size, ending))
   starts_word = not is_in_word(signs, from - 1) and not is_contraction_end(typed, signs, from)
   (has_non_digit or word.all(letter => letter.is_digit()))
     and ((starts_word and ends_word) or not roles.has(:gap))
 }
 
-fn spells(signs: [Sign], letters: Str) -> Bool {
-  signs.size == letters.size and every i, sign in signs { reads_as(sign.look, Char(letters[i])) }
+// An ending is read like a word with no gaps, and nothing may be joined on after it.
+fn is_ending_at(signs: [Sign], from: Int, ending: Str) -> Bool {
+  readings(signs, from, ending.char_list(), [])
+    .any(roles => not roles.has(:gap) and not is_in_word(signs, from + roles.size))
 }
 
 data Place { from: Int, to: Int }
@@ -383,6 +385,9 @@ const clutter: List<Text> = [
   "1ng",
   "in",
   "y",
+  "eeS5",
+  "i1ngg",
+  "yy",
 ]
 
 table disguises(letter: Char) -> Text {
@@ -476,6 +481,17 @@ test "the model agrees on every short run of innocent words and lookalikes" {
   parts = ["s ", "ss ", "5 ", "$", "\n"]
   text = [parts[each(0..5)], parts[each(0..5)], parts[each(0..5)], parts[each(0..5)], "a"].join("")
   expect (text, seen(words, text, "neither")) == (text, expected(words, text, "neither"))
+}
+
+test "the model agrees on whatever is joined on to a split word" (seed: u64) {
+  var rng = random.new(seed)
+  words = Words { blocked: [("rude", "ab"), ("mean", "as"), ("mean", "ali")] }
+  parts = ["e", "e", "s", "5", "$", "$", "r", "d", "i", "1", "|", "n", "g", "y", "x", " "]
+  for _ in 0..30 {
+    var text: Text = pick(edit rng, ["a b", "a s", "a\nli"])
+    for _ in 0..rng.below(5) { text.add(pick(edit rng, parts).repeat(rng.between(1, 3))) }
+    expect_agreement(words, text)
+  }
 }
 
 fn expect_agreement(words: Words, text: Str) {

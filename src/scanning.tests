@@ -85,6 +85,15 @@ test "spaces and punctuation may be inserted" {
   expect seen("n o o bs, cr ap1ng") == "* * * *s, ** **1ng"
 }
 
+test "holding down any keys of an ending never hides the split word before it" (seed: u64) {
+  var rng = random.new(seed)
+  lists = sample_lists()
+  for ending in ["s", "es", "ed", "ER", "3r5", "ing", "1n9", "in", "ÿ", "e$", "e®s"] {
+    held = ending.char_list().map(key => "{key}".repeat(rng.between(1, 4))).join("")
+    expect scan(lists, "cr ap{held}!").0.text_for(Settings()) == "** **{held}!"
+  }
+}
+
 test "a word isn't pieced together from parts of other words" {
   text = each("was sad", "as sure as", "no objection", "piano ob", "she'll", "shut upstairs")
   expect seen(text) == text
