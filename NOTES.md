@@ -15,8 +15,6 @@
 - **Should a mask count as a gap?** `no crap ob` arrives as `no **** ob`, and with `lick` and `me`
   allowed, `lick m3 me` arrives as `lick ** me`. `no x ob` reads as well and always gets through.
   Catching it would mean scanning each copy again, where the spec has one scan.
-- **May an ending be stretched?** By rule 10 `n o o bs` is masked, but `n o o bsss` isn't.
-  Allowing it would mask more clean words that follow a near miss.
 - **Should a player's scans have a budget?** Lines of flags keep most of a list in play, and with
   2,000 words the next line can take 7 seconds. Other players are still served. With 50,000 words
   the sender can be cut off. A budget would have to refuse such a line, or mask all of it.
@@ -64,6 +62,7 @@
 - A flag letter with no partner is read like any styled capital, in a listed word too. An accent
   between two flag letters keeps them apart, as an invisible character does.
 - The endings that may follow a split word are s, es, ed, er, ers, ing, in and y. They aren't masked.
+  Their letters may be stretched as a word's may, but not across a gap.
 - The end of a contraction is in plain letters, so `he'5 hit` and `he'ś hit` are masked. Invisible
   characters in it make no difference. It ends at any symbol, even another apostrophe.
 - A category that's added later starts out hidden for everyone. A word in several categories is

@@ -66,8 +66,9 @@ gets `OK` or `ERR code explanation`, except that `SAY` gets the sender's own cop
 - **Stretched letters,** as in `nooooob` and `cr@@p`. A first or last letter doesn't stretch into the
   next word.
 - **Spaces, punctuation and line breaks,** as in `n.o o b`, if the word starts where a word starts,
-  and ends where one ends or before an ending such as `s` or `ing`. Lines are never held back, so
-  across lines it's the piece that finishes the word that's masked.
+  and ends where one ends or before an ending such as `s` or `ing`, which may be stretched too, as
+  in `n o o bsss`. Lines are never held back, so across lines it's the piece that finishes the word
+  that's masked.
 - **An innocent word** only as a whole word, spelled as it's listed, in any case.
 
 A word with gaps, line breaks included, never starts at the end of a contraction. That's `'` or `’`

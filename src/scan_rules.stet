@@ -106,7 +106,8 @@ spec fn Input.reaches(self, from: Int, end: Int, attempt: Attempt) -> Bool {
 // Whether the character `at` is in a word of this category that ends just before the glyph `end`.
 spec fn Input.recognizes(self, category: Text, at: Int, end: Size) -> Bool {
   @line.get(end - 1) is some(last) and at < last.to and any attempt: Attempt {
-    @reaches(at, end, attempt) and attempt.finished_categories(@lists, @line, end).has(category)
+    @reaches(at, end, attempt)
+      and attempt.finished_categories(@lists, is_split_end(@line, end)).has(category)
   }
 }
 
@@ -142,7 +143,7 @@ spec fn adds_just(before: [Finding], after: [Finding], words: [(Text, Int)], to:
 
 spec fn Input.ends_covered_word(self, from: Int, end: Size) -> Bool {
   any attempt: Attempt {
-    @reaches(from, end, attempt) and attempt.is_covered_word(@lists, @line, end)
+    @reaches(from, end, attempt) and attempt.is_covered_word(@lists, is_split_end(@line, end))
   }
 }
 

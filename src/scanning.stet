@@ -19,7 +19,7 @@ type Shape =
   | after_gap    // It has had no new letter since a gap, so it isn't finished.
   | split        // It has had a new letter since its last gap.
 
-// A split word may also be followed by one of these, as in "n o o bs".
+// A split word may also be followed by one of these, as in "n o o bs" or "n o o bsss".
 const endings: List<Text> = ["s", "es", "ed", "er", "ers", "ing", "in", "y"]
 
 // Which of an attempt's letters could still be read if it were masked, because they're in innocent
@@ -119,7 +119,10 @@ pub fn scan(lists: Lists, text: Str, earlier: Fragments = Fragments()) -> (Scann
     can_have_gaps = starts_word and not glyphs.starts_contraction_end(typed, line, at)
     attempts = attempts.after(lists, glyph, starts_word, can_have_gaps, innocents.has(glyph))
     prove input.leads_to(attempts, at + 1)
-    words = attempts.finished(lists, line, at + 1)
+
+    // A stretched ending can be as long as the line, so it's read once, and only if that matters.
+    can_end_split = attempts.has_split() and is_split_end(line, at + 1)
+    words = attempts.finished(lists, can_end_split)
     spec before = findings
     for done, (category, start) in words {
       invariant adds_just(before, findings, words[..done], glyph.to)
@@ -129,7 +132,7 @@ pub fn scan(lists: Lists, text: Str, earlier: Fragments = Fragments()) -> (Scann
     }
 
     // Of the covered words that end here, the earliest overrules all that any of them does.
-    covered = attempts.first_covered(lists, line, at + 1)
+    covered = attempts.first_covered(lists, can_end_split)
     prove every from: Int {
       (covered is some(start) and start <= from) == input.ends_covered_word(from, at + 1)
     }
@@ -172,12 +175,14 @@ fn Attempts.unfinished(self) -> Fragments {
   Fragments { attempts: Set.of(@starts.filter_map((attempt, _) => attempt.after_line())) }
 }
 
-// The category and the start of each word that's finished just before the glyph at `end`.
-fn Attempts.finished(self, lists: Lists, line: [Glyph], end: Size) -> List<(Text, Int)> {
+fn Attempts.has_split(self) -> Bool { @starts.any((attempt, _) => attempt.shape is :split) }
+
+// The category and the start of each word that's finished.
+fn Attempts.finished(self, lists: Lists, can_end_split: Bool) -> List<(Text, Int)> {
   claim every category: Text {
     every from: Size {
       has_word(result, category, from) == any attempt, start in @starts {
-        start <= from and attempt.finished_categories(lists, line, end).has(category)
+        start <= from and attempt.finished_categories(lists, can_end_split).has(category)
       }
     }
   }
@@ -189,22 +194,24 @@ fn Attempts.finished(self, lists: Lists, line: [Glyph], end: Size) -> List<(Text
         has_word(words, category, from) == any done, began in @starts {
           not _rest.has(done)
             and began <= from
-            and done.finished_categories(lists, line, end).has(category)
+            and done.finished_categories(lists, can_end_split).has(category)
         }
       }
     }
 
-    words.append(attempt.finished_categories(lists, line, end).map(category => (category, start)))
+    words.append(
+      attempt.finished_categories(lists, can_end_split).map(category => (category, start))
+    )
   }
 
   words
 }
 
 // Where the earliest of those words starts that has every letter covered.
-fn Attempts.first_covered(self, lists: Lists, line: [Glyph], end: Size) -> Int? {
+fn Attempts.first_covered(self, lists: Lists, can_end_split: Bool) -> Int? {
   claim every from: Int {
     (result is some(first) and first <= from) == any attempt, start in @starts {
-      start <= from and attempt.is_covered_word(lists, line, end)
+      start <= from and attempt.is_covered_word(lists, can_end_split)
     }
   }
 
@@ -212,18 +219,18 @@ fn Attempts.first_covered(self, lists: Lists, line: [Glyph], end: Size) -> Int? 
   for attempt, start in @starts {
     invariant every from: Int {
       (earliest is some(first) and first <= from) == any done, began in @starts {
-        not _rest.has(done) and began <= from and done.is_covered_word(lists, line, end)
+        not _rest.has(done) and began <= from and done.is_covered_word(lists, can_end_split)
       }
     }
 
-    if attempt.is_covered_word(lists, line, end) { earliest = min(earliest else start, start) }
+    if attempt.is_covered_word(lists, can_end_split) { earliest = min(earliest else start, start) }
   }
 
   earliest
 }
 
-fn Attempt.is_covered_word(self, lists: Lists, line: [Glyph], end: Size) -> Bool {
-  @cover is :every_letter and not @finished_categories(lists, line, end).is_empty()
+fn Attempt.is_covered_word(self, lists: Lists, can_end_split: Bool) -> Bool {
+  @cover is :every_letter and not @finished_categories(lists, can_end_split).is_empty()
 }
 
 fn finding_of(category: Str, start: Int, to: Size) -> Finding {
@@ -340,21 +347,14 @@ fn Attempt.is_stretched_by(self, glyph: Glyph, starts_word: Bool) -> Bool {
   glyph.readings.any(reading => @letters.ends_with("{reading}"))
 }
 
-// The categories of the word that this attempt has finished, if any, just before the glyph at
-// `end`.
-fn Attempt.finished_categories(self, lists: Lists, line: [Glyph], end: Size) -> List<Text> {
-  // A word with gaps ends only where a word ends, or before an ending.
-  claim if @shape is :after_gap | :split and not result.is_empty() {
-    end == line.size
-      or line[end].kind is :symbol
-      or endings.any(ending => is_rest_of_word(line, end, ending))
-  }
+// The categories of the word that this attempt has finished, if any.
+fn Attempt.finished_categories(self, lists: Lists, can_end_split: Bool) -> List<Text> {
+  claim if @shape is :after_gap | :split and not result.is_empty() { can_end_split }
 
   can_end = match @shape {
     :inside_word | :unbroken => true
     :after_gap => false
-    :split =>
-      glyphs.is_word_end(line, end) or endings.any(ending => is_rest_of_word(line, end, ending))
+    :split => can_end_split
   }
 
   // A score of 455 is only a number, unless the moderators have listed that number.
@@ -362,13 +362,29 @@ fn Attempt.finished_categories(self, lists: Lists, line: [Glyph], end: Size) -> 
   if can_end and not is_only_a_number { lists.categories_of_spelling(@letters) } else { [] }
 }
 
-fn is_rest_of_word(line: [Glyph], from: Size, ending: Str) -> Bool {
-  if ending.size > line.size - from { return false }
-  for offset, letter in ending.bytes {
-    if not line[from + offset].readings.has(Char(letter)) { return false }
+// Whether a word with gaps can end just before the glyph at `end`.
+fn is_split_end(line: [Glyph], end: Size) -> Bool {
+  // It ends only where a word ends, or before an ending.
+  claim result
+    == (end == line.size
+      or line[end].kind is :symbol
+      or endings.any(ending => is_rest_of_word(line, end, ending)))
+
+  glyphs.is_word_end(line, end) or endings.any(ending => is_rest_of_word(line, end, ending))
+}
+
+// Whether the glyphs from `from` to the end of a word spell the ending, with any letters stretched.
+fn is_rest_of_word(line: [Glyph], from: Size, ending: [u8]) -> Bool {
+  letter = ending.first() else return glyphs.is_word_end(line, from)
+  for at in from..line.size {
+    if not line[at].readings.has(Char(letter)) { break }
+
+    // As in a word, a symbol repeats only a letter that was just typed as a symbol.
+    if at > from and line[at].kind is :symbol and line[at - 1].kind is not :symbol { break }
+    if is_rest_of_word(line, at + 1, ending[1..]) { return true }
   }
 
-  glyphs.is_word_end(line, from + ending.size)
+  false
 }
 
 // Findings arrive in the order of their ends. Those of one category that overlap become one.

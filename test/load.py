@@ -144,6 +144,8 @@ try:
     timed("a message from each player", lambda: everyone_speaks(lobby))
     for awkward in ["1", "1 ", "|", "i ", "$1|@(3+", "1'll ", "\ufdfa", "\u0301"]:
         timed(f"a message of {awkward!a}", lambda: say_awkwardly(lobby[0], awkward))
+    stretched = "1 " * 64 + "1" * (MESSAGE_SIZE - 128)
+    timed("a message with a long ending", lambda: say_awkwardly(lobby[0], stretched))
     server.terminate()
     assert server.wait(30) == 0
 finally:
