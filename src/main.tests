@@ -436,6 +436,34 @@ test "the word still has to end with its ending" {
   })
 }
 
+// ## Innocent words that finish a blocked one
+
+test "the mask wins over an innocent word only for those who hide the word that it finishes" {
+  with_server(() => {
+    moderate(usual_lists)
+    join(["ann", "bo", "cy"])
+    expect send("ann", "SHOW mean") == "OK\n"
+    expect send("cy", "SHOW swear") == "OK\n"
+
+    to_sender = send("bo", "SAY dum\nSAY bass")
+    expect receive("ann") == "MSG bo dum\nMSG bo bass\n"
+    expect receive("cy") == "MSG bo dum\nMSG bo ****\n"
+    expect to_sender == "MSG bo dum\nMSG bo ****\n" + withheld_as_last_piece("mean 1-4")
+  })
+}
+
+test "if everyone shows that word, nothing is withheld" {
+  with_server(() => {
+    moderate(usual_lists)
+    join(["ann", "bo"])
+    for name in ["ann", "bo"] { expect send(name, "SHOW mean") == "OK\n" }
+
+    messages = "MSG bo dum\nMSG bo bass\nMSG bo ***\n"
+    expect send("bo", "SAY dum\nSAY bass\nSAY ass") == messages + withheld("swear 1-3")
+    expect receive("ann") == messages
+  })
+}
+
 // ## Explanations
 
 test "only the sender is told what was withheld, and without repeating the word" {
