@@ -294,11 +294,12 @@ fn pieces_in_message(name: Str, run: [Line]) -> List<Piece> {
 }
 
 // The characters of a piece that are masked for a reader who blocks it.
-fn masked_at(line: Line, found: [Piece], piece: Place) -> List<Int> {
+fn masked_at(line: Line, found: [Piece], category: Str, piece: Place) -> List<Int> {
   typed = line.text.char_list()
   innocents = innocent_places(line.words, typed, signs_of(typed))
   List.filled_by(piece.to - piece.from, i => piece.from + i).filter(at => {
-    is_overruled = found.any(other => other.overrules and other.place.covers(at))
+    is_overruled =
+      found.any(other => other.category == category and other.overrules and other.place.covers(at))
     typed[at] != ' ' and (is_overruled or not innocents.any(place => place.covers(at)))
   })
 }
@@ -306,7 +307,7 @@ fn masked_at(line: Line, found: [Piece], piece: Place) -> List<Int> {
 fn copy_of(line: Line, found: [Piece], shown: Str) -> Text {
   var output = line.text.char_list()
   for piece in found.filter(it => it.category != shown) {
-    for at in masked_at(line, found, piece.place) { output[at] = '*' }
+    for at in masked_at(line, found, piece.category, piece.place) { output[at] = '*' }
   }
 
   Text.from_chars(output)
@@ -324,7 +325,7 @@ fn explanation_of(line: Line, found: [Piece], category: Str) -> Text? {
     }
   }
 
-  ranges.retain(range => not masked_at(line, found, range).is_empty())
+  ranges.retain(range => not masked_at(line, found, category, range).is_empty())
   began_earlier = (try ranges.first()).from == 0 and own.any(piece => piece.began_earlier)
   places = ranges.map(range => "{range.from + 1}-{range.to}").join(",")
   more = if began_earlier {
@@ -601,6 +602,22 @@ test "innocent pieces never leave the whole of a blocked word to be read" (seed:
 
     sent = seen(Words { blocked: [("rude", "basil")], innocent: parts }, text, "neither")
     expect (text, sent.ends_with("il")) == (text, false)
+  }
+}
+
+// This one blocks a phrase of innocent words, and compares showing it with never having listed it.
+test "the words of a category that a reader shows make no difference to their copy" (seed: u64) {
+  var rng = random.new(seed)
+  for _ in 0..30 {
+    parts = rng.sample(vocabulary, 2).map(word => entry_key(word))
+    if parts.has("as") { continue }
+
+    hidden: List<(Text, Text)> = [("rude", "as")]
+    both = Words { blocked: hidden + [("mean", parts.join(" "))], innocent: parts }
+    text = parts.join(pick(edit rng, [" ", "-", "\n"])) + " " + draw_text(edit rng, parts)
+    expect (text, seen(both, text, "mean"))
+      == (text, seen(Words { ..both, blocked: hidden }, text, "mean"))
+    expect_agreement(both, text)
   }
 }
 
