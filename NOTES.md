@@ -26,16 +26,13 @@
   blocking `หี` masks `หา`, and `개` masks `객`. Innocent words count only between gaps, so in
   Chinese `ALLOW 操作` doesn't protect `我在操作`. Letters that look like punctuation, as in `noʼob`
   and `noーob`, aren't gaps.
-- **Should the mask win only for readers who hide the longer word?** After `dum`, a reader who shows
-  `dumbass` but hides `ass` gets the innocent `bass` as `b***`.
 
 ## Rules that always hold
 
 1. I'm never shown a recognized word from a category that I block, whether it's in a message or in
    a name, disguised, or split across lines.
-2. A listed innocent word reaches me intact, even if it contains a blocked one. The only exception
-   is that where keeping it would show the whole of a blocked word that reaches outside it, the mask
-   wins.
+2. A listed innocent word reaches me intact, even if it contains a blocked one, unless keeping it
+   would show me the whole of a word from a category that I hide, which reaches outside it.
 3. Whatever isn't masked reaches me exactly as it was typed. Other people's settings don't change
    my copy.
 4. When something of mine is withheld, I'm told why, and nobody else is. Nobody is told whose
@@ -56,7 +53,6 @@
 - A letter that a word itself doubles isn't a repeat, so `kit_ee` gives two letters of `eejit`.
 - A blocked word would be shown whole if each of its letters, or a repeat of it, is in an innocent
   word or an earlier line. So with `lick` and `me` allowed, `lick k me` is masked like `lick me`.
-- Where the mask wins over an innocent word, that word is masked for every category found in it.
 - An invisible character before or after an innocent word leaves it innocent. One inside it doesn't.
 - A sign that abbreviates several letters, such as `™`, is a symbol that can also pass for them.
 - A flag letter with no partner is read like any styled capital, in a listed word too. An accent

@@ -88,7 +88,8 @@ can say `uck`.
 **For moderators: `ALLOW` doesn't always keep a word intact.** Where keeping an innocent word would
 show the whole of a blocked word that reaches outside it, the mask wins. With `dumbass` blocked and
 `bass` allowed, `dum bass` arrives as `*** bass`. But once the line `dum` has gone out, the line
-`bass` arrives as `****`.
+`bass` arrives as `****`. The mask wins only for the categories of the word that reaches outside, and
+only those are explained to the sender. So a reader who shows `dumbass` but hides `ass` gets `bass`.
 
 Each character of a masked span becomes `*`, apart from its spaces. NOTES.md has the finer points.
 
@@ -107,7 +108,8 @@ The proofs cover calls that return, and trust Stet's libraries, including the st
   whatever is around it. One with gaps starts only where a word starts, and not at the end of a
   contraction.
 - Every whole innocent word is protected, and nothing else is. It loses that protection exactly where
-  a blocked word reaches outside it, and would still have each of its letters left to read.
+  a blocked word reaches outside it, and would still have each of its letters left to read, and then
+  only for that word's categories.
 - A message is scanned after its sender's name, and after their last line if that came within 60
   seconds. Of the words that the name begins, just those with two letters or more carry over.
 
@@ -119,7 +121,7 @@ lists.
 **Making a copy**
 
 - A reader's copy masks every character of a word found in a category that they block, apart from
-  spaces and protected characters. Those arrive as typed, and so does everything outside such a word.
+  spaces and characters that are protected from all the categories that they block. Those arrive as typed, and so does everything outside such a word.
 - A `MSG`, `JOINED` or `LEFT` line holds just that reader's copies of the name and the message.
 - A player starts with every category blocked. A change to one category leaves the others alone, and
   everyone else's settings too.

@@ -7,18 +7,16 @@ import ./lists { Lists }
 data Span { from: Size, to: Size }
 
 pub type Innocents {
-  spans: List<Span>,                      // Where each innocent word or phrase is.
-  is_listed: List<Bool>,                  // Whether each character is in one of them.
-  pub readonly is_protected: List<Bool>,  // The same, less those that have been overruled.
+  spans: List<Span>,                   // Where each innocent word or phrase is.
+  pub readonly is_listed: List<Bool>,  // Whether each character is in one of them.
 }
-  claim @is_protected.size == @is_listed.size
   claim every at, listed in @is_listed {
     listed == any span in @spans { span.from <= at < span.to }
   }
 
 pub fn find(lists: Lists, typed: [Char], line: [Glyph]) -> Innocents {
   proved require glyphs.are_in_order(line, typed.size)
-  claim result.is_protected == result.is_listed and result.is_listed.size == typed.size
+  claim result.is_listed.size == typed.size
 
   // Nothing is protected but a whole word that's listed.
   claim every span in result.spans { is_whole_entry(lists, typed, line, span) }
@@ -34,7 +32,7 @@ pub fn find(lists: Lists, typed: [Char], line: [Glyph]) -> Innocents {
     is_listed[glyph.from..to].fill(true)
   }
 
-  Innocents { spans, is_listed, is_protected: is_listed }
+  Innocents { spans, is_listed }
 }
 
 spec fn is_whole_entry(lists: Lists, typed: [Char], line: [Glyph], span: Span) -> Bool {
@@ -71,29 +69,12 @@ pub fn Innocents.has(self, glyph: Glyph) -> Bool { @is_listed[glyph.from] }
 
 pub spec fn Innocents.includes(self, at: Int) -> Bool { @is_listed.get(at) == true }
 
-// An innocent word excuses a blocked one that it contains.
+// An innocent word excuses a blocked one that it contains. `from` is negative if the blocked word
+// began in an earlier line.
 pub fn Innocents.excuses(self, from: Int, to: Size) -> Bool {
   claim result != every span in @spans { from < span.from or span.to < to }
 
   @spans.any(span => span.from <= from and to <= span.to)
-}
-
-// An innocent word also stays intact when it's a piece of a longer blocked one. This is for the
-// exception, a blocked word that would have every letter left to read, as when "dum" is followed by
-// the line "bass". `from` is negative if the word began in an earlier line.
-pub fn Innocents.overrule(edit self, from: Int, to: Size) {
-  claim every at, was_protected in old @is_protected {
-    is_overruled = from <= at < to and not (old self).excuses(from, to)
-    @is_protected[at] == (was_protected and not is_overruled)
-  }
-
-  claim @has_same_words(old self)
-
-  if not @excuses(from, to) { @is_protected[max(from, 0)..to].fill(false) }
-}
-
-pub spec fn Innocents.has_same_words(self, other: Innocents) -> Bool {
-  @spans == other.spans and @is_listed == other.is_listed
 }
 
 // The character at which the longest entry that `rest` starts with ends.

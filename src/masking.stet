@@ -36,22 +36,41 @@ pub spec fn is_found_at(findings: [Finding], category: Str, at: Int) -> Bool {
   }
 }
 
-// `is_innocent` says of each character whether it's part of a listed innocent word.
-pub type Scanned { typed: List<Char>, findings: List<Finding>, is_innocent: List<Bool> }
-  where is_innocent.size == typed.size and findings.all(finding => finding.to <= typed.size)
+// `is_innocent` says of each character whether it's part of a listed innocent word. `overrules` has
+// the found words that are masked even there, for those who block their own category.
+pub type Scanned {
+  typed: List<Char>,
+  findings: List<Finding>,
+  is_innocent: List<Bool>,
+  overrules: List<Finding>,
+}
+  where is_innocent.size == typed.size
+    and findings.all(finding => finding.to <= typed.size)
+    and overrules.all(finding => finding.to <= typed.size)
+  claim are_among(@overrules, @findings)
+
+pub spec fn are_among(few: [Finding], findings: [Finding]) -> Bool {
+  every word in few {
+    every at in word.from..word.to { is_found_at(findings, word.category, at) }
+  }
+}
 
 pub fn Scanned.new(
   take typed: List<Char>,
   take findings: List<Finding>,
   take is_innocent: List<Bool>,
+  take overrules: List<Finding> = [],
 ) -> Scanned {
-  Scanned { typed, findings, is_innocent }
+  proved require are_among(overrules, findings)
+
+  Scanned { typed, findings, is_innocent, overrules }
 }
 
 // Lets a claim in another module say what a scan found, without giving its code what was typed.
 pub spec fn Scanned.is_of(self, text: Str) -> Bool { @typed == text.char_list() }
 pub spec fn Scanned.found(self) -> [Finding] { @findings }
-pub spec fn Scanned.protected(self) -> [Bool] { @is_innocent }
+pub spec fn Scanned.innocent(self) -> [Bool] { @is_innocent }
+pub spec fn Scanned.overruling(self) -> [Finding] { @overrules }
 
 spec fn Scanned.is_blocked_at(self, settings: Settings, at: Int) -> Bool {
   any finding in @findings {
@@ -59,17 +78,25 @@ spec fn Scanned.is_blocked_at(self, settings: Settings, at: Int) -> Bool {
   }
 }
 
+// Whether the character is in an innocent word, and no word that this reader blocks overrules that.
+spec fn Scanned.is_protected_at(self, settings: Settings, at: Size) -> Bool {
+  @is_innocent[at]
+    and not any word in @overrules { settings.blocks(word.category) and word.from <= at < word.to }
+}
+
 fn Scanned.masked(self, settings: Settings) -> List<Char> {
   claim result.size == @typed.size
 
-  // Nothing of a blocked word is shown, apart from its spaces and any innocent word within it.
+  // Nothing of a blocked word is shown, apart from its spaces and any protected word within it.
   claim every at, char in @typed {
-    if @is_blocked_at(settings, at) and char != ' ' and not @is_innocent[at] { result[at] == mask }
+    if @is_blocked_at(settings, at) and char != ' ' and not @is_protected_at(settings, at) {
+      result[at] == mask
+    }
   }
 
-  // Innocent words stay intact.
+  // Innocent words stay intact, whatever is found in the categories that this reader shows.
   claim every at, char in @typed {
-    if @is_innocent[at] { result[at] == char }
+    if @is_protected_at(settings, at) { result[at] == char }
   }
 
   // Whatever this reader doesn't block arrives as it was typed.
@@ -82,11 +109,27 @@ fn Scanned.masked(self, settings: Settings) -> List<Char> {
     if char == ' ' { result[at] == char }
   }
 
+  // Whatever is masked is part of a finding that the sender can be told of.
+  claim every at, char in @typed {
+    result[at] == char or any finding in @findings {
+      settings.blocks(finding.category)
+        and finding.from <= at < finding.to
+        and @is_maskable(finding.category, at)
+    }
+  }
+
   var chars = copy @typed
   for finding in @findings {
     if not settings.blocks(finding.category) { continue }
     for at in finding.from..finding.to {
-      if @is_maskable(at) { chars[at] = mask }
+      if @typed[at] != ' ' and not @is_innocent[at] { chars[at] = mask }
+    }
+  }
+
+  for word in @overrules {
+    if not settings.blocks(word.category) { continue }
+    for at in word.from..word.to {
+      if @typed[at] != ' ' { chars[at] = mask }
     }
   }
 
@@ -103,7 +146,9 @@ pub fn Scanned.text_for(self, settings: Settings) -> Text {
 
 spec fn Scanned.is_withheld(self, finding: Finding, readers: [Settings]) -> Bool {
   (any reader in readers { reader.blocks(finding.category) }) and any at, char in @typed {
-    finding.from <= at < finding.to and char != ' ' and not @is_innocent[at]
+    finding.from <= at < finding.to
+      and char != ' '
+      and (not @is_innocent[at] or is_found_at(@overrules, finding.category, at))
   }
 }
 
@@ -145,13 +190,17 @@ pub proof fn withholds_alike(scanned: Scanned, one: [Settings], other: [Settings
 
 fn Scanned.has_maskable(self, finding: Finding) -> Bool {
   require finding.to <= @typed.size
-  claim result == any at in finding.from..finding.to { @is_maskable(at) }
+  claim result == any at in finding.from..finding.to { @is_maskable(finding.category, at) }
 
   for at in finding.from..finding.to {
-    if @is_maskable(at) { return true }
+    if @is_maskable(finding.category, at) { return true }
   }
 
   false
 }
 
-fn Scanned.is_maskable(self, at: Size) -> Bool { @typed[at] != ' ' and not @is_innocent[at] }
+fn Scanned.is_maskable(self, category: Str, at: Size) -> Bool {
+  if @typed[at] == ' ' { return false }
+  not @is_innocent[at]
+    or @overrules.any(word => word.from <= at < word.to and word.category == category)
+}

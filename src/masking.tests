@@ -26,6 +26,16 @@ test "a word in two categories is masked if either is blocked" {
   expect scanned.text_for(showing([each("rude", "mean")])) == "****"
 }
 
+test "an innocent word is masked, and explained, only for the category that overrules it" {
+  longer = Finding { category: "mean", from: 0, to: 4, began_earlier: true }
+  findings = [longer, Finding { category: "rude", from: 1, to: 4 }]
+  scanned = Scanned("bass".char_list(), findings, List.filled(4, true), [longer])
+
+  expect scanned.text_for(showing(["mean"])) == "bass"
+  expect scanned.text_for(showing(["rude"])) == "****"
+  expect scanned.withheld_from([Settings()]) == [longer]
+}
+
 test "the same choices make the same settings, in any order" {
   expect showing(["a", "b"]) == showing(["b", "a", "b"])
 }

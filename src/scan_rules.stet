@@ -103,6 +103,16 @@ spec fn Input.reaches(self, from: Int, end: Int, attempt: Attempt) -> Bool {
   }
 }
 
+// Whether a word of this category ends just before the glyph `end`, and begins at the character
+// `from` or earlier.
+spec fn Input.ends_word(self, category: Text, from: Int, end: Size, only_covered: Bool) -> Bool {
+  any attempt: Attempt {
+    @reaches(from, end, attempt)
+      and (attempt.cover is :every_letter or not only_covered)
+      and attempt.finished_categories(@lists, is_split_end(@line, end)).has(category)
+  }
+}
+
 // Whether the character `at` is in a word of this category that ends just before the glyph `end`.
 spec fn Input.recognizes(self, category: Text, at: Int, end: Size) -> Bool {
   @line.get(end - 1) is some(last) and at < last.to and any attempt: Attempt {
@@ -141,24 +151,152 @@ spec fn adds_just(before: [Finding], after: [Finding], words: [(Text, Int)], to:
   }
 }
 
-spec fn Input.ends_covered_word(self, from: Int, end: Size) -> Bool {
-  any attempt: Attempt {
-    @reaches(from, end, attempt) and attempt.is_covered_word(@lists, is_split_end(@line, end))
-  }
-}
-
-// Whether the character `at` is in a word that ends just before the glyph `end`, reaches outside
-// each innocent word, and yet would have every letter left to read.
-spec fn Input.overrules(self, at: Int, end: Size) -> Bool {
+// Whether the character `at` is in a word of this category that ends just before the glyph `end`,
+// reaches outside each innocent word, and yet would have every letter left to read.
+spec fn Input.overrules(self, category: Text, at: Int, end: Size) -> Bool {
   @line.get(end - 1) is some(last) and at < last.to and any from: Int {
-    from <= at and not @listed.excuses(from, last.to) and @ends_covered_word(from, end)
+    from <= at and not @listed.excuses(from, last.to) and @ends_word(category, from, end, true)
   }
 }
 
-// Whether the innocent words are protected, except from such words in the first `done` glyphs.
-spec fn Input.keeps_innocents(self, is_protected: [Bool], done: Size) -> Bool {
-  is_protected.size == @listed.is_protected.size and every at, is_listed in @listed.is_protected {
-    is_protected[at] == (is_listed and not any end in 1..=done { @overrules(at, end) })
+// Whether the findings are exactly such words that end in the first `done` glyphs.
+spec fn Input.overrules_just(self, findings: [Finding], done: Size) -> Bool {
+  every category: Text {
+    every at: Size {
+      is_found_at(findings, category, at) == any end in 1..=done { @overrules(category, at, end) }
+    }
+  }
+}
+
+// ## From one glyph to the next
+
+spec fn Attempts.finish_as(
+  self,
+  words: [(Text, Int)],
+  lists: Lists,
+  can_end_split: Bool,
+  only_covered: Bool,
+) -> Bool {
+  every category: Text {
+    every from: Int {
+      has_word(words, category, from) == any attempt, start in @starts {
+        start <= from
+          and (attempt.cover is :every_letter or not only_covered)
+          and attempt.finished_categories(lists, can_end_split).has(category)
+      }
+    }
+  }
+}
+
+spec fn Input.ends_just(self, words: [(Text, Int)], end: Size, only_covered: Bool) -> Bool {
+  every category: Text {
+    every from: Int {
+      has_word(words, category, from) == @ends_word(category, from, end, only_covered)
+    }
+  }
+}
+
+proof fn finishes_just(
+  input: Input,
+  attempts: Attempts,
+  end: Size,
+  can_end_split: Bool,
+  only_covered: Bool,
+  words: [(Text, Int)],
+) {
+  require end <= input.line.size, input.leads_to(attempts, end)
+  require can_end_split == (attempts.has_split() and is_split_end(input.line, end))
+  require attempts.finish_as(words, input.lists, can_end_split, only_covered)
+  claim input.ends_just(words, end, only_covered)
+
+  prove every attempt, _ in attempts.starts {
+    attempt.finished_categories(input.lists, can_end_split)
+      == attempt.finished_categories(input.lists, is_split_end(input.line, end))
+  }
+
+  prove attempts.finish_as(words, input.lists, is_split_end(input.line, end), only_covered)
+}
+
+proof fn adds_recognized(
+  input: Input,
+  done: Size,
+  words: [(Text, Int)],
+  before: [Finding],
+  after: [Finding],
+) {
+  require done < input.line.size, input.ends_just(words, done + 1, false)
+  require input.has_just(before, done), adds_just(before, after, words, input.line[done].to)
+  claim input.has_just(after, done + 1)
+}
+
+proof fn adds_overruling(
+  input: Input,
+  done: Size,
+  covered: [(Text, Int)],
+  unexcused: [(Text, Int)],
+  before: [Finding],
+  after: [Finding],
+) {
+  require done < input.line.size, input.ends_just(covered, done + 1, true)
+
+  spec to = input.line[done].to
+
+  require every word in unexcused { covered.has(word) and not input.listed.excuses(word.1, to) }
+  require every word in covered { unexcused.has(word) or input.listed.excuses(word.1, to) }
+  require input.overrules_just(before, done), adds_just(before, after, unexcused, to)
+
+  claim input.overrules_just(after, done + 1)
+
+  prove every category: Text {
+    every at: Size {
+      input.overrules(category, at, done + 1) == (at < to and has_word(unexcused, category, at))
+    }
+  }
+}
+
+proof fn overrules_are_found(input: Input, overrules: [Finding], findings: [Finding]) {
+  require input.overrules_just(overrules, input.line.size),
+    input.has_just(findings, input.line.size)
+  claim masking.are_among(overrules, findings)
+
+  prove every category: Text {
+    every at: Size {
+      every end in 1..=input.line.size {
+        if input.overrules(category, at, end) { input.recognizes(category, at, end) }
+      }
+    }
+  } by {
+    overruling_is_recognized(input, category, at, end)
+  }
+
+  prove every word in overrules {
+    every at in word.from..word.to { is_found_at(overrules, word.category, at) }
+  }
+}
+
+proof fn overruling_is_recognized(input: Input, category: Text, at: Size, end: Size) {
+  require end <= input.line.size, input.overrules(category, at, end)
+  claim input.recognizes(category, at, end)
+
+  prove every from: Int {
+    every attempt: Attempt {
+      if from <= at and input.reaches(from, end, attempt) { input.reaches(at, end, attempt) }
+    }
+  } by {
+    reaches_from_later(input, from, at, end, attempt)
+  }
+}
+
+proof fn reaches_from_later(input: Input, from: Int, later: Int, end: Size, attempt: Attempt) {
+  require from <= later, input.reaches(from, end, attempt)
+  claim input.reaches(later, end, attempt)
+
+  if end > 0 {
+    prove every was: Attempt {
+      if input.reaches(from, end - 1, was) { input.reaches(later, end - 1, was) }
+    } by {
+      reaches_from_later(input, from, later, end - 1, was)
+    }
   }
 }
 

@@ -96,8 +96,10 @@ pub fn scan(lists: Lists, text: Str, earlier: Fragments = Fragments()) -> (Scann
   // Each word that the rules recognize is found, and nothing else is.
   claim input.has_just(result.0.found(), input.line.size)
 
-  // An innocent word is protected unless it would show the whole of one of those.
-  claim input.keeps_innocents(result.0.protected(), input.line.size)
+  // An innocent word is protected from each category, unless it would show the whole of one of that
+  // category's words.
+  claim result.0.innocent() == listed.is_listed
+  claim input.overrules_just(result.0.overruling(), input.line.size)
 
   // Each unfinished word that may have a gap is carried over, and nothing else is.
   claim every next: Attempt {
@@ -108,12 +110,13 @@ pub fn scan(lists: Lists, text: Str, earlier: Fragments = Fragments()) -> (Scann
 
   typed = text.char_list()
   line = glyphs.of(typed)
-  var innocents = innocence.find(lists, typed, line)
-  var attempts = earlier.resume(), findings = List<Finding>()
+  innocents = innocence.find(lists, typed, line)
+  var attempts = earlier.resume(), findings = List<Finding>(), overrules = List<Finding>()
   for at, glyph in line {
     invariant input.leads_to(attempts, at) and input.has_just(findings, at)
+    invariant input.overrules_just(overrules, at)
     invariant every found in findings { at > 0 and found.to <= line[at - 1].to }
-    invariant innocents.has_same_words(listed) and input.keeps_innocents(innocents.is_protected, at)
+    invariant every found in overrules { at > 0 and found.to <= line[at - 1].to }
 
     starts_word = glyphs.starts_word(line, at)
     can_have_gaps = starts_word and not glyphs.starts_contraction_end(typed, line, at)
@@ -123,35 +126,28 @@ pub fn scan(lists: Lists, text: Str, earlier: Fragments = Fragments()) -> (Scann
     // A stretched ending can be as long as the line, so it's read once, and only if that matters.
     can_end_split = attempts.has_split() and is_split_end(line, at + 1)
     words = attempts.finished(lists, can_end_split)
-    spec before = findings
-    for done, (category, start) in words {
-      invariant adds_just(before, findings, words[..done], glyph.to)
-      invariant every found in findings { found.to <= glyph.to }
+    proof finishes_just(input, attempts, at + 1, can_end_split, false, words)
+    spec found_before = findings
+    add_findings(edit findings, words, glyph.to)
+    proof adds_recognized(input, at, words, found_before, findings)
 
-      add_finding(edit findings, finding_of(category, start, glyph.to))
-    }
-
-    // Of the covered words that end here, the earliest overrules all that any of them does.
-    covered = attempts.first_covered(lists, can_end_split)
-    prove every from: Int {
-      (covered is some(start) and start <= from) == input.ends_covered_word(from, at + 1)
-    }
-
-    prove every char: Int {
-      input.overrules(char, at + 1)
-        == (covered is some(start)
-          and start <= char < glyph.to
-          and not listed.excuses(start, glyph.to))
-    }
-
-    if covered is some(start) { innocents.overrule(start, glyph.to) }
+    // An innocent word also stays intact when it's a piece of a longer blocked one. The exception
+    // is one that would have every letter left to read, as when "dum" is followed by the line
+    // "bass".
+    covered = attempts.finished(lists, can_end_split, only_covered: true)
+    proof finishes_just(input, attempts, at + 1, can_end_split, true, covered)
+    unexcused = covered.filter(word => not innocents.excuses(word.1, glyph.to))
+    spec overrules_before = overrules
+    add_findings(edit overrules, unexcused, glyph.to)
+    proof adds_overruling(input, at, covered, unexcused, overrules_before, overrules)
   }
 
   prove every attempt: Attempt {
     attempts.starts.has(attempt) == input.reaches(Int.max_value(), line.size, attempt)
   }
 
-  (Scanned(typed, findings, innocents.is_protected), attempts.unfinished())
+  proof overrules_are_found(input, overrules, findings)
+  (Scanned(typed, findings, innocents.is_listed, overrules), attempts.unfinished())
 }
 
 fn Fragments.resume(self) -> Attempts {
@@ -177,28 +173,30 @@ fn Attempts.unfinished(self) -> Fragments {
 
 fn Attempts.has_split(self) -> Bool { @starts.any((attempt, _) => attempt.shape is :split) }
 
-// The category and the start of each word that's finished.
-fn Attempts.finished(self, lists: Lists, can_end_split: Bool) -> List<(Text, Int)> {
-  claim every category: Text {
-    every from: Size {
-      has_word(result, category, from) == any attempt, start in @starts {
-        start <= from and attempt.finished_categories(lists, can_end_split).has(category)
-      }
-    }
-  }
+// The category and the start of each word that's finished, or of just those that have every letter
+// covered.
+fn Attempts.finished(
+  self,
+  lists: Lists,
+  can_end_split: Bool,
+  only_covered: Bool = false,
+) -> List<(Text, Int)> {
+  claim @finish_as(result, lists, can_end_split, only_covered)
 
   var words = List<(Text, Int)>()
   for attempt, start in @starts {
     invariant every category: Text {
-      every from: Size {
+      every from: Int {
         has_word(words, category, from) == any done, began in @starts {
           not _rest.has(done)
             and began <= from
+            and (done.cover is :every_letter or not only_covered)
             and done.finished_categories(lists, can_end_split).has(category)
         }
       }
     }
 
+    if only_covered and attempt.cover is not :every_letter { continue }
     words.append(
       attempt.finished_categories(lists, can_end_split).map(category => (category, start))
     )
@@ -207,30 +205,18 @@ fn Attempts.finished(self, lists: Lists, can_end_split: Bool) -> List<(Text, Int
   words
 }
 
-// Where the earliest of those words starts that has every letter covered.
-fn Attempts.first_covered(self, lists: Lists, can_end_split: Bool) -> Int? {
-  claim every from: Int {
-    (result is some(first) and first <= from) == any attempt, start in @starts {
-      start <= from and attempt.is_covered_word(lists, can_end_split)
-    }
+// Adds these words, which all end at the character `to`.
+fn add_findings(edit findings: List<Finding>, words: [(Text, Int)], to: Size) {
+  proved require every earlier in findings { earlier.to <= to }
+  claim every kept in findings { kept.to <= to }
+  claim adds_just(old findings, findings, words, to)
+
+  for done, (category, start) in words {
+    invariant adds_just(old findings, findings, words[..done], to)
+    invariant every kept in findings { kept.to <= to }
+
+    add_finding(edit findings, finding_of(category, start, to))
   }
-
-  var earliest: Int? = none
-  for attempt, start in @starts {
-    invariant every from: Int {
-      (earliest is some(first) and first <= from) == any done, began in @starts {
-        not _rest.has(done) and began <= from and done.is_covered_word(lists, can_end_split)
-      }
-    }
-
-    if attempt.is_covered_word(lists, can_end_split) { earliest = min(earliest else start, start) }
-  }
-
-  earliest
-}
-
-fn Attempt.is_covered_word(self, lists: Lists, can_end_split: Bool) -> Bool {
-  @cover is :every_letter and not @finished_categories(lists, can_end_split).is_empty()
 }
 
 fn finding_of(category: Str, start: Int, to: Size) -> Finding {
@@ -374,7 +360,10 @@ fn is_split_end(line: [Glyph], end: Size) -> Bool {
 }
 
 // Whether the glyphs from `from` to the end of a word spell the ending, with any letters stretched.
+// allow(deep-input): It goes one level deeper for each letter of the ending.
 fn is_rest_of_word(line: [Glyph], from: Size, ending: [u8]) -> Bool {
+  claim terminates
+
   letter = ending.first() else return glyphs.is_word_end(line, from)
   for at in from..line.size {
     if not line[at].readings.has(Char(letter)) { break }
