@@ -213,8 +213,6 @@ proof fn finishes_just(
     attempt.finished_categories(input.lists, can_end_split)
       == attempt.finished_categories(input.lists, is_split_end(input.line, end))
   }
-
-  prove attempts.finish_as(words, input.lists, is_split_end(input.line, end), only_covered)
 }
 
 proof fn adds_recognized(

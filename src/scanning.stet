@@ -211,12 +211,7 @@ fn add_findings(edit findings: List<Finding>, words: [(Text, Int)], to: Size) {
   claim every kept in findings { kept.to <= to }
   claim adds_just(old findings, findings, words, to)
 
-  for done, (category, start) in words {
-    invariant adds_just(old findings, findings, words[..done], to)
-    invariant every kept in findings { kept.to <= to }
-
-    add_finding(edit findings, finding_of(category, start, to))
-  }
+  for (category, start) in words { add_finding(edit findings, finding_of(category, start, to)) }
 }
 
 fn finding_of(category: Str, start: Int, to: Size) -> Finding {
