@@ -2,30 +2,9 @@
 
 ## Open questions
 
-- **May a word that starts earlier run through the end of a contraction?** In `i'd iot`, the `'d` is
-  joined to the next word, but `idiot` starts at the `i`. Only starting at the end of a contraction
-  is ruled out, so this is masked. Otherwise `i'd i o t` would be a disguise that always works. The
-  price is that with `lice` blocked, `I'll ice it` is masked too, since a capital I passes for an l.
-- **Is a word recognized if it's blocked between its pieces?** A fragment is remembered only if it
-  began some word that was blocked when it was sent. So after `no`, and then `BLOCK mean noob`, the
-  line `ob` gets through, unless a word such as `nope` was blocked already. The sender could have
-  said the whole word a moment before, and catching it would mean keeping and rescanning old lines.
-- **Should a symbol stretch a plain letter?** It stretches only another symbol, so `bullsh!!t` is
-  masked but `bullshi!t` isn't. Otherwise `sushi!!time` would be masked too.
-- **Should a mask count as a gap?** `no crap ob` arrives as `no **** ob`, and with `lick` and `me`
-  allowed, `lick m3 me` arrives as `lick ** me`. `no x ob` reads as well and always gets through.
-  Catching it would mean scanning each copy again, where the spec has one scan.
-- **Should a player's scans have a budget?** Lines of flags keep most of a list in play, and with
-  2,000 words the next line can take 7 seconds. Other players are still served. With 50,000 words
-  the sender can be cut off. A budget would have to refuse such a line, or mask all of it.
-- **Should the limits follow an address?** They follow a connection. By joining again after each
-  burst, one person sent 650 long lines a second, which disconnects readers on slow links. One
-  person can also fill a lobby, or finish a split word after rejoining. But a school shares an
-  address.
-- **Which languages matter?** Marks are dropped as accents and Korean syllables are taken apart, so
-  blocking `หี` masks `หา`, and `개` masks `객`. Innocent words count only between gaps, so in
-  Chinese `ALLOW 操作` doesn't protect `我在操作`. Letters that look like punctuation, as in `noʼob`
-  and `noーob`, aren't gaps.
+- **Should an earlier line count as shown if it was masked?** It does. With `ass` and `asshat`
+  blocked and `hat` allowed, the lines `ass` and `hat` both arrive as `***`, though keeping `hat`
+  wouldn't show the whole word. Rule 9 asks for that, and a strict reading of rule 2 doesn't.
 
 ## Rules that always hold
 
@@ -48,6 +27,15 @@
 
 ## Other rules
 
+- A word that starts earlier may run through the end of a contraction, as in `i'd iot`.
+- Old lines aren't scanned again. A fragment is remembered only if it began some word that was
+  blocked when it was sent.
+- A symbol stretches only a letter that was typed as a symbol.
+- A mask isn't a gap.
+- Scans have no budget, so no line is refused or masked for being slow.
+- The limits follow a connection, and not an address.
+- The broker is for languages that are written with spaces, in Latin, Greek or Cyrillic letters. A
+  letter that looks like punctuation isn't a gap.
 - A line continues the sender's last one if it comes within 60 seconds, on the same connection.
   Other players' lines in between make no difference, and two players' lines are never joined.
 - A letter that a word itself doubles isn't a repeat, so `kit_ee` gives two letters of `eejit`.
@@ -55,6 +43,7 @@
   word or an earlier line. So with `lick` and `me` allowed, `lick k me` is masked like `lick me`.
 - An invisible character before or after an innocent word leaves it innocent. One inside it doesn't.
 - A sign that abbreviates several letters, such as `™`, is a symbol that can also pass for them.
+- A flag is a gap like any other, so rule 10 applies to a word with flags in it.
 - A flag letter with no partner is read like any styled capital, in a listed word too. An accent
   between two flag letters keeps them apart, as an invisible character does.
 - The endings that may follow a split word are s, es, ed, er, ers, ing, in and y. They aren't masked.

@@ -93,6 +93,30 @@ only those are explained to the sender. So a reader who shows `dumbass` but hide
 
 Each character of a masked span becomes `*`, apart from its spaces. NOTES.md has the finer points.
 
+## Limits of the filter
+
+**For moderators**
+
+- A word that starts earlier may run through the end of a contraction, as in `i'd iot`, so `he'll`
+  and `who're` need `ALLOW` once `hell` and `whore` are blocked.
+- Old lines aren't scanned again, so a word that's blocked between its pieces may get through.
+- A symbol stretches only a letter that was typed as a symbol, so with `shit` blocked, `bullsh!!t`
+  is masked but `bullshi!t` gets through.
+- A mask isn't a gap, so `no crap ob` arrives as `no **** ob`.
+- The broker is for languages that are written with spaces, in Latin, Greek or Cyrillic letters, and
+  Thai, Korean or Chinese entries can mask innocent text: blocking `หี` masks `หา`, blocking `개`
+  masks `객`, and `ALLOW 操作` doesn't protect `我在操作`.
+- A letter that looks like punctuation isn't a gap, so `noʼob` and `noーob` get through.
+
+**For operators**
+
+- Scans have no budget, and with 2,000 English words the slowest line that we know takes about 9
+  seconds of one core. It's `㎉㉐㎒㎮№℻㍺㎇㎺㏃㏉🆐` and 40 of `㎯`, repeated to 512 bytes and sent for
+  the second time, since each of those signs can be letters or a gap. With 50,000 words, such lines
+  can take over a minute, or get their sender cut off. Other players are still served.
+- The limits on players follow a connection, and not an address, so one person can get round them by
+  joining again, to flood a lobby, fill it or finish a split word.
+
 ## What's proved, and what's tested
 
 The proofs cover calls that return, and trust Stet's libraries, including the store.
@@ -114,14 +138,15 @@ The proofs cover calls that return, and trust Stet's libraries, including the st
   seconds. Of the words that the name begins, just those with two letters or more carry over.
 
 These proofs take some answers from the scan's own code, so those are only tested: what a character
-can be read as, what ends a contraction, when a letter stretches, when a word may end, when digits
-are only a number, which letters are left to read, and looking words and their prefixes up in the
-lists.
+can be read as, which characters make a flag, what ends a contraction, when a letter stretches, what
+counts as an ending, when a word may end, when digits are only a number, which letters are left to
+read, and looking words and their prefixes up in the lists.
 
 **Making a copy**
 
 - A reader's copy masks every character of a word found in a category that they block, apart from
-  spaces and characters that are protected from all the categories that they block. Those arrive as typed, and so does everything outside such a word.
+  spaces and characters that are protected from all the categories that they block. Those arrive as
+  typed, and so does everything outside such a word.
 - A `MSG`, `JOINED` or `LEFT` line holds just that reader's copies of the name and the message.
 - A player starts with every category blocked. A change to one category leaves the others alone, and
   everyone else's settings too.
@@ -149,7 +174,8 @@ lists.
 - **The whole of what's recognized,** including the parts above, by examples and by a slow model that
   shares no code with the scan. The model is tried on drawn lists and chats, with accents, ligatures,
   invisible characters, names, pauses and edits between lines. It knows a sample of the lookalikes.
-  Accents, styled letters, symbols and flags are also tried one at a time, from Unicode's own tables.
+  Accents, styled letters and symbols are also tried one at a time, from Unicode's own tables, and
+  so is every flag and flag letter.
 - **The wording and the places of explanations,** by the model and by examples.
 - **That a session joins the proved steps up:** each `SAY` is scanned with the current lists and
   published once, outboxes reach their sockets in order, and a stalled reader holds nobody up. The
@@ -157,7 +183,7 @@ lists.
 - **That a valid token is accepted and a wrong one isn't,** that an edit does what it says, that
   `LIST` rebuilds the lists, and that a confirmed edit survives a crash.
 - **The limits.** test/load.py runs the built server with full lists, and with a full lobby whose
-  players all flood at once.
+  players all flood at once. It also checks that flags are about as quick as other emoji.
 
 ### Checked at run time
 

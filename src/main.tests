@@ -279,6 +279,16 @@ test "a word that's split across lines is never finished, whoever speaks in betw
   })
 }
 
+test "a player who joins again starts with no fragments" {
+  with_server(() => {
+    moderate(["BLOCK mean noob"])
+    join(["ann", "bo"])
+    _ = send("bo", "SAY no\nQUIT")
+    _ = send("again", "JOIN red bo\nSAY ob")
+    expect receive("ann") == "MSG bo no\nLEFT bo\nJOINED bo\nMSG bo ob\n"
+  })
+}
+
 // ## Contractions
 
 // Has a new player, bo, say these lines, and returns all that bo is sent back. Both bo and the

@@ -168,6 +168,29 @@ test "nor does a letter that's repeated between them" {
   expect scan(lists, typed).0.text_for(Settings()) == "**** * **"
 }
 
+test "a contraction that spells a blocked word is masked until it's allowed" {
+  blocked: List<Str> = ["BLOCK rude hell", "BLOCK rude whore"]
+  text = "he'll, who're"
+  expect scan(lists_of(blocked), text).0.text_for(Settings()) == "*****, ******"
+  expect scan(lists_of(blocked + ["ALLOW he'll", "ALLOW who're"]), text).0.text_for(Settings())
+    == text
+}
+
+test "the limits that README.md gives moderators are as it says" {
+  var lists = lists_of(["ALLOW 操作"])
+  for word in ["shit", "noob", "crap", "หี", "개", "操"] {
+    expect lists.apply(:block("rude", word)) is none
+  }
+
+  (typed, wanted) = each(
+    ("bullsh!!t bullshi!t", "bull***** bullshi!t"),
+    ("no crap ob", "no **** ob"),
+    ("หา 객 我在操作", "*า * 我在*作"),
+    ("noʼob noーob", "noʼob noーob"),
+  )
+  expect scan(lists, typed).0.text_for(Settings()) == wanted
+}
+
 test "findings of one category that overlap become one" {
   var findings = List<Finding>()
   for (category, from, to) in [("a", 1, 3), ("a", 3, 5), ("b", 3, 5), ("a", 2, 6), ("a", 6, 7)] {
