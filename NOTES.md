@@ -2,9 +2,7 @@
 
 ## Open questions
 
-- **Should an earlier line count as shown if it was masked?** It does. With `ass` and `asshat`
-  blocked and `hat` allowed, the lines `ass` and `hat` both arrive as `***`, though keeping `hat`
-  wouldn't show the whole word. Rule 9 asks for that, and a strict reading of rule 2 doesn't.
+None.
 
 ## Rules that always hold
 
@@ -16,14 +14,20 @@
    my copy.
 4. When something of mine is withheld, I'm told why, and nobody else is. Nobody is told whose
    settings did it.
-5. Only moderators change the lists, and a change that was confirmed survives a crash.
+5. Only a signed-in moderator can edit the lists or use `TRY`. A change that was confirmed survives a
+   crash, and a `TRY` changes nothing.
 6. My lines reach my own lobby only, in order, and a player who stops reading holds nobody up.
 7. The end of a contraction is never joined to the next word or line as the start of a blocked word.
 8. A blocked word that's typed after a contraction, plainly or in disguise, is still hidden from me.
 9. Lines are never held back, and the piece that finishes a split word is masked.
-10. A word with gaps starts where a word starts, and ends where one ends or before a listed ending.
+10. A word with gaps, and any whole-word entry, starts where a word starts, but not at the end of a
+    contraction. It ends where a word ends, or before a listed ending.
 11. A word that my own lines spell out is hidden whatever my name is.
 12. A flag never stands for a letter, and putting flags between a word's letters doesn't hide it.
+13. A whole-word entry that stands as a word of its own, plainly or in disguise, is hidden from me
+    just as a `BLOCK` entry is. It never masks a character that the same word under `BLOCK` wouldn't.
+14. `TRY` tells the truth. Its copy is what a player who hides everything gets, and every character
+    that it masks is within the places of a `BY` line.
 
 ## Other rules
 
@@ -41,13 +45,17 @@
 - A letter that a word itself doubles isn't a repeat, so `kit_ee` gives two letters of `eejit`.
 - A blocked word would be shown whole if each of its letters, or a repeat of it, is in an innocent
   word or an earlier line. So with `lick` and `me` allowed, `lick k me` is masked like `lick me`.
+- An earlier line counts as shown even if it was masked. So with `ass` and `asshat` blocked and `hat`
+  allowed, the lines `ass` and `hat` both arrive as `***`.
+- Each entry follows its own kind, even if another has the same word in another category, or is
+  spelled alike, as `shut up` and `shutup` are.
 - An invisible character before or after an innocent word leaves it innocent. One inside it doesn't.
 - A sign that abbreviates several letters, such as `™`, is a symbol that can also pass for them.
 - A flag is a gap like any other, so rule 10 applies to a word with flags in it.
 - A flag letter with no partner is read like any styled capital, in a listed word too. An accent
   between two flag letters keeps them apart, as an invisible character does.
-- The endings that may follow a split word are s, es, ed, er, ers, ing, in and y. They aren't masked.
-  Their letters may be stretched as a word's may, but not across a gap.
+- The endings that may follow a split word or a whole-word entry are s, es, ed, er, ers, ing, in and
+  y. They aren't masked. Their letters may be stretched as a word's may, but not across a gap.
 - The end of a contraction is in plain letters, so `he'5 hit` and `he'ś hit` are masked. Invisible
   characters in it make no difference. It ends at any symbol, even another apostrophe.
 - A category that's added later starts out hidden for everyone. A word in several categories is
@@ -59,9 +67,13 @@
 - A listed word is up to 64 bytes of letters and digits, with spaces, hyphens or apostrophes inside.
   It can't be both blocked and innocent. Listing it twice is harmless. It's saved in lower case, and
   without any Greek iota subscript, and has to fit in that form too.
+- A word has one kind in each category. The other command switches it in one step, even when the
+  lists are full. A word that was saved before there were kinds is a `BLOCK`.
 - A line with a control character, a direction mark or bad UTF-8 is refused. A line over 516 bytes is
-  refused too, and ends any connection but a player's.
-- A lobby holds 100 players. There may be 32 categories, 50,000 blocked words and 50,000 innocent ones.
+  refused too, and ends any connection but a player's, even if it's a `TRY`.
+- A `TRY` reaches no player, nothing of it is remembered or logged, and a slow one holds up no player.
+- A lobby holds 100 players. There may be 32 categories, 50,000 blocked words of both kinds
+  together, and 50,000 innocent ones.
 - After a burst of 50 messages, a player is slowed to 10 a second. One who falls 128 KiB behind in
   reading is disconnected.
 - A player may stay silent for any time. A moderator is disconnected after an hour of silence.
