@@ -8,19 +8,37 @@ import ./protocol { Category, ListEdit, Refusal, Word }
 const max_categories = 32
 const max_words = 50_000  // For the blocked words, and again for the innocent ones.
 
-// A list's keys say all that there is to say.
+// Where a blocked word counts.
+pub table Kind | command: Str {
+  anywhere     | "BLOCK"
+  whole_word   | "BLOCKWORD"
+}
+
+// The default is for words that were saved before there were kinds.
+data Blocked { kind: Kind = :anywhere }
+
+// An innocent word's key says all that there is to say.
 data Listed {}
+
+// A blocked word in one category.
+pub data Entry { category: Text, word: Text, kind: Kind }
+
+fn entry_of(key: (Text, Text), row: Blocked) -> Entry {
+  Entry { category: key.0, word: key.1, kind: row.kind }
+}
+
+pub fn Entry.command(self) -> Text { "{@kind.command} {@category} {@word}" }
 
 // Spellings are an index and not a key, so that they follow changes to the table of lookalikes.
 data BlockedIndexes { spelling: store.Index<Text> }
 
-BlockedIndexes is store.Indexes<(Text, Text), Listed> {
-  fn add_keys(edit self, key: (Text, Text), _row: Listed) { @spelling.add(glyphs.spelling(key.1)) }
+BlockedIndexes is store.Indexes<(Text, Text), Blocked> {
+  fn add_keys(edit self, key: (Text, Text), _row: Blocked) { @spelling.add(glyphs.spelling(key.1)) }
 }
 
 // Each word is kept as its `key_of`, and a blocked one comes after its category.
 pub type Lists {
-  blocked: store.Table<(Text, Text), Listed, store.InMemory, BlockedIndexes> = store.Table(),
+  blocked: store.Table<(Text, Text), Blocked, store.InMemory, BlockedIndexes> = store.Table(),
   innocent: store.Table<Text, Listed> = store.Table(),
 }
 
@@ -47,7 +65,10 @@ fn key_of(word: Str) -> Text {
 pub fn Lists.apply(edit self, list_edit: ListEdit) -> Refusal? {
   match list_edit {
     // Folding can lengthen a word, and LIST has to give one that can be sent back.
-    :block(category, word) => @block(category, Word.of(key_of(word)) else return :bad_word)
+    :block(category, word) =>
+      @block(category, Word.of(key_of(word)) else return :bad_word, :anywhere)
+    :block_word(category, word) =>
+      @block(category, Word.of(key_of(word)) else return :bad_word, :whole_word)
     :allow(word) => @allow(Word.of(key_of(word)) else return :bad_word)
     :unblock(category, word) => {
       if not @blocked.has((category, key_of(word))) { return :not_listed }
@@ -62,12 +83,17 @@ pub fn Lists.apply(edit self, list_edit: ListEdit) -> Refusal? {
   }
 }
 
-fn Lists.block(edit self, category: Category, key: Word) -> Refusal? {
-  if @blocked.has((category, key)) { return none }
+fn Lists.block(edit self, category: Category, key: Word, kind: Kind) -> Refusal? {
+  // Switching a word's kind takes no room.
+  if @blocked.get((category, key)) is some(listed) {
+    if listed.kind != kind { @blocked.put((category, key), Blocked { kind }) }
+    return none
+  }
+
   if @innocent.has(key) { return :conflict }
   if @blocked.size() >= max_words { return :lists_full }
   if not @has_category(category) and @categories().size >= max_categories { return :lists_full }
-  @blocked.insert((category, key), Listed {})
+  @blocked.insert((category, key), Blocked { kind })
   none
 }
 
@@ -109,6 +135,6 @@ pub fn Lists.has_innocent_that_starts(self, phrase: Str) -> Bool {
 
 // The commands that would build these lists again.
 pub fn Lists.as_commands(self) -> List<Text> {
-  @blocked.all().keys().map(((category, word)) => "BLOCK {category} {word}")
+  @blocked.all().map(row => entry_of(row.key(), row.value()).command())
     + @innocent.all().keys().map(word => "ALLOW {word}")
 }

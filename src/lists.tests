@@ -26,10 +26,25 @@ test "a word can't be both blocked and innocent" {
   expect lists.as_commands() == ["BLOCK rude hell"]
 }
 
+test "a word has one kind in each category, and UNBLOCK removes either" {
+  var lists = Lists()
+  expect lists.apply(:block("rude", "noob")) is none
+  for word in ["noob", "NOOB"] { expect lists.apply(:block_word("mean", word)) is none }
+  expect lists.as_commands() == ["BLOCKWORD mean noob", "BLOCK rude noob"]
+
+  expect lists.apply(:block("mean", "Noob")) is none
+  expect lists.apply(:block_word("rude", "Noob")) is none
+  expect lists.as_commands() == ["BLOCK mean noob", "BLOCKWORD rude noob"]
+
+  for category in ["mean", "rude"] { expect lists.apply(:unblock(category, "noob")) is none }
+  expect lists.categories() == []
+}
+
 test "a word is refused if it would be too long once it's in lower case" {
   var lists = Lists()
   word = "İ".repeat(32)
-  expect lists.apply(each(:block("mean", word), :allow(word))) == :bad_word
+  expect lists.apply(each(:block("mean", word), :block_word("mean", word), :allow(word)))
+    == :bad_word
 }
 
 test "there are at most 32 categories" {
@@ -37,6 +52,28 @@ test "there are at most 32 categories" {
   for i in 0..32 { expect lists.apply(:block("c{i}", "noob")) is none }
   expect lists.apply(:block("another", "noob")) == :lists_full
   expect lists.apply(:block("c0", "loser")) is none
+}
+
+test "both kinds share the limits, and a word can switch when the lists are full" {
+  var lists = Lists()
+  for i in 0..50_000 {
+    if i == 32 {
+      expect lists.apply(:block_word("another", "noob")) == :lists_full
+    }
+
+    (category, word): (Category, Word) = ("c{i % 32}", "w{i}")
+    expect lists.apply(
+      if i % 2 == 0 { :block(category, word) } else { :block_word(category, word) }
+    ) is none
+  }
+
+  expect lists.apply(:block("c0", "noob")) == :lists_full
+  expect lists.apply(:block_word("c0", "noob")) == :lists_full
+  expect lists.apply(:block_word("c0", "w0")) is none
+  expect lists.apply(:block("c1", "w1")) is none
+
+  commands = lists.as_commands()
+  expect commands.size == 50_000 and commands.has("BLOCKWORD c0 w0") and commands.has("BLOCK c1 w1")
 }
 
 test "a word is saved in a form that's read as the word itself is, whatever its letters" {

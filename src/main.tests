@@ -142,7 +142,8 @@ test "only a moderator can edit or read the lists" {
     expect is_turned_away("MOD guess", :bad_token)
     expect is_turned_away("BLOCK mean gg", :unknown)
     join(["ann"])
-    expect send("ann", each("BLOCK mean gg", "ALLOW noob", "LIST")) == Refusal.unknown.line()
+    expect send("ann", each("BLOCK mean gg", "BLOCKWORD swear x", "ALLOW noob", "LIST"))
+      == Refusal.unknown.line()
 
     moderate([])
     expect send("mod", "LIST") == "OK 0\n"
@@ -471,6 +472,58 @@ test "if everyone shows that word, nothing is withheld" {
     messages = "MSG bo dum\nMSG bo bass\nMSG bo ***\n"
     expect send("bo", "SAY dum\nSAY bass\nSAY ass") == messages + withheld("swear 1-3")
     expect receive("ann") == messages
+  })
+}
+
+// ## Whole-word entries
+
+// In the order of LIST.
+const mixed_lists: List<Str> = [
+  "BLOCK mean dumbass",
+  "BLOCKWORD mean ez",
+  "BLOCKWORD swear ass",
+  "BLOCKWORD swear hell",
+  "BLOCK swear shit",
+  "ALLOW assess",
+]
+
+fn counted(lines: [Str]) -> Text { "OK {lines.size}\n{lines.join("\n")}\n" }
+
+test "LIST gives each entry with its own command, and a switch survives a power failure" {
+  with_server(() => {
+    moderate(mixed_lists.reversed())
+    expect send("mod", "LIST") == counted(mixed_lists)
+    expect send("mod", "BLOCK swear ASS") == "OK\n"
+    expect send("mod", "LIST")
+      == counted(mixed_lists).replace("BLOCKWORD swear ass", "BLOCK swear ass")
+    expect send("mod", "BLOCKWORD swear ass") == "OK\n"
+    close("mod")
+
+    power_loss()
+    start([])
+    moderate([])
+    expect send("mod", "LIST") == counted(mixed_lists)
+  })
+}
+
+test "whatever fails, a word that's being switched has one kind, and a confirmed switch is kept" {
+  with_server(() => {
+    moderate(["BLOCK mean noob"])
+    reply = simulate(() => send("mod", "BLOCKWORD mean noob"))
+
+    listing = send("reader", "MOD {token}\nLIST")
+    was_saved = listing == "OK\nOK 1\nBLOCKWORD mean noob\n"
+    expect was_saved or (listing == "OK\nOK 1\nBLOCK mean noob\n" and reply != "OK\n")
+  })
+}
+
+test "a whole-word entry has the refusals of any blocked word" {
+  with_server(() => {
+    moderate(mixed_lists)
+    expect send("mod", "BLOCKWORD swear assess") == Refusal.conflict.line()
+    expect send("mod", "ALLOW hell") == Refusal.conflict.line()
+    expect send("mod", "BLOCKWORD swear a$$") == Refusal.bad_word.line()
+    expect send("mod", "BLOCKWORD swear! ass") == Refusal.bad_name.line()
   })
 }
 

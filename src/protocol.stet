@@ -56,6 +56,7 @@ pub type ModeratorCommand = change(ListEdit) | list | quit
 
 pub type ListEdit =
   | block(category: Category, word: Word)
+  | block_word(category: Category, word: Word)
   | unblock(category: Category, word: Word)
   | allow(Word)
   | disallow(Word)
@@ -88,6 +89,8 @@ pub fn parse_moderator_command(line: [u8]) -> ModeratorCommand fails Refusal {
   words = text.words().list()
   match words {
     ["BLOCK", category, ..] => :change(:block(parse_category(category), parse_word(words[2..])))
+    ["BLOCKWORD", category, ..] =>
+      :change(:block_word(parse_category(category), parse_word(words[2..])))
     ["UNBLOCK", category, ..] => :change(:unblock(parse_category(category), parse_word(words[2..])))
     ["ALLOW", ..] => :change(:allow(parse_word(words[1..])))
     ["DISALLOW", ..] => :change(:disallow(parse_word(words[1..])))
@@ -121,8 +124,9 @@ expect parse_player_command("SAY hi\rMSG bo hi") fails Refusal.bad_text
 expect parse_player_command("SAY \u{202e}boon") fails Refusal.bad_text
 expect parse_player_command([0xff]) fails Refusal.bad_text
 expect parse_moderator_command("BLOCK Mean shut  up") == :change(:block("mean", "shut up"))
+expect parse_moderator_command("BLOCKWORD Mean go  die") == :change(:block_word("mean", "go die"))
 expect parse_moderator_command("BLOCK mean n🇴ob") == :change(:block("mean", "n🇴ob"))
 
 expect parse_moderator_command(
-  "BLOCK mean {each("", "a$$", "a*s", "-a", "a🇺🇸b", "\u{200b}", "a".repeat(65))}"
+  "{each("BLOCK", "BLOCKWORD")} mean {each("", "a$$", "a*s", "-a", "a🇺🇸b", "\u{200b}", "a".repeat(65))}"
 ) fails Refusal.bad_word
