@@ -123,8 +123,8 @@ pub fn Lists.has_spelling_that_starts(self, letters: Str) -> Bool {
   @blocked.all_by(it => it.spelling).with_prefix(letters).limit(1).count() > 0
 }
 
-pub fn Lists.categories_of_spelling(self, spelling: Str) -> List<Text> {
-  @blocked.all_with_key(it => it.spelling, spelling).keys().map(((category, _)) => category)
+pub fn Lists.entries_of_spelling(self, spelling: Str) -> List<Entry> {
+  @blocked.all_with_key(it => it.spelling, spelling).map(row => entry_of(row.key(), row.value()))
 }
 
 pub fn Lists.is_innocent(self, phrase: Str) -> Bool { @innocent.has(key_of(phrase)) }

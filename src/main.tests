@@ -503,6 +503,7 @@ test "LIST gives each entry with its own command, and a switch survives a power 
     start([])
     moderate([])
     expect send("mod", "LIST") == counted(mixed_lists)
+    expect say_to_ann("bo", ["class"]) == "MSG bo class\n"
   })
 }
 
@@ -514,6 +515,71 @@ test "whatever fails, a word that's being switched has one kind, and a confirmed
     listing = send("reader", "MOD {token}\nLIST")
     was_saved = listing == "OK\nOK 1\nBLOCKWORD mean noob\n"
     expect was_saved or (listing == "OK\nOK 1\nBLOCK mean noob\n" and reply != "OK\n")
+  })
+}
+
+test "a whole-word entry isn't found inside another word" {
+  line =
+    each("classes passed the assist", "hellooo", "freeze", "cl@ss", "xXassXx", "ass99", "assess")
+  with_server(() => {
+    moderate(mixed_lists)
+    expect say_to_ann("bo", [line]) == "MSG bo {line}\n"
+  })
+}
+
+test "a whole-word entry is masked where it stands alone, however it's disguised" {
+  (line, seen, what) = each(
+    ("ass", "***", "swear 1-3"),
+    ("@$$!", "***!", "swear 1-3"),
+    ("a s s", "* * *", "swear 1-5"),
+    ("aaassss", "*******", "swear 1-7"),
+    ("kick-ass", "kick-***", "swear 6-8"),
+    ("hellll no", "****** no", "swear 1-6"),
+    ("3z", "**", "mean 1-2"),
+    ("asses", "***es", "swear 1-3"),
+    ("bullshit", "bull****", "swear 5-8"),
+  )
+  with_server(() => {
+    moderate(mixed_lists)
+    expect say_to_ann("bo", [line]) == "MSG bo {seen}\n" + withheld(what)
+  })
+}
+
+test "an edit to a whole-word entry, or to what excuses it, applies to the next line" {
+  (command, line, wanted): (Str, Str, Text) = each(
+    ("DISALLOW assess", "assess", "MSG bo ***ess\n" + withheld("swear 1-3")),
+    ("BLOCK swear ASS", "class", "MSG bo cl***\n" + withheld("swear 3-5")),
+    ("UNBLOCK swear ass", "ass", "MSG bo ass\n"),
+  )
+  with_server(() => {
+    moderate(mixed_lists + [command])
+    expect say_to_ann("bo", [line]) == wanted
+  })
+}
+
+test "a whole-word entry follows earlier lines and names" {
+  (name, lines, wanted): (Str, List<Str>, Text) = each(
+    ("bo", ["as", "s"], "MSG bo as\nMSG bo *\n" + withheld_as_last_piece("swear 1-1")),
+    ("bo", ["cl", "ass"], "MSG bo cl\nMSG bo ***\n" + withheld("swear 1-3")),
+    ("Cassie", ["hi"], "MSG Cassie hi\n"),
+    ("big_ass", ["hi"], "MSG big_*** hi\n"),
+    ("dr_he", ["ll"], "MSG dr_he **\n" + withheld_as_last_piece("swear 1-2")),
+    ("dr_he", ["llo"], "MSG dr_he llo\n"),
+  )
+  with_server(() => {
+    moderate(mixed_lists)
+    expect say_to_ann(name, lines) == wanted
+  })
+}
+
+test "a word follows its own kind in each category" {
+  with_server(() => {
+    moderate(mixed_lists + ["BLOCK strict ass"])
+    join(["ann", "bo"])
+    expect send("ann", "SHOW strict") == "OK\n"
+    expect send("bo", "SAY class ass")
+      == "MSG bo cl*** ***\n" + withheld("strict 3-5,7-9") + withheld("swear 7-9")
+    expect receive("ann") == "MSG bo class ***\n"
   })
 }
 

@@ -109,7 +109,7 @@ spec fn Input.ends_word(self, category: Text, from: Int, end: Size, only_covered
   any attempt: Attempt {
     @reaches(from, end, attempt)
       and (attempt.cover is :every_letter or not only_covered)
-      and attempt.finished_categories(@lists, is_split_end(@line, end)).has(category)
+      and attempt.finished_categories(@lists, can_end_word(@line, end)).has(category)
   }
 }
 
@@ -117,7 +117,7 @@ spec fn Input.ends_word(self, category: Text, from: Int, end: Size, only_covered
 spec fn Input.recognizes(self, category: Text, at: Int, end: Size) -> Bool {
   @line.get(end - 1) is some(last) and at < last.to and any attempt: Attempt {
     @reaches(at, end, attempt)
-      and attempt.finished_categories(@lists, is_split_end(@line, end)).has(category)
+      and attempt.finished_categories(@lists, can_end_word(@line, end)).has(category)
   }
 }
 
@@ -174,7 +174,7 @@ spec fn Attempts.finish_as(
   self,
   words: [(Text, Int)],
   lists: Lists,
-  can_end_split: Bool,
+  is_at_end: Bool,
   only_covered: Bool,
 ) -> Bool {
   every category: Text {
@@ -182,7 +182,7 @@ spec fn Attempts.finish_as(
       has_word(words, category, from) == any attempt, start in @starts {
         start <= from
           and (attempt.cover is :every_letter or not only_covered)
-          and attempt.finished_categories(lists, can_end_split).has(category)
+          and attempt.finished_categories(lists, is_at_end).has(category)
       }
     }
   }
@@ -200,18 +200,18 @@ proof fn finishes_just(
   input: Input,
   attempts: Attempts,
   end: Size,
-  can_end_split: Bool,
+  is_at_end: Bool,
   only_covered: Bool,
   words: [(Text, Int)],
 ) {
   require end <= input.line.size, input.leads_to(attempts, end)
-  require can_end_split == (attempts.has_split() and is_split_end(input.line, end))
-  require attempts.finish_as(words, input.lists, can_end_split, only_covered)
+  require is_at_end == (attempts.began_at_word_start() and can_end_word(input.line, end))
+  require attempts.finish_as(words, input.lists, is_at_end, only_covered)
   claim input.ends_just(words, end, only_covered)
 
   prove every attempt, _ in attempts.starts {
-    attempt.finished_categories(input.lists, can_end_split)
-      == attempt.finished_categories(input.lists, is_split_end(input.line, end))
+    attempt.finished_categories(input.lists, is_at_end)
+      == attempt.finished_categories(input.lists, can_end_word(input.line, end))
   }
 }
 
@@ -300,23 +300,26 @@ proof fn reaches_from_later(input: Input, from: Int, later: Int, end: Size, atte
 
 // ## What a player can count on
 
-// A blocked word that's typed in one piece, in any lookalikes, is recognized whatever is around it.
-// It starts at the glyph `first`, and `prefixes` spells it out, as in "", "a", "as" and "ass".
-pub proof fn a_whole_word_is_recognized(
+// A blocked word that's typed in one piece, in any lookalikes, is recognized whatever is around it,
+// or if it's a whole-word entry, wherever it stands as a word of its own. It starts at the glyph
+// `first`, and `prefixes` spells it out, as in "", "a", "as" and "ass".
+pub proof fn a_word_in_one_piece_is_recognized(
   input: Input,
   first: Size,
   prefixes: [Text],
-  category: Text,
+  entry: Entry,
   at: Size,
 ) {
   spec size = prefixes.size - 1
 
   require size > 0, first + size <= input.line.size, input.spells_out(first, prefixes)
-  require input.lists.categories_of_spelling(prefixes[size]).has(category)
+  require input.lists.entries_of_spelling(prefixes[size]).has(entry)
+  require entry.kind is :anywhere
+    or (input.can_have_gaps(first) and can_end_word(input.line, first + size))
   require not input.is_all_digits(first, size)
   require input.line[first].from <= at < input.line[first + size - 1].to
 
-  claim input.recognizes(category, at, first + size)
+  claim input.recognizes(entry.category, at, first + size)
 
   reaches_each_prefix(input, first, prefixes, at, size)
 }

@@ -7,19 +7,27 @@ part scan_rules
 import unicode
 import ./glyphs { Glyph }
 import ./innocence { Innocents }
-import ./lists { Lists }
+import ./lists { Entry, Kind, Lists }
 import ./masking { Finding, Scanned, is_found_at }
 
 // A word that's typed in one piece counts wherever it is. One with gaps has to start where a word
 // starts and end where one ends, or "was sad" and "this hit" would be masked. Nor can it start at
-// the end of a contraction, or "he's hit" would be.
+// the end of a contraction, or "he's hit" would be. A whole-word entry follows the rule for gaps
+// even if it has none.
 type Shape =
   | inside_word  // It began in the middle of a word, so it can't have gaps.
   | unbroken     // It began at the start of a word, and has had no gap yet.
   | after_gap    // It has had no new letter since a gap, so it isn't finished.
   | split        // It has had a new letter since its last gap.
 
-// A split word may also be followed by one of these, as in "n o o bs" or "n o o bsss".
+// Whether a word that has been read to its last letter counts as an entry of this kind.
+table Shape.counts_as(self, kind: Kind, is_at_end: Bool) -> Bool {
+  :unbroken or :split       | _         | true => true
+  :unbroken or :inside_word | :anywhere | _    => true
+  _                         | _         | _    => false
+}
+
+// A split or whole word may also be followed by one of these, as in "n o o bs" or "n o o bsss".
 const endings: List<Text> = ["s", "es", "ed", "er", "ers", "ing", "in", "y"]
 
 // Which of an attempt's letters could still be read if it were masked, because they're in innocent
@@ -124,9 +132,9 @@ pub fn scan(lists: Lists, text: Str, earlier: Fragments = Fragments()) -> (Scann
     prove input.leads_to(attempts, at + 1)
 
     // A stretched ending can be as long as the line, so it's read once, and only if that matters.
-    can_end_split = attempts.has_split() and is_split_end(line, at + 1)
-    words = attempts.finished(lists, can_end_split)
-    proof finishes_just(input, attempts, at + 1, can_end_split, false, words)
+    is_at_end = attempts.began_at_word_start() and can_end_word(line, at + 1)
+    words = attempts.finished(lists, is_at_end)
+    proof finishes_just(input, attempts, at + 1, is_at_end, false, words)
     spec found_before = findings
     add_findings(edit findings, words, glyph.to)
     proof adds_recognized(input, at, words, found_before, findings)
@@ -134,8 +142,8 @@ pub fn scan(lists: Lists, text: Str, earlier: Fragments = Fragments()) -> (Scann
     // An innocent word also stays intact when it's a piece of a longer blocked one. The exception
     // is one that would have every letter left to read, as when "dum" is followed by the line
     // "bass".
-    covered = attempts.finished(lists, can_end_split, only_covered: true)
-    proof finishes_just(input, attempts, at + 1, can_end_split, true, covered)
+    covered = attempts.finished(lists, is_at_end, only_covered: true)
+    proof finishes_just(input, attempts, at + 1, is_at_end, true, covered)
     unexcused = covered.filter(word => not innocents.excuses(word.1, glyph.to))
     spec overrules_before = overrules
     add_findings(edit overrules, unexcused, glyph.to)
@@ -171,17 +179,19 @@ fn Attempts.unfinished(self) -> Fragments {
   Fragments { attempts: Set.of(@starts.filter_map((attempt, _) => attempt.after_line())) }
 }
 
-fn Attempts.has_split(self) -> Bool { @starts.any((attempt, _) => attempt.shape is :split) }
+fn Attempts.began_at_word_start(self) -> Bool {
+  @starts.any((attempt, _) => attempt.shape is :unbroken | :split)
+}
 
 // The category and the start of each word that's finished, or of just those that have every letter
 // covered.
 fn Attempts.finished(
   self,
   lists: Lists,
-  can_end_split: Bool,
+  is_at_end: Bool,
   only_covered: Bool = false,
 ) -> List<(Text, Int)> {
-  claim @finish_as(result, lists, can_end_split, only_covered)
+  claim @finish_as(result, lists, is_at_end, only_covered)
 
   var words = List<(Text, Int)>()
   for attempt, start in @starts {
@@ -191,15 +201,13 @@ fn Attempts.finished(
           not _rest.has(done)
             and began <= from
             and (done.cover is :every_letter or not only_covered)
-            and done.finished_categories(lists, can_end_split).has(category)
+            and done.finished_categories(lists, is_at_end).has(category)
         }
       }
     }
 
     if only_covered and attempt.cover is not :every_letter { continue }
-    words.append(
-      attempt.finished_categories(lists, can_end_split).map(category => (category, start))
-    )
+    words.append(attempt.finished_categories(lists, is_at_end).map(category => (category, start)))
   }
 
   words
@@ -329,22 +337,26 @@ fn Attempt.is_stretched_by(self, glyph: Glyph, starts_word: Bool) -> Bool {
 }
 
 // The categories of the word that this attempt has finished, if any.
-fn Attempt.finished_categories(self, lists: Lists, can_end_split: Bool) -> List<Text> {
-  claim if @shape is :after_gap | :split and not result.is_empty() { can_end_split }
+fn Attempt.finished_categories(self, lists: Lists, is_at_end: Bool) -> List<Text> {
+  claim if @shape is :after_gap | :split and not result.is_empty() { is_at_end }
 
-  can_end = match @shape {
-    :inside_word | :unbroken => true
-    :after_gap => false
-    :split => can_end_split
+  @finished_entries(lists, is_at_end).map(entry => entry.category)
+}
+
+fn Attempt.finished_entries(self, lists: Lists, is_at_end: Bool) -> List<Entry> {
+  // A whole-word entry counts only from the start of a word to its end.
+  claim every entry in result {
+    if entry.kind is :whole_word { @shape is :unbroken | :split and is_at_end }
   }
 
   // A score of 455 is only a number, unless the moderators have listed that number.
   is_only_a_number = @is_number and not @letters.char_list().all(char => unicode.is_digit(char))
-  if can_end and not is_only_a_number { lists.categories_of_spelling(@letters) } else { [] }
+  if is_only_a_number or not @shape.counts_as(:anywhere, is_at_end) { return [] }
+  lists.entries_of_spelling(@letters).filter(entry => @shape.counts_as(entry.kind, is_at_end))
 }
 
-// Whether a word with gaps can end just before the glyph at `end`.
-fn is_split_end(line: [Glyph], end: Size) -> Bool {
+// Whether a word with gaps, or a whole-word entry, can end just before the glyph at `end`.
+fn can_end_word(line: [Glyph], end: Size) -> Bool {
   // It ends only where a word ends, or before an ending.
   claim result
     == (end == line.size

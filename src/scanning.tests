@@ -191,6 +191,21 @@ test "the limits that README.md gives moderators are as it says" {
   expect scan(lists, typed).0.text_for(Settings()) == wanted
 }
 
+test "entries that are spelled alike each follow their own kind" {
+  lists = lists_of(["BLOCKWORD mean shut up", "BLOCK rude shutup"])
+  scanned = scan(lists, "xshutupx shutup").0
+  var settings = Settings()
+  settings.set_blocked("rude", false)
+  expect scanned.text_for(Settings()) == "x******x ******"
+  expect scanned.text_for(settings) == "xshutupx ******"
+}
+
+test "a whole-word entry doesn't start at the end of a contraction, even with no gaps" {
+  lists = lists_of(["BLOCKWORD rude shit", "BLOCKWORD rude re"])
+  expect scan(lists, "he's#it we're he'shit re").0.text_for(Settings())
+    == "he's#it we're he'**** **"
+}
+
 test "findings of one category that overlap become one" {
   var findings = List<Finding>()
   for (category, from, to) in [("a", 1, 3), ("a", 3, 5), ("b", 3, 5), ("a", 2, 6), ("a", 6, 7)] {
