@@ -3,7 +3,7 @@
 import random
 import ./lists { Lists }
 import ./masking { Settings }
-import ./protocol { Name }
+import ./protocol { ListEdit, Name }
 import ./senders { Sender }
 
 const blocked: List<(Text, Text)> = [
@@ -38,11 +38,24 @@ const pieces_with_flags: List<Text> = [
   "\n",
 ]
 
+fn Words.block_edit(self, category: Str, word: Str) -> ListEdit {
+  if @whole.has((category, word)) { :block_word(category, word) } else { :block(category, word) }
+}
+
+fn lists_of(words: Words) -> Lists {
+  var lists = Lists()
+  for (category, word) in words.blocked {
+    expect lists.apply(words.block_edit(category, word)) is none
+  }
+
+  for word in words.innocent { expect lists.apply(:allow(word)) is none }
+  lists
+}
+
 // What a reader is sent, with a line break between messages.
 fn seen(words: Words, text: Str, shown: Str) -> Text {
-  var lists = Lists(), sender = Sender("kit"), settings = Settings()
-  for (category, word) in words.blocked { expect lists.apply(:block(category, word)) is none }
-  for word in words.innocent { expect lists.apply(:allow(word)) is none }
+  lists = lists_of(words)
+  var sender = Sender("kit"), settings = Settings()
   settings.set_blocked(shown, false)
 
   var messages = List<Text>()
@@ -142,7 +155,11 @@ fn rest_of_word(signs: [Sign], from: Int) -> [Sign] {
 
 // ## The model's rules
 
-data Words { blocked: List<(Text, Text)> = [], innocent: List<Text> = [] }
+data Words {
+  blocked: List<(Text, Text)> = [],
+  whole: List<(Text, Text)> = [],  // Those of the blocked that count only as words of their own.
+  innocent: List<Text> = [],
+}
 
 fn is_contraction_end(typed: [Char], signs: [Sign], at: Int) -> Bool {
   last = rest_of_word(signs, at).last() else return false
@@ -175,7 +192,14 @@ fn readings(signs: [Sign], from: Int, word: [Char], roles: List<Role>) -> List<L
   found
 }
 
-fn counts(typed: [Char], signs: [Sign], from: Int, word: [Char], roles: [Role]) -> Bool {
+fn counts(
+  typed: [Char],
+  signs: [Sign],
+  from: Int,
+  word: [Char],
+  roles: [Role],
+  is_whole: Bool,
+) -> Bool {
   var has_non_digit = false
   for offset, role in roles {
     if role is not :gap and not signs[from + offset].look.is_digit() { has_non_digit = true }
@@ -185,7 +209,7 @@ fn counts(typed: [Char], signs: [Sign], from: Int, word: [Char], roles: [Role]) 
   ends_word = endings.any(ending => is_ending_at(signs, from + roles.size, ending))
   starts_word = not is_in_word(signs, from - 1) and not is_contraction_end(typed, signs, from)
   (has_non_digit or word.all(letter => letter.is_digit()))
-    and ((starts_word and ends_word) or not roles.has(:gap))
+    and ((starts_word and ends_word) or not (is_whole or roles.has(:gap)))
 }
 
 // An ending is read like a word with no gaps, and nothing may be joined on after it.
@@ -254,12 +278,15 @@ fn pieces_in_last(lines: [Line], name_size: Int = 0) -> List<Piece> {
   innocents = innocent_places(words, typed, signs)
   var found = List<Piece>()
   for (category, entry) in words.blocked {
-    word = letters_of(entry)
+    (word, is_whole) = (letters_of(entry), words.whole.has((category, entry)))
     for start in 0..signs.size {
       for roles in readings(signs, start, word, []) {
         used = signs[start..start + roles.size]
         (first, last) = (used[0], used[used.size - 1])
-        if last.from < line_start or not counts(typed, signs, start, word, roles) { continue }
+        if last.from < line_start or not counts(typed, signs, start, word, roles, is_whole) {
+          continue
+        }
+
         if not is_remembered(lines, used, word, roles) { continue }
 
         in_name = roles[..used.count(sign => sign.from < name_size)]
@@ -444,6 +471,10 @@ fn draw_lines(edit rng: random.Rng, words: [Text]) -> List<Text> {
   text.split('\n').map(line => copy line)
 }
 
+fn with_drawn_kinds(edit rng: random.Rng, words: Words) -> Words {
+  Words { ..words, whole: rng.sample(words.blocked, rng.between(0, words.blocked.size)) }
+}
+
 // ## The tests
 
 test "a reader sees what the model says" (seed: u64) {
@@ -453,6 +484,7 @@ test "a reader sees what the model says" (seed: u64) {
       var text = ""
       for _ in 0..1 + rng.below(14) { text.add(choices[rng.below(choices.size)]) }
       expect_agreement(fixed_words, text)
+      expect_agreement(with_drawn_kinds(edit rng, fixed_words), text)
     }
   }
 }
@@ -472,7 +504,9 @@ test "the model agrees on drawn lists, with accents, ligatures and invisible cha
       }
     }
 
-    expect_agreement(words, draw_text(edit rng, chosen))
+    text = draw_text(edit rng, chosen)
+    expect_agreement(words, text)
+    expect_agreement(with_drawn_kinds(edit rng, words), text)
   }
 }
 
@@ -495,24 +529,47 @@ test "the model agrees on whatever is joined on to a split word" (seed: u64) {
   }
 }
 
+test "the model agrees on whatever is joined on to a whole-word entry" (seed: u64) {
+  var rng = random.new(seed)
+  entries: List<(Text, Text)> = [("rude", "ab"), ("mean", "as"), ("mean", "sa"), ("rude", "s")]
+  words = Words { blocked: entries, whole: entries }
+  for _ in 0..30 {
+    var text = ""
+    for _ in 0..rng.below(3) {
+      text.add(pick(edit rng, ["x", "a", "4", "$", "'", "x'", " "]))
+    }
+
+    text.add(draw_disguise(edit rng, pick(edit rng, entries).1))
+    for _ in 0..rng.below(3) { text.add(pick(edit rng, clutter)) }
+    expect_agreement(words, text)
+  }
+}
+
 fn expect_agreement(words: Words, text: Str) {
   for shown in ["neither", "rude", "mean"] {
     expect (words, text, seen(words, text, shown)) == (words, text, expected(words, text, shown))
   }
 }
 
-// Puts a word on a list, or takes it off, in both the real lists and the model's.
+// Puts a word on a list, switches its kind or takes it off, in both the real lists and the model's.
 fn draw_edit(edit rng: random.Rng, word: Str, edit lists: Lists, edit words: Words) {
   category: Text = pick(edit rng, ["rude", "mean"])
   if words.innocent.has(word) {
     words.innocent.retain(entry => entry != word)
     expect lists.apply(:disallow(word)) is none
+  } else if words.blocked.has((category, word)) and rng.chance(0.3) {
+    was_whole = words.whole.has((category, word))
+    words.whole.retain(entry => entry != (category, word))
+    if not was_whole { words.whole.push((category, word)) }
+    expect lists.apply(words.block_edit(category, word)) is none
   } else if words.blocked.has((category, word)) {
     words.blocked.retain(entry => entry != (category, word))
+    words.whole.retain(entry => entry != (category, word))
     expect lists.apply(:unblock(category, word)) is none
   } else if words.blocked.any(entry => entry.1 == word) or rng.chance(0.6) {
     words.blocked.push((category, word))
-    expect lists.apply(:block(category, word)) is none
+    if rng.chance(0.3) { words.whole.push((category, word)) }
+    expect lists.apply(words.block_edit(category, word)) is none
   } else {
     words.innocent.push(word)
     expect lists.apply(:allow(word)) is none
@@ -631,4 +688,39 @@ test "a word inside another is masked, however often each of its lookalikes is t
 
   expect (disguised, seen(Words { blocked: [("rude", "basil")] }, "x{disguised}x", "neither"))
     == (disguised, "x{"*".repeat(disguised.char_count())}x")
+}
+
+// These two don't go by the rules either. They compare the two kinds of entry with each other.
+test "making entries whole-word never masks a character that wasn't masked before" (seed: u64) {
+  var rng = random.new(seed)
+  for _ in 0..30 {
+    chosen = Set.of(rng.sample(vocabulary, 6).map(word => entry_key(word))).keys()
+    words = Words { blocked: chosen[2..].map(word => ("rude", word)), innocent: chosen[..2] }
+    narrowed = with_drawn_kinds(edit rng, words)
+    text = draw_lines(edit rng, chosen).join("\n")
+    before = seen(words, text, "neither").char_list()
+    for at, char in seen(narrowed, text, "neither").char_list() {
+      if char == '*' {
+        expect (narrowed, text, before[at]) == (narrowed, text, char)
+      }
+    }
+  }
+}
+
+test "a disguised word that stands alone is hidden alike by both kinds of entry" (seed: u64) {
+  var rng = random.new(seed)
+  words = Words { blocked: [("rude", "basil")], innocent: ["ba", "il"] }
+  for _ in 0..30 {
+    var text: Text = pick(edit rng, ["", "oh ", "he's ", "x-", "(", "🎉", "no\n"])
+    for at, letter in "basil".char_list() {
+      if at > 0 and rng.chance(0.2) { text.add(pick(edit rng, [" ", ".", "\u{200b}", "\n"])) }
+      form = if rng.chance(0.5) { pick(edit rng, disguises(letter).char_list()) } else { letter }
+      text.add("{form}".repeat(rng.between(1, 3)))
+    }
+
+    text.add(pick(edit rng, ["", "s", "ing", "y"]) + pick(edit rng, ["", " ok", "!", "'s", "™"]))
+    sent = seen(Words { ..words, whole: words.blocked }, text, "neither")
+    expect (text, sent) == (text, seen(words, text, "neither"))
+    expect (text, sent.has('*')) == (text, true)
+  }
 }
