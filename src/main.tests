@@ -141,8 +141,9 @@ test "only a moderator can edit or read the lists" {
   with_server(() => {
     expect is_turned_away("MOD guess", :bad_token)
     expect is_turned_away("BLOCK mean gg", :unknown)
+    expect is_turned_away("TRY ass", :unknown)
     join(["ann"])
-    expect send("ann", each("BLOCK mean gg", "BLOCKWORD swear x", "ALLOW noob", "LIST"))
+    expect send("ann", each("BLOCK mean gg", "BLOCKWORD swear x", "ALLOW noob", "LIST", "TRY ass"))
       == Refusal.unknown.line()
 
     moderate([])
@@ -590,6 +591,72 @@ test "a whole-word entry has the refusals of any blocked word" {
     expect send("mod", "ALLOW hell") == Refusal.conflict.line()
     expect send("mod", "BLOCKWORD swear a$$") == Refusal.bad_word.line()
     expect send("mod", "BLOCKWORD swear! ass") == Refusal.bad_name.line()
+  })
+}
+
+// ## Trying a line
+
+test "TRY gives the copy, and then each entry that masks something, in LIST's order" {
+  with_server(() => {
+    moderate(mixed_lists)
+    expect send("mod", "TRY ez dumbass, a s s bullshit ass") == counted([
+      "COPY ** *******, * * * bull**** ***",
+      "BY 4-10 BLOCK mean dumbass",
+      "BY 1-2 BLOCKWORD mean ez",
+      "BY 13-17,28-30 BLOCKWORD swear ass",
+      "BY 23-26 BLOCK swear shit",
+    ])
+  })
+}
+
+test "entries that overlap each get a line, and one that's excused gets none" {
+  with_server(() => {
+    moderate(mixed_lists + ["BLOCK mean ass"])
+    expect send("mod", "TRY dumbass")
+      == "OK 3\nCOPY *******\nBY 5-7 BLOCK mean ass\nBY 1-7 BLOCK mean dumbass\n"
+    expect send("mod", "TRY assess") == "OK 1\nCOPY assess\n"
+  })
+}
+
+test "a TRY isn't remembered, reaches no player and leaves their fragments alone" {
+  with_server(() => {
+    moderate(mixed_lists)
+    join(["bo"])
+    expect send("bo", "SAY he") == "MSG bo he\n"
+    for text in ["ll", "sh", "it"] { expect send("mod", "TRY {text}") == "OK 1\nCOPY {text}\n" }
+    expect receive("bo") == ""
+    expect send("bo", "SAY ll") == "MSG bo **\n" + withheld_as_last_piece("swear 1-2")
+    expect send("mod", "LIST") == counted(mixed_lists)
+  })
+}
+
+test "a TRY's text has the rules and the size of a message" {
+  with_server(() => {
+    moderate(mixed_lists)
+    longest = "x".repeat(512)
+    for text in ["", "  Zoë  🎉 ", longest] {
+      expect send("mod", "TRY {text}") == "OK 1\nCOPY {text}\n"
+    }
+
+    expect send("mod", "TRY") == Refusal.unknown.line()
+    expect send("mod", "TRY a\tb") == Refusal.bad_text.line()
+    expect send("mod", "TRY {longest}x") == Refusal.too_long.line()
+  })
+}
+
+test "a TRY that races with a switch and with chat sees the lists before it or after it" {
+  with_server(() => {
+    moderate(mixed_lists)
+    join(["bo"])
+    expect send("other", "MOD {token}") == "OK\n"
+    steps = [("mod", "TRY class ass"), ("other", "BLOCK swear ass"), ("bo", "SAY ez")]
+    replies = simulate(only: [], () => tasks.map(steps, ((name, line)) => send(name, line)))
+
+    before = "OK 2\nCOPY class ***\nBY 7-9 BLOCKWORD swear ass\n"
+    after = "OK 2\nCOPY cl*** ***\nBY 3-5,7-9 BLOCK swear ass\n"
+    expect replies[0] == before or replies[0] == after
+    expect replies[1] == "OK\n" and replies[2] == "MSG bo **\n" + withheld("mean 1-2")
+    expect send("mod", "TRY class ass") == after
   })
 }
 

@@ -1,4 +1,5 @@
 // A moderator's session. An edit gets its reply once it's on disk.
+import cores
 import server/auth_throttle
 import server/config
 import server/listener
@@ -6,6 +7,7 @@ import server/rules
 import server/saved_state
 import ./lists { Lists, database }
 import ./protocol { ListEdit, Refusal }
+import ./trying
 
 spec fn was_accepted(token: Str) -> Bool {
   any auth_throttle.verify_token_text(_, checked, _) returned :valid(_) { checked == token }
@@ -13,9 +15,10 @@ spec fn was_accepted(token: Str) -> Bool {
 
 // Fails with a Refusal only if the token isn't accepted.
 pub fn moderate(edit connection: listener.Connection, token: Str, tokens: config.Tokens) {
-  // The lists aren't edited or listed until the token has been accepted.
+  // The lists aren't edited, listed or tried until the token has been accepted.
   claim before save(_, _) { was_accepted(token) }
   claim before listing() { was_accepted(token) }
+  claim before try_in_background(_) { was_accepted(token) }
 
   moderator = match auth_throttle.verify_token_text(connection.socket, token, tokens) {
     :valid(name) => name
@@ -34,6 +37,10 @@ pub fn moderate(edit connection: listener.Connection, token: Str, tokens: config
           connection.send("OK\n")
         }
         :list => connection.send(listing())
+        :try_line(text) => {
+          connection.flush()
+          connection.send(try_in_background(text))
+        }
         :quit => return connection.send("OK\n")
       }
     } catch Refusal(refusal) {
@@ -57,9 +64,16 @@ fn save(moderator: Str, list_edit: ListEdit) {
   Log.line("{moderator} edited the lists: {list_edit}")
 }
 
-fn listing() -> Text {
-  commands = database.state().as_commands()
-  var text = "OK {commands.size}\n"
-  for command in commands { text.add("{command}\n") }
+fn listing() -> Text { with_count(database.state().as_commands()) }
+
+// A line can take seconds to scan, and the players shouldn't wait for that.
+fn try_in_background(text: Str) -> Text {
+  saved = database.state()
+  cores.compute(() => with_count(trying.report(saved, text))) else fail listener.EndReason.aborted
+}
+
+fn with_count(lines: [Text]) -> Text {
+  var text = "OK {lines.size}\n"
+  for line in lines { text.add("{line}\n") }
   text
 }

@@ -52,7 +52,7 @@ fn is_word(text: Str) -> Bool {
 pub type Greeting = join(lobby: Name, name: Name) | moderate(token: Text)
 
 pub type PlayerCommand = say(Text) | show(Category) | hide(Category) | filters | quit
-pub type ModeratorCommand = change(ListEdit) | list | quit
+pub type ModeratorCommand = change(ListEdit) | list | try_line(Text) | quit
 
 pub type ListEdit =
   | block(category: Category, word: Word)
@@ -85,7 +85,11 @@ pub fn parse_player_command(line: [u8]) -> PlayerCommand fails Refusal {
 }
 
 pub fn parse_moderator_command(line: [u8]) -> ModeratorCommand fails Refusal {
+  // The text to try is the rest of the line, byte for byte.
+  claim if succeeds and result is :try_line(tried) { line == "TRY ".bytes + tried.bytes }
+
   text = printable_text(line)
+  if text.strip_prefix("TRY ") is some(tried) { return :try_line(tried) }
   words = text.words().list()
   match words {
     ["BLOCK", category, ..] => :change(:block(parse_category(category), parse_word(words[2..])))

@@ -2,13 +2,13 @@
 //
 // The scan keeps a set of attempts, each of which has read the start of some listed word. Every
 // glyph may begin an attempt, add a letter to one, stretch its last letter, or be a gap in it.
-part scan_rules
+part scan_entries, scan_rules
 
 import unicode
 import ./glyphs { Glyph }
 import ./innocence { Innocents }
 import ./lists { Entry, Kind, Lists }
-import ./masking { Finding, Scanned, is_found_at }
+import ./masking { Finding, Scanned, Settings, is_found_at }
 
 // A word that's typed in one piece counts wherever it is. One with gaps has to start where a word
 // starts and end where one ends, or "was sad" and "this hit" would be masked. Nor can it start at
@@ -126,9 +126,7 @@ pub fn scan(lists: Lists, text: Str, earlier: Fragments = Fragments()) -> (Scann
     invariant every found in findings { at > 0 and found.to <= line[at - 1].to }
     invariant every found in overrules { at > 0 and found.to <= line[at - 1].to }
 
-    starts_word = glyphs.starts_word(line, at)
-    can_have_gaps = starts_word and not glyphs.starts_contraction_end(typed, line, at)
-    attempts = attempts.after(lists, glyph, starts_word, can_have_gaps, innocents.has(glyph))
+    attempts = attempts.after_glyph_at(at, lists, typed, line, innocents)
     prove input.leads_to(attempts, at + 1)
 
     // A stretched ending can be as long as the line, so it's read once, and only if that matters.
@@ -225,6 +223,19 @@ fn add_findings(edit findings: List<Finding>, words: [(Text, Int)], to: Size) {
 fn finding_of(category: Str, start: Int, to: Size) -> Finding {
   began_earlier = start == before_this_line
   Finding { category, from: if began_earlier { 0 } else { start }, to, began_earlier }
+}
+
+fn Attempts.after_glyph_at(
+  self,
+  at: Size,
+  lists: Lists,
+  typed: [Char],
+  line: [Glyph],
+  innocents: Innocents,
+) -> Attempts {
+  starts_word = glyphs.starts_word(line, at)
+  can_have_gaps = starts_word and not glyphs.starts_contraction_end(typed, line, at)
+  @after(lists, line[at], starts_word, can_have_gaps, innocents.has(line[at]))
 }
 
 // `can_have_gaps` is about a word that begins at this glyph.

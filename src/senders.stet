@@ -90,9 +90,14 @@ pub fn keeps_settings_secret(sender: Sender, post: Post, one: [Settings], other:
   first.explain(post, one) == second.explain(post, other)
 }
 
+// Ranges of characters, counted from 1, as in "1-4,8-11".
+pub fn places(findings: [Finding]) -> Text {
+  findings.map(finding => "{finding.from + 1}-{finding.to}").join(",")
+}
+
 fn explanation(category: Str, findings: [Finding]) -> Text {
-  places = findings.map(finding => "{finding.from + 1}-{finding.to}").join(",")
-  var line: Text = "WITHHELD {category} {places} Masked for players who hide this category."
+  var line: Text =
+    "WITHHELD {category} {places(findings)} Masked for players who hide this category."
   if findings.any(finding => finding.began_earlier) {
     line.add(" It finishes a word that your last line or your name began.")
   }
