@@ -5,6 +5,7 @@ import ./lists { Lists }
 import ./masking { Settings }
 import ./protocol { ListEdit, Name }
 import ./senders { Sender }
+import ./trying
 
 const blocked: List<(Text, Text)> = [
   ("rude", "ass"),
@@ -362,6 +363,19 @@ fn explanation_of(line: Line, found: [Piece], category: Str) -> Text? {
   }
 
   "WITHHELD {category} {places} Masked for players who hide this category.{more}\n"
+}
+
+// What TRY says, after its count. Each entry is tried by itself.
+fn report_of(words: Words, text: Str) -> List<Text> {
+  var lines: List<Text> = ["COPY {expected(words, text, "neither")}"]
+  for (category, word) in words.blocked.sorted() {
+    alone = Line { text, words: Words { ..words, blocked: [(category, word)] } }
+    told = explanation_of(alone, pieces_in_last([alone]), category) else continue
+    command = if words.whole.has((category, word)) { "BLOCKWORD" } else { "BLOCK" }
+    lines.push("BY {told.words().list()[2]} {command} {category} {word}")
+  }
+
+  lines
 }
 
 fn expected(words: Words, text: Str, shown: Str) -> Text {
@@ -723,4 +737,67 @@ test "a disguised word that stands alone is hidden alike by both kinds of entry"
     expect (text, sent) == (text, seen(words, text, "neither"))
     expect (text, sent.has('*')) == (text, true)
   }
+}
+
+// ## Trying a line
+
+// Drawn lists, where a word may be in both categories, and a line that's made of their words.
+fn draw_trial(edit rng: random.Rng) -> (Words, Text) {
+  chosen = Set.of(rng.sample(vocabulary, 8).map(word => entry_key(word))).keys()
+  var words = Words { innocent: chosen[..3] }
+  phrase = chosen[..2].join(" ")
+  for word in Set.of(chosen[3..] + [phrase]).keys() {
+    if words.innocent.has(word) { continue }
+    for category in rng.sample(["rude", "mean"], rng.between(1, 2)) {
+      words.blocked.push((category, word))
+    }
+  }
+
+  text = draw_text(edit rng, chosen + [phrase]).replace("\n", " ")
+  (with_drawn_kinds(edit rng, words), text)
+}
+
+test "TRY says what the model says of each entry by itself" (seed: u64) {
+  var rng = random.new(seed)
+  for _ in 0..20 {
+    (words, text) = draw_trial(edit rng)
+    expect (words, text, trying.report(lists_of(words), text))
+      == (words, text, report_of(words, text))
+  }
+}
+
+// This one doesn't go by the rules. It acts on the reply, as a moderator would.
+test "TRY's copy is a player's, and its BY lines account for all that's masked" (seed: u64) {
+  var rng = random.new(seed)
+  for _ in 0..20 {
+    (words, text) = draw_trial(edit rng)
+    var lists = lists_of(words), unexplained = seen(words, text, "neither").char_list()
+    report = trying.report(lists, text)
+    expect report[0] == "COPY {Text.from_chars(unexplained)}"
+
+    for line in report[1..] {
+      parts = line.words().list()
+      expect lists.apply(:unblock(parts[3], parts[4..].join(" "))) is none
+      for range in parts[1].split(',') {
+        [from, to] = range.split('-').filter_map(end => end.to_int()) else panic("not a range")
+        unexplained[from - 1..to].fill('_')
+      }
+    }
+
+    expect (words, text, unexplained.has('*')) == (words, text, false)
+    expect (words, trying.report(lists, text)) == (words, ["COPY {text}"])
+  }
+}
+
+test "TRY and LIST give entries in the same order" {
+  var words = Words {}
+  for category in ["b", "a_", "a1", "a"] {
+    for word in ["äs", "as s", "as", "a-s", "ass", "a's", "a s", "\u{430}s"] {
+      words.blocked.push((category, word))
+    }
+  }
+
+  lists = lists_of(words)
+  commands = trying.report(lists, "ass")[1..].map(line => line.words().list()[2..].join(" "))
+  expect commands == lists.as_commands()
 }
