@@ -23,8 +23,9 @@ data Listed {}
 // A blocked word in one category.
 pub data Entry { category: Text, word: Text, kind: Kind }
 
-fn entry_of(key: (Text, Text), row: Blocked) -> Entry {
-  Entry { category: key.0, word: key.1, kind: row.kind }
+fn entry_of(take key: (Text, Text), row: Blocked) -> Entry {
+  (category, word) = take key
+  Entry { category, word, kind: row.kind }
 }
 
 pub fn Entry.command(self) -> Text { "{@kind.command} {@category} {@word}" }

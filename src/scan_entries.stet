@@ -35,9 +35,9 @@ fn find_by_entry(
   var attempts = Attempts {}, found = Map<Entry, Found>()
   for at, glyph in line {
     attempts = attempts.after_glyph_at(at, lists, typed, line, innocents)
-    is_at_end = can_end_word(line, at + 1)
+    can_end_split = attempts.has_split() and can_end_word(line, at + 1)
     for attempt, start in attempts.starts {
-      for entry in attempt.finished_entries(lists, is_at_end) {
+      for entry in attempt.finished_entries(lists, line, at + 1, can_end_split) {
         does_overrule = attempt.cover is :every_letter and not innocents.excuses(start, glyph.to)
         found.get_or_insert(entry, Found {})
           .add(finding_of(entry.category, start, glyph.to), does_overrule)

@@ -103,21 +103,29 @@ spec fn Input.reaches(self, from: Int, end: Int, attempt: Attempt) -> Bool {
   }
 }
 
+// The entries that an attempt finishes, if it stops just before the glyph `end`.
+spec fn Input.finished_by(self, attempt: Attempt, end: Size) -> [Entry] {
+  attempt.finished_entries(@lists, @line, end, can_end_word(@line, end))
+}
+
+spec fn has_category(entries: [Entry], category: Str) -> Bool {
+  any entry in entries { entry.category == category }
+}
+
 // Whether a word of this category ends just before the glyph `end`, and begins at the character
 // `from` or earlier.
 spec fn Input.ends_word(self, category: Text, from: Int, end: Size, only_covered: Bool) -> Bool {
   any attempt: Attempt {
     @reaches(from, end, attempt)
       and (attempt.cover is :every_letter or not only_covered)
-      and attempt.finished_categories(@lists, can_end_word(@line, end)).has(category)
+      and has_category(@finished_by(attempt, end), category)
   }
 }
 
 // Whether the character `at` is in a word of this category that ends just before the glyph `end`.
 spec fn Input.recognizes(self, category: Text, at: Int, end: Size) -> Bool {
   @line.get(end - 1) is some(last) and at < last.to and any attempt: Attempt {
-    @reaches(at, end, attempt)
-      and attempt.finished_categories(@lists, can_end_word(@line, end)).has(category)
+    @reaches(at, end, attempt) and has_category(@finished_by(attempt, end), category)
   }
 }
 
@@ -174,7 +182,9 @@ spec fn Attempts.finish_as(
   self,
   words: [(Text, Int)],
   lists: Lists,
-  is_at_end: Bool,
+  line: [Glyph],
+  end: Size,
+  can_end_split: Bool,
   only_covered: Bool,
 ) -> Bool {
   every category: Text {
@@ -182,7 +192,7 @@ spec fn Attempts.finish_as(
       has_word(words, category, from) == any attempt, start in @starts {
         start <= from
           and (attempt.cover is :every_letter or not only_covered)
-          and attempt.finished_categories(lists, is_at_end).has(category)
+          and has_category(attempt.finished_entries(lists, line, end, can_end_split), category)
       }
     }
   }
@@ -200,18 +210,18 @@ proof fn finishes_just(
   input: Input,
   attempts: Attempts,
   end: Size,
-  is_at_end: Bool,
+  can_end_split: Bool,
   only_covered: Bool,
   words: [(Text, Int)],
 ) {
   require end <= input.line.size, input.leads_to(attempts, end)
-  require is_at_end == (attempts.began_at_word_start() and can_end_word(input.line, end))
-  require attempts.finish_as(words, input.lists, is_at_end, only_covered)
+  require can_end_split == (attempts.has_split() and can_end_word(input.line, end))
+  require attempts.finish_as(words, input.lists, input.line, end, can_end_split, only_covered)
   claim input.ends_just(words, end, only_covered)
 
   prove every attempt, _ in attempts.starts {
-    attempt.finished_categories(input.lists, is_at_end)
-      == attempt.finished_categories(input.lists, can_end_word(input.line, end))
+    attempt.finished_entries(input.lists, input.line, end, can_end_split)
+      == input.finished_by(attempt, end)
   }
 }
 

@@ -7,7 +7,7 @@ part scan_entries, scan_rules
 import unicode
 import ./glyphs { Glyph }
 import ./innocence { Innocents }
-import ./lists { Entry, Kind, Lists }
+import ./lists { Entry, Lists }
 import ./masking { Finding, Scanned, Settings, is_found_at }
 
 // A word that's typed in one piece counts wherever it is. One with gaps has to start where a word
@@ -19,13 +19,6 @@ type Shape =
   | unbroken     // It began at the start of a word, and has had no gap yet.
   | after_gap    // It has had no new letter since a gap, so it isn't finished.
   | split        // It has had a new letter since its last gap.
-
-// Whether a word that has been read to its last letter counts as an entry of this kind.
-table Shape.counts_as(self, kind: Kind, is_at_end: Bool) -> Bool {
-  :unbroken or :split       | _         | true => true
-  :unbroken or :inside_word | :anywhere | _    => true
-  _                         | _         | _    => false
-}
 
 // A split or whole word may also be followed by one of these, as in "n o o bs" or "n o o bsss".
 const endings: List<Text> = ["s", "es", "ed", "er", "ers", "ing", "in", "y"]
@@ -130,9 +123,9 @@ pub fn scan(lists: Lists, text: Str, earlier: Fragments = Fragments()) -> (Scann
     prove input.leads_to(attempts, at + 1)
 
     // A stretched ending can be as long as the line, so it's read once, and only if that matters.
-    is_at_end = attempts.began_at_word_start() and can_end_word(line, at + 1)
-    words = attempts.finished(lists, is_at_end)
-    proof finishes_just(input, attempts, at + 1, is_at_end, false, words)
+    can_end_split = attempts.has_split() and can_end_word(line, at + 1)
+    words = attempts.finished(lists, line, at + 1, can_end_split)
+    proof finishes_just(input, attempts, at + 1, can_end_split, false, words)
     spec found_before = findings
     add_findings(edit findings, words, glyph.to)
     proof adds_recognized(input, at, words, found_before, findings)
@@ -140,8 +133,8 @@ pub fn scan(lists: Lists, text: Str, earlier: Fragments = Fragments()) -> (Scann
     // An innocent word also stays intact when it's a piece of a longer blocked one. The exception
     // is one that would have every letter left to read, as when "dum" is followed by the line
     // "bass".
-    covered = attempts.finished(lists, is_at_end, only_covered: true)
-    proof finishes_just(input, attempts, at + 1, is_at_end, true, covered)
+    covered = attempts.finished(lists, line, at + 1, can_end_split, only_covered: true)
+    proof finishes_just(input, attempts, at + 1, can_end_split, true, covered)
     unexcused = covered.filter(word => not innocents.excuses(word.1, glyph.to))
     spec overrules_before = overrules
     add_findings(edit overrules, unexcused, glyph.to)
@@ -177,19 +170,19 @@ fn Attempts.unfinished(self) -> Fragments {
   Fragments { attempts: Set.of(@starts.filter_map((attempt, _) => attempt.after_line())) }
 }
 
-fn Attempts.began_at_word_start(self) -> Bool {
-  @starts.any((attempt, _) => attempt.shape is :unbroken | :split)
-}
+fn Attempts.has_split(self) -> Bool { @starts.any((attempt, _) => attempt.shape is :split) }
 
 // The category and the start of each word that's finished, or of just those that have every letter
 // covered.
 fn Attempts.finished(
   self,
   lists: Lists,
-  is_at_end: Bool,
+  line: [Glyph],
+  end: Size,
+  can_end_split: Bool,
   only_covered: Bool = false,
 ) -> List<(Text, Int)> {
-  claim @finish_as(result, lists, is_at_end, only_covered)
+  claim @finish_as(result, lists, line, end, can_end_split, only_covered)
 
   var words = List<(Text, Int)>()
   for attempt, start in @starts {
@@ -199,13 +192,14 @@ fn Attempts.finished(
           not _rest.has(done)
             and began <= from
             and (done.cover is :every_letter or not only_covered)
-            and done.finished_categories(lists, is_at_end).has(category)
+            and has_category(done.finished_entries(lists, line, end, can_end_split), category)
         }
       }
     }
 
     if only_covered and attempt.cover is not :every_letter { continue }
-    words.append(attempt.finished_categories(lists, is_at_end).map(category => (category, start)))
+    entries = attempt.finished_entries(lists, line, end, can_end_split)
+    words.append(entries.map(entry => (entry.category, start)))
   }
 
   words
@@ -347,23 +341,33 @@ fn Attempt.is_stretched_by(self, glyph: Glyph, starts_word: Bool) -> Bool {
   glyph.readings.any(reading => @letters.ends_with("{reading}"))
 }
 
-// The categories of the word that this attempt has finished, if any.
-fn Attempt.finished_categories(self, lists: Lists, is_at_end: Bool) -> List<Text> {
-  claim if @shape is :after_gap | :split and not result.is_empty() { is_at_end }
+// The entries that this attempt finishes, if it stops just before the glyph `end`.
+fn Attempt.finished_entries(
+  self,
+  lists: Lists,
+  line: [Glyph],
+  end: Size,
+  can_end_split: Bool,
+) -> List<Entry> {
+  claim if @shape is :after_gap | :split and not result.is_empty() { can_end_split }
 
-  @finished_entries(lists, is_at_end).map(entry => entry.category)
-}
-
-fn Attempt.finished_entries(self, lists: Lists, is_at_end: Bool) -> List<Entry> {
-  // A whole-word entry counts only from the start of a word to its end.
-  claim every entry in result {
-    if entry.kind is :whole_word { @shape is :unbroken | :split and is_at_end }
+  can_end = match @shape {
+    :inside_word | :unbroken => true
+    :after_gap => false
+    :split => can_end_split
   }
 
   // A score of 455 is only a number, unless the moderators have listed that number.
   is_only_a_number = @is_number and not @letters.char_list().all(char => unicode.is_digit(char))
-  if is_only_a_number or not @shape.counts_as(:anywhere, is_at_end) { return [] }
-  lists.entries_of_spelling(@letters).filter(entry => @shape.counts_as(entry.kind, is_at_end))
+  if not can_end or is_only_a_number { return [] }
+
+  var entries = lists.entries_of_spelling(@letters)
+  if entries.any(entry => entry.kind is :whole_word) {
+    stands_alone = @shape is :split or (@shape is :unbroken and can_end_word(line, end))
+    if not stands_alone { entries.retain(entry => entry.kind is :anywhere) }
+  }
+
+  entries
 }
 
 // Whether a word with gaps, or a whole-word entry, can end just before the glyph at `end`.
