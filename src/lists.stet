@@ -14,32 +14,25 @@ pub table Kind | command: Str {
   whole_word   | "BLOCKWORD"
 }
 
-// The default is for words that were saved before there were kinds.
-data Blocked { kind: Kind = :anywhere }
-
-// An innocent word's key says all that there is to say.
+// A list's keys say all that there is to say.
 data Listed {}
 
 // A blocked word in one category.
 pub data Entry { category: Text, word: Text, kind: Kind }
-
-fn entry_of(take key: (Text, Text), row: Blocked) -> Entry {
-  (category, word) = take key
-  Entry { category, word, kind: row.kind }
-}
 
 pub fn Entry.command(self) -> Text { "{@kind.command} {@category} {@word}" }
 
 // Spellings are an index and not a key, so that they follow changes to the table of lookalikes.
 data BlockedIndexes { spelling: store.Index<Text> }
 
-BlockedIndexes is store.Indexes<(Text, Text), Blocked> {
-  fn add_keys(edit self, key: (Text, Text), _row: Blocked) { @spelling.add(glyphs.spelling(key.1)) }
+BlockedIndexes is store.Indexes<(Text, Text), Listed> {
+  fn add_keys(edit self, key: (Text, Text), _row: Listed) { @spelling.add(glyphs.spelling(key.1)) }
 }
 
 // Each word is kept as its `key_of`, and a blocked one comes after its category.
 pub type Lists {
-  blocked: store.Table<(Text, Text), Blocked, store.InMemory, BlockedIndexes> = store.Table(),
+  blocked: store.Table<(Text, Text), Listed, store.InMemory, BlockedIndexes> = store.Table(),
+  whole_words: store.Table<(Text, Text), Listed> = store.Table(),  // These are in `blocked` too.
   innocent: store.Table<Text, Listed> = store.Table(),
 }
 
@@ -74,6 +67,7 @@ pub fn Lists.apply(edit self, list_edit: ListEdit) -> Refusal? {
     :unblock(category, word) => {
       if not @blocked.has((category, key_of(word))) { return :not_listed }
       @blocked.remove((category, key_of(word)))
+      @whole_words.remove((category, key_of(word)))
       none
     }
     :disallow(word) => {
@@ -86,15 +80,19 @@ pub fn Lists.apply(edit self, list_edit: ListEdit) -> Refusal? {
 
 fn Lists.block(edit self, category: Category, key: Word, kind: Kind) -> Refusal? {
   // Switching a word's kind takes no room.
-  if @blocked.get((category, key)) is some(listed) {
-    if listed.kind != kind { @blocked.put((category, key), Blocked { kind }) }
-    return none
+  if not @blocked.has((category, key)) {
+    if @innocent.has(key) { return :conflict }
+    if @blocked.size() >= max_words { return :lists_full }
+    if not @has_category(category) and @categories().size >= max_categories { return :lists_full }
+    @blocked.insert((category, key), Listed {})
   }
 
-  if @innocent.has(key) { return :conflict }
-  if @blocked.size() >= max_words { return :lists_full }
-  if not @has_category(category) and @categories().size >= max_categories { return :lists_full }
-  @blocked.insert((category, key), Blocked { kind })
+  if kind == @kind_of((category, key)) { return none }
+  match kind {
+    :anywhere => @whole_words.remove((category, key))
+    :whole_word => @whole_words.insert((category, key), Listed {})
+  }
+
   none
 }
 
@@ -120,12 +118,21 @@ pub fn Lists.categories(self) -> List<Text> {
   }
 }
 
+// A scan asks this of every word that it finds, so an empty table isn't searched.
+fn Lists.kind_of(self, key: (Text, Text)) -> Kind {
+  if @whole_words.size() > 0 and @whole_words.has(key) { :whole_word } else { :anywhere }
+}
+
+fn Lists.entry_of(self, key: (Text, Text)) -> Entry {
+  Entry { category: key.0, word: key.1, kind: @kind_of(key) }
+}
+
 pub fn Lists.has_spelling_that_starts(self, letters: Str) -> Bool {
   @blocked.all_by(it => it.spelling).with_prefix(letters).limit(1).count() > 0
 }
 
 pub fn Lists.entries_of_spelling(self, spelling: Str) -> List<Entry> {
-  @blocked.all_with_key(it => it.spelling, spelling).map(row => entry_of(row.key(), row.value()))
+  @blocked.all_with_key(it => it.spelling, spelling).keys().map(key => @entry_of(key))
 }
 
 pub fn Lists.is_innocent(self, phrase: Str) -> Bool { @innocent.has(key_of(phrase)) }
@@ -136,6 +143,6 @@ pub fn Lists.has_innocent_that_starts(self, phrase: Str) -> Bool {
 
 // The commands that would build these lists again.
 pub fn Lists.as_commands(self) -> List<Text> {
-  @blocked.all().map(row => entry_of(row.key(), row.value()).command())
+  @blocked.all().keys().map(key => @entry_of(key).command())
     + @innocent.all().keys().map(word => "ALLOW {word}")
 }
