@@ -2,6 +2,7 @@
 """Runs the built server at its limits: full lists, a full lobby and the longest messages."""
 import os
 import random
+import select
 import socket
 import subprocess
 import time
@@ -12,6 +13,7 @@ TOKEN = "a-token-for-this-script"
 MAX_WORDS, CATEGORIES, LOBBY_SIZE, MESSAGE_SIZE = 50_000, 32, 100, 512
 FLOOD_SIZE = 8  # A lobby's worth is over three outboxes, but fits in a socket's buffers.
 MODERATORS = 50  # Edits that arrive together share a sync of the disk.
+SLOW_LINE = "$|@(€+" * 8  # Each symbol can be a letter or a gap.
 
 
 class Client:
@@ -64,6 +66,8 @@ def fill_lists():
 def read_lists():
     moderator = Client(f"MOD {TOKEN}")
     assert moderator.ask("BLOCK c0 another").startswith("ERR lists_full")
+    assert moderator.ask("BLOCKWORD c0 another").startswith("ERR lists_full")
+    assert moderator.ask("BLOCKWORD c0 noob") == "OK"
     assert moderator.ask("ALLOW another").startswith("ERR lists_full")
     assert moderator.ask("LIST") == f"OK {2 * MAX_WORDS}"
     for _ in range(2 * MAX_WORDS):
@@ -110,6 +114,30 @@ def say_awkwardly(player, piece):
     assert len(player.read("MSG").split(" ", 2)[2]) == len(message)
 
 
+def read_trial(moderator):
+    count = int(moderator.read().removeprefix("OK "))
+    return [moderator.read(("COPY", "BY")) for _ in range(count)]
+
+
+def try_awkwardly(lobby, piece):
+    message = piece * (MESSAGE_SIZE // len(piece.encode()))
+    moderator, player = Client(f"MOD {TOKEN}"), Client(f"JOIN {lobby} p")
+    moderator.send(f"TRY {message}")
+    player.send(f"SAY {message}")
+    assert read_trial(moderator)[0] == player.read("MSG").replace("MSG p", "COPY", 1)
+
+
+def chat_during_slow_trial():
+    moderator, player = Client(f"MOD {TOKEN}"), Client("JOIN quiet p")
+    moderator.send(f"TRY {SLOW_LINE}")
+    for _ in range(5):
+        time.sleep(0.01)
+        player.send("SAY hi")
+        assert player.read("MSG") == "MSG p hi"
+    assert not select.select([moderator.socket], [], [], 0)[0], "the player waited for the TRY"
+    print(f"entries that masked the slow line: {len(read_trial(moderator)) - 1}")
+
+
 def quickest_of_three(lobby, piece):
     player, times = Client(f"JOIN {lobby} p"), []
     for _ in range(3):
@@ -146,6 +174,9 @@ try:
         timed(f"a message of {awkward!a}", lambda: say_awkwardly(lobby[0], awkward))
     stretched = "1 " * 64 + "1" * (MESSAGE_SIZE - 128)
     timed("a message with a long ending", lambda: say_awkwardly(lobby[0], stretched))
+    for i, awkward in enumerate(["1 ", "i ", "$1|@(3+", "n o 0 b ", "\ufdfa"]):
+        timed(f"a TRY of {awkward!a}", lambda: try_awkwardly(f"green{i}", awkward))
+    timed("a slow TRY, beside chat", chat_during_slow_trial)
     server.terminate()
     assert server.wait(30) == 0
 finally:
