@@ -138,6 +138,7 @@ fn Scanned.masked(self, settings: Settings) -> List<Char> {
 
 pub fn Scanned.text_for(self, settings: Settings) -> Text {
   claim result.char_list() == @masked(settings)
+  claim every at, char in @typed { result.char_list()[at] == char or @masks(at) }
 
   var text = ""
   for char in @masked(settings) { text.push_char(char) }
@@ -186,6 +187,33 @@ pub spec fn block_alike(one: [Settings], other: [Settings]) -> Bool {
 pub proof fn withholds_alike(scanned: Scanned, one: [Settings], other: [Settings]) {
   require block_alike(one, other)
   claim scanned.withheld_from(one) == scanned.withheld_from(other)
+}
+
+pub spec fn is_in_any(findings: [Finding], at: Int) -> Bool {
+  any finding in findings { finding.from <= at < finding.to }
+}
+
+// Whether the character is masked for a reader who blocks everything.
+pub spec fn is_masked_at(
+  typed: [Char],
+  findings: [Finding],
+  is_innocent: [Bool],
+  overrules: [Finding],
+  at: Int,
+) -> Bool {
+  typed.get(at) is some(char)
+    and char != ' '
+    and (is_in_any(overrules, at) or (is_in_any(findings, at) and is_innocent.get(at) == false))
+}
+
+pub spec fn Scanned.masks(self, at: Int) -> Bool {
+  is_masked_at(@typed, @findings, @is_innocent, @overrules, at)
+}
+
+pub proof fn withholds_what_it_masks(scanned: Scanned) {
+  claim every at: Size {
+    if scanned.masks(at) { is_in_any(scanned.withheld_from([Settings()]), at) }
+  }
 }
 
 fn Scanned.has_maskable(self, finding: Finding) -> Bool {

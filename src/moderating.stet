@@ -6,6 +6,7 @@ import server/listener
 import server/rules
 import server/saved_state
 import ./lists { Lists, database }
+import ./lobbies { Lobbies }
 import ./protocol { ListEdit, Refusal }
 import ./trying
 
@@ -68,6 +69,10 @@ fn listing() -> Text { with_count(database.state().as_commands()) }
 
 // A line can take seconds to scan, and the players shouldn't wait for that.
 fn try_in_background(text: Str) -> Text {
+  // It changes no list, and reaches no player.
+  claim never uses saved_state.Database.change
+  claim never uses Lobbies
+
   saved = database.state()
   cores.compute(() => with_count(trying.report(saved, text))) else fail listener.EndReason.aborted
 }

@@ -329,9 +329,26 @@ pub proof fn a_word_in_one_piece_is_recognized(
   require not input.is_all_digits(first, size)
   require input.line[first].from <= at < input.line[first + size - 1].to
 
-  claim input.recognizes(entry.category, at, first + size)
+  spec end = first + size
+  spec shape = if input.can_have_gaps(first) { Shape.unbroken } else { Shape.inside_word }
+  spec attempt = Attempt {
+    letters: prefixes[size],
+    shape,
+    is_number: false,
+    cover: input.cover_of(first, size),
+  }
+
+  claim if attempt.finished_entries(
+    input.lists,
+    input.line,
+    end,
+    can_end_word(input.line, end),
+  ) returns _ {
+    input.recognizes(entry.category, at, end)
+  }
 
   reaches_each_prefix(input, first, prefixes, at, size)
+  prove input.reaches(at, end, attempt)
 }
 
 spec fn Input.spells_out(self, first: Size, prefixes: [Text]) -> Bool {
@@ -384,6 +401,72 @@ pub proof fn gaps_need_a_word_start(input: Input, from: Int, end: Size, attempt:
       }
     } by {
       gaps_need_a_word_start(input, from, end - 1, was)
+    }
+  }
+}
+
+// Whether these are the same line and lists, except that some entries of `narrow` are whole words.
+spec fn is_narrowed(narrow: Input, wide: Input) -> Bool {
+  identical(narrow, Input { ..wide, lists: narrow.lists }) and every letters: Text {
+    entries = wide.lists.entries_of_spelling(letters)
+    narrow.lists.has_spelling_that_starts(letters) == wide.lists.has_spelling_that_starts(letters)
+      and every entry in narrow.lists.entries_of_spelling(letters) {
+        entries.has(entry) or entries.has(Entry { ..entry, kind: :anywhere })
+      }
+  }
+}
+
+// A whole-word entry finds nothing, and overrules no innocent word, where a BLOCK entry wouldn't.
+pub proof fn narrowing_finds_no_more(
+  narrow: Input,
+  wide: Input,
+  category: Text,
+  at: Size,
+  end: Size,
+) {
+  require is_narrowed(narrow, wide), end <= wide.line.size
+
+  spec can_end = can_end_word(wide.line, end)
+
+  require every from: Int {
+    every attempt: Attempt {
+      if narrow.reaches(from, end, attempt) {
+        attempt.finished_entries(wide.lists, wide.line, end, can_end) returns _
+          and attempt.finished_entries(narrow.lists, wide.line, end, can_end) returns _
+      }
+    }
+  }
+
+  claim if narrow.recognizes(category, at, end) { wide.recognizes(category, at, end) }
+  claim if narrow.overrules(category, at, end) { wide.overrules(category, at, end) }
+
+  prove every from: Int {
+    every attempt: Attempt {
+      if narrow.reaches(from, end, attempt) { wide.reaches(from, end, attempt) }
+    }
+  } by {
+    reaches_if_narrowed(narrow, wide, from, end, attempt)
+  }
+
+  prove every from: Int {
+    every attempt: Attempt {
+      if narrow.reaches(from, end, attempt)
+          and has_category(narrow.finished_by(attempt, end), category) {
+        has_category(wide.finished_by(attempt, end), category)
+      }
+    }
+  }
+}
+
+proof fn reaches_if_narrowed(narrow: Input, wide: Input, from: Int, end: Size, attempt: Attempt) {
+  require is_narrowed(narrow, wide), narrow.reaches(from, end, attempt)
+  claim wide.reaches(from, end, attempt)
+
+  if end > 0 {
+    prove every was: Attempt {
+      if narrow.reaches(from, end - 1, was) { wide.reaches(from, end - 1, was) }
+    } by {
+      reaches_if_narrowed(narrow, wide, from, end - 1, was)
     }
   }
 }

@@ -351,15 +351,22 @@ fn Attempt.finished_entries(
 ) -> List<Entry> {
   claim if @shape is :after_gap | :split and not result.is_empty() { can_end_split }
 
+  // Any entry counts as a word of its own. Elsewhere, just a BLOCK entry in one piece does.
+  claim every entry: Entry {
+    is_own_word =
+      (@shape is :split and can_end_split) or (@shape is :unbroken and can_end_word(line, end))
+    counts = is_own_word or (entry.kind is :anywhere and @shape is :inside_word | :unbroken)
+    result.has(entry)
+      == (counts and not @is_only_a_number() and lists.entries_of_spelling(@letters).has(entry))
+  }
+
   can_end = match @shape {
     :inside_word | :unbroken => true
     :after_gap => false
     :split => can_end_split
   }
 
-  // A score of 455 is only a number, unless the moderators have listed that number.
-  is_only_a_number = @is_number and not @letters.char_list().all(char => unicode.is_digit(char))
-  if not can_end or is_only_a_number { return [] }
+  if not can_end or @is_only_a_number() { return [] }
 
   var entries = lists.entries_of_spelling(@letters)
   if entries.any(entry => entry.kind is :whole_word) {
@@ -368,6 +375,11 @@ fn Attempt.finished_entries(
   }
 
   entries
+}
+
+// A score of 455 is only a number, unless the moderators have listed that number.
+fn Attempt.is_only_a_number(self) -> Bool {
+  @is_number and not @letters.char_list().all(char => unicode.is_digit(char))
 }
 
 // Whether a word with gaps, or a whole-word entry, can end just before the glyph at `end`.

@@ -8,6 +8,7 @@ import ./lists
 import ./moderating
 import ./playing
 import ./protocol { Refusal }
+import ./trying
 
 pub const options: listener.Options = listener.Options {
   read_timeout: 60s,
@@ -20,10 +21,12 @@ pub const options: listener.Options = listener.Options {
 // A first line that's refused closes the connection, since the client may be speaking some other
 // protocol.
 pub fn handle_connection(edit connection: listener.Connection, moderators: config.Tokens) {
-  // A moderator's session is the only way to the lists' edits.
+  // A moderator's session is the only way to the lists' edits, and to TRY.
   claim never uses saved_state.Database.change except [moderating.save]
   claim never uses lists.Lists.apply except [moderating.save]
   claim never uses moderating.save except [moderating.moderate]
+  claim never uses trying.report except [moderating.try_in_background]
+  claim never uses moderating.try_in_background except [moderating.moderate]
 
   connection.mark_idle()
   line = connection.read_line(protocol.max_line_size)
