@@ -348,7 +348,6 @@ pub proof fn a_word_in_one_piece_is_recognized(
   }
 
   reaches_each_prefix(input, first, prefixes, at, size)
-  prove input.reaches(at, end, attempt)
 }
 
 spec fn Input.spells_out(self, first: Size, prefixes: [Text]) -> Bool {
