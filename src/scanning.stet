@@ -2,7 +2,7 @@
 //
 // The scan keeps a set of attempts, each of which has read the start of some listed word. Every
 // glyph may begin an attempt, add a letter to one, stretch its last letter, or be a gap in it.
-part scan_entries, scan_rules
+part scan_entries, scan_entries_rules, scan_rules
 
 import unicode
 import ./glyphs { Glyph }

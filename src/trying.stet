@@ -5,11 +5,11 @@ import ./senders
 
 // The lines of TRY's reply, after its count. The entries are in LIST's order.
 pub fn report(lists: Lists, text: Str) -> List<Text> {
-  (masked, by_entry) = scanning.scan_by_entry(lists, text)
+  var (masked, by_entry) = scanning.scan_by_entry(lists, text)
+  by_entry.sort_by(((entry, _)) => (entry.category[..], entry.word[..]))
+
   var lines: List<Text> = ["COPY {masked}"]
-  for (entry, findings) in by_entry.sorted_by(
-    ((entry, _)) => (entry.category[..], entry.word[..])
-  ) {
+  for (entry, findings) in by_entry {
     lines.push("BY {senders.places(findings)} {entry.command()}")
   }
 
