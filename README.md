@@ -52,14 +52,31 @@ gets `OK` or `ERR code explanation`, except that `SAY` gets the sender's own cop
 | A moderator sends | To |
 |-|-|
 | `MOD token` | Sign in |
-| `BLOCK category word`, `UNBLOCK category word` | Edit a category, which exists while it has words. A word may be a phrase |
+| `BLOCK category word` | Block a word wherever it is. A word may be a phrase, and a category exists while it has words |
+| `BLOCKWORD category word` | Block it only as a word of its own. Either command switches a word that has the other kind in that category |
+| `UNBLOCK category word` | Remove a word of either kind |
 | `ALLOW word`, `DISALLOW word` | Edit the innocent words, which may be phrases too |
 | `LIST` | Get `OK n`, and then the n commands that would build the lists again |
+| `TRY text` | Get `OK n`, and then n lines that say what the lists do to the text |
 | `QUIT` | Leave |
+
+`TRY` takes what `SAY` does, and scans it alone, with no name and no earlier line. No player sees it.
+With `BLOCK mean dumbass` and `BLOCK swear ass`, `TRY dumbass classes` gets:
+
+    OK 3
+    COPY ******* cl***es
+    BY 1-7 BLOCK mean dumbass
+    BY 5-7,11-13 BLOCK swear ass
+
+`COPY` is what a player who hides every category would get. Then comes a `BY` line, in `LIST`'s order,
+for each entry that would mask something if it were the only blocked one, with the places that
+`WITHHELD` would then give. An entry that an innocent word excuses gets none.
 
 ## What's recognized
 
-- **A blocked word,** even inside another, as in `xXnoobXx`.
+- **A `BLOCK` word,** even inside another, as in `xXnoobXx`.
+- **A `BLOCKWORD` word** only where it starts a word, and ends one or comes before an ending, as in
+  `kick-ass` and `asses`, but not `class`. The ending isn't masked. All that follows is for both kinds.
 - **Lookalikes:** any case, accents, styled alphabets, Cyrillic and Greek, digits and symbols, and
   invisible characters, as in `N00b`, `ñöób` and `cr@p`. A number such as `455` is left alone unless
   it's listed itself.
@@ -71,10 +88,10 @@ gets `OK` or `ERR code explanation`, except that `SAY` gets the sender's own cop
   that's masked.
 - **An innocent word** only as a whole word, spelled as it's listed, in any case.
 
-A word with gaps, line breaks included, never starts at the end of a contraction. That's `'` or `’`
-directly after a letter or digit, then `s`, `t`, `d`, `m`, `ll`, `re` or `ve` in any case, and then
-the end of the word. So `he's hit` arrives as typed. The limit is that `he's h i t` gets through
-too, as `hes h i t` does. Anywhere else, an apostrophe is a gap.
+A `BLOCKWORD` word, or any word with gaps or line breaks, never starts at the end of a contraction.
+That's `'` or `’` directly after a letter or digit, then `s`, `t`, `d`, `m`, `ll`, `re` or `ve` in any
+case, and then the end of the word. So `he's hit` arrives as typed. The limit is that `he's h i t`
+gets through too, as `hes h i t` does. Anywhere else, an apostrophe is a gap.
 
 Flag letters that directly follow each other pair up from the left, and each pair is a flag, whether
 or not a country has it. A flag is a gap, and never letters. A flag letter with no partner is a
@@ -84,6 +101,13 @@ letter, and never a gap. An invisible character between two keeps them apart. So
 A message continues its sender's name, if the name gives at least two of a word's letters, not
 counting repeats. So `dr_no` can't say `ob`, and `Big_T` can say `it is`. The limit is that `Mr_F`
 can say `uck`.
+
+**For moderators: which kind to choose.** Use `BLOCKWORD` for a short word that turns up inside clean
+ones, such as `ass`, `hell` or `ez`. The limit is that it gets through when anything but an ending
+is joined on, as in `xXassXx` and `ass99`, so list compounds such as `dumbass` too. Use `BLOCK` for
+a word that seldom does, or that must never get through, and `ALLOW` its few exceptions. To mend a
+false alarm, `TRY` the line, and switch the entry that it names. A clean word that reads as an entry
+and an ending, as `assess` does, needs `ALLOW` with either kind.
 
 **For moderators: `ALLOW` doesn't always keep a word intact.** Where keeping an innocent word would
 show the whole of a blocked word that reaches outside it, the mask wins. With `dumbass` blocked and
@@ -114,6 +138,10 @@ Each character of a masked span becomes `*`, apart from its spaces. NOTES.md has
   seconds of one core. It's `㎉㉐㎒㎮№℻㍺㎇㎺㏃㏉🆐` and 40 of `㎯`, repeated to 512 bytes and sent for
   the second time, since each of those signs can be letters or a gap. With 50,000 words, such lines
   can take over a minute, or get their sender cut off. Other players are still served.
+- A `TRY` takes about twice as long as the same `SAY`, and players are served meanwhile. One whose
+  `BY` lines would give over 250,000 places in all can get its moderator cut off for lack of memory.
+  That takes thousands of entries that all match the line.
+- A build from before `BLOCKWORD` may refuse lists that have used it, so back up `DATA` first.
 - The limits on players follow a connection, and not an address, so one person can get round them by
   joining again, to flood a lobby, fill it or finish a split word.
 
@@ -128,9 +156,12 @@ The proofs cover calls that return, and trust Stet's libraries, including the st
 - The scan finds exactly the characters that can be read as a blocked word, one letter, repeat or gap
   at a time, starting in this line or in a remembered fragment. It remembers exactly the unfinished
   words that may have a gap. src/scan_rules.stet states those rules.
-- So a blocked word that's typed in one piece, in any lookalikes that aren't all digits, is found
+- So a `BLOCK` word that's typed in one piece, in any lookalikes that aren't all digits, is found
   whatever is around it. One with gaps starts only where a word starts, and not at the end of a
   contraction.
+- A `BLOCKWORD` word is found where a `BLOCK` word would be, if it starts as a word with gaps may and
+  ends as one may, and nowhere else. Making entries whole-word finds no character that wasn't found
+  before, and takes no more protection from an innocent word.
 - Every whole innocent word is protected, and nothing else is. It loses that protection exactly where
   a blocked word reaches outside it, and would still have each of its letters left to read, and then
   only for that word's categories.
@@ -140,7 +171,7 @@ The proofs cover calls that return, and trust Stet's libraries, including the st
 These proofs take some answers from the scan's own code, so those are only tested: what a character
 can be read as, which characters make a flag, what ends a contraction, when a letter stretches, what
 counts as an ending, when a word may end, when digits are only a number, which letters are left to
-read, and looking words and their prefixes up in the lists.
+read, and looking words, their kinds and their prefixes up in the lists.
 
 **Making a copy**
 
@@ -167,23 +198,29 @@ read, and looking words and their prefixes up in the lists.
 
 **Moderating**
 
-- A connection can edit the lists, or get `LIST`'s reply, only after its token has been accepted.
+- A connection can edit the lists, or get the reply to `LIST` or `TRY`, only after its token has been
+  accepted. Working out a `TRY`'s reply changes no list and touches no lobby.
+- `TRY`'s copy is that of the players' own scan, for a reader who hides everything. Each character
+  that it changes is within the places that are found for some entry. That those are the right
+  entries and places, and how they're written out, is only tested.
 
 ### Only tested
 
 - **The whole of what's recognized,** including the parts above, by examples and by a slow model that
-  shares no code with the scan. The model is tried on drawn lists and chats, with accents, ligatures,
-  invisible characters, names, pauses and edits between lines. It knows a sample of the lookalikes.
-  Accents, styled letters and symbols are also tried one at a time, from Unicode's own tables, and
-  so is every flag and flag letter.
+  shares no code with the scan. The model is tried on drawn lists and chats, with both kinds of entry,
+  accents, ligatures, invisible characters, names, pauses and edits between lines. It knows a sample
+  of the lookalikes. Accents, styled letters and symbols are also tried one at a time, from Unicode's
+  own tables, and so is every flag and flag letter.
 - **The wording and the places of explanations,** by the model and by examples.
+- **`TRY`'s lines and their order,** by the model, which tries each entry by itself.
 - **That a session joins the proved steps up:** each `SAY` is scanned with the current lists and
   published once, outboxes reach their sockets in order, and a stalled reader holds nobody up. The
   real main runs against a plain list of players, and with players who act at once.
 - **That a valid token is accepted and a wrong one isn't,** that an edit does what it says, that
   `LIST` rebuilds the lists, and that a confirmed edit survives a crash.
 - **The limits.** test/load.py runs the built server with full lists, and with a full lobby whose
-  players all flood at once. It also checks that flags are about as quick as other emoji.
+  players all flood at once. It also checks that flags are about as quick as other emoji, and
+  that a slow `TRY` holds up no player.
 
 ### Checked at run time
 
@@ -199,5 +236,6 @@ Names, listed words and lines are checked as they're read, and refused if they b
 | lookalikes, glyphs | Reading characters as a person sees them |
 | scanning, innocence | Finding blocked and innocent words |
 | scan_rules | The rules that the scan is proved to follow |
+| trying, scan_entries, scan_entries_rules | `TRY`'s reply, what each entry finds by itself, and the proof of that |
 | masking, posts | Making each reader's copy |
 | senders | A sender's fragments and explanations |
