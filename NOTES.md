@@ -2,7 +2,10 @@
 
 ## Open questions
 
-None.
+- The ticket for `WHO` says that each name is the one given in `JOIN`, which clashes with rule 1 when
+  a name holds a word that the asker hides. Rule 1 is kept, so that name is masked, as in `JOINED`.
+  Rule 4 is kept too, so its player gets a `WITHHELD` line if they haven't had one for that category.
+  Is that what's wanted? Two masked names can look alike, so a client can't always tell them apart.
 
 ## Rules that always hold
 
@@ -28,6 +31,9 @@ None.
     just as a `BLOCK` entry is. It never masks a character that the same word under `BLOCK` wouldn't.
 14. `TRY` tells the truth. Its copy is what a player who hides everything gets, and every character
     that it masks is within the places of a `BY` line.
+15. `WHO` lists everyone in my own lobby, once each, and nobody from another.
+16. The list fits with the lines around it. If I start from it, and follow the `JOINED` and `LEFT`
+    lines that come after it, I miss nobody and count nobody twice.
 
 ## Other rules
 
@@ -60,7 +66,10 @@ None.
   characters in it make no difference. It ends at any symbol, even another apostrophe.
 - A category that's added later starts out hidden for everyone. A word in several categories is
   masked if any of them is hidden. The sender's own copy follows the sender's settings.
-- A masked name is explained once for each category, at the first post in which it's withheld.
+- A masked name is explained once for each category, at the first post or `WHO` reply in which it's
+  withheld. The explanation doesn't say who asked.
+- `WHO` masks names by the word lists as they were when it was read, as `SAY` does. It isn't a
+  message, so it isn't slowed and doesn't break a split word. A slow one holds up no other player.
 - `SHOW` and `HIDE` refuse a category that doesn't exist, unless the player has it shown.
 - Names of players, lobbies and categories are 1 to 24 ASCII letters, digits or underscores, compared
   without case. A player's name is unique within its lobby.
