@@ -42,12 +42,18 @@ gets `OK` or `ERR code explanation`, except that `SAY` gets the sender's own cop
 | `SAY text` | Send up to 512 bytes to the lobby |
 | `SHOW category`, `HIDE category` | Change a setting, for all that arrives after the `OK` |
 | `FILTERS` | List the settings, as in `OK mean=hidden rude=shown` |
+| `WHO` | Get `OK n`, and then n lines of `HERE name`, one for each player in the lobby |
 | `QUIT` | Leave |
 
 | A player is sent | When |
 |-|-|
 | `JOINED name`, `LEFT name`, `MSG name text` | Someone in the lobby joins, leaves or speaks |
 | `WITHHELD category places explanation` | Something of theirs was masked for someone. `places` is `name`, or ranges of the message's Unicode characters counted from 1, as in `1-4,8-11` |
+
+`WHO` lists the players in the order in which they joined, including the one who asked. Its reply
+arrives in one piece, and the `JOINED` and `LEFT` lines after it are just the changes since. Each name
+is as it was given in `JOIN`, but masked for the asker as in any other line. So two names can look
+alike, and one can look different once the settings or the word lists have changed.
 
 | A moderator sends | To |
 |-|-|

@@ -2,9 +2,11 @@
 // their socket, so one who reads slowly delays nobody else.
 import shared_state { SharedState, Table, Tx, Visitor }
 import tasks
+import ./lists { Lists }
 import ./masking { Settings }
 import ./posts { Copies, Post }
 import ./protocol { Name, Refusal }
+import ./senders { Sender }
 
 const max_lobby_size = 100
 const max_outbox_size = 128 << 10  // A player who falls further behind than this is disconnected.
@@ -206,6 +208,19 @@ fn State.deliver(edit self, edit tx: Tx, readers: [Player], post: Post) -> List<
   }
 
   copies.audience()
+}
+
+// ## Who is here
+
+// The list is made and put in the outbox in one change, so no JOINED or LEFT can come in between.
+pub fn State.answer_who(edit self, edit tx: Tx, seat: Seat, lists: Lists) {
+  claim before State.tell(_, _, id, _) { id == seat.id }
+
+  settings = @settings(seat)
+  posts = @lobbies.at(seat.lobby).map(player => Sender(player.name).announce(lists, :here))
+  var reply: Text = "OK {posts.size}\n"
+  for post in posts { reply.add(post.line_for(settings)) }
+  @tell(edit tx, seat.id, reply)
 }
 
 // ## Settings

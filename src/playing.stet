@@ -41,9 +41,15 @@ pub fn play(edit connection: listener.Connection, lobby: Name, name: Name) {
   claim before lobbies.State.set_blocked(_, seat, _, _) { is_own_seat(seat) }
 
   // Replies and explanations go only to this player's outbox, and no other outbox is read.
+  claim before lobbies.State.answer_who(_, _, seat, _) { is_own_seat(seat) }
   claim before reply(id, _) { is_own_id(id) }
   claim before lobbies.State.take_outbox(_, id) { is_own_id(id) }
-  claim never uses lobbies.State.tell except [lobbies.State.publish, reply, set_blocked]
+  claim never uses lobbies.State.tell except [
+    lobbies.State.publish,
+    lobbies.State.answer_who,
+    reply,
+    set_blocked,
+  ]
 
   // Nothing reaches the player except through that outbox, apart from the reply to QUIT.
   claim before listener.Connection.send(_, bytes) {
@@ -72,6 +78,10 @@ pub fn play(edit connection: listener.Connection, lobby: Name, name: Name) {
         :show(category) => set_blocked(seat, category, false)
         :hide(category) => set_blocked(seat, category, true)
         :filters => reply(seat.id, describe_filters(seat))
+        :who => {
+          saved = database.state()
+          shared_state.change(Lobbies, (state, tx) => state.answer_who(edit tx, seat, saved))
+        }
         :quit => return connection.send("OK\n")
       }
     } catch Refusal(refusal) {

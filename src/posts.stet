@@ -2,7 +2,7 @@
 // including their name.
 import ./masking { Scanned, Settings }
 
-pub type Event = joined | left | said(Scanned)
+pub type Event = joined | left | here | said(Scanned)
 pub data Post { name: Scanned, event: Event }
 
 pub fn Post.line_for(self, settings: Settings) -> Text {
@@ -11,6 +11,7 @@ pub fn Post.line_for(self, settings: Settings) -> Text {
   claim match @event {
     :joined => result == "JOINED " + shown_name + "\n"
     :left => result == "LEFT " + shown_name + "\n"
+    :here => result == "HERE " + shown_name + "\n"
     :said(message) => result == "MSG " + shown_name + " " + message.text_for(settings) + "\n"
   }
 
@@ -18,6 +19,7 @@ pub fn Post.line_for(self, settings: Settings) -> Text {
   match @event {
     :joined => "JOINED {name}\n"
     :left => "LEFT {name}\n"
+    :here => "HERE {name}\n"
     :said(message) => "MSG {name} {message.text_for(settings)}\n"
   }
 }

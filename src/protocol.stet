@@ -51,7 +51,7 @@ fn is_word(text: Str) -> Bool {
 // A connection's first line.
 pub type Greeting = join(lobby: Name, name: Name) | moderate(token: Text)
 
-pub type PlayerCommand = say(Text) | show(Category) | hide(Category) | filters | quit
+pub type PlayerCommand = say(Text) | show(Category) | hide(Category) | filters | who | quit
 pub type ModeratorCommand = change(ListEdit) | list | try_line(Text) | quit
 
 pub type ListEdit =
@@ -79,6 +79,7 @@ pub fn parse_player_command(line: [u8]) -> PlayerCommand fails Refusal {
     ["SHOW", category] => :show(parse_category(category))
     ["HIDE", category] => :hide(parse_category(category))
     ["FILTERS"] => :filters
+    ["WHO"] => :who
     ["QUIT"] => :quit
     else => fail Refusal.unknown
   }
