@@ -6,7 +6,7 @@ import ./lists { Lists }
 import ./masking { Settings }
 import ./posts { Copies, Post }
 import ./protocol { Name, Refusal }
-import ./senders { Sender }
+import ./senders { Explainer, Sender }
 
 const max_lobby_size = 100
 const max_outbox_size = 128 << 10  // A player who falls further behind than this is disconnected.
@@ -27,6 +27,7 @@ pub shared port Lobbies = SharedState<State>
 pub type State {
   lobbies: Table<Text, List<Player>> = Table(),
   outboxes: Table<PlayerId, Outbox> = Table(),
+  explainers: Table<PlayerId, Explainer> = Table(),
   join_count: Int = 0,
 }
   // An id has at most one seat, in one lobby.
@@ -78,6 +79,7 @@ spec fn has_gained(before: Outbox?, after: Outbox?, lines: Str) -> Bool {
 fn State.visit_tables(edit self, edit visitor: Visitor) {
   @lobbies.visit(edit visitor)
   @outboxes.visit(edit visitor)
+  @explainers.visit(edit visitor)
 }
 
 pub fn new() -> SharedState<State> { shared_state.new(State {}, State.visit_tables) }
@@ -111,6 +113,7 @@ pub fn State.join(edit self, lobby: Name, name: Name) -> Seat fails Refusal {
   players.push(Player { id, name })
   @join_count += 1
   @outboxes.put(id, Outbox { text: "OK\n" })
+  @explainers.put(id, Explainer())
   Seat { lobby, id }
 }
 
@@ -138,6 +141,12 @@ pub fn State.publish(edit self, edit tx: Tx, seat: Seat, post: Post) -> List<Set
   @deliver(edit tx, @lobbies.at(seat.lobby), post)
 }
 
+// What to tell a player whose post went to these readers. It's worked out here and not in their
+// session, since someone else's WHO can be the first thing to withhold their name.
+pub fn State.explain(edit self, id: PlayerId, post: Post, audience: [Settings]) -> List<Text> {
+  @explainers.at_to_edit(id).explain(post, audience)
+}
+
 pub fn State.leave(edit self, edit tx: Tx, seat: Seat, farewell: Post) {
   // Only this player leaves, and only their lobby hears of it.
   claim every player in players_in(old @lobbies, seat.lobby) {
@@ -153,6 +162,7 @@ pub fn State.leave(edit self, edit tx: Tx, seat: Seat, farewell: Post) {
 
   if not @outboxes.has(seat.id) { return }
   @outboxes.remove(seat.id)
+  @explainers.remove(seat.id)
 
   edit players = @lobbies.at_to_edit(seat.lobby)
   players.retain(player => player.id != seat.id)
@@ -214,13 +224,21 @@ fn State.deliver(edit self, edit tx: Tx, readers: [Player], post: Post) -> List<
 
 // The list is made and put in the outbox in one change, so no JOINED or LEFT can come in between.
 pub fn State.answer_who(edit self, edit tx: Tx, seat: Seat, lists: Lists) {
-  claim before State.tell(_, _, id, _) { id == seat.id }
+  // Others are told only why something of their own was withheld.
+  claim before State.tell(_, _, id, line) {
+    id == seat.id or (last State.explain(_, id, _, _) returned lines and lines.has(line))
+  }
 
-  settings = @settings(seat)
-  posts = @lobbies.at(seat.lobby).map(player => Sender(player.name).announce(lists, :here))
+  (players, settings) = (copy @lobbies.at(seat.lobby), @settings(seat))
+  posts = players.map(player => Sender(player.name).announce(lists, :here))
   var reply: Text = "OK {posts.size}\n"
   for post in posts { reply.add(post.line_for(settings)) }
   @tell(edit tx, seat.id, reply)
+
+  audience = [settings]
+  for at, player in players {
+    for line in @explain(player.id, posts[at], audience) { @tell(edit tx, player.id, line) }
+  }
 }
 
 // ## Settings

@@ -831,6 +831,52 @@ test "a masked name is explained once" {
   })
 }
 
+fn name_withheld(category: Str) -> Text {
+  "WITHHELD {category} name Your name is masked for players who hide this category.\n"
+}
+
+test "a name that WHO is the first to mask is explained once, and only to its player" {
+  with_server(() => {
+    moderate(["BLOCK mean noob"])
+    join(["ann", "noob_crap", "bo"])
+    expect send("ann", "WHO") == roll(["ann", "****_crap", "bo"])
+    expect receive("noob_crap") == ""  // They were told of that as they joined.
+
+    expect send("mod", "BLOCK rude crap") == "OK\n"
+    expect send("bo", "SHOW rude\nWHO") == "OK\n" + roll(["ann", "****_crap", "bo"])
+    expect receive("noob_crap") == ""
+
+    masked = roll(["ann", "****_****", "bo"])
+    expect send("ann", "WHO\nWHO") == masked + masked
+    expect receive("noob_crap") == name_withheld("rude")
+    expect receive("bo") == ""
+    expect send("noob_crap", "SAY hi") == "MSG ****_**** hi\n"
+  })
+}
+
+test "the asker's own name is explained after the list, and afresh if they join again" {
+  with_server(() => {
+    join(["noob", "ann"])
+    moderate(["BLOCK mean noob"])
+    expect send("noob", "WHO\nQUIT") == roll(["****", "ann"]) + name_withheld("mean") + "OK\n"
+    expect send("again", "JOIN red noob") == "OK\nJOINED ****\n" + name_withheld("mean")
+  })
+}
+
+test "a name that's withheld by two WHOs and a post at once is explained once" {
+  with_server(() => {
+    join(["ann", "bo", "noob"])
+    moderate(["BLOCK mean noob"])
+    steps = [("ann", "WHO"), ("bo", "WHO"), ("noob", "SAY hi")]
+    replies = simulate(only: [], () => tasks.map(steps, ((name, line)) => send(name, line)))
+
+    for at, step in steps {
+      told = (replies[at] + receive(step.0)).lines().count(line => line.starts_with("WITHHELD"))
+      expect told == if step.0 == "noob" { 1 } else { 0 }
+    }
+  })
+}
+
 test "a sender can't tell who hides a category, or how many do" {
   hiders: List<(Text, Text)> = each(
     [("bo", "mean"), ("cy", "rude")],

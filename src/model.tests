@@ -4,7 +4,7 @@ import random
 import ./lists { Lists }
 import ./masking { Settings }
 import ./protocol { ListEdit, Name }
-import ./senders { Sender }
+import ./senders { Explainer, Sender }
 import ./trying
 
 const blocked: List<(Text, Text)> = [
@@ -600,7 +600,7 @@ test "the model agrees on whole chats, with names, pauses and edits between line
     name = pick(edit rng, names)
     chosen = rng.sample(vocabulary, 6).map(word => entry_key(word))
     var lists = Lists(), sender = Sender(name), now = Clock.monotonic()
-    var words = Words {}, run = List<Line>()
+    var words = Words {}, run = List<Line>(), explainer = Explainer()
     for word in chosen { draw_edit(edit rng, word, edit lists, edit words) }
 
     for text in draw_lines(edit rng, chosen) {
@@ -622,7 +622,7 @@ test "the model agrees on whole chats, with names, pauses and edits between line
         wanted: Text = "MSG {copy_of(name_line, in_name, shown)} {copy_of(line, found, shown)}\n"
         expect (run, post.line_for(settings)) == (run, wanted)
 
-        told = sender.explain(post, [settings]).filter(it => not it.contains("Your name"))
+        told = explainer.explain(post, [settings]).filter(it => not it.contains("Your name"))
         hidden = ["mean", "rude"].filter(category => category != shown)
         expect (name, run, told.sorted())
           == (name, run, hidden.filter_map(category => explanation_of(line, found, category)))

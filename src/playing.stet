@@ -36,11 +36,12 @@ spec fn is_own_id(id: PlayerId) -> Bool {
 pub fn play(edit connection: listener.Connection, lobby: Name, name: Name) {
   // A session speaks and changes settings only in the seat that it was given.
   claim before lobbies.State.join(_, joined, _) { joined == lobby }
-  claim before publish(seat, _, _) { is_own_seat(seat) }
+  claim before publish(seat, _) { is_own_seat(seat) }
   claim never uses lobbies.State.publish except [publish, leave]
   claim before lobbies.State.set_blocked(_, seat, _, _) { is_own_seat(seat) }
 
-  // Replies and explanations go only to this player's outbox, and no other outbox is read.
+  // Replies, and explanations of this player's posts, go only to their outbox, and no other outbox
+  // is read.
   claim before lobbies.State.answer_who(_, _, seat, _) { is_own_seat(seat) }
   claim before reply(id, _) { is_own_id(id) }
   claim before lobbies.State.take_outbox(_, id) { is_own_id(id) }
@@ -59,7 +60,7 @@ pub fn play(edit connection: listener.Connection, lobby: Name, name: Name) {
   seat = shared_state.change(Lobbies, (state, _) => state.join(lobby, name))
   member = Member { seat, name }
   var sender = Sender(name), allowance = Bucket.full(pace, Clock.monotonic())
-  publish(member.seat, edit sender, sender.announce(database.state(), :joined))
+  publish(member.seat, sender.announce(database.state(), :joined))
 
   connection.idle_timeout = forever  // A player may only listen. TCP keepalive drops a dead one.
   loop {
@@ -71,7 +72,7 @@ pub fn play(edit connection: listener.Connection, lobby: Name, name: Name) {
         :say(message) => {
           wait_for_turn(edit connection, edit allowance)
           post = scan_in_background(edit connection, seat.id, edit sender, message) else return
-          publish(member.seat, edit sender, post)
+          publish(member.seat, post)
           if not send_output(edit connection, seat.id) { return }
           let_others_run()
         }
@@ -168,27 +169,34 @@ fn send_output_until(edit connection: listener.Connection, id: PlayerId, end: ta
   true
 }
 
-fn publish(seat: Seat, edit sender: Sender, post: Post) {
+fn publish(seat: Seat, post: Post) {
   claim before lobbies.State.publish(_, _, from, sent) { from == seat and sent == post }
 
   // The post is explained for the readers that it went to, and each line of that goes to its
   // sender.
-  claim before Sender.explain(_, explained, readers) {
-    explained == post
+  claim before lobbies.State.explain(_, id, explained, readers) {
+    id == seat.id
+      and explained == post
       and last lobbies.State.publish(_, _, seat, post) returned audience
       and readers == audience
   }
 
   claim before reply(id, line) {
-    id == seat.id and last Sender.explain returned lines and lines.get(reply.calls.size) == line
+    id == seat.id
+      and last lobbies.State.explain returned lines
+      and lines.get(reply.calls.size) == line
   }
 
   claim if succeeds {
-    last Sender.explain returned lines and reply.calls.size == lines.size
+    last lobbies.State.explain returned lines and reply.calls.size == lines.size
   }
 
-  audience = shared_state.change(Lobbies, (state, tx) => state.publish(edit tx, seat, post))
-  for line in sender.explain(post, audience) { reply(seat.id, line) }
+  explanation = shared_state.change(Lobbies, (state, tx) => {
+    audience = state.publish(edit tx, seat, post)
+    state.explain(seat.id, post, audience)
+  })
+
+  for line in explanation { reply(seat.id, line) }
 }
 
 // A misspelled category is refused, or a player would believe that they had hidden the real one.

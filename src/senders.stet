@@ -10,7 +10,7 @@ const memory_span = 60s  // After this long a silence, a line no longer continue
 
 data LastLine { fragments: Fragments, said_at: MonotonicTime }
 
-pub type Sender { name: Name, last_line: LastLine? = none, name_categories_told: Set<Text> = Set() }
+pub type Sender { name: Name, last_line: LastLine? = none }
 
 pub fn Sender.new(name: Name) -> Sender { Sender { name } }
 
@@ -51,14 +51,19 @@ fn Sender.recent_fragments(self, now: MonotonicTime) -> Fragments {
   }
 }
 
+// Explains one player's posts to them, and remembers what they've been told of their name.
+pub type Explainer { name_categories_told: Set<Text> = Set() }
+
+pub fn Explainer.new() -> Explainer { Explainer {} }
+
 // A line for each category in which something of the post was withheld from someone. It gives
 // positions and not words, since the sender may block those words too. A name is explained once.
-pub fn Sender.explain(edit self, post: Post, audience: [Settings]) -> List<Text> {
+pub fn Explainer.explain(edit self, post: Post, audience: [Settings]) -> List<Text> {
   in_message = if post.event is :said(message) { message.withheld_from(audience) } else { [] }
   @describe(post.name.withheld_from(audience), in_message)
 }
 
-fn Sender.describe(edit self, in_name: [Finding], in_message: [Finding]) -> List<Text> {
+fn Explainer.describe(edit self, in_name: [Finding], in_message: [Finding]) -> List<Text> {
   var lines = List<Text>()
   for finding in in_name {
     if @name_categories_told.add(finding.category) {
@@ -78,15 +83,19 @@ fn Sender.describe(edit self, in_name: [Finding], in_message: [Finding]) -> List
 // Nobody is told whose settings did it: two audiences that hide the same categories between them
 // give the same explanation, however many they are and whoever hides what. Only the prover uses
 // this.
-pub fn keeps_settings_secret(sender: Sender, post: Post, one: [Settings], other: [Settings]) -> Bool
-    fails nothing {
+pub fn keeps_settings_secret(
+  explainer: Explainer,
+  post: Post,
+  one: [Settings],
+  other: [Settings],
+) -> Bool fails nothing {
   proved require masking.block_alike(one, other)
 
   claim result
 
   proof masking.withholds_alike(post.name, one, other)
   proof if post.event is :said(message) { masking.withholds_alike(message, one, other) }
-  var first = copy sender, second = copy sender
+  var first = copy explainer, second = copy explainer
   first.explain(post, one) == second.explain(post, other)
 }
 
