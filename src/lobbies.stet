@@ -2,11 +2,11 @@
 // their socket, so one who reads slowly delays nobody else.
 import shared_state { SharedState, Table, Tx, Visitor }
 import tasks
-import ./lists { Lists }
 import ./masking { Settings }
 import ./posts { Copies, Post }
 import ./protocol { Name, Refusal }
-import ./senders { Explainer, Sender }
+import ./rolls { Roll }
+import ./senders { Explainer }
 
 const max_lobby_size = 100
 const max_outbox_size = 128 << 10  // A player who falls further behind than this is disconnected.
@@ -222,15 +222,19 @@ fn State.deliver(edit self, edit tx: Tx, readers: [Player], post: Post) -> List<
 
 // ## Who is here
 
+pub fn State.names(self, lobby: Name) -> List<Name> {
+  @lobbies.at(lobby).map(player => player.name)
+}
+
 // The list is made and put in the outbox in one change, so no JOINED or LEFT can come in between.
-pub fn State.answer_who(edit self, edit tx: Tx, seat: Seat, lists: Lists) {
+pub fn State.answer_who(edit self, edit tx: Tx, seat: Seat, roll: Roll) {
   // Others are told only why something of their own was withheld.
   claim before State.tell(_, _, id, line) {
     id == seat.id or (last State.explain(_, id, _, _) returned lines and lines.has(line))
   }
 
   (players, settings) = (copy @lobbies.at(seat.lobby), @settings(seat))
-  posts = players.map(player => Sender(player.name).announce(lists, :here))
+  posts = players.map(player => roll.post_for(player.name))
   var reply: Text = "OK {posts.size}\n"
   for post in posts { reply.add(post.line_for(settings)) }
   @tell(edit tx, seat.id, reply)

@@ -9,6 +9,7 @@ import ./lists { database }
 import ./lobbies { Lobbies, PlayerId, Seat }
 import ./posts { Post }
 import ./protocol { Category, Name, Refusal }
+import ./rolls { Roll }
 import ./senders { Sender }
 
 // Without this, one player could overflow the outboxes of everyone on a slow link.
@@ -71,7 +72,7 @@ pub fn play(edit connection: listener.Connection, lobby: Name, name: Name) {
       match protocol.parse_player_command(line) {
         :say(message) => {
           wait_for_turn(edit connection, edit allowance)
-          post = scan_in_background(edit connection, seat.id, edit sender, message) else return
+          post = scan_message(edit connection, seat.id, edit sender, message) else return
           publish(member.seat, post)
           if not send_output(edit connection, seat.id) { return }
           let_others_run()
@@ -80,8 +81,8 @@ pub fn play(edit connection: listener.Connection, lobby: Name, name: Name) {
         :hide(category) => set_blocked(seat, category, true)
         :filters => reply(seat.id, describe_filters(seat))
         :who => {
-          saved = database.state()
-          shared_state.change(Lobbies, (state, tx) => state.answer_who(edit tx, seat, saved))
+          roll = scan_names(edit connection, seat) else return
+          shared_state.change(Lobbies, (state, tx) => state.answer_who(edit tx, seat, roll))
         }
         :quit => return connection.send("OK\n")
       }
@@ -125,25 +126,41 @@ fn let_others_run() {
   if tasks.sleep(1ms) is not :woke { fail listener.EndReason.aborted }
 }
 
-// A line of symbols that could each be a letter or a gap can take seconds to scan. The other
-// players shouldn't wait for that, and nor should this one's outbox. Returns none if that has
-// overflowed.
-fn scan_in_background(
+fn scan_message(
   edit connection: listener.Connection,
   id: PlayerId,
   edit sender: Sender,
   message: Str,
 ) -> Post? {
-  (saved, now, ended) = (database.state(), Clock.monotonic(), scan_ended.derive(Int(id)))
+  (saved, now) = (database.state(), Clock.monotonic())
+  (post, updated) = try scan_in_background(edit connection, id, () => {
+    var speaker = copy sender
+    (speaker.say(saved, message, now), speaker)
+  })
+
+  sender = updated
+  post
+}
+
+fn scan_names(edit connection: listener.Connection, seat: Seat) -> Roll? {
+  (saved, names) = (database.state(), shared_state.read(Lobbies, state => state.names(seat.lobby)))
+  scan_in_background(edit connection, seat.id, () => Roll(saved, names))
+}
+
+// A line of symbols that could each be a letter or a gap can take seconds to scan. The other
+// players shouldn't wait for that, and nor should this one's outbox. Returns none if that has
+// overflowed.
+fn scan_in_background<T: Copy + Owned>(
+  edit connection: listener.Connection,
+  id: PlayerId,
+  work: pure fn() -> T,
+) -> T? {
+  ended = scan_ended.derive(Int(id))
   (is_keeping_up, scanned) = ended.watch(
     scan => tasks.all(
       () => send_output_until(edit connection, id, scan),
       () => {
-        result = cores.compute(() => {
-          var speaker = copy sender
-          (speaker.say(saved, message, now), speaker)
-        })
-
+        result = cores.compute(work)
         ended.wake_all()
         lobbies.output_added_for(id).wake_all()
         result
@@ -151,9 +168,8 @@ fn scan_in_background(
     )
   )
 
-  (post, updated) = scanned else fail listener.EndReason.aborted
-  sender = updated
-  if is_keeping_up { post } else { none }
+  done = scanned else fail listener.EndReason.aborted
+  if is_keeping_up { done } else { none }
 }
 
 fn send_output_until(edit connection: listener.Connection, id: PlayerId, end: tasks.Watch) -> Bool {

@@ -14,6 +14,8 @@ MAX_WORDS, CATEGORIES, LOBBY_SIZE, MESSAGE_SIZE = 50_000, 32, 100, 512
 FLOOD_SIZE = 8  # A lobby's worth is over three outboxes, but fits in a socket's buffers.
 MODERATORS = 50  # Edits that arrive together share a sync of the disk.
 SLOW_LINE = "$|@(€+" * 8  # Each symbol can be a letter or a gap.
+SLOW_NAME = "l1" * 11  # Each character can be an i or an l.
+TAGS = [a + b for a in "fhkmpquvwy" for b in "fhkmpquvwy"]  # No listed word can mask these.
 
 
 class Client:
@@ -138,6 +140,40 @@ def chat_during_slow_trial():
     print(f"entries that masked the slow line: {len(read_trial(moderator)) - 1}")
 
 
+def read_roll(player):
+    count = int(player.read().removeprefix("OK "))
+    lines = [player.read("") for _ in range(count)]
+    assert all(line.startswith("HERE ") for line in lines), lines
+    return [line.removeprefix("HERE ") for line in lines]
+
+
+def join_with_slow_names():
+    return [Client(f"JOIN slow {SLOW_NAME}{tag}") for tag in TAGS]
+
+
+def change_lobby_during_slow_who(players):
+    asker, leaver, bystander = players[0], players.pop(1), Client("JOIN calm p")
+    assert asker.ask("FILTERS").startswith("OK")  # This reads past the JOINED lines.
+    asker.send("WHO")
+    time.sleep(0.01)
+    bystander.send("SAY hi")
+    assert bystander.read("MSG") == "MSG p hi"
+    assert leaver.ask("QUIT") == "OK"
+    assert asker.read(("LEFT", "OK")).startswith("LEFT"), "the others waited for the WHO"
+    players.append(Client("JOIN slow new_noob"))
+    assert asker.read(("JOINED", "OK")) == "JOINED new_****", "the others waited for the WHO"
+    names = read_roll(asker)
+    assert [name[-2:] for name in names[:-1]] == TAGS[:1] + TAGS[2:]
+    assert names[-1] == "new_****"
+
+
+def everyone_asks_who(players):
+    for player in players:
+        player.send("WHO")
+    for player in players:
+        assert read_roll(player) == [f"p_{i}" for i in range(LOBBY_SIZE)]
+
+
 def quickest_of_three(lobby, piece):
     player, times = Client(f"JOIN {lobby} p"), []
     for _ in range(3):
@@ -170,6 +206,9 @@ try:
     compare_flags_with_emoji()
     lobby = join_lobby()
     timed("a message from each player", lambda: everyone_speaks(lobby))
+    timed("a WHO from each player", lambda: everyone_asks_who(lobby))
+    crowd = join_with_slow_names()
+    timed("a slow WHO, as its lobby changes", lambda: change_lobby_during_slow_who(crowd))
     for awkward in ["1", "1 ", "|", "i ", "$1|@(3+", "1'll ", "\ufdfa", "\u0301"]:
         timed(f"a message of {awkward!a}", lambda: say_awkwardly(lobby[0], awkward))
     stretched = "1 " * 64 + "1" * (MESSAGE_SIZE - 128)
