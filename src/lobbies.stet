@@ -6,6 +6,7 @@ import ./masking { Settings }
 import ./posts { Copies, Post }
 import ./protocol { Name, Refusal }
 import ./rolls { Roll }
+import ./scanning
 import ./senders { Explainer }
 
 const max_lobby_size = 100
@@ -144,6 +145,12 @@ pub fn State.publish(edit self, edit tx: Tx, seat: Seat, post: Post) -> List<Set
 // What to tell a player whose post went to these readers. It's worked out here and not in their
 // session, since someone else's WHO can be the first thing to withhold their name.
 pub fn State.explain(edit self, id: PlayerId, post: Post, audience: [Settings]) -> List<Text> {
+  claim before Explainer.explain(explainer, explained, readers) {
+    (old @explainers).get(id) == explainer and explained == post and readers == audience
+  }
+
+  claim last Explainer.explain returned lines and result == lines
+
   @explainers.at_to_edit(id).explain(post, audience)
 }
 
@@ -151,6 +158,12 @@ pub fn State.leave(edit self, edit tx: Tx, seat: Seat, farewell: Post) {
   // Only this player leaves, and only their lobby hears of it.
   claim every player in players_in(old @lobbies, seat.lobby) {
     player.id == seat.id or players_in(@lobbies, seat.lobby).has(player)
+  }
+
+  // The others keep their order.
+  claim if (old @outboxes).has(seat.id) {
+    players_in(@lobbies, seat.lobby)
+      == players_in(old @lobbies, seat.lobby).filter(player => player.id != seat.id)
   }
 
   claim keeps_other_lobbies(old self, self, seat.lobby)
@@ -228,16 +241,38 @@ pub fn State.names(self, lobby: Name) -> List<Name> {
 
 // The list is made and put in the outbox in one change, so no JOINED or LEFT can come in between.
 pub fn State.answer_who(edit self, edit tx: Tx, seat: Seat, roll: Roll) {
-  // Others are told only why something of their own was withheld.
-  claim before State.tell(_, _, id, line) {
-    id == seat.id or (last State.explain(_, id, _, _) returned lines and lines.has(line))
+  // The list has each player of the asker's lobby, in its order, and is for the asker's settings.
+  spec present = players_in(old @lobbies, seat.lobby)
+  claim before rolls.reply(listed, reader) {
+    (any player in present { player.id == seat.id and player.settings == reader })
+      and listed.size == present.size
+      and every at, player in present {
+        listed[at].name == scanning.scan(roll.lists, player.name).0 and listed[at].event is :here
+      }
   }
 
+  // It goes to the asker in one piece. All else that's sent is a player's own explanation.
+  claim State.tell called
+  claim before State.tell(_, _, id, text) {
+    if State.tell.calls.size == 0 {
+      id == seat.id and last rolls.reply returned reply and text == reply
+    } else {
+      last State.explain(_, id, _, _) returned lines and lines.has(text)
+    }
+  }
+
+  claim before State.explain(_, id, post, _) {
+    any player in present {
+      player.id == id and post.name == scanning.scan(roll.lists, player.name).0
+    }
+  }
+
+  claim identical(@lobbies, old @lobbies)
+
   (players, settings) = (copy @lobbies.at(seat.lobby), @settings(seat))
-  posts = players.map(player => roll.post_for(player.name))
-  var reply: Text = "OK {posts.size}\n"
-  for post in posts { reply.add(post.line_for(settings)) }
-  @tell(edit tx, seat.id, reply)
+  var posts = List<Post>()
+  for player in players { posts.push(roll.post_for(player.name)) }
+  @tell(edit tx, seat.id, rolls.reply(posts, settings))
 
   audience = [settings]
   for at, player in players {
