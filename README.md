@@ -147,6 +147,8 @@ Each character of a masked span becomes `*`, apart from its spaces. NOTES.md has
 - A `TRY` takes about twice as long as the same `SAY`, and players are served meanwhile. One whose
   `BY` lines would give over 250,000 places in all can get its moderator cut off for lack of memory.
   That takes thousands of entries that all match the line.
+- A `WHO` scans every name in the lobby, and isn't slowed as messages are. With 50,000 words and 100
+  names such as `l1l1l1…`, that takes about a third of a second, and others are served meanwhile.
 - A build from before `BLOCKWORD` may refuse lists that have used it, so back up `DATA` first.
 - The limits on players follow a connection, and not an address, so one person can get round them by
   joining again, to flood a lobby, fill it or finish a split word.
@@ -184,7 +186,7 @@ read, and looking words, their kinds and their prefixes up in the lists.
 - A reader's copy masks every character of a word found in a category that they block, apart from
   spaces and characters that are protected from all the categories that they block. Those arrive as
   typed, and so does everything outside such a word.
-- A `MSG`, `JOINED` or `LEFT` line holds just that reader's copies of the name and the message.
+- A `MSG`, `JOINED`, `LEFT` or `HERE` line holds just that reader's copies of the name and the message.
 - A player starts with every category blocked. A change to one category leaves the others alone, and
   everyone else's settings too.
 
@@ -200,7 +202,16 @@ read, and looking words, their kinds and their prefixes up in the lists.
 
 - The findings chosen for a sender's explanation are exactly those that masked a character for one
   of the post's readers. Every line of it goes to the sender's outbox, and to no other.
-- It depends only on which categories someone in the lobby hides, and not on who does or how many.
+- It depends only on which categories its readers hide between them, and not on who does or how
+  many. A post's readers are its whole lobby, but a `WHO` reply's only reader is the one who asked.
+
+**Listing a lobby**
+
+- A `WHO` reply gives the count, and then the asker's own copy of each name in their lobby, once each,
+  and of no other. It's added to their outbox in one piece. Anything else that a `WHO` sends is an
+  explanation of a listed name, to its own player.
+- The names are in the lobby's order. A player who joins goes to the end, and one who leaves doesn't
+  change the order of the others.
 
 **Moderating**
 
@@ -222,11 +233,13 @@ read, and looking words, their kinds and their prefixes up in the lists.
 - **That a session joins the proved steps up:** each `SAY` is scanned with the current lists and
   published once, outboxes reach their sockets in order, and a stalled reader holds nobody up. The
   real main runs against a plain list of players, and with players who act at once.
+- **That `WHO` fits with the `JOINED` and `LEFT` lines around it,** that it uses the current word
+  lists, and that a name it masks is explained once, by examples and with players who act at once.
 - **That a valid token is accepted and a wrong one isn't,** that an edit does what it says, that
   `LIST` rebuilds the lists, and that a confirmed edit survives a crash.
 - **The limits.** test/load.py runs the built server with full lists, and with a full lobby whose
   players all flood at once. It also checks that flags are about as quick as other emoji, and
-  that a slow `TRY` holds up no player.
+  that a slow `TRY` or `WHO` holds up no other player.
 
 ### Checked at run time
 
@@ -245,3 +258,4 @@ Names, listed words and lines are checked as they're read, and refused if they b
 | trying, scan_entries, scan_entries_rules | `TRY`'s reply, what each entry finds by itself, and the proof of that |
 | masking, posts | Making each reader's copy |
 | senders | A sender's fragments and explanations |
+| rolls | Scanning a lobby's names, and `WHO`'s reply |
