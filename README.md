@@ -155,71 +155,77 @@ Each character of a masked span becomes `*`, apart from its spaces. NOTES.md has
 
 ## What's proved, and what's tested
 
-The proofs cover calls that return, and trust Stet's libraries, including the store.
+The proofs cover calls that return, and trust Stet's libraries, including the store. Each is about one
+step, such as a scan or a copy. That a player's commands lead to the right steps is only tested.
+REVIEWS.md lists the known bugs.
 
 ### Proved
 
 **Scanning a line**
 
 - The scan finds exactly the characters that can be read as a blocked word, one letter, repeat or gap
-  at a time, starting in this line or in a remembered fragment. It remembers exactly the unfinished
-  words that may have a gap. src/scan_rules.stet states those rules.
+  at a time. It remembers exactly the unfinished words that could go on in the next line.
+  src/scan_rules.stet states those rules.
 - So a `BLOCK` word that's typed in one piece, in any lookalikes that aren't all digits, is found
   whatever is around it. One with gaps starts only where a word starts, and not at the end of a
   contraction.
-- A `BLOCKWORD` word is found where a `BLOCK` word would be, if it starts as a word with gaps may and
-  ends as one may, and nowhere else. Making entries whole-word finds no character that wasn't found
-  before, and takes no more protection from an innocent word.
-- Every whole innocent word is protected, and nothing else is. It loses that protection exactly where
-  a blocked word reaches outside it, and would still have each of its letters left to read, and then
-  only for that word's categories.
-- A message is scanned after its sender's name, and after their last line if that came within 60
-  seconds. Of the words that the name begins, just those with two letters or more carry over.
+- A `BLOCKWORD` word is found where a `BLOCK` word would be, but only as a word of its own or before an
+  ending. Switching an entry to `BLOCKWORD` never finds more, in an innocent word or anywhere else.
+- Every whole innocent word is protected from masking, and nothing else is. The one exception is where
+  keeping it would leave every letter of a blocked word that reaches outside it. Then it loses its
+  protection from that word's categories alone.
+- A message can finish a word that its sender's name began with two letters or more, or that their
+  last line began within 60 seconds. That the lines are timed rightly isn't proved, and a very slow
+  scan can use up those seconds.
 
-These proofs take some answers from the scan's own code, so those are only tested: what a character
-can be read as, which characters make a flag, what ends a contraction, when a letter stretches, what
-counts as an ending, when a word may end, when digits are only a number, which letters are left to
-read, and looking words, their kinds and their prefixes up in the lists.
+These proofs rely on parts of the scan that are only tested:
+
+- which letters a character can pass for, and which characters are gaps or flags
+- what counts as a stretched letter, an ending, the end of a word or of a contraction, or a mere number
+- which of a word's letters would be left to read
+- looking words up in the lists, in any case
 
 **Making a copy**
 
-- A reader's copy masks every character of a word found in a category that they block, apart from
-  spaces and characters that are protected from all the categories that they block. Those arrive as
-  typed, and so does everything outside such a word.
+- A reader's copy masks every character of a word that's found in a category that they hide, apart
+  from spaces and protected innocent words. Everything else arrives as typed.
 - A `MSG`, `JOINED`, `LEFT` or `HERE` line holds just that reader's copies of the name and the message.
-- A player starts with every category blocked. A change to one category leaves the others alone, and
+- A player starts with every category hidden. A change to one category leaves the others alone, and
   everyone else's settings too.
 
 **Delivering it**
 
-- Publishing a post adds each reader's own copy to the end of their outbox, once, and touches no
-  outbox outside the lobby. A reader whose outbox would overflow is told so instead, and nothing is
-  added after that.
-- A player's session takes from no outbox but their own. All that it gives the connection's `send` is
-  what it took, and the `OK` for `QUIT`.
+Each player has an outbox, which holds the lines that are waiting to be sent to them.
+
+- When a player joins or speaks, everyone in the lobby gets their own copy at the end of their outbox,
+  once, and nobody outside it gets one. If an outbox is too full, it gets `ERR too_slow` instead.
+  That isn't proved to happen only to slow readers, and it can happen to others.
+- A player's session takes lines from no outbox but their own. It sends just those, and the `OK` for
+  `QUIT`.
 
 **Explaining it**
 
-- The findings chosen for a sender's explanation are exactly those that masked a character for one
-  of the post's readers. Every line of it goes to the sender's outbox, and to no other.
-- It depends only on which categories its readers hide between them, and not on who does or how
-  many. A post's readers are its whole lobby, but a `WHO` reply's only reader is the one who asked.
+- A `WITHHELD` line goes only to the player whose message or name it's about.
+- It depends only on which categories the readers hide between them, and not on who does or how many.
+- The step that picks what to explain picks exactly the words that masked something for one of the
+  readers. That the `WITHHELD` lines then give those words, and no others, is only tested.
 
 **Listing a lobby**
 
-- A `WHO` reply gives the count, and then the asker's own copy of each name in their lobby, once each,
-  and of no other. It's added to their outbox in one piece. Anything else that a `WHO` sends is an
-  explanation of a listed name, to its own player.
+- A `WHO` reply gives the count, and then one line for each player in the asker's lobby, and for no
+  other. Each name is masked for the asker, and the reply goes into their outbox in one piece.
+  Anything else that a `WHO` sends is an explanation of a listed name, to its own player.
 - The names are in the lobby's order. A player who joins goes to the end, and one who leaves doesn't
   change the order of the others.
 
 **Moderating**
 
-- A connection can edit the lists, or get the reply to `LIST` or `TRY`, only after its token has been
-  accepted. Working out a `TRY`'s reply changes no list and touches no lobby.
-- `TRY`'s copy is that of the players' own scan, for a reader who hides everything. Each character
-  that it changes is within the places that are found for some entry. That those are the right
-  entries and places, and how they're written out, is only tested.
+- A connection can edit the lists, or use `LIST` or `TRY`, only after its token has been accepted.
+  That a player has no other way to read the lists is only tested.
+- A `TRY` changes no list and touches no lobby.
+- `TRY` works out the copy that a player who hides everything would get, and finds some entry for each
+  character that it masks. That those are the right entries and places, and that the reply gives
+  what was worked out, is only tested.
 
 ### Only tested
 
@@ -228,13 +234,15 @@ read, and looking words, their kinds and their prefixes up in the lists.
   accents, ligatures, invisible characters, names, pauses and edits between lines. It knows a sample
   of the lookalikes. Accents, styled letters and symbols are also tried one at a time, from Unicode's
   own tables, and so is every flag and flag letter.
-- **The wording and the places of explanations,** by the model and by examples.
+- **When an explanation is sent, and what it says,** by the model and by examples.
 - **`TRY`'s lines and their order,** by the model, which tries each entry by itself.
-- **That a session joins the proved steps up:** each `SAY` is scanned with the current lists and
-  published once, outboxes reach their sockets in order, and a stalled reader holds nobody up. The
-  real main runs against a plain list of players, and with players who act at once.
-- **That `WHO` fits with the `JOINED` and `LEFT` lines around it,** that it uses the current word
-  lists, and that a name it masks is explained once, by examples and with players who act at once.
+- **That a player's commands lead to the right steps.** `SHOW` and `HIDE` do what they say, and each
+  `SAY` is scanned with the current lists and the sender's last line, and sent on once. Outboxes reach
+  their players in order, and a stalled reader is disconnected and holds nobody up. The whole server
+  is checked against a plain list of players, and with players who act at once.
+- **That `WHO` fits with the `JOINED` and `LEFT` lines around it,** has the names that were given in
+  `JOIN`, and uses the current word lists. A name is explained once, and only if the asker's copy
+  masked it. These are tried by examples, and with players who act at once.
 - **That a valid token is accepted and a wrong one isn't,** that an edit does what it says, that
   `LIST` rebuilds the lists, and that a confirmed edit survives a crash.
 - **The limits.** test/load.py runs the built server with full lists, and with a full lobby whose
