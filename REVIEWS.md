@@ -86,3 +86,94 @@ In a scratch copy I made seven slips at once, and `stet prove` still passed. `HI
 `JOIN` kept the wrong name, `FILTERS` gave a player the word lists, and a player who overflowed stayed
 connected. Messages and `WHO` were explained for the wrong readers, and `TRY` printed the unmasked
 line. The committed code has none of these. README.md is corrected to call those parts only tested.
+
+## 2027-01-07, second review, of 0407fdd
+
+This looked where the review above didn't, again with the built server, over TCP. The code hasn't
+changed, so that review's three bugs are still open. The reader below hides every category.
+
+### Bugs, worst first
+
+**4. The word `I` is masked after a blocked word that ends in `ll`, and `5` after one in `ss`.**
+
+With `BLOCKWORD swear hell`, `BLOCKWORD swear ass` and `BLOCK threat kill`:
+
+| `SAY` | Should arrive as | Arrives as |
+|-|-|-|
+| `what the hell? I'm lagging` | `what the ****? I'm lagging` | `what the ***** *'m lagging` |
+| `nice kill`, then `I need ammo` | `nice ****`, `I need ammo` | `nice ****`, `* need ammo` |
+| `I need ammo`, from `Road_Kill` | `I need ammo` | `* need ammo` |
+| `kill 1 more` | `**** 1 more` | `**** * more` |
+| `kick ass 5 times` | `kick *** 5 times` | `kick *** * times` |
+
+The blocked word is already whole, and README.md says that a last letter doesn't stretch into the next
+word. That does hold for `noob`, since `noob b` arrives as `**** b`. The sender also gets a `WITHHELD`
+for the clean line. It happens in wholly clean chat too. With `ALLOW he'll`, which README.md advises,
+the lines `maybe he'll` and `I mean, he might` give `* mean, he might`. `ALLOW I` doesn't help. With
+both allowed, `he'll... I don't know` arrives as `******** * don't know`, which masks two innocent words.
+
+**5. A Greek or Russian entry gets through when one letter is swapped for one that looks the same.**
+
+| With | `SAY` | The swapped letter |
+|-|-|-|
+| `BLOCK swear πουτάνα` | `ΠΟYΤΑΝΑ` | Latin `Y` for `Υ` (U+03A5) |
+| `BLOCK swear πουτάνα` | `πουτάvα` | Latin `v` for `ν` (U+03BD) |
+| `BLOCK swear μουνί` | `MOYNI` | All are Latin, for `ΜΟΥΝΙ` |
+| `BLOCK swear говно` | `ΓОВНО` | Greek `Γ` (U+0393) for `Г` (U+0413) |
+
+Each arrives as typed, with no `WITHHELD`, and should be masked (rule 1). A reader can't tell them from
+`ΠΟΥΤΑΝΑ`, `πουτάνα`, `ΜΟΥΝΙ` and `ГОВНО`, and README.md says that the broker is for these alphabets and
+their lookalikes. It does know the first two pairs the other way round: `PUSSΥ` and `perν`, each with a
+Greek last letter, are masked for `pussy` and `perv`.
+
+**6. Listing a number masks other numbers, even with `BLOCKWORD`.**
+
+| With | `SAY` | Arrives as |
+|-|-|-|
+| `BLOCKWORD sexual 69` | `it costs $6.99` | `it costs $****` |
+| `BLOCKWORD drugs 420` | `4200 gold`, `42,000 xp` | `**** gold`, `****** xp` |
+| `BLOCKWORD hate 88` | `8,888` | `*****` |
+
+Each should arrive as typed. README.md says that a number is left alone unless it's listed itself, and
+4200 is another number, not 420 in disguise. `BLOCKWORD` is the cure that it offers for such false
+alarms, and `ALLOW` would need each number in turn.
+
+**7. An entry that the first build saved can't be removed.**
+
+Send `BLOCK spam Robux™` to a build of aca81ec, which answers `OK`, and then start today's on the same
+`DATA`. `LIST` gives `BLOCK spam robux™`, and it still masks. `UNBLOCK spam robux™` should remove it,
+but gets `ERR bad_word`, and `robuxtm` and `robux` get `ERR not_listed`. So its category can't be
+emptied either. A word of 30 `İ`s is stuck too. This matters only if that build's data is still in use.
+
+### For the owner to decide
+
+I saw each of these too.
+
+- **A lone digit begins a blocked word, even from the line before.** With `shit` and `tit` blocked, by
+  `BLOCKWORD`, `it takes 5 hits` is `it takes * ***s`, and after `level 7`, `it is hard` is `** is hard`.
+  After `wave 5`, `hit the boss` is `*** the boss`, even with `ALLOW hit`.
+- **A `BLOCKWORD` that ends in `e` doesn't cover its `-ed` and `-ing` forms.** `rape` masks `rapes`, but
+  `raped` and `raping` get through, and so does `died` for `die`. Moderators aren't told to list those.
+- **A digit in an entry matches only that digit.** `I488` gets past `1488`, `42O` past `420`, and both
+  `nOOb` and `noob` past `n00b`.
+- **Some common disguises aren't known.** These get through: `ғᴜᴄᴋ`, `sh❶t`, `n⓿⓿b`, `f*ck`, and the
+  Russian `пи3да` and `6ля`.
+- **A player whose connection closes during their own slow scan stays until it ends.** With full lists,
+  they were in `WHO` and `JOIN` gave `ERR name_taken`, and `LEFT` came after 15 s.
+- **A minute's pause in the middle of a line disconnects a player,** with no `ERR`. NOTES.md says only
+  that a player may stay silent for any time. It would hurt a client that sends each key as it's typed.
+
+### Tried, with nothing found
+
+- Four readers switching `SHOW` and `HIDE` about 2,500 times each while 20 players spoke. Every copy
+  fitted the last `OK`, and came once and in order.
+- 50 `JOIN`s of one name at once, 150 into one lobby, and 500 races of a `BLOCK` with an `ALLOW`.
+- 100 players each sending a whole burst of 50 longest messages. Nobody was cut off or missed a line.
+- Floods of `WHO` from 99 players, of blank lines, and of one endless line, with 2,000 words listed.
+  Another lobby waited 6 ms at most. Twelve kinds of ordinary spam each took under 0.1 s to scan.
+- A sender cut off for lack of memory, who got a `LEFT`, left `WHO` and could join again. Joins and
+  edits during a slow scan, and a restart with 50,000 words.
+- Writes that fail, by a limit on file size. Edits got `ERR not_saved`, chat went on, and all 2,370
+  confirmed edits were there after a restart.
+- Lists saved by builds of e787816 and 5bcb986, a client that closes straight after `QUIT`, lines that
+  look like HTTP, empty messages, and emoji that are made with joiners or tags.
