@@ -594,6 +594,73 @@ test "a whole-word entry has the refusals of any blocked word" {
   })
 }
 
+// ## After a word that's whole
+
+// Has a new player say each line of the text, and returns the lines as they arrive. The player has
+// to be told of just those that are masked.
+fn as_seen(text: Str) -> Text {
+  replies = say_to_ann("p", text.lines()).lines()
+  var seen = List<Text>()
+  for at, reply in replies {
+    message = reply.strip_prefix("MSG p ") else continue
+    is_explained = replies.get(at + 1) is some(next) and next.starts_with("WITHHELD")
+    expect is_explained == message.has('*')
+    seen.push(message)
+  }
+
+  seen.join("\n")
+}
+
+const doubled_last_letters: List<Str> = [
+  "BLOCKWORD swear hell",
+  "BLOCKWORD swear ass",
+  "BLOCK threat kill",
+]
+
+test "a word that's whole doesn't take in the next word or line" {
+  (text, seen) = each(
+    ("what the hell? I'm lagging", "what the ****? I'm lagging"),
+    ("kill 1 more", "**** 1 more"),
+    ("kick ass 5 times", "kick *** 5 times"),
+    ("nice kill\nI need ammo", "nice ****\nI need ammo"),
+    ("nice k!ll\ni'll cover you", "nice ****\ni'll cover you"),
+  )
+  with_server(() => {
+    moderate(doubled_last_letters)
+    expect as_seen(text) == seen
+  })
+}
+
+test "nor does one that ends a name" {
+  with_server(() => {
+    moderate(doubled_last_letters)
+    expect say_to_ann("Road_Kill", ["I need ammo"]) == "MSG Road_**** I need ammo\n"
+  })
+}
+
+test "nor does one that's innocent" {
+  text = each("maybe he'll\nI mean, he might", "he'll... I don't know")
+  allowed: List<Str> = each(["ALLOW he'll"], ["ALLOW he'll", "ALLOW I"])
+  with_server(() => {
+    moderate(["BLOCKWORD swear hell"] + allowed)
+    expect as_seen(text) == text
+  })
+}
+
+test "a word that isn't whole yet goes on past a gap, and so does a longer entry" {
+  (text, seen) = each(
+    ("kil I", "*** *"),
+    ("kil lll", "*** ***"),
+    ("k i l l I", "* * * * I"),
+    ("ass s hat", "*** * ***"),
+    ("kil\nl", "kil\n*"),
+  )
+  with_server(() => {
+    moderate(doubled_last_letters + ["BLOCK mean asshat"])
+    expect as_seen(text) == seen
+  })
+}
+
 // ## Trying a line
 
 test "TRY gives the copy, and then each entry that masks something, in LIST's order" {
