@@ -270,39 +270,66 @@ fn has_every_letter(roles: [Role], is_left: [Bool]) -> Bool {
   not letters.has(false)
 }
 
-// The blocked words that the last of these lines finishes. If they follow a name, it's the first.
-fn pieces_in_last(lines: [Line], name_size: Int = 0) -> List<Piece> {
+// Where a sign is, counted back from the end of the last line. A name comes before each line of a
+// run in turn, so a spot in it also says how many lines follow.
+data Spot { signs_left: Int, lines_after_name: Int? }
+
+// One way to read some signs as a word that was blocked when the last of them was sent.
+data Sighting {
+  word: List<Char>,
+  began_in_name: Bool,
+  stands_alone: Bool,
+  end: Spot,
+  last_gaps: List<Spot>,  // The gaps after which it has nothing to read but its last letter.
+  piece: Piece?,          // This is none if it ends in an earlier line.
+}
+
+// If these lines follow a name, it's the first.
+fn sightings_in(lines: [Line], name_size: Int = 0) -> List<Sighting> {
   Line { text, words } = lines[lines.size - 1]
   typed = lines.map(line => line.text).join("\n").char_list()
   line_start = typed.size - text.char_count()
   signs = signs_of(typed)
+  spots = List.filled_by(signs.size + 1, at => Spot {
+    signs_left: signs.size - at,
+    lines_after_name: if name_size > 0 and at <= name_size { lines.size - 1 } else { none },
+  })
+
   innocents = innocent_places(words, typed, signs)
-  var found = List<Piece>()
-  for (category, entry) in words.blocked {
+  var found = List<Sighting>()
+  for (category, entry) in Set.of(lines.flat_map(line => line.words.blocked)) {
     (word, is_whole) = (letters_of(entry), words.whole.has((category, entry)))
     for start in 0..signs.size {
       for roles in readings(signs, start, word, []) {
-        used = signs[start..start + roles.size]
-        (first, last) = (used[0], used[used.size - 1])
-        if last.from < line_start or not counts(typed, signs, start, word, roles, is_whole) {
-          continue
-        }
-
-        if not is_remembered(lines, used, word, roles) { continue }
+        end = start + roles.size
+        used = signs[start..end]
+        sent = lines[..lines.size - signs[end..].count(sign => sign.look == '\n')]
+        if not sent[sent.size - 1].words.blocked.has((category, entry)) { continue }
+        if not is_remembered(sent, used, word, roles) { continue }
 
         in_name = roles[..used.count(sign => sign.from < name_size)]
         if in_name.count(role => role is :next_letter) == 1 { continue }
 
+        (first, last) = (used[0], used[used.size - 1])
         is_excused = innocents.any(place => place.covers(first.from) and place.covers(last.to - 1))
         is_left = used.map(
           sign => sign.from < line_start or innocents.any(place => place.covers(sign.from))
         )
-        would_show = has_every_letter(roles, is_left)
-        found.push(Piece {
+        piece = Piece {
           category,
           place: Place { from: max(first.from - line_start, 0), to: last.to - line_start },
           began_earlier: first.from < line_start,
-          overrules: would_show and not is_excused,
+          overrules: has_every_letter(roles, is_left) and not is_excused,
+        }
+
+        is_piece = last.from >= line_start and counts(typed, signs, start, word, roles, is_whole)
+        found.push(Sighting {
+          word,
+          began_in_name: not in_name.is_empty(),
+          stands_alone: counts(typed, signs, start, word, roles, true),
+          end: spots[end],
+          last_gaps: last_gaps(word, roles).map(offset => spots[start + offset]),
+          piece: if is_piece { piece } else { none },
         })
       }
     }
@@ -311,14 +338,37 @@ fn pieces_in_last(lines: [Line], name_size: Int = 0) -> List<Piece> {
   found
 }
 
-// Each message in a run continues both the one before it and its sender's name.
-fn pieces_in_message(name: Str, run: [Line]) -> List<Piece> {
-  var found = List<Piece>()
-  for first, line in run {
-    found.append(pieces_in_last([Line { text: name, words: line.words }] + run[first..], name.size))
+fn last_gaps(word: [Char], roles: [Role]) -> List<Int> {
+  List.filled_by(roles.size, offset => offset).filter(offset => {
+    done = roles[..offset].count(role => role is :next_letter)
+    roles[offset] is :gap and word[done..].all(letter => letter == word.last())
+  })
+}
+
+// Once a word is whole, what's past the next gap isn't more of its last letter. A word that a name
+// began is kept apart, since it mustn't uncover one that the lines spell out by themselves.
+fn pieces_of(sightings: [Sighting]) -> List<Piece> {
+  var whole = Set<(List<Char>, Bool, Spot)>(), found = List<Piece>()
+  for it in sightings.sorted_by(sighting => -sighting.end.signs_left) {
+    if it.last_gaps.any(gap => whole.has((it.word, it.began_in_name, gap))) { continue }
+    if it.stands_alone { whole.add((it.word, it.began_in_name, it.end)) }
+    if it.piece is some(piece) { found.push(piece) }
   }
 
   found
+}
+
+// The blocked words that the last of these lines finishes.
+fn pieces_in_last(lines: [Line]) -> List<Piece> { pieces_of(sightings_in(lines)) }
+
+// Each message in a run continues both the one before it and its sender's name.
+fn pieces_in_message(name: Str, run: [Line]) -> List<Piece> {
+  var found = List<Sighting>()
+  for first, line in run {
+    found.append(sightings_in([Line { text: name, words: line.words }] + run[first..], name.size))
+  }
+
+  pieces_of(found)
 }
 
 // The characters of a piece that are masked for a reader who blocks it.

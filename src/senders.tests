@@ -195,3 +195,49 @@ test "a word that starts earlier can run through the end of a contraction" {
   expect seen_blocking("llunk", "oh, I'lL, unk") == "oh, ***** ***"
   expect seen_blocking("lice", "I'll ice it, we'll ice it") == "**** *** it, we'll ice it"
 }
+
+// ## After a word that's whole
+
+table lookalikes_of(letter: Char) -> Text {
+  'a'  => "aA4@"
+  'b'  => "bB8"
+  'i'  => "iI1!|l"
+  'l'  => "lLI1|"
+  's'  => "sS5$"
+  'x'  => "xX×"
+  else => "{letter}"
+}
+
+fn draw_lookalike(edit rng: random.Rng, letter: Char) -> Text {
+  forms = lookalikes_of(letter).char_list()
+  "{forms[rng.below(forms.size)]}"
+}
+
+// This doesn't go by the rules. It types a whole word, and then its last letter as the next word.
+test "however a whole word is disguised, what follows a gap isn't more of its last letter" (
+  seed: u64,
+) {
+  var rng = random.new(seed)
+  for _ in 0..20 {
+    word = pick(edit rng, ["kill", "hell", "fail", "kiss", "mess", "noob", "nazi", "sexxx"])
+    var text = ""
+    for letter in word.chars {
+      if not text.is_empty() { text.add(pick(edit rng, ["", "", "", " ", ".", "\n"])) }
+      text.add(draw_lookalike(edit rng, letter).repeat(rng.between(1, 2)))
+    }
+
+    var rest = ""
+    for _ in 0..rng.between(1, 3) {
+      rest.add(pick(edit rng, [" ", "? ", "'", "🎉", "\n", "\n\n"]))
+      rest.add(draw_lookalike(edit rng, Char(word[word.size - 1])).repeat(rng.between(1, 3)))
+    }
+
+    alone = seen_blocking(word, text)
+    expect alone.has('*')
+    expect (word, text, seen_blocking(word, text + rest)) == (word, text, alone + rest)
+  }
+}
+
+test "a word that a name makes whole doesn't cut short one that the lines spell out" {
+  expect seen(["a", "$ ss"], name: each("kit", "kit_as")) == ["a", "* **"]
+}
