@@ -34,10 +34,14 @@
 15. `WHO` lists everyone in my own lobby, once each, and nobody from another.
 16. The list fits with the lines around it. If I start from it, and follow the `JOINED` and `LEFT`
     lines that come after it, I miss nobody and count nobody twice.
+17. A blocked word that's already whole never takes in my next word or line as more of its last
+    letter.
 
 ## Other rules
 
 - A word that starts earlier may run through the end of a contraction, as in `i'd iot`.
+- A word is whole even if an innocent word excuses it, but not if it's a mere number. Another copy of
+  it may begin inside it, as in `t i t i t`, unless all that it lacks is the last letter.
 - Old lines aren't scanned again. A fragment is remembered only if it began some word that was
   blocked when it was sent.
 - A symbol stretches only a letter that was typed as a symbol.

@@ -86,8 +86,9 @@ for each entry that would mask something if it were the only blocked one, with t
 - **Lookalikes:** any case, accents, styled alphabets, Cyrillic and Greek, digits and symbols, and
   invisible characters, as in `N00b`, `ñöób` and `cr@p`. A number such as `455` is left alone unless
   it's listed itself.
-- **Stretched letters,** as in `nooooob` and `cr@@p`. A first or last letter doesn't stretch into the
-  next word.
+- **Stretched letters,** as in `nooooob` and `cr@@p`. A first letter doesn't stretch into the next
+  word. Nor does the last letter of a word that's whole, even if the word doubles it, so `kill I`
+  keeps its `I`. A word that isn't whole yet goes on, as in `kil I`, and so does a longer entry.
 - **Spaces, punctuation and line breaks,** as in `n.o o b`, if the word starts where a word starts,
   and ends where one ends or before an ending such as `s` or `ing`, which may be stretched too, as
   in `n o o bsss`. Lines are never held back, so across lines it's the piece that finishes the word
@@ -262,6 +263,7 @@ Names, listed words and lines are checked as they're read, and refused if they b
 | lobbies, lists | The players and their outboxes, and the saved word lists |
 | lookalikes, glyphs | Reading characters as a person sees them |
 | scanning, innocence | Finding blocked and innocent words |
+| scan_whole_words | Ending a word that's whole at the next gap |
 | scan_rules | The rules that the scan is proved to follow |
 | trying, scan_entries, scan_entries_rules | `TRY`'s reply, what each entry finds by itself, and the proof of that |
 | masking, posts | Making each reader's copy |

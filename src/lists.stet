@@ -131,6 +131,10 @@ pub fn Lists.has_spelling_that_starts(self, letters: Str) -> Bool {
   @blocked.all_by(it => it.spelling).with_prefix(letters).limit(1).count() > 0
 }
 
+pub fn Lists.has_spelling(self, spelling: Str) -> Bool {
+  @blocked.count_by(it => it.spelling, spelling) > 0
+}
+
 pub fn Lists.entries_of_spelling(self, spelling: Str) -> List<Entry> {
   @blocked.all_with_key(it => it.spelling, spelling).keys().map(key => @entry_of(key))
 }

@@ -341,7 +341,9 @@ fn sightings_in(lines: [Line], name_size: Int = 0) -> List<Sighting> {
 fn last_gaps(word: [Char], roles: [Role]) -> List<Int> {
   List.filled_by(roles.size, offset => offset).filter(offset => {
     done = roles[..offset].count(role => role is :next_letter)
-    roles[offset] is :gap and word[done..].all(letter => letter == word.last())
+    rest = word[done..]
+    is_one_letter = Set.of(rest).size == 1 or rest.all(letter => reads_as('1', letter))
+    roles[offset] is :gap and is_one_letter
   })
 }
 

@@ -20,6 +20,8 @@ spec fn is_extension(
     and next.shape == (if attempt.shape is :after_gap { :split } else { attempt.shape })
     and next.is_number == (attempt.is_number and glyph.kind is :digit)
     and next.cover == attempt.cover.with_new_letter(is_innocent)
+    and next.spent == attempt.spent_that_start(next.letters)
+    and next.began_in_name == attempt.began_in_name
 }
 
 // The glyph is the first letter of one.
@@ -35,17 +37,19 @@ spec fn is_beginning(
   is_extension(lists, fresh, glyph, is_innocent, next)
 }
 
-// The glyph is the attempt's next letter, a gap in it, or its last letter again.
+// The glyph is the attempt's next letter, a gap in it, or its last letter again. `spent` is what
+// the attempt would have spent after a gap.
 spec fn is_step(
   lists: Lists,
   attempt: Attempt,
   glyph: Glyph,
   starts_word: Bool,
   is_innocent: Bool,
+  spent: [Text],
   next: Attempt,
 ) -> Bool {
   if is_extension(lists, attempt, glyph, is_innocent, next) { return true }
-  if glyph.kind is :symbol and is_gap(attempt, next) { return true }
+  if glyph.kind is :symbol and is_gap(attempt, spent, next) { return true }
   attempt.is_stretched_by(glyph, starts_word)
     and next == Attempt {
       ..attempt,
@@ -54,13 +58,13 @@ spec fn is_step(
     }
 }
 
-spec fn is_gap(attempt: Attempt, next: Attempt) -> Bool {
-  attempt.shape is not :inside_word and next == Attempt { ..attempt, shape: :after_gap }
+spec fn is_gap(attempt: Attempt, spent: [Text], next: Attempt) -> Bool {
+  attempt.shape is not :inside_word and next == Attempt { ..attempt, shape: :after_gap, spent }
 }
 
-spec fn is_carried(attempt: Attempt, next: Attempt) -> Bool {
+spec fn is_carried(attempt: Attempt, spent: [Text], next: Attempt) -> Bool {
   attempt.shape is not :inside_word
-    and next == Attempt { ..attempt, shape: :after_gap, cover: :every_letter }
+    and next == Attempt { ..attempt, shape: :after_gap, cover: :every_letter, spent }
 }
 
 // Whether the attempt is among these, from this character or an earlier one.
@@ -87,6 +91,8 @@ spec fn Input.can_have_gaps(self, at: Size) -> Bool {
 // Whether the glyphs just before `end` can be read as this attempt, beginning at the character
 // `from` or earlier, which may be in an earlier line.
 spec fn Input.reaches(self, from: Int, end: Int, attempt: Attempt) -> Bool {
+  decreases (end, 0)
+
   if end <= 0 {
     return @earlier.attempts.has(attempt) and from >= before_this_line
   }
@@ -99,8 +105,42 @@ spec fn Input.reaches(self, from: Int, end: Int, attempt: Attempt) -> Bool {
   }
 
   any was: Attempt {
-    @reaches(from, end - 1, was) and is_step(@lists, was, glyph, starts_word, is_innocent, attempt)
+    @reaches(from, end - 1, was) and any spent: List<Text> {
+      @spends(was, end - 1, spent)
+        and is_step(@lists, was, glyph, starts_word, is_innocent, spent, attempt)
+    }
   }
+}
+
+// Whether these are the spellings that an attempt can't finish once it has crossed a gap at the
+// glyph `end`: those that it had spent, and the whole ones of which it lacks only the last letter.
+spec fn Input.spends(self, attempt: Attempt, end: Int, spent: [Text]) -> Bool {
+  decreases (end, 1)
+
+  is_in_order(spent) and every word: Text {
+    spent.has(word)
+      == (attempt.spent.has(word) or any other: Attempt {
+        (end == @line.size or @line.get(end)?.kind == :symbol)
+          and @reaches(Int.max_value(), end, other)
+          and other.cuts_short(@lists, attempt.letters, attempt.began_in_name, word)
+      })
+  }
+}
+
+spec fn is_in_order(words: [Text]) -> Bool { words.strictly_sorted((a, b) => a < b) }
+
+// Whether it's the whole of this word, of which these letters lack only the last.
+spec fn Attempt.cuts_short(
+  self,
+  lists: Lists,
+  letters: Text,
+  began_in_name: Bool,
+  word: Text,
+) -> Bool {
+  @letters == word
+    and @is_whole(lists)
+    and @began_in_name == began_in_name
+    and without_last_letter(word).has(letters)
 }
 
 // The entries that an attempt finishes, if it stops just before the glyph `end`.

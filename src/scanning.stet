@@ -2,7 +2,7 @@
 //
 // The scan keeps a set of attempts, each of which has read the start of some listed word. Every
 // glyph may begin an attempt, add a letter to one, stretch its last letter, or be a gap in it.
-part scan_entries, scan_entries_rules, scan_rules
+part scan_entries, scan_entries_rules, scan_rules, scan_whole_words
 
 import unicode
 import ./glyphs { Glyph }
@@ -42,6 +42,8 @@ data Attempt {
   shape: Shape,
   is_number: Bool,  // Whether it has read nothing but digits.
   cover: Cover,
+  spent: List<Text> = [],  // Spellings that it can't finish, since they were whole before a gap.
+  began_in_name: Bool = false,
 }
 
 const before_this_line = -1
@@ -75,15 +77,17 @@ pub fn Fragments.union(self, other: Fragments) -> Fragments {
   Fragments { attempts: @attempts.union(other.attempts) }
 }
 
-// Those that have two letters of their word or more. A letter that's stretched counts once.
-pub fn Fragments.without_initials(self) -> Fragments {
-  claim every attempt: Attempt {
-    result.attempts.has(attempt) == (@attempts.has(attempt) and attempt.letters.char_count() >= 2)
+// What a message can finish, if these are a name's: those that have two letters of their word or
+// more. A letter that's stretched counts once.
+pub fn Fragments.of_name(self) -> Fragments {
+  claim every next: Attempt {
+    result.attempts.has(next) == any attempt in @attempts {
+      attempt.letters.char_count() >= 2 and next == Attempt { ..attempt, began_in_name: true }
+    }
   }
 
-  var attempts = copy @attempts
-  attempts.retain(attempt => attempt.letters.char_count() >= 2)
-  Fragments { attempts }
+  kept = @attempts.filter(attempt => attempt.letters.char_count() >= 2)
+  Fragments { attempts: Set.of(kept.map(attempt => Attempt { ..attempt, began_in_name: true })) }
 }
 
 // Scans text that follows `earlier`, with a gap between them. A word that it finishes is found from
@@ -105,7 +109,9 @@ pub fn scan(lists: Lists, text: Str, earlier: Fragments = Fragments()) -> (Scann
   // Each unfinished word that may have a gap is carried over, and nothing else is.
   claim every next: Attempt {
     result.1.attempts.has(next) == any attempt: Attempt {
-      is_carried(attempt, next) and input.reaches(Int.max_value(), input.line.size, attempt)
+      input.reaches(Int.max_value(), input.line.size, attempt) and any spent: List<Text> {
+        input.spends(attempt, input.line.size, spent) and is_carried(attempt, spent, next)
+      }
     }
   }
 
@@ -146,7 +152,8 @@ pub fn scan(lists: Lists, text: Str, earlier: Fragments = Fragments()) -> (Scann
   }
 
   proof overrules_are_found(input, overrules, findings)
-  (Scanned(typed, findings, innocents.is_listed, overrules), attempts.unfinished())
+  fragments = attempts.unfinished(attempts.whole_words(lists, line, line.size))
+  (Scanned(typed, findings, innocents.is_listed, overrules), fragments)
 }
 
 fn Fragments.resume(self) -> Attempts {
@@ -162,12 +169,13 @@ fn Fragments.resume(self) -> Attempts {
   attempts
 }
 
-fn Attempts.unfinished(self) -> Fragments {
+fn Attempts.unfinished(self, whole: WholeWords) -> Fragments {
   claim every next: Attempt {
-    result.attempts.has(next) == any attempt, _ in @starts { is_carried(attempt, next) }
+    result.attempts.has(next)
+      == any attempt, _ in @starts { is_carried(attempt, whole.spent_by(attempt), next) }
   }
 
-  Fragments { attempts: Set.of(@starts.filter_map((attempt, _) => attempt.after_line())) }
+  Fragments { attempts: Set.of(@starts.filter_map((attempt, _) => attempt.after_line(whole))) }
 }
 
 fn Attempts.has_split(self) -> Bool { @starts.any((attempt, _) => attempt.shape is :split) }
@@ -229,7 +237,8 @@ fn Attempts.after_glyph_at(
 ) -> Attempts {
   starts_word = glyphs.starts_word(line, at)
   can_have_gaps = starts_word and not glyphs.starts_contraction_end(typed, line, at)
-  @after(lists, line[at], starts_word, can_have_gaps, innocents.has(line[at]))
+  whole = @whole_words(lists, line, at)
+  @after(lists, line[at], starts_word, can_have_gaps, innocents.has(line[at]), whole)
 }
 
 // `can_have_gaps` is about a word that begins at this glyph.
@@ -240,6 +249,7 @@ fn Attempts.after(
   starts_word: Bool,
   can_have_gaps: Bool,
   is_innocent: Bool,
+  whole: WholeWords,
 ) -> Attempts {
   // No way to read the glyph is dropped, and none is made up.
   claim every now: Attempt {
@@ -247,7 +257,8 @@ fn Attempts.after(
       begins = glyph.from <= from and is_beginning(lists, glyph, can_have_gaps, is_innocent, now)
       result.has(now, from)
         == (begins or any was, start in @starts {
-          start <= from and is_step(lists, was, glyph, starts_word, is_innocent, now)
+          start <= from
+            and is_step(lists, was, glyph, starts_word, is_innocent, whole.spent_by(was), now)
         })
     }
   }
@@ -269,13 +280,16 @@ fn Attempts.after(
           == (begins or any was, start in @starts {
             not _rest.has(was)
               and start <= from
-              and is_step(lists, was, glyph, starts_word, is_innocent, now)
+              and is_step(lists, was, glyph, starts_word, is_innocent, whole.spent_by(was), now)
           })
       }
     }
 
     next.add_extensions(lists, attempt, glyph, is_innocent, start)
-    if glyph.kind is :symbol and attempt.after_gap() is some(waiting) { next.add(waiting, start) }
+    if glyph.kind is :symbol and attempt.after_gap(whole) is some(waiting) {
+      next.add(waiting, start)
+    }
+
     if attempt.is_stretched_by(glyph, starts_word) {
       is_number = attempt.is_number and glyph.kind is :digit
       next.add(
@@ -319,17 +333,21 @@ fn Attempts.add_extensions(
 
     letters: Text = "{attempt.letters}{reading}"
     if lists.has_spelling_that_starts(letters) {
-      @add(Attempt { letters, shape, is_number, cover }, start)
+      spent = attempt.spent_that_start(letters)
+      @add(Attempt { ..attempt, letters, shape, is_number, cover, spent }, start)
     }
   }
 }
 
-fn Attempt.after_gap(self) -> Attempt? {
-  if @shape is :inside_word { none } else { Attempt { ..self, shape: :after_gap } }
+fn Attempt.after_gap(self, whole: WholeWords) -> Attempt? {
+  if @shape is :inside_word { return none }
+  Attempt { ..self, shape: :after_gap, spent: whole.spent_by(self) }
 }
 
 // Nothing more can be masked in a line that has gone out.
-fn Attempt.after_line(self) -> Attempt? { Attempt { ..(try @after_gap()), cover: :every_letter } }
+fn Attempt.after_line(self, whole: WholeWords) -> Attempt? {
+  Attempt { ..(try @after_gap(whole)), cover: :every_letter }
+}
 
 // A first letter doesn't stretch into the next word, so "rock n noob" keeps its "n".
 fn Attempt.is_stretched_by(self, glyph: Glyph, starts_word: Bool) -> Bool {
@@ -357,7 +375,7 @@ fn Attempt.finished_entries(
       (@shape is :split and can_end_split) or (@shape is :unbroken and can_end_word(line, end))
     counts = is_own_word or (entry.kind is :anywhere and @shape is :inside_word | :unbroken)
     result.has(entry)
-      == (counts and not @is_only_a_number() and lists.entries_of_spelling(@letters).has(entry))
+      == (counts and @can_be_entry() and lists.entries_of_spelling(@letters).has(entry))
   }
 
   can_end = match @shape {
@@ -366,7 +384,7 @@ fn Attempt.finished_entries(
     :split => can_end_split
   }
 
-  if not can_end or @is_only_a_number() { return [] }
+  if not can_end or not @can_be_entry() { return [] }
 
   var entries = lists.entries_of_spelling(@letters)
   if entries.any(entry => entry.kind is :whole_word) {
@@ -376,6 +394,9 @@ fn Attempt.finished_entries(
 
   entries
 }
+
+// Whether what it has read would count, if its letters were a listed word's.
+fn Attempt.can_be_entry(self) -> Bool { not @is_only_a_number() and not @spent.has(@letters) }
 
 // A score of 455 is only a number, unless the moderators have listed that number.
 fn Attempt.is_only_a_number(self) -> Bool {

@@ -27,13 +27,13 @@ pub fn Sender.announce(self, lists: Lists, take event: Event) -> Post {
 pub fn Sender.say(edit self, lists: Lists, text: Str, now: MonotonicTime) -> Post {
   // The post has the scans of this name and this text, and the text's fragments are remembered.
   spec scanned_name = scanning.scan(lists, old @name)
-  spec begun = scanned_name.1.without_initials().union((old self).recent_fragments(now))
+  spec begun = scanned_name.1.of_name().union((old self).recent_fragments(now))
   spec scanned = scanning.scan(lists, text, begun)
   claim result.name == scanned_name.0 and result.event == :said(scanned.0)
   claim @last_line is some(last) and identical(last.fragments, scanned.1) and last.said_at == now
 
   (name, name_fragments) = scanning.scan(lists, @name)
-  earlier = name_fragments.without_initials().union(@recent_fragments(now))
+  earlier = name_fragments.of_name().union(@recent_fragments(now))
   (message, fragments) = scanning.scan(lists, text, earlier)
   @last_line = LastLine { fragments, said_at: now }
   Post { name, event: :said(message) }

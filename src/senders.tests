@@ -238,6 +238,14 @@ test "however a whole word is disguised, what follows a gap isn't more of its la
   }
 }
 
+test "symbols in a whole word don't leave it an i and an l short" {
+  expect seen_blocking("fail", "fa!| 1 I") == "**** 1 I"
+}
+
+test "a word can still begin with the last letter of one that's whole" {
+  expect seen_blocking("tit", "t i t i t") == "* * * * *"
+}
+
 test "a word that a name makes whole doesn't cut short one that the lines spell out" {
   expect seen(["a", "$ ss"], name: each("kit", "kit_as")) == ["a", "* **"]
 }

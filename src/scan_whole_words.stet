@@ -1,0 +1,63 @@
+// Keeps a word that's whole from taking in what's past the next gap as more of its last letter.
+//
+// "kill" is also "kil" or "ki" with a stretched letter, and those attempts would go on to finish it
+// again in "kill I". They can't just be dropped, since they may be on their way to another word. So
+// as they cross the gap, they note that this one is spent.
+part of scanning
+
+// The spellings that are whole just before a gap. Each is kept under the letters of any attempt
+// that lacks only its last letter, and under whether it began in a name. So what a name makes whole
+// never cuts short a word that the lines spell out by themselves.
+type WholeWords { by_attempt: Map<(Text, Bool), List<Text>> = Map() }
+
+// There are none unless the glyph `end` is a symbol, or is past the end of the line.
+fn Attempts.whole_words(self, lists: Lists, line: [Glyph], end: Size) -> WholeWords {
+  var whole = WholeWords {}
+  if not glyphs.is_word_end(line, end) { return whole }
+  for attempt, _ in @starts {
+    if not attempt.is_whole(lists) { continue }
+    for letters in without_last_letter(attempt.letters) {
+      whole.by_attempt.get_or_insert((letters, attempt.began_in_name), []).push(attempt.letters)
+    }
+  }
+
+  whole
+}
+
+// Whether it's a word of its own if a gap comes next, whichever kind of entry it is.
+fn Attempt.is_whole(self, lists: Lists) -> Bool {
+  @shape is :unbroken | :split and @can_be_entry() and lists.has_spelling(@letters)
+}
+
+// The spelling with one or more of the copies of its last letter left off. An i and an l count as
+// one letter here, since "1 1" can be read as both.
+fn without_last_letter(spelling: Str) -> List<Text> {
+  var letters = spelling.char_list(), shorter = List<Text>()
+  last = letters.last() else return shorter
+  while letters.last() is some(end) and (end == last or (end, last) is ('i', 'l') | ('l', 'i')) {
+    _ = letters.pop()
+    shorter.push(Text.from_chars(letters))
+  }
+
+  shorter
+}
+
+expect without_last_letter("hell") == ["hel", "he"]
+expect without_last_letter("fail") == ["fai", "fa"]
+
+// What an attempt has spent once it has crossed the gap. These are in order, with no repeats, so
+// that attempts with the same future are equal.
+fn WholeWords.spent_by(self, attempt: Attempt) -> List<Text> {
+  var spent = copy attempt.spent
+  if @by_attempt.get((attempt.letters, attempt.began_in_name)) is some(words) {
+    spent.extend(words)
+  }
+
+  spent.sort()
+  spent.dedup()
+  spent
+}
+
+fn Attempt.spent_that_start(self, letters: Str) -> List<Text> {
+  @spent.filter(word => word.starts_with(letters))
+}
