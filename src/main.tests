@@ -661,6 +661,37 @@ test "a word that isn't whole yet goes on past a gap, and so does a longer entry
   })
 }
 
+// ## Russian and Greek entries
+
+// In the order of LIST.
+const russian_and_greek: List<Str> = [
+  "BLOCKWORD mean бот",
+  "BLOCK slur гей",
+  "BLOCKWORD swear πίπα",
+  "BLOCK swear бля",
+  "BLOCK swear ебать",
+]
+
+fn all_masked(text: Str) -> Text {
+  Text.from_chars(text.char_list().map(char => if char == ' ' { ' ' } else { '*' }))
+}
+
+test "a Russian or Greek entry doesn't mask a word that looks different" {
+  text = each("вот так", "поздравляю", "надо успевать", "my parents are different", "Νίνα")
+  with_server(() => {
+    moderate(russian_and_greek)
+    expect as_seen(text) == text
+  })
+}
+
+test "it's still masked in any case, with gaps, and in Latin lookalikes" {
+  text = each("БОТ", "б\u{6f}т", "б л я", "\u{72}\u{65}й", "ΠΙΠΑ")
+  with_server(() => {
+    moderate(russian_and_greek)
+    expect as_seen(text) == all_masked(text)
+  })
+}
+
 // ## Trying a line
 
 test "TRY gives the copy, and then each entry that masks something, in LIST's order" {
