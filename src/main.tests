@@ -692,6 +692,29 @@ test "it's still masked in any case, with gaps, and in Latin lookalikes" {
   })
 }
 
+const in_three_alphabets: List<Str> = [
+  "BLOCK swear πουτάνα",
+  "BLOCK swear μουνί",
+  "BLOCK swear говно",
+  "BLOCK swear сука",
+  "BLOCK swear pussy",
+]
+
+test "an entry is masked in letters of another alphabet that look the same" {
+  text = each("ΠΟ\u{59}ΤΑΝΑ", "πουτά\u{76}α", "MOYNI", "cyka", "\u{393}ОВНО", "PUSS\u{3a5}")
+  with_server(() => {
+    moderate(in_three_alphabets)
+    expect as_seen(text) == all_masked(text)
+  })
+}
+
+test "TRY names the entry that such letters spell" {
+  with_server(() => {
+    moderate(in_three_alphabets)
+    expect send("mod", "TRY MOYNI") == "OK 2\nCOPY *****\nBY 1-5 BLOCK swear μουνί\n"
+  })
+}
+
 // ## Trying a line
 
 test "TRY gives the copy, and then each entry that masks something, in LIST's order" {
