@@ -36,6 +36,8 @@
     lines that come after it, I miss nobody and count nobody twice.
 17. A blocked word that's already whole never takes in my next word or line as more of its last
     letter.
+18. A listed word is hidden from me when its letters are swapped for ones that look the same, in
+    Latin, Greek or Cyrillic.
 
 ## Other rules
 
@@ -50,6 +52,10 @@
 - The limits follow a connection, and not an address.
 - The broker is for languages that are written with spaces, in Latin, Greek or Cyrillic letters. A
   letter that looks like punctuation isn't a gap.
+- Whether a letter looks like a Greek or Cyrillic one goes by the case that it's typed in, so `H`
+  passes for `н` and `h` doesn't. A mirror image, as `N` is of `И`, doesn't pass.
+- Each letter of an entry goes by its own alphabet, even if the entry mixes them. A digit or a symbol
+  passes for a Greek or Cyrillic letter if both pass for the same Latin one, so `8` does for `б`.
 - A line continues the sender's last one if it comes within 60 seconds, on the same connection.
   Other players' lines in between make no difference, and two players' lines are never joined.
 - A letter that a word itself doubles isn't a repeat, so `kit_ee` gives two letters of `eejit`.

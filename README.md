@@ -86,6 +86,9 @@ for each entry that would mask something if it were the only blocked one, with t
 - **Lookalikes:** any case, accents, styled alphabets, Cyrillic and Greek, digits and symbols, and
   invisible characters, as in `N00b`, `ñöób` and `cr@p`. A number such as `455` is left alone unless
   it's listed itself.
+- **Greek and Cyrillic entries** in the letters of another alphabet that look like theirs, small or
+  capital, as in `cyka` for `сука` and `MOYNI` for `μουνί`. A different letter of their own alphabet
+  never passes, so `вот` isn't `бот`, but accents are ignored, so `и` is `й`.
 - **Stretched letters,** as in `nooooob` and `cr@@p`. A first letter doesn't stretch into the next
   word. Nor does the last letter of a word that's whole, even if the word doubles it, so `kill I`
   keeps its `I`. A word that isn't whole yet goes on, as in `kil I`, and so does a longer entry.

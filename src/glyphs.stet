@@ -88,21 +88,20 @@ fn is_half_of_flag(typed: [Char], at: Size) -> Bool {
 
 fn is_flag_letter(char: Char) -> Bool { char is '🇦'..='🇿' }
 
-// What's left of a character without its case, its styling and its accents.
+// What's left of a character without its styling and its accents. It keeps its case, which decides
+// what it looks like, unless it folds to several letters, as ß does.
 fn plain_parts(char: Char) -> List<Char> {
-  if Int(char) < 128 { return without_case(char) }
+  if Int(char) < 128 { return [char] }
   if unicode.is_default_ignorable(char) { return [] }
-  if lookalikes.boxed_letter(char) is some(letter) { return without_case(letter.upper_ascii()) }
+  if lookalikes.boxed_letter(char) is some(letter) { return [letter.upper_ascii()] }
+  if char == '\u{3f9}' { return ['ς'] }  // This sigma looks like a C, and would become a Σ.
 
   // Accents go first, since folding turns one of them into a letter.
   unaccented = unicode.nfkd("{char}").char_list().filter(part => not is_accent(part))
-  unaccented.flat_map(part => without_case(part))
-}
-
-// A capital I, whether Latin, Greek or Cyrillic, stays one, since in many fonts it's a small l.
-fn without_case(char: Char) -> List<Char> {
-  if char is 'I' | '\u{399}' | '\u{406}' { return ['I'] }
-  if Int(char) < 128 { [char.lower_ascii()] } else { unicode.fold_full("{char}").char_list() }
+  unaccented.flat_map(part => {
+    folded = unicode.fold_full("{part}").char_list()
+    if folded.size > 1 { folded } else { [part] }
+  })
 }
 
 // A sign such as ™ can pass for its letters, but isn't part of the word that it follows.
@@ -117,15 +116,9 @@ fn kind_of(part: Char) -> Kind {
   if unicode.is_letter(part) or unicode.category(part) is :spacing_mark { :letter } else { :symbol }
 }
 
-// A letter of another alphabet is read only as the Latin letter that it looks like. Listed words
-// are spelled that way too, so a Russian word is still found when it's typed with Latin letters.
+// A letter or a digit is likeliest to be itself.
 fn readings_of(part: Char) -> List<Char> {
-  latin = lookalikes.latin_letters(part)
-  stands_for_itself = match kind_of(part) {
-    :letter => part is 'a'..='z' or latin.is_empty()
-    :digit => true
-    :symbol => false
-  }
-
-  if stands_for_itself { [part] + latin } else { latin }
+  var readings: List<Char> = if kind_of(part) is :symbol { [] } else { [lookalikes.spelled(part)] }
+  for letter in lookalikes.letters_like(part) { readings.push_unique(letter) }
+  readings
 }

@@ -1,4 +1,4 @@
-test "case, accents, styled alphabets and other scripts all spell the same word" {
+test "case, accents and styled alphabets all spell the same word" {
   disguised = each(
     "NoOb",
     "ñöób",
@@ -7,8 +7,6 @@ test "case, accents, styled alphabets and other scripts all spell the same word"
     "𝐧𝓸𝕠𝔟",
     "ⓝⓞⓞⓑ",
     "ɴᴏᴏʙ",
-    "nооb",
-    "nΟοΒ",
     "no\u{200b}o\u{ad}b",
     "n o-o'b",
   )
@@ -17,11 +15,11 @@ test "case, accents, styled alphabets and other scripts all spell the same word"
 
 expect spelling("Scheiße") == "scheisse"
 expect spelling("ﬁsh 420") == "fish420"
-expect spelling("дурак") == spelling("ДYPAK")
+expect spelling("ДУРАЧЁК Μαλάκας") == "дурачекμαλακασ"
 
 test "a symbol or a digit may stand for a letter" {
   expect of("$1I.".char_list()).map(glyph => glyph.readings)
-    == [['s'], ['1', 'i', 'l'], ['i', 'l'], []]
+    == [['s', 'ѕ'], ['1', 'i', 'l', 'і', 'ӏ', 'ι'], ['i', 'l', 'ι', 'і', 'ӏ'], []]
 }
 
 test "a glyph covers its accents and the invisible characters after it" {
@@ -55,14 +53,16 @@ test "a styled or accented character can be read in every way that its plain for
       and readings_in("{char}") != readings_in(unicode.nfkd("{char}"))
   })
 
-  expect differing == []
+  // This sigma alone has a different shape from its plain form.
+  expect differing == ['\u{3f9}']
+  expect readings_in("\u{3f9}") == readings_in("\u{3f2}")
 }
 
-test "a Greek or Cyrillic capital can be read in every way that its Latin twin can" {
+test "a Greek or Cyrillic capital can be read as every Latin letter that its Latin twin can" {
   (twins, latin) =
     each(("ΑΒΕΖΗΙΚΜΝΟΡΤΥΧ", "ABEZHIKMNOPTYX"), ("АВСЕНІӀЈКМОРԚЅТԜХҮ", "ABCEHIIJKMOPQSTWXY"))
   wanted = readings_in(latin)
   for at, readings in readings_in(twins) {
-    expect wanted[at].filter(reading => not readings.has(reading)) == []
+    expect wanted[at].filter(reading => reading is 'a'..='z' and not readings.has(reading)) == []
   }
 }

@@ -50,6 +50,7 @@ test "a listed word is found, even inside another" {
 test "lookalikes are found" {
   expect seen("n00b 1d!0t ldiot heII @$$ (rap") == "**** ***** ***** **** *** ****"
   expect seen("nооb ｎｏｏｂ ñöób 🅽🅾🅾🅱 дypak") == "**** **** **** **** *****"
+  expect seen("nΟοΒ ДYPAK") == "**** *****"
   expect seen("xno\u{200b}ob\u{301}x") == "x******x"
 }
 
