@@ -23,7 +23,8 @@ pub spec fn are_in_order(glyphs: [Glyph], size: Int) -> Bool {
   }
 }
 
-pub fn of(typed: [Char]) -> List<Glyph> {
+// No glyph is read as a letter of the `ignored` alphabets.
+pub fn of(typed: [Char], ignored: [unicode.Script] = []) -> List<Glyph> {
   claim are_in_order(result, typed.size)
 
   var glyphs = List<Glyph>()
@@ -37,7 +38,9 @@ pub fn of(typed: [Char]) -> List<Glyph> {
     is_sign = is_abbreviation(char, parts)
     for part in parts {
       kind: Kind = if is_sign { :symbol } else { kind_of(part) }
-      glyphs.push(Glyph { kind, readings: readings_of(part), from: at, to: at + 1 })
+      var readings = readings_of(part)
+      readings.retain(reading => not ignored.has(unicode.script(reading)))
+      glyphs.push(Glyph { kind, readings, from: at, to: at + 1 })
     }
   }
 

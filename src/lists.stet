@@ -2,11 +2,13 @@
 import unicode
 import server/saved_state
 import server/store
-import ./glyphs
+import ./glyphs { Glyph }
 import ./protocol { Category, ListEdit, Refusal, Word }
 
 const max_categories = 32
 const max_words = 50_000  // For the blocked words, and again for the innocent ones.
+
+const other_alphabets: List<unicode.Script> = [:greek, :cyrillic]
 
 // Where a blocked word counts.
 pub table Kind | command: Str {
@@ -23,10 +25,18 @@ pub data Entry { category: Text, word: Text, kind: Kind }
 pub fn Entry.command(self) -> Text { "{@kind.command} {@category} {@word}" }
 
 // Spellings are an index and not a key, so that they follow changes to the table of lookalikes.
-data BlockedIndexes { spelling: store.Index<Text> }
+data BlockedIndexes { spelling: store.Index<Text>, alphabet: store.Index<Text> }
 
 BlockedIndexes is store.Indexes<(Text, Text), Listed> {
-  fn add_keys(edit self, key: (Text, Text), _row: Listed) { @spelling.add(glyphs.spelling(key.1)) }
+  fn add_keys(edit self, key: (Text, Text), _row: Listed) {
+    spelling = glyphs.spelling(key.1)
+    @spelling.add(spelling)
+    for alphabet in other_alphabets {
+      if spelling.char_list().any(letter => unicode.script(letter) == alphabet) {
+        @alphabet.add(alphabet.name)
+      }
+    }
+  }
 }
 
 // Each word is kept as its `key_of`, and a blocked one comes after its category.
@@ -125,6 +135,16 @@ fn Lists.kind_of(self, key: (Text, Text)) -> Kind {
 
 fn Lists.entry_of(self, key: (Text, Text)) -> Entry {
   Entry { category: key.0, word: key.1, kind: @kind_of(key) }
+}
+
+// Most characters pass for letters of three alphabets, and each reading costs a scan a search. So
+// these glyphs leave out those of an alphabet that no blocked word uses.
+pub fn Lists.glyphs_of(self, typed: [Char]) -> List<Glyph> {
+  claim glyphs.are_in_order(result, typed.size)
+
+  unused =
+    other_alphabets.filter(alphabet => @blocked.count_by(it => it.alphabet, alphabet.name) == 0)
+  glyphs.of(typed, unused)
 }
 
 pub fn Lists.has_spelling_that_starts(self, letters: Str) -> Bool {

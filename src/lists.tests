@@ -101,3 +101,17 @@ test "LIST's commands build the same lists again, from the longest word of any l
     expect rebuilt.as_commands() == lists.as_commands()
   }
 }
+
+test "a line is read in just the alphabets that the blocked words use" {
+  var lists = Lists()
+  for (list_edit, readings) in [
+    (ListEdit.block("mean", "noob"), "o"),
+    (:allow("бот"), "o"),
+    (:block_word("mean", "xуй"), "o\u{43e}"),
+    (:block("rude", "πίπα"), "o\u{3bf}\u{43e}"),
+    (:unblock("mean", "xуй"), "o\u{3bf}"),
+  ] {
+    expect lists.apply(list_edit) is none
+    expect lists.glyphs_of(['o']).map(glyph => Text.from_chars(glyph.readings)) == [readings]
+  }
+}

@@ -14,7 +14,7 @@ pub fn scan_by_entry(lists: Lists, text: Str) -> (Text, List<(Entry, List<Findin
 
   (scanned, _) = scan(lists, text)
   typed = text.char_list()
-  line = glyphs.of(typed)
+  line = lists.glyphs_of(typed)
   innocents = innocence.find(lists, typed, line)
   all_found = find_by_entry(lists, typed, line, innocents)
   spec input = Input { lists, typed, line, listed: innocents, earlier: Fragments() }

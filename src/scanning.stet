@@ -94,8 +94,8 @@ pub fn Fragments.of_name(self) -> Fragments {
 // its first character.
 pub fn scan(lists: Lists, text: Str, earlier: Fragments = Fragments()) -> (Scanned, Fragments) {
   spec chars = text.char_list()
-  spec listed = innocence.find(lists, chars, glyphs.of(chars))
-  spec input = Input { lists, typed: chars, line: glyphs.of(chars), listed, earlier }
+  spec listed = innocence.find(lists, chars, lists.glyphs_of(chars))
+  spec input = Input { lists, typed: chars, line: lists.glyphs_of(chars), listed, earlier }
   claim result.0.is_of(text)
 
   // Each word that the rules recognize is found, and nothing else is.
@@ -116,7 +116,7 @@ pub fn scan(lists: Lists, text: Str, earlier: Fragments = Fragments()) -> (Scann
   }
 
   typed = text.char_list()
-  line = glyphs.of(typed)
+  line = lists.glyphs_of(typed)
   innocents = innocence.find(lists, typed, line)
   var attempts = earlier.resume(), findings = List<Finding>(), overrules = List<Finding>()
   for at, glyph in line {
