@@ -715,6 +715,39 @@ test "TRY names the entry that such letters spell" {
   })
 }
 
+// ## Listed numbers
+
+// In the order of LIST.
+const listed_numbers: List<Str> = [
+  "BLOCKWORD drugs 420",
+  "BLOCK hate 1488",
+  "BLOCKWORD hate 88",
+  "BLOCKWORD sexual 69",
+]
+
+test "a listed number doesn't mask another" {
+  text =
+    each("it costs $6.99", "4200 gold", "42,000 xp", "8,888", "6.9", "1,420", "214880", "4.2.0")
+  with_server(() => {
+    moderate(listed_numbers)
+    expect as_seen(text) == text
+  })
+}
+
+test "it's still masked beside punctuation or letters, and with other gaps" {
+  (text, seen) = each(
+    ("420.", "***."),
+    ("69, lol", "**, lol"),
+    ("4 2 0", "* * *"),
+    ("14/88", "*****"),
+    ("xX1488Xx", "xX****Xx"),
+  )
+  with_server(() => {
+    moderate(listed_numbers)
+    expect as_seen(text) == seen
+  })
+}
+
 // ## Trying a line
 
 test "TRY gives the copy, and then each entry that masks something, in LIST's order" {
