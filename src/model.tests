@@ -209,8 +209,25 @@ fn counts(
   endings = ["", "s", "es", "ed", "er", "ers", "ing", "in", "y"]
   ends_word = endings.any(ending => is_ending_at(signs, from + roles.size, ending))
   starts_word = not is_in_word(signs, from - 1) and not is_contraction_end(typed, signs, from)
-  (has_non_digit or word.all(letter => letter.is_digit()))
+  is_number = word.all(letter => letter.is_digit())
+  (if is_number { is_number_by_itself(signs, from, roles) } else { has_non_digit })
     and ((starts_word and ends_word) or not (is_whole or roles.has(:gap)))
+}
+
+// A digit, or a point or a comma directly between two.
+fn is_in_number(signs: [Sign], at: Int) -> Bool {
+  sign = signs.get(at) else return false
+  sign.look.is_digit()
+    or (sign.look is '.' | ',' and [at - 1, at + 1].all(i => signs.get(i)?.look.is_digit() == true))
+}
+
+// Its digits aren't stretched, and no part of a number is beside it or in its gaps.
+fn is_number_by_itself(signs: [Sign], from: Int, roles: [Role]) -> Bool {
+  not is_in_number(signs, from - 1)
+    and not is_in_number(signs, from + roles.size)
+    and every i, role in roles {
+      role is :next_letter or (role is :gap and not is_in_number(signs, from + i))
+    }
 }
 
 // An ending is read like a word with no gaps, and nothing may be joined on after it.
@@ -608,6 +625,18 @@ test "the model agrees on whatever is joined on to a whole-word entry" (seed: u6
     text.add(draw_disguise(edit rng, pick(edit rng, entries).1))
     for _ in 0..rng.below(3) { text.add(pick(edit rng, clutter)) }
     expect_agreement(words, text)
+  }
+}
+
+test "the model agrees on listed numbers, and on entries that begin like them" (seed: u64) {
+  var rng = random.new(seed)
+  parts = ["4", "4", "5", "5", "45", "1", ".", ",", " ", "/", "…", "\u{200b}", "a", "s", "\n"]
+  for _ in 0..30 {
+    entries = rng.sample(["4", "45", "44", "4 5", "455", "45a", "44s", "a45"], 3)
+    words = Words { blocked: entries.map(entry => (pick(edit rng, ["rude", "mean"]), entry)) }
+    var text = ""
+    for _ in 0..rng.between(1, 9) { text.add(pick(edit rng, parts)) }
+    expect_agreement(with_drawn_kinds(edit rng, words), text)
   }
 }
 

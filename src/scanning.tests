@@ -287,3 +287,45 @@ test "no symbol in Unicode spoils an innocent word that it follows, or hides a s
 
   expect spoilers == []
 }
+
+// This doesn't go by the rules. It writes numbers as a player would, and looks at the harm.
+test "of the prices and scores in a line, just the listed ones are masked" (seed: u64) {
+  var rng = random.new(seed)
+  listed = ["6", "69", "99", "690"]
+  var lists = Lists(), text = "", wanted = ""
+  for number in listed {
+    list_edit: protocol.ListEdit = if rng.chance(0.5) {
+      :block("rude", number)
+    } else {
+      :block_word("rude", number)
+    }
+
+    expect lists.apply(list_edit) is none
+  }
+
+  for _ in 0..30 {
+    var number = ""
+    for _ in 0..rng.between(1, 4) {
+      if not number.is_empty() { number.add(["", "", ".", ","][rng.below(4)]) }
+      number.add(["6", "9", "0", "5"][rng.below(4)])
+    }
+
+    (before, after) = [("", " xp"), ("$", ". ok"), ("(", ", no"), ("", "% off")][rng.below(4)]
+    text.add("{before}{number}{after} ")
+    wanted.add(
+      "{before}{if listed.has(number) { "*".repeat(number.size) } else { number }}{after} "
+    )
+  }
+
+  expect scan(lists, text).0.text_for(Settings()) == wanted
+}
+
+test "a number in a styled alphabet is still one number" {
+  expect seen("４２０ ４２００ １，４２０ ４．２０") == "*** ４２００ １，４２０ ４．２０"
+}
+
+test "an entry with a letter in it is read as any word is, digits and all" {
+  lists = lists_of(["BLOCK rude 420blaze", "BLOCK rude 420"])
+  expect scan(lists, "4200blaze 4.2.0blaze 1420blaze").0.text_for(Settings())
+    == "********* ********** 1********"
+}
