@@ -63,6 +63,8 @@
   word or an earlier line. So with `lick` and `me` allowed, `lick k me` is masked like `lick me`.
 - An earlier line counts as shown even if it was masked. So with `ass` and `asshat` blocked and `hat`
   allowed, the lines `ass` and `hat` both arrive as `***`.
+- A number is read as it looks, so styled digits and points count as plain ones, and an invisible
+  character doesn't divide it. A listed number with gaps can't start or end inside a longer one either.
 - Each entry follows its own kind, even if another has the same word in another category, or is
   spelled alike, as `shut up` and `shutup` are.
 - An invisible character before or after an innocent word leaves it innocent. One inside it doesn't.

@@ -86,6 +86,9 @@ for each entry that would mask something if it were the only blocked one, with t
 - **Lookalikes:** any case, accents, styled alphabets, Cyrillic and Greek, digits and symbols, and
   invisible characters, as in `N00b`, `ñöób` and `cr@p`. A number such as `455` is left alone unless
   it's listed itself.
+- **An entry with no letters,** of either kind, only where it isn't part of a longer number. Its digits
+  don't stretch, and a `.` or `,` directly between two digits isn't a gap. So `420` masks `420.` and
+  `4 2 0`, but not `4200` or `1,420`. The limit is that `4.2.0` gets through.
 - **Greek and Cyrillic entries** in the letters of another alphabet that look like theirs, small or
   capital, as in `cyka` for `сука` and `MOYNI` for `μουνί`. A different letter of their own alphabet
   never passes, so `вот` isn't `бот`, but accents are ignored, so `и` is `й`.

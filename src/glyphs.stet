@@ -12,6 +12,7 @@ pub data Glyph {
   readings: List<Char>,  // What it can stand for in a listed word, likeliest first.
   from: Size,
   to: Size,
+  continues_number: Bool = false,  // Whether it's in one number with the glyph before it.
 }
 
 // Whether each glyph has some of the first `size` characters, and none goes back before an earlier
@@ -27,7 +28,7 @@ pub spec fn are_in_order(glyphs: [Glyph], size: Int) -> Bool {
 pub fn of(typed: [Char], ignored: [unicode.Script] = []) -> List<Glyph> {
   claim are_in_order(result, typed.size)
 
-  var glyphs = List<Glyph>()
+  var glyphs = List<Glyph>(), follows_point = false
   for at, char in typed {
     invariant are_in_order(glyphs, at)
 
@@ -41,10 +42,20 @@ pub fn of(typed: [Char], ignored: [unicode.Script] = []) -> List<Glyph> {
       var readings = readings_of(part)
       readings.retain(reading => not ignored.has(unicode.script(reading)))
       glyphs.push(Glyph { kind, readings, from: at, to: at + 1 })
+      if kind is :digit { join_number(edit glyphs, follows_point) }
+      follows_point = part is '.' | ','
     }
   }
 
   glyphs
+}
+
+// The last glyph is a digit. It's in one number with a digit that comes directly before it, or with
+// just a point or a comma in between.
+fn join_number(edit glyphs: [Glyph], follows_point: Bool) {
+  before = glyphs.size - if follows_point { 3 } else { 2 }
+  if glyphs.get(before)?.kind != :digit { return }
+  for edit glyph in glyphs[before + 1..] { glyph.continues_number = true }
 }
 
 // The form in which a word is looked up: all but its gaps, each as it's likeliest to be read.

@@ -15,7 +15,7 @@ fn Attempts.whole_words(self, lists: Lists, line: [Glyph], end: Size) -> WholeWo
   var whole = WholeWords {}
   if not glyphs.is_word_end(line, end) { return whole }
   for attempt, _ in @starts {
-    if not attempt.is_whole(lists) { continue }
+    if not attempt.is_whole(lists, line, end) { continue }
     for letters in without_last_letter(attempt.letters) {
       whole.by_attempt.get_or_insert((letters, attempt.began_in_name), []).push(attempt.letters)
     }
@@ -25,8 +25,8 @@ fn Attempts.whole_words(self, lists: Lists, line: [Glyph], end: Size) -> WholeWo
 }
 
 // Whether it's a word of its own if a gap comes next, whichever kind of entry it is.
-fn Attempt.is_whole(self, lists: Lists) -> Bool {
-  @shape is :unbroken | :split and @can_be_entry() and lists.has_spelling(@letters)
+fn Attempt.is_whole(self, lists: Lists, line: [Glyph], end: Size) -> Bool {
+  @shape is :unbroken | :split and @can_be_entry(line, end) and lists.has_spelling(@letters)
 }
 
 // The spelling with one or more of the copies of its last letter left off. An i and an l count as

@@ -40,7 +40,8 @@ fn Cover.with_repeat(self, is_innocent: Bool) -> Cover {
 data Attempt {
   letters: Text,  // The spelling so far, without repeats that were only stretching.
   shape: Shape,
-  is_number: Bool,  // Whether it has read nothing but digits.
+  is_number: Bool,                // Whether it has read nothing but digits.
+  is_other_number: Bool = false,  // Whether it spells just digits, but of a longer number.
   cover: Cover,
   spent: List<Text> = [],  // Spellings that it can't finish, since they were whole before a gap.
   began_in_name: Bool = false,
@@ -268,6 +269,7 @@ fn Attempts.after(
     letters: "",
     shape: if can_have_gaps { :unbroken } else { :inside_word },
     is_number: true,
+    is_other_number: glyph.continues_number,
     cover: :every_letter,
   }
 
@@ -286,16 +288,15 @@ fn Attempts.after(
     }
 
     next.add_extensions(lists, attempt, glyph, is_innocent, start)
-    if glyph.kind is :symbol and attempt.after_gap(whole) is some(waiting) {
+    if glyph.kind is :symbol and attempt.after_gap(whole, glyph.continues_number) is some(waiting) {
       next.add(waiting, start)
     }
 
     if attempt.is_stretched_by(glyph, starts_word) {
       is_number = attempt.is_number and glyph.kind is :digit
-      next.add(
-        Attempt { ..attempt, is_number, cover: attempt.cover.with_repeat(is_innocent) },
-        start,
-      )
+      is_other_number = is_digits(attempt.letters)  // The digits of a number don't stretch.
+      cover = attempt.cover.with_repeat(is_innocent)
+      next.add(Attempt { ..attempt, is_number, is_other_number, cover }, start)
     }
   }
 
@@ -334,14 +335,17 @@ fn Attempts.add_extensions(
     letters: Text = "{attempt.letters}{reading}"
     if lists.has_spelling_that_starts(letters) {
       spent = attempt.spent_that_start(letters)
-      @add(Attempt { ..attempt, letters, shape, is_number, cover, spent }, start)
+      is_other_number = attempt.is_other_number and is_digits(letters)
+      @add(Attempt { ..attempt, letters, shape, is_number, is_other_number, cover, spent }, start)
     }
   }
 }
 
-fn Attempt.after_gap(self, whole: WholeWords) -> Attempt? {
+// The point in 6.9 is a gap in a word, but not in a number.
+fn Attempt.after_gap(self, whole: WholeWords, is_in_number: Bool = false) -> Attempt? {
   if @shape is :inside_word { return none }
-  Attempt { ..self, shape: :after_gap, spent: whole.spent_by(self) }
+  is_other_number = @is_other_number or (is_in_number and is_digits(@letters))
+  Attempt { ..self, shape: :after_gap, is_other_number, spent: whole.spent_by(self) }
 }
 
 // Nothing more can be masked in a line that has gone out.
@@ -375,7 +379,7 @@ fn Attempt.finished_entries(
       (@shape is :split and can_end_split) or (@shape is :unbroken and can_end_word(line, end))
     counts = is_own_word or (entry.kind is :anywhere and @shape is :inside_word | :unbroken)
     result.has(entry)
-      == (counts and @can_be_entry() and lists.entries_of_spelling(@letters).has(entry))
+      == (counts and @can_be_entry(line, end) and lists.entries_of_spelling(@letters).has(entry))
   }
 
   can_end = match @shape {
@@ -384,7 +388,7 @@ fn Attempt.finished_entries(
     :split => can_end_split
   }
 
-  if not can_end or not @can_be_entry() { return [] }
+  if not can_end or not @can_be_entry(line, end) { return [] }
 
   var entries = lists.entries_of_spelling(@letters)
   if entries.any(entry => entry.kind is :whole_word) {
@@ -395,12 +399,21 @@ fn Attempt.finished_entries(
   entries
 }
 
-// Whether what it has read would count, if its letters were a listed word's.
-fn Attempt.can_be_entry(self) -> Bool { not @is_only_a_number() and not @spent.has(@letters) }
+// Whether what it has read before the glyph `end` would count, if its letters were an entry's.
+fn Attempt.can_be_entry(self, line: [Glyph], end: Size) -> Bool {
+  if @spent.has(@letters) { return false }
 
-// A score of 455 is only a number, unless the moderators have listed that number.
-fn Attempt.is_only_a_number(self) -> Bool {
-  @is_number and not @letters.char_list().all(char => unicode.is_digit(char))
+  // A score of 455 is only a number, unless the moderators have listed that very number.
+  if not is_digits(@letters) { return not @is_number }
+  not @is_other_number and line.get(end)?.continues_number != true
+}
+
+fn is_digits(letters: Str) -> Bool {
+  for letter in letters.chars {
+    if not unicode.is_digit(letter) { return false }
+  }
+
+  true
 }
 
 // Whether a word with gaps, or a whole-word entry, can end just before the glyph at `end`.
