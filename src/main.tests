@@ -122,6 +122,33 @@ test "a flood is slowed to ten lines a second, and arrives whole and in order" {
   })
 }
 
+// Ann sends her input, and half a second later each speaker sends a burst of the longest messages.
+// Everyone reads all that they're sent, until it stops. Returns what ann and bo got.
+fn during_bursts(input: Str, speaker_count: Size) -> List<Text> {
+  names: List<Text> = ["ann", "bo"] + List.filled_by(speaker_count, i => "p{i}")
+  join(names)
+  burst = "SAY {"z".repeat(512)}\n".repeat(50)
+  transcripts = tasks.map(names, name => {
+    if name.starts_with("p") { _ = tasks.sleep(500ms) }
+    sent = if name == "ann" { input } else if name == "bo" { "" } else { burst[..] }
+    write_bytes_until(name, sent, 4s, _ => false).bytes().utf8_lossy()
+  })
+
+  copy transcripts[..2]
+}
+
+test "a player who is being slowed still gets all that the others say" {
+  with_server(() => {
+    moderate(["BLOCK mean noob"])
+    for transcript in during_bursts("SAY gg\n".repeat(70), 30) {
+      lines = transcript.lines()
+      expect lines.filter(line => not line.starts_with("MSG ")) == []
+      expect lines.count(line => line.ends_with("z".repeat(512))) == 1500
+      expect lines.count(line => line == "MSG ann gg") == 70
+    }
+  })
+}
+
 test "a player may only listen, and a shutdown doesn't wait for them" {
   with_server(() => {
     join(["ann"])

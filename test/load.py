@@ -110,6 +110,24 @@ def everyone_floods(lobby, char):
         list(pool.map(hear_everyone, players))
 
 
+def read_while_slowed():
+    players = [Client(f"JOIN brisk p_{i}") for i in range(32)]
+    slowed, speakers = players[0], players[2:]
+
+    def hear_everyone(player):
+        for _ in range(70 + 50 * len(speakers)):
+            line = player.read(("MSG", "ERR", "LEFT"))
+            assert line.startswith("MSG"), line
+
+    with ThreadPoolExecutor(len(players)) as pool:
+        heard = pool.map(hear_everyone, players)
+        slowed.send("\n".join(["SAY gg"] * 70))
+        time.sleep(0.5)
+        for speaker in speakers:
+            speaker.send("\n".join([f"SAY {'z' * MESSAGE_SIZE}"] * 50))
+        list(heard)
+
+
 def say_awkwardly(player, piece):
     message = piece * (MESSAGE_SIZE // len(piece.encode()))
     player.send(f"SAY {message}")
@@ -201,6 +219,7 @@ try:
     # The first is scanned within a task's turn, and the others are paused partway.
     for i, char in enumerate(["🎉", "z", "n"]):
         timed(f"a flood of {char!a} from each player", lambda: everyone_floods(f"blue{i}", char))
+    timed("bursts, while one player is slowed", read_while_slowed)
     timed("filling the lists", fill_lists)
     timed("reading them back", read_lists)
     compare_flags_with_emoji()
