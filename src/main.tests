@@ -149,6 +149,49 @@ test "a player who is being slowed still gets all that the others say" {
   })
 }
 
+// Each of these keeps a session busy or waiting in its own way.
+table Doing       | input: Text {
+  talking_fast    | "SAY gg\n".repeat(60)
+  asking_who      | "WHO\n".repeat(100)
+  setting_filters | "SHOW mean\nFILTERS\nHIDE mean\n".repeat(20)
+  being_refused   | "DANCE\nSAY {"a".repeat(600)}\n".repeat(20)
+  half_a_line     | "SAY g"
+  half_a_long_one | "SAY {"a".repeat(600)}"
+}
+
+test "whatever a player is sending, they're never cut off while they read all that they're sent" {
+  input = each(Doing.all).input + each(Doing.all).input
+  with_server(() => {
+    moderate(["BLOCK mean noob"])
+    for transcript in during_bursts(input, 6) {
+      expect transcript.count("too_slow") + transcript.count("LEFT") == 0
+      expect transcript.count("z".repeat(512)) == 300
+    }
+  })
+}
+
+test "a line that's too long is refused once, however it arrives, and none of it is obeyed" {
+  size = each(513, 514, 1028, 100_000)
+  with_server(() => {
+    join(["ann", "bo"])
+    expect write_bytes("ann", "SAY {"a".repeat(size)}", 1s).bytes().is_empty()
+    expect send("ann", "{each("", "\r", "SAY hi")}\nSAY gg")
+      == Refusal.too_long.line() + "MSG ann gg\n"
+    expect receive("bo") == "MSG ann gg\n"
+  })
+}
+
+test "a player who stops reading is dropped even while they're being slowed" {
+  with_server(() => {
+    join(["stalled"])
+    _ = write_bytes("stalled", "SAY gg\n".repeat(500), 1ms)
+    for transcript in during_bursts("", 12) { expect transcript.count("z".repeat(512)) == 600 }
+
+    expect receive("stalled").ends_with(Refusal.too_slow.line())
+    expect receive("ann").ends_with("LEFT stalled\n")
+  })
+}
+
 test "a player may only listen, and a shutdown doesn't wait for them" {
   with_server(() => {
     join(["ann"])
