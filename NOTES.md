@@ -38,6 +38,7 @@
     letter.
 18. A listed word is hidden from me when its letters are swapped for ones that look the same, in
     Latin, Greek or Cyrillic.
+19. Being slowed for sending too fast never gets me cut off for reading too slowly.
 
 ## Other rules
 

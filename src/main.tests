@@ -181,6 +181,17 @@ test "a line that's too long is refused once, however it arrives, and none of it
   })
 }
 
+test "a minute's pause in the middle of a line disconnects a player, however long the line is" {
+  with_server(() => {
+    join(["ann", "bo"])
+    _ = write_bytes("ann", "SAY {"a".repeat(each(1, 600))}", 1s)
+    wait(55s)
+    expect receive("bo") == ""
+    wait(5s)
+    expect receive("bo") == "LEFT ann\n"
+  })
+}
+
 test "a player who stops reading is dropped even while they're being slowed" {
   with_server(() => {
     join(["stalled"])

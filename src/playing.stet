@@ -64,14 +64,15 @@ pub fn play(edit connection: listener.Connection, lobby: Name, name: Name) {
   publish(member.seat, sender.announce(database.state(), :joined))
 
   connection.idle_timeout = forever  // A player may only listen. TCP keepalive drops a dead one.
+  var is_too_long = false            // This is about the line that's being read.
   loop {
     if not send_output(edit connection, seat.id) { return }
 
     {
-      line = read_line_or_output(edit connection, seat.id) else continue
+      line = read_line_or_output(edit connection, seat.id, edit is_too_long) else continue
       match protocol.parse_player_command(line) {
         :say(message) => {
-          wait_for_turn(edit connection, edit allowance)
+          if not wait_for_turn(edit connection, seat.id, edit allowance) { return }
           post = scan_message(edit connection, seat.id, edit sender, message) else return
           publish(member.seat, post)
           if not send_output(edit connection, seat.id) { return }
@@ -92,6 +93,8 @@ pub fn play(edit connection: listener.Connection, lobby: Name, name: Name) {
   }
 }
 
+fn has_output(id: PlayerId) -> Bool { shared_state.read(Lobbies, state => state.has_output(id)) }
+
 // Empties the player's outbox. Returns false if they had fallen too far behind.
 fn send_output(edit connection: listener.Connection, id: PlayerId) -> Bool {
   outbox = shared_state.change(Lobbies, (state, _) => state.take_outbox(id))
@@ -99,24 +102,43 @@ fn send_output(edit connection: listener.Connection, id: PlayerId) -> Bool {
   not outbox.is_last
 }
 
-// Returns none if there's something to send before a line has arrived.
-fn read_line_or_output(edit connection: listener.Connection, id: PlayerId) -> List<u8>? {
+// Returns none if there's something to send before a line has arrived. A line that's too long is
+// dropped a piece at a time, since its end may be long in coming, and is refused at that end.
+fn read_line_or_output(
+  edit connection: listener.Connection,
+  id: PlayerId,
+  edit is_too_long: Bool,
+) -> List<u8>? {
   connection.mark_idle()
-  connection.read_line_or(
+  line = connection.read_line_or(
     protocol.max_line_size,
     lobbies.output_added_for(id),
-    () => shared_state.read(Lobbies, state => state.has_output(id)),
+    () => has_output(id),
   ) catch :too_long {
-    connection.skip_line()
-    fail Refusal.too_long
+    // One byte is left, so that the time limit on part of a line still applies.
+    connection.skip(connection.buffered().find_or_end('\n') - 1)
+    is_too_long = true
+    none
   }
+
+  if line is not none and replace(edit is_too_long, false) { fail Refusal.too_long }
+  line
 }
 
-fn wait_for_turn(edit connection: listener.Connection, edit allowance: Bucket) {
+// The player's outbox is emptied meanwhile. Returns false if it has overflowed.
+fn wait_for_turn(
+  edit connection: listener.Connection,
+  id: PlayerId,
+  edit allowance: Bucket,
+) -> Bool {
   while allowance.try_take(pace, Clock.monotonic()) is :wait(delay) {
     connection.flush()
-    if tasks.sleep(delay) is not :woke { fail listener.EndReason.aborted }
+    _ = lobbies.output_added_for(id).wait_until(delay, () => has_output(id))
+    if tasks.is_canceled() { fail listener.EndReason.aborted }
+    if not send_output(edit connection, id) { return false }
   }
+
+  true
 }
 
 // A player's outbox is emptied only when their task runs. If each speaker published several lines
@@ -175,10 +197,8 @@ fn scan_in_background<T: Copy + Owned>(
 fn send_output_until(edit connection: listener.Connection, id: PlayerId, end: tasks.Watch) -> Bool {
   while not end.was_woken() {
     if not send_output(edit connection, id) { return false }
-    has_news = lobbies.output_added_for(id).wait_until(
-      forever,
-      () => end.was_woken() or shared_state.read(Lobbies, state => state.has_output(id)),
-    )
+    has_news =
+      lobbies.output_added_for(id).wait_until(forever, () => end.was_woken() or has_output(id))
     if not has_news { fail listener.EndReason.aborted }
   }
 
