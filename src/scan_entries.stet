@@ -93,8 +93,7 @@ fn find_by_entry(lists: Lists, typed: [Char], line: [Glyph], innocents: Innocent
     invariant input.leads_to(attempts, at) and found.has_all(input, at)
     invariant if at == 0 { found.by_entry.is_empty() } else { found.ends_by(line[at - 1].to) }
 
-    attempts = attempts.after_glyph_at(at, lists, typed, line, innocents)
-    prove input.leads_to(attempts, at + 1)
+    attempts = attempts.after_glyph_at(at, lists, typed, line, innocents, proof_only(Fragments()))
 
     spec before = found
     found.add_finished(attempts, at, lists, line, innocents)

@@ -39,19 +39,19 @@ spec fn is_beginning(
   is_extension(lists, fresh, glyph, is_innocent, next)
 }
 
-// The glyph is the attempt's next letter, a gap in it, or its last letter again. `spent` is what
-// the attempt would have spent after a gap.
+// The glyph is the attempt's next letter, a gap in it, or its last letter again. `spends_rightly`
+// is whether `next` has spent what it should if the glyph is a gap.
 spec fn is_step(
   lists: Lists,
   attempt: Attempt,
   glyph: Glyph,
   starts_word: Bool,
   is_innocent: Bool,
-  spent: [Text],
+  spends_rightly: Bool,
   next: Attempt,
 ) -> Bool {
   if is_extension(lists, attempt, glyph, is_innocent, next) { return true }
-  if glyph.kind is :symbol and is_gap(attempt, glyph, spent, next) { return true }
+  if glyph.kind is :symbol and is_gap(attempt, glyph, next) and spends_rightly { return true }
   attempt.is_stretched_by(glyph, starts_word)
     and next == Attempt {
       ..attempt,
@@ -61,16 +61,16 @@ spec fn is_step(
     }
 }
 
-spec fn is_gap(attempt: Attempt, glyph: Glyph, spent: [Text], next: Attempt) -> Bool {
+spec fn is_gap(attempt: Attempt, glyph: Glyph, next: Attempt) -> Bool {
   is_other_number =
     attempt.is_other_number or (glyph.continues_number and is_digits(attempt.letters))
   attempt.shape is not :inside_word
-    and next == Attempt { ..attempt, shape: :after_gap, is_other_number, spent }
+    and next == Attempt { ..attempt, shape: :after_gap, is_other_number, spent: next.spent }
 }
 
-spec fn is_carried(attempt: Attempt, spent: [Text], next: Attempt) -> Bool {
+spec fn is_carried(attempt: Attempt, next: Attempt) -> Bool {
   attempt.shape is not :inside_word
-    and next == Attempt { ..attempt, shape: :after_gap, cover: :every_letter, spent }
+    and next == Attempt { ..attempt, shape: :after_gap, cover: :every_letter, spent: next.spent }
 }
 
 // Whether the attempt is among these, from this character or an earlier one.
@@ -111,32 +111,40 @@ spec fn Input.reaches(self, from: Int, end: Int, attempt: Attempt) -> Bool {
   }
 
   any was: Attempt {
-    @reaches(from, end - 1, was) and any spent: List<Text> {
-      @spends(was, end - 1, spent)
-        and is_step(@lists, was, glyph, starts_word, is_innocent, spent, attempt)
-    }
+    spends_rightly = @spends(was, end - 1, attempt.spent)
+    @reaches(from, end - 1, was)
+      and is_step(@lists, was, glyph, starts_word, is_innocent, spends_rightly, attempt)
   }
 }
 
 // Whether these are the spellings that an attempt can't finish once it has crossed a gap at the
-// glyph `end`: those that it had spent, and the whole ones of which it lacks only the last letter.
+// glyph `end`: those that it had spent, and those that are whole there.
 spec fn Input.spends(self, attempt: Attempt, end: Size, spent: [Text]) -> Bool {
-  decreases (end, 1)
+  decreases (end, 2)
 
   is_in_order(spent) and every word: Text {
     spent.has(word)
-      == (attempt.spent.has(word) or any other: Attempt {
-        (end == @line.size or @line.get(end)?.kind == :symbol)
-          and @reaches(Int.max_value(), end, other)
-          and other.is_whole(@lists, @line, end)
-          and other.cuts_short(attempt.letters, attempt.began_in_name, word)
-      })
+      == (attempt.spent.has(word) or @has_whole(end, attempt.letters, attempt.began_in_name, word))
   }
 }
 
 spec fn is_in_order(words: [Text]) -> Bool { words.strictly_sorted((a, b) => a < b) }
 
-// Whether it spells this word, of which those letters lack only the last.
+// Whether the word is whole before a gap at the glyph `end`, and these letters lack only its last.
+spec fn Input.has_whole(self, end: Size, letters: Text, began_in_name: Bool, word: Text) -> Bool {
+  decreases (end, 1)
+
+  is_gap_at(@line, end) and any attempt: Attempt {
+    @reaches(Int.max_value(), end, attempt)
+      and attempt.is_whole(@lists, @line, end)
+      and attempt.cuts_short(letters, began_in_name, word)
+  }
+}
+
+spec fn is_gap_at(line: [Glyph], at: Size) -> Bool {
+  at == line.size or line.get(at)?.kind == :symbol
+}
+
 spec fn Attempt.cuts_short(self, letters: Text, began_in_name: Bool, word: Text) -> Bool {
   @letters == word and @began_in_name == began_in_name and without_last_letter(word).has(letters)
 }
@@ -215,6 +223,59 @@ spec fn Input.overrules_just(self, findings: [Finding], done: Size) -> Bool {
 }
 
 // ## From one glyph to the next
+
+spec fn WholeWords.has(self, letters: Text, began_in_name: Bool, word: Text) -> Bool {
+  @by_attempt.get((letters, began_in_name)) is some(words) and words.has(word)
+}
+
+spec fn WholeWords.spends(self, attempt: Attempt, spent: [Text]) -> Bool {
+  is_in_order(spent) and every word: Text {
+    spent.has(word)
+      == (attempt.spent.has(word) or @has(attempt.letters, attempt.began_in_name, word))
+  }
+}
+
+// Whether these are just the words that the attempts make whole before the glyph `end`.
+spec fn WholeWords.are_of(
+  self,
+  attempts: Attempts,
+  lists: Lists,
+  line: [Glyph],
+  end: Size,
+) -> Bool {
+  every letters: Text {
+    every began_in_name: Bool {
+      every word: Text {
+        @has(letters, began_in_name, word)
+          == (is_gap_at(line, end) and any attempt, _ in attempts.starts {
+            attempt.is_whole(lists, line, end) and attempt.cuts_short(letters, began_in_name, word)
+          })
+      }
+    }
+  }
+}
+
+proof fn spends_alike(input: Input, attempts: Attempts, end: Size, whole: WholeWords) {
+  require input.leads_to(attempts, end), whole.are_of(attempts, input.lists, input.line, end)
+  claim every was: Attempt {
+    every now: Attempt {
+      whole.spends(was, now.spent) == input.spends(was, end, now.spent)
+    }
+  }
+
+  prove every attempt: Attempt {
+    attempts.starts.has(attempt) == input.reaches(Int.max_value(), end, attempt)
+  }
+
+  prove every letters: Text {
+    every began_in_name: Bool {
+      every word: Text {
+        whole.has(letters, began_in_name, word)
+          == input.has_whole(end, letters, began_in_name, word)
+      }
+    }
+  }
+}
 
 spec fn Attempts.finish_as(
   self,
@@ -364,7 +425,7 @@ pub proof fn a_word_in_one_piece_is_recognized(
   require input.lists.entries_of_spelling(prefixes[size]).has(entry)
   require entry.kind is :anywhere
     or (input.can_have_gaps(first) and can_end_word(input.line, first + size))
-  require not input.is_all_digits(first, size)
+  require not input.is_all_digits(first, size), not is_digits(prefixes[size])
   require input.line[first].from <= at < input.line[first + size - 1].to
 
   spec end = first + size
@@ -415,6 +476,8 @@ proof fn reaches_each_prefix(input: Input, first: Size, prefixes: [Text], at: Si
     letters: prefixes[size],
     shape,
     is_number: input.is_all_digits(first, size),
+    is_other_number: input.line[first].continues_number
+      and every i in 1..=size { is_digits(prefixes[i]) },
     cover: input.cover_of(first, size),
   })
 
@@ -447,6 +510,7 @@ spec fn is_narrowed(narrow: Input, wide: Input) -> Bool {
   identical(narrow, Input { ..wide, lists: narrow.lists }) and every letters: Text {
     entries = wide.lists.entries_of_spelling(letters)
     narrow.lists.has_spelling_that_starts(letters) == wide.lists.has_spelling_that_starts(letters)
+      and narrow.lists.has_spelling(letters) == wide.lists.has_spelling(letters)
       and every entry in narrow.lists.entries_of_spelling(letters) {
         entries.has(entry) or entries.has(Entry { ..entry, kind: :anywhere })
       }
@@ -496,14 +560,29 @@ pub proof fn narrowing_finds_no_more(
 }
 
 proof fn reaches_if_narrowed(narrow: Input, wide: Input, from: Int, end: Size, attempt: Attempt) {
-  require is_narrowed(narrow, wide), narrow.reaches(from, end, attempt)
-  claim wide.reaches(from, end, attempt)
+  require is_narrowed(narrow, wide)
+  claim narrow.reaches(from, end, attempt) == wide.reaches(from, end, attempt)
 
   if end > 0 {
-    prove every was: Attempt {
-      if narrow.reaches(from, end - 1, was) { wide.reaches(from, end - 1, was) }
+    prove every start: Int {
+      every was: Attempt {
+        narrow.reaches(start, end - 1, was) == wide.reaches(start, end - 1, was)
+      }
     } by {
-      reaches_if_narrowed(narrow, wide, from, end - 1, was)
+      reaches_if_narrowed(narrow, wide, start, end - 1, was)
+    }
+
+    prove every letters: Text {
+      every began_in_name: Bool {
+        every word: Text {
+          narrow.has_whole(end - 1, letters, began_in_name, word)
+            == wide.has_whole(end - 1, letters, began_in_name, word)
+        }
+      }
+    }
+
+    prove every was: Attempt {
+      narrow.spends(was, end - 1, attempt.spent) == wide.spends(was, end - 1, attempt.spent)
     }
   }
 }

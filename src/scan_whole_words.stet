@@ -12,16 +12,56 @@ type WholeWords { by_attempt: Map<(Text, Bool), List<Text>> = Map() }
 
 // There are none unless the glyph `end` is a symbol, or is past the end of the line.
 fn Attempts.whole_words(self, lists: Lists, line: [Glyph], end: Size) -> WholeWords {
+  claim result.are_of(self, lists, line, end)
+
   var whole = WholeWords {}
   if not glyphs.is_word_end(line, end) { return whole }
   for attempt, _ in @starts {
-    if not attempt.is_whole(lists, line, end) { continue }
-    for letters in without_last_letter(attempt.letters) {
-      whole.by_attempt.get_or_insert((letters, attempt.began_in_name), []).push(attempt.letters)
+    invariant every letters: Text {
+      every began_in_name: Bool {
+        every word: Text {
+          whole.has(letters, began_in_name, word) == any done, _ in @starts {
+            not _rest.has(done)
+              and done.is_whole(lists, line, end)
+              and done.cuts_short(letters, began_in_name, word)
+          }
+        }
+      }
     }
+
+    if attempt.is_whole(lists, line, end) { whole.add(attempt) }
   }
 
   whole
+}
+
+fn WholeWords.add(edit self, attempt: Attempt) {
+  claim every letters: Text {
+    every began_in_name: Bool {
+      every word: Text {
+        @has(letters, began_in_name, word)
+          == ((old self).has(letters, began_in_name, word)
+            or attempt.cuts_short(letters, began_in_name, word))
+      }
+    }
+  }
+
+  starts = without_last_letter(attempt.letters)
+  for done, shorter in starts {
+    invariant every letters: Text {
+      every began_in_name: Bool {
+        every word: Text {
+          is_added = word == attempt.letters
+            and began_in_name == attempt.began_in_name
+            and starts[..done].has(letters)
+          @has(letters, began_in_name, word)
+            == ((old self).has(letters, began_in_name, word) or is_added)
+        }
+      }
+    }
+
+    @by_attempt.get_or_insert((shorter, attempt.began_in_name), []).push(attempt.letters)
+  }
 }
 
 // Whether it's a word of its own if a gap comes next, whichever kind of entry it is.
@@ -48,6 +88,8 @@ expect without_last_letter("fail") == ["fai", "fa"]
 // What an attempt has spent once it has crossed the gap. These are in order, with no repeats, so
 // that attempts with the same future are equal.
 fn WholeWords.spent_by(self, attempt: Attempt) -> List<Text> {
+  claim every other: List<Text> { @spends(attempt, other) == (other == result) }
+
   var spent = copy attempt.spent
   if @by_attempt.get((attempt.letters, attempt.began_in_name)) is some(words) {
     spent.extend(words)
@@ -55,6 +97,13 @@ fn WholeWords.spent_by(self, attempt: Attempt) -> List<Text> {
 
   spent.sort()
   spent.dedup()
+  prove @spends(attempt, spent)
+  prove every other: List<Text> {
+    if @spends(attempt, other) { other == spent }
+  } by {
+    same_members_sorted(other, spent, (a, b) => a < b)
+  }
+
   spent
 }
 

@@ -110,9 +110,9 @@ pub fn scan(lists: Lists, text: Str, earlier: Fragments = Fragments()) -> (Scann
   // Each unfinished word that may have a gap is carried over, and nothing else is.
   claim every next: Attempt {
     result.1.attempts.has(next) == any attempt: Attempt {
-      input.reaches(Int.max_value(), input.line.size, attempt) and any spent: List<Text> {
-        input.spends(attempt, input.line.size, spent) and is_carried(attempt, spent, next)
-      }
+      input.reaches(Int.max_value(), input.line.size, attempt)
+        and is_carried(attempt, next)
+        and input.spends(attempt, input.line.size, next.spent)
     }
   }
 
@@ -126,8 +126,7 @@ pub fn scan(lists: Lists, text: Str, earlier: Fragments = Fragments()) -> (Scann
     invariant every found in findings { at > 0 and found.to <= line[at - 1].to }
     invariant every found in overrules { at > 0 and found.to <= line[at - 1].to }
 
-    attempts = attempts.after_glyph_at(at, lists, typed, line, innocents)
-    prove input.leads_to(attempts, at + 1)
+    attempts = attempts.after_glyph_at(at, lists, typed, line, innocents, proof_only(earlier))
 
     // A stretched ending can be as long as the line, so it's read once, and only if that matters.
     can_end_split = attempts.has_split() and can_end_word(line, at + 1)
@@ -153,8 +152,9 @@ pub fn scan(lists: Lists, text: Str, earlier: Fragments = Fragments()) -> (Scann
   }
 
   proof overrules_are_found(input, overrules, findings)
-  fragments = attempts.unfinished(attempts.whole_words(lists, line, line.size))
-  (Scanned(typed, findings, innocents.is_listed, overrules), fragments)
+  whole = attempts.whole_words(lists, line, line.size)
+  proof spends_alike(input, attempts, line.size, whole)
+  (Scanned(typed, findings, innocents.is_listed, overrules), attempts.unfinished(whole))
 }
 
 fn Fragments.resume(self) -> Attempts {
@@ -172,8 +172,9 @@ fn Fragments.resume(self) -> Attempts {
 
 fn Attempts.unfinished(self, whole: WholeWords) -> Fragments {
   claim every next: Attempt {
-    result.attempts.has(next)
-      == any attempt, _ in @starts { is_carried(attempt, whole.spent_by(attempt), next) }
+    result.attempts.has(next) == any attempt, _ in @starts {
+      is_carried(attempt, next) and whole.spends(attempt, next.spent)
+    }
   }
 
   Fragments { attempts: Set.of(@starts.filter_map((attempt, _) => attempt.after_line(whole))) }
@@ -235,10 +236,16 @@ fn Attempts.after_glyph_at(
   typed: [Char],
   line: [Glyph],
   innocents: Innocents,
+  earlier: ProofOnly<Fragments>,
 ) -> Attempts {
+  spec input = Input { lists, typed, line, listed: innocents, earlier }
+  proved require at < line.size and input.leads_to(self, at)
+  claim input.leads_to(result, at + 1)
+
   starts_word = glyphs.starts_word(line, at)
   can_have_gaps = starts_word and not glyphs.starts_contraction_end(typed, line, at)
   whole = @whole_words(lists, line, at)
+  proof spends_alike(input, self, at, whole)
   @after(lists, line[at], starts_word, can_have_gaps, innocents.has(line[at]), whole)
 }
 
@@ -259,7 +266,15 @@ fn Attempts.after(
       result.has(now, from)
         == (begins or any was, start in @starts {
           start <= from
-            and is_step(lists, was, glyph, starts_word, is_innocent, whole.spent_by(was), now)
+            and is_step(
+              lists,
+              was,
+              glyph,
+              starts_word,
+              is_innocent,
+              whole.spends(was, now.spent),
+              now,
+            )
         })
     }
   }
@@ -282,7 +297,15 @@ fn Attempts.after(
           == (begins or any was, start in @starts {
             not _rest.has(was)
               and start <= from
-              and is_step(lists, was, glyph, starts_word, is_innocent, whole.spent_by(was), now)
+              and is_step(
+                lists,
+                was,
+                glyph,
+                starts_word,
+                is_innocent,
+                whole.spends(was, now.spent),
+                now,
+              )
           })
       }
     }
