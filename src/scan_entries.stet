@@ -90,6 +90,7 @@ fn find_by_entry(lists: Lists, typed: [Char], line: [Glyph], innocents: Innocent
 
   var attempts = Attempts {}, found = AllFound {}
   for at in 0..line.size {
+    // The claim above holds of the glyphs so far.
     invariant input.leads_to(attempts, at) and found.has_all(input, at)
     invariant if at == 0 { found.by_entry.is_empty() } else { found.ends_by(line[at - 1].to) }
 

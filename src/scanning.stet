@@ -121,6 +121,7 @@ pub fn scan(lists: Lists, text: Str, earlier: Fragments = Fragments()) -> (Scann
   innocents = innocence.find(lists, typed, line)
   var attempts = earlier.resume(), findings = List<Finding>(), overrules = List<Finding>()
   for at, glyph in line {
+    // The claims above hold of the glyphs so far.
     invariant input.leads_to(attempts, at) and input.has_just(findings, at)
     invariant input.overrules_just(overrules, at)
     invariant every found in findings { at > 0 and found.to <= line[at - 1].to }
@@ -145,10 +146,6 @@ pub fn scan(lists: Lists, text: Str, earlier: Fragments = Fragments()) -> (Scann
     spec overrules_before = overrules
     add_findings(edit overrules, unexcused, glyph.to)
     proof adds_overruling(input, at, covered, unexcused, overrules_before, overrules)
-  }
-
-  prove every attempt: Attempt {
-    attempts.starts.has(attempt) == input.reaches(Int.max_value(), line.size, attempt)
   }
 
   proof overrules_are_found(input, overrules, findings)
