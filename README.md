@@ -144,19 +144,52 @@ Each character of a masked span becomes `*`, apart from its spaces. NOTES.md has
   Thai, Korean or Chinese entries can mask innocent text: blocking `หี` masks `หา`, blocking `개`
   masks `객`, and `ALLOW 操作` doesn't protect `我在操作`.
 - A letter that looks like punctuation isn't a gap, so `noʼob` and `noーob` get through.
+- A plain `l` is read as `i`, so `tit` masks `tilted`, and `BLOCK` of `die` masks `idle`. `ALLOW` those.
+- A number with a letter or a sign beside it can be read as a word, so `ass` masks `45s`, `45$` and
+  `a 5-5`. `ALLOW 45s` and `ALLOW a 5-5` mend those two.
+- A lone digit can begin a word, so `shit` masks `5 hits` until you `ALLOW 5 hits`. There's no cure
+  across lines, as when `wave 5` is followed by `hit the boss`.
+- A `BLOCKWORD` that ends in `e` doesn't cover its `-ed` and `-ing` forms, so list `raped` and `raping`
+  as well as `rape`.
+- A digit in an entry matches only that digit, so `I488` gets past `1488`, and `noob` past `n00b`. List
+  a word in plain letters, and a number's disguises one by one.
+- Some disguises aren't known: `ғᴜᴄᴋ`, `f*ck`, `пи3да`, `6ля`, `sh❶t` and `n⓿⓿b` get through. The
+  first four can be listed themselves, with `fck` for `f*ck`.
+- A blank that counts as invisible, such as U+3164, isn't a gap, so it hides a `BLOCKWORD` that it
+  joins to another word. `BLOCK` still finds it.
+- Turkish capitals aren't "any case", so `ALLOW Işık` as well as `ışık`.
+
+**For players**
+
+- Two masked names can look alike, in `WHO` as in any other line. Each of their players is told once
+  that their name is masked.
+- In a lobby of two, a sender can tell from `WITHHELD` what the other player hides.
+- A category that's emptied and later used again stays shown for a player who had shown it, though
+  `FILTERS` left it out meanwhile. `HIDE` works even while it's empty.
+- A minute's pause in the middle of a line disconnects a player, with no `ERR`, so a client should send
+  whole lines.
+- A player whose connection closes during their own slow scan stays in the lobby until that ends, and
+  their name is taken until then.
 
 **For operators**
 
-- Scans have no budget, and with 2,000 English words the slowest line that we know takes about 9
+- Scans have no budget, and with 1,500 English words the slowest line that we know takes about 7
   seconds of one core. It's `㎉㉐㎒㎮№℻㍺㎇㎺㏃㏉🆐` and 40 of `㎯`, repeated to 512 bytes and sent for
   the second time, since each of those signs can be letters or a gap. With 50,000 words, such lines
-  can take over a minute, or get their sender cut off. Other players are still served.
+  can take over a minute, or get their sender cut off. Scans take about twice as long if the lists have
+  Greek or Cyrillic words too.
+- Other players are served during a slow line, but many at once delay every lobby. With 200 connections
+  repeating that line, which one person can open, a clean message has taken about a minute.
+- A scan's own time counts toward the 60 seconds in which a split word is remembered. So after a line
+  that takes over a minute, the piece that finishes its last word gets through.
 - A `TRY` takes about twice as long as the same `SAY`, and players are served meanwhile. One whose
   `BY` lines would give over 250,000 places in all can get its moderator cut off for lack of memory.
   That takes thousands of entries that all match the line.
 - A `WHO` scans every name in the lobby, and isn't slowed as messages are. With 50,000 words and 100
   names such as `l1l1l1…`, that takes about a third of a second, and others are served meanwhile.
 - A build from before `BLOCKWORD` may refuse lists that have used it, so back up `DATA` first.
+- An entry that only the first build accepted, such as `Robux™`, can't be removed. To be rid of it, send
+  the other lines of `LIST` to a server with an empty `DATA`.
 - The limits on players follow a connection, and not an address, so one person can get round them by
   joining again, to flood a lobby, fill it or finish a split word.
 
@@ -164,7 +197,7 @@ Each character of a masked span becomes `*`, apart from its spaces. NOTES.md has
 
 The proofs cover calls that return, and trust Stet's libraries, including the store. Each is about one
 step, such as a scan or a copy. That a player's commands lead to the right steps is only tested.
-REVIEWS.md lists the known bugs.
+The known faults are among the limits above, and REVIEWS.md has their inputs.
 
 ### Proved
 
@@ -173,9 +206,9 @@ REVIEWS.md lists the known bugs.
 - The scan finds exactly the characters that can be read as a blocked word, one letter, repeat or gap
   at a time. It remembers exactly the unfinished words that could go on in the next line.
   src/scan_rules.stet states those rules.
-- So a `BLOCK` word that's typed in one piece, in any lookalikes that aren't all digits, is found
-  whatever is around it. One with gaps starts only where a word starts, and not at the end of a
-  contraction.
+- So a `BLOCK` word with a letter in it that's typed in one piece, in any lookalikes that aren't all
+  digits, is found whatever is around it. One with gaps starts only where a word starts, and not at the
+  end of a contraction.
 - A `BLOCKWORD` word is found where a `BLOCK` word would be, but only as a word of its own or before an
   ending. Switching an entry to `BLOCKWORD` never finds more, in an innocent word or anywhere else.
 - Every whole innocent word is protected from masking, and nothing else is. The one exception is where
@@ -187,7 +220,10 @@ REVIEWS.md lists the known bugs.
 
 These proofs rely on parts of the scan that are only tested:
 
-- which letters a character can pass for, and which characters are gaps or flags
+- which letters a character can pass for, in the alphabets that the lists use, and which characters are
+  gaps or flags
+- what counts as a whole word and its last letter, and so that it doesn't take in the next word
+- what counts as part of a longer number, and so that a listed number doesn't mask one
 - what counts as a stretched letter, an ending, the end of a word or of a contraction, or a mere number
 - which of a word's letters would be left to read
 - looking words up in the lists, in any case
@@ -206,7 +242,7 @@ Each player has an outbox, which holds the lines that are waiting to be sent to 
 
 - When a player joins or speaks, everyone in the lobby gets their own copy at the end of their outbox,
   once, and nobody outside it gets one. If an outbox is too full, it gets `ERR too_slow` instead.
-  That isn't proved to happen only to slow readers, and it can happen to others.
+  That this happens only to slow readers is only tested.
 - A player's session takes lines from no outbox but their own. It sends just those, and the `OK` for
   `QUIT`.
 
@@ -240,18 +276,21 @@ Each player has an outbox, which holds the lines that are waiting to be sent to 
   shares no code with the scan. The model is tried on drawn lists and chats, with both kinds of entry,
   accents, ligatures, invisible characters, names, pauses and edits between lines. It knows a sample
   of the lookalikes. Accents, styled letters and symbols are also tried one at a time, from Unicode's
-  own tables, and so is every flag and flag letter.
+  own tables, and so is every flag and flag letter. The Russian, Greek and Latin letters are each tried
+  against the Russian and Greek ones, in both cases.
 - **When an explanation is sent, and what it says,** by the model and by examples.
 - **`TRY`'s lines and their order,** by the model, which tries each entry by itself.
 - **That a player's commands lead to the right steps.** `SHOW` and `HIDE` do what they say, and each
   `SAY` is scanned with the current lists and the sender's last line, and sent on once. Outboxes reach
-  their players in order, and a stalled reader is disconnected and holds nobody up. The whole server
-  is checked against a plain list of players, and with players who act at once.
+  their players in order, and a stalled reader is disconnected and holds nobody up. One who reads
+  everything stays connected, even while they're being slowed. The whole server is checked against a
+  plain list of players, and with players who act at once.
 - **That `WHO` fits with the `JOINED` and `LEFT` lines around it,** has the names that were given in
   `JOIN`, and uses the current word lists. A name is explained once, and only if the asker's copy
   masked it. These are tried by examples, and with players who act at once.
 - **That a valid token is accepted and a wrong one isn't,** that an edit does what it says, that
-  `LIST` rebuilds the lists, and that a confirmed edit survives a crash.
+  `LIST` rebuilds the lists, and that a confirmed edit survives a crash. test/old_lists.py opens lists
+  that an earlier build saved.
 - **The limits.** test/load.py runs the built server with full lists, and with a full lobby whose
   players all flood at once. It also checks that flags are about as quick as other emoji, and
   that a slow `TRY` or `WHO` holds up no other player.

@@ -1,5 +1,7 @@
 # Reviews
 
+Bugs 1, 2, 4, 5 and 6 have been fixed. The owner has settled the rest as limits, which README.md gives.
+
 ## 2027-01-07, of 692afea
 
 All of this was run against the built server, over TCP.

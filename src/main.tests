@@ -312,6 +312,19 @@ test "a change to the settings or the lists applies to the next line" {
   })
 }
 
+test "a category that's emptied and used again stays shown, unless it was hidden meanwhile" {
+  with_server(() => {
+    moderate(["BLOCK mean noob"])
+    join(["ann", "bo"])
+    for name in ["ann", "bo"] { expect send(name, "SHOW mean") == "OK\n" }
+    expect send("mod", "UNBLOCK mean noob") == "OK\n"
+    expect send("bo", "HIDE mean") == "OK\n"
+    expect send("mod", "BLOCK mean loser") == "OK\n"
+    expect send("ann", "FILTERS") == "OK mean=shown\n"
+    expect send("bo", "FILTERS") == "OK mean=hidden\n"
+  })
+}
+
 test "a name is masked too, even if its word was listed after the player joined" {
   with_server(() => {
     moderate(["BLOCK mean noob"])

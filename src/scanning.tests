@@ -192,6 +192,25 @@ test "the limits that README.md gives moderators are as it says" {
   expect scan(lists, typed).0.text_for(Settings()) == wanted
 }
 
+test "README.md's cures mend its false alarms and its misses" {
+  (entry, typed, wanted, cure, cured) = each(
+    ("BLOCKWORD rude tit", "tilted", "****ed", "ALLOW tilted", "tilted"),
+    ("BLOCK rude die", "idle", "i***", "ALLOW idle", "idle"),
+    ("BLOCKWORD rude ass", "45s 45$", "*** ***", "ALLOW 45s", "45s ***"),
+    ("BLOCKWORD rude ass", "a 5-5 tie", "* *** tie", "ALLOW a 5-5", "a 5-5 tie"),
+    ("BLOCKWORD rude shit", "takes 5 hits", "takes * ***s", "ALLOW 5 hits", "takes 5 hits"),
+    ("BLOCKWORD rude rape", "rapes raped", "****s raped", "BLOCKWORD rude raped", "****s *****"),
+    ("BLOCK rude 1488", "I488", "I488", "BLOCK rude I488", "****"),
+    ("BLOCK rude n00b", "noob", "noob", "BLOCK rude noob", "****"),
+    ("BLOCK rude fuck", "ғᴜᴄᴋ f*ck", "ғᴜᴄᴋ f*ck", "BLOCK rude fck", "ғᴜᴄᴋ ****"),
+    ("BLOCK rude пизда", "пи3да", "пи3да", "BLOCK rude пи3да", "*****"),
+    ("BLOCKWORD rude ass", "u\u{3164}ass", "u\u{3164}ass", "BLOCK rude ass", "u\u{3164}***"),
+    ("BLOCK rude sik", "Işık", "I***", "ALLOW Işık", "Işık"),
+  )
+  expect scan(lists_of([entry]), typed).0.text_for(Settings()) == wanted
+  expect scan(lists_of([entry, cure]), typed).0.text_for(Settings()) == cured
+}
+
 test "entries that are spelled alike each follow their own kind" {
   lists = lists_of(["BLOCKWORD mean shut up", "BLOCK rude shutup"])
   scanned = scan(lists, "xshutupx shutup").0
