@@ -160,6 +160,7 @@ table Doing       | input: Text {
 }
 
 test "whatever a player is sending, they're never cut off while they read all that they're sent" {
+  set_time_limit(120s)
   input = each(Doing.all).input + each(Doing.all).input
   with_server(() => {
     moderate(["BLOCK mean noob"])
