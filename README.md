@@ -173,11 +173,11 @@ Each character of a masked span becomes `*`, apart from its spaces. NOTES.md has
 
 **For operators**
 
-- Scans have no budget, and with 1,500 English words the slowest line that we know takes about 7
-  seconds of one core. It's `㎉㉐㎒㎮№℻㍺㎇㎺㏃㏉🆐` and 40 of `㎯`, repeated to 512 bytes and sent for
-  the second time, since each of those signs can be letters or a gap. With 50,000 words, such lines
-  can take over a minute, or get their sender cut off. Scans take about twice as long if the lists have
-  Greek or Cyrillic words too.
+- Scans have no budget, so no line is refused or masked for being slow. With 1,500 English words, the
+  slowest line that we know takes about 7 seconds of one core. It's `㎉㉐㎒㎮№℻㍺㎇㎺㏃㏉🆐` and 40
+  of `㎯`, repeated to 512 bytes and sent for the second time, since each of those signs can be letters
+  or a gap. With 50,000 words, such lines can take over a minute, or get their sender cut off. Scans
+  take about twice as long if the lists have Greek or Cyrillic words too.
 - Other players are served during a slow line, but many at once delay every lobby. With 200 connections
   repeating that line, which one person can open, a clean message has taken about a minute.
 - A scan's own time counts toward the 60 seconds in which a split word is remembered. So after a line
@@ -197,7 +197,7 @@ Each character of a masked span becomes `*`, apart from its spaces. NOTES.md has
 
 The proofs cover calls that return, and trust Stet's libraries, including the store. Each is about one
 step, such as a scan or a copy. That a player's commands lead to the right steps is only tested.
-The known faults are among the limits above, and REVIEWS.md has their inputs.
+The known faults are among the limits above.
 
 ### Proved
 
