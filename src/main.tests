@@ -89,6 +89,14 @@ test "a bad first line closes the connection, and a later one doesn't" {
   })
 }
 
+test "a client may end its lines with CR LF, and is sent LF alone" {
+  with_server(() => {
+    lines = "JOIN red ann\r\nFILTERS\r\nSHOW mean\r\nSAY gg\r\nQUIT\r\n"
+    expect write_bytes("ann", lines, 1s).bytes().utf8_lossy()
+      == "OK\nJOINED ann\nOK\n{Refusal.no_category.line()}MSG ann gg\nOK\n"
+  })
+}
+
 test "of players who ask for one name at once, one gets it" {
   with_server(() => {
     replies = simulate(only: [], () => tasks.map_index(3, i => send("client-{i}", "JOIN red ann")))
@@ -230,6 +238,16 @@ test "only a moderator can edit or read the lists" {
 
     moderate([])
     expect send("mod", "LIST") == "OK 0\n"
+  })
+}
+
+test "a moderator can go on after a word that's too long, but not after a line that is" {
+  with_server(() => {
+    moderate(["BLOCK mean noob"])
+    expect send("mod", "BLOCK mean {"a".repeat(65)}") == Refusal.bad_word.line()
+    reply = write_bytes("mod", "BLOCK mean {"a".repeat(600)}\n", 1s)
+    expect reply.bytes() == Refusal.too_long.line() and reply.is_closed()
+    expect send("other", "MOD {token}\nLIST") == "OK\nOK 1\nBLOCK mean noob\n"
   })
 }
 
@@ -756,6 +774,17 @@ test "a word that isn't whole yet goes on past a gap, and so does a longer entry
   })
 }
 
+test "TRY ends a complete word at the gap, and follows a longer entry past it" {
+  with_server(() => {
+    moderate(["BLOCK threat kill", "BLOCK threat kill it"])
+    expect send("mod", "TRY kill I, kill it") == counted([
+      "COPY **** I, **** **",
+      "BY 1-4,9-12 BLOCK threat kill",
+      "BY 9-15 BLOCK threat kill it",
+    ])
+  })
+}
+
 // ## Russian and Greek entries
 
 // In the order of LIST.
@@ -810,6 +839,49 @@ test "TRY names the entry that such letters spell" {
   })
 }
 
+test "a Russian entry is masked across lines" {
+  with_server(() => {
+    moderate(["BLOCK swear сука"])
+    expect as_seen("су\nка") == "су\n**"
+  })
+}
+
+test "a Russian entry is masked in a name of Latin letters" {
+  with_server(() => {
+    moderate(["BLOCK swear сука"])
+    expect send("p", "JOIN red CYKA_99") == "OK\nJOINED ****_99\n" + name_withheld("swear")
+    expect send("p", "WHO") == "OK 1\nHERE ****_99\n"
+  })
+}
+
+test "a name of Latin letters can begin a Russian entry" {
+  with_server(() => {
+    moderate(["BLOCK swear сука"])
+    expect say_to_ann("dr_cy", ["ка"]) == "MSG dr_cy **\n" + withheld_as_last_piece("swear 1-2")
+  })
+}
+
+test "a Russian innocent word counts in any case, but not with a Latin letter in it" {
+  (text, wanted) = each(("два РУБЛЯ", "два РУБЛЯ"), ("два \u{70}убля", "два \u{70}у***"))
+  with_server(() => {
+    moderate(["BLOCK swear бля", "ALLOW рубля"])
+    expect as_seen(text) == wanted
+  })
+}
+
+test "each letter of an entry that mixes alphabets goes by its own" {
+  (entry, text, wanted) = each(
+    ("б\u{6f}т", "бот", "***"),
+    ("б\u{6f}т", "бσт", "***"),
+    ("б\u{6f}т", "в\u{6f}т", "в\u{6f}т"),
+    ("бот", "бσт", "бσт"),
+  )
+  with_server(() => {
+    moderate(["BLOCK mean {entry}"])
+    expect as_seen(text) == wanted
+  })
+}
+
 // ## Listed numbers
 
 // In the order of LIST.
@@ -840,6 +912,22 @@ test "it's still masked beside punctuation or letters, and with other gaps" {
   with_server(() => {
     moderate(listed_numbers)
     expect as_seen(text) == seen
+  })
+}
+
+test "a listed number is masked in a name, unless it's part of a longer one" {
+  with_server(() => {
+    moderate(["BLOCKWORD hate 88", "BLOCKWORD drugs 420"])
+    expect send("one", "JOIN red Max_88") == "OK\nJOINED Max_**\n" + name_withheld("hate")
+    expect send("other", "JOIN blue Max_1988") == "OK\nJOINED Max_1988\n"
+  })
+}
+
+test "TRY gives the places of a listed number, and not of a longer one" {
+  with_server(() => {
+    moderate(["BLOCKWORD hate 88", "BLOCKWORD drugs 420"])
+    expect send("mod", "TRY 420 or 4200 or 4:20")
+      == "OK 2\nCOPY *** or 4200 or ****\nBY 1-3,16-19 BLOCKWORD drugs 420\n"
   })
 }
 
