@@ -59,7 +59,7 @@ alike, and one can look different once the settings or the word lists have chang
 |-|-|
 | `MOD token` | Sign in |
 | `BLOCK category word` | Block a word wherever it is. A word may be a phrase, and a category exists while it has words |
-| `BLOCKWORD category word` | Block it only as a word of its own. Either command switches a word that has the other kind in that category |
+| `BLOCKWORD category word` | Block it as a standalone entry, which counts only as a word of its own. Either command switches a word that has the other kind in that category |
 | `UNBLOCK category word` | Remove a word of either kind |
 | `ALLOW word`, `DISALLOW word` | Edit the innocent words, which may be phrases too |
 | `LIST` | Get `OK n`, and then the n commands that would build the lists again |
@@ -93,13 +93,13 @@ for each entry that would mask something if it were the only blocked one, with t
   capital, as in `cyka` for `сука` and `MOYNI` for `μουνί`. A different letter of their own alphabet
   never passes, so `вот` isn't `бот`, but accents are ignored, so `и` is `й`.
 - **Stretched letters,** as in `nooooob` and `cr@@p`. A first letter doesn't stretch into the next
-  word. Nor does the last letter of a word that's whole, even if the word doubles it, so `kill I`
-  keeps its `I`. A word that isn't whole yet goes on, as in `kil I`, and so does a longer entry.
+  word. Nor does the last letter of a word that's complete, even if the word doubles it, so `kill I`
+  keeps its `I`. A word that isn't complete yet goes on, as in `kil I`, and so does a longer entry.
 - **Spaces, punctuation and line breaks,** as in `n.o o b`, if the word starts where a word starts,
   and ends where one ends or before an ending such as `s` or `ing`, which may be stretched too, as
   in `n o o bsss`. Lines are never held back, so across lines it's the piece that finishes the word
   that's masked.
-- **An innocent word** only as a whole word, spelled as it's listed, in any case.
+- **An innocent word** only with nothing joined on, and spelled as it's listed, in any case.
 
 A `BLOCKWORD` word, or any word with gaps or line breaks, never starts at the end of a contraction.
 That's `'` or `’` directly after a letter or digit, then `s`, `t`, `d`, `m`, `ll`, `re` or `ve` in any
@@ -123,7 +123,7 @@ false alarm, `TRY` the line, and switch the entry that it names. A clean word th
 and an ending, as `assess` does, needs `ALLOW` with either kind.
 
 **For moderators: `ALLOW` doesn't always keep a word intact.** Where keeping an innocent word would
-show the whole of a blocked word that reaches outside it, the mask wins. With `dumbass` blocked and
+show every letter of a blocked word that reaches outside it, the mask wins. With `dumbass` blocked and
 `bass` allowed, `dum bass` arrives as `*** bass`. But once the line `dum` has gone out, the line
 `bass` arrives as `****`. The mask wins only for the categories of the word that reaches outside, and
 only those are explained to the sender. So a reader who shows `dumbass` but hides `ass` gets `bass`.
@@ -211,7 +211,7 @@ The known faults are among the limits above.
   end of a contraction.
 - A `BLOCKWORD` word is found where a `BLOCK` word would be, but only as a word of its own or before an
   ending. Switching an entry to `BLOCKWORD` never finds more, in an innocent word or anywhere else.
-- Every whole innocent word is protected from masking, and nothing else is. The one exception is where
+- Every innocent word with nothing joined on is protected from masking, and nothing else is. The one exception is where
   keeping it would leave every letter of a blocked word that reaches outside it. Then it loses its
   protection from that word's categories alone.
 - A message can finish a word that its sender's name began with two letters or more, or that their
@@ -222,7 +222,7 @@ These proofs rely on parts of the scan that are only tested:
 
 - which letters a character can pass for, in the alphabets that the lists use, and which characters are
   gaps or flags
-- what counts as a whole word and its last letter, and so that it doesn't take in the next word
+- what counts as a complete word and its last letter, and so that it doesn't take in the next word
 - what counts as part of a longer number, and so that a listed number doesn't mask one
 - what counts as a stretched letter, an ending, the end of a word or of a contraction, or a mere number
 - which of a word's letters would be left to read
@@ -308,7 +308,7 @@ Names, listed words and lines are checked as they're read, and refused if they b
 | lobbies, lists | The players and their outboxes, and the saved word lists |
 | lookalikes, glyphs | Reading characters as a person sees them |
 | scanning, innocence | Finding blocked and innocent words |
-| scan_whole_words | Ending a word that's whole at the next gap |
+| scan_complete_words | Ending a word that's complete at the next gap |
 | scan_rules | The rules that the scan is proved to follow |
 | trying, scan_entries, scan_entries_rules | `TRY`'s reply, what each entry finds by itself, and the proof of that |
 | masking, posts | Making each reader's copy |

@@ -1,5 +1,5 @@
-// Finds the listed innocent words in a line. They count only as whole words, spelled as they're
-// listed, because any leeway here would be a way to smuggle a blocked word past the masks.
+// Finds the listed innocent words in a line. They count only as they're listed, with nothing joined
+// on, because any leeway here would be a way to smuggle a blocked word past the masks.
 import unicode
 import ./glyphs { Glyph }
 import ./lists { Lists }
@@ -18,10 +18,10 @@ pub fn find(lists: Lists, typed: [Char], line: [Glyph]) -> Innocents {
   proved require glyphs.are_in_order(line, typed.size)
   claim result.is_listed.size == typed.size
 
-  // Nothing is protected but a whole word that's listed.
-  claim every span in result.spans { is_whole_entry(lists, typed, line, span) }
+  // Nothing is protected but a listed word with nothing joined on.
+  claim every span in result.spans { is_innocent_word(lists, typed, line, span) }
 
-  // Every whole word that's listed is protected, from end to end.
+  // Every such word is protected, from end to end.
   claim every first in 0..line.size { has_entries_from(result.spans, lists, typed, line, first) }
 
   var spans = List<Span>(), is_listed = List.filled(typed.size, false)
@@ -35,7 +35,7 @@ pub fn find(lists: Lists, typed: [Char], line: [Glyph]) -> Innocents {
   Innocents { spans, is_listed }
 }
 
-spec fn is_whole_entry(lists: Lists, typed: [Char], line: [Glyph], span: Span) -> Bool {
+spec fn is_innocent_word(lists: Lists, typed: [Char], line: [Glyph], span: Span) -> Bool {
   any first, glyph in line {
     rest = line[first..]
     glyph.from == span.from

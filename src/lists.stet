@@ -10,10 +10,10 @@ const max_words = 50_000  // For the blocked words, and again for the innocent o
 
 const other_alphabets: List<unicode.Script> = [:greek, :cyrillic]
 
-// Where a blocked word counts.
+// Where a blocked word counts. A standalone entry counts only as a word of its own.
 pub table Kind | command: Str {
   anywhere     | "BLOCK"
-  whole_word   | "BLOCKWORD"
+  standalone   | "BLOCKWORD"
 }
 
 // A list's keys say all that there is to say.
@@ -42,11 +42,11 @@ BlockedIndexes is store.Indexes<(Text, Text), Listed> {
 // Each word is kept as its `key_of`, and a blocked one comes after its category.
 pub type Lists {
   blocked: store.Table<(Text, Text), Listed, store.InMemory, BlockedIndexes> = store.Table(),
-  whole_words: store.Table<(Text, Text), Listed> = store.Table(),  // These are in `blocked` too.
+  standalone: store.Table<(Text, Text), Listed> = store.Table(),  // These are in `blocked` too.
   innocent: store.Table<Text, Listed> = store.Table(),
 }
 
-pub Lists is store.Tables
+pub Lists is store.Tables { standalone as "whole_words" }
 
 pub Lists is saved_state.Stored {
   fn rules(_before: Lists, _after: Lists, edit _tx: saved_state.Tx) {}
@@ -72,12 +72,12 @@ pub fn Lists.apply(edit self, list_edit: ListEdit) -> Refusal? {
     :block(category, word) =>
       @block(category, Word.of(key_of(word)) else return :bad_word, :anywhere)
     :block_word(category, word) =>
-      @block(category, Word.of(key_of(word)) else return :bad_word, :whole_word)
+      @block(category, Word.of(key_of(word)) else return :bad_word, :standalone)
     :allow(word) => @allow(Word.of(key_of(word)) else return :bad_word)
     :unblock(category, word) => {
       if not @blocked.has((category, key_of(word))) { return :not_listed }
       @blocked.remove((category, key_of(word)))
-      @whole_words.remove((category, key_of(word)))
+      @standalone.remove((category, key_of(word)))
       none
     }
     :disallow(word) => {
@@ -99,8 +99,8 @@ fn Lists.block(edit self, category: Category, key: Word, kind: Kind) -> Refusal?
 
   if kind == @kind_of((category, key)) { return none }
   match kind {
-    :anywhere => @whole_words.remove((category, key))
-    :whole_word => @whole_words.insert((category, key), Listed {})
+    :anywhere => @standalone.remove((category, key))
+    :standalone => @standalone.insert((category, key), Listed {})
   }
 
   none
@@ -130,7 +130,7 @@ pub fn Lists.categories(self) -> List<Text> {
 
 // A scan asks this of every word that it finds, so an empty table isn't searched.
 fn Lists.kind_of(self, key: (Text, Text)) -> Kind {
-  if @whole_words.size() > 0 and @whole_words.has(key) { :whole_word } else { :anywhere }
+  if @standalone.size() > 0 and @standalone.has(key) { :standalone } else { :anywhere }
 }
 
 fn Lists.entry_of(self, key: (Text, Text)) -> Entry {

@@ -37,7 +37,7 @@ test "a word has one kind in each category, and UNBLOCK removes either" {
   expect lists.as_commands() == ["BLOCK mean noob", "BLOCKWORD rude noob"]
 
   for category in ["mean", "rude"] { expect lists.apply(:unblock(category, "noob")) is none }
-  expect lists.categories() == [] and lists.whole_words.size() == 0
+  expect lists.categories() == [] and lists.standalone.size() == 0
 }
 
 test "a word is refused if it would be too long once it's in lower case" {

@@ -589,7 +589,7 @@ test "if everyone shows that word, nothing is withheld" {
   })
 }
 
-// ## Whole-word entries
+// ## Standalone entries
 
 // In the order of LIST.
 const mixed_lists: List<Str> = [
@@ -632,7 +632,7 @@ test "whatever fails, a word that's being switched has one kind, and a confirmed
   })
 }
 
-test "a whole-word entry isn't found inside another word" {
+test "a standalone entry isn't found inside another word" {
   line =
     each("classes passed the assist", "hellooo", "freeze", "cl@ss", "xXassXx", "ass99", "assess")
   with_server(() => {
@@ -641,7 +641,7 @@ test "a whole-word entry isn't found inside another word" {
   })
 }
 
-test "a whole-word entry is masked where it stands alone, however it's disguised" {
+test "a standalone entry is masked where it stands alone, however it's disguised" {
   (line, seen, what) = each(
     ("ass", "***", "swear 1-3"),
     ("@$$!", "***!", "swear 1-3"),
@@ -659,7 +659,7 @@ test "a whole-word entry is masked where it stands alone, however it's disguised
   })
 }
 
-test "an edit to a whole-word entry, or to what excuses it, applies to the next line" {
+test "an edit to a standalone entry, or to what excuses it, applies to the next line" {
   (command, line, wanted): (Str, Str, Text) = each(
     ("DISALLOW assess", "assess", "MSG bo ***ess\n" + withheld("swear 1-3")),
     ("BLOCK swear ASS", "class", "MSG bo cl***\n" + withheld("swear 3-5")),
@@ -671,7 +671,7 @@ test "an edit to a whole-word entry, or to what excuses it, applies to the next 
   })
 }
 
-test "a whole-word entry follows earlier lines and names" {
+test "a standalone entry follows earlier lines and names" {
   (name, lines, wanted): (Str, List<Str>, Text) = each(
     ("bo", ["as", "s"], "MSG bo as\nMSG bo *\n" + withheld_as_last_piece("swear 1-1")),
     ("bo", ["cl", "ass"], "MSG bo cl\nMSG bo ***\n" + withheld("swear 1-3")),
@@ -697,7 +697,7 @@ test "a word follows its own kind in each category" {
   })
 }
 
-test "a whole-word entry has the refusals of any blocked word" {
+test "a standalone entry has the refusals of any blocked word" {
   with_server(() => {
     moderate(mixed_lists)
     expect send("mod", "BLOCKWORD swear assess") == Refusal.conflict.line()
@@ -707,7 +707,7 @@ test "a whole-word entry has the refusals of any blocked word" {
   })
 }
 
-// ## After a word that's whole
+// ## After a word that's complete
 
 // Has a new player say each line of the text, and returns the lines as they arrive. The player has
 // to be told of just those that are masked.
@@ -730,7 +730,7 @@ const doubled_last_letters: List<Str> = [
   "BLOCK threat kill",
 ]
 
-test "a word that's whole doesn't take in the next word or line" {
+test "a word that's complete doesn't take in the next word or line" {
   (text, seen) = each(
     ("what the hell? I'm lagging", "what the ****? I'm lagging"),
     ("kill 1 more", "**** 1 more"),
@@ -760,7 +760,7 @@ test "nor does one that's innocent" {
   })
 }
 
-test "a word that isn't whole yet goes on past a gap, and so does a longer entry" {
+test "a word that isn't complete yet goes on past a gap, and so does a longer entry" {
   (text, seen) = each(
     ("kil I", "*** *"),
     ("kil lll", "*** ***"),

@@ -40,7 +40,11 @@ const pieces_with_flags: List<Text> = [
 ]
 
 fn Words.block_edit(self, category: Str, word: Str) -> ListEdit {
-  if @whole.has((category, word)) { :block_word(category, word) } else { :block(category, word) }
+  if @standalone.has((category, word)) {
+    :block_word(category, word)
+  } else {
+    :block(category, word)
+  }
 }
 
 fn lists_of(words: Words) -> Lists {
@@ -158,7 +162,8 @@ fn rest_of_word(signs: [Sign], from: Int) -> [Sign] {
 
 data Words {
   blocked: List<(Text, Text)> = [],
-  whole: List<(Text, Text)> = [],  // Those of the blocked that count only as words of their own.
+  // Those of the blocked that count only as words of their own.
+  standalone: List<(Text, Text)> = [],
   innocent: List<Text> = [],
 }
 
@@ -199,7 +204,7 @@ fn counts(
   from: Int,
   word: [Char],
   roles: [Role],
-  is_whole: Bool,
+  is_standalone: Bool,
 ) -> Bool {
   var has_non_digit = false
   for offset, role in roles {
@@ -211,7 +216,7 @@ fn counts(
   starts_word = not is_in_word(signs, from - 1) and not is_contraction_end(typed, signs, from)
   is_number = word.all(letter => letter.is_digit())
   (if is_number { is_number_by_itself(signs, from, roles) } else { has_non_digit })
-    and ((starts_word and ends_word) or not (is_whole or roles.has(:gap)))
+    and ((starts_word and ends_word) or not (is_standalone or roles.has(:gap)))
 }
 
 // A digit, or a point or a comma directly between two.
@@ -315,7 +320,7 @@ fn sightings_in(lines: [Line], name_size: Int = 0) -> List<Sighting> {
   innocents = innocent_places(words, typed, signs)
   var found = List<Sighting>()
   for (category, entry) in Set.of(lines.flat_map(line => line.words.blocked)) {
-    (word, is_whole) = (letters_of(entry), words.whole.has((category, entry)))
+    (word, is_standalone) = (letters_of(entry), words.standalone.has((category, entry)))
     for start in 0..signs.size {
       for roles in readings(signs, start, word, []) {
         end = start + roles.size
@@ -339,7 +344,8 @@ fn sightings_in(lines: [Line], name_size: Int = 0) -> List<Sighting> {
           overrules: has_every_letter(roles, is_left) and not is_excused,
         }
 
-        is_piece = last.from >= line_start and counts(typed, signs, start, word, roles, is_whole)
+        is_piece =
+          last.from >= line_start and counts(typed, signs, start, word, roles, is_standalone)
         found.push(Sighting {
           word,
           began_in_name: not in_name.is_empty(),
@@ -364,13 +370,13 @@ fn last_gaps(word: [Char], roles: [Role]) -> List<Int> {
   })
 }
 
-// Once a word is whole, what's past the next gap isn't more of its last letter. A word that a name
-// began is kept apart, since it mustn't uncover one that the lines spell out by themselves.
+// Once a word is complete, what's past the next gap isn't more of its last letter. A word that a
+// name began is kept apart, since it mustn't uncover one that the lines spell out by themselves.
 fn pieces_of(sightings: [Sighting]) -> List<Piece> {
-  var whole = Set<(List<Char>, Bool, Spot)>(), found = List<Piece>()
+  var complete = Set<(List<Char>, Bool, Spot)>(), found = List<Piece>()
   for it in sightings.sorted_by(sighting => -sighting.end.signs_left) {
-    if it.last_gaps.any(gap => whole.has((it.word, it.began_in_name, gap))) { continue }
-    if it.stands_alone { whole.add((it.word, it.began_in_name, it.end)) }
+    if it.last_gaps.any(gap => complete.has((it.word, it.began_in_name, gap))) { continue }
+    if it.stands_alone { complete.add((it.word, it.began_in_name, it.end)) }
     if it.piece is some(piece) { found.push(piece) }
   }
 
@@ -440,7 +446,7 @@ fn report_of(words: Words, text: Str) -> List<Text> {
   for (category, word) in words.blocked.sorted() {
     alone = Line { text, words: Words { ..words, blocked: [(category, word)] } }
     told = explanation_of(alone, pieces_in_last([alone]), category) else continue
-    command = if words.whole.has((category, word)) { "BLOCKWORD" } else { "BLOCK" }
+    command = if words.standalone.has((category, word)) { "BLOCKWORD" } else { "BLOCK" }
     lines.push("BY {told.words().list()[2]} {command} {category} {word}")
   }
 
@@ -555,7 +561,7 @@ fn draw_lines(edit rng: random.Rng, words: [Text]) -> List<Text> {
 }
 
 fn with_drawn_kinds(edit rng: random.Rng, words: Words) -> Words {
-  Words { ..words, whole: rng.sample(words.blocked, rng.between(0, words.blocked.size)) }
+  Words { ..words, standalone: rng.sample(words.blocked, rng.between(0, words.blocked.size)) }
 }
 
 // ## The tests
@@ -612,10 +618,10 @@ test "the model agrees on whatever is joined on to a split word" (seed: u64) {
   }
 }
 
-test "the model agrees on whatever is joined on to a whole-word entry" (seed: u64) {
+test "the model agrees on whatever is joined on to a standalone entry" (seed: u64) {
   var rng = random.new(seed)
   entries: List<(Text, Text)> = [("rude", "ab"), ("mean", "as"), ("mean", "sa"), ("rude", "s")]
-  words = Words { blocked: entries, whole: entries }
+  words = Words { blocked: entries, standalone: entries }
   for _ in 0..30 {
     var text = ""
     for _ in 0..rng.below(3) {
@@ -653,17 +659,17 @@ fn draw_edit(edit rng: random.Rng, word: Str, edit lists: Lists, edit words: Wor
     words.innocent.retain(entry => entry != word)
     expect lists.apply(:disallow(word)) is none
   } else if words.blocked.has((category, word)) and rng.chance(0.3) {
-    was_whole = words.whole.has((category, word))
-    words.whole.retain(entry => entry != (category, word))
-    if not was_whole { words.whole.push((category, word)) }
+    was_standalone = words.standalone.has((category, word))
+    words.standalone.retain(entry => entry != (category, word))
+    if not was_standalone { words.standalone.push((category, word)) }
     expect lists.apply(words.block_edit(category, word)) is none
   } else if words.blocked.has((category, word)) {
     words.blocked.retain(entry => entry != (category, word))
-    words.whole.retain(entry => entry != (category, word))
+    words.standalone.retain(entry => entry != (category, word))
     expect lists.apply(:unblock(category, word)) is none
   } else if words.blocked.any(entry => entry.1 == word) or rng.chance(0.6) {
     words.blocked.push((category, word))
-    if rng.chance(0.3) { words.whole.push((category, word)) }
+    if rng.chance(0.3) { words.standalone.push((category, word)) }
     expect lists.apply(words.block_edit(category, word)) is none
   } else {
     words.innocent.push(word)
@@ -737,7 +743,7 @@ test "however a word is disguised, its last line is masked and the rest is untou
 }
 
 // Nor does this one. It cuts a word into innocent pieces, and stretches letters into the gaps.
-test "innocent pieces never leave the whole of a blocked word to be read" (seed: u64) {
+test "innocent pieces never leave every letter of a blocked word to be read" (seed: u64) {
   var rng = random.new(seed)
   for _ in 0..20 {
     parts: List<Text> = pick(edit rng, [["ba", "sil"], ["b", "as", "il"], ["ba", "s", "il"]])
@@ -786,7 +792,7 @@ test "a word inside another is masked, however often each of its lookalikes is t
 }
 
 // These two don't go by the rules either. They compare the two kinds of entry with each other.
-test "making entries whole-word never masks a character that wasn't masked before" (seed: u64) {
+test "making entries standalone never masks a character that wasn't masked before" (seed: u64) {
   var rng = random.new(seed)
   for _ in 0..30 {
     chosen = Set.of(rng.sample(vocabulary, 6).map(word => entry_key(word))).keys()
@@ -814,7 +820,7 @@ test "a disguised word that stands alone is hidden alike by both kinds of entry"
     }
 
     text.add(pick(edit rng, ["", "s", "ing", "y"]) + pick(edit rng, ["", " ok", "!", "'s", "™"]))
-    sent = seen(Words { ..words, whole: words.blocked }, text, "neither")
+    sent = seen(Words { ..words, standalone: words.blocked }, text, "neither")
     expect (text, sent) == (text, seen(words, text, "neither"))
     expect (text, sent.has('*')) == (text, true)
   }

@@ -118,25 +118,33 @@ spec fn Input.reaches(self, from: Int, end: Int, attempt: Attempt) -> Bool {
 }
 
 // Whether these are the spellings that an attempt can't finish once it has crossed a gap at the
-// glyph `end`: those that it had spent, and those that are whole there.
+// glyph `end`: those that it had spent, and those that are complete there.
 spec fn Input.spends(self, attempt: Attempt, end: Size, spent: [Text]) -> Bool {
   decreases (end, 2)
 
   is_in_order(spent) and every word: Text {
     spent.has(word)
-      == (attempt.spent.has(word) or @has_whole(end, attempt.letters, attempt.began_in_name, word))
+      == (attempt.spent.has(word)
+        or @has_complete(end, attempt.letters, attempt.began_in_name, word))
   }
 }
 
 spec fn is_in_order(words: [Text]) -> Bool { words.strictly_sorted((a, b) => a < b) }
 
-// Whether the word is whole before a gap at the glyph `end`, and these letters lack only its last.
-spec fn Input.has_whole(self, end: Size, letters: Text, began_in_name: Bool, word: Text) -> Bool {
+// Whether the word is complete before a gap at the glyph `end`, and these letters lack only its
+// last.
+spec fn Input.has_complete(
+  self,
+  end: Size,
+  letters: Text,
+  began_in_name: Bool,
+  word: Text,
+) -> Bool {
   decreases (end, 1)
 
   is_gap_at(@line, end) and any attempt: Attempt {
     @reaches(Int.max_value(), end, attempt)
-      and attempt.is_whole(@lists, @line, end)
+      and attempt.is_complete(@lists, @line, end)
       and attempt.cuts_short(letters, began_in_name, word)
   }
 }
@@ -224,19 +232,19 @@ spec fn Input.overrules_just(self, findings: [Finding], done: Size) -> Bool {
 
 // ## From one glyph to the next
 
-spec fn WholeWords.has(self, letters: Text, began_in_name: Bool, word: Text) -> Bool {
+spec fn CompleteWords.has(self, letters: Text, began_in_name: Bool, word: Text) -> Bool {
   @by_attempt.get((letters, began_in_name)) is some(words) and words.has(word)
 }
 
-spec fn WholeWords.spends(self, attempt: Attempt, spent: [Text]) -> Bool {
+spec fn CompleteWords.spends(self, attempt: Attempt, spent: [Text]) -> Bool {
   is_in_order(spent) and every word: Text {
     spent.has(word)
       == (attempt.spent.has(word) or @has(attempt.letters, attempt.began_in_name, word))
   }
 }
 
-// Whether these are just the words that the attempts make whole before the glyph `end`.
-spec fn WholeWords.are_of(
+// Whether these are just the words that the attempts make complete before the glyph `end`.
+spec fn CompleteWords.are_of(
   self,
   attempts: Attempts,
   lists: Lists,
@@ -248,18 +256,19 @@ spec fn WholeWords.are_of(
       every word: Text {
         @has(letters, began_in_name, word)
           == (is_gap_at(line, end) and any attempt, _ in attempts.starts {
-            attempt.is_whole(lists, line, end) and attempt.cuts_short(letters, began_in_name, word)
+            attempt.is_complete(lists, line, end)
+              and attempt.cuts_short(letters, began_in_name, word)
           })
       }
     }
   }
 }
 
-proof fn spends_alike(input: Input, attempts: Attempts, end: Size, whole: WholeWords) {
-  require input.leads_to(attempts, end), whole.are_of(attempts, input.lists, input.line, end)
+proof fn spends_alike(input: Input, attempts: Attempts, end: Size, complete: CompleteWords) {
+  require input.leads_to(attempts, end), complete.are_of(attempts, input.lists, input.line, end)
   claim every was: Attempt {
     every now: Attempt {
-      whole.spends(was, now.spent) == input.spends(was, end, now.spent)
+      complete.spends(was, now.spent) == input.spends(was, end, now.spent)
     }
   }
 
@@ -270,8 +279,8 @@ proof fn spends_alike(input: Input, attempts: Attempts, end: Size, whole: WholeW
   prove every letters: Text {
     every began_in_name: Bool {
       every word: Text {
-        whole.has(letters, began_in_name, word)
-          == input.has_whole(end, letters, began_in_name, word)
+        complete.has(letters, began_in_name, word)
+          == input.has_complete(end, letters, began_in_name, word)
       }
     }
   }
@@ -410,7 +419,7 @@ proof fn reaches_from_later(input: Input, from: Int, later: Int, end: Size, atte
 // ## What a player can count on
 
 // A blocked word that's typed in one piece, in any lookalikes, is recognized whatever is around it,
-// or if it's a whole-word entry, wherever it stands as a word of its own. It starts at the glyph
+// or if it's a standalone entry, wherever it stands as a word of its own. It starts at the glyph
 // `first`, and `prefixes` spells it out, as in "", "a", "as" and "ass".
 pub proof fn a_word_in_one_piece_is_recognized(
   input: Input,
@@ -505,7 +514,7 @@ pub proof fn gaps_need_a_word_start(input: Input, from: Int, end: Size, attempt:
   }
 }
 
-// Whether these are the same line and lists, except that some entries of `narrow` are whole words.
+// Whether these are the same line and lists, except that some entries of `narrow` are standalone.
 spec fn is_narrowed(narrow: Input, wide: Input) -> Bool {
   identical(narrow, Input { ..wide, lists: narrow.lists }) and every letters: Text {
     entries = wide.lists.entries_of_spelling(letters)
@@ -517,7 +526,7 @@ spec fn is_narrowed(narrow: Input, wide: Input) -> Bool {
   }
 }
 
-// A whole-word entry finds nothing, and overrules no innocent word, where a BLOCK entry wouldn't.
+// A standalone entry finds nothing, and overrules no innocent word, where a BLOCK entry wouldn't.
 pub proof fn narrowing_finds_no_more(
   narrow: Input,
   wide: Input,
@@ -575,8 +584,8 @@ proof fn reaches_if_narrowed(narrow: Input, wide: Input, from: Int, end: Size, a
     prove every letters: Text {
       every began_in_name: Bool {
         every word: Text {
-          narrow.has_whole(end - 1, letters, began_in_name, word)
-            == wide.has_whole(end - 1, letters, began_in_name, word)
+          narrow.has_complete(end - 1, letters, began_in_name, word)
+            == wide.has_complete(end - 1, letters, began_in_name, word)
         }
       }
     }

@@ -2,7 +2,7 @@
 //
 // The scan keeps a set of attempts, each of which has read the start of some listed word. Every
 // glyph may begin an attempt, add a letter to one, stretch its last letter, or be a gap in it.
-part scan_entries, scan_entries_rules, scan_rules, scan_whole_words
+part scan_entries, scan_entries_rules, scan_rules, scan_complete_words
 
 import unicode
 import ./glyphs { Glyph }
@@ -12,7 +12,7 @@ import ./masking { Finding, Scanned, Settings, is_found_at }
 
 // A word that's typed in one piece counts wherever it is. One with gaps has to start where a word
 // starts and end where one ends, or "was sad" and "this hit" would be masked. Nor can it start at
-// the end of a contraction, or "he's hit" would be. A whole-word entry follows the rule for gaps
+// the end of a contraction, or "he's hit" would be. A standalone entry follows the rule for gaps
 // even if it has none.
 type Shape =
   | inside_word  // It began in the middle of a word, so it can't have gaps.
@@ -20,7 +20,8 @@ type Shape =
   | after_gap    // It has had no new letter since a gap, so it isn't finished.
   | split        // It has had a new letter since its last gap.
 
-// A split or whole word may also be followed by one of these, as in "n o o bs" or "n o o bsss".
+// A split word or a standalone entry may also be followed by one of these, as in "n o o bs" or "n o
+// o bsss".
 const endings: List<Text> = ["s", "es", "ed", "er", "ers", "ing", "in", "y"]
 
 // Which of an attempt's letters could still be read if it were masked, because they're in innocent
@@ -43,7 +44,7 @@ data Attempt {
   is_number: Bool,                // Whether it has read nothing but digits.
   is_other_number: Bool = false,  // Whether it spells just digits, but of a longer number.
   cover: Cover,
-  spent: List<Text> = [],  // Spellings that it can't finish, since they were whole before a gap.
+  spent: List<Text> = [],  // Spellings that it can't finish, since they were complete before a gap.
   began_in_name: Bool = false,
 }
 
@@ -102,8 +103,8 @@ pub fn scan(lists: Lists, text: Str, earlier: Fragments = Fragments()) -> (Scann
   // Each word that the rules recognize is found, and nothing else is.
   claim input.has_just(result.0.found(), input.line.size)
 
-  // An innocent word is protected from each category, unless it would show the whole of one of that
-  // category's words.
+  // An innocent word is protected from each category, unless it would show every letter of one of
+  // that category's words.
   claim result.0.innocent() == listed.is_listed
   claim input.overrules_just(result.0.overruling(), input.line.size)
 
@@ -149,9 +150,9 @@ pub fn scan(lists: Lists, text: Str, earlier: Fragments = Fragments()) -> (Scann
   }
 
   proof overrules_are_found(input, overrules, findings)
-  whole = attempts.whole_words(lists, line, line.size)
-  proof spends_alike(input, attempts, line.size, whole)
-  (Scanned(typed, findings, innocents.is_listed, overrules), attempts.unfinished(whole))
+  complete = attempts.complete_words(lists, line, line.size)
+  proof spends_alike(input, attempts, line.size, complete)
+  (Scanned(typed, findings, innocents.is_listed, overrules), attempts.unfinished(complete))
 }
 
 fn Fragments.resume(self) -> Attempts {
@@ -167,14 +168,14 @@ fn Fragments.resume(self) -> Attempts {
   attempts
 }
 
-fn Attempts.unfinished(self, whole: WholeWords) -> Fragments {
+fn Attempts.unfinished(self, complete: CompleteWords) -> Fragments {
   claim every next: Attempt {
     result.attempts.has(next) == any attempt, _ in @starts {
-      is_carried(attempt, next) and whole.spends(attempt, next.spent)
+      is_carried(attempt, next) and complete.spends(attempt, next.spent)
     }
   }
 
-  Fragments { attempts: Set.of(@starts.filter_map((attempt, _) => attempt.after_line(whole))) }
+  Fragments { attempts: Set.of(@starts.filter_map((attempt, _) => attempt.after_line(complete))) }
 }
 
 fn Attempts.has_split(self) -> Bool { @starts.any((attempt, _) => attempt.shape is :split) }
@@ -241,9 +242,9 @@ fn Attempts.after_glyph_at(
 
   starts_word = glyphs.starts_word(line, at)
   can_have_gaps = starts_word and not glyphs.starts_contraction_end(typed, line, at)
-  whole = @whole_words(lists, line, at)
-  proof spends_alike(input, self, at, whole)
-  @after(lists, line[at], starts_word, can_have_gaps, innocents.has(line[at]), whole)
+  complete = @complete_words(lists, line, at)
+  proof spends_alike(input, self, at, complete)
+  @after(lists, line[at], starts_word, can_have_gaps, innocents.has(line[at]), complete)
 }
 
 // `can_have_gaps` is about a word that begins at this glyph.
@@ -254,7 +255,7 @@ fn Attempts.after(
   starts_word: Bool,
   can_have_gaps: Bool,
   is_innocent: Bool,
-  whole: WholeWords,
+  complete: CompleteWords,
 ) -> Attempts {
   // No way to read the glyph is dropped, and none is made up.
   claim every now: Attempt {
@@ -269,7 +270,7 @@ fn Attempts.after(
               glyph,
               starts_word,
               is_innocent,
-              whole.spends(was, now.spent),
+              complete.spends(was, now.spent),
               now,
             )
         })
@@ -300,7 +301,7 @@ fn Attempts.after(
                 glyph,
                 starts_word,
                 is_innocent,
-                whole.spends(was, now.spent),
+                complete.spends(was, now.spent),
                 now,
               )
           })
@@ -308,7 +309,8 @@ fn Attempts.after(
     }
 
     next.add_extensions(lists, attempt, glyph, is_innocent, start)
-    if glyph.kind is :symbol and attempt.after_gap(whole, glyph.continues_number) is some(waiting) {
+    if glyph.kind is :symbol
+        and attempt.after_gap(complete, glyph.continues_number) is some(waiting) {
       next.add(waiting, start)
     }
 
@@ -362,15 +364,15 @@ fn Attempts.add_extensions(
 }
 
 // The point in 6.9 is a gap in a word, but not in a number.
-fn Attempt.after_gap(self, whole: WholeWords, is_in_number: Bool = false) -> Attempt? {
+fn Attempt.after_gap(self, complete: CompleteWords, is_in_number: Bool = false) -> Attempt? {
   if @shape is :inside_word { return none }
   is_other_number = @is_other_number or (is_in_number and is_digits(@letters))
-  Attempt { ..self, shape: :after_gap, is_other_number, spent: whole.spent_by(self) }
+  Attempt { ..self, shape: :after_gap, is_other_number, spent: complete.spent_by(self) }
 }
 
 // Nothing more can be masked in a line that has gone out.
-fn Attempt.after_line(self, whole: WholeWords) -> Attempt? {
-  Attempt { ..(try @after_gap(whole)), cover: :every_letter }
+fn Attempt.after_line(self, complete: CompleteWords) -> Attempt? {
+  Attempt { ..(try @after_gap(complete)), cover: :every_letter }
 }
 
 // A first letter doesn't stretch into the next word, so "rock n noob" keeps its "n".
@@ -395,9 +397,9 @@ fn Attempt.finished_entries(
 
   // Any entry counts as a word of its own. Elsewhere, just a BLOCK entry in one piece does.
   claim every entry: Entry {
-    is_own_word =
+    stands_alone =
       (@shape is :split and can_end_split) or (@shape is :unbroken and can_end_word(line, end))
-    counts = is_own_word or (entry.kind is :anywhere and @shape is :inside_word | :unbroken)
+    counts = stands_alone or (entry.kind is :anywhere and @shape is :inside_word | :unbroken)
     result.has(entry)
       == (counts and @can_be_entry(line, end) and lists.entries_of_spelling(@letters).has(entry))
   }
@@ -411,7 +413,7 @@ fn Attempt.finished_entries(
   if not can_end or not @can_be_entry(line, end) { return [] }
 
   var entries = lists.entries_of_spelling(@letters)
-  if entries.any(entry => entry.kind is :whole_word) {
+  if entries.any(entry => entry.kind is :standalone) {
     stands_alone = @shape is :split or (@shape is :unbroken and can_end_word(line, end))
     if not stands_alone { entries.retain(entry => entry.kind is :anywhere) }
   }
@@ -436,7 +438,7 @@ fn is_digits(letters: Str) -> Bool {
   true
 }
 
-// Whether a word with gaps, or a whole-word entry, can end just before the glyph at `end`.
+// Whether a word with gaps, or a standalone entry, can end just before the glyph at `end`.
 fn can_end_word(line: [Glyph], end: Size) -> Bool {
   // It ends only where a word ends, or before an ending.
   claim result

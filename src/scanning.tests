@@ -220,7 +220,7 @@ test "entries that are spelled alike each follow their own kind" {
   expect scanned.text_for(settings) == "xshutupx ******"
 }
 
-test "a whole-word entry doesn't start at the end of a contraction, even with no gaps" {
+test "a standalone entry doesn't start at the end of a contraction, even with no gaps" {
   lists = lists_of(["BLOCKWORD rude shit", "BLOCKWORD rude re"])
   expect scan(lists, "he's#it we're he'shit re").0.text_for(Settings())
     == "he's#it we're he'**** **"

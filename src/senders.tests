@@ -196,7 +196,7 @@ test "a word that starts earlier can run through the end of a contraction" {
   expect seen_blocking("lice", "I'll ice it, we'll ice it") == "**** *** it, we'll ice it"
 }
 
-// ## After a word that's whole
+// ## After a word that's complete
 
 table lookalikes_of(letter: Char) -> Text {
   'a'  => "aA4@"
@@ -213,8 +213,9 @@ fn draw_lookalike(edit rng: random.Rng, letter: Char) -> Text {
   "{forms[rng.below(forms.size)]}"
 }
 
-// This doesn't go by the rules. It types a whole word, and then its last letter as the next word.
-test "however a whole word is disguised, what follows a gap isn't more of its last letter" (
+// This doesn't go by the rules. It types a complete word, and then its last letter as the next
+// word.
+test "however a complete word is disguised, what follows a gap isn't more of its last letter" (
   seed: u64,
 ) {
   var rng = random.new(seed)
@@ -238,14 +239,14 @@ test "however a whole word is disguised, what follows a gap isn't more of its la
   }
 }
 
-test "symbols in a whole word don't leave it an i and an l short" {
+test "symbols in a complete word don't leave it an i and an l short" {
   expect seen_blocking("fail", "fa!| 1 I") == "**** 1 I"
 }
 
-test "a word can still begin with the last letter of one that's whole" {
+test "a word can still begin with the last letter of one that's complete" {
   expect seen_blocking("tit", "t i t i t") == "* * * * *"
 }
 
-test "a word that a name makes whole doesn't cut short one that the lines spell out" {
+test "a word that a name makes complete doesn't cut short one that the lines spell out" {
   expect seen(["a", "$ ss"], name: each("kit", "kit_as")) == ["a", "* **"]
 }

@@ -1,41 +1,41 @@
-// Keeps a word that's whole from taking in what's past the next gap as more of its last letter.
+// Keeps a word that's complete from taking in what's past the next gap as more of its last letter.
 //
 // "kill" is also "kil" or "ki" with a stretched letter, and those attempts would go on to finish it
 // again in "kill I". They can't just be dropped, since they may be on their way to another word. So
 // as they cross the gap, they note that this one is spent.
 part of scanning
 
-// The spellings that are whole just before a gap. Each is kept under the letters of any attempt
-// that lacks only its last letter, and under whether it began in a name. So what a name makes whole
-// never cuts short a word that the lines spell out by themselves.
-type WholeWords { by_attempt: Map<(Text, Bool), List<Text>> = Map() }
+// The spellings that are complete just before a gap. Each is kept under the letters of any attempt
+// that lacks only its last letter, and under whether it began in a name. So what a name makes
+// complete never cuts short a word that the lines spell out by themselves.
+type CompleteWords { by_attempt: Map<(Text, Bool), List<Text>> = Map() }
 
 // There are none unless the glyph `end` is a symbol, or is past the end of the line.
-fn Attempts.whole_words(self, lists: Lists, line: [Glyph], end: Size) -> WholeWords {
+fn Attempts.complete_words(self, lists: Lists, line: [Glyph], end: Size) -> CompleteWords {
   claim result.are_of(self, lists, line, end)
 
-  var whole = WholeWords {}
-  if not glyphs.is_word_end(line, end) { return whole }
+  var complete = CompleteWords {}
+  if not glyphs.is_word_end(line, end) { return complete }
   for attempt, _ in @starts {
     invariant every letters: Text {
       every began_in_name: Bool {
         every word: Text {
-          whole.has(letters, began_in_name, word) == any done, _ in @starts {
+          complete.has(letters, began_in_name, word) == any done, _ in @starts {
             not _rest.has(done)
-              and done.is_whole(lists, line, end)
+              and done.is_complete(lists, line, end)
               and done.cuts_short(letters, began_in_name, word)
           }
         }
       }
     }
 
-    if attempt.is_whole(lists, line, end) { whole.add(attempt) }
+    if attempt.is_complete(lists, line, end) { complete.add(attempt) }
   }
 
-  whole
+  complete
 }
 
-fn WholeWords.add(edit self, attempt: Attempt) {
+fn CompleteWords.add(edit self, attempt: Attempt) {
   claim every letters: Text {
     every began_in_name: Bool {
       every word: Text {
@@ -65,7 +65,7 @@ fn WholeWords.add(edit self, attempt: Attempt) {
 }
 
 // Whether it's a word of its own if a gap comes next, whichever kind of entry it is.
-fn Attempt.is_whole(self, lists: Lists, line: [Glyph], end: Size) -> Bool {
+fn Attempt.is_complete(self, lists: Lists, line: [Glyph], end: Size) -> Bool {
   @shape is :unbroken | :split and @can_be_entry(line, end) and lists.has_spelling(@letters)
 }
 
@@ -87,7 +87,7 @@ expect without_last_letter("fail") == ["fai", "fa"]
 
 // What an attempt has spent once it has crossed the gap. These are in order, with no repeats, so
 // that attempts with the same future are equal.
-fn WholeWords.spent_by(self, attempt: Attempt) -> List<Text> {
+fn CompleteWords.spent_by(self, attempt: Attempt) -> List<Text> {
   claim every other: List<Text> { @spends(attempt, other) == (other == result) }
 
   var spent = copy attempt.spent
