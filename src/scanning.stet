@@ -2,7 +2,7 @@
 //
 // The scan keeps a set of attempts, each of which has read the start of some listed word. Every
 // glyph may begin an attempt, add a letter to one, stretch its last letter, or be a gap in it.
-part scan_entries, scan_entries_rules, scan_rules, scan_complete_words
+part scan_complete_words, scan_entries, scan_entries_rules, scan_numbers, scan_rules
 
 import unicode
 import ./glyphs { Glyph }
@@ -41,8 +41,7 @@ fn Cover.with_repeat(self, is_innocent: Bool) -> Cover {
 data Attempt {
   letters: Text,  // The spelling so far, without repeats that were only stretching.
   shape: Shape,
-  is_number: Bool,                // Whether it has read nothing but digits.
-  is_other_number: Bool = false,  // Whether it spells just digits, but of a longer number.
+  digits: Digits,
   cover: Cover,
   spent: List<Text> = [],  // Spellings that it can't finish, since they were complete before a gap.
   began_in_name: Bool = false,
@@ -281,8 +280,7 @@ fn Attempts.after(
   fresh = Attempt {
     letters: "",
     shape: if can_have_gaps { :unbroken } else { :inside_word },
-    is_number: true,
-    is_other_number: glyph.continues_number,
+    digits: Digits.before(glyph),
     cover: :every_letter,
   }
 
@@ -309,16 +307,15 @@ fn Attempts.after(
     }
 
     next.add_extensions(lists, attempt, glyph, is_innocent, start)
-    if glyph.kind is :symbol
-        and attempt.after_gap(complete, glyph.continues_number) is some(waiting) {
-      next.add(waiting, start)
+    if glyph.kind is :symbol and attempt.after_gap(complete) is some(waiting) {
+      digits = attempt.digits.with_gap(glyph, attempt.letters)
+      next.add(Attempt { ..waiting, digits }, start)
     }
 
     if attempt.is_stretched_by(glyph, starts_word) {
-      is_number = attempt.is_number and glyph.kind is :digit
-      is_other_number = is_digits(attempt.letters)  // The digits of a number don't stretch.
+      digits = attempt.digits.with_repeat(glyph, attempt.letters)
       cover = attempt.cover.with_repeat(is_innocent)
-      next.add(Attempt { ..attempt, is_number, is_other_number, cover }, start)
+      next.add(Attempt { ..attempt, digits, cover }, start)
     }
   }
 
@@ -343,7 +340,6 @@ fn Attempts.add_extensions(
   }
 
   shape: Shape = if attempt.shape is :after_gap { :split } else { attempt.shape }
-  is_number = attempt.is_number and glyph.kind is :digit
   cover = attempt.cover.with_new_letter(is_innocent)
   for done, reading in glyph.readings {
     invariant every next: Attempt {
@@ -357,17 +353,15 @@ fn Attempts.add_extensions(
     letters: Text = "{attempt.letters}{reading}"
     if lists.has_spelling_that_starts(letters) {
       spent = attempt.spent_that_start(letters)
-      is_other_number = attempt.is_other_number and is_digits(letters)
-      @add(Attempt { ..attempt, letters, shape, is_number, is_other_number, cover, spent }, start)
+      digits = attempt.digits.with_new_letter(glyph, letters)
+      @add(Attempt { ..attempt, letters, shape, digits, cover, spent }, start)
     }
   }
 }
 
-// The point in 6.9 is a gap in a word, but not in a number.
-fn Attempt.after_gap(self, complete: CompleteWords, is_in_number: Bool = false) -> Attempt? {
+fn Attempt.after_gap(self, complete: CompleteWords) -> Attempt? {
   if @shape is :inside_word { return none }
-  is_other_number = @is_other_number or (is_in_number and is_digits(@letters))
-  Attempt { ..self, shape: :after_gap, is_other_number, spent: complete.spent_by(self) }
+  Attempt { ..self, shape: :after_gap, spent: complete.spent_by(self) }
 }
 
 // Nothing more can be masked in a line that has gone out.
@@ -423,19 +417,7 @@ fn Attempt.finished_entries(
 
 // Whether what it has read before the glyph `end` would count, if its letters were an entry's.
 fn Attempt.can_be_entry(self, line: [Glyph], end: Size) -> Bool {
-  if @spent.has(@letters) { return false }
-
-  // A score of 455 is only a number, unless the moderators have listed that very number.
-  if not is_digits(@letters) { return not @is_number }
-  not @is_other_number and line.get(end)?.continues_number != true
-}
-
-fn is_digits(letters: Str) -> Bool {
-  for letter in letters.chars {
-    if not unicode.is_digit(letter) { return false }
-  }
-
-  true
+  not @spent.has(@letters) and @digits.allow_entry(@letters, line, end)
 }
 
 // Whether a word with gaps, or a standalone entry, can end just before the glyph at `end`.
