@@ -11,25 +11,25 @@ part of scanning
 type CompleteWords { by_attempt: Map<(Text, Bool), List<Text>> = Map() }
 
 // There are none unless the glyph `end` is a symbol, or is past the end of the line.
-fn Attempts.complete_words(self, lists: Lists, line: [Glyph], end: Size) -> CompleteWords {
-  claim result.are_of(self, lists, line, end)
+fn Attempts.complete_words(self, input: Input, end: Size) -> CompleteWords {
+  claim result.are_of(self, input, end)
 
   var complete = CompleteWords {}
-  if not glyphs.is_word_end(line, end) { return complete }
+  if not glyphs.is_word_end(input.line, end) { return complete }
   for attempt, _ in @starts {
     invariant every letters: Text {
       every began_in_name: Bool {
         every word: Text {
           complete.has(letters, began_in_name, word) == any done, _ in @starts {
             not _rest.has(done)
-              and done.is_complete(lists, line, end)
+              and done.is_complete(input, end)
               and done.cuts_short(letters, began_in_name, word)
           }
         }
       }
     }
 
-    if attempt.is_complete(lists, line, end) { complete.add(attempt) }
+    if attempt.is_complete(input, end) { complete.add(attempt) }
   }
 
   complete
@@ -65,8 +65,10 @@ fn CompleteWords.add(edit self, attempt: Attempt) {
 }
 
 // Whether it's a word of its own if a gap comes next, whichever kind of entry it is.
-fn Attempt.is_complete(self, lists: Lists, line: [Glyph], end: Size) -> Bool {
-  @shape is :unbroken | :split and @can_be_entry(line, end) and lists.has_spelling(@letters)
+fn Attempt.is_complete(self, input: Input, end: Size) -> Bool {
+  @shape is :unbroken | :split
+    and @can_be_entry(input.line, end)
+    and input.lists.has_spelling(@letters)
 }
 
 // The spelling with one or more of the copies of its last letter left off. An i and an l count as

@@ -13,11 +13,9 @@ pub fn scan_by_entry(lists: Lists, text: Str) -> (Text, List<(Entry, List<Findin
   }
 
   (scanned, _) = scan(lists, text)
-  typed = text.char_list()
-  line = lists.glyphs_of(typed)
-  innocents = innocence.find(lists, typed, line)
-  all_found = find_by_entry(lists, typed, line, innocents)
-  spec input = Input { lists, typed, line, listed: innocents, earlier: Fragments() }
+  nothing_earlier = Fragments()
+  input = Input(lists, text, nothing_earlier)
+  all_found = find_by_entry(input)
   prove every at: Size {
     if scanned.masks(at) {
       any _, found in all_found.by_entry { found.masks(input, at) }
@@ -34,7 +32,8 @@ pub fn scan_by_entry(lists: Lists, text: Str) -> (Text, List<(Entry, List<Findin
       }
     }
 
-    alone = Scanned(copy typed, found.findings, copy innocents.is_listed, found.overrules)
+    alone =
+      Scanned(copy input.typed, found.findings, copy input.innocents.is_listed, found.overrules)
     withheld = alone.withheld_from([Settings()])
     proof masking.withholds_what_it_masks(alone)
     if not withheld.is_empty() { by_entry.push((entry, withheld)) }
@@ -83,21 +82,23 @@ fn AllFound.add(edit self, entries: [Entry], start: Int, to: Size, does_overrule
   }
 }
 
-fn find_by_entry(lists: Lists, typed: [Char], line: [Glyph], innocents: Innocents) -> AllFound {
-  spec input = Input { lists, typed, line, listed: innocents, earlier: Fragments() }
-  proved require glyphs.are_in_order(line, typed.size), innocents.is_listed.size == typed.size
-  claim result.has_all(input, line.size)
+fn find_by_entry(input: Input) -> AllFound {
+  proved require glyphs.are_in_order(input.line, input.typed.size)
+  proved require input.innocents.is_listed.size == input.typed.size,
+    input.earlier.attempts.is_empty()
+  claim result.has_all(input, input.line.size)
 
+  line = input.line
   var attempts = Attempts {}, found = AllFound {}
   for at in 0..line.size {
     // The claim above holds of the glyphs so far.
     invariant input.leads_to(attempts, at) and found.has_all(input, at)
     invariant if at == 0 { found.by_entry.is_empty() } else { found.ends_by(line[at - 1].to) }
 
-    attempts = attempts.after_glyph_at(at, lists, typed, line, innocents, proof_only(Fragments()))
+    attempts = attempts.after_glyph_at(input, at)
 
     spec before = found
-    found.add_finished(attempts, at, lists, line, innocents)
+    found.add_finished(attempts, input, at)
     proof gains_all(input, attempts, at, before, found)
   }
 
@@ -105,37 +106,35 @@ fn find_by_entry(lists: Lists, typed: [Char], line: [Glyph], innocents: Innocent
 }
 
 // Adds the words that end with the glyph `last`.
-fn AllFound.add_finished(
-  edit self,
-  attempts: Attempts,
-  last: Size,
-  lists: Lists,
-  line: [Glyph],
-  innocents: Innocents,
-) {
-  proved require last < line.size and @ends_by(line[last].to)
-  claim @ends_by(line[last].to) and @keeps(old self)
+fn AllFound.add_finished(edit self, attempts: Attempts, input: Input, last: Size) {
+  proved require last < input.line.size and @ends_by(input.line[last].to)
+  claim @ends_by(input.line[last].to) and @keeps(old self)
   claim every attempt, start in attempts.starts {
-    entries = attempt.finished_entries(lists, line, last + 1, can_end_word(line, last + 1))
-    @has_words(entries, start, line[last].to, attempt.overrules(innocents, start, line[last].to))
+    entries = attempt.finished_entries(input, last + 1, can_end_word(input.line, last + 1))
+    @has_words(
+      entries,
+      start,
+      input.line[last].to,
+      attempt.overrules(input.innocents, start, input.line[last].to),
+    )
   }
 
-  to = line[last].to
-  can_end_split = attempts.has_split() and can_end_word(line, last + 1)
+  to = input.line[last].to
+  can_end_split = attempts.has_split() and can_end_word(input.line, last + 1)
   for attempt, start in attempts.starts {
     invariant @ends_by(to) and @keeps(old self)
     invariant every done, began in attempts.starts {
-      entries = done.finished_entries(lists, line, last + 1, can_end_split)
-      _rest.has(done) or @has_words(entries, began, to, done.overrules(innocents, began, to))
+      entries = done.finished_entries(input, last + 1, can_end_split)
+      _rest.has(done) or @has_words(entries, began, to, done.overrules(input.innocents, began, to))
     }
 
-    entries = attempt.finished_entries(lists, line, last + 1, can_end_split)
-    @add(entries, start, to, attempt.overrules(innocents, start, to))
+    entries = attempt.finished_entries(input, last + 1, can_end_split)
+    @add(entries, start, to, attempt.overrules(input.innocents, start, to))
   }
 
   prove every attempt, _ in attempts.starts {
-    attempt.finished_entries(lists, line, last + 1, can_end_split)
-      == attempt.finished_entries(lists, line, last + 1, can_end_word(line, last + 1))
+    attempt.finished_entries(input, last + 1, can_end_split)
+      == attempt.finished_entries(input, last + 1, can_end_word(input.line, last + 1))
   }
 }
 

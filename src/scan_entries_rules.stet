@@ -64,7 +64,7 @@ spec fn AllFound.has_all(self, input: Input, done: Size) -> Bool {
 }
 
 spec fn Found.masks(self, input: Input, at: Int) -> Bool {
-  masking.is_masked_at(input.typed, @findings, input.listed.is_listed, @overrules, at)
+  masking.is_masked_at(input.typed, @findings, input.innocents.is_listed, @overrules, at)
 }
 
 proof fn gains_all(
@@ -84,7 +84,7 @@ proof fn gains_all(
       input.finished_by(attempt, done + 1),
       start,
       to,
-      attempt.overrules(input.listed, start, to),
+      attempt.overrules(input.innocents, start, to),
     )
   }
 
@@ -110,7 +110,7 @@ proof fn is_masked_alone(input: Input, scanned: Scanned, all_found: AllFound, at
   require masking.is_masked_at(
     input.typed,
     scanned.found(),
-    input.listed.is_listed,
+    input.innocents.is_listed,
     scanned.overruling(),
     at,
   )

@@ -47,6 +47,40 @@ data Attempt {
   began_in_name: Bool = false,
 }
 
+// What a scan reads. The `line` is the glyphs of what was `typed`, and it follows `earlier`.
+data Input {
+  lists: read Lists,
+  typed: List<Char>,
+  line: List<Glyph>,
+  innocents: Innocents,
+  earlier: read Fragments,
+}
+
+fn Input.new(lists: Lists, text: Str, earlier: Fragments) -> Input {
+  typed = text.char_list()
+  line = lists.glyphs_of(typed)
+  innocents = innocence.find(lists, typed, line)
+  Input { lists, typed, line, innocents, earlier }
+}
+
+// One glyph, and what the rest of its line says of it.
+data Step {
+  glyph: read Glyph,
+  starts_word: Bool,
+  can_have_gaps: Bool,  // This is about a blocked word that begins here.
+  is_innocent: Bool,
+}
+
+fn Input.step_at(self, at: Size) -> Step {
+  starts_word = glyphs.starts_word(@line, at)
+  Step {
+    glyph: @line[at],
+    starts_word,
+    can_have_gaps: starts_word and not glyphs.starts_contraction_end(@typed, @line, at),
+    is_innocent: @innocents.has(@line[at]),
+  }
+}
+
 const before_this_line = -1
 
 // Equal attempts have the same future, so they're kept as one, with the earliest character that any
@@ -94,9 +128,7 @@ pub fn Fragments.of_name(self) -> Fragments {
 // Scans text that follows `earlier`, with a gap between them. A word that it finishes is found from
 // its first character.
 pub fn scan(lists: Lists, text: Str, earlier: Fragments = Fragments()) -> (Scanned, Fragments) {
-  spec chars = text.char_list()
-  spec listed = innocence.find(lists, chars, lists.glyphs_of(chars))
-  spec input = Input { lists, typed: chars, line: lists.glyphs_of(chars), listed, earlier }
+  spec input = input_of(lists, text, earlier)
   claim result.0.is_of(text)
 
   // Each word that the rules recognize is found, and nothing else is.
@@ -104,7 +136,7 @@ pub fn scan(lists: Lists, text: Str, earlier: Fragments = Fragments()) -> (Scann
 
   // An innocent word is protected from each category, unless it would show every letter of one of
   // that category's words.
-  claim result.0.innocent() == listed.is_listed
+  claim result.0.innocent() == input.innocents.is_listed
   claim input.overrules_just(result.0.overruling(), input.line.size)
 
   // Each unfinished word that may have a gap is carried over, and nothing else is.
@@ -116,9 +148,8 @@ pub fn scan(lists: Lists, text: Str, earlier: Fragments = Fragments()) -> (Scann
     }
   }
 
-  typed = text.char_list()
-  line = lists.glyphs_of(typed)
-  innocents = innocence.find(lists, typed, line)
+  given = Input(lists, text, earlier)
+  (line, innocents) = (given.line[..], given.innocents)
   var attempts = earlier.resume(), findings = List<Finding>(), overrules = List<Finding>()
   for at, glyph in line {
     // The claims above hold of the glyphs so far.
@@ -127,11 +158,11 @@ pub fn scan(lists: Lists, text: Str, earlier: Fragments = Fragments()) -> (Scann
     invariant every found in findings { at > 0 and found.to <= line[at - 1].to }
     invariant every found in overrules { at > 0 and found.to <= line[at - 1].to }
 
-    attempts = attempts.after_glyph_at(at, lists, typed, line, innocents, proof_only(earlier))
+    attempts = attempts.after_glyph_at(given, at)
 
     // A stretched ending can be as long as the line, so it's read once, and only if that matters.
     can_end_split = attempts.has_split() and can_end_word(line, at + 1)
-    words = attempts.finished(lists, line, at + 1, can_end_split)
+    words = attempts.finished(given, at + 1, can_end_split)
     proof finishes_just(input, attempts, at + 1, can_end_split, false, words)
     spec found_before = findings
     add_findings(edit findings, words, glyph.to)
@@ -140,7 +171,7 @@ pub fn scan(lists: Lists, text: Str, earlier: Fragments = Fragments()) -> (Scann
     // An innocent word also stays intact when it's a piece of a longer blocked one. The exception
     // is one that would have every letter left to read, as when "dum" is followed by the line
     // "bass".
-    covered = attempts.finished(lists, line, at + 1, can_end_split, only_covered: true)
+    covered = attempts.finished(given, at + 1, can_end_split, only_covered: true)
     proof finishes_just(input, attempts, at + 1, can_end_split, true, covered)
     unexcused = covered.filter(word => not innocents.excuses(word.1, glyph.to))
     spec overrules_before = overrules
@@ -149,9 +180,9 @@ pub fn scan(lists: Lists, text: Str, earlier: Fragments = Fragments()) -> (Scann
   }
 
   proof overrules_are_found(input, overrules, findings)
-  complete = attempts.complete_words(lists, line, line.size)
+  complete = attempts.complete_words(given, line.size)
   proof spends_alike(input, attempts, line.size, complete)
-  (Scanned(typed, findings, innocents.is_listed, overrules), attempts.unfinished(complete))
+  (Scanned(given.typed, findings, innocents.is_listed, overrules), attempts.unfinished(complete))
 }
 
 fn Fragments.resume(self) -> Attempts {
@@ -183,13 +214,12 @@ fn Attempts.has_split(self) -> Bool { @starts.any((attempt, _) => attempt.shape 
 // covered.
 fn Attempts.finished(
   self,
-  lists: Lists,
-  line: [Glyph],
+  input: Input,
   end: Size,
   can_end_split: Bool,
   only_covered: Bool = false,
 ) -> List<(Text, Int)> {
-  claim @finish_as(result, lists, line, end, can_end_split, only_covered)
+  claim @finish_as(result, input, end, can_end_split, only_covered)
 
   var words = List<(Text, Int)>()
   for attempt, start in @starts {
@@ -199,13 +229,13 @@ fn Attempts.finished(
           not _rest.has(done)
             and began <= from
             and (done.cover is :every_letter or not only_covered)
-            and has_category(done.finished_entries(lists, line, end, can_end_split), category)
+            and has_category(done.finished_entries(input, end, can_end_split), category)
         }
       }
     }
 
     if only_covered and attempt.cover is not :every_letter { continue }
-    entries = attempt.finished_entries(lists, line, end, can_end_split)
+    entries = attempt.finished_entries(input, end, can_end_split)
     words.append(entries.map(entry => (entry.category, start)))
   }
 
@@ -226,95 +256,59 @@ fn finding_of(category: Str, start: Int, to: Size) -> Finding {
   Finding { category, from: if began_earlier { 0 } else { start }, to, began_earlier }
 }
 
-fn Attempts.after_glyph_at(
-  self,
-  at: Size,
-  lists: Lists,
-  typed: [Char],
-  line: [Glyph],
-  innocents: Innocents,
-  earlier: ProofOnly<Fragments>,
-) -> Attempts {
-  spec input = Input { lists, typed, line, listed: innocents, earlier }
-  proved require at < line.size and input.leads_to(self, at)
+fn Attempts.after_glyph_at(self, input: Input, at: Size) -> Attempts {
+  proved require at < input.line.size and input.leads_to(self, at)
   claim input.leads_to(result, at + 1)
 
-  starts_word = glyphs.starts_word(line, at)
-  can_have_gaps = starts_word and not glyphs.starts_contraction_end(typed, line, at)
-  complete = @complete_words(lists, line, at)
+  complete = @complete_words(input, at)
   proof spends_alike(input, self, at, complete)
-  @after(lists, line[at], starts_word, can_have_gaps, innocents.has(line[at]), complete)
+  @after(input.lists, input.step_at(at), complete)
 }
 
-// `can_have_gaps` is about a word that begins at this glyph.
-fn Attempts.after(
-  self,
-  lists: Lists,
-  glyph: Glyph,
-  starts_word: Bool,
-  can_have_gaps: Bool,
-  is_innocent: Bool,
-  complete: CompleteWords,
-) -> Attempts {
+fn Attempts.after(self, lists: Lists, step: Step, complete: CompleteWords) -> Attempts {
   // No way to read the glyph is dropped, and none is made up.
   claim every now: Attempt {
     every from: Int {
-      begins = glyph.from <= from and is_beginning(lists, glyph, can_have_gaps, is_innocent, now)
+      begins = step.glyph.from <= from and is_beginning(lists, step, now)
       result.has(now, from)
         == (begins or any was, start in @starts {
-          start <= from
-            and is_step(
-              lists,
-              was,
-              glyph,
-              starts_word,
-              is_innocent,
-              complete.spends(was, now.spent),
-              now,
-            )
+          start <= from and is_step(lists, was, step, complete.spends(was, now.spent), now)
         })
     }
   }
 
+  glyph = step.glyph
   var next = Attempts {}
   fresh = Attempt {
     letters: "",
-    shape: if can_have_gaps { :unbroken } else { :inside_word },
+    shape: if step.can_have_gaps { :unbroken } else { :inside_word },
     digits: Digits.before(glyph),
     cover: :every_letter,
   }
 
-  next.add_extensions(lists, fresh, glyph, is_innocent, glyph.from)
+  next.add_extensions(lists, fresh, step, glyph.from)
   for attempt, start in @starts {
     invariant every now: Attempt {
       every from: Int {
-        begins = glyph.from <= from and is_beginning(lists, glyph, can_have_gaps, is_innocent, now)
+        begins = glyph.from <= from and is_beginning(lists, step, now)
         next.has(now, from)
           == (begins or any was, start in @starts {
             not _rest.has(was)
               and start <= from
-              and is_step(
-                lists,
-                was,
-                glyph,
-                starts_word,
-                is_innocent,
-                complete.spends(was, now.spent),
-                now,
-              )
+              and is_step(lists, was, step, complete.spends(was, now.spent), now)
           })
       }
     }
 
-    next.add_extensions(lists, attempt, glyph, is_innocent, start)
+    next.add_extensions(lists, attempt, step, start)
     if glyph.kind is :symbol and attempt.after_gap(complete) is some(waiting) {
       digits = attempt.digits.with_gap(glyph, attempt.letters)
       next.add(Attempt { ..waiting, digits }, start)
     }
 
-    if attempt.is_stretched_by(glyph, starts_word) {
+    if attempt.is_stretched_by(glyph, step.starts_word) {
       digits = attempt.digits.with_repeat(glyph, attempt.letters)
-      cover = attempt.cover.with_repeat(is_innocent)
+      cover = attempt.cover.with_repeat(step.is_innocent)
       next.add(Attempt { ..attempt, digits, cover }, start)
     }
   }
@@ -323,29 +317,22 @@ fn Attempts.after(
 }
 
 // Adds an attempt for each reading of the glyph that keeps `attempt` on course for a listed word.
-fn Attempts.add_extensions(
-  edit self,
-  lists: Lists,
-  attempt: Attempt,
-  glyph: Glyph,
-  is_innocent: Bool,
-  start: Int,
-) {
+fn Attempts.add_extensions(edit self, lists: Lists, attempt: Attempt, step: Step, start: Int) {
   claim every next: Attempt {
     every from: Int {
       @has(next, from)
         == ((old self).has(next, from)
-          or (is_extension(lists, attempt, glyph, is_innocent, next) and start <= from))
+          or (is_extension(lists, attempt, step, next) and start <= from))
     }
   }
 
   shape: Shape = if attempt.shape is :after_gap { :split } else { attempt.shape }
-  cover = attempt.cover.with_new_letter(is_innocent)
-  for done, reading in glyph.readings {
+  cover = attempt.cover.with_new_letter(step.is_innocent)
+  for done, reading in step.glyph.readings {
     invariant every next: Attempt {
       every from: Int {
-        is_added = is_extension(lists, attempt, glyph, is_innocent, next)
-          and adds_one_of(attempt, glyph.readings[..done], next)
+        is_added = is_extension(lists, attempt, step, next)
+          and adds_one_of(attempt, step.glyph.readings[..done], next)
         @has(next, from) == ((old self).has(next, from) or (is_added and start <= from))
       }
     }
@@ -353,7 +340,7 @@ fn Attempts.add_extensions(
     letters: Text = "{attempt.letters}{reading}"
     if lists.has_spelling_that_starts(letters) {
       spent = attempt.spent_that_start(letters)
-      digits = attempt.digits.with_new_letter(glyph, letters)
+      digits = attempt.digits.with_new_letter(step.glyph, letters)
       @add(Attempt { ..attempt, letters, shape, digits, cover, spent }, start)
     }
   }
@@ -380,22 +367,18 @@ fn Attempt.is_stretched_by(self, glyph: Glyph, starts_word: Bool) -> Bool {
 }
 
 // The entries that this attempt finishes, if it stops just before the glyph `end`.
-fn Attempt.finished_entries(
-  self,
-  lists: Lists,
-  line: [Glyph],
-  end: Size,
-  can_end_split: Bool,
-) -> List<Entry> {
+fn Attempt.finished_entries(self, input: Input, end: Size, can_end_split: Bool) -> List<Entry> {
   claim if @shape is :after_gap | :split and not result.is_empty() { can_end_split }
 
   // Any entry counts as a word of its own. Elsewhere, just a BLOCK entry in one piece does.
   claim every entry: Entry {
-    stands_alone =
-      (@shape is :split and can_end_split) or (@shape is :unbroken and can_end_word(line, end))
+    stands_alone = (@shape is :split and can_end_split)
+      or (@shape is :unbroken and can_end_word(input.line, end))
     counts = stands_alone or (entry.kind is :anywhere and @shape is :inside_word | :unbroken)
     result.has(entry)
-      == (counts and @can_be_entry(line, end) and lists.entries_of_spelling(@letters).has(entry))
+      == (counts
+        and @can_be_entry(input.line, end)
+        and input.lists.entries_of_spelling(@letters).has(entry))
   }
 
   can_end = match @shape {
@@ -404,11 +387,11 @@ fn Attempt.finished_entries(
     :split => can_end_split
   }
 
-  if not can_end or not @can_be_entry(line, end) { return [] }
+  if not can_end or not @can_be_entry(input.line, end) { return [] }
 
-  var entries = lists.entries_of_spelling(@letters)
+  var entries = input.lists.entries_of_spelling(@letters)
   if entries.any(entry => entry.kind is :standalone) {
-    stands_alone = @shape is :split or (@shape is :unbroken and can_end_word(line, end))
+    stands_alone = @shape is :split or (@shape is :unbroken and can_end_word(input.line, end))
     if not stands_alone { entries.retain(entry => entry.kind is :anywhere) }
   }
 
