@@ -109,32 +109,19 @@ fn find_by_entry(input: Input) -> AllFound {
 fn AllFound.add_finished(edit self, attempts: Attempts, input: Input, last: Size) {
   proved require last < input.line.size and @ends_by(input.line[last].to)
   claim @ends_by(input.line[last].to) and @keeps(old self)
-  claim every attempt, start in attempts.starts {
-    entries = attempt.finished_entries(input, last + 1, can_end_word(input.line, last + 1))
-    @has_words(
-      entries,
-      start,
-      input.line[last].to,
-      attempt.overrules(input.innocents, start, input.line[last].to),
-    )
-  }
+  claim every attempt, start in attempts.starts { @has_finished(input, attempt, start, last) }
 
   to = input.line[last].to
-  can_end_split = attempts.has_split() and can_end_word(input.line, last + 1)
+  can_end_split = attempts.can_end_split(input.line, last + 1)
   for attempt, start in attempts.starts {
     invariant @ends_by(to) and @keeps(old self)
     invariant every done, began in attempts.starts {
-      entries = done.finished_entries(input, last + 1, can_end_split)
-      _rest.has(done) or @has_words(entries, began, to, done.overrules(input.innocents, began, to))
+      _rest.has(done) or @has_finished(input, done, began, last)
     }
 
-    entries = attempt.finished_entries(input, last + 1, can_end_split)
+    if attempt.shape is :split and not can_end_split { continue }
+    entries = attempt.finished_entries(input, last + 1)
     @add(entries, start, to, attempt.overrules(input.innocents, start, to))
-  }
-
-  prove every attempt, _ in attempts.starts {
-    attempt.finished_entries(input, last + 1, can_end_split)
-      == attempt.finished_entries(input, last + 1, can_end_word(input.line, last + 1))
   }
 }
 

@@ -51,6 +51,21 @@ spec fn AllFound.has_words(
   }
 }
 
+// Whether it has each word that the attempt finishes with the glyph `last`.
+spec fn AllFound.has_finished(
+  self,
+  input: Input,
+  attempt: Attempt,
+  start: Int,
+  last: Size,
+) -> Bool {
+  to = input.line[last].to
+  every entry: Entry {
+    not input.finishes(attempt, last + 1, entry)
+      or @has_words([entry], start, to, attempt.overrules(input.innocents, start, to))
+  }
+}
+
 // Whether it has all that the rules find in the first `done` glyphs.
 spec fn AllFound.has_all(self, input: Input, done: Size) -> Bool {
   every category: Text {
@@ -76,16 +91,9 @@ proof fn gains_all(
 ) {
   require done < input.line.size, input.leads_to(attempts, done + 1)
 
-  spec to = input.line[done].to
-
   require before.has_all(input, done), after.keeps(before)
   require every attempt, start in attempts.starts {
-    after.has_words(
-      input.finished_by(attempt, done + 1),
-      start,
-      to,
-      attempt.overrules(input.innocents, start, to),
-    )
+    after.has_finished(input, attempt, start, done)
   }
 
   claim after.has_all(input, done + 1)

@@ -160,10 +160,8 @@ pub fn scan(lists: Lists, text: Str, earlier: Fragments = Fragments()) -> (Scann
 
     attempts = attempts.after_glyph_at(given, at)
 
-    // A stretched ending can be as long as the line, so it's read once, and only if that matters.
-    can_end_split = attempts.has_split() and can_end_word(line, at + 1)
-    words = attempts.finished(given, at + 1, can_end_split)
-    proof finishes_just(input, attempts, at + 1, can_end_split, false, words)
+    words = attempts.finished(given, at + 1)
+    proof finishes_just(input, attempts, at + 1, false, words)
     spec found_before = findings
     add_findings(edit findings, words, glyph.to)
     proof adds_recognized(input, at, words, found_before, findings)
@@ -171,8 +169,8 @@ pub fn scan(lists: Lists, text: Str, earlier: Fragments = Fragments()) -> (Scann
     // An innocent word also stays intact when it's a piece of a longer blocked one. The exception
     // is one that would have every letter left to read, as when "dum" is followed by the line
     // "bass".
-    covered = attempts.finished(given, at + 1, can_end_split, only_covered: true)
-    proof finishes_just(input, attempts, at + 1, can_end_split, true, covered)
+    covered = attempts.finished(given, at + 1, only_covered: true)
+    proof finishes_just(input, attempts, at + 1, true, covered)
     unexcused = covered.filter(word => not innocents.excuses(word.1, glyph.to))
     spec overrules_before = overrules
     add_findings(edit overrules, unexcused, glyph.to)
@@ -208,7 +206,10 @@ fn Attempts.unfinished(self, complete: CompleteWords) -> Fragments {
   Fragments { attempts: Set.of(@starts.filter_map((attempt, _) => attempt.after_line(complete))) }
 }
 
-fn Attempts.has_split(self) -> Bool { @starts.any((attempt, _) => attempt.shape is :split) }
+// A stretched ending can be as long as the line, so it's read once, and only if that matters.
+fn Attempts.can_end_split(self, line: [Glyph], end: Size) -> Bool {
+  @starts.any((attempt, _) => attempt.shape is :split) and can_end_word(line, end)
+}
 
 // The category and the start of each word that's finished, or of just those that have every letter
 // covered.
@@ -216,11 +217,11 @@ fn Attempts.finished(
   self,
   input: Input,
   end: Size,
-  can_end_split: Bool,
   only_covered: Bool = false,
 ) -> List<(Text, Int)> {
-  claim @finish_as(result, input, end, can_end_split, only_covered)
+  claim @finish_as(result, input, end, only_covered)
 
+  can_end_split = @can_end_split(input.line, end)
   var words = List<(Text, Int)>()
   for attempt, start in @starts {
     invariant every category: Text {
@@ -229,13 +230,14 @@ fn Attempts.finished(
           not _rest.has(done)
             and began <= from
             and (done.cover is :every_letter or not only_covered)
-            and has_category(done.finished_entries(input, end, can_end_split), category)
+            and input.finishes_category(done, end, category)
         }
       }
     }
 
     if only_covered and attempt.cover is not :every_letter { continue }
-    entries = attempt.finished_entries(input, end, can_end_split)
+    if attempt.shape is :split and not can_end_split { continue }
+    entries = attempt.finished_entries(input, end)
     words.append(entries.map(entry => (entry.category, start)))
   }
 
@@ -367,27 +369,11 @@ fn Attempt.is_stretched_by(self, glyph: Glyph, starts_word: Bool) -> Bool {
 }
 
 // The entries that this attempt finishes, if it stops just before the glyph `end`.
-fn Attempt.finished_entries(self, input: Input, end: Size, can_end_split: Bool) -> List<Entry> {
-  claim if @shape is :after_gap | :split and not result.is_empty() { can_end_split }
+fn Attempt.finished_entries(self, input: Input, end: Size) -> List<Entry> {
+  proved require @shape is not :split or can_end_word(input.line, end)
+  claim every entry: Entry { result.has(entry) == input.finishes(self, end, entry) }
 
-  // Any entry counts as a word of its own. Elsewhere, just a BLOCK entry in one piece does.
-  claim every entry: Entry {
-    stands_alone = (@shape is :split and can_end_split)
-      or (@shape is :unbroken and can_end_word(input.line, end))
-    counts = stands_alone or (entry.kind is :anywhere and @shape is :inside_word | :unbroken)
-    result.has(entry)
-      == (counts
-        and @can_be_entry(input.line, end)
-        and input.lists.entries_of_spelling(@letters).has(entry))
-  }
-
-  can_end = match @shape {
-    :inside_word | :unbroken => true
-    :after_gap => false
-    :split => can_end_split
-  }
-
-  if not can_end or not @can_be_entry(input.line, end) { return [] }
+  if @shape is :after_gap or not @can_be_entry(input.line, end) { return [] }
 
   var entries = input.lists.entries_of_spelling(@letters)
   if entries.any(entry => entry.kind is :standalone) {
