@@ -309,6 +309,7 @@ Names, listed words and lines are checked as they're read, and refused if they b
 | lookalikes, glyphs | Reading characters as a person sees them |
 | scanning, innocence | Finding blocked and innocent words |
 | scan_complete_words | Ending a word that's complete at the next gap |
+| scan_found | Collecting the words that a scan finishes |
 | scan_numbers | The rules for mere numbers and for listed ones |
 | scan_rules | The rules that the scan is proved to follow |
 | trying, scan_entries, scan_entries_rules | `TRY`'s reply, what each entry finds by itself, and the proof of that |

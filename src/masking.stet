@@ -145,6 +145,31 @@ pub fn Scanned.text_for(self, settings: Settings) -> Text {
   text
 }
 
+// Whether the same characters are found in each category, however the findings divide them up.
+pub spec fn find_alike(one: [Finding], other: [Finding]) -> Bool {
+  every category: Text {
+    every at: Size {
+      is_found_at(one, category, at) == is_found_at(other, category, at)
+    }
+  }
+}
+
+pub proof fn masks_alike(one: Scanned, other: Scanned, text: Str, settings: Settings) {
+  require one.is_of(text), other.is_of(text), one.innocent() == other.innocent()
+  require find_alike(one.found(), other.found()), find_alike(one.overruling(), other.overruling())
+  claim one.text_for(settings) == other.text_for(settings) by {
+    prove one.masked(settings) == other.masked(settings)
+    utf8_back(one.text_for(settings), other.text_for(settings))
+  }
+
+  prove are_among(one.findings, other.findings) and are_among(other.findings, one.findings)
+  prove are_among(one.overrules, other.overrules) and are_among(other.overrules, one.overrules)
+  prove every at in 0..one.typed.size {
+    one.is_blocked_at(settings, at) == other.is_blocked_at(settings, at)
+      and one.is_protected_at(settings, at) == other.is_protected_at(settings, at)
+  }
+}
+
 spec fn Scanned.is_withheld(self, finding: Finding, readers: [Settings]) -> Bool {
   (any reader in readers { reader.blocks(finding.category) }) and any at, char in @typed {
     finding.from <= at < finding.to

@@ -5,74 +5,39 @@ pub spec fn is_put_down(by_entry: [(Entry, List<Finding>)], at: Int) -> Bool {
   any (_, findings) in by_entry { masking.is_in_any(findings, at) }
 }
 
-spec fn Found.ends_by(self, to: Int) -> Bool {
-  (every word in @findings { word.to <= to }) and every word in @overrules { word.to <= to }
+spec fn FoundByEntry.ends_by(self, to: Int) -> Bool {
+  every _, found in @entries { found.ends_by(to) }
 }
 
-spec fn Found.has(self, category: Text, at: Int, only_overruling: Bool) -> Bool {
-  if only_overruling {
-    is_found_at(@overrules, category, at)
-  } else {
-    is_found_at(@findings, category, at)
-  }
+spec fn FoundByEntry.has(self, category: Text, at: Int, only_overruling: Bool) -> Bool {
+  any _, found in @entries { found.has(category, at, only_overruling) }
 }
 
-spec fn AllFound.ends_by(self, to: Int) -> Bool {
-  every _, found in @by_entry { found.ends_by(to) }
-}
-
-spec fn AllFound.has(self, category: Text, at: Int, only_overruling: Bool) -> Bool {
-  any _, found in @by_entry { found.has(category, at, only_overruling) }
-}
-
-spec fn AllFound.keeps(self, before: AllFound) -> Bool {
+// Whether it has all that it had before, and these words, which end at the character `to`.
+spec fn FoundByEntry.has_gained(
+  self,
+  before: FoundByEntry,
+  words: [FinishedWord],
+  to: Int,
+) -> Bool {
   every category: Text {
     every at: Size {
       every only_overruling: Bool {
-        if before.has(category, at, only_overruling) { @has(category, at, only_overruling) }
+        is_new = at < to and has_word(words, category, at, only_overruling)
+        if before.has(category, at, only_overruling) or is_new {
+          @has(category, at, only_overruling)
+        }
       }
     }
   }
 }
 
-spec fn AllFound.has_words(
-  self,
-  entries: [Entry],
-  start: Int,
-  to: Int,
-  does_overrule: Bool,
-) -> Bool {
-  every entry in entries {
-    every at: Size {
-      if start <= at < to {
-        @has(entry.category, at, false) and (not does_overrule or @has(entry.category, at, true))
-      }
-    }
-  }
-}
-
-// Whether it has each word that the attempt finishes with the glyph `last`.
-spec fn AllFound.has_finished(
-  self,
-  input: Input,
-  attempt: Attempt,
-  start: Int,
-  last: Size,
-) -> Bool {
-  to = input.line[last].to
-  every entry: Entry {
-    not input.finishes(attempt, last + 1, entry)
-      or @has_words([entry], start, to, attempt.overrules(input.innocents, start, to))
-  }
-}
-
-// Whether it has all that the rules find in the first `done` glyphs.
-spec fn AllFound.has_all(self, input: Input, done: Size) -> Bool {
+// Whether some entry has each thing that was found.
+spec fn FoundByEntry.has_all(self, found: Found) -> Bool {
   every category: Text {
     every at: Size {
-      every end in 1..=done {
-        (not input.recognizes(category, at, end) or @has(category, at, false))
-          and (not input.overrules(category, at, end) or @has(category, at, true))
+      every only_overruling: Bool {
+        if found.has(category, at, only_overruling) { @has(category, at, only_overruling) }
       }
     }
   }
@@ -82,58 +47,33 @@ spec fn Found.masks(self, input: Input, at: Int) -> Bool {
   masking.is_masked_at(input.typed, @findings, input.innocents.is_listed, @overrules, at)
 }
 
-proof fn gains_all(
-  input: Input,
-  attempts: Attempts,
-  done: Size,
-  before: AllFound,
-  after: AllFound,
-) {
-  require done < input.line.size, input.leads_to(attempts, done + 1)
+spec fn FoundByEntry.masks(self, input: Input, at: Int) -> Bool {
+  any _, found in @entries { found.masks(input, at) }
+}
 
-  require before.has_all(input, done), after.keeps(before)
-  require every attempt, start in attempts.starts {
-    after.has_finished(input, attempt, start, done)
-  }
+proof fn is_masked_alone(input: Input, found: Found, by_entry: FoundByEntry, at: Size) {
+  require by_entry.has_all(found), found.masks(input, at)
+  claim by_entry.masks(input, at)
 
-  claim after.has_all(input, done + 1)
-
-  prove every category: Text {
-    every at: Size {
-      if input.recognizes(category, at, done + 1) { after.has(category, at, false) }
+  prove every word in found.findings {
+    if word.from <= at < word.to {
+      found.has(word.category, at, false) and by_entry.has(word.category, at, false)
     }
   }
 
-  prove every category: Text {
-    every at: Size {
-      if input.overrules(category, at, done + 1) { after.has(category, at, true) }
+  prove every word in found.overrules {
+    if word.from <= at < word.to {
+      found.has(word.category, at, true) and by_entry.has(word.category, at, true)
     }
   }
 }
 
-proof fn is_masked_alone(input: Input, scanned: Scanned, all_found: AllFound, at: Size) {
-  require input.has_just(scanned.found(), input.line.size)
-  require input.overrules_just(scanned.overruling(), input.line.size)
-  require all_found.has_all(input, input.line.size)
-  require masking.is_masked_at(
-    input.typed,
-    scanned.found(),
-    input.innocents.is_listed,
-    scanned.overruling(),
-    at,
-  )
-  claim any _, found in all_found.by_entry { found.masks(input, at) }
+proof fn finds_alike(input: Input, one: Scanned, other: Scanned) {
+  spec size = input.line.size
 
-  prove every word in scanned.found() {
-    if word.from <= at < word.to {
-      is_found_at(scanned.found(), word.category, at) and all_found.has(word.category, at, false)
-    }
-  }
+  require input.has_just(one.found(), size), input.overrules_just(one.overruling(), size)
+  require input.has_just(other.found(), size), input.overrules_just(other.overruling(), size)
 
-  prove every word in scanned.overruling() {
-    if word.from <= at < word.to {
-      is_found_at(scanned.overruling(), word.category, at)
-        and all_found.has(word.category, at, true)
-    }
-  }
+  claim masking.find_alike(one.found(), other.found())
+  claim masking.find_alike(one.overruling(), other.overruling())
 }

@@ -165,18 +165,10 @@ spec fn Input.finishes_category(self, attempt: Attempt, end: Size, category: Str
   }
 }
 
-// Whether a word of this category ends just before the glyph `end`, and begins at the character
-// `from` or earlier.
-spec fn Input.ends_word(self, category: Text, from: Int, end: Size, only_covered: Bool) -> Bool {
-  any attempt: Attempt {
-    @reaches(from, end, attempt)
-      and (attempt.cover is :every_letter or not only_covered)
-      and @finishes_category(attempt, end, category)
-  }
-}
-
 // Whether the character `at` is in a word of this category that ends just before the glyph `end`.
 spec fn Input.recognizes(self, category: Text, at: Int, end: Size) -> Bool {
+  opaque
+
   @line.get(end - 1) is some(last) and at < last.to and any attempt: Attempt {
     @reaches(at, end, attempt) and @finishes_category(attempt, end, category)
   }
@@ -198,16 +190,13 @@ spec fn Input.leads_to(self, attempts: Attempts, done: Int) -> Bool {
   }
 }
 
-spec fn has_word(words: [(Text, Int)], category: Str, from: Int) -> Bool {
-  any word in words { word.0 == category and word.1 <= from }
-}
-
-// Whether the findings have gained exactly these words, which all end at the character `to`.
-spec fn adds_just(before: [Finding], after: [Finding], words: [(Text, Int)], to: Int) -> Bool {
-  every category: Text {
-    every at: Size {
-      is_found_at(after, category, at)
-        == (is_found_at(before, category, at) or (at < to and has_word(words, category, at)))
+// Whether the fragments are exactly the unfinished words that may have a gap at the line's end.
+spec fn Input.carries_just(self, fragments: Fragments) -> Bool {
+  every next: Attempt {
+    fragments.attempts.has(next) == any attempt: Attempt {
+      @reaches(Int.max_value(), @line.size, attempt)
+        and is_carried(attempt, next)
+        and @spends(attempt, @line.size, next.spent)
     }
   }
 }
@@ -215,8 +204,14 @@ spec fn adds_just(before: [Finding], after: [Finding], words: [(Text, Int)], to:
 // Whether the character `at` is in a word of this category that ends just before the glyph `end`,
 // reaches outside each innocent word, and yet would have every letter left to read.
 spec fn Input.overrules(self, category: Text, at: Int, end: Size) -> Bool {
+  opaque
+
   @line.get(end - 1) is some(last) and at < last.to and any from: Int {
-    from <= at and not @innocents.excuses(from, last.to) and @ends_word(category, from, end, true)
+    from <= at and not @innocents.excuses(from, last.to) and any attempt: Attempt {
+      @reaches(from, end, attempt)
+        and attempt.cover is :every_letter
+        and @finishes_category(attempt, end, category)
+    }
   }
 }
 
@@ -278,28 +273,62 @@ proof fn spends_alike(input: Input, attempts: Attempts, end: Size, complete: Com
   }
 }
 
-spec fn Attempts.finish_as(
+// Whether an attempt from the character `start` finishes a word of this category with the glyph
+// `last`, or one that overrules innocent words.
+spec fn Input.ends_word(
   self,
-  words: [(Text, Int)],
-  input: Input,
-  end: Size,
-  only_covered: Bool,
+  attempt: Attempt,
+  start: Int,
+  last: Size,
+  category: Text,
+  only_overruling: Bool,
 ) -> Bool {
+  overrules = attempt.cover is :every_letter and not @innocents.excuses(start, @line[last].to)
+  @finishes_category(attempt, last + 1, category) and (overrules or not only_overruling)
+}
+
+// Whether these are just the words that the attempts finish with the glyph `last`.
+spec fn Attempts.finish_just(self, words: [FinishedWord], input: Input, last: Size) -> Bool {
   every category: Text {
-    every from: Int {
-      has_word(words, category, from) == any attempt, start in @starts {
-        start <= from
-          and (attempt.cover is :every_letter or not only_covered)
-          and input.finishes_category(attempt, end, category)
+    every at: Size {
+      every only_overruling: Bool {
+        has_word(words, category, at, only_overruling) == any attempt, start in @starts {
+          start <= at and input.ends_word(attempt, start, last, category, only_overruling)
+        }
       }
     }
   }
 }
 
-spec fn Input.ends_just(self, words: [(Text, Int)], end: Size, only_covered: Bool) -> Bool {
+// Whether the word is of this category, and begins at the character `at` or earlier.
+spec fn FinishedWord.includes(self, category: Text, at: Int, only_overruling: Bool) -> Bool {
+  @entry.category == category and @start <= at and (@overrules or not only_overruling)
+}
+
+spec fn has_word(words: [FinishedWord], category: Text, at: Int, only_overruling: Bool) -> Bool {
+  any word in words { word.includes(category, at, only_overruling) }
+}
+
+spec fn Found.ends_by(self, to: Int) -> Bool {
+  (every word in @findings { word.to <= to }) and every word in @overrules { word.to <= to }
+}
+
+spec fn Found.has(self, category: Text, at: Int, only_overruling: Bool) -> Bool {
+  if only_overruling {
+    is_found_at(@overrules, category, at)
+  } else {
+    is_found_at(@findings, category, at)
+  }
+}
+
+// Whether it has gained exactly these words, which all end at the character `to`.
+spec fn Found.has_gained(self, before: Found, words: [FinishedWord], to: Int) -> Bool {
   every category: Text {
-    every from: Int {
-      has_word(words, category, from) == @ends_word(category, from, end, only_covered)
+    every at: Size {
+      every only_overruling: Bool {
+        is_new = at < to and has_word(words, category, at, only_overruling)
+        @has(category, at, only_overruling) == (before.has(category, at, only_overruling) or is_new)
+      }
     }
   }
 }
@@ -307,98 +336,77 @@ spec fn Input.ends_just(self, words: [(Text, Int)], end: Size, only_covered: Boo
 proof fn finishes_just(
   input: Input,
   attempts: Attempts,
-  end: Size,
-  only_covered: Bool,
-  words: [(Text, Int)],
+  last: Size,
+  words: [FinishedWord],
+  category: Text,
+  at: Size,
 ) {
-  require end <= input.line.size, input.leads_to(attempts, end)
-  require attempts.finish_as(words, input, end, only_covered)
-  claim input.ends_just(words, end, only_covered)
+  require last < input.line.size, input.leads_to(attempts, last + 1)
+  require attempts.finish_just(words, input, last)
+
+  spec is_before_end = at < input.line[last].to
+
+  claim input.recognizes(category, at, last + 1)
+    == (is_before_end and has_word(words, category, at, false))
+  claim input.overrules(category, at, last + 1)
+    == (is_before_end and has_word(words, category, at, true))
+
+  prove has_word(words, category, at, false) == any attempt, start in attempts.starts {
+    start <= at and input.finishes_category(attempt, last + 1, category)
+  }
+
+  prove has_word(words, category, at, true) == any attempt, start in attempts.starts {
+    start <= at and input.ends_word(attempt, start, last, category, true)
+  }
+
+  prove every attempt, start in attempts.starts { input.reaches(start, last + 1, attempt) }
 }
 
 proof fn adds_recognized(
   input: Input,
+  attempts: Attempts,
   done: Size,
-  words: [(Text, Int)],
-  before: [Finding],
-  after: [Finding],
+  words: [FinishedWord],
+  before: Found,
+  after: Found,
 ) {
-  require done < input.line.size, input.ends_just(words, done + 1, false)
-  require input.has_just(before, done), adds_just(before, after, words, input.line[done].to)
-  claim input.has_just(after, done + 1)
+  require done < input.line.size, input.leads_to(attempts, done + 1)
+  require attempts.finish_just(words, input, done)
+  require after.has_gained(before, words, input.line[done].to)
+  require input.has_just(before.findings, done)
+  claim input.has_just(after.findings, done + 1)
+
+  prove every category: Text {
+    every at: Size {
+      after.has(category, at, false)
+        == (before.has(category, at, false) or input.recognizes(category, at, done + 1))
+    }
+  } by {
+    finishes_just(input, attempts, done, words, category, at)
+  }
 }
 
 proof fn adds_overruling(
   input: Input,
+  attempts: Attempts,
   done: Size,
-  covered: [(Text, Int)],
-  unexcused: [(Text, Int)],
-  before: [Finding],
-  after: [Finding],
+  words: [FinishedWord],
+  before: Found,
+  after: Found,
 ) {
-  require done < input.line.size, input.ends_just(covered, done + 1, true)
-
-  spec to = input.line[done].to
-
-  require every word in unexcused {
-    covered.has(word) and not input.innocents.excuses(word.1, to)
-  }
-
-  require every word in covered { unexcused.has(word) or input.innocents.excuses(word.1, to) }
-  require input.overrules_just(before, done), adds_just(before, after, unexcused, to)
-
-  claim input.overrules_just(after, done + 1)
+  require done < input.line.size, input.leads_to(attempts, done + 1)
+  require attempts.finish_just(words, input, done)
+  require after.has_gained(before, words, input.line[done].to)
+  require input.overrules_just(before.overrules, done)
+  claim input.overrules_just(after.overrules, done + 1)
 
   prove every category: Text {
     every at: Size {
-      input.overrules(category, at, done + 1) == (at < to and has_word(unexcused, category, at))
-    }
-  }
-}
-
-proof fn overrules_are_found(input: Input, overrules: [Finding], findings: [Finding]) {
-  require input.overrules_just(overrules, input.line.size),
-    input.has_just(findings, input.line.size)
-  claim masking.are_among(overrules, findings)
-
-  prove every category: Text {
-    every at: Size {
-      every end in 1..=input.line.size {
-        if input.overrules(category, at, end) { input.recognizes(category, at, end) }
-      }
+      after.has(category, at, true)
+        == (before.has(category, at, true) or input.overrules(category, at, done + 1))
     }
   } by {
-    overruling_is_recognized(input, category, at, end)
-  }
-
-  prove every word in overrules {
-    every at in word.from..word.to { is_found_at(overrules, word.category, at) }
-  }
-}
-
-proof fn overruling_is_recognized(input: Input, category: Text, at: Size, end: Size) {
-  require end <= input.line.size, input.overrules(category, at, end)
-  claim input.recognizes(category, at, end)
-
-  prove every from: Int {
-    every attempt: Attempt {
-      if from <= at and input.reaches(from, end, attempt) { input.reaches(at, end, attempt) }
-    }
-  } by {
-    reaches_from_later(input, from, at, end, attempt)
-  }
-}
-
-proof fn reaches_from_later(input: Input, from: Int, later: Int, end: Size, attempt: Attempt) {
-  require from <= later, input.reaches(from, end, attempt)
-  claim input.reaches(later, end, attempt)
-
-  if end > 0 {
-    prove every was: Attempt {
-      if input.reaches(from, end - 1, was) { input.reaches(later, end - 1, was) }
-    } by {
-      reaches_from_later(input, from, later, end - 1, was)
-    }
+    finishes_just(input, attempts, done, words, category, at)
   }
 }
 

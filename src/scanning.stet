@@ -2,7 +2,7 @@
 //
 // The scan keeps a set of attempts, each of which has read the start of some listed word. Every
 // glyph may begin an attempt, add a letter to one, stretch its last letter, or be a gap in it.
-part scan_complete_words, scan_entries, scan_entries_rules, scan_numbers, scan_rules
+part scan_complete_words, scan_entries, scan_entries_rules, scan_found, scan_numbers, scan_rules
 
 import unicode
 import ./glyphs { Glyph }
@@ -57,6 +57,8 @@ data Input {
 }
 
 fn Input.new(lists: Lists, text: Str, earlier: Fragments) -> Input {
+  claim identical(result, input_of(lists, text, earlier))
+
   typed = text.char_list()
   line = lists.glyphs_of(typed)
   innocents = innocence.find(lists, typed, line)
@@ -140,47 +142,49 @@ pub fn scan(lists: Lists, text: Str, earlier: Fragments = Fragments()) -> (Scann
   claim input.overrules_just(result.0.overruling(), input.line.size)
 
   // Each unfinished word that may have a gap is carried over, and nothing else is.
-  claim every next: Attempt {
-    result.1.attempts.has(next) == any attempt: Attempt {
-      input.reaches(Int.max_value(), input.line.size, attempt)
-        and is_carried(attempt, next)
-        and input.spends(attempt, input.line.size, next.spent)
-    }
-  }
+  claim input.carries_just(result.1)
 
   given = Input(lists, text, earlier)
-  (line, innocents) = (given.line[..], given.innocents)
-  var attempts = earlier.resume(), findings = List<Finding>(), overrules = List<Finding>()
-  for at, glyph in line {
+  Outcome { found, unfinished, .. } = search(given, by_entry: false)
+  (
+    Scanned(take given.typed, found.findings, given.innocents.is_listed, found.overrules),
+    unfinished,
+  )
+}
+
+data Outcome { found: Found, by_entry: FoundByEntry, unfinished: Fragments }
+
+// The one pass over a line. What's found is also kept `by_entry` only if that's asked for, since it
+// can take far more memory.
+fn search(input: Input, by_entry: Bool) -> Outcome {
+  proved require glyphs.are_in_order(input.line, input.typed.size)
+  proved require input.innocents.is_listed.size == input.typed.size
+  claim input.has_just(result.found.findings, input.line.size)
+  claim input.overrules_just(result.found.overrules, input.line.size)
+  claim input.carries_just(result.unfinished)
+  claim if by_entry { result.by_entry.has_all(result.found) }
+
+  var attempts = input.earlier.resume(), found = Found {}, entries = FoundByEntry {}
+  for at, glyph in input.line {
     // The claims above hold of the glyphs so far.
-    invariant input.leads_to(attempts, at) and input.has_just(findings, at)
-    invariant input.overrules_just(overrules, at)
-    invariant every found in findings { at > 0 and found.to <= line[at - 1].to }
-    invariant every found in overrules { at > 0 and found.to <= line[at - 1].to }
+    invariant input.leads_to(attempts, at) and input.has_just(found.findings, at)
+    invariant input.overrules_just(found.overrules, at)
+    invariant if by_entry { entries.has_all(found) }
+    invariant at == input.line.size
+      or (found.ends_by(input.line[at].to) and entries.ends_by(input.line[at].to))
 
-    attempts = attempts.after_glyph_at(given, at)
-
-    words = attempts.finished(given, at + 1)
-    proof finishes_just(input, attempts, at + 1, false, words)
-    spec found_before = findings
-    add_findings(edit findings, words, glyph.to)
-    proof adds_recognized(input, at, words, found_before, findings)
-
-    // An innocent word also stays intact when it's a piece of a longer blocked one. The exception
-    // is one that would have every letter left to read, as when "dum" is followed by the line
-    // "bass".
-    covered = attempts.finished(given, at + 1, only_covered: true)
-    proof finishes_just(input, attempts, at + 1, true, covered)
-    unexcused = covered.filter(word => not innocents.excuses(word.1, glyph.to))
-    spec overrules_before = overrules
-    add_findings(edit overrules, unexcused, glyph.to)
-    proof adds_overruling(input, at, covered, unexcused, overrules_before, overrules)
+    attempts = attempts.after_glyph_at(input, at)
+    words = attempts.finished_words(input, at)
+    spec before = found
+    found.add_all(words, glyph.to)
+    proof adds_recognized(input, attempts, at, words, before, found)
+    proof adds_overruling(input, attempts, at, words, before, found)
+    if by_entry { entries.add_all(words, glyph.to) }
   }
 
-  proof overrules_are_found(input, overrules, findings)
-  complete = attempts.complete_words(given, line.size)
-  proof spends_alike(input, attempts, line.size, complete)
-  (Scanned(given.typed, findings, innocents.is_listed, overrules), attempts.unfinished(complete))
+  complete = attempts.complete_words(input, input.line.size)
+  proof spends_alike(input, attempts, input.line.size, complete)
+  Outcome { found, by_entry: entries, unfinished: attempts.unfinished(complete) }
 }
 
 fn Fragments.resume(self) -> Attempts {
@@ -206,56 +210,64 @@ fn Attempts.unfinished(self, complete: CompleteWords) -> Fragments {
   Fragments { attempts: Set.of(@starts.filter_map((attempt, _) => attempt.after_line(complete))) }
 }
 
-// A stretched ending can be as long as the line, so it's read once, and only if that matters.
-fn Attempts.can_end_split(self, line: [Glyph], end: Size) -> Bool {
-  @starts.any((attempt, _) => attempt.shape is :split) and can_end_word(line, end)
-}
+// The words that end with the glyph `last`.
+fn Attempts.finished_words(self, input: Input, last: Size) -> List<FinishedWord> {
+  proved require last < input.line.size
+  claim @finish_just(result, input, last)
 
-// The category and the start of each word that's finished, or of just those that have every letter
-// covered.
-fn Attempts.finished(
-  self,
-  input: Input,
-  end: Size,
-  only_covered: Bool = false,
-) -> List<(Text, Int)> {
-  claim @finish_as(result, input, end, only_covered)
+  // A stretched ending can be as long as the line, so it's read once, and only if that matters.
+  has_split = @starts.any((attempt, _) => attempt.shape is :split)
+  can_end_split = has_split and can_end_word(input.line, last + 1)
 
-  can_end_split = @can_end_split(input.line, end)
-  var words = List<(Text, Int)>()
+  var words = List<FinishedWord>()
   for attempt, start in @starts {
     invariant every category: Text {
-      every from: Int {
-        has_word(words, category, from) == any done, began in @starts {
-          not _rest.has(done)
-            and began <= from
-            and (done.cover is :every_letter or not only_covered)
-            and input.finishes_category(done, end, category)
+      every at: Size {
+        every only_overruling: Bool {
+          has_word(words, category, at, only_overruling) == any done, began in @starts {
+            not _rest.has(done)
+              and began <= at
+              and input.ends_word(done, began, last, category, only_overruling)
+          }
         }
       }
     }
 
-    if only_covered and attempt.cover is not :every_letter { continue }
     if attempt.shape is :split and not can_end_split { continue }
-    entries = attempt.finished_entries(input, end)
-    words.append(entries.map(entry => (entry.category, start)))
+    words.append(attempt.finished_words(input, start, last))
   }
 
   words
 }
 
-// Adds these words, which all end at the character `to`.
-fn add_findings(edit findings: List<Finding>, words: [(Text, Int)], to: Size) {
-  proved require every earlier in findings { earlier.to <= to }
-  claim every kept in findings { kept.to <= to }
-  claim adds_just(old findings, findings, words, to)
+fn Attempt.finished_words(self, input: Input, start: Int, last: Size) -> List<FinishedWord> {
+  proved require last < input.line.size
+  proved require @shape is not :split or can_end_word(input.line, last + 1)
+  claim every category: Text {
+    every at: Size {
+      every only_overruling: Bool {
+        has_word(result, category, at, only_overruling)
+          == (start <= at and input.ends_word(self, start, last, category, only_overruling))
+      }
+    }
+  }
 
-  for (category, start) in words { add_finding(edit findings, finding_of(category, start, to)) }
+  var words = List<FinishedWord>()
+  for entry in take @finished_entries(input, last + 1) {
+    words.push(FinishedWord {
+      entry,
+      start,
+      overrules: @overrules(input.innocents, start, input.line[last].to),
+    })
+  }
+
+  words
 }
 
-fn finding_of(category: Str, start: Int, to: Size) -> Finding {
-  began_earlier = start == before_this_line
-  Finding { category, from: if began_earlier { 0 } else { start }, to, began_earlier }
+// An innocent word also stays intact when it's a piece of a longer blocked one. The exception is
+// one that would have every letter left to read, as when "dum" is followed by the line "bass".
+fn Attempt.overrules(self, innocents: Innocents, start: Int, to: Size) -> Bool {
+  @cover is :every_letter and not innocents.excuses(start, to)
 }
 
 fn Attempts.after_glyph_at(self, input: Input, at: Size) -> Attempts {
@@ -370,6 +382,7 @@ fn Attempt.is_stretched_by(self, glyph: Glyph, starts_word: Bool) -> Bool {
 
 // The entries that this attempt finishes, if it stops just before the glyph `end`.
 fn Attempt.finished_entries(self, input: Input, end: Size) -> List<Entry> {
+  proved require end <= input.line.size
   proved require @shape is not :split or can_end_word(input.line, end)
   claim every entry: Entry { result.has(entry) == input.finishes(self, end, entry) }
 
@@ -415,26 +428,4 @@ fn is_rest_of_word(line: [Glyph], from: Size, ending: [u8]) -> Bool {
   }
 
   false
-}
-
-// Findings arrive in the order of their ends. Those of one category that overlap become one.
-fn add_finding(edit findings: List<Finding>, take finding: Finding) {
-  proved require every earlier in findings { earlier.to <= finding.to }
-  claim every kept in findings { kept.to <= (old finding).to }
-
-  // No character is lost from a category, and none is added but the new finding's.
-  claim every category: Text {
-    every at: Size {
-      is_found_at(findings, category, at) == is_found_at(old findings + [old finding], category, at)
-    }
-  }
-
-  while findings.find_last_where(earlier => earlier.category == finding.category) is some(last)
-      and findings[last].to > finding.from {
-    overlapped = findings.remove(last)
-    finding.from = min(finding.from, overlapped.from)
-    finding.began_earlier = finding.began_earlier or overlapped.began_earlier
-  }
-
-  findings.push(finding)
 }
