@@ -305,6 +305,7 @@ Names, listed words and lines are checked as they're read, and refused if they b
 |-|-|
 | main, talk, protocol | Starting, a connection's first line, and parsing |
 | playing, moderating | The two kinds of session |
+| waiting | Sending a player's outbox while their session waits |
 | lobbies, lists | The players and their outboxes, and the saved word lists |
 | lookalikes, glyphs | Reading characters as a person sees them |
 | scanning, innocence | Finding blocked and innocent words |

@@ -1,9 +1,8 @@
-// A player's session. Replies go through the player's outbox, so that they stay in order with the
-// lobby's messages.
-import cores
+// Carries out a player's commands. Replies go through the player's outbox, so that they stay in
+// order with the lobby's messages. Whenever the session waits, it does so in waiting.stet, which
+// sends them.
 import rate_limit { Bucket, BucketLimit }
 import shared_state
-import tasks
 import server/listener
 import ./lists { database }
 import ./lobbies { Lobbies, PlayerId, Seat }
@@ -11,11 +10,10 @@ import ./posts { Post }
 import ./protocol { Category, Name, Refusal }
 import ./rolls { Roll }
 import ./senders { Sender }
+import ./waiting
 
 // Without this, one player could overflow the outboxes of everyone on a slow link.
 const pace = BucketLimit { n: 10, per: 1s, burst: 50 }
-
-const scan_ended = tasks.Notify.new()
 
 // However the connection ends, even in a panic, its Member is dropped, and that runs the cleanup.
 unique type Member { seat: Seat, name: Name } cleanup leave(seat, name)
@@ -60,29 +58,27 @@ pub fn play(edit connection: listener.Connection, lobby: Name, name: Name) {
 
   seat = shared_state.change(Lobbies, (state, _) => state.join(lobby, name))
   member = Member { seat, name }
-  var sender = Sender(name), allowance = Bucket.full(pace, Clock.monotonic())
-  publish(member.seat, sender.announce(database.state(), :joined))
+  publish(member.seat, Sender(name).announce(database.state(), :joined))
 
   connection.idle_timeout = forever  // A player may only listen. TCP keepalive drops a dead one.
-  var is_too_long = false            // This is about the line that's being read.
-  loop {
-    if not send_output(edit connection, seat.id) { return }
+  carry_out_commands(edit connection, member.seat, name) catch waiting.FellBehind(_) {}
+}
 
+fn carry_out_commands(edit connection: listener.Connection, seat: Seat, name: Name) {
+  var sender = Sender(name), allowance = Bucket.full(pace, Clock.monotonic())
+  loop {
     {
-      line = read_line_or_output(edit connection, seat.id, edit is_too_long) else continue
-      match protocol.parse_player_command(line) {
+      match protocol.parse_player_command(waiting.read_line(edit connection, seat.id)) {
         :say(message) => {
-          if not wait_for_turn(edit connection, seat.id, edit allowance) { return }
-          post = scan_message(edit connection, seat.id, edit sender, message) else return
-          publish(member.seat, post)
-          if not send_output(edit connection, seat.id) { return }
-          let_others_run()
+          wait_for_turn(edit connection, seat.id, edit allowance)
+          publish(seat, scan_message(edit connection, seat.id, edit sender, message))
+          waiting.let_others_run(edit connection, seat.id)
         }
         :show(category) => set_blocked(seat, category, false)
         :hide(category) => set_blocked(seat, category, true)
         :filters => reply(seat.id, describe_filters(seat))
         :who => {
-          roll = scan_names(edit connection, seat) else return
+          roll = scan_names(edit connection, seat)
           shared_state.change(Lobbies, (state, tx) => state.answer_who(edit tx, seat, roll))
         }
         :quit => return connection.send("OK\n")
@@ -93,69 +89,21 @@ pub fn play(edit connection: listener.Connection, lobby: Name, name: Name) {
   }
 }
 
-fn has_output(id: PlayerId) -> Bool { shared_state.read(Lobbies, state => state.has_output(id)) }
-
-// Empties the player's outbox. Returns false if they had fallen too far behind.
-fn send_output(edit connection: listener.Connection, id: PlayerId) -> Bool {
-  outbox = shared_state.change(Lobbies, (state, _) => state.take_outbox(id))
-  connection.send(outbox.text)
-  not outbox.is_last
-}
-
-// Returns none if there's something to send before a line has arrived. A line that's too long is
-// dropped a piece at a time, since its end may be long in coming, and is refused at that end.
-fn read_line_or_output(
-  edit connection: listener.Connection,
-  id: PlayerId,
-  edit is_too_long: Bool,
-) -> List<u8>? {
-  connection.mark_idle()
-  line = connection.read_line_or(
-    protocol.max_line_size,
-    lobbies.output_added_for(id),
-    () => has_output(id),
-  ) catch :too_long {
-    // One byte is left, so that the time limit on part of a line still applies.
-    connection.skip(connection.buffered().find_or_end('\n') - 1)
-    is_too_long = true
-    none
-  }
-
-  if line is not none and replace(edit is_too_long, false) { fail Refusal.too_long }
-  line
-}
-
-// The player's outbox is emptied meanwhile. Returns false if it has overflowed.
-fn wait_for_turn(
-  edit connection: listener.Connection,
-  id: PlayerId,
-  edit allowance: Bucket,
-) -> Bool {
+fn wait_for_turn(edit connection: listener.Connection, id: PlayerId, edit allowance: Bucket) {
   while allowance.try_take(pace, Clock.monotonic()) is :wait(delay) {
-    connection.flush()
-    _ = lobbies.output_added_for(id).wait_until(delay, () => has_output(id))
-    if tasks.is_canceled() { fail listener.EndReason.aborted }
-    if not send_output(edit connection, id) { return false }
+    waiting.sleep(edit connection, id, delay)
   }
-
-  true
 }
 
-// A player's outbox is emptied only when their task runs. If each speaker published several lines
-// in a turn, a full lobby's would overflow it however fast the player read. A sleep of 0s isn't
-// enough, since others can still get several turns during one.
-fn let_others_run() {
-  if tasks.sleep(1ms) is not :woke { fail listener.EndReason.aborted }
-}
-
+// A line of symbols that could each be a letter or a gap can take seconds to scan.
 fn scan_message(
   edit connection: listener.Connection,
   id: PlayerId,
   edit sender: Sender,
   message: Str,
-) -> Post? {
+) -> Post {
   (saved, now) = (database.state(), Clock.monotonic())
-  (post, updated) = try scan_in_background(edit connection, id, () => {
+  (post, updated) = waiting.compute(edit connection, id, () => {
     var speaker = copy sender
     (speaker.say(saved, message, now), speaker)
   })
@@ -164,45 +112,9 @@ fn scan_message(
   post
 }
 
-fn scan_names(edit connection: listener.Connection, seat: Seat) -> Roll? {
+fn scan_names(edit connection: listener.Connection, seat: Seat) -> Roll {
   (saved, names) = (database.state(), shared_state.read(Lobbies, state => state.names(seat.lobby)))
-  scan_in_background(edit connection, seat.id, () => Roll(saved, names))
-}
-
-// A line of symbols that could each be a letter or a gap can take seconds to scan. The other
-// players shouldn't wait for that, and nor should this one's outbox. Returns none if that has
-// overflowed.
-fn scan_in_background<T: Copy + Owned>(
-  edit connection: listener.Connection,
-  id: PlayerId,
-  work: pure fn() -> T,
-) -> T? {
-  ended = scan_ended.derive(Int(id))
-  (is_keeping_up, scanned) = ended.watch(
-    scan => tasks.all(
-      () => send_output_until(edit connection, id, scan),
-      () => {
-        result = cores.compute(work)
-        ended.wake_all()
-        lobbies.output_added_for(id).wake_all()
-        result
-      },
-    )
-  )
-
-  done = scanned else fail listener.EndReason.aborted
-  if is_keeping_up { done } else { none }
-}
-
-fn send_output_until(edit connection: listener.Connection, id: PlayerId, end: tasks.Watch) -> Bool {
-  while not end.was_woken() {
-    if not send_output(edit connection, id) { return false }
-    has_news =
-      lobbies.output_added_for(id).wait_until(forever, () => end.was_woken() or has_output(id))
-    if not has_news { fail listener.EndReason.aborted }
-  }
-
-  true
+  waiting.compute(edit connection, seat.id, () => Roll(saved, names))
 }
 
 fn publish(seat: Seat, post: Post) {
