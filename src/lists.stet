@@ -40,6 +40,9 @@ BlockedIndexes is store.Indexes<(Text, Text), Listed> {
 }
 
 // Each word is kept as its `key_of`, and a blocked one comes after its category.
+//
+// A word's kind is in a second table, and not in its row, so that a scan needs only keys. Reading a
+// row for each word that it found made lines with many of them up to 40% slower.
 pub type Lists {
   blocked: store.Table<(Text, Text), Listed, store.InMemory, BlockedIndexes> = store.Table(),
   standalone: store.Table<(Text, Text), Listed> = store.Table(),  // These are in `blocked` too.

@@ -203,7 +203,8 @@ fn State.deliver(edit self, edit tx: Tx, readers: [Player], post: Post) -> List<
     any reader in readers { reader.id == id and lines == post.line_for(reader.settings) }
   }
 
-  // Nobody is skipped or sent it twice: the nth copy goes to the nth reader.
+  // Each reader's copy goes through `tell`, which also wakes their session. The claims about the
+  // outboxes would hold without that, and the copy would be left waiting.
   claim State.tell.calls.size == readers.size
   claim before State.tell(_, _, id, _) { readers.get(State.tell.calls.size)?.id == id }
 

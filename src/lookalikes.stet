@@ -2,6 +2,13 @@
 //
 // Accents, and the wide, bold and circled alphabets aren't listed, because Unicode's own tables
 // reduce those to plain letters first.
+//
+// Which table a new lookalike belongs in depends on the entries that it should match:
+// - `lookalikes_by_letter` is for a character that passes for a Latin letter, however loosely. List
+//   it in lower case. It works one way, so `я` passes for `r`, but `r` doesn't for `я`. Digits and
+//   symbols go only here, and `twins` works out their Greek and Cyrillic letters from it.
+// - `shapes` is for a letter that should match a Greek or Cyrillic one. It works both ways, and
+//   only in the case that's listed, so a loose likeness there would mask clean words.
 import unicode
 
 // Each Latin letter, and its lookalikes in either case: digits and symbols, Cyrillic, Greek, and

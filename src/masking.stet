@@ -189,12 +189,7 @@ pub fn Scanned.withheld_from(self, readers: [Settings]) -> List<Finding> {
     }
   }
 
-  // Nobody is told off for a word that everyone chose to see.
-  claim every finding in result {
-    any reader in readers { reader.blocks(finding.category) }
-  }
-
-  // Nor for one that had nothing to mask.
+  // Nobody is told off for a word that everyone chose to see, or for one that had nothing to mask.
   claim result == @findings.filter(finding => @is_withheld(finding, readers))
 
   @findings.filter(
@@ -256,4 +251,9 @@ fn Scanned.is_maskable(self, category: Str, at: Size) -> Bool {
   if @typed[at] == ' ' { return false }
   not @is_innocent[at]
     or @overrules.any(word => word.from <= at < word.to and word.category == category)
+}
+
+// Ranges of characters, counted from 1, as in "1-4,8-11".
+pub fn places(findings: [Finding]) -> Text {
+  findings.map(finding => "{finding.from + 1}-{finding.to}").join(",")
 }

@@ -19,7 +19,7 @@ const pace = BucketLimit { n: 10, per: 1s, burst: 50 }
 unique type Member { seat: Seat, name: Name } cleanup leave(seat, name)
 
 fn leave(seat: Seat, name: Name) {
-  farewell = Sender(name).announce(database.state(), :left)
+  farewell = Post(database.state(), name, :left)
   shared_state.change(Lobbies, (state, tx) => state.leave(edit tx, seat, farewell))
 }
 
@@ -58,7 +58,7 @@ pub fn play(edit connection: listener.Connection, lobby: Name, name: Name) {
 
   seat = shared_state.change(Lobbies, (state, _) => state.join(lobby, name))
   member = Member { seat, name }
-  publish(member.seat, Sender(name).announce(database.state(), :joined))
+  publish(member.seat, Post(database.state(), name, :joined))
 
   connection.idle_timeout = forever  // A player may only listen. TCP keepalive drops a dead one.
   carry_out_commands(edit connection, member.seat, name) catch waiting.FellBehind(_) {}

@@ -1,9 +1,20 @@
 // What a lobby's players are told about each other. All that a player typed is in it as a Scanned,
 // including their name.
+import ./lists { Lists }
 import ./masking { Scanned, Settings }
+import ./protocol { Name }
+import ./scanning
 
 pub type Event = joined | left | here | said(Scanned)
 pub data Post { name: Scanned, event: Event }
+
+// A name is scanned for every post, since the lists may have changed since the player joined.
+pub fn Post.new(lists: Lists, name: Name, take event: Event) -> Post {
+  claim result.name == scanning.scan(lists, name).0
+
+  (scanned, _) = scanning.scan(lists, name)
+  Post { name: scanned, event }
+}
 
 pub fn Post.line_for(self, settings: Settings) -> Text {
   // A line holds this reader's copies of the name and the message, and nothing else that was typed.

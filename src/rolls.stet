@@ -1,11 +1,10 @@
-// The names for a WHO reply. A lobby's worth can take half a second to scan, so that's done ahead
-// of the change that lists them.
+// The names for a WHO reply. A lobby's worth can take a third of a second to scan, so that's done
+// ahead of the change that lists them.
 import ./lists { Lists }
 import ./masking { Settings }
 import ./posts { Post }
 import ./protocol { Name }
 import ./scanning
-import ./senders { Sender }
 
 pub type Roll { pub readonly lists: Frozen<Lists>, posts: Map<Name, Post> }
   claim every name, post in @posts {
@@ -15,7 +14,7 @@ pub type Roll { pub readonly lists: Frozen<Lists>, posts: Map<Name, Post> }
 pub fn Roll.new(take lists: Frozen<Lists>, names: [Name]) -> Roll {
   claim identical(result.lists, lists)
 
-  posts = Map.of(names, name => (name, Sender(name).announce(lists, :here)))
+  posts = Map.of(names, name => (name, Post(lists, name, :here)))
   Roll { lists, posts }
 }
 
@@ -23,7 +22,7 @@ pub fn Roll.new(take lists: Frozen<Lists>, names: [Name]) -> Roll {
 pub fn Roll.post_for(self, name: Name) -> Post {
   claim result.name == scanning.scan(@lists, name).0 and result.event is :here
 
-  @posts.get(name) else Sender(name).announce(@lists, :here)
+  @posts.get(name) else Post(@lists, name, :here)
 }
 
 pub fn reply(posts: [Post], settings: Settings) -> Text {

@@ -2,7 +2,7 @@
 // them what was withheld.
 import ./lists { Lists }
 import ./masking { Finding, Settings }
-import ./posts { Event, Post }
+import ./posts { Post }
 import ./protocol { Name }
 import ./scanning { Fragments }
 
@@ -13,14 +13,6 @@ data LastLine { fragments: Fragments, said_at: MonotonicTime }
 pub type Sender { name: Name, last_line: LastLine? = none }
 
 pub fn Sender.new(name: Name) -> Sender { Sender { name } }
-
-// The name is scanned for every post, since the lists may have changed since the player joined.
-pub fn Sender.announce(self, lists: Lists, take event: Event) -> Post {
-  claim result.name == scanning.scan(lists, @name).0
-
-  (name, _) = scanning.scan(lists, @name)
-  Post { name, event }
-}
 
 // A message is read straight after its sender's name, so it can finish a word that the name began.
 // An initial doesn't begin one, or Big_T could never say "it is".
@@ -99,14 +91,9 @@ pub fn keeps_settings_secret(
   first.explain(post, one) == second.explain(post, other)
 }
 
-// Ranges of characters, counted from 1, as in "1-4,8-11".
-pub fn places(findings: [Finding]) -> Text {
-  findings.map(finding => "{finding.from + 1}-{finding.to}").join(",")
-}
-
 fn explanation(category: Str, findings: [Finding]) -> Text {
   var line: Text =
-    "WITHHELD {category} {places(findings)} Masked for players who hide this category."
+    "WITHHELD {category} {masking.places(findings)} Masked for players who hide this category."
   if findings.any(finding => finding.began_earlier) {
     line.add(" It finishes a word that your last line or your name began.")
   }

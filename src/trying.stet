@@ -1,7 +1,7 @@
 // Shows a moderator what the lists do to a line, and which entries do it.
 import ./lists { Lists }
+import ./masking
 import ./scanning
-import ./senders
 
 // The lines of TRY's reply, after its count. The entries are in LIST's order.
 pub fn report(lists: Lists, text: Str) -> List<Text> {
@@ -10,7 +10,7 @@ pub fn report(lists: Lists, text: Str) -> List<Text> {
 
   var lines: List<Text> = ["COPY {masked}"]
   for (entry, findings) in by_entry {
-    lines.push("BY {senders.places(findings)} {entry.command()}")
+    lines.push("BY {masking.places(findings)} {entry.command()}")
   }
 
   lines
