@@ -149,6 +149,12 @@ spec fn Attempt.cuts_short(self, letters: Text, began_in_name: Bool, word: Text)
   @letters == word and @began_in_name == began_in_name and without_last_letter(word).has(letters)
 }
 
+// Whether an attempt of this shape can stop just before the glyph `end`.
+spec fn Input.can_end(self, attempt: Attempt, end: Size) -> Bool {
+  attempt.shape is :inside_word | :unbroken
+    or (attempt.shape is :split and can_end_word(@line, end))
+}
+
 // Whether an attempt finishes the entry, if it stops just before the glyph `end`. Any entry counts
 // as a word of its own. Elsewhere, just a BLOCK entry in one piece does.
 spec fn Input.finishes(self, attempt: Attempt, end: Size, entry: Entry) -> Bool {

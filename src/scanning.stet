@@ -233,16 +233,20 @@ fn Attempts.finished_words(self, input: Input, last: Size) -> List<FinishedWord>
       }
     }
 
-    if attempt.shape is :split and not can_end_split { continue }
-    words.append(attempt.finished_words(input, start, last))
+    can_end = match attempt.shape {
+      :inside_word | :unbroken => true
+      :after_gap => false
+      :split => can_end_split
+    }
+
+    if can_end { words.append(attempt.finished_words(input, start, last)) }
   }
 
   words
 }
 
 fn Attempt.finished_words(self, input: Input, start: Int, last: Size) -> List<FinishedWord> {
-  proved require last < input.line.size
-  proved require @shape is not :split or can_end_word(input.line, last + 1)
+  proved require last < input.line.size and input.can_end(self, last + 1)
   claim every category: Text {
     every at: Size {
       every only_overruling: Bool {
@@ -382,11 +386,10 @@ fn Attempt.is_stretched_by(self, glyph: Glyph, starts_word: Bool) -> Bool {
 
 // The entries that this attempt finishes, if it stops just before the glyph `end`.
 fn Attempt.finished_entries(self, input: Input, end: Size) -> List<Entry> {
-  proved require end <= input.line.size
-  proved require @shape is not :split or can_end_word(input.line, end)
+  proved require end <= input.line.size and input.can_end(self, end)
   claim every entry: Entry { result.has(entry) == input.finishes(self, end, entry) }
 
-  if @shape is :after_gap or not @can_be_entry(input.line, end) { return [] }
+  if not @can_be_entry(input.line, end) { return [] }
 
   var entries = input.lists.entries_of_spelling(@letters)
   if entries.any(entry => entry.kind is :standalone) {
