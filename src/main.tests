@@ -5,43 +5,12 @@ import server/scenarios {
   write_bytes_until,
 }
 import ./protocol { Refusal }
+import ./tests/scenes {
+  chat, counted, is_turned_away, join, messages_in, moderate, name_withheld, receive, roll, send,
+  token, with_server, withheld, withheld_as_last_piece,
+}
 
 with scenarios
-
-const token = "a-token-for-the-tests"
-
-fn with_server(scenario: fn()) {
-  scenarios.run(main, settings: ["--listen", "127.0.0.1:8090", "MODERATORS=mia:{token}"], scenario)
-}
-
-// Sends a line on the named connection, which stays open, and returns what arrives within a second.
-fn send(connection: Str, line: Str) -> Text {
-  write_bytes(connection, "{line}\n", 1s).bytes().utf8_lossy()
-}
-
-fn receive(connection: Str) -> Text { write_bytes(connection, "", 1s).bytes().utf8_lossy() }
-
-// Puts the players in one lobby, each on a connection of their name, with nothing left to read.
-fn join(names: [Str], lobby: Str = "red") {
-  for name in names { expect send(name, "JOIN {lobby} {name}").starts_with("OK\n") }
-  for name in names { _ = receive(name) }
-}
-
-// Signs in on the connection "mod", and makes these edits.
-fn moderate(commands: [Str]) {
-  expect send("mod", "MOD {token}") == "OK\n"
-  for command in commands { expect send("mod", command) == "OK\n" }
-}
-
-fn withheld(what: Str) -> Text {
-  "WITHHELD {what} Masked for players who hide this category.\n"
-}
-
-fn is_turned_away(line: Str, refusal: Refusal) -> Bool {
-  reply = write_bytes("stranger", "{line}\nJOIN red stranger\n", 1s)
-  close("stranger")
-  reply.bytes() == refusal.line() and reply.is_closed()
-}
 
 // ## Lobbies
 
@@ -406,38 +375,30 @@ test "a player who joins again starts with no fragments" {
 
 // ## Contractions
 
-// Has a new player, bo, say these lines, and returns all that bo is sent back. Both bo and the
-// reader, ann, hide every category, so ann has to be sent the same messages.
-fn chat(lines: [Str], allowed: [Str] = []) -> Text {
-  moderate(["BLOCK swear shit", "BLOCK sexual tit", "BLOCK sexual sex", "BLOCK mean noob"])
-  for word in allowed { expect send("mod", "ALLOW {word}") == "OK\n" }
-  say_to_ann("bo", lines)
-}
-
-fn say_to_ann(name: Str, lines: [Str]) -> Text {
-  join(["ann", name])
-
-  var replies = ""
-  for line in lines { replies.add(send(name, "SAY {line}")) }
-  expect receive("ann").lines() == replies.lines().filter(line => line.starts_with("MSG "))
-  replies
-}
+const after_contractions: List<Str> = [
+  "BLOCK swear shit", "BLOCK sexual tit", "BLOCK sexual sex", "BLOCK mean noob",
+]
 
 test "a contraction isn't joined to the next word" {
   line = each("he's hit", "HE’S HIT", "nice, isn't it?", "Sam's ex", "he's h i t", "hes h i t")
-  with_server(() => { expect chat([line]) == "MSG bo {line}\n" })
+  with_server(() => {
+    moderate(after_contractions)
+    expect chat("bo", [line]) == "MSG bo {line}\n"
+  })
 }
 
 test "a contraction isn't joined to the next line" {
   (first, second) = each(("that isn't", "it"), ("he's", "hit"))
   with_server(() => {
-    expect chat([first, second]) == "MSG bo {first}\nMSG bo {second}\n"
+    moderate(after_contractions)
+    expect chat("bo", [first, second]) == "MSG bo {first}\nMSG bo {second}\n"
   })
 }
 
 test "a contraction and the next word stay intact when both are listed as innocent" {
   with_server(() => {
-    expect chat(["nice, isn't it?"], allowed: ["isn't", "it"]) == "MSG bo nice, isn't it?\n"
+    moderate(after_contractions + ["ALLOW isn't", "ALLOW it"])
+    expect chat("bo", ["nice, isn't it?"]) == "MSG bo nice, isn't it?\n"
   })
 }
 
@@ -445,16 +406,16 @@ test "a blocked word after a contraction is masked, and nothing else is" {
   (line, seen, places) =
     each(("he's hit, shit", "he's hit, ****", "11-14"), ("he's s h i t", "he's * * * *", "6-12"))
   with_server(() => {
-    expect chat([line]) == "MSG bo {seen}\n" + withheld("swear {places}")
+    moderate(after_contractions)
+    expect chat("bo", [line]) == "MSG bo {seen}\n" + withheld("swear {places}")
   })
 }
 
 test "a blocked word on the lines after a contraction is masked" {
   with_server(() => {
-    expect chat(["he's", "s", "hit"])
-      == "MSG bo he's\nMSG bo s\nMSG bo ***\n"
-        + withheld("swear 1-3").trim_end()
-        + " It finishes a word that your last line or your name began.\n"
+    moderate(after_contractions)
+    expect chat("bo", ["he's", "s", "hit"])
+      == "MSG bo he's\nMSG bo s\nMSG bo ***\n" + withheld_as_last_piece("swear 1-3")
   })
 }
 
@@ -466,7 +427,10 @@ test "anywhere else, an apostrophe is a gap" {
     ("he'sh it", "he'** **", "swear 4-8"),
     ("he'shit", "he'****", "swear 4-7"),
   )
-  with_server(() => { expect chat([line]) == "MSG bo {seen}\n" + withheld(what) })
+  with_server(() => {
+    moderate(after_contractions)
+    expect chat("bo", [line]) == "MSG bo {seen}\n" + withheld(what)
+  })
 }
 
 // ## Names that begin a word
@@ -481,16 +445,6 @@ const usual_lists: List<Str> = [
   "ALLOW bass",
 ]
 
-// Like `chat`, with the usual lists and any sender.
-fn chat_as(name: Str, lines: [Str]) -> Text {
-  moderate(usual_lists)
-  say_to_ann(name, lines)
-}
-
-fn withheld_as_last_piece(what: Str) -> Text {
-  withheld(what).trim_end() + " It finishes a word that your last line or your name began.\n"
-}
-
 test "an initial in a name doesn't begin a blocked word" {
   (name, lines): (Str, List<Str>) = each(
     ("Big_T", ["it is"]),
@@ -501,20 +455,23 @@ test "an initial in a name doesn't begin a blocked word" {
     ("Mr_F", ["uck"]),
   )
   with_server(() => {
-    expect chat_as(name, lines) == lines.map(line => "MSG {name} {line}\n").join("")
+    moderate(usual_lists)
+    expect chat(name, lines) == lines.map(line => "MSG {name} {line}\n").join("")
   })
 }
 
 test "two letters in a name do begin one" {
   (name, line, what) = each(("dr_no", "ob", "mean 1-2"), ("f_u", "ck", "swear 1-2"))
   with_server(() => {
-    expect chat_as(name, [line]) == "MSG {name} **\n" + withheld_as_last_piece(what)
+    moderate(usual_lists)
+    expect chat(name, [line]) == "MSG {name} **\n" + withheld_as_last_piece(what)
   })
 }
 
 test "a player's own lines can begin a word with their initial" {
   with_server(() => {
-    expect chat_as("Tom_S", ["s hit", "s", "hit"])
+    moderate(usual_lists)
+    expect chat("Tom_S", ["s hit", "s", "hit"])
       == "MSG Tom_S * ***\n"
         + withheld("swear 1-5")
         + "MSG Tom_S s\nMSG Tom_S ***\n"
@@ -526,7 +483,10 @@ test "a player's own lines can begin a word with their initial" {
 
 test "flags don't spell words, and a flag letter with no partner isn't a gap" {
   line = each("🇦🇷 🇺🇸 🇪🇸", "go 🇹🇷 🇮🇹", "🇳🇴🇴🇧", "no🇽ob")
-  with_server(() => { expect chat_as("bo", [line]) == "MSG bo {line}\n" })
+  with_server(() => {
+    moderate(usual_lists)
+    expect chat("bo", [line]) == "MSG bo {line}\n"
+  })
 }
 
 test "a flag is a gap, and a flag letter with no partner is a letter" {
@@ -538,7 +498,8 @@ test "a flag is a gap, and a flag letter with no partner is a letter" {
     ("🇺🇸🇳oob", "🇺🇸****", "3-6"),
   )
   with_server(() => {
-    expect chat_as("bo", [line]) == "MSG bo {seen}\n" + withheld("mean {places}")
+    moderate(usual_lists)
+    expect chat("bo", [line]) == "MSG bo {seen}\n" + withheld("mean {places}")
   })
 }
 
@@ -551,13 +512,15 @@ test "a stretched ending doesn't let a split word through" {
     ("fu ckiiing", "** **iiing", "swear 1-5"),
   )
   with_server(() => {
-    expect chat_as("bo", [line]) == "MSG bo {seen}\n" + withheld(what)
+    moderate(usual_lists)
+    expect chat("bo", [line]) == "MSG bo {seen}\n" + withheld(what)
   })
 }
 
 test "the word still has to end with its ending" {
   with_server(() => {
-    expect chat_as("bo", ["n o o bssx"]) == "MSG bo n o o bssx\n"
+    moderate(usual_lists)
+    expect chat("bo", ["n o o bssx"]) == "MSG bo n o o bssx\n"
   })
 }
 
@@ -601,8 +564,6 @@ const mixed_lists: List<Str> = [
   "ALLOW assess",
 ]
 
-fn counted(lines: [Str]) -> Text { "OK {lines.size}\n{lines.join("\n")}\n" }
-
 test "LIST gives each entry with its own command, and a switch survives a power failure" {
   with_server(() => {
     moderate(mixed_lists.reversed())
@@ -617,7 +578,7 @@ test "LIST gives each entry with its own command, and a switch survives a power 
     start([])
     moderate([])
     expect send("mod", "LIST") == counted(mixed_lists)
-    expect say_to_ann("bo", ["class"]) == "MSG bo class\n"
+    expect chat("bo", ["class"]) == "MSG bo class\n"
   })
 }
 
@@ -637,7 +598,7 @@ test "a standalone entry isn't found inside another word" {
     each("classes passed the assist", "hellooo", "freeze", "cl@ss", "xXassXx", "ass99", "assess")
   with_server(() => {
     moderate(mixed_lists)
-    expect say_to_ann("bo", [line]) == "MSG bo {line}\n"
+    expect chat("bo", [line]) == "MSG bo {line}\n"
   })
 }
 
@@ -655,7 +616,7 @@ test "a standalone entry is masked where it stands alone, however it's disguised
   )
   with_server(() => {
     moderate(mixed_lists)
-    expect say_to_ann("bo", [line]) == "MSG bo {seen}\n" + withheld(what)
+    expect chat("bo", [line]) == "MSG bo {seen}\n" + withheld(what)
   })
 }
 
@@ -667,7 +628,7 @@ test "an edit to a standalone entry, or to what excuses it, applies to the next 
   )
   with_server(() => {
     moderate(mixed_lists + [command])
-    expect say_to_ann("bo", [line]) == wanted
+    expect chat("bo", [line]) == wanted
   })
 }
 
@@ -682,7 +643,7 @@ test "a standalone entry follows earlier lines and names" {
   )
   with_server(() => {
     moderate(mixed_lists)
-    expect say_to_ann(name, lines) == wanted
+    expect chat(name, lines) == wanted
   })
 }
 
@@ -709,21 +670,6 @@ test "a standalone entry has the refusals of any blocked word" {
 
 // ## After a word that's complete
 
-// Has a new player say each line of the text, and returns the lines as they arrive. The player has
-// to be told of just those that are masked.
-fn as_seen(text: Str) -> Text {
-  replies = say_to_ann("p", text.lines()).lines()
-  var seen = List<Text>()
-  for at, reply in replies {
-    message = reply.strip_prefix("MSG p ") else continue
-    is_explained = replies.get(at + 1) is some(next) and next.starts_with("WITHHELD")
-    expect is_explained == message.has('*')
-    seen.push(message)
-  }
-
-  seen.join("\n")
-}
-
 const doubled_last_letters: List<Str> = [
   "BLOCKWORD swear hell",
   "BLOCKWORD swear ass",
@@ -740,14 +686,14 @@ test "a word that's complete doesn't take in the next word or line" {
   )
   with_server(() => {
     moderate(doubled_last_letters)
-    expect as_seen(text) == seen
+    expect messages_in(chat("p", text.lines())) == seen
   })
 }
 
 test "nor does one that ends a name" {
   with_server(() => {
     moderate(doubled_last_letters)
-    expect say_to_ann("Road_Kill", ["I need ammo"]) == "MSG Road_**** I need ammo\n"
+    expect chat("Road_Kill", ["I need ammo"]) == "MSG Road_**** I need ammo\n"
   })
 }
 
@@ -756,7 +702,7 @@ test "nor does one that's innocent" {
   allowed: List<Str> = each(["ALLOW he'll"], ["ALLOW he'll", "ALLOW I"])
   with_server(() => {
     moderate(["BLOCKWORD swear hell"] + allowed)
-    expect as_seen(text) == text
+    expect messages_in(chat("p", text.lines())) == text
   })
 }
 
@@ -770,7 +716,7 @@ test "a word that isn't complete yet goes on past a gap, and so does a longer en
   )
   with_server(() => {
     moderate(doubled_last_letters + ["BLOCK mean asshat"])
-    expect as_seen(text) == seen
+    expect messages_in(chat("p", text.lines())) == seen
   })
 }
 
@@ -804,7 +750,7 @@ test "a Russian or Greek entry doesn't mask a word that looks different" {
   text = each("вот так", "поздравляю", "надо успевать", "my parents are different", "Νίνα")
   with_server(() => {
     moderate(russian_and_greek)
-    expect as_seen(text) == text
+    expect messages_in(chat("p", text.lines())) == text
   })
 }
 
@@ -812,7 +758,7 @@ test "it's still masked in any case, with gaps, and in Latin lookalikes" {
   text = each("БОТ", "б\u{6f}т", "б л я", "\u{72}\u{65}й", "ΠΙΠΑ")
   with_server(() => {
     moderate(russian_and_greek)
-    expect as_seen(text) == all_masked(text)
+    expect messages_in(chat("p", text.lines())) == all_masked(text)
   })
 }
 
@@ -828,7 +774,7 @@ test "an entry is masked in letters of another alphabet that look the same" {
   text = each("ΠΟ\u{59}ΤΑΝΑ", "πουτά\u{76}α", "MOYNI", "cyka", "\u{393}ОВНО", "PUSS\u{3a5}")
   with_server(() => {
     moderate(in_three_alphabets)
-    expect as_seen(text) == all_masked(text)
+    expect messages_in(chat("p", text.lines())) == all_masked(text)
   })
 }
 
@@ -842,7 +788,7 @@ test "TRY names the entry that such letters spell" {
 test "a Russian entry is masked across lines" {
   with_server(() => {
     moderate(["BLOCK swear сука"])
-    expect as_seen("су\nка") == "су\n**"
+    expect messages_in(chat("p", ["су", "ка"])) == "су\n**"
   })
 }
 
@@ -857,7 +803,7 @@ test "a Russian entry is masked in a name of Latin letters" {
 test "a name of Latin letters can begin a Russian entry" {
   with_server(() => {
     moderate(["BLOCK swear сука"])
-    expect say_to_ann("dr_cy", ["ка"]) == "MSG dr_cy **\n" + withheld_as_last_piece("swear 1-2")
+    expect chat("dr_cy", ["ка"]) == "MSG dr_cy **\n" + withheld_as_last_piece("swear 1-2")
   })
 }
 
@@ -865,7 +811,7 @@ test "a Russian innocent word counts in any case, but not with a Latin letter in
   (text, wanted) = each(("два РУБЛЯ", "два РУБЛЯ"), ("два \u{70}убля", "два \u{70}у***"))
   with_server(() => {
     moderate(["BLOCK swear бля", "ALLOW рубля"])
-    expect as_seen(text) == wanted
+    expect messages_in(chat("p", text.lines())) == wanted
   })
 }
 
@@ -878,7 +824,7 @@ test "each letter of an entry that mixes alphabets goes by its own" {
   )
   with_server(() => {
     moderate(["BLOCK mean {entry}"])
-    expect as_seen(text) == wanted
+    expect messages_in(chat("p", text.lines())) == wanted
   })
 }
 
@@ -897,7 +843,7 @@ test "a listed number doesn't mask another" {
     each("it costs $6.99", "4200 gold", "42,000 xp", "8,888", "6.9", "1,420", "214880", "4.2.0")
   with_server(() => {
     moderate(listed_numbers)
-    expect as_seen(text) == text
+    expect messages_in(chat("p", text.lines())) == text
   })
 }
 
@@ -911,7 +857,7 @@ test "it's still masked beside punctuation or letters, and with other gaps" {
   )
   with_server(() => {
     moderate(listed_numbers)
-    expect as_seen(text) == seen
+    expect messages_in(chat("p", text.lines())) == seen
   })
 }
 
@@ -998,10 +944,6 @@ test "a TRY that races with a switch and with chat sees the lists before it or a
 }
 
 // ## Who is here
-
-fn roll(names: [Str]) -> Text {
-  "OK {names.size}\n" + names.map(name => "HERE {name}\n").join("")
-}
 
 test "WHO lists a player who is alone" {
   with_server(() => {
@@ -1141,10 +1083,7 @@ test "only the sender is told what was withheld, and without repeating the word"
     expect receive("bo") == "MSG ann **** é ****\n"
 
     expect send("ann", "SAY no") == "MSG ann no\n"
-    expect send("ann", "SAY ob")
-      == "MSG ann **\n"
-        + withheld("mean 1-2").trim_end()
-        + " It finishes a word that your last line or your name began.\n"
+    expect send("ann", "SAY ob") == "MSG ann **\n" + withheld_as_last_piece("mean 1-2")
   })
 }
 
@@ -1166,10 +1105,6 @@ test "a masked name is explained once" {
         + "WITHHELD mean name Your name is masked for players who hide this category.\n"
     expect send("troll", "SAY hi") == "MSG ****_**** hi\n"
   })
-}
-
-fn name_withheld(category: Str) -> Text {
-  "WITHHELD {category} name Your name is masked for players who hide this category.\n"
 }
 
 test "a name that WHO is the first to mask is explained once, and only to its player" {
@@ -1259,12 +1194,8 @@ fn heard(lobby: [Guest], speaker: Guest, reader: Guest, text: Str, found: Topic?
   seen: Text = if hiders.has(reader) { "*".repeat(text.size) } else { text }
   var lines: Text = "MSG {speaker.person.name} {seen}\n"
   if reader == speaker and found is some(topic) and not hiders.is_empty() {
-    lines.add(withheld("{topic.name} 1-{text.size}").trim_end())
-    if text != topic.word {
-      lines.add(" It finishes a word that your last line or your name began.")
-    }
-
-    lines.add("\n")
+    what: Text = "{topic.name} 1-{text.size}"
+    lines.add(if text == topic.word { withheld(what) } else { withheld_as_last_piece(what) })
   }
 
   lines
