@@ -6,6 +6,7 @@ import ./masking { Settings }
 import ./protocol { ListEdit, Name }
 import ./senders { Explainer, Sender }
 import ./trying
+import ./tests/reading { seen }
 
 const blocked: List<(Text, Text)> = [
   ("rude", "ass"),
@@ -47,7 +48,7 @@ fn Words.block_edit(self, category: Str, word: Str) -> ListEdit {
   }
 }
 
-fn lists_of(words: Words) -> Lists {
+fn lists_for(words: Words) -> Lists {
   var lists = Lists()
   for (category, word) in words.blocked {
     expect lists.apply(words.block_edit(category, word)) is none
@@ -55,21 +56,6 @@ fn lists_of(words: Words) -> Lists {
 
   for word in words.innocent { expect lists.apply(:allow(word)) is none }
   lists
-}
-
-// What a reader is sent, with a line break between messages.
-fn seen(words: Words, text: Str, shown: Str) -> Text {
-  lists = lists_of(words)
-  var sender = Sender("kit"), settings = Settings()
-  settings.set_blocked(shown, false)
-
-  var messages = List<Text>()
-  for line in text.split('\n') {
-    sent = sender.say(lists, line, Clock.monotonic()).line_for(settings)
-    messages.push(sent.trim_prefix("MSG kit ").trim_suffix("\n"))
-  }
-
-  messages.join("\n")
 }
 
 // ## The model's characters
@@ -604,7 +590,7 @@ test "the model agrees on every short run of innocent words and lookalikes" {
   words = Words { blocked: [("rude", "ssa")], innocent: ["s", "ss", "a", each("sa", "s s a")] }
   parts = ["s ", "ss ", "5 ", "$", "\n"]
   text = [parts[each(0..5)], parts[each(0..5)], parts[each(0..5)], parts[each(0..5)], "a"].join("")
-  expect (text, seen(words, text, "neither")) == (text, expected(words, text, "neither"))
+  expect (text, seen(lists_for(words), text)) == (text, expected(words, text, "neither"))
 }
 
 test "the model agrees on whatever is joined on to a split word" (seed: u64) {
@@ -648,7 +634,8 @@ test "the model agrees on listed numbers, and on entries that begin like them" (
 
 fn expect_agreement(words: Words, text: Str) {
   for shown in ["neither", "rude", "mean"] {
-    expect (words, text, seen(words, text, shown)) == (words, text, expected(words, text, shown))
+    expect (words, text, seen(lists_for(words), text, shown))
+      == (words, text, expected(words, text, shown))
   }
 }
 
@@ -718,7 +705,7 @@ test "the model agrees on whole chats, with names, pauses and edits between line
   }
 }
 
-expect seen(fixed_words, "s$a b", "mean") == "**a b"
+expect seen(lists_for(fixed_words), "s$a b", shown: "mean") == "**a b"
 
 // This one doesn't go by the rules. It disguises a word as a player might, and looks at the harm.
 test "however a word is disguised, its last line is masked and the rest is untouched" (seed: u64) {
@@ -732,7 +719,7 @@ test "however a word is disguised, its last line is masked and the rest is untou
     disguised.add("{form}".repeat(1 + rng.below(3)))
   }
 
-  sent = seen(fixed_words, "oh, {disguised} 🎉 ok", "rude")
+  sent = seen(lists_for(fixed_words), "oh, {disguised} 🎉 ok", shown: "rude")
   word = sent.strip_prefix("oh, ")?.strip_suffix(" 🎉 ok") else panic("changed the rest: {sent}")
   last_line = word.split('\n').last() else panic("split gives at least one part")
   expect word.char_count() == disguised.char_count()
@@ -758,7 +745,7 @@ test "innocent pieces never leave every letter of a blocked word to be read" (se
       text.add(pick(edit rng, [" ", "-", "\n"]) + parts[i])
     }
 
-    sent = seen(Words { blocked: [("rude", "basil")], innocent: parts }, text, "neither")
+    sent = seen(lists_for(Words { blocked: [("rude", "basil")], innocent: parts }), text)
     expect (text, sent.ends_with("il")) == (text, false)
   }
 }
@@ -773,8 +760,8 @@ test "the words of a category that a reader shows make no difference to their co
     hidden: List<(Text, Text)> = [("rude", "as")]
     both = Words { blocked: hidden + [("mean", parts.join(" "))], innocent: parts }
     text = parts.join(pick(edit rng, [" ", "-", "\n"])) + " " + draw_text(edit rng, parts)
-    expect (text, seen(both, text, "mean"))
-      == (text, seen(Words { ..both, blocked: hidden }, text, "mean"))
+    expect (text, seen(lists_for(both), text, shown: "mean"))
+      == (text, seen(lists_for(Words { ..both, blocked: hidden }), text, shown: "mean"))
     expect_agreement(both, text)
   }
 }
@@ -787,7 +774,7 @@ test "a word inside another is masked, however often each of its lookalikes is t
     disguised.add("{form}".repeat(1 + rng.below(3)))
   }
 
-  expect (disguised, seen(Words { blocked: [("rude", "basil")] }, "x{disguised}x", "neither"))
+  expect (disguised, seen(lists_for(Words { blocked: [("rude", "basil")] }), "x{disguised}x"))
     == (disguised, "x{"*".repeat(disguised.char_count())}x")
 }
 
@@ -799,8 +786,8 @@ test "making entries standalone never masks a character that wasn't masked befor
     words = Words { blocked: chosen[2..].map(word => ("rude", word)), innocent: chosen[..2] }
     narrowed = with_drawn_kinds(edit rng, words)
     text = draw_lines(edit rng, chosen).join("\n")
-    before = seen(words, text, "neither").char_list()
-    for at, char in seen(narrowed, text, "neither").char_list() {
+    before = seen(lists_for(words), text).char_list()
+    for at, char in seen(lists_for(narrowed), text).char_list() {
       if char == '*' {
         expect (narrowed, text, before[at]) == (narrowed, text, char)
       }
@@ -820,8 +807,8 @@ test "a disguised word that stands alone is hidden alike by both kinds of entry"
     }
 
     text.add(pick(edit rng, ["", "s", "ing", "y"]) + pick(edit rng, ["", " ok", "!", "'s", "™"]))
-    sent = seen(Words { ..words, standalone: words.blocked }, text, "neither")
-    expect (text, sent) == (text, seen(words, text, "neither"))
+    sent = seen(lists_for(Words { ..words, standalone: words.blocked }), text)
+    expect (text, sent) == (text, seen(lists_for(words), text))
     expect (text, sent.has('*')) == (text, true)
   }
 }
@@ -848,7 +835,7 @@ test "TRY says what the model says of each entry by itself" (seed: u64) {
   var rng = random.new(seed)
   for _ in 0..20 {
     (words, text) = draw_trial(edit rng)
-    expect (words, text, trying.report(lists_of(words), text))
+    expect (words, text, trying.report(lists_for(words), text))
       == (words, text, report_of(words, text))
   }
 }
@@ -858,7 +845,7 @@ test "TRY's copy is a player's, and its BY lines account for all that's masked" 
   var rng = random.new(seed)
   for _ in 0..20 {
     (words, text) = draw_trial(edit rng)
-    var lists = lists_of(words), unexplained = seen(words, text, "neither").char_list()
+    var lists = lists_for(words), unexplained = seen(lists_for(words), text).char_list()
     report = trying.report(lists, text)
     expect report[0] == "COPY {Text.from_chars(unexplained)}"
 
@@ -884,7 +871,7 @@ test "TRY and LIST give entries in the same order" {
     }
   }
 
-  lists = lists_of(words)
+  lists = lists_for(words)
   commands = trying.report(lists, "ass")[1..].map(line => line.words().list()[2..].join(" "))
   expect commands == lists.as_commands()
 }

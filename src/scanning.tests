@@ -1,89 +1,59 @@
 import random
-import ./masking { Settings }
 import ./protocol
-
-fn lists_of(commands: [Str]) -> Lists {
-  var lists = Lists()
-  for command in commands {
-    :change(list_edit) = protocol.parse_moderator_command(command) else panic("not an edit")
-    expect lists.apply(list_edit) is none
-  }
-
-  lists
-}
-
-fn sample_lists() -> Lists {
-  lists_of([
-    "BLOCK mean noob",
-    "BLOCK mean idiot",
-    "BLOCK mean shut up",
-    "BLOCK mean дурак",
-    "BLOCK rude ass",
-    "BLOCK rude crap",
-    "BLOCK rude hell",
-    "BLOCK drugs 420",
-    "BLOCK rude asshat",
-    "BLOCK mean go die",
-    "ALLOW class",
-    "ALLOW bass",
-    "ALLOW as",
-    "ALLOW go",
-    "ALLOW hello",
-    "ALLOW he'll",
-    "ALLOW hell pass",
-    "ALLOW assécher",
-  ])
-}
-
-// What a reader who blocks everything sees.
-fn seen(text: Str) -> Text { scan(sample_lists(), text).0.text_for(Settings()) }
+import ./tests/reading { lists_of, sample_lists, seen }
 
 test "a listed word is found, even inside another" {
-  expect seen("") == ""
-  expect seen("gg, Zoë 🎉") == "gg, Zoë 🎉"
-  expect seen("NOOB! what a noob.") == "****! what a ****."
-  expect seen("xXnoobXx dumbass") == "xX****Xx dumb***"
-  expect seen("noobnoob") == "********"
-  expect seen("Shut up, shutup") == "**** **, ******"
+  lists = sample_lists()
+  expect seen(lists, "") == ""
+  expect seen(lists, "gg, Zoë 🎉") == "gg, Zoë 🎉"
+  expect seen(lists, "NOOB! what a noob.") == "****! what a ****."
+  expect seen(lists, "xXnoobXx dumbass") == "xX****Xx dumb***"
+  expect seen(lists, "noobnoob") == "********"
+  expect seen(lists, "Shut up, shutup") == "**** **, ******"
 }
 
 test "lookalikes are found" {
-  expect seen("n00b 1d!0t ldiot heII @$$ (rap") == "**** ***** ***** **** *** ****"
-  expect seen("nооb ｎｏｏｂ ñöób 🅽🅾🅾🅱 дypak") == "**** **** **** **** *****"
-  expect seen("nΟοΒ ДYPAK") == "**** *****"
-  expect seen("xno\u{200b}ob\u{301}x") == "x******x"
+  lists = sample_lists()
+  expect seen(lists, "n00b 1d!0t ldiot heII @$$ (rap") == "**** ***** ***** **** *** ****"
+  expect seen(lists, "nооb ｎｏｏｂ ñöób 🅽🅾🅾🅱 дypak") == "**** **** **** **** *****"
+  expect seen(lists, "nΟοΒ ДYPAK") == "**** *****"
+  expect seen(lists, "xno\u{200b}ob\u{301}x") == "x******x"
 }
 
 test "whatever looks like a capital I passes for an l" {
-  expect seen("heΙΙ heІІ he𝖨𝖨 heＩＩ") == "**** **** **** ****"
+  lists = sample_lists()
+  expect seen(lists, "heΙΙ heІІ he𝖨𝖨 heＩＩ") == "**** **** **** ****"
 }
 
 test "an accent that folds to a letter is still an accent" {
-  expect seen("n\u{353}o\u{345}ob crᾳp") == "****** ****"
+  expect seen(sample_lists(), "n\u{353}o\u{345}ob crᾳp") == "****** ****"
 }
 
 test "letters may be stretched, but not dropped" {
-  expect seen("nnnooo0oobbb!") == "************!"
-  expect seen("id!!iiot") == "********"
-  expect seen("hell|") == "*****"
-  expect seen("nob as") == "nob as"
+  lists = sample_lists()
+  expect seen(lists, "nnnooo0oobbb!") == "************!"
+  expect seen(lists, "id!!iiot") == "********"
+  expect seen(lists, "hell|") == "*****"
+  expect seen(lists, "nob as") == "nob as"
 }
 
 test "a symbol that stands for a letter can be stretched, even inside a word" {
-  expect seen("cr@@p xcr@px xcraapx xcr@@px") == "***** x****x x*****x x*****x"
-  expect seen("xid!|!otx") == "x*******x"
+  lists = sample_lists()
+  expect seen(lists, "cr@@p xcr@px xcraapx xcr@@px") == "***** x****x x*****x x*****x"
+  expect seen(lists, "xid!|!otx") == "x*******x"
 }
 
 test "a symbol after a plain letter is a gap, and doesn't stretch it" {
-  expect scan(lists_of(["BLOCK rude shit"]), "sushi!!time").0.text_for(Settings()) == "sushi!!time"
+  expect seen(lists_of(["BLOCK rude shit"]), "sushi!!time") == "sushi!!time"
 }
 
 test "spaces and punctuation may be inserted" {
-  expect seen("you n o o b") == "you * * * *"
-  expect seen("no   ob!") == "**   **!"
-  expect seen("n.o_o🎉b") == "*******"
-  expect seen("n 0 0 0 0 b") == "* * * * * *"
-  expect seen("n o o bs, cr ap1ng") == "* * * *s, ** **1ng"
+  lists = sample_lists()
+  expect seen(lists, "you n o o b") == "you * * * *"
+  expect seen(lists, "no   ob!") == "**   **!"
+  expect seen(lists, "n.o_o🎉b") == "*******"
+  expect seen(lists, "n 0 0 0 0 b") == "* * * * * *"
+  expect seen(lists, "n o o bs, cr ap1ng") == "* * * *s, ** **1ng"
 }
 
 test "holding down any keys of an ending never hides the split word before it" (seed: u64) {
@@ -91,90 +61,95 @@ test "holding down any keys of an ending never hides the split word before it" (
   lists = sample_lists()
   for ending in ["s", "es", "ed", "ER", "3r5", "ing", "1n9", "in", "ÿ", "e$", "e®s"] {
     held = ending.char_list().map(key => "{key}".repeat(rng.between(1, 4))).join("")
-    expect scan(lists, "cr ap{held}!").0.text_for(Settings()) == "** **{held}!"
+    expect seen(lists, "cr ap{held}!") == "** **{held}!"
   }
 }
 
 test "a word isn't pieced together from parts of other words" {
   text = each("was sad", "as sure as", "no objection", "piano ob", "she'll", "shut upstairs")
-  expect seen(text) == text
+  expect seen(sample_lists(), text) == text
 }
 
 test "clean words in boxed letters arrive as typed" {
   text = each("🅽🅸🅲🅴 🅶🅾🅾🅳 🅹🅾🅱", "🅝🅘🅒🅔 🅖🅞🅞🅓 🅙🅞🅑")
-  expect seen(text) == text
+  expect seen(sample_lists(), text) == text
 }
 
 test "a mask doesn't spread to what's beside the word" {
-  expect seen("what a ass") == "what a ***"
-  expect seen("noob by far") == "**** by far"
-  expect seen("(crap) !idiot") == "(****) !*****"
+  lists = sample_lists()
+  expect seen(lists, "what a ass") == "what a ***"
+  expect seen(lists, "noob by far") == "**** by far"
+  expect seen(lists, "(crap) !idiot") == "(****) !*****"
 }
 
 test "a number is left alone unless it's listed" {
-  expect seen("1455 gold, 4 5 5") == "1455 gold, 4 5 5"
-  expect seen("a55 420 4 2 0") == "*** *** * * *"
+  lists = sample_lists()
+  expect seen(lists, "1455 gold, 4 5 5") == "1455 gold, 4 5 5"
+  expect seen(lists, "a55 420 4 2 0") == "*** *** * * *"
 }
 
 test "an innocent word stays intact, and a blocked one beside it doesn't" {
-  expect seen("Hello, CLASS!") == "Hello, CLASS!"
-  expect seen("class ass, ass_class") == "class ***, ***_class"
-  expect seen("assécher asse\u{301}cher assecher") == "assécher asse\u{301}cher ***echer"
+  lists = sample_lists()
+  expect seen(lists, "Hello, CLASS!") == "Hello, CLASS!"
+  expect seen(lists, "class ass, ass_class") == "class ***, ***_class"
+  expect seen(lists, "assécher asse\u{301}cher assecher") == "assécher asse\u{301}cher ***echer"
 }
 
 test "a trade mark sign ends the word before it" {
-  expect seen("Master Class™, n o o b™") == "Master Class™, * * * *™"
+  expect seen(sample_lists(), "Master Class™, n o o b™") == "Master Class™, * * * *™"
 }
 
 test "an invisible character spoils an innocent word from inside, but not from beside it" {
+  lists = sample_lists()
   beside = each("class\u{200b}", "\u{200b}class", "a \u{200b}class\u{fe0f}\u{200b}!")
-  expect seen(beside) == beside
-  expect seen("c\u{200b}lass class\u{200b}y") == "c\u{200b}l*** cl****y"
+  expect seen(lists, beside) == beside
+  expect seen(lists, "c\u{200b}lass class\u{200b}y") == "c\u{200b}l*** cl****y"
 
   listed = "class\u{200d}"
-  expect scan(lists_of(["BLOCK rude ass", "ALLOW {listed}"]), listed).0.text_for(Settings())
-    == listed
+  expect seen(lists_of(["BLOCK rude ass", "ALLOW {listed}"]), listed) == listed
 }
 
 test "an innocent phrase counts only as it's listed" {
-  expect seen("he'll He’ll he ll") == "he'll He’ll ** **"
-  expect seen("Hell Pass, hell passed") == "Hell Pass, **** p***ed"
+  lists = sample_lists()
+  expect seen(lists, "he'll He’ll he ll") == "he'll He’ll ** **"
+  expect seen(lists, "Hell Pass, hell passed") == "Hell Pass, **** p***ed"
 }
 
 test "an innocent word can be the end of a contraction" {
-  expect scan(lists_of(["BLOCK rude ass", "ALLOW s"]), "as's").0.text_for(Settings()) == "***s"
+  expect seen(lists_of(["BLOCK rude ass", "ALLOW s"]), "as's") == "***s"
 }
 
 test "an innocent word can't be used as cover" {
-  expect seen("dumbass classhat") == "dumb*** cl******"
-  expect seen("cl ass, asss") == "cl ***, ****"
+  lists = sample_lists()
+  expect seen(lists, "dumbass classhat") == "dumb*** cl******"
+  expect seen(lists, "cl ass, asss") == "cl ***, ****"
 }
 
 test "a blocked phrase is masked around an innocent word" {
-  expect seen("go die") == "go ***"
-  expect seen("as s") == "as *"
-  expect seen("as $") == "as *"
+  lists = sample_lists()
+  expect seen(lists, "go die") == "go ***"
+  expect seen(lists, "as s") == "as *"
+  expect seen(lists, "as $") == "as *"
 }
 
 test "a letter put in front doesn't let innocent words spell out a blocked one" {
   lists = lists_of(["BLOCK rude lick me", "ALLOW lick", "ALLOW me"])
   (typed, wanted) =
     each(("lick me", "**** **"), ("l lick me", "* **** **"), ("|lick me", "***** **"))
-  expect scan(lists, typed).0.text_for(Settings()) == wanted
+  expect seen(lists, typed) == wanted
 }
 
 test "nor does a letter that's repeated between them" {
   lists = lists_of(["BLOCK rude lick me", "ALLOW lick", "ALLOW me"])
   typed = each("lick k me", "lick m me")
-  expect scan(lists, typed).0.text_for(Settings()) == "**** * **"
+  expect seen(lists, typed) == "**** * **"
 }
 
 test "a contraction that spells a blocked word is masked until it's allowed" {
   blocked: List<Str> = ["BLOCK rude hell", "BLOCK rude whore"]
   text = "he'll, who're"
-  expect scan(lists_of(blocked), text).0.text_for(Settings()) == "*****, ******"
-  expect scan(lists_of(blocked + ["ALLOW he'll", "ALLOW who're"]), text).0.text_for(Settings())
-    == text
+  expect seen(lists_of(blocked), text) == "*****, ******"
+  expect seen(lists_of(blocked + ["ALLOW he'll", "ALLOW who're"]), text) == text
 }
 
 test "the limits that README.md gives moderators are as it says" {
@@ -189,7 +164,7 @@ test "the limits that README.md gives moderators are as it says" {
     ("หา 객 我在操作", "*า * 我在*作"),
     ("noʼob noーob", "noʼob noーob"),
   )
-  expect scan(lists, typed).0.text_for(Settings()) == wanted
+  expect seen(lists, typed) == wanted
 }
 
 test "README.md's cures mend its false alarms and its misses" {
@@ -207,23 +182,19 @@ test "README.md's cures mend its false alarms and its misses" {
     ("BLOCKWORD rude ass", "u\u{3164}ass", "u\u{3164}ass", "BLOCK rude ass", "u\u{3164}***"),
     ("BLOCK rude sik", "Işık", "I***", "ALLOW Işık", "Işık"),
   )
-  expect scan(lists_of([entry]), typed).0.text_for(Settings()) == wanted
-  expect scan(lists_of([entry, cure]), typed).0.text_for(Settings()) == cured
+  expect seen(lists_of([entry]), typed) == wanted
+  expect seen(lists_of([entry, cure]), typed) == cured
 }
 
 test "entries that are spelled alike each follow their own kind" {
   lists = lists_of(["BLOCKWORD mean shut up", "BLOCK rude shutup"])
-  scanned = scan(lists, "xshutupx shutup").0
-  var settings = Settings()
-  settings.set_blocked("rude", false)
-  expect scanned.text_for(Settings()) == "x******x ******"
-  expect scanned.text_for(settings) == "xshutupx ******"
+  expect seen(lists, "xshutupx shutup") == "x******x ******"
+  expect seen(lists, "xshutupx shutup", shown: "rude") == "xshutupx ******"
 }
 
 test "a standalone entry doesn't start at the end of a contraction, even with no gaps" {
   lists = lists_of(["BLOCKWORD rude shit", "BLOCKWORD rude re"])
-  expect scan(lists, "he's#it we're he'shit re").0.text_for(Settings())
-    == "he's#it we're he'**** **"
+  expect seen(lists, "he's#it we're he'shit re") == "he's#it we're he'**** **"
 }
 
 test "findings of one category that overlap become one" {
@@ -235,7 +206,9 @@ test "findings of one category that overlap become one" {
   expect findings.map(it => "{it.category} {it.from} {it.to}") == ["b 3 5", "a 1 6", "a 6 7"]
 }
 
-fn masks_in(text: Str) -> List<Bool> { seen(text).char_list().map(char => char == '*') }
+fn masks_in(text: Str) -> List<Bool> {
+  seen(sample_lists(), text).char_list().map(char => char == '*')
+}
 
 // Each of these is the "a" of an alphabet that Unicode has in one run.
 const alphabets = ['ａ', 'ⓐ', '𝐚', '𝗮', '𝚊', '🄰', '🅐', '🅰']
@@ -270,8 +243,8 @@ test "no flag stands for a letter, or hides a word that it's put into" {
   lists = sample_lists()
   for pair in 0..26 * 26 {
     flag: Text = "{flag_letter(pair / 26)}{flag_letter(pair % 26)}"
-    expect scan(every_letter, flag).0.text_for(Settings()) == flag
-    expect scan(lists, "{flag}c{flag}r{flag}{flag}ap{flag}class{flag}").0.text_for(Settings())
+    expect seen(every_letter, flag) == flag
+    expect seen(lists, "{flag}c{flag}r{flag}{flag}ap{flag}class{flag}")
       == "{flag}**********{flag}class{flag}"
   }
 }
@@ -300,7 +273,7 @@ test "no symbol in Unicode spoils an innocent word that it follows, or hides a s
   for code in 0..0x20000 {
     char = Char.of(u32(code)) else continue
     if not unicode.is_punctuation_or_symbol(char) or is_styled_letter(char) { continue }
-    sent = scan(lists, "n o o b{char} hello{char}").0.text_for(Settings())
+    sent = seen(lists, "n o o b{char} hello{char}")
     if not sent.starts_with("* * * *") or not sent.contains(" hello") { spoilers.push(char) }
   }
 
@@ -336,15 +309,15 @@ test "of the prices and scores in a line, just the listed ones are masked" (seed
     )
   }
 
-  expect scan(lists, text).0.text_for(Settings()) == wanted
+  expect seen(lists, text) == wanted
 }
 
 test "a number in a styled alphabet is still one number" {
-  expect seen("４２０ ４２００ １，４２０ ４．２０") == "*** ４２００ １，４２０ ４．２０"
+  expect seen(sample_lists(), "４２０ ４２００ １，４２０ ４．２０")
+    == "*** ４２００ １，４２０ ４．２０"
 }
 
 test "an entry with a letter in it is read as any word is, digits and all" {
   lists = lists_of(["BLOCK rude 420blaze", "BLOCK rude 420"])
-  expect scan(lists, "4200blaze 4.2.0blaze 1420blaze").0.text_for(Settings())
-    == "********* ********** 1********"
+  expect seen(lists, "4200blaze 4.2.0blaze 1420blaze") == "********* ********** 1********"
 }

@@ -1,56 +1,44 @@
 import random
-import tasks
 import ./masking { Settings }
-import ./protocol { ListEdit }
-
-// What a reader who blocks everything sees of lines that are sent `pause` apart.
-fn seen(lines: [Str], name: Name = "kit", pause: Duration = 1s) -> List<Text> {
-  var lists = Lists(), sender = Sender(name), messages = List<Text>()
-  for word in ["noob", "ass", "dumbass"] { expect lists.apply(:block("mean", word)) is none }
-  for word in ["class", "bass", "dumb"] { expect lists.apply(:allow(word)) is none }
-
-  for line in lines {
-    :said(message) = sender.say(lists, line, Clock.monotonic()).event else panic("not a message")
-    messages.push(message.text_for(Settings()))
-    _ = tasks.sleep(pause)
-  }
-
-  messages
-}
+import ./tests/reading { apply, blocking, few_words, seen }
 
 test "the piece that finishes a word is masked" {
-  expect seen(["you no", "ob lol"]) == ["you no", "** lol"]
-  expect seen(["N", "0", "ö", "b"]) == ["N", "0", "ö", "*"]
-  expect seen(["no", "", "...", "o bs"]) == ["no", "", "...", "* *s"]
+  lists = few_words()
+  expect seen(lists, "you no\nob lol") == "you no\n** lol"
+  expect seen(lists, "N\n0\nö\nb") == "N\n0\nö\n*"
+  expect seen(lists, "no\n\n...\no bs") == "no\n\n...\n* *s"
 }
 
 test "no number of lines stretches a word out of memory" {
-  expect seen(["n"] + List.filled(1000, "o") + ["b"]).last() == "*"
+  expect seen(few_words(), "n\n{"o\n".repeat(1000)}b").ends_with("\n*")
 }
 
 test "a line that only looks like a continuation is left alone" {
-  expect seen(["no", "objection"]) == ["no", "objection"]
-  expect seen(["piano", "ob"]) == ["piano", "ob"]
-  expect seen(["no", "way", "ob"]) == ["no", "way", "ob"]
-  expect seen(["noob", "b"]) == ["****", "b"]
+  lists = few_words()
+  expect seen(lists, "no\nobjection") == "no\nobjection"
+  expect seen(lists, "piano\nob") == "piano\nob"
+  expect seen(lists, "no\nway\nob") == "no\nway\nob"
+  expect seen(lists, "noob\nb") == "****\nb"
 }
 
 test "an innocent word doesn't carry over to the next line" {
-  expect seen(["cl", "ass"]) == ["cl", "***"]
+  expect seen(few_words(), "cl\nass") == "cl\n***"
 }
 
 test "innocent words can't spell out a blocked one" {
-  expect seen(["dum", "bass", "bass"]) == ["dum", "****", "bass"]
-  expect seen(["dum bass", "dumb bass"]) == ["*** bass", "**** ****"]
+  lists = few_words()
+  expect seen(lists, "dum\nbass\nbass") == "dum\n****\nbass"
+  expect seen(lists, "dum bass\ndumb bass") == "*** bass\n**** ****"
 }
 
 test "fragments are remembered for a minute" {
-  expect seen(["no", "ob"], pause: 60s) == ["no", "**"]
-  expect seen(["no", "ob"], pause: 61s) == ["no", "ob"]
+  lists = few_words()
+  expect seen(lists, "no\nob", pause: 60s) == "no\n**"
+  expect seen(lists, "no\nob", pause: 61s) == "no\nob"
 }
 
 test "a message can't finish a word that its sender's name began" {
-  expect seen(["ob", "hi", "ob"], name: "dr_no") == ["**", "hi", "**"]
+  expect seen(few_words(), "ob\nhi\nob", name: "dr_no") == "**\nhi\n**"
 }
 
 test "a letter that the word itself doubles counts twice in a name" {
@@ -59,25 +47,27 @@ test "a letter that the word itself doubles counts twice in a name" {
   expect sender.say(lists, "jit", Clock.monotonic()).line_for(Settings()) == "MSG kit_ee ***\n"
 }
 
-fn draw_lines(edit rng: random.Rng) -> List<Text> {
+fn draw_pieces(edit rng: random.Rng) -> Text {
   pieces = ["n", "no", "o", "oob", "ob", "b", "a", "s", "ss", "d", "um", "dum", "bass", "n oob"]
-  List.filled_by(6, _ => pick(edit rng, pieces))
+  List.filled_by(6, _ => pick(edit rng, pieces)).join("\n")
 }
 
 test "a name that ends with an initial changes nothing in its player's lines" (seed: u64) {
+  lists = few_words()
   var rng = random.new(seed)
-  lines = draw_lines(edit rng)
+  lines = draw_pieces(edit rng)
   for initial in ["N", "nN", "A", "4", "44", "a4A", "D", "d_", "n_n"] {
-    expect (initial, seen(lines, name: "kit_{initial}")) == (initial, seen(lines))
+    expect (initial, seen(lists, lines, name: "kit_{initial}")) == (initial, seen(lists, lines))
   }
 }
 
 test "no name uncovers anything that its player's own lines spell out" (seed: u64) {
+  lists = few_words()
   var rng = random.new(seed)
-  lines = draw_lines(edit rng)
-  unnamed = seen(lines).join("\n")
+  lines = draw_pieces(edit rng)
+  unnamed = seen(lists, lines)
   for end in ["N", "no", "n_o", "noob", "A", "44", "as", "D", "dum", "dumb", "cl"] {
-    named = seen(lines, name: "kit_{end}").join("\n")
+    named = seen(lists, lines, name: "kit_{end}")
     for at, byte in unnamed.bytes {
       if byte == '*' { expect (end, lines, named[at]) == (end, lines, byte) }
     }
@@ -86,31 +76,23 @@ test "no name uncovers anything that its player's own lines spell out" (seed: u6
 
 // ## Edits between lines
 
-// What a reader sees of "ob", if it follows "no" and these edits.
-fn seen_after_edits(blocked_at_first: Str, edits: [ListEdit]) -> Text {
-  var lists = Lists(), sender = Sender("kit")
-  expect lists.apply(:block("mean", blocked_at_first)) is none
-  _ = sender.say(lists, "no", Clock.monotonic())
-  for list_edit in edits { expect lists.apply(list_edit) is none }
-  sender.say(lists, "ob", Clock.monotonic()).line_for(Settings())
-}
-
-test "an edit between two pieces doesn't let a word through that was blocked all along" {
-  edits: List<ListEdit> = each(
-    [:allow("no"), :allow("ob")],
-    [:block("rude", "noob"), :unblock("mean", "noob")],
-    [:block("mean", "nope"), :unblock("mean", "nope")],
+// The lists hold one word as "no" is said, and are edited before "ob" is.
+test "a split word goes by the lists at its last piece, if its first began some blocked word" {
+  (at_first, edits, wanted): (Str, List<Str>, Str) = each(
+    // It was blocked all along.
+    ("noob", ["ALLOW no", "ALLOW ob"], "**"),
+    ("noob", ["BLOCK rude noob", "UNBLOCK mean noob"], "**"),
+    ("noob", ["BLOCK mean nope", "UNBLOCK mean nope"], "**"),
+    // It's unblocked between its pieces.
+    ("noob", ["UNBLOCK mean noob"], "ob"),
+    // It's blocked between its pieces, and another word did or didn't begin the same way.
+    ("nope", ["BLOCK mean noob"], "**"),
+    ("loser", ["BLOCK mean noob"], "ob"),
   )
-  expect seen_after_edits("noob", edits) == "MSG kit **\n"
-}
-
-test "a word that's unblocked between its pieces is shown" {
-  expect seen_after_edits("noob", [:unblock("mean", "noob")]) == "MSG kit ob\n"
-}
-
-test "a word that's blocked between its pieces is caught if another word began the same way" {
-  expect seen_after_edits("nope", [:block("mean", "noob")]) == "MSG kit **\n"
-  expect seen_after_edits("loser", [:block("mean", "noob")]) == "MSG kit ob\n"
+  var lists = blocking(at_first), sender = Sender("kit")
+  _ = sender.say(lists, "no", Clock.monotonic())
+  apply(edit lists, edits)
+  expect sender.say(lists, "ob", Clock.monotonic()).line_for(Settings()) == "MSG kit {wanted}\n"
 }
 
 // ## Contractions
@@ -133,23 +115,11 @@ fn draw_contraction(edit rng: random.Rng) -> (Text, Text) {
   (text, "{ending}unk")
 }
 
-// What a reader who blocks just this word sees of the text's lines.
-fn seen_blocking(word: Str, text: Str) -> Text {
-  var lists = Lists(), sender = Sender("kit"), messages = List<Text>()
-  expect lists.apply(:block("mean", word)) is none
-  for line in text.split('\n') {
-    :said(message) = sender.say(lists, line, Clock.monotonic()).event else panic("not a message")
-    messages.push(message.text_for(Settings()))
-  }
-
-  messages.join("\n")
-}
-
 test "clean words after any contraction arrive as typed" (seed: u64) {
   var rng = random.new(seed)
   (contraction, word) = draw_contraction(edit rng)
   text = contraction + pick(edit rng, ["unk", "UNKS", "u n k", "un\nk"])
-  expect seen_blocking(word, text) == text
+  expect seen(blocking(word), text) == text
 }
 
 test "a blocked word after any contraction is masked, however it's disguised" (seed: u64) {
@@ -163,37 +133,37 @@ test "a blocked word after any contraction is masked, however it's disguised" (s
 
   last_line = (disguised.find_last('\n') else -1) + 1
   masked = disguised[last_line..].char_list().map(char => if char == ' ' { ' ' } else { '*' })
-  expect seen_blocking(word, contraction + disguised)
+  expect seen(blocking(word), contraction + disguised)
     == contraction + disguised[..last_line] + Text.from_chars(masked)
 }
 
 test "what only looks like a contraction can still start a word with gaps" {
   start =
     each("'s", "he 's", "he''s", "he`s", "he'5", "he'$", "he'ѕ", "he'ś", "he's\u{301}", "he'ss")
-  expect seen_blocking("shit", "{start} hit").ends_with("* ***")
-  expect seen_blocking("shit", "he\n's hit") == "he\n'* ***"
-  expect seen_blocking("lunk", "he'l unk") == "he'* ***"
+  expect seen(blocking("shit"), "{start} hit").ends_with("* ***")
+  expect seen(blocking("shit"), "he\n's hit") == "he\n'* ***"
+  expect seen(blocking("lunk"), "he'l unk") == "he'* ***"
 }
 
 test "invisible characters make no difference to a contraction" {
   text = each("he\u{200b}'s hit", "he'\u{200b}s hit", "he's\u{200b} hit")
-  expect seen_blocking("shit", text) == text
-  expect seen_blocking("shit", "he's\u{200b}h it") == "he'*** **"
+  expect seen(blocking("shit"), text) == text
+  expect seen(blocking("shit"), "he's\u{200b}h it") == "he'*** **"
 }
 
 test "a first letter doesn't stretch into the end of a contraction" {
-  expect seen_blocking("shit", "S's hit") == "S's hit"
+  expect seen(blocking("shit"), "S's hit") == "S's hit"
 }
 
 test "a word in one piece can start at the end of a contraction" {
-  expect seen_blocking("shit", "he's#it") == "he'****"
+  expect seen(blocking("shit"), "he's#it") == "he'****"
 }
 
 test "a word that starts earlier can run through the end of a contraction" {
-  expect seen_blocking("bastard", "b'a's't'a'r'd") == "*************"
-  expect seen_blocking("idiot", "i'd iot") == "*** ***"
-  expect seen_blocking("llunk", "oh, I'lL, unk") == "oh, ***** ***"
-  expect seen_blocking("lice", "I'll ice it, we'll ice it") == "**** *** it, we'll ice it"
+  expect seen(blocking("bastard"), "b'a's't'a'r'd") == "*************"
+  expect seen(blocking("idiot"), "i'd iot") == "*** ***"
+  expect seen(blocking("llunk"), "oh, I'lL, unk") == "oh, ***** ***"
+  expect seen(blocking("lice"), "I'll ice it, we'll ice it") == "**** *** it, we'll ice it"
 }
 
 // ## After a word that's complete
@@ -233,20 +203,20 @@ test "however a complete word is disguised, what follows a gap isn't more of its
       rest.add(draw_lookalike(edit rng, Char(word[word.size - 1])).repeat(rng.between(1, 3)))
     }
 
-    alone = seen_blocking(word, text)
+    alone = seen(blocking(word), text)
     expect alone.has('*')
-    expect (word, text, seen_blocking(word, text + rest)) == (word, text, alone + rest)
+    expect (word, text, seen(blocking(word), text + rest)) == (word, text, alone + rest)
   }
 }
 
 test "symbols in a complete word don't leave it an i and an l short" {
-  expect seen_blocking("fail", "fa!| 1 I") == "**** 1 I"
+  expect seen(blocking("fail"), "fa!| 1 I") == "**** 1 I"
 }
 
 test "a word can still begin with the last letter of one that's complete" {
-  expect seen_blocking("tit", "t i t i t") == "* * * * *"
+  expect seen(blocking("tit"), "t i t i t") == "* * * * *"
 }
 
 test "a word that a name makes complete doesn't cut short one that the lines spell out" {
-  expect seen(["a", "$ ss"], name: each("kit", "kit_as")) == ["a", "* **"]
+  expect seen(few_words(), "a\n$ ss", name: each("kit", "kit_as")) == "a\n* **"
 }
