@@ -1,5 +1,6 @@
 import random
 import ./masking { Settings }
+import ./tests/drawing { pick }
 import ./tests/reading { apply, blocking, few_words, seen }
 
 test "the piece that finishes a word is masked" {
@@ -97,15 +98,14 @@ test "a split word goes by the lists at its last piece, if its first began some 
 
 // ## Contractions
 
-fn pick(edit rng: random.Rng, choices: [Str]) -> Text { choices[rng.below(choices.size)] }
-
 // Returns any contraction with a gap after it, and a word that its last letters would begin.
 fn draw_contraction(edit rng: random.Rng) -> (Text, Text) {
   ending = pick(edit rng, ["s", "t", "d", "m", "ll", "re", "ve"])
 
   // A capital I passes for an l, so the word would begin there, and not at the "ll".
   pronoun = if ending == "ll" { "oh, i" } else { "oh, I" }
-  var text = pick(edit rng, ["he", pronoun, "Chris", "90", "Zoë", "Zoe\u{308}", "Юля", "who'd"])
+  var text: Text =
+    pick(edit rng, ["he", pronoun, "Chris", "90", "Zoë", "Zoe\u{308}", "Юля", "who'd"])
   text.add(pick(edit rng, ["'", "’"]))
   for letter in ending.chars {
     text.add(pick(edit rng, ["{letter}", "{letter}".upper_ascii()]))

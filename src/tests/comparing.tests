@@ -1,0 +1,167 @@
+// Checks what a reader sees against the model, on drawn lists and lines. A comparison that's about
+// one rule is with that rule's other tests.
+import random
+import ../lists { Lists }
+import ../masking { Settings }
+import ../protocol { Name }
+import ../senders { Explainer, Sender }
+import ./drawing {
+  clutter, draw_disguise, draw_edit, draw_lines, draw_text, fixed_words, lists_for, pick,
+  vocabulary, with_drawn_kinds,
+}
+import ./model {
+  Line, Words, copy_of, entry_key, expected, explanation_of, pieces_in_last, pieces_in_message,
+}
+import ./reading { seen }
+
+pub fn expect_agreement(words: Words, text: Str) {
+  for shown in ["neither", "rude", "mean"] {
+    expect (words, text, seen(lists_for(words), text, shown))
+      == (words, text, expected(words, text, shown))
+  }
+}
+
+const pieces: List<Text> = ["a", "a", "s", "s", "ss", "b", "y", "4", "5", "$", " ", " ", ".", "\n"]
+
+const pieces_with_apostrophes: List<Text> = [
+  "a", "s", "ab", "ab", "5", "$", " ", "\n", "'", "'s", "'s ", "a's",
+]
+
+const pieces_with_flags: List<Text> = [
+  "a",
+  "s",
+  "b",
+  "🇦",
+  "🇸",
+  "🇸",
+  "🇧",
+  "🇽",
+  "🇦🇸",
+  " ",
+  "\u{200b}",
+  "\u{308}",
+  "\n",
+]
+
+test "a reader sees what the model says" (seed: u64) {
+  var rng = random.new(seed)
+  for choices in [pieces, pieces_with_apostrophes, pieces_with_flags] {
+    for _ in 0..10 {
+      var text = ""
+      for _ in 0..1 + rng.below(14) { text.add(choices[rng.below(choices.size)]) }
+      expect_agreement(fixed_words, text)
+      expect_agreement(with_drawn_kinds(edit rng, fixed_words), text)
+    }
+  }
+}
+
+test "the model agrees on drawn lists, with accents, ligatures and invisible characters" (
+  seed: u64,
+) {
+  var rng = random.new(seed)
+  for _ in 0..30 {
+    var words = Words {}
+    chosen = Set.of(rng.sample(vocabulary, 8).map(word => entry_key(word))).keys()
+    for word in chosen {
+      if rng.chance(0.5) {
+        words.innocent.push(word)
+      } else {
+        words.blocked.push((pick(edit rng, ["rude", "mean"]), word))
+      }
+    }
+
+    text = draw_text(edit rng, chosen)
+    expect_agreement(words, text)
+    expect_agreement(with_drawn_kinds(edit rng, words), text)
+  }
+}
+
+// A word with a doubled first letter can start in several places, which drawn lines seldom try.
+test "the model agrees on every short run of innocent words and lookalikes" {
+  words = Words { blocked: [("rude", "ssa")], innocent: ["s", "ss", "a", each("sa", "s s a")] }
+  parts = ["s ", "ss ", "5 ", "$", "\n"]
+  text = [parts[each(0..5)], parts[each(0..5)], parts[each(0..5)], parts[each(0..5)], "a"].join("")
+  expect (text, seen(lists_for(words), text)) == (text, expected(words, text, "neither"))
+}
+
+test "the model agrees on whatever is joined on to a split word" (seed: u64) {
+  var rng = random.new(seed)
+  words = Words { blocked: [("rude", "ab"), ("mean", "as"), ("mean", "ali")] }
+  parts = ["e", "e", "s", "5", "$", "$", "r", "d", "i", "1", "|", "n", "g", "y", "x", " "]
+  for _ in 0..30 {
+    var text: Text = pick(edit rng, ["a b", "a s", "a\nli"])
+    for _ in 0..rng.below(5) { text.add(pick(edit rng, parts).repeat(rng.between(1, 3))) }
+    expect_agreement(words, text)
+  }
+}
+
+test "the model agrees on whatever is joined on to a standalone entry" (seed: u64) {
+  var rng = random.new(seed)
+  entries: List<(Text, Text)> = [("rude", "ab"), ("mean", "as"), ("mean", "sa"), ("rude", "s")]
+  words = Words { blocked: entries, standalone: entries }
+  for _ in 0..30 {
+    var text = ""
+    for _ in 0..rng.below(3) {
+      text.add(pick(edit rng, ["x", "a", "4", "$", "'", "x'", " "]))
+    }
+
+    text.add(draw_disguise(edit rng, pick(edit rng, entries).1))
+    for _ in 0..rng.below(3) { text.add(pick(edit rng, clutter)) }
+    expect_agreement(words, text)
+  }
+}
+
+test "the model agrees on listed numbers, and on entries that begin like them" (seed: u64) {
+  var rng = random.new(seed)
+  parts = ["4", "4", "5", "5", "45", "1", ".", ",", " ", "/", "…", "\u{200b}", "a", "s", "\n"]
+  for _ in 0..30 {
+    entries = rng.sample(["4", "45", "44", "4 5", "455", "45a", "44s", "a45"], 3)
+    words = Words { blocked: entries.map(entry => (pick(edit rng, ["rude", "mean"]), entry)) }
+    var text = ""
+    for _ in 0..rng.between(1, 9) { text.add(pick(edit rng, parts)) }
+    expect_agreement(with_drawn_kinds(edit rng, words), text)
+  }
+}
+
+const names: List<Name> = [
+  "kit", "a", "4", "x_As", "xa", "b4ss", "bass", "s_a_", "L", "a_b", "x_S", "x_55", "aa",
+]
+
+test "the model agrees on whole chats, with names, pauses and edits between lines" (seed: u64) {
+  var rng = random.new(seed)
+  for _ in 0..10 {
+    name = pick(edit rng, names)
+    chosen = rng.sample(vocabulary, 6).map(word => entry_key(word))
+    var lists = Lists(), sender = Sender(name), now = Clock.monotonic()
+    var words = Words {}, run = List<Line>(), explainer = Explainer()
+    for word in chosen { draw_edit(edit rng, word, edit lists, edit words) }
+
+    for text in draw_lines(edit rng, chosen) {
+      while rng.chance(0.3) {
+        draw_edit(edit rng, pick(edit rng, chosen), edit lists, edit words)
+      }
+
+      pause = pick(edit rng, [0s, 1s, 40s, 60s, 60_001ms])
+      now += pause
+      if pause > 60s { run.clear() }
+
+      (name_line, line) = (Line { text: name, words }, Line { text, words })
+      run.push(line)
+      (in_name, found) = (pieces_in_last([name_line]), pieces_in_message(name, run))
+      post = sender.say(lists, text, now)
+      for shown in ["neither", "rude", "mean"] {
+        var settings = Settings()
+        settings.set_blocked(shown, false)
+        wanted: Text = "MSG {copy_of(name_line, in_name, shown)} {copy_of(line, found, shown)}\n"
+        expect (run, post.line_for(settings)) == (run, wanted)
+
+        told = explainer.explain(post, [settings]).filter(it => not it.contains("Your name"))
+        hidden = ["mean", "rude"].filter(category => category != shown)
+        expect (name, run, told.sorted())
+          == (name, run, hidden.filter_map(category => explanation_of(line, found, category)))
+      }
+    }
+  }
+}
+
+expect seen(lists_for(fixed_words), "s$a b", shown: "mean") == "**a b"
