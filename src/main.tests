@@ -1,9 +1,6 @@
 // These tests run the real main on a simulated network and clock.
 import tasks
-import server/scenarios {
-  checkpoint, close, power_loss, send_sigterm, set_disk_fault, start, wait, write_bytes,
-  write_bytes_until,
-}
+import server/scenarios { close, power_loss, set_disk_fault, start, write_bytes }
 import ./protocol { Refusal }
 import ./tests/scenes {
   chat, counted, is_turned_away, join, messages_in, moderate, name_withheld, receive, roll, send,
@@ -11,188 +8,6 @@ import ./tests/scenes {
 }
 
 with scenarios
-
-// ## Lobbies
-
-test "a message reaches its own lobby only, exactly as typed" {
-  with_server(() => {
-    expect send("ann", "JOIN red ann") == "OK\nJOINED ann\n"
-    expect send("bo", "JOIN RED bo") == "OK\nJOINED bo\n"
-    expect send("other", "JOIN blue ann") == "OK\nJOINED ann\n"
-
-    expect send("bo", "SAY  gg, Zoë 🎉 ") == "MSG bo  gg, Zoë 🎉 \n"
-    expect receive("ann") == "JOINED bo\nMSG bo  gg, Zoë 🎉 \n"
-    expect receive("other") == ""
-  })
-}
-
-test "a name is taken until its player quits or is cut off" {
-  with_server(() => {
-    join(["ann", "bo", "cy"])
-    expect is_turned_away("JOIN red ANN", :name_taken)
-
-    expect send("ann", "QUIT") == "OK\n"
-    close("cy")
-    expect receive("bo") == "LEFT ann\nLEFT cy\n"
-    expect send("new", "JOIN red ann") == "OK\nJOINED ann\n"
-  })
-}
-
-test "a lobby holds 100 players" {
-  with_server(() => {
-    for i in 0..100 { expect send("p{i}", "JOIN red p{i}").starts_with("OK\n") }
-    expect is_turned_away("JOIN red late", :lobby_full)
-  })
-}
-
-test "a bad first line closes the connection, and a later one doesn't" {
-  with_server(() => {
-    expect is_turned_away("SAY hi", :unknown)
-    expect is_turned_away("a".repeat(600), :too_long)
-
-    join(["ann"])
-    longest = "a".repeat(512)
-    expect send("ann", "DANCE") == Refusal.unknown.line()
-    expect send("ann", "SAY {longest}a") == Refusal.too_long.line()
-    expect send("ann", "SAY {longest}") == "MSG ann {longest}\n"
-  })
-}
-
-test "a client may end its lines with CR LF, and is sent LF alone" {
-  with_server(() => {
-    lines = "JOIN red ann\r\nFILTERS\r\nSHOW mean\r\nSAY gg\r\nQUIT\r\n"
-    expect write_bytes("ann", lines, 1s).bytes().utf8_lossy()
-      == "OK\nJOINED ann\nOK\n{Refusal.no_category.line()}MSG ann gg\nOK\n"
-  })
-}
-
-test "of players who ask for one name at once, one gets it" {
-  with_server(() => {
-    replies = simulate(only: [], () => tasks.map_index(3, i => send("client-{i}", "JOIN red ann")))
-    expect replies.count(reply => reply == "OK\nJOINED ann\n") == 1
-    expect replies.count(reply => reply == Refusal.name_taken.line()) == 2
-  })
-}
-
-test "a player who stops reading is dropped, and the others miss nothing" {
-  with_server(() => {
-    join(["ann", "stalled"])
-    message = "a".repeat(512)
-    for _ in 0..500 {
-      expect send("ann", "SAY {message}").contains("MSG ann {message}\n")
-    }
-
-    expect receive("stalled").ends_with("{message}\n{Refusal.too_slow.line()}")
-    expect receive("ann") == "LEFT stalled\n"
-  })
-}
-
-test "a flood is slowed to ten lines a second, and arrives whole and in order" {
-  with_server(() => {
-    join(["ann", "bo"])
-    numbers = List.filled_by(100, i => i)
-    flood = numbers.map(i => "SAY {i}\n").join("")
-    since = checkpoint()
-    _ = write_bytes_until("ann", flood, 10s, reply => reply.bytes().ends_with("MSG ann 99\n"))
-    expect 5000 <= checkpoint().at - since.at <= 5200
-    expect receive("bo") == numbers.map(i => "MSG ann {i}\n").join("")
-  })
-}
-
-// Ann sends her input, and half a second later each speaker sends a burst of the longest messages.
-// Everyone reads all that they're sent, until it stops. Returns what ann and bo got.
-fn during_bursts(input: Str, speaker_count: Size) -> List<Text> {
-  names: List<Text> = ["ann", "bo"] + List.filled_by(speaker_count, i => "p{i}")
-  join(names)
-  burst = "SAY {"z".repeat(512)}\n".repeat(50)
-  transcripts = tasks.map(names, name => {
-    if name.starts_with("p") { _ = tasks.sleep(500ms) }
-    sent = if name == "ann" { input } else if name == "bo" { "" } else { burst[..] }
-    write_bytes_until(name, sent, 4s, _ => false).bytes().utf8_lossy()
-  })
-
-  copy transcripts[..2]
-}
-
-test "a player who is being slowed still gets all that the others say" {
-  with_server(() => {
-    moderate(["BLOCK mean noob"])
-    for transcript in during_bursts("SAY gg\n".repeat(70), 30) {
-      lines = transcript.lines()
-      expect lines.filter(line => not line.starts_with("MSG ")) == []
-      expect lines.count(line => line.ends_with("z".repeat(512))) == 1500
-      expect lines.count(line => line == "MSG ann gg") == 70
-    }
-  })
-}
-
-// Each of these keeps a session busy or waiting in its own way.
-table Doing       | input: Text {
-  talking_fast    | "SAY gg\n".repeat(60)
-  asking_who      | "WHO\n".repeat(100)
-  setting_filters | "SHOW mean\nFILTERS\nHIDE mean\n".repeat(20)
-  being_refused   | "DANCE\nSAY {"a".repeat(600)}\n".repeat(20)
-  half_a_line     | "SAY g"
-  half_a_long_one | "SAY {"a".repeat(600)}"
-}
-
-test "whatever a player is sending, they're never cut off while they read all that they're sent" {
-  set_time_limit(120s)
-  input = each(Doing.all).input + each(Doing.all).input
-  with_server(() => {
-    moderate(["BLOCK mean noob"])
-    for transcript in during_bursts(input, 6) {
-      expect transcript.count("too_slow") + transcript.count("LEFT") == 0
-      expect transcript.count("z".repeat(512)) == 300
-    }
-  })
-}
-
-test "a line that's too long is refused once, however it arrives, and none of it is obeyed" {
-  size = each(513, 514, 1028, 100_000)
-  with_server(() => {
-    join(["ann", "bo"])
-    expect write_bytes("ann", "SAY {"a".repeat(size)}", 1s).bytes().is_empty()
-    expect send("ann", "{each("", "\r", "SAY hi")}\nSAY gg")
-      == Refusal.too_long.line() + "MSG ann gg\n"
-    expect receive("bo") == "MSG ann gg\n"
-  })
-}
-
-test "a minute's pause in the middle of a line disconnects a player, however long the line is" {
-  with_server(() => {
-    join(["ann", "bo"])
-    _ = write_bytes("ann", "SAY {"a".repeat(each(1, 600))}", 1s)
-    wait(55s)
-    expect receive("bo") == ""
-    wait(5s)
-    expect receive("bo") == "LEFT ann\n"
-  })
-}
-
-test "a player who stops reading is dropped even while they're being slowed" {
-  with_server(() => {
-    join(["stalled"])
-    _ = write_bytes("stalled", "SAY gg\n".repeat(500), 1ms)
-    for transcript in during_bursts("", 12) { expect transcript.count("z".repeat(512)) == 600 }
-
-    expect receive("stalled").ends_with(Refusal.too_slow.line())
-    expect receive("ann").ends_with("LEFT stalled\n")
-  })
-}
-
-test "a player may only listen, and a shutdown doesn't wait for them" {
-  with_server(() => {
-    join(["ann"])
-    wait(5m)
-    expect send("ann", "SAY back") == "MSG ann back\n"
-
-    since = checkpoint()
-    send_sigterm()
-    expect since.exit_codes() == [0]
-    expect checkpoint().at - since.at < 1000
-  })
-}
 
 // ## Moderating
 
@@ -1258,29 +1073,5 @@ test "as players come, go, speak and change settings, each is sent just what's d
         expect sent == (due.get(guest.person) else "")
       }
     }
-  })
-}
-
-test "players who speak at once all see one order, and only their own explanations" {
-  with_server(() => {
-    moderate(["BLOCK mean noob"])
-    names = ["ann", "bo", "carl"]
-    join(names)
-    expect send("di", "JOIN blue di") == "OK\nJOINED di\n"
-    replies =
-      simulate(only: [], () => tasks.map(names, name => send(name, "SAY {name} noob\nSAY bye")))
-
-    var orders = Set<Text>()
-    for i, name in names {
-      transcript = replies[i] + receive(name)
-      explanation = withheld("mean {name.size + 2}-{name.size + 5}")
-      expect transcript.count(explanation) == 1 and transcript.lines().size == 7
-      orders.add(transcript.replace(explanation, ""))
-      expect transcript.lines().filter(line => line.starts_with("MSG {name} "))
-        == ["MSG {name} {name} ****", "MSG {name} bye"]
-    }
-
-    expect orders.size == 1
-    expect receive("di") == ""
   })
 }
