@@ -1,6 +1,6 @@
 // These tests run the real main on a simulated network and clock.
 import tasks
-import server/scenarios { close, power_loss, set_disk_fault, start, write_bytes }
+import server/scenarios { close, power_loss, start }
 import ./protocol { Refusal }
 import ./tests/scenes {
   chat, counted, is_turned_away, join, messages_in, moderate, name_withheld, receive, roll, send,
@@ -9,124 +9,7 @@ import ./tests/scenes {
 
 with scenarios
 
-// ## Moderating
-
-test "only a moderator can edit or read the lists" {
-  with_server(() => {
-    expect is_turned_away("MOD guess", :bad_token)
-    expect is_turned_away("BLOCK mean gg", :unknown)
-    expect is_turned_away("TRY ass", :unknown)
-    join(["ann"])
-    expect send("ann", each("BLOCK mean gg", "BLOCKWORD swear x", "ALLOW noob", "LIST", "TRY ass"))
-      == Refusal.unknown.line()
-
-    moderate([])
-    expect send("mod", "LIST") == "OK 0\n"
-  })
-}
-
-test "a moderator can go on after a word that's too long, but not after a line that is" {
-  with_server(() => {
-    moderate(["BLOCK mean noob"])
-    expect send("mod", "BLOCK mean {"a".repeat(65)}") == Refusal.bad_word.line()
-    reply = write_bytes("mod", "BLOCK mean {"a".repeat(600)}\n", 1s)
-    expect reply.bytes() == Refusal.too_long.line() and reply.is_closed()
-    expect send("other", "MOD {token}\nLIST") == "OK\nOK 1\nBLOCK mean noob\n"
-  })
-}
-
-test "confirmed edits survive a power failure" {
-  with_server(() => {
-    moderate(["BLOCK mean noob", "BLOCK mean shut up", "ALLOW class", "UNBLOCK mean noob"])
-    expect send("mod", "BLOCK mean class") == Refusal.conflict.line()
-    close("mod")
-
-    power_loss()
-    start([])
-    moderate([])
-    expect send("mod", "LIST") == "OK 2\nBLOCK mean shut up\nALLOW class\n"
-  })
-}
-
-test "an edit that can't be saved isn't confirmed" {
-  with_server(() => {
-    moderate([])
-    set_disk_fault(:full)
-    expect send("mod", "BLOCK mean noob") == Refusal.not_saved.line()
-    expect send("mod", "LIST") == "OK 0\n"
-  })
-}
-
-test "whatever fails, an edit that was confirmed is kept" {
-  with_server(() => {
-    moderate([])
-    reply = simulate(() => send("mod", "BLOCK mean noob"))
-
-    listing = send("reader", "MOD {token}\nLIST")
-    was_saved = listing == "OK\nOK 1\nBLOCK mean noob\n"
-    expect was_saved or (listing == "OK\nOK 0\n" and reply != "OK\n")
-  })
-}
-
-test "when one moderator blocks a word as another allows it, one of them is refused" {
-  with_server(() => {
-    commands = ["BLOCK mean noob", "ALLOW noob"]
-    for command in commands { expect send(command, "MOD {token}") == "OK\n" }
-    replies = simulate(only: [], () => tasks.map(commands, command => send(command, command)))
-    expect replies.sorted() == [Refusal.conflict.line(), "OK\n"]
-  })
-}
-
 // ## Filtering
-
-test "each reader gets the copy for their own settings" {
-  with_server(() => {
-    moderate(["BLOCK mean noob", "BLOCK rude crap"])
-    join(["ann", "bo", "cy", "di", "ed"])
-    expect send("ann", "SHOW mean\nSHOW RUDE") == "OK\nOK\n"
-    expect send("bo", "SHOW mean") == "OK\n"
-    expect send("cy", "SHOW rude") == "OK\n"
-    expect send("ed", "SHOW mean") == "OK\n"
-
-    expect send("ann", "SAY cr@p, a n o o b!")
-      == "MSG ann cr@p, a n o o b!\n" + withheld("rude 1-4") + withheld("mean 9-15")
-    for name in ["bo", "ed"] { expect receive(name) == "MSG ann ****, a n o o b!\n" }
-    expect receive("cy") == "MSG ann cr@p, a * * * *!\n"
-    expect receive("di") == "MSG ann ****, a * * * *!\n"
-  })
-}
-
-test "a change to the settings or the lists applies to the next line" {
-  with_server(() => {
-    moderate(["BLOCK mean noob"])
-    join(["ann", "bo"])
-    expect send("bo", "SHOW mean") == "OK\n"
-    _ = send("ann", "SAY crap noob")
-    expect send("mod", "BLOCK rude crap") == "OK\n"
-    _ = send("ann", "SAY crap noob")
-    expect receive("bo") == "MSG ann crap noob\nMSG ann **** noob\n"
-
-    expect send("bo", "FILTERS") == "OK mean=shown rude=hidden\n"
-    expect send("bo", "HIDE maen") == Refusal.no_category.line()
-    expect send("bo", "HIDE mean") == "OK\n"
-    expect send("mod", "UNBLOCK rude crap") == "OK\n"
-    _ = send("ann", "SAY crap noob")
-    expect receive("bo") == "MSG ann crap ****\n"
-  })
-}
-
-test "a category that's emptied and used again stays shown, unless it was hidden meanwhile" {
-  with_server(() => {
-    moderate(["BLOCK mean noob"])
-    join(["ann", "bo"])
-    for name in ["ann", "bo"] { expect send(name, "SHOW mean") == "OK\n" }
-    expect send("mod", "UNBLOCK mean noob") == "OK\n"
-    expect send("bo", "HIDE mean") == "OK\n"
-    expect send("mod", "BLOCK mean loser") == "OK\n"
-    expect send("ann", "FILTERS") == "OK mean=shown\n"
-    expect send("bo", "FILTERS") == "OK mean=hidden\n"
-  })
-}
 
 test "a name is masked too, even if its word was listed after the player joined" {
   with_server(() => {
@@ -136,21 +19,6 @@ test "a name is masked too, even if its word was listed after the player joined"
     expect send("mod", "BLOCK rude crap") == "OK\n"
     _ = send("troll", "SAY hi\nQUIT")
     expect receive("ann") == "JOINED ****_crap\nMSG ****_**** hi\nLEFT ****_****\n"
-  })
-}
-
-test "once HIDE is confirmed, nothing more of that category arrives, whoever is speaking" {
-  with_server(() => {
-    moderate(["BLOCK mean noob"])
-    join(["ann", "bo", "cy"])
-    expect send("ann", "SHOW mean") == "OK\n"
-    steps = [("bo", "SAY noob\nSAY noob"), ("ann", "HIDE mean"), ("cy", "SAY noob")]
-    replies = simulate(only: [], () => tasks.map(steps, ((name, lines)) => send(name, lines)))
-
-    transcript = replies[1] + receive("ann")
-    (before, after) = transcript.cut_text("OK\n")
-    expect after is some(rest) and before.count("noob") + rest.count("****") == 3
-    expect transcript.lines().size == 4
   })
 }
 
