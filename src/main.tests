@@ -1,9 +1,8 @@
 // These tests run the real main on a simulated network and clock.
-import tasks
 import server/scenarios { close, power_loss, start }
 import ./protocol { Refusal }
 import ./tests/scenes {
-  chat, counted, is_turned_away, join, messages_in, moderate, name_withheld, receive, roll, send,
+  chat, counted, join, messages_in, mixed_lists, moderate, name_withheld, receive, roll, send,
   token, with_server, withheld, withheld_as_last_piece,
 }
 
@@ -236,16 +235,6 @@ test "if everyone shows that word, nothing is withheld" {
 }
 
 // ## Standalone entries
-
-// In the order of LIST.
-const mixed_lists: List<Str> = [
-  "BLOCK mean dumbass",
-  "BLOCKWORD mean ez",
-  "BLOCKWORD swear ass",
-  "BLOCKWORD swear hell",
-  "BLOCK swear shit",
-  "ALLOW assess",
-]
 
 test "LIST gives each entry with its own command, and a switch survives a power failure" {
   with_server(() => {
@@ -557,300 +546,6 @@ test "TRY gives the places of a listed number, and not of a longer one" {
     moderate(["BLOCKWORD hate 88", "BLOCKWORD drugs 420"])
     expect send("mod", "TRY 420 or 4200 or 4:20")
       == "OK 2\nCOPY *** or 4200 or ****\nBY 1-3,16-19 BLOCKWORD drugs 420\n"
-  })
-}
-
-// ## Trying a line
-
-test "TRY gives the copy, and then each entry that masks something, in LIST's order" {
-  with_server(() => {
-    moderate(mixed_lists)
-    expect send("mod", "TRY ez dumbass, a s s bullshit ass") == counted([
-      "COPY ** *******, * * * bull**** ***",
-      "BY 4-10 BLOCK mean dumbass",
-      "BY 1-2 BLOCKWORD mean ez",
-      "BY 13-17,28-30 BLOCKWORD swear ass",
-      "BY 23-26 BLOCK swear shit",
-    ])
-  })
-}
-
-test "entries that overlap each get a line, and one that's excused gets none" {
-  with_server(() => {
-    moderate(mixed_lists + ["BLOCK mean ass"])
-    expect send("mod", "TRY dumbass")
-      == "OK 3\nCOPY *******\nBY 5-7 BLOCK mean ass\nBY 1-7 BLOCK mean dumbass\n"
-    expect send("mod", "TRY assess") == "OK 1\nCOPY assess\n"
-  })
-}
-
-test "a TRY isn't remembered, reaches no player and leaves their fragments alone" {
-  with_server(() => {
-    moderate(mixed_lists)
-    join(["bo"])
-    expect send("bo", "SAY he") == "MSG bo he\n"
-    for text in ["ll", "sh", "it"] { expect send("mod", "TRY {text}") == "OK 1\nCOPY {text}\n" }
-    expect receive("bo") == ""
-    expect send("bo", "SAY ll") == "MSG bo **\n" + withheld_as_last_piece("swear 1-2")
-    expect send("mod", "LIST") == counted(mixed_lists)
-  })
-}
-
-test "a TRY's text has the rules and the size of a message" {
-  with_server(() => {
-    moderate(mixed_lists)
-    longest = "x".repeat(512)
-    for text in ["", "  Zoë  🎉 ", longest] {
-      expect send("mod", "TRY {text}") == "OK 1\nCOPY {text}\n"
-    }
-
-    expect send("mod", "TRY") == Refusal.unknown.line()
-    expect send("mod", "TRY a\tb") == Refusal.bad_text.line()
-    expect send("mod", "TRY {longest}x") == Refusal.too_long.line()
-  })
-}
-
-test "a TRY that races with a switch and with chat sees the lists before it or after it" {
-  with_server(() => {
-    moderate(mixed_lists)
-    join(["bo"])
-    expect send("other", "MOD {token}") == "OK\n"
-    steps = [("mod", "TRY class ass"), ("other", "BLOCK swear ass"), ("bo", "SAY ez")]
-    replies = simulate(only: [], () => tasks.map(steps, ((name, line)) => send(name, line)))
-
-    before = "OK 2\nCOPY class ***\nBY 7-9 BLOCKWORD swear ass\n"
-    after = "OK 2\nCOPY cl*** ***\nBY 3-5,7-9 BLOCK swear ass\n"
-    expect replies[0] == before or replies[0] == after
-    expect replies[1] == "OK\n" and replies[2] == "MSG bo **\n" + withheld("mean 1-2")
-    expect send("mod", "TRY class ass") == after
-  })
-}
-
-// ## Who is here
-
-test "WHO lists a player who is alone" {
-  with_server(() => {
-    moderate(["BLOCK mean noob"])
-    expect send("ann", "JOIN red ann") == "OK\nJOINED ann\n"
-    expect send("ann", "WHO") == "OK 1\nHERE ann\n"
-  })
-}
-
-test "WHO lists its own lobby in the order of joining, as players come and go" {
-  with_server(() => {
-    moderate(["BLOCK mean noob"])
-    first = ["Zed_9", "ann", "Bo"]
-    join(first, lobby: "blue")
-    for name in first {
-      expect send(name, "WHO") == "OK 3\nHERE Zed_9\nHERE ann\nHERE Bo\n"
-    }
-
-    join(["cy"], lobby: "green")
-    join(["dee"], lobby: "BLUE")
-    expect send("cy", "WHO") == roll(["cy"])
-    expect send("dee", "WHO") == roll(["Zed_9", "ann", "Bo", "dee"])
-
-    _ = send("Zed_9", "QUIT")
-    close("Bo")
-    expect receive("ann") == "JOINED dee\nLEFT Zed_9\nLEFT Bo\n"
-    expect send("ann", "WHO") == roll(["ann", "dee"])
-    join(["ZED_9"], lobby: "blue")
-    everyone = roll(["ann", "dee", "ZED_9"])
-    expect send("ann", "WHO") == "JOINED ZED_9\n" + everyone
-
-    _ = receive("dee")
-    expect send("dee", "SAY hi\nWHO\nSAY gg") == "MSG dee hi\n{everyone}MSG dee gg\n"
-    expect receive("ann") == "MSG dee hi\nMSG dee gg\n"
-  })
-}
-
-test "WHO lists a full lobby, and not a player who was turned away" {
-  with_server(() => {
-    moderate(["BLOCK mean noob"])
-    names = List.filled_by(100, i => "p{i + 1}")
-    join(names)
-    expect is_turned_away("JOIN red p101", :lobby_full)
-    expect send("p1", "WHO") == roll(names)
-  })
-}
-
-test "WHO takes nothing after it, and is only for players" {
-  with_server(() => {
-    moderate(["BLOCK mean noob"])
-    join(["ann"])
-    expect send("ann", "WHO red") == Refusal.unknown.line()
-    expect send("ann", "WHO") == roll(["ann"])
-    expect send("mod", "WHO") == Refusal.unknown.line()
-    expect is_turned_away("WHO", :unknown)
-  })
-}
-
-test "WHO masks each name by the asker's own settings, and by the lists as they are now" {
-  with_server(() => {
-    moderate(["BLOCK mean noob", "ALLOW scrap"])
-    join(["ann", "N00b_crap", "Scrap", "noob", "NO0B"])
-    expect send("N00b_crap", "SHOW mean\nWHO")
-      == "OK\n" + roll(["ann", "N00b_crap", "Scrap", "noob", "NO0B"])
-    expect send("ann", "WHO") == roll(["ann", "****_crap", "Scrap", "****", "****"])
-
-    expect send("mod", "BLOCK rude crap") == "OK\n"
-    expect send("ann", "WHO") == roll(["ann", "****_****", "Scrap", "****", "****"])
-    expect send("mod", "UNBLOCK mean noob") == "OK\n"
-    expect send("ann", "WHO") == roll(["ann", "N00b_****", "Scrap", "noob", "NO0B"])
-  })
-}
-
-test "a WHO between two lines doesn't let a split word through" {
-  with_server(() => {
-    moderate(["BLOCK mean noob"])
-    join(["ann", "bo"])
-    _ = send("bo", "SAY no\nWHO\nSAY ob")
-    expect receive("ann") == "MSG bo no\nMSG bo **\n"
-  })
-}
-
-// Follows the JOINED and LEFT lines of a transcript, and expects each WHO reply in it to be whole,
-// and to list just those who are then present. Returns how many replies there were.
-fn follow_lobby(transcript: Str, edit present: List<Text>) -> Int {
-  from transcript
-
-  lines = transcript.lines()
-  var replies = 0
-  for at, line in lines {
-    match line.words().list() {
-      ["JOINED", name] => {
-        expect not present.has(name)
-        present.push(name)
-      }
-      ["LEFT", name] => _ = present.remove(present.find(name) else panic("{name} was missed"))
-      ["OK", _] => {
-        expect lines[at..].first_items(present.size + 1) == roll(present).lines()
-        replies += 1
-      }
-      else => {}
-    }
-  }
-
-  replies
-}
-
-test "WHO fits with the lines around it, as others join, speak and leave at the same time" {
-  with_server(() => {
-    join(["ann", "bo", "cy"])
-    steps = [
-      ("ann", "WHO\nWHO\nWHO"),
-      ("di", "JOIN red di\nSAY hi\nQUIT"),
-      ("bo", "WHO\nSAY hi\nWHO\nWHO"),
-      ("cy", "QUIT"),
-      ("ed", "JOIN red ed"),
-      ("fay", "JOIN blue fay"),
-    ]
-    replies = simulate(only: [], () => tasks.map(steps, ((name, lines)) => send(name, lines)))
-
-    for at in [0, 2] {
-      transcript = replies[at] + receive(steps[at].0)
-      var present: List<Text> = ["ann", "bo", "cy"]
-      expect follow_lobby(transcript, edit present) == 3
-      expect present == ["ann", "bo", "ed"]
-    }
-  })
-}
-
-// ## Explanations
-
-test "only the sender is told what was withheld, and without repeating the word" {
-  with_server(() => {
-    moderate(["BLOCK mean noob"])
-    join(["ann", "bo"])
-    expect send("ann", "SAY noob é n00b") == "MSG ann **** é ****\n" + withheld("mean 1-4,8-11")
-    expect receive("bo") == "MSG ann **** é ****\n"
-
-    expect send("ann", "SAY no") == "MSG ann no\n"
-    expect send("ann", "SAY ob") == "MSG ann **\n" + withheld_as_last_piece("mean 1-2")
-  })
-}
-
-test "nothing is explained if nothing was withheld" {
-  with_server(() => {
-    moderate(["BLOCK mean noob", "BLOCK rude crap", "ALLOW scrap"])
-    join(["ann"])
-    expect send("elsewhere", "JOIN blue bo") == "OK\nJOINED bo\n"
-    expect send("ann", "SHOW mean") == "OK\n"
-    expect send("ann", "SAY scrap, noob") == "MSG ann scrap, noob\n"
-  })
-}
-
-test "a masked name is explained once" {
-  with_server(() => {
-    moderate(["BLOCK mean noob"])
-    expect send("troll", "JOIN red noob_noob")
-      == "OK\nJOINED ****_****\n"
-        + "WITHHELD mean name Your name is masked for players who hide this category.\n"
-    expect send("troll", "SAY hi") == "MSG ****_**** hi\n"
-  })
-}
-
-test "a name that WHO is the first to mask is explained once, and only to its player" {
-  with_server(() => {
-    moderate(["BLOCK mean noob"])
-    join(["ann", "noob_crap", "bo"])
-    expect send("ann", "WHO") == roll(["ann", "****_crap", "bo"])
-    expect receive("noob_crap") == ""  // They were told of that as they joined.
-
-    expect send("mod", "BLOCK rude crap") == "OK\n"
-    expect send("bo", "SHOW rude\nWHO") == "OK\n" + roll(["ann", "****_crap", "bo"])
-    expect receive("noob_crap") == ""
-
-    masked = roll(["ann", "****_****", "bo"])
-    expect send("ann", "WHO\nWHO") == masked + masked
-    expect receive("noob_crap") == name_withheld("rude")
-    expect receive("bo") == ""
-    expect send("noob_crap", "SAY hi") == "MSG ****_**** hi\n"
-  })
-}
-
-test "the asker's own name is explained after the list, and afresh if they join again" {
-  with_server(() => {
-    join(["noob", "ann"])
-    moderate(["BLOCK mean noob"])
-    expect send("noob", "WHO\nQUIT") == roll(["****", "ann"]) + name_withheld("mean") + "OK\n"
-    expect send("again", "JOIN red noob") == "OK\nJOINED ****\n" + name_withheld("mean")
-  })
-}
-
-test "a name that's withheld by two WHOs and a post at once is explained once" {
-  with_server(() => {
-    join(["ann", "bo", "noob"])
-    moderate(["BLOCK mean noob"])
-    steps = [("ann", "WHO"), ("bo", "WHO"), ("noob", "SAY hi")]
-    replies = simulate(only: [], () => tasks.map(steps, ((name, line)) => send(name, line)))
-
-    for at, step in steps {
-      told = (replies[at] + receive(step.0)).lines().count(line => line.starts_with("WITHHELD"))
-      expect told == if step.0 == "noob" { 1 } else { 0 }
-    }
-  })
-}
-
-test "a sender can't tell who hides a category, or how many do" {
-  hiders: List<(Text, Text)> = each(
-    [("bo", "mean"), ("cy", "rude")],
-    [("bo", "rude"), ("cy", "mean")],
-    [("cy", "mean"), ("cy", "rude")],
-    [("bo", "mean"), ("bo", "rude"), ("cy", "mean"), ("cy", "rude")],
-  )
-  with_server(() => {
-    moderate(["BLOCK mean noob", "BLOCK rude crap"])
-    join(["ann", "bo", "cy"])
-    for name in ["ann", "bo", "cy"] { expect send(name, "SHOW mean\nSHOW rude") == "OK\nOK\n" }
-    for (name, category) in hiders { expect send(name, "HIDE {category}") == "OK\n" }
-
-    expect send("ann", "SAY crap noob\nFILTERS\nHIDE other")
-      == "MSG ann crap noob\n"
-        + withheld("rude 1-4")
-        + withheld("mean 6-9")
-        + "OK mean=shown rude=shown\n"
-        + Refusal.no_category.line()
   })
 }
 

@@ -80,3 +80,15 @@ pub fn roll(names: [Str]) -> Text {
   lines: List<Text> = names.map(name => "HERE " + name)
   counted(lines)
 }
+
+// ## Lists that several rules are tried on
+
+// In the order of LIST.
+pub const mixed_lists: List<Str> = [
+  "BLOCK mean dumbass",
+  "BLOCKWORD mean ez",
+  "BLOCKWORD swear ass",
+  "BLOCKWORD swear hell",
+  "BLOCK swear shit",
+  "ALLOW assess",
+]

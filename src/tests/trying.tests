@@ -1,9 +1,82 @@
 // TRY, which shows a moderator what the lists do to a line.
 import random
+import tasks
+import server/scenarios
+import ../protocol { Refusal }
 import ../trying
 import ./drawing { draw_text, lists_for, vocabulary, with_drawn_kinds }
 import ./model { Words, entry_key, report_of }
 import ./reading { seen }
+import ./scenes {
+  counted, join, mixed_lists, moderate, receive, send, token, with_server, withheld,
+  withheld_as_last_piece,
+}
+
+test "TRY gives the copy, and then each entry that masks something, in LIST's order"
+    with scenarios {
+  with_server(() => {
+    moderate(mixed_lists)
+    expect send("mod", "TRY ez dumbass, a s s bullshit ass") == counted([
+      "COPY ** *******, * * * bull**** ***",
+      "BY 4-10 BLOCK mean dumbass",
+      "BY 1-2 BLOCKWORD mean ez",
+      "BY 13-17,28-30 BLOCKWORD swear ass",
+      "BY 23-26 BLOCK swear shit",
+    ])
+  })
+}
+
+test "entries that overlap each get a line, and one that's excused gets none" with scenarios {
+  with_server(() => {
+    moderate(mixed_lists + ["BLOCK mean ass"])
+    expect send("mod", "TRY dumbass")
+      == "OK 3\nCOPY *******\nBY 5-7 BLOCK mean ass\nBY 1-7 BLOCK mean dumbass\n"
+    expect send("mod", "TRY assess") == "OK 1\nCOPY assess\n"
+  })
+}
+
+test "a TRY isn't remembered, reaches no player and leaves their fragments alone" with scenarios {
+  with_server(() => {
+    moderate(mixed_lists)
+    join(["bo"])
+    expect send("bo", "SAY he") == "MSG bo he\n"
+    for text in ["ll", "sh", "it"] { expect send("mod", "TRY {text}") == "OK 1\nCOPY {text}\n" }
+    expect receive("bo") == ""
+    expect send("bo", "SAY ll") == "MSG bo **\n" + withheld_as_last_piece("swear 1-2")
+    expect send("mod", "LIST") == counted(mixed_lists)
+  })
+}
+
+test "a TRY's text has the rules and the size of a message" with scenarios {
+  with_server(() => {
+    moderate(mixed_lists)
+    longest = "x".repeat(512)
+    for text in ["", "  Zoë  🎉 ", longest] {
+      expect send("mod", "TRY {text}") == "OK 1\nCOPY {text}\n"
+    }
+
+    expect send("mod", "TRY") == Refusal.unknown.line()
+    expect send("mod", "TRY a\tb") == Refusal.bad_text.line()
+    expect send("mod", "TRY {longest}x") == Refusal.too_long.line()
+  })
+}
+
+test "a TRY that races with a switch and with chat sees the lists before it or after it"
+    with scenarios {
+  with_server(() => {
+    moderate(mixed_lists)
+    join(["bo"])
+    expect send("other", "MOD {token}") == "OK\n"
+    steps = [("mod", "TRY class ass"), ("other", "BLOCK swear ass"), ("bo", "SAY ez")]
+    replies = simulate(only: [], () => tasks.map(steps, ((name, line)) => send(name, line)))
+
+    before = "OK 2\nCOPY class ***\nBY 7-9 BLOCKWORD swear ass\n"
+    after = "OK 2\nCOPY cl*** ***\nBY 3-5,7-9 BLOCK swear ass\n"
+    expect replies[0] == before or replies[0] == after
+    expect replies[1] == "OK\n" and replies[2] == "MSG bo **\n" + withheld("mean 1-2")
+    expect send("mod", "TRY class ass") == after
+  })
+}
 
 // Drawn lists, where a word may be in both categories, and a line that's made of their words.
 fn draw_trial(edit rng: random.Rng) -> (Words, Text) {
