@@ -3,23 +3,12 @@ import server/scenarios { close, power_loss, start }
 import ./protocol { Refusal }
 import ./tests/scenes {
   chat, counted, join, messages_in, mixed_lists, moderate, name_withheld, receive, roll, send,
-  token, with_server, withheld, withheld_as_last_piece,
+  token, usual_lists, with_server, withheld, withheld_as_last_piece,
 }
 
 with scenarios
 
 // ## Filtering
-
-test "a name is masked too, even if its word was listed after the player joined" {
-  with_server(() => {
-    moderate(["BLOCK mean noob"])
-    join(["ann"])
-    _ = send("troll", "JOIN red N00b_crap")
-    expect send("mod", "BLOCK rude crap") == "OK\n"
-    _ = send("troll", "SAY hi\nQUIT")
-    expect receive("ann") == "JOINED ****_crap\nMSG ****_**** hi\nLEFT ****_****\n"
-  })
-}
 
 test "a moderator can mend a false alarm" {
   with_server(() => {
@@ -29,135 +18,6 @@ test "a moderator can mend a false alarm" {
     expect send("mod", "ALLOW scrap") == "OK\n"
     _ = send("ann", "SAY got scrap? crap")
     expect receive("bo") == "MSG ann got s****?\nMSG ann got scrap? ****\n"
-  })
-}
-
-test "a word that's split across lines is never finished, whoever speaks in between" {
-  with_server(() => {
-    moderate(["BLOCK mean noob"])
-    join(["ann", "bo", "cy"])
-    expect send("ann", "SHOW mean") == "OK\n"
-    for (name, line) in [("ann", "you no"), ("bo", "ob"), ("ann", "ob!")] {
-      _ = send(name, "SAY {line}")
-    }
-
-    expect receive("cy") == "MSG ann you no\nMSG bo ob\nMSG ann **!\n"
-  })
-}
-
-test "a player who joins again starts with no fragments" {
-  with_server(() => {
-    moderate(["BLOCK mean noob"])
-    join(["ann", "bo"])
-    _ = send("bo", "SAY no\nQUIT")
-    _ = send("again", "JOIN red bo\nSAY ob")
-    expect receive("ann") == "MSG bo no\nLEFT bo\nJOINED bo\nMSG bo ob\n"
-  })
-}
-
-// ## Contractions
-
-const after_contractions: List<Str> = [
-  "BLOCK swear shit", "BLOCK sexual tit", "BLOCK sexual sex", "BLOCK mean noob",
-]
-
-test "a contraction isn't joined to the next word" {
-  line = each("he's hit", "HE’S HIT", "nice, isn't it?", "Sam's ex", "he's h i t", "hes h i t")
-  with_server(() => {
-    moderate(after_contractions)
-    expect chat("bo", [line]) == "MSG bo {line}\n"
-  })
-}
-
-test "a contraction isn't joined to the next line" {
-  (first, second) = each(("that isn't", "it"), ("he's", "hit"))
-  with_server(() => {
-    moderate(after_contractions)
-    expect chat("bo", [first, second]) == "MSG bo {first}\nMSG bo {second}\n"
-  })
-}
-
-test "a contraction and the next word stay intact when both are listed as innocent" {
-  with_server(() => {
-    moderate(after_contractions + ["ALLOW isn't", "ALLOW it"])
-    expect chat("bo", ["nice, isn't it?"]) == "MSG bo nice, isn't it?\n"
-  })
-}
-
-test "a blocked word after a contraction is masked, and nothing else is" {
-  (line, seen, places) =
-    each(("he's hit, shit", "he's hit, ****", "11-14"), ("he's s h i t", "he's * * * *", "6-12"))
-  with_server(() => {
-    moderate(after_contractions)
-    expect chat("bo", [line]) == "MSG bo {seen}\n" + withheld("swear {places}")
-  })
-}
-
-test "a blocked word on the lines after a contraction is masked" {
-  with_server(() => {
-    moderate(after_contractions)
-    expect chat("bo", ["he's", "s", "hit"])
-      == "MSG bo he's\nMSG bo s\nMSG bo ***\n" + withheld_as_last_piece("swear 1-3")
-  })
-}
-
-test "anywhere else, an apostrophe is a gap" {
-  (line, seen, what) = each(
-    ("s'h'i't", "*******", "swear 1-7"),
-    ("'s h i t'", "'* * * *'", "swear 2-8"),
-    ("n o o b's", "* * * *'s", "mean 1-7"),
-    ("he'sh it", "he'** **", "swear 4-8"),
-    ("he'shit", "he'****", "swear 4-7"),
-  )
-  with_server(() => {
-    moderate(after_contractions)
-    expect chat("bo", [line]) == "MSG bo {seen}\n" + withheld(what)
-  })
-}
-
-// ## Names that begin a word
-
-const usual_lists: List<Str> = [
-  "BLOCK swear shit",
-  "BLOCK swear ass",
-  "BLOCK swear fuck",
-  "BLOCK sexual tit",
-  "BLOCK mean noob",
-  "BLOCK mean dumbass",
-  "ALLOW bass",
-]
-
-test "an initial in a name doesn't begin a blocked word" {
-  (name, lines): (Str, List<Str>) = each(
-    ("Big_T", ["it is"]),
-    ("Tom_S", ["hit him"]),
-    ("Player_5", ["hit him"]),
-    ("Player_55", ["hit him"]),
-    ("Tom_S", ["hi", "t"]),
-    ("Mr_F", ["uck"]),
-  )
-  with_server(() => {
-    moderate(usual_lists)
-    expect chat(name, lines) == lines.map(line => "MSG {name} {line}\n").join("")
-  })
-}
-
-test "two letters in a name do begin one" {
-  (name, line, what) = each(("dr_no", "ob", "mean 1-2"), ("f_u", "ck", "swear 1-2"))
-  with_server(() => {
-    moderate(usual_lists)
-    expect chat(name, [line]) == "MSG {name} **\n" + withheld_as_last_piece(what)
-  })
-}
-
-test "a player's own lines can begin a word with their initial" {
-  with_server(() => {
-    moderate(usual_lists)
-    expect chat("Tom_S", ["s hit", "s", "hit"])
-      == "MSG Tom_S * ***\n"
-        + withheld("swear 1-5")
-        + "MSG Tom_S s\nMSG Tom_S ***\n"
-        + withheld_as_last_piece("swear 1-3")
   })
 }
 

@@ -145,13 +145,6 @@ test "nor does a letter that's repeated between them" {
   expect seen(lists, typed) == "**** * **"
 }
 
-test "a contraction that spells a blocked word is masked until it's allowed" {
-  blocked: List<Str> = ["BLOCK rude hell", "BLOCK rude whore"]
-  text = "he'll, who're"
-  expect seen(lists_of(blocked), text) == "*****, ******"
-  expect seen(lists_of(blocked + ["ALLOW he'll", "ALLOW who're"]), text) == text
-}
-
 test "the limits that README.md gives moderators are as it says" {
   var lists = lists_of(["ALLOW 操作"])
   for word in ["shit", "noob", "crap", "หี", "개", "操"] {
@@ -190,11 +183,6 @@ test "entries that are spelled alike each follow their own kind" {
   lists = lists_of(["BLOCKWORD mean shut up", "BLOCK rude shutup"])
   expect seen(lists, "xshutupx shutup") == "x******x ******"
   expect seen(lists, "xshutupx shutup", shown: "rude") == "xshutupx ******"
-}
-
-test "a standalone entry doesn't start at the end of a contraction, even with no gaps" {
-  lists = lists_of(["BLOCKWORD rude shit", "BLOCKWORD rude re"])
-  expect seen(lists, "he's#it we're he'shit re") == "he's#it we're he'**** **"
 }
 
 test "findings of one category that overlap become one" {

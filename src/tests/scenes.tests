@@ -92,3 +92,13 @@ pub const mixed_lists: List<Str> = [
   "BLOCK swear shit",
   "ALLOW assess",
 ]
+
+pub const usual_lists: List<Str> = [
+  "BLOCK swear shit",
+  "BLOCK swear ass",
+  "BLOCK swear fuck",
+  "BLOCK sexual tit",
+  "BLOCK mean noob",
+  "BLOCK mean dumbass",
+  "ALLOW bass",
+]
