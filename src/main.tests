@@ -1,9 +1,8 @@
 // These tests run the real main on a simulated network and clock.
-import server/scenarios { close, power_loss, start }
-import ./protocol { Refusal }
+import server/scenarios { close }
 import ./tests/scenes {
-  chat, counted, join, messages_in, mixed_lists, moderate, name_withheld, receive, roll, send,
-  token, usual_lists, with_server, withheld, withheld_as_last_piece,
+  chat, join, messages_in, moderate, name_withheld, receive, roll, send, usual_lists, with_server,
+  withheld, withheld_as_last_piece,
 }
 
 with scenarios
@@ -91,175 +90,6 @@ test "if everyone shows that word, nothing is withheld" {
     messages = "MSG bo dum\nMSG bo bass\nMSG bo ***\n"
     expect send("bo", "SAY dum\nSAY bass\nSAY ass") == messages + withheld("swear 1-3")
     expect receive("ann") == messages
-  })
-}
-
-// ## Standalone entries
-
-test "LIST gives each entry with its own command, and a switch survives a power failure" {
-  with_server(() => {
-    moderate(mixed_lists.reversed())
-    expect send("mod", "LIST") == counted(mixed_lists)
-    expect send("mod", "BLOCK swear ASS") == "OK\n"
-    expect send("mod", "LIST")
-      == counted(mixed_lists).replace("BLOCKWORD swear ass", "BLOCK swear ass")
-    expect send("mod", "BLOCKWORD swear ass") == "OK\n"
-    close("mod")
-
-    power_loss()
-    start([])
-    moderate([])
-    expect send("mod", "LIST") == counted(mixed_lists)
-    expect chat("bo", ["class"]) == "MSG bo class\n"
-  })
-}
-
-test "whatever fails, a word that's being switched has one kind, and a confirmed switch is kept" {
-  with_server(() => {
-    moderate(["BLOCK mean noob"])
-    reply = simulate(() => send("mod", "BLOCKWORD mean noob"))
-
-    listing = send("reader", "MOD {token}\nLIST")
-    was_saved = listing == "OK\nOK 1\nBLOCKWORD mean noob\n"
-    expect was_saved or (listing == "OK\nOK 1\nBLOCK mean noob\n" and reply != "OK\n")
-  })
-}
-
-test "a standalone entry isn't found inside another word" {
-  line =
-    each("classes passed the assist", "hellooo", "freeze", "cl@ss", "xXassXx", "ass99", "assess")
-  with_server(() => {
-    moderate(mixed_lists)
-    expect chat("bo", [line]) == "MSG bo {line}\n"
-  })
-}
-
-test "a standalone entry is masked where it stands alone, however it's disguised" {
-  (line, seen, what) = each(
-    ("ass", "***", "swear 1-3"),
-    ("@$$!", "***!", "swear 1-3"),
-    ("a s s", "* * *", "swear 1-5"),
-    ("aaassss", "*******", "swear 1-7"),
-    ("kick-ass", "kick-***", "swear 6-8"),
-    ("hellll no", "****** no", "swear 1-6"),
-    ("3z", "**", "mean 1-2"),
-    ("asses", "***es", "swear 1-3"),
-    ("bullshit", "bull****", "swear 5-8"),
-  )
-  with_server(() => {
-    moderate(mixed_lists)
-    expect chat("bo", [line]) == "MSG bo {seen}\n" + withheld(what)
-  })
-}
-
-test "an edit to a standalone entry, or to what excuses it, applies to the next line" {
-  (command, line, wanted): (Str, Str, Text) = each(
-    ("DISALLOW assess", "assess", "MSG bo ***ess\n" + withheld("swear 1-3")),
-    ("BLOCK swear ASS", "class", "MSG bo cl***\n" + withheld("swear 3-5")),
-    ("UNBLOCK swear ass", "ass", "MSG bo ass\n"),
-  )
-  with_server(() => {
-    moderate(mixed_lists + [command])
-    expect chat("bo", [line]) == wanted
-  })
-}
-
-test "a standalone entry follows earlier lines and names" {
-  (name, lines, wanted): (Str, List<Str>, Text) = each(
-    ("bo", ["as", "s"], "MSG bo as\nMSG bo *\n" + withheld_as_last_piece("swear 1-1")),
-    ("bo", ["cl", "ass"], "MSG bo cl\nMSG bo ***\n" + withheld("swear 1-3")),
-    ("Cassie", ["hi"], "MSG Cassie hi\n"),
-    ("big_ass", ["hi"], "MSG big_*** hi\n"),
-    ("dr_he", ["ll"], "MSG dr_he **\n" + withheld_as_last_piece("swear 1-2")),
-    ("dr_he", ["llo"], "MSG dr_he llo\n"),
-  )
-  with_server(() => {
-    moderate(mixed_lists)
-    expect chat(name, lines) == wanted
-  })
-}
-
-test "a word follows its own kind in each category" {
-  with_server(() => {
-    moderate(mixed_lists + ["BLOCK strict ass"])
-    join(["ann", "bo"])
-    expect send("ann", "SHOW strict") == "OK\n"
-    expect send("bo", "SAY class ass")
-      == "MSG bo cl*** ***\n" + withheld("strict 3-5,7-9") + withheld("swear 7-9")
-    expect receive("ann") == "MSG bo class ***\n"
-  })
-}
-
-test "a standalone entry has the refusals of any blocked word" {
-  with_server(() => {
-    moderate(mixed_lists)
-    expect send("mod", "BLOCKWORD swear assess") == Refusal.conflict.line()
-    expect send("mod", "ALLOW hell") == Refusal.conflict.line()
-    expect send("mod", "BLOCKWORD swear a$$") == Refusal.bad_word.line()
-    expect send("mod", "BLOCKWORD swear! ass") == Refusal.bad_name.line()
-  })
-}
-
-// ## After a word that's complete
-
-const doubled_last_letters: List<Str> = [
-  "BLOCKWORD swear hell",
-  "BLOCKWORD swear ass",
-  "BLOCK threat kill",
-]
-
-test "a word that's complete doesn't take in the next word or line" {
-  (text, seen) = each(
-    ("what the hell? I'm lagging", "what the ****? I'm lagging"),
-    ("kill 1 more", "**** 1 more"),
-    ("kick ass 5 times", "kick *** 5 times"),
-    ("nice kill\nI need ammo", "nice ****\nI need ammo"),
-    ("nice k!ll\ni'll cover you", "nice ****\ni'll cover you"),
-  )
-  with_server(() => {
-    moderate(doubled_last_letters)
-    expect messages_in(chat("p", text.lines())) == seen
-  })
-}
-
-test "nor does one that ends a name" {
-  with_server(() => {
-    moderate(doubled_last_letters)
-    expect chat("Road_Kill", ["I need ammo"]) == "MSG Road_**** I need ammo\n"
-  })
-}
-
-test "nor does one that's innocent" {
-  text = each("maybe he'll\nI mean, he might", "he'll... I don't know")
-  allowed: List<Str> = each(["ALLOW he'll"], ["ALLOW he'll", "ALLOW I"])
-  with_server(() => {
-    moderate(["BLOCKWORD swear hell"] + allowed)
-    expect messages_in(chat("p", text.lines())) == text
-  })
-}
-
-test "a word that isn't complete yet goes on past a gap, and so does a longer entry" {
-  (text, seen) = each(
-    ("kil I", "*** *"),
-    ("kil lll", "*** ***"),
-    ("k i l l I", "* * * * I"),
-    ("ass s hat", "*** * ***"),
-    ("kil\nl", "kil\n*"),
-  )
-  with_server(() => {
-    moderate(doubled_last_letters + ["BLOCK mean asshat"])
-    expect messages_in(chat("p", text.lines())) == seen
-  })
-}
-
-test "TRY ends a complete word at the gap, and follows a longer entry past it" {
-  with_server(() => {
-    moderate(["BLOCK threat kill", "BLOCK threat kill it"])
-    expect send("mod", "TRY kill I, kill it") == counted([
-      "COPY **** I, **** **",
-      "BY 1-4,9-12 BLOCK threat kill",
-      "BY 9-15 BLOCK threat kill it",
-    ])
   })
 }
 

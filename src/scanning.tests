@@ -179,12 +179,6 @@ test "README.md's cures mend its false alarms and its misses" {
   expect seen(lists_of([entry, cure]), typed) == cured
 }
 
-test "entries that are spelled alike each follow their own kind" {
-  lists = lists_of(["BLOCKWORD mean shut up", "BLOCK rude shutup"])
-  expect seen(lists, "xshutupx shutup") == "x******x ******"
-  expect seen(lists, "xshutupx shutup", shown: "rude") == "xshutupx ******"
-}
-
 test "findings of one category that overlap become one" {
   var findings = List<Finding>()
   for (category, from, to) in [("a", 1, 3), ("a", 3, 5), ("b", 3, 5), ("a", 2, 6), ("a", 6, 7)] {

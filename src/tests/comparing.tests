@@ -6,8 +6,7 @@ import ../masking { Settings }
 import ../protocol { Name }
 import ../senders { Explainer, Sender }
 import ./drawing {
-  clutter, draw_disguise, draw_edit, draw_lines, draw_text, fixed_words, lists_for, pick,
-  vocabulary, with_drawn_kinds,
+  draw_edit, draw_lines, draw_text, fixed_words, lists_for, pick, vocabulary, with_drawn_kinds,
 }
 import ./model {
   Line, Words, copy_of, entry_key, expected, explanation_of, pieces_in_last, pieces_in_message,
@@ -91,22 +90,6 @@ test "the model agrees on whatever is joined on to a split word" (seed: u64) {
   for _ in 0..30 {
     var text: Text = pick(edit rng, ["a b", "a s", "a\nli"])
     for _ in 0..rng.below(5) { text.add(pick(edit rng, parts).repeat(rng.between(1, 3))) }
-    expect_agreement(words, text)
-  }
-}
-
-test "the model agrees on whatever is joined on to a standalone entry" (seed: u64) {
-  var rng = random.new(seed)
-  entries: List<(Text, Text)> = [("rude", "ab"), ("mean", "as"), ("mean", "sa"), ("rude", "s")]
-  words = Words { blocked: entries, standalone: entries }
-  for _ in 0..30 {
-    var text = ""
-    for _ in 0..rng.below(3) {
-      text.add(pick(edit rng, ["x", "a", "4", "$", "'", "x'", " "]))
-    }
-
-    text.add(draw_disguise(edit rng, pick(edit rng, entries).1))
-    for _ in 0..rng.below(3) { text.add(pick(edit rng, clutter)) }
     expect_agreement(words, text)
   }
 }
