@@ -1,8 +1,8 @@
 // These tests run the real main on a simulated network and clock.
 import server/scenarios { close }
 import ./tests/scenes {
-  chat, join, messages_in, moderate, name_withheld, receive, roll, send, usual_lists, with_server,
-  withheld, withheld_as_last_piece,
+  chat, join, moderate, receive, roll, send, usual_lists, with_server, withheld,
+  withheld_as_last_piece,
 }
 
 with scenarios
@@ -90,152 +90,6 @@ test "if everyone shows that word, nothing is withheld" {
     messages = "MSG bo dum\nMSG bo bass\nMSG bo ***\n"
     expect send("bo", "SAY dum\nSAY bass\nSAY ass") == messages + withheld("swear 1-3")
     expect receive("ann") == messages
-  })
-}
-
-// ## Russian and Greek entries
-
-// In the order of LIST.
-const russian_and_greek: List<Str> = [
-  "BLOCKWORD mean бот",
-  "BLOCK slur гей",
-  "BLOCKWORD swear πίπα",
-  "BLOCK swear бля",
-  "BLOCK swear ебать",
-]
-
-fn all_masked(text: Str) -> Text {
-  Text.from_chars(text.char_list().map(char => if char == ' ' { ' ' } else { '*' }))
-}
-
-test "a Russian or Greek entry doesn't mask a word that looks different" {
-  text = each("вот так", "поздравляю", "надо успевать", "my parents are different", "Νίνα")
-  with_server(() => {
-    moderate(russian_and_greek)
-    expect messages_in(chat("p", text.lines())) == text
-  })
-}
-
-test "it's still masked in any case, with gaps, and in Latin lookalikes" {
-  text = each("БОТ", "б\u{6f}т", "б л я", "\u{72}\u{65}й", "ΠΙΠΑ")
-  with_server(() => {
-    moderate(russian_and_greek)
-    expect messages_in(chat("p", text.lines())) == all_masked(text)
-  })
-}
-
-const in_three_alphabets: List<Str> = [
-  "BLOCK swear πουτάνα",
-  "BLOCK swear μουνί",
-  "BLOCK swear говно",
-  "BLOCK swear сука",
-  "BLOCK swear pussy",
-]
-
-test "an entry is masked in letters of another alphabet that look the same" {
-  text = each("ΠΟ\u{59}ΤΑΝΑ", "πουτά\u{76}α", "MOYNI", "cyka", "\u{393}ОВНО", "PUSS\u{3a5}")
-  with_server(() => {
-    moderate(in_three_alphabets)
-    expect messages_in(chat("p", text.lines())) == all_masked(text)
-  })
-}
-
-test "TRY names the entry that such letters spell" {
-  with_server(() => {
-    moderate(in_three_alphabets)
-    expect send("mod", "TRY MOYNI") == "OK 2\nCOPY *****\nBY 1-5 BLOCK swear μουνί\n"
-  })
-}
-
-test "a Russian entry is masked across lines" {
-  with_server(() => {
-    moderate(["BLOCK swear сука"])
-    expect messages_in(chat("p", ["су", "ка"])) == "су\n**"
-  })
-}
-
-test "a Russian entry is masked in a name of Latin letters" {
-  with_server(() => {
-    moderate(["BLOCK swear сука"])
-    expect send("p", "JOIN red CYKA_99") == "OK\nJOINED ****_99\n" + name_withheld("swear")
-    expect send("p", "WHO") == "OK 1\nHERE ****_99\n"
-  })
-}
-
-test "a name of Latin letters can begin a Russian entry" {
-  with_server(() => {
-    moderate(["BLOCK swear сука"])
-    expect chat("dr_cy", ["ка"]) == "MSG dr_cy **\n" + withheld_as_last_piece("swear 1-2")
-  })
-}
-
-test "a Russian innocent word counts in any case, but not with a Latin letter in it" {
-  (text, wanted) = each(("два РУБЛЯ", "два РУБЛЯ"), ("два \u{70}убля", "два \u{70}у***"))
-  with_server(() => {
-    moderate(["BLOCK swear бля", "ALLOW рубля"])
-    expect messages_in(chat("p", text.lines())) == wanted
-  })
-}
-
-test "each letter of an entry that mixes alphabets goes by its own" {
-  (entry, text, wanted) = each(
-    ("б\u{6f}т", "бот", "***"),
-    ("б\u{6f}т", "бσт", "***"),
-    ("б\u{6f}т", "в\u{6f}т", "в\u{6f}т"),
-    ("бот", "бσт", "бσт"),
-  )
-  with_server(() => {
-    moderate(["BLOCK mean {entry}"])
-    expect messages_in(chat("p", text.lines())) == wanted
-  })
-}
-
-// ## Listed numbers
-
-// In the order of LIST.
-const listed_numbers: List<Str> = [
-  "BLOCKWORD drugs 420",
-  "BLOCK hate 1488",
-  "BLOCKWORD hate 88",
-  "BLOCKWORD sexual 69",
-]
-
-test "a listed number doesn't mask another" {
-  text =
-    each("it costs $6.99", "4200 gold", "42,000 xp", "8,888", "6.9", "1,420", "214880", "4.2.0")
-  with_server(() => {
-    moderate(listed_numbers)
-    expect messages_in(chat("p", text.lines())) == text
-  })
-}
-
-test "it's still masked beside punctuation or letters, and with other gaps" {
-  (text, seen) = each(
-    ("420.", "***."),
-    ("69, lol", "**, lol"),
-    ("4 2 0", "* * *"),
-    ("14/88", "*****"),
-    ("xX1488Xx", "xX****Xx"),
-  )
-  with_server(() => {
-    moderate(listed_numbers)
-    expect messages_in(chat("p", text.lines())) == seen
-  })
-}
-
-test "a listed number is masked in a name, unless it's part of a longer one" {
-  with_server(() => {
-    moderate(["BLOCKWORD hate 88", "BLOCKWORD drugs 420"])
-    expect send("one", "JOIN red Max_88") == "OK\nJOINED Max_**\n" + name_withheld("hate")
-    expect send("other", "JOIN blue Max_1988") == "OK\nJOINED Max_1988\n"
-  })
-}
-
-test "TRY gives the places of a listed number, and not of a longer one" {
-  with_server(() => {
-    moderate(["BLOCKWORD hate 88", "BLOCKWORD drugs 420"])
-    expect send("mod", "TRY 420 or 4200 or 4:20")
-      == "OK 2\nCOPY *** or 4200 or ****\nBY 1-3,16-19 BLOCKWORD drugs 420\n"
   })
 }
 

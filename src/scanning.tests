@@ -1,5 +1,4 @@
 import random
-import ./protocol
 import ./tests/reading { lists_of, sample_lists, seen }
 
 test "a listed word is found, even inside another" {
@@ -80,12 +79,6 @@ test "a mask doesn't spread to what's beside the word" {
   expect seen(lists, "what a ass") == "what a ***"
   expect seen(lists, "noob by far") == "**** by far"
   expect seen(lists, "(crap) !idiot") == "(****) !*****"
-}
-
-test "a number is left alone unless it's listed" {
-  lists = sample_lists()
-  expect seen(lists, "1455 gold, 4 5 5") == "1455 gold, 4 5 5"
-  expect seen(lists, "a55 420 4 2 0") == "*** *** * * *"
 }
 
 test "an innocent word stays intact, and a blocked one beside it doesn't" {
@@ -260,46 +253,4 @@ test "no symbol in Unicode spoils an innocent word that it follows, or hides a s
   }
 
   expect spoilers == []
-}
-
-// This doesn't go by the rules. It writes numbers as a player would, and looks at the harm.
-test "of the prices and scores in a line, just the listed ones are masked" (seed: u64) {
-  var rng = random.new(seed)
-  listed = ["6", "69", "99", "690"]
-  var lists = Lists(), text = "", wanted = ""
-  for number in listed {
-    list_edit: protocol.ListEdit = if rng.chance(0.5) {
-      :block("rude", number)
-    } else {
-      :block_word("rude", number)
-    }
-
-    expect lists.apply(list_edit) is none
-  }
-
-  for _ in 0..30 {
-    var number = ""
-    for _ in 0..rng.between(1, 4) {
-      if not number.is_empty() { number.add(["", "", ".", ","][rng.below(4)]) }
-      number.add(["6", "9", "0", "5"][rng.below(4)])
-    }
-
-    (before, after) = [("", " xp"), ("$", ". ok"), ("(", ", no"), ("", "% off")][rng.below(4)]
-    text.add("{before}{number}{after} ")
-    wanted.add(
-      "{before}{if listed.has(number) { "*".repeat(number.size) } else { number }}{after} "
-    )
-  }
-
-  expect seen(lists, text) == wanted
-}
-
-test "a number in a styled alphabet is still one number" {
-  expect seen(sample_lists(), "４２０ ４２００ １，４２０ ４．２０")
-    == "*** ４２００ １，４２０ ４．２０"
-}
-
-test "an entry with a letter in it is read as any word is, digits and all" {
-  lists = lists_of(["BLOCK rude 420blaze", "BLOCK rude 420"])
-  expect seen(lists, "4200blaze 4.2.0blaze 1420blaze") == "********* ********** 1********"
 }

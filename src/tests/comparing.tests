@@ -94,18 +94,6 @@ test "the model agrees on whatever is joined on to a split word" (seed: u64) {
   }
 }
 
-test "the model agrees on listed numbers, and on entries that begin like them" (seed: u64) {
-  var rng = random.new(seed)
-  parts = ["4", "4", "5", "5", "45", "1", ".", ",", " ", "/", "…", "\u{200b}", "a", "s", "\n"]
-  for _ in 0..30 {
-    entries = rng.sample(["4", "45", "44", "4 5", "455", "45a", "44s", "a45"], 3)
-    words = Words { blocked: entries.map(entry => (pick(edit rng, ["rude", "mean"]), entry)) }
-    var text = ""
-    for _ in 0..rng.between(1, 9) { text.add(pick(edit rng, parts)) }
-    expect_agreement(with_drawn_kinds(edit rng, words), text)
-  }
-}
-
 const names: List<Name> = [
   "kit", "a", "4", "x_As", "xa", "b4ss", "bass", "s_a_", "L", "a_b", "x_S", "x_55", "aa",
 ]

@@ -1,8 +1,12 @@
-// Checks which characters pass for each letter of an entry, in Latin, Greek and Cyrillic.
+// Greek and Cyrillic entries, and which characters pass for each letter in all three alphabets.
 import unicode
-import ./lists { Lists }
-import ./protocol { Word }
-import ./scanning
+import server/scenarios
+import ../lists { Lists }
+import ../protocol { Word }
+import ../scanning
+import ./scenes {
+  chat, messages_in, moderate, name_withheld, send, with_server, withheld_as_last_piece,
+}
 
 // Those of the letters that a character passes for. Each follows an "ж", so that no digit is a mere
 // number.
@@ -86,4 +90,103 @@ test "digits and symbols pass for Russian and Greek letters too" {
   letters = "{russian}{greek}".char_list()
   (typed, wanted) = each(('0', "оθο"), ('3', "еэε"), ('8', "бвъьβ"), ('@', "аαδλ"), ('6', ""))
   expect Text.from_chars(passes_for(typed, letters)) == wanted
+}
+
+// ## In a lobby
+
+// In the order of LIST.
+const russian_and_greek: List<Str> = [
+  "BLOCKWORD mean бот",
+  "BLOCK slur гей",
+  "BLOCKWORD swear πίπα",
+  "BLOCK swear бля",
+  "BLOCK swear ебать",
+]
+
+fn all_masked(text: Str) -> Text {
+  Text.from_chars(text.char_list().map(char => if char == ' ' { ' ' } else { '*' }))
+}
+
+test "a Russian or Greek entry doesn't mask a word that looks different" with scenarios {
+  text = each("вот так", "поздравляю", "надо успевать", "my parents are different", "Νίνα")
+  with_server(() => {
+    moderate(russian_and_greek)
+    expect messages_in(chat("p", text.lines())) == text
+  })
+}
+
+test "a Russian or Greek entry is masked in any case, with gaps, and in Latin lookalikes"
+    with scenarios {
+  text = each("БОТ", "б\u{6f}т", "б л я", "\u{72}\u{65}й", "ΠΙΠΑ")
+  with_server(() => {
+    moderate(russian_and_greek)
+    expect messages_in(chat("p", text.lines())) == all_masked(text)
+  })
+}
+
+const in_three_alphabets: List<Str> = [
+  "BLOCK swear πουτάνα",
+  "BLOCK swear μουνί",
+  "BLOCK swear говно",
+  "BLOCK swear сука",
+  "BLOCK swear pussy",
+]
+
+test "an entry is masked in letters of another alphabet that look the same" with scenarios {
+  text = each("ΠΟ\u{59}ΤΑΝΑ", "πουτά\u{76}α", "MOYNI", "cyka", "\u{393}ОВНО", "PUSS\u{3a5}")
+  with_server(() => {
+    moderate(in_three_alphabets)
+    expect messages_in(chat("p", text.lines())) == all_masked(text)
+  })
+}
+
+test "TRY names the Greek entry that Latin letters spell" with scenarios {
+  with_server(() => {
+    moderate(in_three_alphabets)
+    expect send("mod", "TRY MOYNI") == "OK 2\nCOPY *****\nBY 1-5 BLOCK swear μουνί\n"
+  })
+}
+
+test "a Russian entry is masked across lines" with scenarios {
+  with_server(() => {
+    moderate(["BLOCK swear сука"])
+    expect messages_in(chat("p", ["су", "ка"])) == "су\n**"
+  })
+}
+
+test "a Russian entry is masked in a name of Latin letters" with scenarios {
+  with_server(() => {
+    moderate(["BLOCK swear сука"])
+    expect send("p", "JOIN red CYKA_99") == "OK\nJOINED ****_99\n" + name_withheld("swear")
+    expect send("p", "WHO") == "OK 1\nHERE ****_99\n"
+  })
+}
+
+test "a name of Latin letters can begin a Russian entry" with scenarios {
+  with_server(() => {
+    moderate(["BLOCK swear сука"])
+    expect chat("dr_cy", ["ка"]) == "MSG dr_cy **\n" + withheld_as_last_piece("swear 1-2")
+  })
+}
+
+test "a Russian innocent word counts in any case, but not with a Latin letter in it"
+    with scenarios {
+  (text, wanted) = each(("два РУБЛЯ", "два РУБЛЯ"), ("два \u{70}убля", "два \u{70}у***"))
+  with_server(() => {
+    moderate(["BLOCK swear бля", "ALLOW рубля"])
+    expect messages_in(chat("p", text.lines())) == wanted
+  })
+}
+
+test "each letter of an entry that mixes alphabets goes by its own" with scenarios {
+  (entry, text, wanted) = each(
+    ("б\u{6f}т", "бот", "***"),
+    ("б\u{6f}т", "бσт", "***"),
+    ("б\u{6f}т", "в\u{6f}т", "в\u{6f}т"),
+    ("бот", "бσт", "бσт"),
+  )
+  with_server(() => {
+    moderate(["BLOCK mean {entry}"])
+    expect messages_in(chat("p", text.lines())) == wanted
+  })
 }
