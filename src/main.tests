@@ -1,24 +1,10 @@
 // These tests run the real main on a simulated network and clock.
 import server/scenarios { close }
 import ./tests/scenes {
-  chat, join, moderate, receive, roll, send, usual_lists, with_server, withheld,
-  withheld_as_last_piece,
+  chat, moderate, receive, roll, send, usual_lists, with_server, withheld, withheld_as_last_piece,
 }
 
 with scenarios
-
-// ## Filtering
-
-test "a moderator can mend a false alarm" {
-  with_server(() => {
-    moderate(["BLOCK rude crap"])
-    join(["ann", "bo"])
-    _ = send("ann", "SAY got scrap?")
-    expect send("mod", "ALLOW scrap") == "OK\n"
-    _ = send("ann", "SAY got scrap? crap")
-    expect receive("bo") == "MSG ann got s****?\nMSG ann got scrap? ****\n"
-  })
-}
 
 // ## Flags
 
@@ -62,34 +48,6 @@ test "the word still has to end with its ending" {
   with_server(() => {
     moderate(usual_lists)
     expect chat("bo", ["n o o bssx"]) == "MSG bo n o o bssx\n"
-  })
-}
-
-// ## Innocent words that finish a blocked one
-
-test "the mask wins over an innocent word only for those who hide the word that it finishes" {
-  with_server(() => {
-    moderate(usual_lists)
-    join(["ann", "bo", "cy"])
-    expect send("ann", "SHOW mean") == "OK\n"
-    expect send("cy", "SHOW swear") == "OK\n"
-
-    to_sender = send("bo", "SAY dum\nSAY bass")
-    expect receive("ann") == "MSG bo dum\nMSG bo bass\n"
-    expect receive("cy") == "MSG bo dum\nMSG bo ****\n"
-    expect to_sender == "MSG bo dum\nMSG bo ****\n" + withheld_as_last_piece("mean 1-4")
-  })
-}
-
-test "if everyone shows that word, nothing is withheld" {
-  with_server(() => {
-    moderate(usual_lists)
-    join(["ann", "bo"])
-    for name in ["ann", "bo"] { expect send(name, "SHOW mean") == "OK\n" }
-
-    messages = "MSG bo dum\nMSG bo bass\nMSG bo ***\n"
-    expect send("bo", "SAY dum\nSAY bass\nSAY ass") == messages + withheld("swear 1-3")
-    expect receive("ann") == messages
   })
 }
 

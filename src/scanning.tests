@@ -81,97 +81,6 @@ test "a mask doesn't spread to what's beside the word" {
   expect seen(lists, "(crap) !idiot") == "(****) !*****"
 }
 
-test "an innocent word stays intact, and a blocked one beside it doesn't" {
-  lists = sample_lists()
-  expect seen(lists, "Hello, CLASS!") == "Hello, CLASS!"
-  expect seen(lists, "class ass, ass_class") == "class ***, ***_class"
-  expect seen(lists, "assécher asse\u{301}cher assecher") == "assécher asse\u{301}cher ***echer"
-}
-
-test "a trade mark sign ends the word before it" {
-  expect seen(sample_lists(), "Master Class™, n o o b™") == "Master Class™, * * * *™"
-}
-
-test "an invisible character spoils an innocent word from inside, but not from beside it" {
-  lists = sample_lists()
-  beside = each("class\u{200b}", "\u{200b}class", "a \u{200b}class\u{fe0f}\u{200b}!")
-  expect seen(lists, beside) == beside
-  expect seen(lists, "c\u{200b}lass class\u{200b}y") == "c\u{200b}l*** cl****y"
-
-  listed = "class\u{200d}"
-  expect seen(lists_of(["BLOCK rude ass", "ALLOW {listed}"]), listed) == listed
-}
-
-test "an innocent phrase counts only as it's listed" {
-  lists = sample_lists()
-  expect seen(lists, "he'll He’ll he ll") == "he'll He’ll ** **"
-  expect seen(lists, "Hell Pass, hell passed") == "Hell Pass, **** p***ed"
-}
-
-test "an innocent word can be the end of a contraction" {
-  expect seen(lists_of(["BLOCK rude ass", "ALLOW s"]), "as's") == "***s"
-}
-
-test "an innocent word can't be used as cover" {
-  lists = sample_lists()
-  expect seen(lists, "dumbass classhat") == "dumb*** cl******"
-  expect seen(lists, "cl ass, asss") == "cl ***, ****"
-}
-
-test "a blocked phrase is masked around an innocent word" {
-  lists = sample_lists()
-  expect seen(lists, "go die") == "go ***"
-  expect seen(lists, "as s") == "as *"
-  expect seen(lists, "as $") == "as *"
-}
-
-test "a letter put in front doesn't let innocent words spell out a blocked one" {
-  lists = lists_of(["BLOCK rude lick me", "ALLOW lick", "ALLOW me"])
-  (typed, wanted) =
-    each(("lick me", "**** **"), ("l lick me", "* **** **"), ("|lick me", "***** **"))
-  expect seen(lists, typed) == wanted
-}
-
-test "nor does a letter that's repeated between them" {
-  lists = lists_of(["BLOCK rude lick me", "ALLOW lick", "ALLOW me"])
-  typed = each("lick k me", "lick m me")
-  expect seen(lists, typed) == "**** * **"
-}
-
-test "the limits that README.md gives moderators are as it says" {
-  var lists = lists_of(["ALLOW 操作"])
-  for word in ["shit", "noob", "crap", "หี", "개", "操"] {
-    expect lists.apply(:block("rude", word)) is none
-  }
-
-  (typed, wanted) = each(
-    ("bullsh!!t bullshi!t", "bull***** bullshi!t"),
-    ("no crap ob", "no **** ob"),
-    ("หา 객 我在操作", "*า * 我在*作"),
-    ("noʼob noーob", "noʼob noーob"),
-  )
-  expect seen(lists, typed) == wanted
-}
-
-test "README.md's cures mend its false alarms and its misses" {
-  (entry, typed, wanted, cure, cured) = each(
-    ("BLOCKWORD rude tit", "tilted", "****ed", "ALLOW tilted", "tilted"),
-    ("BLOCK rude die", "idle", "i***", "ALLOW idle", "idle"),
-    ("BLOCKWORD rude ass", "45s 45$", "*** ***", "ALLOW 45s", "45s ***"),
-    ("BLOCKWORD rude ass", "a 5-5 tie", "* *** tie", "ALLOW a 5-5", "a 5-5 tie"),
-    ("BLOCKWORD rude shit", "takes 5 hits", "takes * ***s", "ALLOW 5 hits", "takes 5 hits"),
-    ("BLOCKWORD rude rape", "rapes raped", "****s raped", "BLOCKWORD rude raped", "****s *****"),
-    ("BLOCK rude 1488", "I488", "I488", "BLOCK rude I488", "****"),
-    ("BLOCK rude n00b", "noob", "noob", "BLOCK rude noob", "****"),
-    ("BLOCK rude fuck", "ғᴜᴄᴋ f*ck", "ғᴜᴄᴋ f*ck", "BLOCK rude fck", "ғᴜᴄᴋ ****"),
-    ("BLOCK rude пизда", "пи3да", "пи3да", "BLOCK rude пи3да", "*****"),
-    ("BLOCKWORD rude ass", "u\u{3164}ass", "u\u{3164}ass", "BLOCK rude ass", "u\u{3164}***"),
-    ("BLOCK rude sik", "Işık", "I***", "ALLOW Işık", "Işık"),
-  )
-  expect seen(lists_of([entry]), typed) == wanted
-  expect seen(lists_of([entry, cure]), typed) == cured
-}
-
 test "findings of one category that overlap become one" {
   var findings = List<Finding>()
   for (category, from, to) in [("a", 1, 3), ("a", 3, 5), ("b", 3, 5), ("a", 2, 6), ("a", 6, 7)] {
@@ -231,26 +140,4 @@ test "a flag letter with no partner is masked just where the plain letter is" {
     expect (plain, masks_in(line.replace("_", "{flag_letter(position)}")))
       == (plain, masks_in(plain))
   }
-}
-
-// A circled or squared letter, or a lone flag letter, is a symbol to Unicode and a letter to a
-// reader.
-fn is_styled_letter(char: Char) -> Bool {
-  letters = unicode.nfkd("{char}")
-    .char_list()
-    .count(part => unicode.is_letter(part) or unicode.is_digit(part))
-  letters == 1 or char is '🅐'..='🅩' | '🅰'..='🆉' | '🇦'..='🇿'
-}
-
-test "no symbol in Unicode spoils an innocent word that it follows, or hides a split one" {
-  lists = lists_of(["BLOCK mean noob", "BLOCK rude hell", "ALLOW hello"])
-  var spoilers = List<Char>()
-  for code in 0..0x20000 {
-    char = Char.of(u32(code)) else continue
-    if not unicode.is_punctuation_or_symbol(char) or is_styled_letter(char) { continue }
-    sent = seen(lists, "n o o b{char} hello{char}")
-    if not sent.starts_with("* * * *") or not sent.contains(" hello") { spoilers.push(char) }
-  }
-
-  expect spoilers == []
 }

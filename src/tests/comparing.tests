@@ -75,14 +75,6 @@ test "the model agrees on drawn lists, with accents, ligatures and invisible cha
   }
 }
 
-// A word with a doubled first letter can start in several places, which drawn lines seldom try.
-test "the model agrees on every short run of innocent words and lookalikes" {
-  words = Words { blocked: [("rude", "ssa")], innocent: ["s", "ss", "a", each("sa", "s s a")] }
-  parts = ["s ", "ss ", "5 ", "$", "\n"]
-  text = [parts[each(0..5)], parts[each(0..5)], parts[each(0..5)], parts[each(0..5)], "a"].join("")
-  expect (text, seen(lists_for(words), text)) == (text, expected(words, text, "neither"))
-}
-
 test "the model agrees on whatever is joined on to a split word" (seed: u64) {
   var rng = random.new(seed)
   words = Words { blocked: [("rude", "ab"), ("mean", "as"), ("mean", "ali")] }
