@@ -1,57 +1,10 @@
-// These tests run the real main on a simulated network and clock.
+// Checks the whole server against a plain list of players. Each rule's own tests are in tests/.
 import server/scenarios { close }
 import ./tests/scenes {
-  chat, moderate, receive, roll, send, usual_lists, with_server, withheld, withheld_as_last_piece,
+  moderate, receive, roll, send, with_server, withheld, withheld_as_last_piece,
 }
 
 with scenarios
-
-// ## Flags
-
-test "flags don't spell words, and a flag letter with no partner isn't a gap" {
-  line = each("🇦🇷 🇺🇸 🇪🇸", "go 🇹🇷 🇮🇹", "🇳🇴🇴🇧", "no🇽ob")
-  with_server(() => {
-    moderate(usual_lists)
-    expect chat("bo", [line]) == "MSG bo {line}\n"
-  })
-}
-
-test "a flag is a gap, and a flag letter with no partner is a letter" {
-  (line, seen, places) = each(
-    ("no🇺🇸ob", "******", "1-6"),
-    ("🇳 🇴 🇴 🇧", "* * * *", "1-7"),
-    ("n🇴ob", "****", "1-4"),
-    ("🇳\u{200b}🇴\u{200b}🇴\u{200b}🇧", "*******", "1-7"),
-    ("🇺🇸🇳oob", "🇺🇸****", "3-6"),
-  )
-  with_server(() => {
-    moderate(usual_lists)
-    expect chat("bo", [line]) == "MSG bo {seen}\n" + withheld("mean {places}")
-  })
-}
-
-// ## Endings
-
-test "a stretched ending doesn't let a split word through" {
-  (line, seen, what) = each(
-    ("n o o bsss", "* * * *sss", "mean 1-7"),
-    ("fu ckinggg", "** **inggg", "swear 1-5"),
-    ("fu ckiiing", "** **iiing", "swear 1-5"),
-  )
-  with_server(() => {
-    moderate(usual_lists)
-    expect chat("bo", [line]) == "MSG bo {seen}\n" + withheld(what)
-  })
-}
-
-test "the word still has to end with its ending" {
-  with_server(() => {
-    moderate(usual_lists)
-    expect chat("bo", ["n o o bssx"]) == "MSG bo n o o bssx\n"
-  })
-}
-
-// ## A whole server against a plain list of players
 
 type Person = ann | bo | cy
 type Room = red | blue

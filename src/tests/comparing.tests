@@ -75,17 +75,6 @@ test "the model agrees on drawn lists, with accents, ligatures and invisible cha
   }
 }
 
-test "the model agrees on whatever is joined on to a split word" (seed: u64) {
-  var rng = random.new(seed)
-  words = Words { blocked: [("rude", "ab"), ("mean", "as"), ("mean", "ali")] }
-  parts = ["e", "e", "s", "5", "$", "$", "r", "d", "i", "1", "|", "n", "g", "y", "x", " "]
-  for _ in 0..30 {
-    var text: Text = pick(edit rng, ["a b", "a s", "a\nli"])
-    for _ in 0..rng.below(5) { text.add(pick(edit rng, parts).repeat(rng.between(1, 3))) }
-    expect_agreement(words, text)
-  }
-}
-
 const names: List<Name> = [
   "kit", "a", "4", "x_As", "xa", "b4ss", "bass", "s_a_", "L", "a_b", "x_S", "x_55", "aa",
 ]

@@ -69,3 +69,8 @@ pub fn seen(
 
   messages.join("\n")
 }
+
+// Which characters of the text are masked under the sample lists.
+pub fn masks_in(text: Str) -> List<Bool> {
+  seen(sample_lists(), text).char_list().map(char => char == '*')
+}
