@@ -1,19 +1,36 @@
 # Chat with personal filters
 
-A game chat broker that masks each message to suit each reader. Moderators keep lists of blocked
-words by category, and of innocent exceptions. Each player chooses which categories to see. A
-message is scanned once, through lookalike characters, stretched letters, inserted spaces and line
-breaks, and a copy is made for each combination of settings in the lobby.
+This is a chat server for game lobbies, in which each player chooses what they're shown. Moderators
+list blocked words by category, along with innocent exceptions, and each player shows or hides each
+category. The server scans a message once, through lookalike characters, stretched letters, inserted
+spaces and line breaks, and sends each reader a copy with their hidden words masked. It tells the
+sender privately what was withheld.
+
+## What's proved, in short
+
+It's proved that the scan finds just what its rules describe, and that a reader's copy masks the found
+words that they hide, apart from protected innocent ones, and changes nothing else. It's also proved
+that a message goes once into the outbox of each player in its lobby who is keeping up, and into no
+other, and that the lists can be edited only after a token has been accepted.
+
+It's only tested that those rules catch the right disguises, that a player's commands lead to the right
+steps, that the right tokens are accepted, and that confirmed edits survive a crash. Some disguises do
+get through, and [the limits](#limits-of-the-filter) list those that we know.
+[The full account](#whats-proved-and-whats-tested) is near the end.
 
 ## Running it
+
+Build the server and start it from the project's folder:
 
     stet build
     MODERATORS=mia:change-this-to-a-random-token DATA=data tmp/main --listen 127.0.0.1:9000
 
 `MODERATORS` holds `name:token` pairs, separated by commas. The lists are saved in the folder `DATA`,
-and start empty. Chat and settings aren't saved. Nothing is encrypted, and players have no accounts.
+and start empty. Chat and settings aren't saved. Nothing is encrypted, and players have no accounts. The
+server exits with code 2 if a setting is missing or bad, and 3 if another server is using `DATA`.
 
-Any client that sends lines over TCP will do. In bash, this lists some words, and then chats:
+Any client that sends lines over TCP will do. In a second bash window, this lists some words, and then
+chats:
 
     talk() ( exec 3<>/dev/tcp/127.0.0.1/9000; printf '%s\n' "$@" QUIT >&3; cat <&3 )
     talk 'MOD change-this-to-a-random-token' 'BLOCK mean noob' 'BLOCK rude crap' 'ALLOW scrap'
@@ -33,8 +50,9 @@ The last command prints:
 
 ## The protocol
 
-Lines are UTF-8. The first is `JOIN` or `MOD`, and if it's refused the connection closes. A command
-gets `OK` or `ERR code explanation`, except that `SAY` gets the sender's own copy in place of `OK`.
+Lines are UTF-8. The server ends them with LF, and a client may use LF or CR LF. The first is `JOIN` or
+`MOD`, and if it's refused the connection closes. A command gets `OK` or `ERR code explanation`, except
+that `SAY` gets the sender's own copy in place of `OK`.
 
 | A player sends | To |
 |-|-|
@@ -80,26 +98,28 @@ for each entry that would mask something if it were the only blocked one, with t
 
 ## What's recognized
 
-- **A `BLOCK` word,** even inside another, as in `xXnoobXx`.
-- **A `BLOCKWORD` word** only where it starts a word, and ends one or comes before an ending, as in
-  `kick-ass` and `asses`, but not `class`. The ending isn't masked. All that follows is for both kinds.
-- **Lookalikes:** any case, accents, styled alphabets, Cyrillic and Greek, digits and symbols, and
-  invisible characters, as in `N00b`, `ñöób` and `cr@p`. A number such as `455` is left alone unless
-  it's listed itself.
-- **An entry with no letters,** of either kind, only where it isn't part of a longer number. Its digits
-  don't stretch, and a `.` or `,` directly between two digits isn't a gap. So `420` masks `420.` and
-  `4 2 0`, but not `4200` or `1,420`. The limit is that `4.2.0` gets through.
-- **Greek and Cyrillic entries** in the letters of another alphabet that look like theirs, small or
-  capital, as in `cyka` for `сука` and `MOYNI` for `μουνί`. A different letter of their own alphabet
+- **A `BLOCK` word** is found even inside another, as in `xXnoobXx`.
+- **A `BLOCKWORD` word, or standalone entry,** is found only where it starts a word, and ends one or
+  comes before an ending, as in `kick-ass` and `asses`, but not `class`. The ending isn't masked. All
+  that follows is for both kinds.
+- **Lookalikes** don't hide a word. They include any case, accents, styled alphabets, Cyrillic and
+  Greek, digits and symbols, and invisible characters, as in `N00b`, `ñöób` and `cr@p`. A mere number
+  such as `455` is left alone unless it's listed itself.
+- **A listed number,** which is an entry with no letters, is found only where it isn't part of a longer
+  number. Its digits don't stretch, and a `.` or `,` directly between two digits isn't a gap. So `420`
+  masks `420.` and `4 2 0`, but not `4200` or `1,420`. The limit is that `4.2.0` gets through.
+- **Greek and Cyrillic entries** are found in letters of another alphabet that look like theirs, small
+  or capital, as in `cyka` for `сука` and `MOYNI` for `μουνί`. A different letter of their own alphabet
   never passes, so `вот` isn't `бот`, but accents are ignored, so `и` is `й`.
-- **Stretched letters,** as in `nooooob` and `cr@@p`. A first letter doesn't stretch into the next
-  word. Nor does the last letter of a word that's complete, even if the word doubles it, so `kill I`
-  keeps its `I`. A word that isn't complete yet goes on, as in `kil I`, and so does a longer entry.
-- **Spaces, punctuation and line breaks,** as in `n.o o b`, if the word starts where a word starts,
-  and ends where one ends or before an ending such as `s` or `ing`, which may be stretched too, as
-  in `n o o bsss`. Lines are never held back, so across lines it's the piece that finishes the word
-  that's masked.
-- **An innocent word** only with nothing joined on, and spelled as it's listed, in any case.
+- **Letters may be stretched,** as in `nooooob` and `cr@@p`. A first letter doesn't stretch into the
+  next word. Nor does the last letter of a word that's already complete, even if the word doubles it,
+  so `kill I` keeps its `I`. A word that isn't complete yet goes on, as in `kil I`, and so does a longer
+  entry.
+- **Spaces, punctuation and line breaks are gaps.** A word may have them, as in `n.o o b`, if it starts
+  where a word starts, and ends where one ends or before an ending such as `s` or `ing`, which may be
+  stretched too, as in `n o o bsss`. Lines are never held back, so across lines it's the piece that
+  finishes the word that's masked.
+- **An innocent word** counts only with nothing joined on, and spelled as it's listed, in any case.
 
 A `BLOCKWORD` word, or any word with gaps or line breaks, never starts at the end of a contraction.
 That's `'` or `’` directly after a letter or digit, then `s`, `t`, `d`, `m`, `ll`, `re` or `ve` in any
@@ -182,7 +202,7 @@ Each character of a masked span becomes `*`, apart from its spaces. NOTES.md has
   repeating that line, which one person can open, a clean message has taken about a minute.
 - A scan's own time counts toward the 60 seconds in which a split word is remembered. So after a line
   that takes over a minute, the piece that finishes its last word gets through.
-- A `TRY` takes about twice as long as the same `SAY`, and players are served meanwhile. One whose
+- A `TRY` takes about as long as the same `SAY`, and players are served meanwhile. One whose
   `BY` lines would give over 250,000 places in all can get its moderator cut off for lack of memory.
   That takes thousands of entries that all match the line.
 - A `WHO` scans every name in the lobby, and isn't slowed as messages are. With 50,000 words and 100
@@ -195,125 +215,84 @@ Each character of a masked span becomes `*`, apart from its spaces. NOTES.md has
 
 ## What's proved, and what's tested
 
-The proofs cover calls that return, and trust Stet's libraries, including the store. Each is about one
-step, such as a scan or a copy. That a player's commands lead to the right steps is only tested.
-The known faults are among the limits above.
+`stet prove` checks the proofs, and `stet test --scripts` runs the tests. The proofs cover calls that
+return, and trust Stet's libraries, including the store. Each is about one step, such as a scan or a
+copy. That a player's commands lead to the right steps is only tested, against a plain list of players
+and with players who act at once.
 
-### Proved
-
-**Scanning a line**
+**Scanning.** It's proved that:
 
 - The scan finds exactly the characters that can be read as a blocked word, one letter, repeat or gap
-  at a time. It remembers exactly the unfinished words that could go on in the next line.
-  src/scan_rules.stet states those rules.
+  at a time, by the rules in src/scan_rules.stet. It remembers exactly the unfinished words that could
+  go on in the next line.
 - So a `BLOCK` word with a letter in it that's typed in one piece, in any lookalikes that aren't all
   digits, is found whatever is around it. One with gaps starts only where a word starts, and not at the
   end of a contraction.
-- A `BLOCKWORD` word is found where a `BLOCK` word would be, but only as a word of its own or before an
-  ending. Switching an entry to `BLOCKWORD` never finds more, in an innocent word or anywhere else.
-- Every innocent word with nothing joined on is protected from masking, and nothing else is. The one exception is where
-  keeping it would leave every letter of a blocked word that reaches outside it. Then it loses its
-  protection from that word's categories alone.
-- A message can finish a word that its sender's name began with two letters or more, or that their
-  last line began within 60 seconds. That the lines are timed rightly isn't proved, and a very slow
-  scan can use up those seconds.
+- A standalone entry is found where a `BLOCK` word would be, but only as a word of its own or before an
+  ending. Switching an entry to `BLOCKWORD` never finds more.
+- Every innocent word with nothing joined on is protected, and nothing else is. It loses that protection
+  only where it would leave every letter of a blocked word that reaches outside it, and only from that
+  word's categories.
+- A message can finish a word that its sender's name began with two letters or more, or that their last
+  line began within 60 seconds.
 
-These proofs rely on parts of the scan that are only tested:
+Those proofs rely on parts that are only tested: which letters a character passes for, what counts as a
+gap, a flag, a stretched letter, an ending, a contraction, a complete word, a mere number or part of a
+longer one, which letters would be left to read, looking words up in the lists, and timing the lines.
+The tests use examples, Unicode's own tables, and a slow model that shares no code with the scan.
 
-- which letters a character can pass for, in the alphabets that the lists use, and which characters are
-  gaps or flags
-- what counts as a complete word and its last letter, and so that it doesn't take in the next word
-- what counts as part of a longer number, and so that a listed number doesn't mask one
-- what counts as a stretched letter, an ending, the end of a word or of a contraction, or a mere number
-- which of a word's letters would be left to read
-- looking words up in the lists, in any case
+**Copies.** It's proved that a reader's copy masks every character of a found word that they hide, apart
+from spaces and protected innocent words, and that everything else arrives as typed. A `MSG`, `JOINED`,
+`LEFT` or `HERE` line holds just that reader's copies of the name and the message. A player starts with
+every category hidden, and a change to one leaves the others, and everyone else's settings, alone.
 
-**Making a copy**
+**Delivery.** Each player has an outbox of lines that are waiting to be sent. It's proved that when a
+player joins or speaks, everyone in the lobby gets their own copy at the end of their outbox, once, or
+`ERR too_slow` if it's too full, and nobody else gets one. A session sends only its own outbox, and the
+`OK` for `QUIT`. It's only tested that outboxes arrive in order, that a stalled reader is dropped and
+holds nobody up, and that one who reads everything stays connected, even while they're being slowed.
 
-- A reader's copy masks every character of a word that's found in a category that they hide, apart
-  from spaces and protected innocent words. Everything else arrives as typed.
-- A `MSG`, `JOINED`, `LEFT` or `HERE` line holds just that reader's copies of the name and the message.
-- A player starts with every category hidden. A change to one category leaves the others alone, and
-  everyone else's settings too.
+**Explanations.** It's proved that a `WITHHELD` line goes only to the player whose message or name it's
+about, and depends only on which categories the readers hide between them. The step that picks what to
+explain picks exactly the words that masked something for a reader. When the lines are sent, and that
+they give just those words, is only tested.
 
-**Delivering it**
+**`WHO`.** It's proved that the reply has one line for each player in the asker's lobby and no other, in
+the order of joining and masked for the asker, and goes into their outbox in one piece. All else that it
+sends is an explanation of a listed name, to its own player. It's only tested that the reply fits the
+`JOINED` and `LEFT` lines around it, and uses the names from `JOIN` and the current lists.
 
-Each player has an outbox, which holds the lines that are waiting to be sent to them.
+**Moderating.** It's proved that a connection can edit the lists, or use `LIST` or `TRY`, only after its
+token has been accepted, and that a `TRY` changes no list and touches no lobby. `TRY` works out the copy
+that a player who hides everything would get, and finds some entry for each character that it masks.
+It's only tested that the reply gives that copy with the right entries and places, that the right tokens
+are accepted, that a player has no other way to read the lists, that an edit does what it says and
+survives a crash, and that `LIST` rebuilds the lists.
 
-- When a player joins or speaks, everyone in the lobby gets their own copy at the end of their outbox,
-  once, and nobody outside it gets one. If an outbox is too full, it gets `ERR too_slow` instead.
-  That this happens only to slow readers is only tested.
-- A player's session takes lines from no outbox but their own. It sends just those, and the `OK` for
-  `QUIT`.
-
-**Explaining it**
-
-- A `WITHHELD` line goes only to the player whose message or name it's about.
-- It depends only on which categories the readers hide between them, and not on who does or how many.
-- The step that picks what to explain picks exactly the words that masked something for one of the
-  readers. That the `WITHHELD` lines then give those words, and no others, is only tested.
-
-**Listing a lobby**
-
-- A `WHO` reply gives the count, and then one line for each player in the asker's lobby, and for no
-  other. Each name is masked for the asker, and the reply goes into their outbox in one piece.
-  Anything else that a `WHO` sends is an explanation of a listed name, to its own player.
-- The names are in the lobby's order. A player who joins goes to the end, and one who leaves doesn't
-  change the order of the others.
-
-**Moderating**
-
-- A connection can edit the lists, or use `LIST` or `TRY`, only after its token has been accepted.
-  That a player has no other way to read the lists is only tested.
-- A `TRY` changes no list and touches no lobby.
-- `TRY` works out the copy that a player who hides everything would get, and finds some entry for each
-  character that it masks. That those are the right entries and places, and that the reply gives
-  what was worked out, is only tested.
-
-### Only tested
-
-- **The whole of what's recognized,** including the parts above, by examples and by a slow model that
-  shares no code with the scan. The model is tried on drawn lists and chats, with both kinds of entry,
-  accents, ligatures, invisible characters, names, pauses and edits between lines. It knows a sample
-  of the lookalikes. Accents, styled letters and symbols are also tried one at a time, from Unicode's
-  own tables, and so is every flag and flag letter. The Russian, Greek and Latin letters are each tried
-  against the Russian and Greek ones, in both cases.
-- **When an explanation is sent, and what it says,** by the model and by examples.
-- **`TRY`'s lines and their order,** by the model, which tries each entry by itself.
-- **That a player's commands lead to the right steps.** `SHOW` and `HIDE` do what they say, and each
-  `SAY` is scanned with the current lists and the sender's last line, and sent on once. Outboxes reach
-  their players in order, and a stalled reader is disconnected and holds nobody up. One who reads
-  everything stays connected, even while they're being slowed. The whole server is checked against a
-  plain list of players, and with players who act at once.
-- **That `WHO` fits with the `JOINED` and `LEFT` lines around it,** has the names that were given in
-  `JOIN`, and uses the current word lists. A name is explained once, and only if the asker's copy
-  masked it. These are tried by examples, and with players who act at once.
-- **That a valid token is accepted and a wrong one isn't,** that an edit does what it says, that
-  `LIST` rebuilds the lists, and that a confirmed edit survives a crash. test/old_lists.py opens lists
-  that an earlier build saved.
-- **The limits.** test/load.py runs the built server with full lists, and with a full lobby whose
-  players all flood at once. It also checks that flags are about as quick as other emoji, and
-  that a slow `TRY` or `WHO` holds up no other player.
-
-### Checked at run time
-
-Names, listed words and lines are checked as they're read, and refused if they break their rules.
+**The built server** is tested by the scripts in test/, with full lists, a full lobby that floods, lists
+that an earlier build saved, and settings that it can't start with. As it runs, it checks names, listed
+words and lines, and refuses those that break their rules.
 
 ## The code
 
 | In src/ | Job |
 |-|-|
 | main, talk, protocol | Starting, a connection's first line, and parsing |
-| playing, moderating | The two kinds of session |
+| playing, moderating | Carrying out the commands of the two kinds of session |
 | waiting | Sending a player's outbox while their session waits |
 | lobbies, lists | The players and their outboxes, and the saved word lists |
 | lookalikes, glyphs | Reading characters as a person sees them |
 | scanning, innocence | Finding blocked and innocent words |
 | scan_complete_words | Ending a word that's complete at the next gap |
-| scan_found | Collecting the words that a scan finishes |
 | scan_numbers | The rules for mere numbers and for listed ones |
+| scan_found | Collecting the words that a scan finishes |
 | scan_rules | The rules that the scan is proved to follow |
 | trying, scan_entries, scan_entries_rules | `TRY`'s reply, what each entry finds by itself, and the proof of that |
 | masking, posts | Making each reader's copy |
 | senders | A sender's fragments and explanations |
 | rolls | Scanning a lobby's names, and `WHO`'s reply |
+
+Each rule's tests are in one file of src/tests/, such as contractions.tests. Five files there serve the
+others: scenes runs the server, reading scans lines without one, drawing makes random inputs, model is
+the slow model, and comparing checks the scan against it. A .tests file beside a module tests that
+module's own functions, and main.tests checks the whole server against a plain list of players.

@@ -8,6 +8,8 @@ import ./scenes {
   chat, messages_in, moderate, name_withheld, send, with_server, withheld_as_last_piece,
 }
 
+// ## Letter by letter
+
 // Those of the letters that a character passes for. Each follows an "ж", so that no digit is a mere
 // number.
 fn passes_for(typed: Char, letters: [Char]) -> List<Char> {
