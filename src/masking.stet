@@ -158,7 +158,6 @@ pub proof fn masks_alike(one: Scanned, other: Scanned, text: Str, settings: Sett
   require one.is_of(text), other.is_of(text), one.innocent() == other.innocent()
   require find_alike(one.found(), other.found()), find_alike(one.overruling(), other.overruling())
   claim one.text_for(settings) == other.text_for(settings) by {
-    prove one.masked(settings) == other.masked(settings)
     utf8_back(one.text_for(settings), other.text_for(settings))
   }
 

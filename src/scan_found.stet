@@ -19,11 +19,7 @@ fn Found.add_all(edit self, words: [FinishedWord], to: Size) {
   proved require @ends_by(to)
   claim @ends_by(to) and @has_gained(old self, words, to)
 
-  for done, word in words {
-    invariant @ends_by(to) and @has_gained(old self, words[..done], to)
-
-    @add(word, to)
-  }
+  for word in words { @add(word, to) }
 }
 
 fn Found.add(edit self, word: FinishedWord, to: Size) {

@@ -533,14 +533,6 @@ pub proof fn narrowing_finds_no_more(
   } by {
     reaches_if_narrowed(narrow, wide, from, end, attempt)
   }
-
-  prove every from: Int {
-    every attempt: Attempt {
-      if narrow.reaches(from, end, attempt) and narrow.finishes_category(attempt, end, category) {
-        wide.finishes_category(attempt, end, category)
-      }
-    }
-  }
 }
 
 proof fn reaches_if_narrowed(narrow: Input, wide: Input, from: Int, end: Size, attempt: Attempt) {

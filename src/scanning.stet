@@ -167,8 +167,9 @@ fn search(input: Input, by_entry: Bool) -> Outcome {
   var attempts = input.earlier.resume(), found = Found {}, entries = FoundByEntry {}
   for at, glyph in input.line {
     // The claims above hold of the glyphs so far.
-    invariant input.leads_to(attempts, at) and input.has_just(found.findings, at)
-    invariant input.overrules_just(found.overrules, at)
+    invariant input.leads_to(attempts, at)
+      and input.has_just(found.findings, at)
+      and input.overrules_just(found.overrules, at)
     invariant if by_entry { entries.has_all(found) }
     invariant at == input.line.size
       or (found.ends_by(input.line[at].to) and entries.ends_by(input.line[at].to))
